@@ -1,0 +1,15 @@
+# Notes
+
+## Open questions
+- **Who starts a collection?** The spec doesn't say. Here the program does, at points that it chooses, such as between requests. Allocating never moves an object, so the program needn't root its temporaries.
+- **Does a link from an object to itself count?** The spec says "links from other old objects", so it doesn't. Nor does a root.
+- **How much of a changed old object is logged?** Only the links that changed, each once between collections. Logging all of it would make one write to a table of a million links cost a million steps of the next pause.
+
+## Rules that must always hold
+1. Whatever I can reach from a root is still there, with the links and bytes that I gave it. That includes a young object held only by an old one, and an old object held only by a live young one.
+2. Moving the only link to an object never frees it: increases are applied before decreases.
+3. Once pending work is drained, every count exactly matches the links from other old objects.
+4. A pause follows what I did since the last one, and not how much I keep or how much I just dropped.
+5. I get all my garbage back: by counting, or by the full trace if a cycle holds it.
+6. Running out of memory refuses one allocation and harms nothing. A collection never runs out.
+7. A reference or a root that's out of date never reads or changes some other object.
