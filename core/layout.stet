@@ -1,0 +1,58 @@
+// How an object is laid out in the heap's memory. It starts on a word, which is eight bytes.
+//
+//   byte 0    its status, a word whose meaning changes over its life
+//   byte 8    how many links it has
+//   byte 12   how many bytes of data it has
+//   byte 16   its links, of four bytes each, and then its data
+//
+// The status is zero while the object is young, so zeroed memory only needs a shape to become an
+// object with empty links.
+
+pub const word_bytes = 8
+pub const header_words = 2
+
+const header_bytes = header_words * word_bytes
+const link_bytes = 4
+
+// The number of a word in memory.
+pub type Address = u32
+
+// No object is put in the first word, so that its address can stand for an empty link.
+pub const null: Address = 0
+
+pub data Shape { links: u32, bytes: u32 }
+
+pub fn Shape.words(self) -> Int {
+  // An object has room for all that it holds, and wastes less than a word.
+  claim 0 <= result * 8 - (16 + Int(@links) * 4 + Int(@bytes)) < 8
+
+  (header_bytes + Int(@links) * link_bytes + Int(@bytes) + word_bytes - 1) / word_bytes
+}
+
+// Where a word starts, in bytes.
+pub fn offset(address: Address) -> Int { Int(address) * word_bytes }
+
+pub fn link_offset(object: Address, index: u32) -> Int {
+  offset(object) + header_bytes + Int(index) * link_bytes
+}
+
+pub fn data_offset(object: Address, shape: Shape) -> Int {
+  // Writing an object's data can't touch its header, its links or the next object.
+  claim result >= Int(object) * 8 + 16
+  claim every index: u32 {
+    if index < shape.links { link_offset(object, index) + 4 <= result }
+  }
+
+  claim result + Int(shape.bytes) <= (Int(object) + shape.words()) * 8
+
+  link_offset(object, shape.links)
+}
+
+pub fn shape_of(memory: [u8], object: Address) -> Shape {
+  both = memory.load_le64(offset(object) + word_bytes)
+  Shape { links: u32.wrap(both), bytes: u32(both >> 32) }
+}
+
+pub fn set_shape(edit memory: [u8], object: Address, shape: Shape) {
+  memory.store_le64(offset(object) + word_bytes, u64(shape.links) | (u64(shape.bytes) << 32))
+}
