@@ -1,0 +1,94 @@
+import random
+
+// An allocator, and the spans that it has handed out.
+type Arena { memory: List<u8>, space: FreeSpace, whole: Span, used: List<Span> = [] }
+
+fn Arena.new(words: u32) -> Arena {
+  whole = Span { start: 1, end: 1 + words }
+  var memory = List.filled(offset(whole.end), u8(0))
+  space = FreeSpace.new(edit memory, whole)
+  Arena { memory, space, whole }
+}
+
+// Overwrites what it's given, as an object would.
+fn Arena.carve(edit self, least: Int, most: Int) -> Span? {
+  span = try @space.carve(edit @memory, least, most)
+  @memory[offset(span.start)..offset(span.end)].fill(0xff)
+  @used.push(span)
+  span
+}
+
+fn Arena.give_back(edit self, index: Int) {
+  span = @used.remove(index)
+  @space.give_back(edit @memory, span)
+}
+
+// The sizes of the gaps around the used spans. An overlap makes one negative.
+fn Arena.gaps(self) -> List<Int> {
+  var gaps = List<Int>(), at = Int(@whole.start)
+  for span in @used.sorted_by(each => each.start) {
+    gaps.push(Int(span.start) - at)
+    at = span.end
+  }
+
+  gaps + [Int(@whole.end) - at]
+}
+
+test "spans never overlap, and one is refused only if no gap fits it" (seed: u32) {
+  var rng = random.new(seed), arena = Arena.new(3000)
+  for _ in 0..200 {
+    if not arena.used.is_empty() and rng.chance(0.4) {
+      arena.give_back(rng.below(arena.used.size))
+    } else {
+      least = 2 + rng.below(if rng.chance(0.5) { 6 } else { 400 })
+      most = least + rng.below(3)
+      match arena.carve(least, most) {
+        some(span) => expect least <= span.words() <= most
+        none => expect arena.gaps().all(gap => gap < least)
+      }
+    }
+
+    gaps = arena.gaps()
+    expect gaps.all(gap => gap >= 0)
+    expect arena.space.assured_words == gaps.sum(gap => max(0, gap - 255))
+  }
+
+  while not arena.used.is_empty() { arena.give_back(rng.below(arena.used.size)) }
+  expect arena.carve(3000, 3000) == arena.whole
+}
+
+test "small objects fit in the assured words of a scattered space" (seed: u32) {
+  var rng = random.new(seed), arena = Arena.new(10_000)
+  while arena.carve(2, 2 + rng.below(600)) is not none {}
+  for _ in 0..arena.used.size / 2 { arena.give_back(rng.below(arena.used.size)) }
+
+  var left = arena.space.assured_words
+  while left >= 2 {
+    words = min(left, max_small_words - rng.below(100))
+    expect arena.carve(words, words) is not none
+    left -= words
+  }
+}
+
+test "a chunk that fits is found behind a smaller one in its bin" {
+  var arena = Arena.new(100 + 2 + 103)
+  for words in [100, 2, 103] { _ = arena.carve(words, words) }
+  arena.give_back(2)
+  arena.give_back(0)
+  expect bin_of(100) == bin_of(103)
+  expect arena.carve(103, 103) == Span { start: 103, end: 206 }
+}
+
+test "a hole is reused before untouched memory" {
+  var arena = Arena.new(10_000)
+  words = each(2, 1001)
+  hole = arena.carve(words, words)
+  _ = arena.carve(2, 2)
+  arena.give_back(0)
+  expect arena.carve(words, words) == hole
+}
+
+test "a size beyond any heap is refused" {
+  var arena = Arena.new(100)
+  expect arena.carve(1 << 40, 1 << 40) is none
+}
