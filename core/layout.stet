@@ -56,3 +56,11 @@ pub fn shape_of(memory: [u8], object: Address) -> Shape {
 pub fn set_shape(edit memory: [u8], object: Address, shape: Shape) {
   memory.store_le64(offset(object) + word_bytes, u64(shape.links) | (u64(shape.bytes) << 32))
 }
+
+pub fn target_of(memory: [u8], object: Address, index: u32) -> Address {
+  memory.load_le32(link_offset(object, index))
+}
+
+pub fn set_target(edit memory: [u8], object: Address, index: u32, target: Address) {
+  memory.store_le32(link_offset(object, index), target)
+}

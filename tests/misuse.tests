@@ -1,0 +1,27 @@
+// A caller's mistake has to panic, and not read or change some other object.
+
+import runtime
+import sim
+import tasks
+import ulterior { Heap, Options }
+
+fn small_heap() -> Heap { Heap(Options { capacity_bytes: 8192, nursery_bytes: 1024 }) }
+
+fn panics_with<E: Copy>(message: Str, mistake: concurrent fn() fails E) -> Bool {
+  sim.allow_panics(1)
+  tasks.isolated(() => mistake()) catch _ {
+    return runtime.last_stop() is some(stop) and stop.message.contains(message)
+  }
+
+  false
+}
+
+test "a link that an object doesn't have can't be used" {
+  index = each(-1, 2, 1 << 32)
+  is_write = each(true, false)
+  expect panics_with("no such link", () => {
+    var heap = small_heap()
+    object = heap.allocate(links: 2, bytes: 8)
+    if is_write { heap.set_link(object, index, object) } else { _ = heap.link(object, index) }
+  })
+}

@@ -1,0 +1,30 @@
+import ulterior { Heap, Options, OutOfMemory }
+
+test "a new object is empty, and keeps what it's given" {
+  var heap = Heap(Options { capacity_bytes: 1 << 16, nursery_bytes: each(0, 4096) })
+  size = each(0, 5, 5000)
+  first = heap.allocate(links: 3, bytes: size)
+  second = heap.allocate(links: 1, bytes: 2)
+  expect heap.link_slots(first) == 3 and heap.link(first, 2) is none
+  expect heap.bytes(first) == List.filled(size, u8(0))
+
+  heap.set_link(first, 2, second)
+  heap.set_link(second, 0, first)
+  heap.bytes(second).copy_from("hi")
+  heap.bytes(first).fill(0xff)
+  expect heap.link(first, 2) == second and heap.link(second, 0) == first
+  expect heap.link(first, 1) is none and heap.bytes(second) == "hi".bytes
+
+  heap.set_link(first, 2, none)
+  expect heap.link(first, 2) is none
+}
+
+test "a full heap refuses an object, and keeps the others" {
+  var heap = Heap(Options { capacity_bytes: 64, nursery_bytes: 4096 })
+  kept = heap.allocate(bytes: 24)
+  heap.bytes(kept).fill(7)
+  expect heap.allocate(bytes: 16) fails OutOfMemory { wanted_bytes: 32 }
+  expect heap.allocate(links: 0xffff_ffff, bytes: 0xffff_ffff) fails OutOfMemory { .. }
+  expect heap.allocate(bytes: 8) succeeds
+  expect heap.bytes(kept).all(byte => byte == 7)
+}
