@@ -7,6 +7,7 @@ pub module
 
 import ./core/free_space { FreeSpace, Span, max_small_words }
 import ./core/layout { Address, Shape, null, offset, word_bytes }
+import ./core/roots { RootTable }
 
 // An address has 31 bits, and counts words.
 const addressable_bytes = 16 << 30
@@ -29,6 +30,11 @@ pub type Ref { address: Address }
 
 Ref is Equal
 
+// Keeps an object alive until it's released. Use it only with the heap that it came from.
+pub type Root = roots.Root
+
+pub type TooManyRoots = roots.TooManyRoots
+
 pub data OutOfMemory { wanted_bytes: Int }
 
 OutOfMemory is Shown {
@@ -42,6 +48,7 @@ pub unique type Heap {
   memory: List<u8>,
   old_space: Span,
   free_space: FreeSpace,
+  roots: RootTable = RootTable.new(),
   nursery_next: Address = nursery_start,
 
   // The nursery is only filled as far as the old space is sure to have room for all of it, so that
@@ -125,6 +132,19 @@ pub fn Heap.bytes(self, object: Ref) -> edit [u8] {
   start = layout.data_offset(address, shape)
   @memory[start..start + Int(shape.bytes)]
 }
+
+// Keeps an object alive, with all that it leads to, until the Root is released.
+pub fn Heap.hold(edit self, object: Ref) -> Root fails TooManyRoots {
+  @roots.add(@address_of(object))
+}
+
+pub fn Heap.get(self, root: Root) -> Ref { @ref_to(@roots.get(root)) }
+
+// Makes a Root hold another object instead.
+pub fn Heap.set(edit self, root: Root, object: Ref) { @roots.set(root, @address_of(object)) }
+
+// Lets go of an object. Any later use of the Root panics.
+pub fn Heap.release(edit self, root: Root) { @roots.release(root) }
 
 fn Heap.ref_to(self, address: Address) -> Ref { Ref { address } }
 

@@ -25,3 +25,19 @@ test "a link that an object doesn't have can't be used" {
     if is_write { heap.set_link(object, index, object) } else { _ = heap.link(object, index) }
   })
 }
+
+test "a released root doesn't reach the object that took its slot" {
+  call = each("get", "set", "release")
+  expect panics_with("has been released", () => {
+    var heap = small_heap()
+    object = heap.allocate()
+    released = heap.hold(object)
+    heap.release(released)
+    _ = heap.hold(heap.allocate())
+    match call {
+      "get" => _ = heap.get(released)
+      "set" => heap.set(released, object)
+      else => heap.release(released)
+    }
+  })
+}

@@ -28,3 +28,16 @@ test "a full heap refuses an object, and keeps the others" {
   expect heap.allocate(bytes: 8) succeeds
   expect heap.bytes(kept).all(byte => byte == 7)
 }
+
+test "each root finds its own object" {
+  var heap = Heap(Options { capacity_bytes: 8192, nursery_bytes: 1024 })
+  first = heap.allocate()
+  second = heap.allocate()
+  steady = heap.hold(first)
+  moved = heap.hold(first)
+  heap.set(moved, second)
+  expect heap.get(steady) == first and heap.get(moved) == second
+
+  heap.release(moved)
+  expect heap.hold(second) != moved and heap.get(steady) == first
+}
