@@ -5,6 +5,8 @@
 
 pub module
 
+part collector
+
 import ./core/free_space { FreeSpace, Span, max_small_words }
 import ./core/layout { Address, Shape, null, offset, word_bytes }
 import ./core/roots { RootTable }
@@ -25,8 +27,9 @@ pub data Options {
 // How many links, or bytes of data, an object has.
 pub type Length = Int where 0 <= it < 1 << 32
 
-// Refers to an object. Nothing ties it to one heap, so use it only with the heap that it came from.
-pub type Ref { address: Address }
+// Refers to an object until the next collection, after which using it panics. Nothing ties it to
+// one heap, so use it only with the heap that it came from.
+pub type Ref { address: Address, collections: Int }
 
 Ref is Equal
 
@@ -43,6 +46,9 @@ OutOfMemory is Shown {
   }
 }
 
+// A link of an old object that has been written since the last collection, and its target then.
+type LinkChange { owner: Address, index: u32, previous: Address }
+
 pub unique type Heap {
   // The null word, the nursery and then the old space. The nursery is zeroed from nursery_next on.
   memory: List<u8>,
@@ -54,6 +60,16 @@ pub unique type Heap {
   // The nursery is only filled as far as the old space is sure to have room for all of it, so that
   // a collection can't run out of memory halfway.
   nursery_limit: Address = nursery_start,
+  young_in_place: List<Span> = [],
+  changed_links: List<LinkChange> = [],
+
+  // Survivors whose links are yet to be counted. It's only here so that its memory is reused.
+  unscanned: List<Address> = [],
+  pub readonly collections: Int = 0,
+
+  // The old objects that haven't been freed, and their size with headers.
+  pub readonly old_objects: Int = 0,
+  pub readonly old_bytes: Int = 0,
 }
 
 pub fn Heap.new(options: Options = Options {}) -> Heap {
@@ -81,10 +97,12 @@ fn Heap.allocate_in_nursery(edit self, words: Int) -> Address? {
   replace(edit @nursery_next, u32(end))
 }
 
-// An object that's too large to copy, or that finds the nursery full, starts in the old space.
+// An object that's too large to copy, or that finds the nursery full, starts in the old space. It's
+// as young as any other, but if it survives, it stays where it is.
 fn Heap.allocate_in_place(edit self, words: Int) -> Address {
   span = @carve_unreserved(words) else fail OutOfMemory { wanted_bytes: words * word_bytes }
   @memory[offset(span.start)..offset(span.end)].fill(0)
+  @young_in_place.push(span)
   span.start
 }
 
@@ -118,11 +136,22 @@ pub fn Heap.link(self, object: Ref, index: Int) -> Ref? {
   if target == null { none } else { @ref_to(target) }
 }
 
+// Changes no count. The first write to a link of an old object is logged for the next collection.
 pub fn Heap.set_link(edit self, object: Ref, index: Int, target: Ref?) {
   owner = @address_of(object)
   link = @link_index(owner, index)
   address = if target is some(other) { @address_of(other) } else { null }
-  layout.set_target(edit @memory, owner, link, address)
+  if not layout.is_old(@memory, owner) {
+    layout.set_target(edit @memory, owner, link, address)
+    return
+  }
+
+  if not layout.is_logged(@memory, owner, link) {
+    previous = layout.target_of(@memory, owner, link)
+    @changed_links.push(LinkChange { owner, index: link, previous })
+  }
+
+  layout.set_logged_target(edit @memory, owner, link, address)
 }
 
 // Lends an object's data, to read or to change in place.
@@ -146,9 +175,19 @@ pub fn Heap.set(edit self, root: Root, object: Ref) { @roots.set(root, @address_
 // Lets go of an object. Any later use of the Root panics.
 pub fn Heap.release(edit self, root: Root) { @roots.release(root) }
 
-fn Heap.ref_to(self, address: Address) -> Ref { Ref { address } }
+// How many links from other old objects have been counted for an object, or none if it's young.
+pub fn Heap.count(self, object: Ref) -> Int? {
+  address = @address_of(object)
+  if not layout.is_old(@memory, address) { return none }
+  Int(layout.status_of(@memory, address) % layout.one_root)
+}
 
-fn Heap.address_of(self, object: Ref) -> Address { object.address }
+fn Heap.ref_to(self, address: Address) -> Ref { Ref { address, collections: @collections } }
+
+fn Heap.address_of(self, object: Ref) -> Address {
+  if object.collections != @collections { panic("the Ref is from before the last collection") }
+  object.address
+}
 
 fn Heap.link_index(self, owner: Address, index: Int) -> u32 {
   if not 0 <= index < layout.shape_of(@memory, owner).links { panic("the object has no such link") }

@@ -5,14 +5,24 @@
 //   byte 12   how many bytes of data it has
 //   byte 16   its links, of four bytes each, and then its data
 //
-// The status is zero while the object is young, so zeroed memory only needs a shape to become an
-// object with empty links.
+// The status holds:
+//
+//   while it's young     zero, so zeroed memory only needs a shape to become an object
+//   once it's copied     the address of the copy
+//   while it's old       its count of links in the low half, and of roots in the high half
 
 pub const word_bytes = 8
 pub const header_words = 2
 
 const header_bytes = header_words * word_bytes
 const link_bytes = 4
+
+// What each holder adds to an old object's status.
+pub const one_link: u64 = 1
+pub const one_root: u64 = 1 << 32
+
+// A link is an address of 31 bits, and this bit, which says that it's in the log of changes.
+const logged_bit: u32 = 1 << 31
 
 // The number of a word in memory.
 pub type Address = u32
@@ -57,10 +67,28 @@ pub fn set_shape(edit memory: [u8], object: Address, shape: Shape) {
   memory.store_le64(offset(object) + word_bytes, u64(shape.links) | (u64(shape.bytes) << 32))
 }
 
-pub fn target_of(memory: [u8], object: Address, index: u32) -> Address {
-  memory.load_le32(link_offset(object, index))
+pub fn status_of(memory: [u8], object: Address) -> u64 { memory.load_le64(offset(object)) }
+
+pub fn set_status(edit memory: [u8], object: Address, status: u64) {
+  memory.store_le64(offset(object), status)
 }
 
+// Counts only change in the collector, so an old object that the program can reach always has one.
+pub fn is_old(memory: [u8], object: Address) -> Bool { status_of(memory, object) != 0 }
+
+pub fn target_of(memory: [u8], object: Address, index: u32) -> Address {
+  memory.load_le32(link_offset(object, index)) & ~logged_bit
+}
+
+pub fn is_logged(memory: [u8], object: Address, index: u32) -> Bool {
+  (memory.load_le32(link_offset(object, index)) & logged_bit) != 0
+}
+
+// Writes a link, and leaves it marked as not logged.
 pub fn set_target(edit memory: [u8], object: Address, index: u32, target: Address) {
   memory.store_le32(link_offset(object, index), target)
+}
+
+pub fn set_logged_target(edit memory: [u8], object: Address, index: u32, target: Address) {
+  memory.store_le32(link_offset(object, index), target | logged_bit)
 }

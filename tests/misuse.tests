@@ -41,3 +41,24 @@ test "a released root doesn't reach the object that took its slot" {
     }
   })
 }
+
+test "a Ref from before a collection doesn't reach the object that took its place" {
+  call = each("link", "link_slots", "bytes", "count", "hold", "set", "link from", "link to")
+  expect panics_with("before the last collection", () => {
+    var heap = small_heap()
+    expired = heap.allocate(links: 1)
+    heap.collect()
+    current = heap.allocate(links: 1)
+    root = heap.hold(current)
+    match call {
+      "link" => _ = heap.link(expired, 0)
+      "link_slots" => _ = heap.link_slots(expired)
+      "bytes" => heap.bytes(expired).fill(1)
+      "count" => _ = heap.count(expired)
+      "hold" => _ = heap.hold(expired)
+      "set" => heap.set(root, expired)
+      "link from" => heap.set_link(expired, 0, current)
+      else => heap.set_link(current, 0, expired)
+    }
+  })
+}

@@ -1,0 +1,72 @@
+// With no nursery, young objects start in the old space, so most of these try both.
+
+import ulterior { Report }
+import ./helpers { heap_with, name_of, named }
+
+test "only the young objects that a root leads to survive, and each is copied once" {
+  var heap = heap_with(each(0, 4096))
+  parent = named(edit heap, "parent")
+  child = named(edit heap, "child")
+  garbage = named(edit heap, "garbage")
+  heap.set_link(parent, 0, child)
+  heap.set_link(parent, 1, child)
+  heap.set_link(garbage, 0, child)
+  root = heap.hold(parent)
+  expect heap.count(child) is none
+
+  expect heap.collect() == Report { promoted: 2, scanned_links: 4, settled: 1 }
+  kept = try heap.link(heap.get(root), 0)
+  expect name_of(heap, kept) == "child" and heap.link(heap.get(root), 1) == kept
+  expect heap.count(kept) == 2 and heap.count(heap.get(root)) == 0
+  expect heap.old_objects == 2 and heap.old_bytes == 64
+}
+
+test "a young object held only by an old one survives" {
+  var heap = heap_with(each(0, 4096))
+  root = heap.hold(named(edit heap, "old"))
+  heap.collect()
+  heap.set_link(heap.get(root), 1, named(edit heap, "young"))
+
+  heap.collect()
+  kept = try heap.link(heap.get(root), 1)
+  expect name_of(heap, kept) == "young" and heap.count(kept) == 1
+}
+
+test "many writes to a link or a root change no count, and are settled once" {
+  var heap = heap_with(4096)
+  owner = heap.hold(named(edit heap, "owner"))
+  first = heap.hold(named(edit heap, "first"))
+  second = heap.hold(named(edit heap, "second"))
+  heap.set_link(heap.get(owner), 0, heap.get(first))
+  heap.collect()
+
+  for _ in 0..100 {
+    heap.set_link(heap.get(owner), 0, heap.allocate())
+    heap.set_link(heap.get(owner), 0, heap.get(second))
+    heap.set(first, heap.get(first))
+  }
+
+  expect heap.count(heap.get(first)) == 1 and heap.count(heap.get(second)) == 0
+  expect heap.collect() == Report { settled: 2 }
+  expect heap.count(heap.get(first)) == 0 and heap.count(heap.get(second)) == 1
+  expect heap.collect() == Report {}
+}
+
+test "an object's links to itself follow it, and aren't counted" {
+  var heap = heap_with(each(0, 4096))
+  root = heap.hold(named(edit heap, "loop"))
+  for index in 0..2 {
+    heap.set_link(heap.get(root), index, heap.get(root))
+    heap.collect()
+    expect heap.link(heap.get(root), index) == heap.get(root) and heap.count(heap.get(root)) == 0
+  }
+}
+
+test "memory that's used again starts zeroed" {
+  var heap = heap_with(each(0, 4096))
+  garbage = named(edit heap, "secret")
+  heap.set_link(garbage, 0, garbage)
+  heap.collect()
+  object = heap.allocate(links: 1, bytes: 20)
+  expect heap.link(object, 0) is none and heap.bytes(object).all(byte => byte == 0)
+}

@@ -1,0 +1,14 @@
+import ulterior { Heap, Options, Ref }
+
+pub fn heap_with(nursery_bytes: Size) -> Heap {
+  Heap(Options { capacity_bytes: 1 << 20, nursery_bytes })
+}
+
+// Makes an object with two links, whose data is its name.
+pub fn named(edit heap: Heap, name: Str) -> Ref {
+  object = heap.allocate(links: 2, bytes: name.size)
+  heap.bytes(object).copy_from(name)
+  object
+}
+
+pub fn name_of(heap: Heap, object: Ref) -> Text { heap.bytes(object).utf8_lossy() }
