@@ -15,6 +15,12 @@ pub data Report {
 
   // Roots, and links of old objects, that had been written. Each counts once.
   settled: Int = 0,
+
+  // Old objects that were freed.
+  freed: Int = 0,
+
+  // The work of freeing by counts: one step for each object, and one for each of its links.
+  free_steps: Int = 0,
 }
 
 // Frees the young objects that nothing holds, and makes the rest old. It can't run out of memory.
@@ -27,7 +33,7 @@ pub fn Heap.collect(edit self) -> ignorable Report {
   @discard_young()
   @apply_decreases()
 
-  @update_nursery_limit()
+  @free_dying(@freeing_budget(report), edit report)
   @collections += 1
   report
 }
@@ -128,9 +134,4 @@ fn Heap.apply_decreases(edit self) {
   while @changed_links.pop() is some(change) {
     if is_counted(change.owner, change.previous) { @decrease(change.previous, layout.one_link) }
   }
-}
-
-fn Heap.decrease(edit self, object: Address, amount: u64) {
-  counts = layout.status_of(@memory, object) - amount
-  layout.set_status(edit @memory, object, counts)
 }

@@ -5,10 +5,10 @@
 
 pub module
 
-part collector
+part collector, freeing
 
 import ./core/free_space { FreeSpace, Span, max_small_words }
-import ./core/layout { Address, Shape, null, offset, word_bytes }
+import ./core/layout { Address, Dying, Shape, null, offset, word_bytes }
 import ./core/roots { RootTable }
 
 // An address has 31 bits, and counts words.
@@ -22,7 +22,10 @@ pub data Options {
 
   // A smaller nursery makes pauses shorter, and a larger one gives objects more time to die.
   nursery_bytes: Size = 1 << 20,
-} where capacity_bytes + nursery_bytes < addressable_bytes
+
+  // The steps of freeing that a collection may take, besides those that its survivors add.
+  free_steps: Size = 4096,
+} where capacity_bytes + nursery_bytes < addressable_bytes and free_steps > 0
 
 // How many links, or bytes of data, an object has.
 pub type Length = Int where 0 <= it < 1 << 32
@@ -65,6 +68,8 @@ pub unique type Heap {
 
   // Survivors whose links are yet to be counted. It's only here so that its memory is reused.
   unscanned: List<Address> = [],
+  first_dying: Address = null,
+  free_steps: Size,
   pub readonly collections: Int = 0,
 
   // The old objects that haven't been freed, and their size with headers.
@@ -77,7 +82,7 @@ pub fn Heap.new(options: Options = Options {}) -> Heap {
   old_space = Span { start, end: start + u32(options.capacity_bytes / word_bytes) }
   var memory = List.filled(offset(old_space.end), u8(0))
   space = FreeSpace.new(edit memory, old_space)
-  var heap = Heap { memory, old_space, free_space: space }
+  var heap = Heap { memory, old_space, free_space: space, free_steps: options.free_steps }
   heap.update_nursery_limit()
   heap
 }
@@ -100,10 +105,21 @@ fn Heap.allocate_in_nursery(edit self, words: Int) -> Address? {
 // An object that's too large to copy, or that finds the nursery full, starts in the old space. It's
 // as young as any other, but if it survives, it stays where it is.
 fn Heap.allocate_in_place(edit self, words: Int) -> Address {
-  span = @carve_unreserved(words) else fail OutOfMemory { wanted_bytes: words * word_bytes }
+  span = @make_room(words)
   @memory[offset(span.start)..offset(span.end)].fill(0)
   @young_in_place.push(span)
   span.start
+}
+
+// Does as much of the pending freeing as it has to before it refuses. That can't affect a Ref,
+// since it only frees what was already out of reach at the last collection.
+fn Heap.make_room(edit self, words: Int) -> Span {
+  var report = Report {}
+  loop {
+    if @carve_unreserved(words) is some(span) { return span }
+    if not @has_pending_frees() { fail OutOfMemory { wanted_bytes: words * word_bytes } }
+    @free_dying(@free_steps, edit report)
+  }
 }
 
 // Takes words from the old space, unless the nursery's objects might need them.

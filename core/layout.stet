@@ -10,6 +10,7 @@
 //   while it's young     zero, so zeroed memory only needs a shape to become an object
 //   once it's copied     the address of the copy
 //   while it's old       its count of links in the low half, and of roots in the high half
+//   while it's dying     a Dying
 
 pub const word_bytes = 8
 pub const header_words = 2
@@ -75,6 +76,19 @@ pub fn set_status(edit memory: [u8], object: Address, status: u64) {
 
 // Counts only change in the collector, so an old object that the program can reach always has one.
 pub fn is_old(memory: [u8], object: Address) -> Bool { status_of(memory, object) != 0 }
+
+// An old object that nothing holds waits on a stack to be freed. The stack is threaded through the
+// objects, so it needs no memory however deep it gets.
+pub data Dying { next: Address, links_done: u32 }
+
+pub fn dying_of(memory: [u8], object: Address) -> Dying {
+  status = status_of(memory, object)
+  Dying { next: u32.wrap(status), links_done: u32(status >> 32) }
+}
+
+pub fn set_dying(edit memory: [u8], object: Address, dying: Dying) {
+  set_status(edit memory, object, u64(dying.next) | (u64(dying.links_done) << 32))
+}
 
 pub fn target_of(memory: [u8], object: Address, index: u32) -> Address {
   memory.load_le32(link_offset(object, index)) & ~logged_bit

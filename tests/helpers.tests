@@ -1,7 +1,7 @@
 import ulterior { Heap, Options, Ref }
 
-pub fn heap_with(nursery_bytes: Size) -> Heap {
-  Heap(Options { capacity_bytes: 1 << 20, nursery_bytes })
+pub fn heap_with(nursery_bytes: Size, free_steps: Size = 1000) -> Heap {
+  Heap(Options { capacity_bytes: 1 << 20, nursery_bytes, free_steps })
 }
 
 // Makes an object with two links, whose data is its name.
@@ -12,3 +12,22 @@ pub fn named(edit heap: Heap, name: Str) -> Ref {
 }
 
 pub fn name_of(heap: Heap, object: Ref) -> Text { heap.bytes(object).utf8_lossy() }
+
+// Makes objects of one link that each lead to the next, and returns the first.
+pub fn chain(edit heap: Heap, length: Int) -> Ref {
+  var first = heap.allocate(links: 1)
+  for _ in 1..length {
+    rest = first
+    first = heap.allocate(links: 1)
+    heap.set_link(first, 0, rest)
+  }
+
+  first
+}
+
+// Makes an object whose links each lead to an empty object.
+pub fn fan(edit heap: Heap, links: Int) -> Ref {
+  hub = heap.allocate(links)
+  for index in 0..links { heap.set_link(hub, index, heap.allocate()) }
+  hub
+}
