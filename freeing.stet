@@ -45,7 +45,7 @@ fn Heap.free_dying(edit self, budget: Int, edit report: Report) {
     if steps_needed <= steps_left {
       @first_dying = next
       @let_go(object, links_done, shape.links)
-      @free_objects(Span { start: object, end: object + u32(shape.words()) }, 1)
+      @free_object(object, shape)
       report.freed += 1
       steps_left -= steps_needed
     } else {
@@ -67,9 +67,9 @@ fn Heap.let_go(edit self, owner: Address, first_link: u32, end: u32) {
   }
 }
 
-// Frees old objects that lie side by side.
-fn Heap.free_objects(edit self, span: Span, objects: Int) {
-  @free_space.give_back(edit @memory, span)
-  @old_objects -= objects
-  @old_bytes -= span.words() * word_bytes
+// Returns the free chunk that the object has become part of.
+fn Heap.free_object(edit self, object: Address, shape: Shape) -> ignorable Span {
+  @old_objects -= 1
+  @old_bytes -= shape.words() * word_bytes
+  @free_space.give_back(edit @memory, Span { start: object, end: object + u32(shape.words()) })
 }

@@ -5,8 +5,9 @@
 
 pub module
 
-part collector, freeing
+part collector, freeing, cycles
 
+import bitset { BitSet }
 import ./core/free_space { FreeSpace, Span, max_small_words }
 import ./core/layout { Address, Dying, Shape, null, offset, word_bytes }
 import ./core/roots { RootTable }

@@ -57,6 +57,12 @@ pub fn RootTable.release(edit self, root: Root) {
   if slot.generation < last_generation { @vacant.push(root.index) }
 }
 
+pub fn RootTable.each_target(self, visit: fn(Address)) {
+  for slot in @slots {
+    if slot.target != null { visit(slot.target) }
+  }
+}
+
 pub fn RootTable.target_at(self, index: u32) -> Address { @slots[index].target }
 
 // Gives a changed slot its object's final address, and has its next change logged again.

@@ -1,0 +1,45 @@
+import ulterior { Heap, Ref, Report }
+import ./helpers { chain, heap_with, name_of, named }
+
+fn pair_in_a_cycle(edit heap: Heap) -> Ref {
+  first = named(edit heap, "first")
+  second = named(edit heap, "second")
+  heap.set_link(first, 0, second)
+  heap.set_link(second, 0, first)
+  first
+}
+
+test "a young cycle needs no full trace" {
+  var heap = heap_with(each(0, 4096))
+  _ = pair_in_a_cycle(edit heap)
+  expect heap.collect() == Report {} and heap.old_objects == 0
+}
+
+test "an old cycle is only freed by the full trace, which corrects the counts of what it held" {
+  var heap = heap_with(4096)
+  kept = heap.hold(pair_in_a_cycle(edit heap))
+  dropped = heap.hold(pair_in_a_cycle(edit heap))
+  heap.set_link(heap.get(dropped), 1, heap.get(kept))
+  heap.collect()
+  heap.release(dropped)
+  expect heap.drain().freed == 0 and heap.count(heap.get(kept)) == 2
+
+  expect heap.collect_cycles().freed == 2 and heap.old_objects == 2
+  expect heap.count(heap.get(kept)) == 1
+  expect name_of(heap, try heap.link(heap.get(kept), 0)) == "second"
+}
+
+test "the full trace can start with young objects, logged changes and pending frees" {
+  var heap = heap_with(4096, free_steps: 1)
+  kept = heap.hold(pair_in_a_cycle(edit heap))
+  dropped = heap.hold(chain(edit heap, 500))
+  heap.collect()
+  heap.release(dropped)
+  heap.collect()
+  heap.set_link(heap.get(kept), 1, named(edit heap, "young"))
+  expect heap.has_pending_frees()
+
+  heap.collect_cycles()
+  expect heap.old_objects == 3 and not heap.has_pending_frees()
+  expect name_of(heap, try heap.link(heap.get(kept), 1)) == "young"
+}
