@@ -1,0 +1,226 @@
+// Runs random programs on a heap and on a plain model of the spec, and compares the two after every
+// collection. The model has no addresses, logs or stored counts.
+
+import random { Rng }
+import ulterior { Heap, Options, OutOfMemory, Ref, Root }
+
+// An object's position in the model.
+type Id = Int
+type Age = young | mature | freed
+data Object { links: List<Id?>, bytes: List<u8>, age: Age = :young }
+data Model { objects: List<Object> = [], roots: List<Id> = [] }
+
+fn Model.with_age(self, age: Age) -> List<Id> {
+  List.filled_by(@objects.size, id => id).filter(id => @objects[id].age == age)
+}
+
+fn Model.reachable_from(self, take starts: List<Id>) -> Set<Id> {
+  var found = Set<Id>()
+  while starts.pop() is some(id) {
+    if found.add(id) { starts.append(@objects[id].links.filter_map(link => link)) }
+  }
+
+  found
+}
+
+// For each object, the links to it from other old objects.
+fn Model.counts(self) -> List<Int> {
+  var counts = List.filled(@objects.size, 0)
+  for owner in @with_age(:mature) {
+    for link in @objects[owner].links {
+      if link is some(target) and target != owner { counts[target] += 1 }
+    }
+  }
+
+  counts
+}
+
+// A young object survives if a root or an old object leads to it. Returns how many did.
+fn Model.collect(edit self) -> Int {
+  held = @reachable_from(@roots + @with_age(:mature))
+  young = @with_age(:young)
+  for id in young {
+    @objects[id].age = if held.has(id) { :mature } else { :freed }
+  }
+
+  young.count(id => held.has(id))
+}
+
+fn Model.free_uncounted(edit self) {
+  loop {
+    counts = @counts()
+    unheld = @with_age(:mature).filter(id => counts[id] == 0 and not @roots.has(id))
+    if unheld.is_empty() { return }
+    for id in unheld { @objects[id].age = :freed }
+  }
+}
+
+fn Model.free_unreachable(edit self) {
+  live = @reachable_from(@roots)
+  for id in @with_age(:mature) {
+    if not live.has(id) { @objects[id].age = :freed }
+  }
+}
+
+type Collection = ordinary | drain | full_trace
+
+type Trial {
+  heap: Heap,
+  options: Options,
+  rng: Rng,
+  model: Model = Model {},
+
+  // In the same order as the model's.
+  roots: List<Root> = [],
+
+  // Every object that the program could have a Ref to. That includes those that it has unlinked
+  // since the last collection, which it's free to link again.
+  refs: Map<Id, Ref> = Map(),
+  writes: Int = 0,
+}
+
+fn Trial.step(edit self) {
+  if @refs.size == 0 { return @allocate() }
+  id = @any_object()
+  match @rng.below(100) {
+    0..=27 => @allocate()
+    28..=74 => @write_link(id)
+    75..=78 => @write_bytes(id)
+    79..=84 => @hold(id)
+    85..=92 => @move_or_release_root(id)
+    93..=96 => @collect(:ordinary)
+    97..=98 => @collect(:drain)
+    else => @collect(:full_trace)
+  }
+}
+
+fn Trial.any_object(edit self) -> Id { @rng.choice(@refs.keys()) else panic("there's an object") }
+
+fn Trial.ref_to(self, id: Id) -> Ref { @refs.get(id) else panic("the object is in reach") }
+
+fn Trial.allocate(edit self) {
+  links = @rng.below(if @rng.chance(0.05) { 40 } else { 4 })
+  bytes = @rng.below(if @rng.chance(0.05) { 3000 } else { 20 })
+  object = @heap.allocate(links, bytes) catch OutOfMemory(_) {
+    expect @options.capacity_bytes < roomy_capacity
+    return
+  }
+
+  expect @heap.bytes(object) == List.filled(bytes, u8(0))
+  id = @model.objects.size
+  @model.objects.push(Object { links: List.filled(links, none), bytes: @heap.bytes(object) })
+  @refs[id] = object
+  @write_bytes(id)
+}
+
+fn Trial.write_bytes(edit self, id: Id) {
+  bytes = @rng.bytes(@model.objects[id].bytes.size)
+  @heap.bytes(@ref_to(id)).copy_from(bytes)
+  @model.objects[id].bytes = bytes
+}
+
+fn Trial.write_link(edit self, id: Id) {
+  if @model.objects[id].links.is_empty() { return }
+  index = @rng.below(@model.objects[id].links.size)
+  target: Id? = if @rng.chance(0.15) { none } else { @any_object() }
+  @heap.set_link(@ref_to(id), index, target.map(other => @ref_to(other)))
+  @model.objects[id].links[index] = target
+  @writes += 1
+}
+
+fn Trial.hold(edit self, id: Id) {
+  @roots.push(@heap.hold(@ref_to(id)))
+  @model.roots.push(id)
+  @writes += 1
+}
+
+fn Trial.move_or_release_root(edit self, id: Id) {
+  if @roots.is_empty() { return }
+  index = @rng.below(@roots.size)
+  if @rng.chance(0.4) {
+    @heap.set(@roots[index], @ref_to(id))
+    @model.roots[index] = id
+  } else {
+    @heap.release(@roots.remove(index))
+    @model.roots.remove(index)
+  }
+
+  @writes += 1
+}
+
+fn Trial.collect(edit self, kind: Collection) {
+  survivors = @model.collect()
+  objects_before = @heap.old_objects
+  report = match kind {
+    :ordinary => @heap.collect()
+    :drain => {
+      @model.free_uncounted()
+      @heap.drain()
+    }
+    :full_trace => {
+      @model.free_unreachable()
+      @heap.collect_cycles()
+    }
+  }
+
+  expect report.promoted == survivors and report.settled <= @writes
+  expect @heap.old_objects == objects_before + survivors - report.freed
+  @writes = 0
+  @compare_graphs()
+  if kind == :ordinary {
+    expect report.free_steps <= @options.free_steps + 2 * (survivors + report.scanned_links)
+  } else {
+    @compare_counts()
+  }
+}
+
+// Walks both from their roots, and gathers new Refs on the way.
+fn Trial.compare_graphs(edit self) {
+  @refs.clear()
+  var pairs = List.filled_by(@roots.size, at => (@model.roots[at], @heap.get(@roots[at])))
+  while pairs.pop() is some((id, object)) {
+    if @refs.get(id) is some(known) {
+      expect object == known
+      continue
+    }
+
+    expect not @refs.any((_, other) => other == object)
+    @refs[id] = object
+    expected = @model.objects[id]
+    expect @heap.bytes(object) == expected.bytes and @heap.link_slots(object) == expected.links.size
+    for index, link in expected.links {
+      found = @heap.link(object, index)
+      expect (found is none) == (link is none)
+      if link is some(target) and found is some(next) { pairs.push((target, next)) }
+    }
+  }
+}
+
+fn Trial.compare_counts(self) {
+  expect not @heap.has_pending_frees()
+  expect @heap.old_objects == @model.with_age(:mature).size
+  counts = @model.counts()
+  for id, object in @refs { expect @heap.count(object) == counts[id] }
+}
+
+// No trial can fill this.
+const roomy_capacity = 1 << 21
+
+test "a heap agrees with the model, and gives all of its memory back" (seed: u32) {
+  var rng = random.new(seed)
+  for capacity_bytes in [1024, 6000, roomy_capacity] {
+    options = Options {
+      capacity_bytes,
+      nursery_bytes: try rng.choice([0, 200, 8192]),
+      free_steps: try rng.choice([1, 3, 1000]),
+    }
+
+    var trial = Trial { heap: Heap(options), options, rng: random.new(rng.next()) }
+    for _ in 0..600 { trial.step() }
+
+    for root in trial.roots { trial.heap.release(root) }
+    trial.heap.collect_cycles()
+    expect trial.heap.old_objects == 0 and trial.heap.old_bytes == 0
+    expect trial.heap.allocate(bytes: capacity_bytes - 16) succeeds
+  }
+}
