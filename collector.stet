@@ -7,6 +7,9 @@ part of ulterior
 // memory while holes go unused.
 const run_words = 512
 
+// How many words of allocation a logged change weighs as, in deciding when a collection is due.
+const words_per_change = 4
+
 // What a collection did.
 pub data Report {
   // Young objects that became old, and how many links they have.
@@ -23,10 +26,24 @@ pub data Report {
   free_steps: Int = 0,
 }
 
+// Collects if enough has happened since the last collection. Call it often, wherever you have no
+// Ref that you still need, such as between requests.
+pub fn Heap.collect_if_due(edit self) -> ignorable Report? {
+  if @is_due() { @collect() } else { none }
+}
+
+// A quarter of the nursery is kept back for what's allocated before the next chance to collect.
+fn Heap.is_due(self) -> Bool {
+  activity = @nursery_used().words() + @words_in_place + @logged_changes() * words_per_change
+  activity * 4 > Int(@nursery_limit - nursery_start) * 3
+}
+
+fn Heap.logged_changes(self) -> Int { @roots.changes.size + @changed_links.size }
+
 // Frees the young objects that nothing holds, and makes the rest old. It can't run out of memory.
 // Objects may move, so every Ref expires. Keep a Root to find an object again.
 pub fn Heap.collect(edit self) -> ignorable Report {
-  var report = Report { settled: @roots.changes.size + @changed_links.size }
+  var report = Report { settled: @logged_changes() }
 
   // Increases come first, so that a count only reaches zero if it's going to stay there.
   @apply_increases(edit report)
@@ -121,6 +138,7 @@ fn Heap.discard_young(edit self) {
   @memory[offset(nursery_start)..offset(@nursery_next)].fill(0)
   @nursery_next = nursery_start
 
+  @words_in_place = 0
   while @young_in_place.pop() is some(span) {
     if not layout.is_old(@memory, span.start) { @free_space.give_back(edit @memory, span) }
   }

@@ -65,6 +65,7 @@ pub unique type Heap {
   // a collection can't run out of memory halfway.
   nursery_limit: Address = nursery_start,
   young_in_place: List<Span> = [],
+  words_in_place: Int = 0,
   changed_links: List<LinkChange> = [],
 
   // Survivors whose links are yet to be counted. It's only here so that its memory is reused.
@@ -109,6 +110,7 @@ fn Heap.allocate_in_place(edit self, words: Int) -> Address {
   span = @make_room(words)
   @memory[offset(span.start)..offset(span.end)].fill(0)
   @young_in_place.push(span)
+  @words_in_place += words
   span.start
 }
 

@@ -1,7 +1,7 @@
 // With no nursery, young objects start in the old space, so most of these try both.
 
 import ulterior { Report }
-import ./helpers { heap_with, name_of, named }
+import ./helpers { fan, heap_with, name_of, named }
 
 test "only the young objects that a root leads to survive, and each is copied once" {
   var heap = heap_with(each(0, 4096))
@@ -69,4 +69,25 @@ test "memory that's used again starts zeroed" {
   heap.collect()
   object = heap.allocate(links: 1, bytes: 20)
   expect heap.link(object, 0) is none and heap.bytes(object).all(byte => byte == 0)
+}
+
+test "a collection is due once the nursery is over three quarters full" {
+  var heap = heap_with(4096)
+  for _ in 0..3 { _ = heap.allocate(bytes: 1024 - 16) }
+  expect heap.collect_if_due() is none
+  _ = heap.allocate()
+  expect heap.collect_if_due() is not none and heap.collect_if_due() is none
+}
+
+test "large objects, changed links and changed roots each make a collection due" {
+  var heap = heap_with(4096)
+  root = heap.hold(fan(edit heap, 100))
+  heap.collect()
+  match each("large", "links", "roots") {
+    "large" => _ = heap.allocate(bytes: 4000)
+    "links" => for index in 0..100 { heap.set_link(heap.get(root), index, none) }
+    else => for _ in 0..100 { _ = heap.hold(heap.get(root)) }
+  }
+
+  expect heap.collect_if_due() is not none and heap.collect_if_due() is none
 }
