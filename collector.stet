@@ -32,8 +32,9 @@ pub fn Heap.collect_if_due(edit self) -> ignorable Report? {
   if @is_due() { @collect() } else { none }
 }
 
-// A quarter of the nursery is kept back for what's allocated before the next chance to collect.
-fn Heap.is_due(self) -> Bool {
+// Whether recent activity calls for a collection. A quarter of the nursery is kept back for what's
+// allocated before the next chance to collect.
+pub fn Heap.is_due(self) -> Bool {
   activity = @nursery_used().words() + @words_in_place + @logged_changes() * words_per_change
   activity * 4 > Int(@nursery_limit - nursery_start) * 3
 }
