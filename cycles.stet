@@ -2,6 +2,9 @@
 
 part of ulterior
 
+// How many objects are being fetched from memory while one is marked.
+const prefetch_distance = 16
+
 // Drains the heap, and then frees every object that no root leads to. Its pause follows the size of
 // the whole heap, so it only ever runs when you call it.
 pub fn Heap.collect_cycles(edit self) -> ignorable Report {
@@ -19,14 +22,21 @@ pub fn Heap.collect_cycles(edit self) -> ignorable Report {
 fn Heap.mark(self) -> BitSet {
   var live = BitSet.new(), unvisited = List<Address>()
   @roots.each_target(object => if live.add(object) { unvisited.push(object) })
-  while unvisited.pop() is some(object) {
+
+  // An object waits in a short queue while its memory is fetched.
+  var fetching = Deque<Address>()
+  loop {
+    while fetching.size < prefetch_distance and unvisited.pop() is some(next) {
+      @memory.prefetch(layout.link_offset(next, 0))
+      fetching.push_back(next)
+    }
+
+    object = fetching.pop_front() else return live
     for index in 0..layout.shape_of(@memory, object).links {
       target = layout.target_of(@memory, object, index)
       if target != null and live.add(target) { unvisited.push(target) }
     }
   }
-
-  live
 }
 
 fn Heap.sweep(edit self, live: BitSet) {
