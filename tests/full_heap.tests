@@ -1,0 +1,53 @@
+// The nursery may only take what the old space is sure to have room for.
+
+import ulterior { Heap, Options, OutOfMemory }
+import ./helpers { chain }
+
+expect "{OutOfMemory { wanted_bytes: 32 }}"
+  == "the heap's capacity_bytes leaves no room for 32 more bytes"
+
+test "a large object takes room away from the nursery's survivors" {
+  var heap = Heap(Options { capacity_bytes: 16_000, nursery_bytes: 16_000 })
+  _ = heap.hold(heap.allocate(bytes: 10_000))
+  var held = 1
+  loop {
+    object = heap.allocate() catch _ { break }
+    _ = heap.hold(object)
+    held += 1
+  }
+
+  expect held > 200 and heap.collect().promoted == held
+}
+
+test "a large object can't take room that the nursery's survivors need" {
+  var heap = Heap(Options { capacity_bytes: 16_000, nursery_bytes: 16_000 })
+  _ = heap.hold(chain(edit heap, 400))
+  expect heap.allocate(bytes: 10_000) fails OutOfMemory { .. }
+  expect heap.collect().promoted == 400
+}
+
+test "an object that fits in no hole is refused at once, and not by the next collection" {
+  var heap = Heap(Options { capacity_bytes: 30_000, nursery_bytes: 16_000 })
+  roots = List.filled_by(10, _ => heap.hold(heap.allocate(bytes: 3000 - 16)))
+  heap.collect()
+  for index in 0..10 by 2 { heap.release(roots[index]) }
+  heap.drain()
+
+  expect heap.allocate(bytes: 3000) fails OutOfMemory { .. }
+  expect heap.allocate(bytes: 3000 - 16) succeeds
+}
+
+test "the nursery is used again once a full trace has made room" {
+  var heap = Heap(Options { capacity_bytes: 8000, nursery_bytes: 4096 })
+  first = heap.allocate(links: 2, bytes: 4000 - 24)
+  second = heap.allocate(links: 2, bytes: 4000 - 24)
+  heap.set_link(first, 0, second)
+  heap.set_link(second, 0, first)
+  root = heap.hold(first)
+  heap.collect()
+  heap.release(root)
+  heap.collect_cycles()
+
+  _ = chain(edit heap, 100)
+  expect not heap.is_due()
+}
