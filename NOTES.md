@@ -17,7 +17,7 @@
 ## Other rules
 - An object becomes old by surviving one collection.
 - An object of over 2 KiB, or one that finds the nursery full, starts in the old space. It's young and uncounted like any other, but isn't copied if it survives.
-- A young object survives if any old object links to it, even one that has just become garbage. It's then freed with that object.
+- A young object survives if any old object links to it, even one that has just become garbage. If nothing else holds it, it's then freed with that object.
 - Room for everything in the nursery is reserved in the old space, where the last 2 KiB of each hole isn't relied on. So a nearly full heap has a smaller nursery, and may refuse an allocation that would fit after a collection.
 - An allocation that doesn't fit does pending freeing until it does, with no budget, before it's refused.
 - Freed memory is reused, but only goes back to the system when the heap is dropped.
