@@ -1,0 +1,171 @@
+// The allocator of the old space. Free chunks are kept in bins by size, and a chunk is merged with
+// its free neighbors as soon as it's given back, so memory that held one size can hold any other.
+//
+// A free chunk stores its own bookkeeping, as u32s:
+//
+//   byte 0        its size in words
+//   byte 4        the next chunk in its bin
+//   byte 8        the previous chunk in its bin
+//   last 4 bytes  its size again, for the neighbor that follows it
+//
+// A chunk of one word has just the sizes. No object fits in it, so it's in no bin.
+
+import bitset { BitSet }
+import ./layout { Address, header_words, null, offset }
+
+// The largest size, in words, that `assured_words` makes its promise for.
+pub const max_small_words = 256
+
+const bin_count = 448
+const next_at = 4
+const previous_at = 8
+
+type ChunkWords = Int where 0 <= it < 1 << 31
+
+// The words from start up to end.
+pub data Span { start: Address, end: Address }
+
+pub fn Span.words(self) -> Int { Int(@end) - Int(@start) }
+
+pub type FreeSpace {
+  first_in_bin: [Address; bin_count],
+  filled_bins: BitSet,
+
+  // The first and last word of each free chunk. An object's data can look like anything, so memory
+  // itself can't say whether a neighbor is free.
+  edges: BitSet,
+
+  // Small objects that add up to this many words are sure to fit, in any order, however scattered
+  // the chunks are.
+  pub readonly assured_words: Int,
+}
+
+pub fn FreeSpace.new(edit memory: [u8], whole: Span) -> FreeSpace {
+  var space = FreeSpace {
+    first_in_bin: [null; bin_count],
+    filled_bins: empty_set(bin_count),
+    edges: empty_set(whole.end),
+    assured_words: 0,
+  }
+
+  space.give_back(edit memory, whole)
+  space
+}
+
+// Returns a set that won't have to grow, in the middle of a pause, for numbers below the limit.
+fn empty_set(limit: Size) -> BitSet { BitSet.of_words(List.filled(limit.ceil_div(64), u64(0))) }
+
+// Takes from `least` to `most` words, out of about the smallest chunk that has `least`. Returns
+// none only if no chunk does.
+pub fn FreeSpace.carve(edit self, edit memory: [u8], least: Int, most: Int) -> Span? {
+  require header_words <= least <= most
+
+  chunk = try @find(memory, try ChunkWords.of(least))
+  @remove(edit memory, chunk)
+  if chunk.words() <= most { return chunk }
+
+  cut = chunk.start + u32(most)
+  @insert(edit memory, Span { start: cut, end: chunk.end })
+  Span { start: chunk.start, end: cut }
+}
+
+// Frees a span that's in use, and returns the free chunk that it has become part of.
+pub fn FreeSpace.give_back(edit self, edit memory: [u8], span: Span) -> ignorable Span {
+  if span.words() == 0 { return span }
+
+  var merged = span
+  if @chunk_before(memory, span.start) is some(before) {
+    @remove(edit memory, before)
+    merged.start = before.start
+  }
+
+  if @chunk_after(memory, span.end) is some(after) {
+    @remove(edit memory, after)
+    merged.end = after.end
+  }
+
+  @insert(edit memory, merged)
+  merged
+}
+
+// Returns the free chunk that starts at a boundary, which is an end of a span or of the space.
+pub fn FreeSpace.chunk_after(self, memory: [u8], boundary: Address) -> Span? {
+  if @edges.has(boundary) { chunk_at(memory, boundary) } else { none }
+}
+
+fn FreeSpace.chunk_before(self, memory: [u8], boundary: Address) -> Span? {
+  if not @edges.has(Int(boundary) - 1) { return none }
+  Span { start: boundary - memory.load_le32(offset(boundary) - 4), end: boundary }
+}
+
+fn chunk_at(memory: [u8], start: Address) -> Span {
+  Span { start, end: start + memory.load_le32(offset(start)) }
+}
+
+// Each size below 32 words has its own bin, and after that each doubling has 16.
+fn bin_of(words: ChunkWords) -> Int {
+  if words < 32 { return words }
+  shift = words.bit_width() - 5
+  shift * 16 + (words >> shift)
+}
+
+fn FreeSpace.find(self, memory: [u8], words: ChunkWords) -> Span? {
+  bin = bin_of(words)
+  var candidate = @first_in_bin[bin]
+  if candidate != null and chunk_at(memory, candidate).words() >= words {
+    return chunk_at(memory, candidate)
+  }
+
+  if @filled_bins.first_from(bin + 1) is some(larger) {
+    return chunk_at(memory, @first_in_bin[larger])
+  }
+
+  // Searching a bin can take long, so it's only done when the alternative is to refuse.
+  while candidate != null {
+    chunk = chunk_at(memory, candidate)
+    if chunk.words() >= words { return chunk }
+    candidate = memory.load_le32(offset(candidate) + next_at)
+  }
+
+  none
+}
+
+// How much of a chunk small objects are sure to fill. The rest may be too short for the next one.
+fn assured_part(chunk: Span) -> Int { max(0, chunk.words() - (max_small_words - 1)) }
+
+fn FreeSpace.insert(edit self, edit memory: [u8], chunk: Span) {
+  memory.store_le32(offset(chunk.start), u32(chunk.words()))
+  memory.store_le32(offset(chunk.end) - 4, u32(chunk.words()))
+  @edges.add(chunk.start)
+  @edges.add(chunk.end - 1)
+  @assured_words += assured_part(chunk)
+  if chunk.words() < header_words { return }
+
+  bin = bin_of(chunk.words())
+  next = replace(edit @first_in_bin[bin], chunk.start)
+  memory.store_le32(offset(chunk.start) + next_at, next)
+  memory.store_le32(offset(chunk.start) + previous_at, null)
+  if next == null {
+    @filled_bins.add(bin)
+  } else {
+    memory.store_le32(offset(next) + previous_at, chunk.start)
+  }
+}
+
+fn FreeSpace.remove(edit self, edit memory: [u8], chunk: Span) {
+  @edges.remove(chunk.start)
+  @edges.remove(chunk.end - 1)
+  @assured_words -= assured_part(chunk)
+  if chunk.words() < header_words { return }
+
+  next = memory.load_le32(offset(chunk.start) + next_at)
+  previous = memory.load_le32(offset(chunk.start) + previous_at)
+  if next != null { memory.store_le32(offset(next) + previous_at, previous) }
+  if previous != null {
+    memory.store_le32(offset(previous) + next_at, next)
+  } else {
+    bin = bin_of(chunk.words())
+    @first_in_bin[bin] = next
+    if next == null { @filled_bins.remove(bin) }
+  }
+}
