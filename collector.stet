@@ -58,9 +58,22 @@ pub fn Heap.collect(edit self) -> ignorable Report {
 
 fn Heap.apply_increases(edit self, edit report: Report) {
   var run = Span { start: null, end: null }
-  for at in 0..@roots.changes.size { @settle_root(edit run, at) }
-  for at in 0..@changed_links.size { @settle_link(edit run, at) }
+  for at in 0..@roots.changes.size {
+    @settle_root(edit run, at)
+    @scan_survivors(edit run, edit report)
+  }
 
+  for at in 0..@changed_links.size {
+    @settle_link(edit run, at)
+    @scan_survivors(edit run, edit report)
+  }
+
+  @free_space.give_back(edit @memory, run)
+}
+
+// This follows each change, so that an object's children are copied to just after it, where `link`
+// prefetches them.
+fn Heap.scan_survivors(edit self, edit run: Span, edit report: Report) {
   while @unscanned.pop() is some(survivor) {
     shape = layout.shape_of(@memory, survivor)
     for index in 0..shape.links { @count_link(edit run, survivor, index) }
@@ -69,8 +82,6 @@ fn Heap.apply_increases(edit self, edit report: Report) {
     @old_objects += 1
     @old_bytes += shape.words() * word_bytes
   }
-
-  @free_space.give_back(edit @memory, run)
 }
 
 fn Heap.settle_root(edit self, edit run: Span, at: Int) {

@@ -16,6 +16,7 @@ import ./core/roots { RootTable }
 const addressable_bytes = 16 << 30
 
 const nursery_start: Address = 1
+const cache_line_bytes = 64
 
 pub data Options {
   // The room for all that's alive at once. The system supplies its pages as they're first used.
@@ -152,7 +153,15 @@ pub fn Heap.link_slots(self, object: Ref) -> Length {
 pub fn Heap.link(self, object: Ref, index: Int) -> Ref? {
   owner = @address_of(object)
   target = layout.target_of(@memory, owner, @link_index(owner, index))
-  if target == null { none } else { @ref_to(target) }
+  if target == null { return none }
+  if target >= @old_space.start { @prefetch_after(target) }
+  @ref_to(target)
+}
+
+// An old object's data comes next in memory, and often its first child too. Fetching them with its
+// header makes one wait for memory out of two or three.
+fn Heap.prefetch_after(self, object: Address) {
+  for line in 1..=3 { @memory.prefetch(offset(object) + line * cache_line_bytes) }
 }
 
 // Changes no count. The first write to a link of an old object is logged for the next collection.
