@@ -133,7 +133,7 @@ fn Heap.evacuate(edit self, edit run: Span, object: Address) -> Address {
 
   home = run.start
   run.start += u32(words)
-  @memory.copy_items(offset(object), offset(home), words * word_bytes)
+  @memory.bytes.copy_items(offset(object), offset(home), words * word_bytes)
   layout.set_status(edit @memory, object, home)
   home
 }
@@ -147,7 +147,7 @@ fn Heap.increase(edit self, object: Address, amount: u64) {
 
 // Whatever is still young is garbage. Its links were never counted, so there's nothing to undo.
 fn Heap.discard_young(edit self) {
-  @memory[offset(nursery_start)..offset(@nursery_next)].fill(0)
+  @memory.bytes[offset(nursery_start)..offset(@nursery_next)].fill(0)
   @nursery_next = nursery_start
 
   @words_in_place = 0

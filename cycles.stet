@@ -27,7 +27,7 @@ fn Heap.mark(self) -> BitSet {
   var fetching = Deque<Address>()
   loop {
     while fetching.size < prefetch_distance and unvisited.pop() is some(next) {
-      @memory.prefetch(layout.link_offset(next, 0))
+      @memory.bytes.prefetch(layout.link_offset(next, 0))
       fetching.push_back(next)
     }
 
@@ -41,7 +41,7 @@ fn Heap.mark(self) -> BitSet {
 
 fn Heap.sweep(edit self, live: BitSet) {
   var at = @old_space.start
-  while at < @old_space.end {
+  while at < @free_space.tail.start {
     if @free_space.chunk_after(@memory, at) is some(chunk) {
       at = chunk.end
       continue

@@ -10,6 +10,7 @@ part collector, freeing, cycles
 import bitset { BitSet }
 import ./core/free_space { FreeSpace, Span, max_small_words }
 import ./core/layout { Address, Dying, Shape, null, offset, word_bytes }
+import ./core/memory { Memory }
 import ./core/roots { RootTable }
 
 // An address has 31 bits, and counts words.
@@ -56,7 +57,7 @@ type LinkChange { owner: Address, index: u32, previous: Address }
 
 pub unique type Heap {
   // The null word, the nursery and then the old space. The nursery is zeroed from nursery_next on.
-  memory: List<u8>,
+  memory: Memory,
   old_space: Span,
   free_space: FreeSpace,
   roots: RootTable = RootTable.new(),
@@ -83,9 +84,13 @@ pub unique type Heap {
 pub fn Heap.new(options: Options = Options {}) -> Heap {
   start = nursery_start + u32(options.nursery_bytes / word_bytes)
   old_space = Span { start, end: start + u32(options.capacity_bytes / word_bytes) }
-  var memory = List.filled(offset(old_space.end), u8(0))
-  space = FreeSpace.new(edit memory, old_space)
-  var heap = Heap { memory, old_space, free_space: space, free_steps: options.free_steps }
+  var heap = Heap {
+    memory: Memory.new(old_space.start, old_space.end),
+    old_space,
+    free_space: FreeSpace.new(old_space),
+    free_steps: options.free_steps,
+  }
+
   heap.update_nursery_limit()
   heap
 }
@@ -109,7 +114,7 @@ fn Heap.allocate_in_nursery(edit self, words: Int) -> Address? {
 // as young as any other, but if it survives, it stays where it is.
 fn Heap.allocate_in_place(edit self, words: Int) -> Address {
   span = @make_room(words)
-  @memory[offset(span.start)..offset(span.end)].fill(0)
+  @memory.bytes[offset(span.start)..offset(span.end)].fill(0)
   @young_in_place.push(span)
   @words_in_place += words
   span.start
@@ -129,7 +134,7 @@ fn Heap.make_room(edit self, words: Int) -> Span {
 // Takes words from the old space, unless the nursery's objects might need them.
 fn Heap.carve_unreserved(edit self, words: Int) -> Span? {
   span = try @free_space.carve(edit @memory, words, words)
-  if @free_space.assured_words < @nursery_used().words() {
+  if @free_space.assured_words() < @nursery_used().words() {
     @free_space.give_back(edit @memory, span)
     return none
   }
@@ -141,7 +146,7 @@ fn Heap.carve_unreserved(edit self, words: Int) -> Span? {
 fn Heap.nursery_used(self) -> Span { Span { start: nursery_start, end: @nursery_next } }
 
 fn Heap.update_nursery_limit(edit self) {
-  @nursery_limit = min(@old_space.start, nursery_start + u32(@free_space.assured_words))
+  @nursery_limit = min(@old_space.start, nursery_start + u32(@free_space.assured_words()))
 }
 
 // How many links an object has, including empty ones.
@@ -161,7 +166,9 @@ pub fn Heap.link(self, object: Ref, index: Int) -> Ref? {
 // An old object's data comes next in memory, and often its first child too. Fetching them with its
 // header makes one wait for memory out of two or three.
 fn Heap.prefetch_after(self, object: Address) {
-  for line in 1..=3 { @memory.prefetch(offset(object) + line * cache_line_bytes) }
+  for line in 1..=3 {
+    @memory.bytes.prefetch(offset(object) + line * cache_line_bytes)
+  }
 }
 
 // Changes no count. The first write to a link of an old object is logged for the next collection.
@@ -187,7 +194,7 @@ pub fn Heap.bytes(self, object: Ref) -> edit [u8] {
   address = @address_of(object)
   shape = layout.shape_of(@memory, address)
   start = layout.data_offset(address, shape)
-  @memory[start..start + Int(shape.bytes)]
+  @memory.bytes[start..start + Int(shape.bytes)]
 }
 
 // Keeps an object alive, with all that it leads to, until the Root is released.

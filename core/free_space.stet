@@ -9,9 +9,13 @@
 //   last 4 bytes  its size again, for the neighbor that follows it
 //
 // A chunk of one word has just the sizes. No object fits in it, so it's in no bin.
+//
+// The free words at the end of the space, its tail, are in no bin either, and store nothing. So the
+// memory for them needn't exist until they're taken.
 
 import bitset { BitSet }
 import ./layout { Address, header_words, null, offset }
+import ./memory { Memory }
 
 // The largest size, in words, that `assured_words` makes its promise for.
 pub const max_small_words = 256
@@ -35,32 +39,32 @@ pub type FreeSpace {
   // itself can't say whether a neighbor is free.
   edges: BitSet,
 
-  // Small objects that add up to this many words are sure to fit, in any order, however scattered
-  // the chunks are.
-  pub readonly assured_words: Int,
+  pub readonly tail: Span,
+  assured_in_bins: Int = 0,
 }
 
-pub fn FreeSpace.new(edit memory: [u8], whole: Span) -> FreeSpace {
-  var space = FreeSpace {
+pub fn FreeSpace.new(whole: Span) -> FreeSpace {
+  FreeSpace {
     first_in_bin: [null; bin_count],
     filled_bins: empty_set(bin_count),
     edges: empty_set(whole.end),
-    assured_words: 0,
+    tail: whole,
   }
-
-  space.give_back(edit memory, whole)
-  space
 }
+
+// Small objects that add up to this many words are sure to fit, in any order, however scattered the
+// chunks are.
+pub fn FreeSpace.assured_words(self) -> Int { @assured_in_bins + assured_part(@tail) }
 
 // Returns a set that won't have to grow, in the middle of a pause, for numbers below the limit.
 fn empty_set(limit: Size) -> BitSet { BitSet.of_words(List.filled(limit.ceil_div(64), u64(0))) }
 
-// Takes from `least` to `most` words, out of about the smallest chunk that has `least`. Returns
-// none only if no chunk does.
-pub fn FreeSpace.carve(edit self, edit memory: [u8], least: Int, most: Int) -> Span? {
+// Takes from `least` to `most` words, out of about the smallest chunk that has `least`, or else out
+// of the tail. Returns none only if neither has that many.
+pub fn FreeSpace.carve(edit self, edit memory: Memory, least: Int, most: Int) -> Span? {
   require header_words <= least <= most
 
-  chunk = try @find(memory, try ChunkWords.of(least))
+  chunk = @find(memory, try ChunkWords.of(least)) else return @carve_tail(edit memory, least, most)
   @remove(edit memory, chunk)
   if chunk.words() <= most { return chunk }
 
@@ -69,14 +73,27 @@ pub fn FreeSpace.carve(edit self, edit memory: [u8], least: Int, most: Int) -> S
   Span { start: chunk.start, end: cut }
 }
 
+fn FreeSpace.carve_tail(edit self, edit memory: Memory, least: Int, most: Int) -> Span? {
+  if @tail.words() < least { return none }
+  span = Span { start: @tail.start, end: @tail.start + u32(min(most, @tail.words())) }
+  @tail.start = span.end
+  memory.extend_to(span.end)
+  span
+}
+
 // Frees a span that's in use, and returns the free chunk that it has become part of.
-pub fn FreeSpace.give_back(edit self, edit memory: [u8], span: Span) -> ignorable Span {
+pub fn FreeSpace.give_back(edit self, edit memory: Memory, span: Span) -> ignorable Span {
   if span.words() == 0 { return span }
 
   var merged = span
   if @chunk_before(memory, span.start) is some(before) {
     @remove(edit memory, before)
     merged.start = before.start
+  }
+
+  if span.end == @tail.start {
+    @tail.start = merged.start
+    return @tail
   }
 
   if @chunk_after(memory, span.end) is some(after) {
@@ -89,17 +106,17 @@ pub fn FreeSpace.give_back(edit self, edit memory: [u8], span: Span) -> ignorabl
 }
 
 // Returns the free chunk that starts at a boundary, which is an end of a span or of the space.
-pub fn FreeSpace.chunk_after(self, memory: [u8], boundary: Address) -> Span? {
+pub fn FreeSpace.chunk_after(self, memory: Memory, boundary: Address) -> Span? {
   if @edges.has(boundary) { chunk_at(memory, boundary) } else { none }
 }
 
-fn FreeSpace.chunk_before(self, memory: [u8], boundary: Address) -> Span? {
+fn FreeSpace.chunk_before(self, memory: Memory, boundary: Address) -> Span? {
   if not @edges.has(Int(boundary) - 1) { return none }
-  Span { start: boundary - memory.load_le32(offset(boundary) - 4), end: boundary }
+  Span { start: boundary - memory.bytes.load_le32(offset(boundary) - 4), end: boundary }
 }
 
-fn chunk_at(memory: [u8], start: Address) -> Span {
-  Span { start, end: start + memory.load_le32(offset(start)) }
+fn chunk_at(memory: Memory, start: Address) -> Span {
+  Span { start, end: start + memory.bytes.load_le32(offset(start)) }
 }
 
 // Each size below 32 words has its own bin, and after that each doubling has 16.
@@ -111,7 +128,7 @@ fn bin_of(words: ChunkWords) -> Int {
   shift * 16 + (words >> shift)
 }
 
-fn FreeSpace.find(self, memory: [u8], words: ChunkWords) -> Span? {
+fn FreeSpace.find(self, memory: Memory, words: ChunkWords) -> Span? {
   bin = bin_of(words)
   var candidate = @first_in_bin[bin]
   if candidate != null and chunk_at(memory, candidate).words() >= words {
@@ -123,10 +140,11 @@ fn FreeSpace.find(self, memory: [u8], words: ChunkWords) -> Span? {
   }
 
   // Searching a bin can take long, so it's only done when the alternative is to refuse.
+  if @tail.words() >= words { return none }
   while candidate != null {
     chunk = chunk_at(memory, candidate)
     if chunk.words() >= words { return chunk }
-    candidate = memory.load_le32(offset(candidate) + next_at)
+    candidate = memory.bytes.load_le32(offset(candidate) + next_at)
   }
 
   none
@@ -135,36 +153,39 @@ fn FreeSpace.find(self, memory: [u8], words: ChunkWords) -> Span? {
 // How much of a chunk small objects are sure to fill. The rest may be too short for the next one.
 fn assured_part(chunk: Span) -> Int { max(0, chunk.words() - (max_small_words - 1)) }
 
-fn FreeSpace.insert(edit self, edit memory: [u8], chunk: Span) {
-  memory.store_le32(offset(chunk.start), u32(chunk.words()))
-  memory.store_le32(offset(chunk.end) - 4, u32(chunk.words()))
+fn FreeSpace.insert(edit self, edit memory: Memory, chunk: Span) {
+  memory.bytes.store_le32(offset(chunk.start), u32(chunk.words()))
+  memory.bytes.store_le32(offset(chunk.end) - 4, u32(chunk.words()))
   @edges.add(chunk.start)
   @edges.add(chunk.end - 1)
-  @assured_words += assured_part(chunk)
+  @assured_in_bins += assured_part(chunk)
   if chunk.words() < header_words { return }
 
   bin = bin_of(chunk.words())
   next = replace(edit @first_in_bin[bin], chunk.start)
-  memory.store_le32(offset(chunk.start) + next_at, next)
-  memory.store_le32(offset(chunk.start) + previous_at, null)
+  memory.bytes.store_le32(offset(chunk.start) + next_at, next)
+  memory.bytes.store_le32(offset(chunk.start) + previous_at, null)
   if next == null {
     @filled_bins.add(bin)
   } else {
-    memory.store_le32(offset(next) + previous_at, chunk.start)
+    memory.bytes.store_le32(offset(next) + previous_at, chunk.start)
   }
 }
 
-fn FreeSpace.remove(edit self, edit memory: [u8], chunk: Span) {
+fn FreeSpace.remove(edit self, edit memory: Memory, chunk: Span) {
   @edges.remove(chunk.start)
   @edges.remove(chunk.end - 1)
-  @assured_words -= assured_part(chunk)
+  @assured_in_bins -= assured_part(chunk)
   if chunk.words() < header_words { return }
 
-  next = memory.load_le32(offset(chunk.start) + next_at)
-  previous = memory.load_le32(offset(chunk.start) + previous_at)
-  if next != null { memory.store_le32(offset(next) + previous_at, previous) }
+  next = memory.bytes.load_le32(offset(chunk.start) + next_at)
+  previous = memory.bytes.load_le32(offset(chunk.start) + previous_at)
+  if next != null {
+    memory.bytes.store_le32(offset(next) + previous_at, previous)
+  }
+
   if previous != null {
-    memory.store_le32(offset(previous) + next_at, next)
+    memory.bytes.store_le32(offset(previous) + next_at, next)
   } else {
     bin = bin_of(chunk.words())
     @first_in_bin[bin] = next

@@ -1,19 +1,17 @@
 import random
 
 // An allocator, and the spans that it has handed out.
-type Arena { memory: List<u8>, space: FreeSpace, whole: Span, used: List<Span> = [] }
+type Arena { memory: Memory, space: FreeSpace, whole: Span, used: List<Span> = [] }
 
 fn Arena.new(words: u32) -> Arena {
   whole = Span { start: 1, end: 1 + words }
-  var memory = List.filled(offset(whole.end), u8(0))
-  space = FreeSpace.new(edit memory, whole)
-  Arena { memory, space, whole }
+  Arena { memory: Memory.new(whole.start, whole.end), space: FreeSpace.new(whole), whole }
 }
 
 // Overwrites what it's given, as an object would.
 fn Arena.carve(edit self, least: Int, most: Int) -> Span? {
   span = try @space.carve(edit @memory, least, most)
-  @memory[offset(span.start)..offset(span.end)].fill(0xff)
+  @memory.bytes[offset(span.start)..offset(span.end)].fill(0xff)
   @used.push(span)
   span
 }
@@ -50,7 +48,7 @@ test "spans never overlap, and one is refused only if no gap fits it" (seed: u32
 
     gaps = arena.gaps()
     expect gaps.all(gap => gap >= 0)
-    expect arena.space.assured_words == gaps.sum(gap => max(0, gap - 255))
+    expect arena.space.assured_words() == gaps.sum(gap => max(0, gap - 255))
   }
 
   while not arena.used.is_empty() { arena.give_back(rng.below(arena.used.size)) }
@@ -62,7 +60,7 @@ test "small objects fit in the assured words of a scattered space" (seed: u32) {
   while arena.carve(2, 2 + rng.below(600)) is not none {}
   for _ in 0..arena.used.size / 2 { arena.give_back(rng.below(arena.used.size)) }
 
-  var left = arena.space.assured_words
+  var left = arena.space.assured_words()
   while left >= 2 {
     words = min(left, max_small_words - rng.below(100))
     expect arena.carve(words, words) is not none
@@ -71,8 +69,8 @@ test "small objects fit in the assured words of a scattered space" (seed: u32) {
 }
 
 test "a chunk that fits is found behind a smaller one in its bin" {
-  var arena = Arena.new(100 + 2 + 103)
-  for words in [100, 2, 103] { _ = arena.carve(words, words) }
+  var arena = Arena.new(100 + 2 + 103 + 2)
+  for words in [100, 2, 103, 2] { _ = arena.carve(words, words) }
   arena.give_back(2)
   arena.give_back(0)
   expect bin_of(100) == bin_of(103)

@@ -12,6 +12,8 @@
 //   while it's old       its count of links in the low half, and of roots in the high half
 //   while it's dying     a Dying
 
+import ./memory { Memory }
+
 pub const word_bytes = 8
 pub const header_words = 2
 
@@ -59,50 +61,50 @@ pub fn data_offset(object: Address, shape: Shape) -> Int {
   link_offset(object, shape.links)
 }
 
-pub fn shape_of(memory: [u8], object: Address) -> Shape {
-  both = memory.load_le64(offset(object) + word_bytes)
+pub fn shape_of(memory: Memory, object: Address) -> Shape {
+  both = memory.bytes.load_le64(offset(object) + word_bytes)
   Shape { links: u32.wrap(both), bytes: u32(both >> 32) }
 }
 
-pub fn set_shape(edit memory: [u8], object: Address, shape: Shape) {
-  memory.store_le64(offset(object) + word_bytes, u64(shape.links) | (u64(shape.bytes) << 32))
+pub fn set_shape(edit memory: Memory, object: Address, shape: Shape) {
+  memory.bytes.store_le64(offset(object) + word_bytes, u64(shape.links) | (u64(shape.bytes) << 32))
 }
 
-pub fn status_of(memory: [u8], object: Address) -> u64 { memory.load_le64(offset(object)) }
+pub fn status_of(memory: Memory, object: Address) -> u64 { memory.bytes.load_le64(offset(object)) }
 
-pub fn set_status(edit memory: [u8], object: Address, status: u64) {
-  memory.store_le64(offset(object), status)
+pub fn set_status(edit memory: Memory, object: Address, status: u64) {
+  memory.bytes.store_le64(offset(object), status)
 }
 
 // Counts only change in the collector, so an old object that the program can reach always has one.
-pub fn is_old(memory: [u8], object: Address) -> Bool { status_of(memory, object) != 0 }
+pub fn is_old(memory: Memory, object: Address) -> Bool { status_of(memory, object) != 0 }
 
 // An old object that nothing holds waits on a stack to be freed. The stack is threaded through the
 // objects, so it needs no memory however deep it gets.
 pub data Dying { next: Address, links_done: u32 }
 
-pub fn dying_of(memory: [u8], object: Address) -> Dying {
+pub fn dying_of(memory: Memory, object: Address) -> Dying {
   status = status_of(memory, object)
   Dying { next: u32.wrap(status), links_done: u32(status >> 32) }
 }
 
-pub fn set_dying(edit memory: [u8], object: Address, dying: Dying) {
+pub fn set_dying(edit memory: Memory, object: Address, dying: Dying) {
   set_status(edit memory, object, u64(dying.next) | (u64(dying.links_done) << 32))
 }
 
-pub fn target_of(memory: [u8], object: Address, index: u32) -> Address {
-  memory.load_le32(link_offset(object, index)) & ~logged_bit
+pub fn target_of(memory: Memory, object: Address, index: u32) -> Address {
+  memory.bytes.load_le32(link_offset(object, index)) & ~logged_bit
 }
 
-pub fn is_logged(memory: [u8], object: Address, index: u32) -> Bool {
-  (memory.load_le32(link_offset(object, index)) & logged_bit) != 0
+pub fn is_logged(memory: Memory, object: Address, index: u32) -> Bool {
+  (memory.bytes.load_le32(link_offset(object, index)) & logged_bit) != 0
 }
 
 // Writes a link, and leaves it marked as not logged.
-pub fn set_target(edit memory: [u8], object: Address, index: u32, target: Address) {
-  memory.store_le32(link_offset(object, index), target)
+pub fn set_target(edit memory: Memory, object: Address, index: u32, target: Address) {
+  memory.bytes.store_le32(link_offset(object, index), target)
 }
 
-pub fn set_logged_target(edit memory: [u8], object: Address, index: u32, target: Address) {
-  memory.store_le32(link_offset(object, index), target | logged_bit)
+pub fn set_logged_target(edit memory: Memory, object: Address, index: u32, target: Address) {
+  memory.bytes.store_le32(link_offset(object, index), target | logged_bit)
 }

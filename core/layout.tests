@@ -3,8 +3,8 @@ expect Shape { links: 1, bytes: 4 }.words() == 3
 expect Shape { links: 1, bytes: 5 }.words() == 4
 
 test "a shape reads back, and leaves the words around it alone" (shape: Shape) {
-  var memory = List.filled(32, u8(0))
+  var memory = Memory.new(0, 4)
   set_shape(edit memory, 1, shape)
   expect shape_of(memory, 1) == shape
-  expect memory[..16].all(byte => byte == 0) and memory[24..].all(byte => byte == 0)
+  expect memory.bytes[..16].all(byte => byte == 0) and memory.bytes[24..].all(byte => byte == 0)
 }
