@@ -76,6 +76,7 @@ fn Heap.apply_increases(edit self, edit report: Report) {
 fn Heap.scan_survivors(edit self, edit run: Span, edit report: Report) {
   while @unscanned.pop() is some(survivor) {
     shape = layout.shape_of(@memory, survivor)
+    if shape.links > 0 { @memory.set_tag(survivor, linking) }
     for index in 0..shape.links { @count_link(edit run, survivor, index) }
     report.promoted += 1
     report.scanned_links += shape.links

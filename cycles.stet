@@ -1,9 +1,15 @@
 // The full trace, which frees what counting can't: old objects that hold each other in a cycle.
+//
+// It marks and sweeps by tags, and only the objects that have links. The others can't be in a
+// cycle, so their counts free them along with whatever holds them.
 
 part of ulterior
 
-// How many objects are being fetched from memory while one is marked.
-const prefetch_distance = 16
+// How many objects are being fetched from memory while one is scanned.
+const prefetch_distance = 32
+
+// A wide object is scanned this many links at a time, so that its targets aren't all on the stack.
+const links_per_turn = 1024
 
 // Drains the heap, and then frees every object that no root leads to. Its pause follows the size of
 // the whole heap, so it only ever runs when you call it.
@@ -12,53 +18,62 @@ pub fn Heap.collect_cycles(edit self) -> ignorable Report {
   var report = @drain()
 
   objects_before = @old_objects
-  @sweep(@mark())
+  @mark()
+  @sweep()
   report.freed += objects_before - @old_objects
-  @update_nursery_limit()
   report
 }
 
-// Returns the addresses of the objects that a root leads to.
-fn Heap.mark(self) -> BitSet {
-  var live = BitSet.new(), unvisited = List<Address>()
-  @roots.each_target(object => if live.add(object) { unvisited.push(object) })
+// The links of an object that are yet to be scanned.
+type Unscanned { owner: Address, first_link: u32 }
 
-  // An object waits in a short queue while its memory is fetched.
-  var fetching = Deque<Address>()
+// Marks each object that has links, if a root leads to it.
+fn Heap.mark(edit self) {
+  var found = List<Address>(), unfinished = List<Unscanned>()
+  @roots.each_target(object => reach(edit @memory, edit found, object))
+
+  // An object waits in a ring while its memory is fetched.
+  var fetching = [null; prefetch_distance], added: Size = 0, taken: Size = 0
   loop {
-    while fetching.size < prefetch_distance and unvisited.pop() is some(next) {
-      @memory.bytes.prefetch(layout.link_offset(next, 0))
-      fetching.push_back(next)
+    while added - taken < prefetch_distance and found.pop() is some(object) {
+      @memory.bytes.prefetch(offset(object))
+      @memory.bytes.prefetch(offset(object) + 24)
+      fetching[added % prefetch_distance] = object
+      added += 1
     }
 
-    object = fetching.pop_front() else return live
-    for index in 0..layout.shape_of(@memory, object).links {
-      target = layout.target_of(@memory, object, index)
-      if target != null and live.add(target) { unvisited.push(target) }
+    var next = Unscanned { owner: fetching[taken % prefetch_distance], first_link: 0 }
+    if taken < added { taken += 1 } else { next = unfinished.pop() else return }
+
+    var end = layout.shape_of(@memory, next.owner).links
+    if end - next.first_link > links_per_turn {
+      end = next.first_link + links_per_turn
+      unfinished.push(Unscanned { ..next, first_link: end })
+    }
+
+    for index in next.first_link..end {
+      reach(edit @memory, edit found, layout.target_of(@memory, next.owner, index))
     }
   }
 }
 
-fn Heap.sweep(edit self, live: BitSet) {
-  var at = @old_space.start
-  while at < @free_space.tail.start {
-    if @free_space.chunk_after(@memory, at) is some(chunk) {
-      at = chunk.end
-      continue
-    }
-
-    shape = layout.shape_of(@memory, at)
-    if live.has(at) {
-      at += u32(shape.words())
-      continue
-    }
-
-    // Only live targets are touched, since the others may have been freed already.
-    for index in 0..shape.links {
-      target = layout.target_of(@memory, at, index)
-      if live.has(target) { @decrease(target, layout.one_link) }
-    }
-
-    at = @free_object(at, shape).end
+fn reach(edit memory: Memory, edit found: List<Address>, object: Address) {
+  if memory.tag(object) == linking {
+    memory.set_tag(object, marked)
+    found.push(object)
   }
+}
+
+// Empties the links of each unmarked object. That breaks its cycles, and counting does the rest.
+fn Heap.sweep(edit self) {
+  var at = @old_space.start, unreported = Report {}
+  while @memory.find_linking(at, @free_space.tail.start) is some(garbage) {
+    links = layout.shape_of(@memory, garbage).links
+    @let_go(garbage, 0, links)
+    for index in 0..links { layout.set_target(edit @memory, garbage, index, null) }
+    @free_dying(Int.max_value(), edit unreported)
+    at = garbage + 1
+  }
+
+  @memory.unmark_all()
 }

@@ -67,8 +67,8 @@ fn Heap.let_go(edit self, owner: Address, first_link: u32, end: u32) {
   }
 }
 
-// Returns the free chunk that the object has become part of.
-fn Heap.free_object(edit self, object: Address, shape: Shape) -> ignorable Span {
+fn Heap.free_object(edit self, object: Address, shape: Shape) {
+  @memory.set_tag(object, untagged)
   @old_objects -= 1
   @old_bytes -= shape.words() * word_bytes
   @free_space.give_back(edit @memory, Span { start: object, end: object + u32(shape.words()) })

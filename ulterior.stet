@@ -7,10 +7,9 @@ pub module
 
 part collector, freeing, cycles
 
-import bitset { BitSet }
 import ./core/free_space { FreeSpace, Span, max_small_words }
 import ./core/layout { Address, Dying, Shape, null, offset, word_bytes }
-import ./core/memory { Memory }
+import ./core/memory { Memory, linking, marked, untagged }
 import ./core/roots { RootTable }
 
 // An address has 31 bits, and counts words.

@@ -8,14 +8,15 @@
 //   byte 8        the previous chunk in its bin
 //   last 4 bytes  its size again, for the neighbor that follows it
 //
-// A chunk of one word has just the sizes. No object fits in it, so it's in no bin.
+// A chunk of one word has just the sizes. No object fits in it, so it's in no bin. The first and
+// last word of every chunk are tagged `free_edge`.
 //
 // The free words at the end of the space, its tail, are in no bin either, and store nothing. So the
 // memory for them needn't exist until they're taken.
 
 import bitset { BitSet }
 import ./layout { Address, header_words, null, offset }
-import ./memory { Memory }
+import ./memory { Memory, free_edge, untagged }
 
 // The largest size, in words, that `assured_words` makes its promise for.
 pub const max_small_words = 256
@@ -35,29 +36,17 @@ pub type FreeSpace {
   first_in_bin: [Address; bin_count],
   filled_bins: BitSet,
 
-  // The first and last word of each free chunk. An object's data can look like anything, so memory
-  // itself can't say whether a neighbor is free.
-  edges: BitSet,
-
   pub readonly tail: Span,
   assured_in_bins: Int = 0,
 }
 
 pub fn FreeSpace.new(whole: Span) -> FreeSpace {
-  FreeSpace {
-    first_in_bin: [null; bin_count],
-    filled_bins: empty_set(bin_count),
-    edges: empty_set(whole.end),
-    tail: whole,
-  }
+  FreeSpace { first_in_bin: [null; bin_count], filled_bins: BitSet.new(), tail: whole }
 }
 
 // Small objects that add up to this many words are sure to fit, in any order, however scattered the
 // chunks are.
 pub fn FreeSpace.assured_words(self) -> Int { @assured_in_bins + assured_part(@tail) }
-
-// Returns a set that won't have to grow, in the middle of a pause, for numbers below the limit.
-fn empty_set(limit: Size) -> BitSet { BitSet.of_words(List.filled(limit.ceil_div(64), u64(0))) }
 
 // Takes from `least` to `most` words, out of about the smallest chunk that has `least`, or else out
 // of the tail. Returns none only if neither has that many.
@@ -81,37 +70,35 @@ fn FreeSpace.carve_tail(edit self, edit memory: Memory, least: Int, most: Int) -
   span
 }
 
-// Frees a span that's in use, and returns the free chunk that it has become part of.
-pub fn FreeSpace.give_back(edit self, edit memory: Memory, span: Span) -> ignorable Span {
-  if span.words() == 0 { return span }
+// Frees a span that's in use, and has no tags.
+pub fn FreeSpace.give_back(edit self, edit memory: Memory, span: Span) {
+  if span.words() == 0 { return }
 
   var merged = span
-  if @chunk_before(memory, span.start) is some(before) {
+  if chunk_before(memory, span.start) is some(before) {
     @remove(edit memory, before)
     merged.start = before.start
   }
 
   if span.end == @tail.start {
     @tail.start = merged.start
-    return @tail
+    return
   }
 
-  if @chunk_after(memory, span.end) is some(after) {
+  if chunk_after(memory, span.end) is some(after) {
     @remove(edit memory, after)
     merged.end = after.end
   }
 
   @insert(edit memory, merged)
-  merged
 }
 
-// Returns the free chunk that starts at a boundary, which is an end of a span or of the space.
-pub fn FreeSpace.chunk_after(self, memory: Memory, boundary: Address) -> Span? {
-  if @edges.has(boundary) { chunk_at(memory, boundary) } else { none }
+fn chunk_after(memory: Memory, boundary: Address) -> Span? {
+  if memory.tag(boundary) == free_edge { chunk_at(memory, boundary) } else { none }
 }
 
-fn FreeSpace.chunk_before(self, memory: Memory, boundary: Address) -> Span? {
-  if not @edges.has(Int(boundary) - 1) { return none }
+fn chunk_before(memory: Memory, boundary: Address) -> Span? {
+  if memory.tag(boundary - 1) != free_edge { return none }
   Span { start: boundary - memory.bytes.load_le32(offset(boundary) - 4), end: boundary }
 }
 
@@ -156,8 +143,8 @@ fn assured_part(chunk: Span) -> Int { max(0, chunk.words() - (max_small_words - 
 fn FreeSpace.insert(edit self, edit memory: Memory, chunk: Span) {
   memory.bytes.store_le32(offset(chunk.start), u32(chunk.words()))
   memory.bytes.store_le32(offset(chunk.end) - 4, u32(chunk.words()))
-  @edges.add(chunk.start)
-  @edges.add(chunk.end - 1)
+  memory.set_tag(chunk.start, free_edge)
+  memory.set_tag(chunk.end - 1, free_edge)
   @assured_in_bins += assured_part(chunk)
   if chunk.words() < header_words { return }
 
@@ -173,8 +160,8 @@ fn FreeSpace.insert(edit self, edit memory: Memory, chunk: Span) {
 }
 
 fn FreeSpace.remove(edit self, edit memory: Memory, chunk: Span) {
-  @edges.remove(chunk.start)
-  @edges.remove(chunk.end - 1)
+  memory.set_tag(chunk.start, untagged)
+  memory.set_tag(chunk.end - 1, untagged)
   @assured_in_bins -= assured_part(chunk)
   if chunk.words() < header_words { return }
 

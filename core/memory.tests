@@ -8,3 +8,26 @@ test "memory keeps its bytes as it grows, and stops at its end" {
     expect memory.bytes[5] == 7 and memory.bytes[offset(wanted) - 1] == 0
   }
 }
+
+test "tags read back, are found and are unmarked as a plain list of them would be" (
+  writes: List<(u8, u8)>,
+  start: u8,
+  end: u8,
+) {
+  var memory = Memory.new(0, 256), tags = List.filled(256, untagged)
+  for (word, tag) in writes {
+    memory.set_tag(word, tag % 4)
+    tags[word] = tag % 4
+  }
+
+  first = List
+    .filled_by(256, word => u32(word))
+    .first_where(word => start <= word < end and tags[word] == linking)
+  expect memory.find_linking(start, end) == first
+  for word, tag in tags { expect memory.tag(u32(word)) == tag }
+
+  memory.unmark_all()
+  for word, tag in tags {
+    expect memory.tag(u32(word)) == if tag == marked { linking } else { tag }
+  }
+}
