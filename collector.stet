@@ -35,7 +35,7 @@ pub fn Heap.collect_if_due(edit self) -> ignorable Report? {
 // Whether recent activity calls for a collection. A quarter of the nursery is kept back for what's
 // allocated before the next chance to collect.
 pub fn Heap.is_due(self) -> Bool {
-  activity = @nursery_used().words() + @words_in_place + @logged_changes() * words_per_change
+  activity = @nursery_used().words() + @charged_in_place + @logged_changes() * words_per_change
   activity * 4 > Int(@nursery_limit - nursery_start) * 3
 }
 
@@ -75,13 +75,14 @@ fn Heap.apply_increases(edit self, edit report: Report) {
 // prefetches them.
 fn Heap.scan_survivors(edit self, edit run: Span, edit report: Report) {
   while @unscanned.pop() is some(survivor) {
-    shape = layout.shape_of(@memory, survivor)
+    body = layout.body_of(@memory, survivor)
+    shape = body.shape
     if shape.links > 0 { @memory.set_tag(survivor, linking) }
-    for index in 0..shape.links { @count_link(edit run, survivor, index) }
+    for index in 0..shape.links { @count_link(edit run, survivor, body.link_offset(index)) }
     report.promoted += 1
     report.scanned_links += shape.links
     @old_objects += 1
-    @old_bytes += shape.words() * word_bytes
+    @old_bytes += shape.charged_words() * word_bytes
   }
 }
 
@@ -92,28 +93,27 @@ fn Heap.settle_root(edit self, edit run: Span, at: Int) {
   if target == change.previous {
     @roots.changes[at].previous = null
   } else if target != null {
-    @increase(target, layout.one_root)
+    @increase(target, counts.roots)
   }
 }
 
 fn Heap.settle_link(edit self, edit run: Span, at: Int) {
-  LinkChange { owner, index, previous } = @changed_links[at]
+  LinkChange { link, owner, previous } = @changed_links[at]
 
-  // A link that was put back needs neither an increase nor a decrease. Since no link or root is
-  // ever counted twice, even for a moment, a count can't outgrow its 32 bits.
-  if layout.target_of(@memory, owner, index) == previous {
-    layout.set_target(edit @memory, owner, index, previous)
+  // A link that was put back needs neither an increase nor a decrease.
+  if layout.target_at(@memory, link) == previous {
+    layout.set_target(edit @memory, link, previous)
     @changed_links[at].previous = null
   } else {
-    @count_link(edit run, owner, index)
+    @count_link(edit run, owner, link)
   }
 }
 
 // Points a link at its target's final address, and adds it to that object's count.
-fn Heap.count_link(edit self, edit run: Span, owner: Address, index: u32) {
-  target = @evacuate(edit run, layout.target_of(@memory, owner, index))
-  layout.set_target(edit @memory, owner, index, target)
-  if is_counted(owner, target) { @increase(target, layout.one_link) }
+fn Heap.count_link(edit self, edit run: Span, owner: Address, link: Size) {
+  target = @evacuate(edit run, layout.target_at(@memory, link))
+  layout.set_target(edit @memory, link, target)
+  if is_counted(owner, target) { @increase(target, counts.links) }
 }
 
 // An object's links to itself are left out, so that they can't keep it alive.
@@ -122,10 +122,9 @@ fn is_counted(owner: Address, target: Address) -> Bool { target != null and targ
 // Returns an object's final address. If it's in the nursery, the first call copies it out.
 fn Heap.evacuate(edit self, edit run: Span, object: Address) -> Address {
   if object == null or object >= @old_space.start { return object }
-  forwarded = layout.status_of(@memory, object)
-  if forwarded != 0 { return u32(forwarded) }
+  if layout.copy_of(@memory, object) is some(home) { return home }
 
-  words = layout.shape_of(@memory, object).words()
+  words = layout.body_of(@memory, object).shape.stored_words()
   if run.words() < words {
     @free_space.give_back(edit @memory, run)
     run = @free_space.carve(edit @memory, words, run_words)
@@ -135,15 +134,13 @@ fn Heap.evacuate(edit self, edit run: Span, object: Address) -> Address {
   home = run.start
   run.start += u32(words)
   @memory.bytes.copy_items(offset(object), offset(home), words * word_bytes)
-  layout.set_status(edit @memory, object, home)
+  layout.set_copy(edit @memory, object, home)
   home
 }
 
 // An object's first count is what makes it old, and then its own links have to be counted.
-fn Heap.increase(edit self, object: Address, amount: u64) {
-  counts = layout.status_of(@memory, object)
-  layout.set_status(edit @memory, object, counts + amount)
-  if counts == 0 { @unscanned.push(object) }
+inline fn Heap.increase(edit self, object: Address, field: Field) {
+  if @counts.increase(edit @memory, object, field) { @unscanned.push(object) }
 }
 
 // Whatever is still young is garbage. Its links were never counted, so there's nothing to undo.
@@ -151,7 +148,7 @@ fn Heap.discard_young(edit self) {
   @memory.bytes[offset(nursery_start)..offset(@nursery_next)].fill(0)
   @nursery_next = nursery_start
 
-  @words_in_place = 0
+  @charged_in_place = 0
   while @young_in_place.pop() is some(span) {
     if not layout.is_old(@memory, span.start) { @free_space.give_back(edit @memory, span) }
   }
@@ -159,10 +156,10 @@ fn Heap.discard_young(edit self) {
 
 fn Heap.apply_decreases(edit self) {
   while @roots.changes.pop() is some(change) {
-    if change.previous != null { @decrease(change.previous, layout.one_root) }
+    if change.previous != null { @decrease(change.previous, counts.roots) }
   }
 
   while @changed_links.pop() is some(change) {
-    if is_counted(change.owner, change.previous) { @decrease(change.previous, layout.one_link) }
+    if is_counted(change.owner, change.previous) { @decrease(change.previous, counts.links) }
   }
 }

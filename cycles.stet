@@ -29,6 +29,7 @@ type Unscanned { owner: Address, first_link: u32 }
 
 // Marks each object that has links, if a root leads to it.
 fn Heap.mark(edit self) {
+  hint.no_inline()
   var found = List<Address>(), unfinished = List<Unscanned>()
   @roots.each_target(object => reach(edit @memory, edit found, object))
 
@@ -45,14 +46,15 @@ fn Heap.mark(edit self) {
     var next = Unscanned { owner: fetching[taken % prefetch_distance], first_link: 0 }
     if taken < added { taken += 1 } else { next = unfinished.pop() else return }
 
-    var end = layout.shape_of(@memory, next.owner).links
+    body = layout.body_of(@memory, next.owner)
+    var end = body.shape.links
     if end - next.first_link > links_per_turn {
       end = next.first_link + links_per_turn
       unfinished.push(Unscanned { ..next, first_link: end })
     }
 
     for index in next.first_link..end {
-      reach(edit @memory, edit found, layout.target_of(@memory, next.owner, index))
+      reach(edit @memory, edit found, layout.target_at(@memory, body.link_offset(index)))
     }
   }
 }
@@ -66,12 +68,13 @@ fn reach(edit memory: Memory, edit found: List<Address>, object: Address) {
 
 // Empties the links of each unmarked object. That breaks its cycles, and counting does the rest.
 fn Heap.sweep(edit self) {
+  hint.no_inline()
   var at = @old_space.start, unreported = Report {}
   while @memory.find_linking(at, @free_space.tail.start) is some(garbage) {
-    links = layout.shape_of(@memory, garbage).links
-    @let_go(garbage, 0, links)
-    for index in 0..links { layout.set_target(edit @memory, garbage, index, null) }
-    @free_dying(Int.max_value(), edit unreported)
+    body = layout.body_of(@memory, garbage)
+    @let_go(garbage, body, 0, body.shape.links)
+    @memory.bytes[body.start..body.data_offset()].fill(0)
+    @finish_freeing(edit unreported)
     at = garbage + 1
   }
 

@@ -6,15 +6,25 @@
 
 part of ulterior
 
+const steps_per_turn = 4096
+
+// An old object that nothing holds, and how many of its links it has let go.
+type Dying { object: Address, links_done: u32 }
+
 // Whether freeing has been carried forward. Each collection does some more of it.
-pub fn Heap.has_pending_frees(self) -> Bool { @first_dying != null }
+pub fn Heap.has_pending_frees(self) -> Bool { not @dying.is_empty() }
 
 // Collects, and then finishes all freeing, however long it takes. Every count then exactly matches
 // the links from other old objects.
 pub fn Heap.drain(edit self) -> ignorable Report {
   var report = @collect()
-  @free_dying(Int.max_value(), edit report)
+  @finish_freeing(edit report)
   report
+}
+
+// It goes in turns, so that a wide object's targets aren't all on the stack at once.
+fn Heap.finish_freeing(edit self, edit report: Report) {
+  while @has_pending_frees() { @free_dying(steps_per_turn, edit report) }
 }
 
 // Freeing gets twice the steps that this collection's survivors will need one day, so garbage can't
@@ -23,35 +33,24 @@ fn Heap.freeing_budget(self, report: Report) -> Int {
   @free_steps + 2 * (report.promoted + report.scanned_links)
 }
 
-fn Heap.decrease(edit self, object: Address, amount: u64) {
-  counts = layout.status_of(@memory, object) - amount
-  if counts != 0 {
-    layout.set_status(edit @memory, object, counts)
-  } else {
-    layout.set_dying(edit @memory, object, Dying { next: @first_dying, links_done: 0 })
-    @first_dying = object
-  }
+inline fn Heap.decrease(edit self, object: Address, field: Field) {
+  if @counts.decrease(edit @memory, object, field) { @dying.push(Dying { object, links_done: 0 }) }
 }
 
 fn Heap.free_dying(edit self, budget: Int, edit report: Report) {
   var steps_left = budget
-  while @has_pending_frees() and steps_left > 0 {
-    object = @first_dying
-    Dying { next, links_done } = layout.dying_of(@memory, object)
-    shape = layout.shape_of(@memory, object)
-    steps_needed = Int(shape.links - links_done) + 1
-
-    // Letting go of links puts more objects on the stack, so this one's entry is updated first.
+  while steps_left > 0 and @dying.pop() is some(Dying { object, links_done }) {
+    body = layout.body_of(@memory, object)
+    steps_needed = Int(body.shape.links - links_done) + 1
     if steps_needed <= steps_left {
-      @first_dying = next
-      @let_go(object, links_done, shape.links)
-      @free_object(object, shape)
+      @let_go(object, body, links_done, body.shape.links)
+      @free_object(object, body.shape)
       report.freed += 1
       steps_left -= steps_needed
     } else {
       stop = links_done + u32(steps_left)
-      layout.set_dying(edit @memory, object, Dying { next, links_done: stop })
-      @let_go(object, links_done, stop)
+      @dying.push(Dying { object, links_done: stop })
+      @let_go(object, body, links_done, stop)
       steps_left = 0
     }
   }
@@ -60,16 +59,19 @@ fn Heap.free_dying(edit self, budget: Int, edit report: Report) {
   @update_nursery_limit()
 }
 
-fn Heap.let_go(edit self, owner: Address, first_link: u32, end: u32) {
+fn Heap.let_go(edit self, owner: Address, body: Body, first_link: u32, end: u32) {
   for index in first_link..end {
-    target = layout.target_of(@memory, owner, index)
-    if is_counted(owner, target) { @decrease(target, layout.one_link) }
+    target = layout.target_at(@memory, body.link_offset(index))
+    if is_counted(owner, target) { @decrease(target, counts.links) }
   }
 }
 
 fn Heap.free_object(edit self, object: Address, shape: Shape) {
   @memory.set_tag(object, untagged)
   @old_objects -= 1
-  @old_bytes -= shape.words() * word_bytes
-  @free_space.give_back(edit @memory, Span { start: object, end: object + u32(shape.words()) })
+  @old_bytes -= shape.charged_words() * word_bytes
+  @free_space.give_back(edit @memory, Span {
+    start: object,
+    end: object + u32(shape.stored_words()),
+  })
 }

@@ -7,8 +7,10 @@ pub module
 
 part collector, freeing, cycles
 
+import hint
+import ./core/counts { Counts, Field }
 import ./core/free_space { FreeSpace, Span, max_small_words }
-import ./core/layout { Address, Dying, Shape, null, offset, word_bytes }
+import ./core/layout { Address, Body, Shape, null, offset, word_bytes }
 import ./core/memory { Memory, linking, marked, untagged }
 import ./core/roots { RootTable }
 
@@ -52,7 +54,7 @@ OutOfMemory is Shown {
 }
 
 // A link of an old object that has been written since the last collection, and its target then.
-type LinkChange { owner: Address, index: u32, previous: Address }
+type LinkChange { link: Size, owner: Address, previous: Address }
 
 pub unique type Heap {
   // The null word, the nursery and then the old space. The nursery is zeroed from nursery_next on.
@@ -60,18 +62,21 @@ pub unique type Heap {
   old_space: Span,
   free_space: FreeSpace,
   roots: RootTable = RootTable.new(),
+  counts: Counts = Counts.new(),
+
+  // An object takes as much of the nursery as it's charged.
   nursery_next: Address = nursery_start,
 
   // The nursery is only filled as far as the old space is sure to have room for all of it, so that
   // a collection can't run out of memory halfway.
   nursery_limit: Address = nursery_start,
   young_in_place: List<Span> = [],
-  words_in_place: Int = 0,
+  charged_in_place: Int = 0,
   changed_links: List<LinkChange> = [],
 
   // Survivors whose links are yet to be counted. It's only here so that its memory is reused.
   unscanned: List<Address> = [],
-  first_dying: Address = null,
+  dying: List<Dying> = [],
   free_steps: Size,
   pub readonly collections: Int = 0,
 
@@ -95,68 +100,81 @@ pub fn Heap.new(options: Options = Options {}) -> Heap {
 }
 
 // Makes a young object whose links are empty and whose data is zeroed.
-pub fn Heap.allocate(edit self, links: Length = 0, bytes: Length = 0) -> Ref fails OutOfMemory {
+pub inline fn Heap.allocate(edit self, links: Length = 0, bytes: Length = 0) -> Ref
+    fails OutOfMemory {
   shape = Shape { links: u32(links), bytes: u32(bytes) }
-  words = shape.words()
-  address = @allocate_in_nursery(words) else { @allocate_in_place(words) }
+  words = shape.charged_words()
+  end = Int(@nursery_next) + words
+  address = if words <= max_small_words and end <= @nursery_limit {
+    replace(edit @nursery_next, u32(end))
+  } else {
+    hint.cold_path()
+    @allocate_in_place(shape)
+  }
+
   layout.set_shape(edit @memory, address, shape)
   @ref_to(address)
 }
 
-fn Heap.allocate_in_nursery(edit self, words: Int) -> Address? {
-  end = Int(@nursery_next) + words
-  if words > max_small_words or end > @nursery_limit { return none }
-  replace(edit @nursery_next, u32(end))
-}
-
 // An object that's too large to copy, or that finds the nursery full, starts in the old space. It's
 // as young as any other, but if it survives, it stays where it is.
-fn Heap.allocate_in_place(edit self, words: Int) -> Address {
-  span = @make_room(words)
+fn Heap.allocate_in_place(edit self, shape: Shape) -> Address {
+  hint.no_inline()
+  span = @make_room(shape)
   @memory.bytes[offset(span.start)..offset(span.end)].fill(0)
   @young_in_place.push(span)
-  @words_in_place += words
+  @charged_in_place += shape.charged_words()
+  @update_nursery_limit()
   span.start
 }
 
 // Does as much of the pending freeing as it has to before it refuses. That can't affect a Ref,
 // since it only frees what was already out of reach at the last collection.
-fn Heap.make_room(edit self, words: Int) -> Span {
+fn Heap.make_room(edit self, shape: Shape) -> Span {
   var report = Report {}
   loop {
-    if @carve_unreserved(words) is some(span) { return span }
-    if not @has_pending_frees() { fail OutOfMemory { wanted_bytes: words * word_bytes } }
+    if @carve_unreserved(shape) is some(span) { return span }
+    if not @has_pending_frees() {
+      fail OutOfMemory { wanted_bytes: shape.charged_words() * word_bytes }
+    }
+
     @free_dying(@free_steps, edit report)
   }
 }
 
 // Takes words from the old space, unless the nursery's objects might need them.
-fn Heap.carve_unreserved(edit self, words: Int) -> Span? {
+fn Heap.carve_unreserved(edit self, shape: Shape) -> Span? {
+  if shape.charged_words() + @nursery_used().words() > @uncharged_words() { return none }
+  words = shape.stored_words()
   span = try @free_space.carve(edit @memory, words, words)
   if @free_space.assured_words() < @nursery_used().words() {
     @free_space.give_back(edit @memory, span)
     return none
   }
 
-  @update_nursery_limit()
   span
+}
+
+// How much of the capacity isn't charged to an object in the old space.
+fn Heap.uncharged_words(self) -> Int {
+  @old_space.words() - @old_bytes / word_bytes - @charged_in_place
 }
 
 fn Heap.nursery_used(self) -> Span { Span { start: nursery_start, end: @nursery_next } }
 
 fn Heap.update_nursery_limit(edit self) {
-  @nursery_limit = min(@old_space.start, nursery_start + u32(@free_space.assured_words()))
+  room = min(@free_space.assured_words(), @uncharged_words())
+  @nursery_limit = min(@old_space.start, nursery_start + u32(room))
 }
 
 // How many links an object has, including empty ones.
 pub fn Heap.link_slots(self, object: Ref) -> Length {
-  layout.shape_of(@memory, @address_of(object)).links
+  layout.body_of(@memory, @address_of(object)).shape.links
 }
 
 // Returns what one of an object's links leads to, or none if it's empty.
-pub fn Heap.link(self, object: Ref, index: Int) -> Ref? {
-  owner = @address_of(object)
-  target = layout.target_of(@memory, owner, @link_index(owner, index))
+pub inline fn Heap.link(self, object: Ref, index: Int) -> Ref? {
+  target = layout.target_at(@memory, @link_offset(@address_of(object), index))
   if target == null { return none }
   if target >= @old_space.start { @prefetch_after(target) }
   @ref_to(target)
@@ -171,29 +189,34 @@ fn Heap.prefetch_after(self, object: Address) {
 }
 
 // Changes no count. The first write to a link of an old object is logged for the next collection.
-pub fn Heap.set_link(edit self, object: Ref, index: Int, target: Ref?) {
+pub inline fn Heap.set_link(edit self, object: Ref, index: Int, target: Ref?) {
   owner = @address_of(object)
-  link = @link_index(owner, index)
+  link = @link_offset(owner, index)
   address = if target is some(other) { @address_of(other) } else { null }
-  if not layout.is_old(@memory, owner) {
-    layout.set_target(edit @memory, owner, link, address)
-    return
+  if owner < @old_space.start {
+    layout.set_target(edit @memory, link, address)
+  } else {
+    hint.cold_path()
+    @set_link_in_old_space(owner, link, address)
+  }
+}
+
+fn Heap.set_link_in_old_space(edit self, owner: Address, link: Size, target: Address) {
+  hint.no_inline()
+  if not layout.is_old(@memory, owner) { return layout.set_target(edit @memory, link, target) }
+
+  if not layout.is_logged(@memory, link) {
+    @changed_links.push(LinkChange { link, owner, previous: layout.target_at(@memory, link) })
   }
 
-  if not layout.is_logged(@memory, owner, link) {
-    previous = layout.target_of(@memory, owner, link)
-    @changed_links.push(LinkChange { owner, index: link, previous })
-  }
-
-  layout.set_logged_target(edit @memory, owner, link, address)
+  layout.set_logged_target(edit @memory, link, target)
 }
 
 // Lends an object's data, to read or to change in place.
-pub fn Heap.bytes(self, object: Ref) -> edit [u8] {
-  address = @address_of(object)
-  shape = layout.shape_of(@memory, address)
-  start = layout.data_offset(address, shape)
-  @memory.bytes[start..start + Int(shape.bytes)]
+pub inline fn Heap.bytes(self, object: Ref) -> edit [u8] {
+  body = layout.body_of(@memory, @address_of(object))
+  start = body.data_offset()
+  @memory.bytes[start..start + Int(body.shape.bytes)]
 }
 
 // Keeps an object alive, with all that it leads to, until the Root is released.
@@ -213,7 +236,7 @@ pub fn Heap.release(edit self, root: Root) { @roots.release(root) }
 pub fn Heap.count(self, object: Ref) -> Int? {
   address = @address_of(object)
   if not layout.is_old(@memory, address) { return none }
-  Int(layout.status_of(@memory, address) % layout.one_root)
+  @counts.of(@memory, address, counts.links)
 }
 
 fn Heap.ref_to(self, address: Address) -> Ref { Ref { address, collections: @collections } }
@@ -223,7 +246,6 @@ fn Heap.address_of(self, object: Ref) -> Address {
   object.address
 }
 
-fn Heap.link_index(self, owner: Address, index: Int) -> u32 {
-  if not 0 <= index < layout.shape_of(@memory, owner).links { panic("the object has no such link") }
-  u32(index)
+inline fn Heap.link_offset(self, owner: Address, index: Int) -> Size {
+  layout.find_link(@memory, owner, index) else panic("the object has no such link")
 }

@@ -8,20 +8,21 @@
 //   byte 8        the previous chunk in its bin
 //   last 4 bytes  its size again, for the neighbor that follows it
 //
-// A chunk of one word has just the sizes. No object fits in it, so it's in no bin. The first and
+// A chunk of one word has just the sizes. It's in no bin, so it waits for a neighbor. The first and
 // last word of every chunk are tagged `free_edge`.
 //
 // The free words at the end of the space, its tail, are in no bin either, and store nothing. So the
 // memory for them needn't exist until they're taken.
 
 import bitset { BitSet }
-import ./layout { Address, header_words, null, offset }
+import ./layout { Address, null, offset }
 import ./memory { Memory, free_edge, untagged }
 
 // The largest size, in words, that `assured_words` makes its promise for.
 pub const max_small_words = 256
 
 const bin_count = 448
+const least_binned_words = 2
 const next_at = 4
 const previous_at = 8
 
@@ -49,9 +50,9 @@ pub fn FreeSpace.new(whole: Span) -> FreeSpace {
 pub fn FreeSpace.assured_words(self) -> Int { @assured_in_bins + assured_part(@tail) }
 
 // Takes from `least` to `most` words, out of about the smallest chunk that has `least`, or else out
-// of the tail. Returns none only if neither has that many.
+// of the tail. Returns none only if neither has that many, not counting chunks of one word.
 pub fn FreeSpace.carve(edit self, edit memory: Memory, least: Int, most: Int) -> Span? {
-  require header_words <= least <= most
+  require 1 <= least <= most
 
   chunk = @find(memory, try ChunkWords.of(least)) else return @carve_tail(edit memory, least, most)
   @remove(edit memory, chunk)
@@ -146,7 +147,7 @@ fn FreeSpace.insert(edit self, edit memory: Memory, chunk: Span) {
   memory.set_tag(chunk.start, free_edge)
   memory.set_tag(chunk.end - 1, free_edge)
   @assured_in_bins += assured_part(chunk)
-  if chunk.words() < header_words { return }
+  if chunk.words() < least_binned_words { return }
 
   bin = bin_of(chunk.words())
   next = replace(edit @first_in_bin[bin], chunk.start)
@@ -163,7 +164,7 @@ fn FreeSpace.remove(edit self, edit memory: Memory, chunk: Span) {
   memory.set_tag(chunk.start, untagged)
   memory.set_tag(chunk.end - 1, untagged)
   @assured_in_bins -= assured_part(chunk)
-  if chunk.words() < header_words { return }
+  if chunk.words() < least_binned_words { return }
 
   next = memory.bytes.load_le32(offset(chunk.start) + next_at)
   previous = memory.bytes.load_le32(offset(chunk.start) + previous_at)

@@ -1,28 +1,35 @@
 // How an object is laid out in the heap's memory. It starts on a word, which is eight bytes.
 //
-//   byte 0    its status, a word whose meaning changes over its life
-//   byte 8    how many links it has
-//   byte 12   how many bytes of data it has
-//   byte 16   its links, of four bytes each, and then its data
+//   byte 0    how many links it has
+//   byte 1    how many bytes of data it has
+//   byte 2    its status, of 16 bits
+//   byte 4    its links, of four bytes each, and then its data
+//
+// An object whose lengths don't fit there is wide. It has zero at byte 0, `wide_mark` at byte 1,
+// its two lengths at bytes 4 and 8, and its links from byte 12.
 //
 // The status holds:
 //
-//   while it's young     zero, so zeroed memory only needs a shape to become an object
-//   once it's copied     the address of the copy
-//   while it's old       its count of links in the low half, and of roots in the high half
-//   while it's dying     a Dying
+//   while it's young     zero
+//   once it's copied     one, and the copy's address is at byte 4
+//   while it's old       its counts, as counts.stet keeps them
+//   while it's dying     zero
 
+import hint
 import ./memory { Memory }
 
 pub const word_bytes = 8
-pub const header_words = 2
 
-const header_bytes = header_words * word_bytes
 const link_bytes = 4
+const short_header_bytes = 4
+const wide_header_bytes = 12
 
-// What each holder adds to an old object's status.
-pub const one_link: u64 = 1
-pub const one_root: u64 = 1 << 32
+// What's charged for a header, in every size that a user gives or sees.
+const charged_header_bytes = 16
+
+const max_short_links = 255
+const max_short_bytes = 254
+const wide_mark = 255
 
 // A link is an address of 31 bits, and this bit, which says that it's in the log of changes.
 const logged_bit: u32 = 1 << 31
@@ -33,78 +40,127 @@ pub type Address = u32
 // No object is put in the first word, so that its address can stand for an empty link.
 pub const null: Address = 0
 
+// Where a word starts, in bytes.
+pub fn offset(address: Address) -> Size { Int(address) * word_bytes }
+
 pub data Shape { links: u32, bytes: u32 }
 
-pub fn Shape.words(self) -> Int {
-  // An object has room for all that it holds, and wastes less than a word.
-  claim 0 <= result * 8 - (16 + Int(@links) * 4 + Int(@bytes)) < 8
+fn Shape.is_wide(self) -> Bool { @links > max_short_links or @bytes > max_short_bytes }
 
-  (header_bytes + Int(@links) * link_bytes + Int(@bytes) + word_bytes - 1) / word_bytes
+fn Shape.header_bytes(self) -> Size {
+  if @is_wide() { wide_header_bytes } else { short_header_bytes }
 }
 
-// Where a word starts, in bytes.
-pub fn offset(address: Address) -> Int { Int(address) * word_bytes }
-
-pub fn link_offset(object: Address, index: u32) -> Int {
-  offset(object) + header_bytes + Int(index) * link_bytes
+fn Shape.words_with(self, header_bytes: Size) -> Size {
+  (header_bytes + Int(@links) * link_bytes + Int(@bytes) + word_bytes - 1) >> 3
 }
 
-pub fn data_offset(object: Address, shape: Shape) -> Int {
-  // Writing an object's data can't touch its header, its links or the next object.
-  claim result >= Int(object) * 8 + 16
-  claim every index: u32 {
-    if index < shape.links { link_offset(object, index) + 4 <= result }
+// What an object counts as, toward the heap's capacity, its totals and its next collection.
+pub fn Shape.charged_words(self) -> Size {
+  tested claim 0 <= result * 8 - (16 + Int(@links) * 4 + Int(@bytes)) < 8
+
+  @words_with(charged_header_bytes)
+}
+
+// What an object takes in the old space.
+pub fn Shape.stored_words(self) -> Size {
+  // It has room for all that it holds, wastes less than a word, and takes no more than it's
+  // charged.
+  tested claim 0 <= result * 8 - (@header_bytes() + Int(@links) * 4 + Int(@bytes)) < 8
+  tested claim result <= @charged_words()
+
+  @words_with(@header_bytes())
+}
+
+// What follows an object's header.
+pub data Body { start: Int where 0 <= it < 1 << 36, shape: Shape }
+
+pub fn Body.link_offset(self, index: u32) -> Size { @start + Int(index) * link_bytes }
+
+pub fn Body.data_offset(self) -> Size {
+  // Writing an object's data can't touch its header or its links.
+  tested claim result >= @start
+  tested claim every index: u32 {
+    if index < @shape.links { @link_offset(index) + 4 <= result }
   }
 
-  claim result + Int(shape.bytes) <= (Int(object) + shape.words()) * 8
+  // Nor can it touch the next object.
+  tested claim result + Int(@shape.bytes)
+    <= @start - @shape.header_bytes() + @shape.stored_words() * 8
 
-  link_offset(object, shape.links)
+  @link_offset(@shape.links)
 }
 
-pub fn shape_of(memory: Memory, object: Address) -> Shape {
-  both = memory.bytes.load_le64(offset(object) + word_bytes)
-  Shape { links: u32.wrap(both), bytes: u32(both >> 32) }
+pub inline fn body_of(memory: Memory, object: Address) -> Body {
+  bytes = memory.bytes[offset(object) + 1]
+  if bytes == wide_mark {
+    hint.cold_path()
+    both = memory.bytes.load_le64(offset(object) + short_header_bytes)
+    shape = Shape { links: u32.wrap(both), bytes: u32(both >> 32) }
+    return Body { start: offset(object) + wide_header_bytes, shape }
+  }
+
+  shape = Shape { links: memory.bytes[offset(object)], bytes }
+  Body { start: offset(object) + short_header_bytes, shape }
 }
 
-pub fn set_shape(edit memory: Memory, object: Address, shape: Shape) {
-  memory.bytes.store_le64(offset(object) + word_bytes, u64(shape.links) | (u64(shape.bytes) << 32))
+// Returns the offset of one of an object's links, or none if it has no such link.
+pub inline fn find_link(memory: Memory, object: Address, index: Int) -> Size? {
+  if 0 <= index < memory.bytes[offset(object)] {
+    return offset(object) + short_header_bytes + index * link_bytes
+  }
+
+  body = body_of(memory, object)
+  if 0 <= index < body.shape.links { body.link_offset(u32(index)) } else { none }
 }
 
-pub fn status_of(memory: Memory, object: Address) -> u64 { memory.bytes.load_le64(offset(object)) }
+// Makes a young object out of zeroed memory.
+pub inline fn set_shape(edit memory: Memory, object: Address, shape: Shape) {
+  if shape.is_wide() {
+    memory.bytes[offset(object) + 1] = wide_mark
+    memory.bytes.store_le32(offset(object) + short_header_bytes, shape.links)
+    memory.bytes.store_le32(offset(object) + short_header_bytes + 4, shape.bytes)
+  } else {
+    // Written as single bytes, they needn't be read again by the calls that follow an allocation.
+    memory.bytes[offset(object) + 1] = u8(shape.bytes)
+    memory.bytes[offset(object)] = u8(shape.links)
+  }
+}
 
-pub fn set_status(edit memory: Memory, object: Address, status: u64) {
-  memory.bytes.store_le64(offset(object), status)
+pub fn status_of(memory: Memory, object: Address) -> u16 {
+  memory.bytes.load_le16(offset(object) + 2)
+}
+
+pub fn set_status(edit memory: Memory, object: Address, status: u16) {
+  memory.bytes.store_le16(offset(object) + 2, status)
 }
 
 // Counts only change in the collector, so an old object that the program can reach always has one.
 pub fn is_old(memory: Memory, object: Address) -> Bool { status_of(memory, object) != 0 }
 
-// An old object that nothing holds waits on a stack to be freed. The stack is threaded through the
-// objects, so it needs no memory however deep it gets.
-pub data Dying { next: Address, links_done: u32 }
-
-pub fn dying_of(memory: Memory, object: Address) -> Dying {
-  status = status_of(memory, object)
-  Dying { next: u32.wrap(status), links_done: u32(status >> 32) }
+// Returns where an object of the nursery has been copied to, if it has.
+pub fn copy_of(memory: Memory, object: Address) -> Address? {
+  if status_of(memory, object) == 0 { none } else { memory.bytes.load_le32(offset(object) + 4) }
 }
 
-pub fn set_dying(edit memory: Memory, object: Address, dying: Dying) {
-  set_status(edit memory, object, u64(dying.next) | (u64(dying.links_done) << 32))
+pub fn set_copy(edit memory: Memory, object: Address, home: Address) {
+  memory.bytes.store_le64(offset(object), (u64(home) << 32) | (1 << 16))
 }
 
-pub fn target_of(memory: Memory, object: Address, index: u32) -> Address {
-  memory.bytes.load_le32(link_offset(object, index)) & ~logged_bit
+// These take the offset of a link.
+pub fn target_at(memory: Memory, link: Size) -> Address {
+  memory.bytes.load_le32(link) & ~logged_bit
 }
 
-pub fn is_logged(memory: Memory, object: Address, index: u32) -> Bool {
-  (memory.bytes.load_le32(link_offset(object, index)) & logged_bit) != 0
+pub fn is_logged(memory: Memory, link: Size) -> Bool {
+  (memory.bytes.load_le32(link) & logged_bit) != 0
 }
 
 // Writes a link, and leaves it marked as not logged.
-pub fn set_target(edit memory: Memory, object: Address, index: u32, target: Address) {
-  memory.bytes.store_le32(link_offset(object, index), target)
+pub fn set_target(edit memory: Memory, link: Size, target: Address) {
+  memory.bytes.store_le32(link, target)
 }
 
-pub fn set_logged_target(edit memory: Memory, object: Address, index: u32, target: Address) {
-  memory.bytes.store_le32(link_offset(object, index), target | logged_bit)
+pub fn set_logged_target(edit memory: Memory, link: Size, target: Address) {
+  memory.bytes.store_le32(link, target | logged_bit)
 }

@@ -34,7 +34,6 @@ pub fn RootTable.add(edit self, target: Address) -> Root fails TooManyRoots {
 }
 
 fn RootTable.add_slot(edit self) -> u32 {
-  // They could all hold one object, whose count of roots has 32 bits.
   count = u32.of(@slots.size + 1) else fail TooManyRoots {}
   @slots.push(Slot {})
   count - 1

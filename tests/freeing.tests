@@ -129,3 +129,21 @@ test "a heap that's full of survivors can be collected, and emptied" {
   expect heap.drain().freed == 1000
   expect heap.allocate(bytes: 24_000 - 16) succeeds
 }
+
+test "an object that very many links and roots hold is freed with the last of them" {
+  var heap = heap_with(4096)
+  popular = named(edit heap, "popular")
+  hub = heap.hold(heap.allocate(links: 3000))
+  for index in 0..3000 { heap.set_link(heap.get(hub), index, popular) }
+  var roots = List.filled_by(100, _ => heap.hold(popular))
+  heap.collect()
+  expect heap.count(heap.get(roots[0])) == 3000
+
+  roots.insert(each(0, 100), hub)
+  for root in roots[..100] { heap.release(root) }
+  heap.drain()
+  expect heap.old_objects == if roots[100] == hub { 2 } else { 1 }
+  heap.release(roots[100])
+  heap.drain()
+  expect heap.old_objects == 0
+}
