@@ -145,8 +145,8 @@ inline fn Heap.increase(edit self, object: Address, field: Field) {
 
 // Whatever is still young is garbage. Its links were never counted, so there's nothing to undo.
 fn Heap.discard_young(edit self) {
-  @memory.bytes[offset(nursery_start)..offset(@nursery_next)].fill(0)
   @nursery_next = nursery_start
+  @zeroed_end = nursery_start
 
   @charged_in_place = 0
   while @young_in_place.pop() is some(span) {

@@ -20,6 +20,9 @@ const addressable_bytes = 16 << 30
 const nursery_start: Address = 1
 const cache_line_bytes = 64
 
+// The nursery is zeroed this much at a time, just before it's used, and not in a pause.
+const zeroing_words = 1024
+
 pub data Options {
   // The room for all that's alive at once. The system supplies its pages as they're first used.
   capacity_bytes: Size = 256 << 20,
@@ -57,7 +60,7 @@ OutOfMemory is Shown {
 type LinkChange { link: Size, owner: Address, previous: Address }
 
 pub unique type Heap {
-  // The null word, the nursery and then the old space. The nursery is zeroed from nursery_next on.
+  // The null word, the nursery and then the old space.
   memory: Memory,
   old_space: Span,
   free_space: FreeSpace,
@@ -66,6 +69,9 @@ pub unique type Heap {
 
   // An object takes as much of the nursery as it's charged.
   nursery_next: Address = nursery_start,
+
+  // The nursery is zeroed from nursery_next up to here, which is never past its limit.
+  zeroed_end: Address = nursery_start,
 
   // The nursery is only filled as far as the old space is sure to have room for all of it, so that
   // a collection can't run out of memory halfway.
@@ -105,21 +111,34 @@ pub inline fn Heap.allocate(edit self, links: Length = 0, bytes: Length = 0) -> 
   shape = Shape { links: u32(links), bytes: u32(bytes) }
   words = shape.charged_words()
   end = Int(@nursery_next) + words
-  address = if words <= max_small_words and end <= @nursery_limit {
+  address = if words <= max_small_words and end <= @zeroed_end {
+    // By the time that the next piece is zeroed, this has brought it into the cache.
+    @memory.bytes.prefetch((end + zeroing_words) * word_bytes)
     replace(edit @nursery_next, u32(end))
   } else {
     hint.cold_path()
-    @allocate_in_place(shape)
+    @allocate_slowly(shape)
   }
 
   layout.set_shape(edit @memory, address, shape)
   @ref_to(address)
 }
 
+fn Heap.allocate_slowly(edit self, shape: Shape) -> Address {
+  hint.no_inline()
+  words = shape.charged_words()
+  end = Int(@nursery_next) + words
+  if words > max_small_words or end > @nursery_limit { return @allocate_in_place(shape) }
+
+  zeroed_end = min(u32(end) + zeroing_words, @nursery_limit)
+  @memory.bytes[offset(@zeroed_end)..offset(zeroed_end)].fill(0)
+  @zeroed_end = zeroed_end
+  replace(edit @nursery_next, u32(end))
+}
+
 // An object that's too large to copy, or that finds the nursery full, starts in the old space. It's
 // as young as any other, but if it survives, it stays where it is.
 fn Heap.allocate_in_place(edit self, shape: Shape) -> Address {
-  hint.no_inline()
   span = @make_room(shape)
   @memory.bytes[offset(span.start)..offset(span.end)].fill(0)
   @young_in_place.push(span)
@@ -165,6 +184,7 @@ fn Heap.nursery_used(self) -> Span { Span { start: nursery_start, end: @nursery_
 fn Heap.update_nursery_limit(edit self) {
   room = min(@free_space.assured_words(), @uncharged_words())
   @nursery_limit = min(@old_space.start, nursery_start + u32(room))
+  @zeroed_end = min(@zeroed_end, @nursery_limit)
 }
 
 // How many links an object has, including empty ones.

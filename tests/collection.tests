@@ -71,6 +71,19 @@ test "memory that's used again starts zeroed" {
   expect heap.link(object, 0) is none and heap.bytes(object).all(byte => byte == 0)
 }
 
+test "so does all of a large nursery" {
+  var heap = heap_with(40_000)
+  for size in [1000, 100, 2000] {
+    for _ in 0..40_000 / (size + 16) {
+      object = heap.allocate(bytes: size)
+      expect heap.bytes(object) == List.filled(size, u8(0))
+      heap.bytes(object).fill(0xff)
+    }
+
+    heap.collect()
+  }
+}
+
 test "a collection is due once the nursery is over three quarters full" {
   var heap = heap_with(4096)
   for _ in 0..3 { _ = heap.allocate(bytes: 1024 - 16) }
