@@ -194,14 +194,18 @@ pub fn Heap.link_slots(self, object: Ref) -> Length {
 
 // Returns what one of an object's links leads to, or none if it's empty.
 pub inline fn Heap.link(self, object: Ref, index: Int) -> Ref? {
-  target = layout.target_at(@memory, @link_offset(@address_of(object), index))
-  if target == null { return none }
-  if target >= @old_space.start { @prefetch_after(target) }
-  @ref_to(target)
+  owner = @address_of(object)
+  if layout.find_short_link(@memory, owner, index) is some(link) {
+    return @ref_if_any(layout.target_at(@memory, link))
+  }
+
+  target = layout.target_at(@memory, @wide_link(owner, index))
+  @prefetch_after(target)
+  @ref_if_any(target)
 }
 
-// An old object's data comes next in memory, and often its first child too. Fetching them with its
-// header makes one wait for memory out of two or three.
+// What a table leads to is seldom in the cache. Its data comes next in memory, and often its first
+// child too, so fetching them with its header makes one wait for memory out of two or three.
 fn Heap.prefetch_after(self, object: Address) {
   for line in 1..=3 {
     @memory.bytes.prefetch(offset(object) + line * cache_line_bytes)
@@ -211,7 +215,7 @@ fn Heap.prefetch_after(self, object: Address) {
 // Changes no count. The first write to a link of an old object is logged for the next collection.
 pub inline fn Heap.set_link(edit self, object: Ref, index: Int, target: Ref?) {
   owner = @address_of(object)
-  link = @link_offset(owner, index)
+  link = layout.find_short_link(@memory, owner, index) else @wide_link(owner, index)
   address = if target is some(other) { @address_of(other) } else { null }
   if owner < @old_space.start {
     layout.set_target(edit @memory, link, address)
@@ -261,11 +265,15 @@ pub fn Heap.count(self, object: Ref) -> Int? {
 
 fn Heap.ref_to(self, address: Address) -> Ref { Ref { address, collections: @collections } }
 
+fn Heap.ref_if_any(self, address: Address) -> Ref? {
+  if address == null { none } else { @ref_to(address) }
+}
+
 fn Heap.address_of(self, object: Ref) -> Address {
   if object.collections != @collections { panic("the Ref is from before the last collection") }
   object.address
 }
 
-inline fn Heap.link_offset(self, owner: Address, index: Int) -> Size {
-  layout.find_link(@memory, owner, index) else panic("the object has no such link")
+inline fn Heap.wide_link(self, owner: Address, index: Int) -> Size {
+  layout.find_wide_link(@memory, owner, index) else panic("the object has no such link")
 }

@@ -104,14 +104,17 @@ pub inline fn body_of(memory: Memory, object: Address) -> Body {
   Body { start: offset(object) + short_header_bytes, shape }
 }
 
-// Returns the offset of one of an object's links, or none if it has no such link.
-pub inline fn find_link(memory: Memory, object: Address, index: Int) -> Size? {
-  if 0 <= index < memory.bytes[offset(object)] {
-    return offset(object) + short_header_bytes + index * link_bytes
-  }
+// Returns the offset of a link, unless the object is wide or has no such link.
+pub inline fn find_short_link(memory: Memory, object: Address, index: Int) -> Size? {
+  if not 0 <= index < memory.bytes[offset(object)] { return none }
+  offset(object) + short_header_bytes + index * link_bytes
+}
 
-  body = body_of(memory, object)
-  if 0 <= index < body.shape.links { body.link_offset(u32(index)) } else { none }
+// Returns the offset of a link, if the object is wide and has that link.
+pub inline fn find_wide_link(memory: Memory, object: Address, index: Int) -> Size? {
+  header = memory.bytes[offset(object)..offset(object) + word_bytes]
+  if header[1] != wide_mark or not 0 <= index < header.load_le32(short_header_bytes) { return none }
+  offset(object) + wide_header_bytes + index * link_bytes
 }
 
 // Makes a young object out of zeroed memory.

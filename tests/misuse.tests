@@ -17,11 +17,12 @@ fn panics_with<E: Copy>(message: Str, mistake: concurrent fn() fails E) -> Bool 
 }
 
 test "a link that an object doesn't have can't be used" {
-  index = each(-1, 2, 1 << 32)
+  (links, bytes) = each((2, 8), (0, 0), (2, 255), (255, 0), (256, 0))
+  index = each(-1, links, 1 << 32)
   is_write = each(true, false)
   expect panics_with("no such link", () => {
     var heap = small_heap()
-    object = heap.allocate(links: 2, bytes: 8)
+    object = heap.allocate(links, bytes)
     if is_write { heap.set_link(object, index, object) } else { _ = heap.link(object, index) }
   })
 }
