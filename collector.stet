@@ -10,6 +10,9 @@ const run_words = 512
 // How many words of allocation a logged change weighs as, in deciding when a collection is due.
 const words_per_change = 4
 
+// Prefetching for more changes than this would push the first of them out of the cache.
+const most_prefetched = 1024
+
 // What a collection did.
 pub data Report {
   // Young objects that became old, and how many links they have.
@@ -46,6 +49,8 @@ fn Heap.logged_changes(self) -> Int { @roots.changes.size + @changed_links.size 
 pub fn Heap.collect(edit self) -> ignorable Report {
   var report = Report { settled: @logged_changes() }
 
+  @prefetch_previous_targets()
+
   // Increases come first, so that a count only reaches zero if it's going to stay there.
   @apply_increases(edit report)
   @discard_young()
@@ -54,6 +59,25 @@ pub fn Heap.collect(edit self) -> ignorable Report {
   @free_dying(@freeing_budget(report), edit report)
   @collections += 1
   report
+}
+
+// What the changed links and roots used to hold is scattered, and much of it is about to be freed.
+// Fetching it all at once takes little longer than fetching one.
+fn Heap.prefetch_previous_targets(self) {
+  for change in @roots.changes.last_items(most_prefetched) {
+    @prefetch_for_freeing(change.previous)
+  }
+
+  for change in @changed_links.last_items(most_prefetched) {
+    @prefetch_for_freeing(change.previous)
+  }
+}
+
+fn Heap.prefetch_for_freeing(self, object: Address) {
+  if object == null { return }
+  @memory.bytes.prefetch(offset(object))
+  @memory.prefetch_tag(object)
+  @prefetch_after(object)
 }
 
 fn Heap.apply_increases(edit self, edit report: Report) {
@@ -73,7 +97,7 @@ fn Heap.apply_increases(edit self, edit report: Report) {
 
 // This follows each change, so that an object's children are copied to just after it, where `link`
 // prefetches them.
-fn Heap.scan_survivors(edit self, edit run: Span, edit report: Report) {
+inline fn Heap.scan_survivors(edit self, edit run: Span, edit report: Report) {
   while @unscanned.pop() is some(survivor) {
     body = layout.body_of(@memory, survivor)
     shape = body.shape
@@ -110,7 +134,7 @@ fn Heap.settle_link(edit self, edit run: Span, at: Int) {
 }
 
 // Points a link at its target's final address, and adds it to that object's count.
-fn Heap.count_link(edit self, edit run: Span, owner: Address, link: Size) {
+inline fn Heap.count_link(edit self, edit run: Span, owner: Address, link: Size) {
   target = @evacuate(edit run, layout.target_at(@memory, link))
   layout.set_target(edit @memory, link, target)
   if is_counted(owner, target) { @increase(target, counts.links) }
@@ -120,15 +144,14 @@ fn Heap.count_link(edit self, edit run: Span, owner: Address, link: Size) {
 fn is_counted(owner: Address, target: Address) -> Bool { target != null and target != owner }
 
 // Returns an object's final address. If it's in the nursery, the first call copies it out.
-fn Heap.evacuate(edit self, edit run: Span, object: Address) -> Address {
+inline fn Heap.evacuate(edit self, edit run: Span, object: Address) -> Address {
   if object == null or object >= @old_space.start { return object }
   if layout.copy_of(@memory, object) is some(home) { return home }
 
   words = layout.body_of(@memory, object).shape.stored_words()
   if run.words() < words {
-    @free_space.give_back(edit @memory, run)
-    run = @free_space.carve(edit @memory, words, run_words)
-      else panic("survivors' room is reserved")
+    hint.cold_path()
+    run = @next_run(run, words)
   }
 
   home = run.start
@@ -136,6 +159,12 @@ fn Heap.evacuate(edit self, edit run: Span, object: Address) -> Address {
   @memory.bytes.copy_items(offset(object), offset(home), words * word_bytes)
   layout.set_copy(edit @memory, object, home)
   home
+}
+
+fn Heap.next_run(edit self, unused: Span, least_words: Int) -> Span {
+  hint.no_inline()
+  @free_space.give_back(edit @memory, unused)
+  @free_space.carve(edit @memory, least_words, run_words) else panic("survivors' room is reserved")
 }
 
 // An object's first count is what makes it old, and then its own links have to be counted.

@@ -5,8 +5,7 @@
 
 part of ulterior
 
-// How many objects are being fetched from memory while one is scanned.
-const prefetch_distance = 32
+const batch_size = 64
 
 // A wide object is scanned this many links at a time, so that its targets aren't all on the stack.
 const links_per_turn = 1024
@@ -27,39 +26,57 @@ pub fn Heap.collect_cycles(edit self) -> ignorable Report {
 // The links of an object that are yet to be scanned.
 type Unscanned { owner: Address, first_link: u32 }
 
-// Marks each object that has links, if a root leads to it.
+// Marks each object that has links, if a root leads to it. It takes them in batches, so that the
+// waits for their memory, and then for their targets' tags, overlap.
 fn Heap.mark(edit self) {
   hint.no_inline()
-  var found = List<Address>(), unfinished = List<Unscanned>()
+  var found = List<Address>(), unfinished = List<Unscanned>(), targets = List<Address>()
   @roots.each_target(object => reach(edit @memory, edit found, object))
-
-  // An object waits in a ring while its memory is fetched.
-  var fetching = [null; prefetch_distance], added: Size = 0, taken: Size = 0
   loop {
-    while added - taken < prefetch_distance and found.pop() is some(object) {
-      @memory.bytes.prefetch(offset(object))
-      @memory.bytes.prefetch(offset(object) + 24)
-      fetching[added % prefetch_distance] = object
-      added += 1
+    if found.is_empty() {
+      Unscanned { owner, first_link } = unfinished.pop() else return
+      gather_targets(@memory, owner, first_link, edit targets, edit unfinished)
+    } else {
+      batch = found.last_items(batch_size)
+      for object in batch {
+        // Its first few links may run into the next cache line.
+        for at in [0, 24] { @memory.bytes.prefetch(offset(object) + at) }
+      }
+
+      for object in batch {
+        gather_targets(@memory, object, 0, edit targets, edit unfinished)
+      }
+
+      found.truncate(found.size - batch.size)
     }
 
-    var next = Unscanned { owner: fetching[taken % prefetch_distance], first_link: 0 }
-    if taken < added { taken += 1 } else { next = unfinished.pop() else return }
-
-    body = layout.body_of(@memory, next.owner)
-    var end = body.shape.links
-    if end - next.first_link > links_per_turn {
-      end = next.first_link + links_per_turn
-      unfinished.push(Unscanned { ..next, first_link: end })
-    }
-
-    for index in next.first_link..end {
-      reach(edit @memory, edit found, layout.target_at(@memory, body.link_offset(index)))
-    }
+    for target in targets { reach(edit @memory, edit found, target) }
+    targets.clear()
   }
 }
 
-fn reach(edit memory: Memory, edit found: List<Address>, object: Address) {
+inline fn gather_targets(
+  memory: Memory,
+  owner: Address,
+  first_link: u32,
+  edit targets: List<Address>,
+  edit unfinished: List<Unscanned>,
+) {
+  body = layout.body_of(memory, owner)
+  var end = body.shape.links
+  if end - first_link > links_per_turn {
+    end = first_link + links_per_turn
+    unfinished.push(Unscanned { owner, first_link: end })
+  }
+
+  for index in first_link..end {
+    target = layout.target_at(memory, body.link_offset(index))
+    memory.prefetch_tag(target)
+    targets.push(target)
+  }
+}
+
+inline fn reach(edit memory: Memory, edit found: List<Address>, object: Address) {
   if memory.tag(object) == linking {
     memory.set_tag(object, marked)
     found.push(object)

@@ -40,6 +40,11 @@ inline fn Heap.decrease(edit self, object: Address, field: Field) {
 fn Heap.free_dying(edit self, budget: Int, edit report: Report) {
   var steps_left = budget
   while steps_left > 0 and @dying.pop() is some(Dying { object, links_done }) {
+    // A tree is freed in about the order that it was copied in, so its next objects lie ahead.
+    for line in [16, 17] {
+      @memory.bytes.prefetch(offset(object) + line * cache_line_bytes)
+    }
+
     body = layout.body_of(@memory, object)
     steps_needed = Int(body.shape.links - links_done) + 1
     if steps_needed <= steps_left {

@@ -177,7 +177,7 @@ fn FreeSpace.remove(edit self, edit memory: Memory, chunk: Span) {
   } else {
     bin = bin_of(chunk.words())
     @first_in_bin[bin] = next
-    if next == null { @filled_bins.remove(bin) }
+    if next == null { @filled_bins.remove(bin) } else { memory.prefetch_tag(next) }
   }
 }
 

@@ -84,6 +84,8 @@ pub fn Memory.set_tag(edit self, word: Address, tag: u64) {
   group = (group & ~(u64(3) <<% shift_of(word))) | (tag <<% shift_of(word))
 }
 
+pub fn Memory.prefetch_tag(self, word: Address) { @tag_groups.prefetch(word / tags_per_group) }
+
 // Returns the first word from `start` up to `end` whose tag is `linking`.
 pub fn Memory.find_linking(self, start: Address, end: Address) -> Address? {
   var wanted = low_bits <<% shift_of(start)

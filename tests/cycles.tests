@@ -43,3 +43,19 @@ test "the full trace can start with young objects, logged changes and pending fr
   expect heap.old_objects == 3 and not heap.has_pending_frees()
   expect name_of(heap, try heap.link(heap.get(kept), 1)) == "young"
 }
+
+test "the full trace follows every link of a wide object" {
+  var heap = heap_with(4096)
+  links = each(1023, 1024, 1025, 2500)
+  hub = heap.hold(heap.allocate(links))
+  for index in 0..links {
+    heap.set_link(heap.get(hub), index, pair_in_a_cycle(edit heap))
+  }
+
+  expect heap.collect_cycles().freed == 0
+
+  heap.set_link(try heap.link(heap.get(hub), links - 1), 1, heap.get(hub))
+  heap.release(hub)
+  expect heap.drain().freed == 0
+  expect heap.collect_cycles().freed == 1 + 2 * links and heap.old_bytes == 0
+}
