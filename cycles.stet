@@ -83,17 +83,32 @@ inline fn reach(edit memory: Memory, edit found: List<Address>, object: Address)
   }
 }
 
-// Empties the links of each unmarked object. That breaks its cycles, and counting does the rest.
+// Frees each unmarked object that has links, and the objects without links that only those hold.
 fn Heap.sweep(edit self) {
   hint.no_inline()
+  end = @free_space.tail.start
+
+  // Their links to each other needn't be let go. Only the tags can tell those links from the rest,
+  // so this comes before any of them is freed.
   var at = @old_space.start, unreported = Report {}
-  while @memory.find_linking(at, @free_space.tail.start) is some(garbage) {
+  while @memory.find_linking(at, end) is some(garbage) {
     body = layout.body_of(@memory, garbage)
-    @let_go(garbage, body, 0, body.shape.links)
-    @memory.bytes[body.start..body.data_offset()].fill(0)
+    for index in 0..body.shape.links {
+      target = layout.target_at(@memory, body.link_offset(index))
+      if target != null and @memory.tag(target) != linking { @decrease(target, counts.links) }
+    }
+
     @finish_freeing(edit unreported)
     at = garbage + 1
   }
 
-  @memory.unmark_all()
+  at = @old_space.start
+  while @memory.find_linking(at, end) is some(garbage) {
+    @counts.forget(@memory, garbage)
+    @free_object(garbage, layout.body_of(@memory, garbage).shape)
+    at = garbage + 1
+  }
+
+  @memory.unmark(@old_space.start, end)
+  @update_nursery_limit()
 }

@@ -64,6 +64,12 @@ fn Counts.refill(edit self, object: Address, field: Field, status: u16) -> u16 {
   (if is_spilled { status } else { status & ~spilled_bit }) + field.batch
 }
 
+// Call this before freeing an object that's still counted, as one in a cycle is.
+pub fn Counts.forget(edit self, memory: Memory, object: Address) {
+  if (layout.status_of(memory, object) & spilled_bit) == 0 { return }
+  for field in [links, roots] { _ = @batches.swap_remove((object, field.mask)) }
+}
+
 pub fn Counts.of(self, memory: Memory, object: Address, field: Field) -> Int {
   status = layout.status_of(memory, object)
   batches = if (status & spilled_bit) == 0 { 0 } else { @batches.get((object, field.mask)) else 0 }

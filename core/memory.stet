@@ -103,7 +103,9 @@ pub fn Memory.find_linking(self, start: Address, end: Address) -> Address? {
   none
 }
 
-// Turns every `marked` tag back into `linking`.
-pub fn Memory.unmark_all(edit self) {
-  for edit tags in @tag_groups { tags &= ~((tags >> 1) & low_bits) }
+// Turns `marked` tags back into `linking`. They all have to be from `start` up to `end`.
+pub fn Memory.unmark(edit self, start: Address, end: Address) {
+  for edit tags in @tag_groups[Int(start / tags_per_group)..groups_for(end)] {
+    tags &= ~((tags >> 1) & low_bits)
+  }
 }

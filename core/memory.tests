@@ -26,7 +26,7 @@ test "tags read back, are found and are unmarked as a plain list of them would b
   expect memory.find_linking(start, end) == first
   for word, tag in tags { expect memory.tag(u32(word)) == tag }
 
-  memory.unmark_all()
+  memory.unmark(0, 256)
   for word, tag in tags {
     expect memory.tag(u32(word)) == if tag == marked { linking } else { tag }
   }

@@ -59,3 +59,19 @@ test "the full trace follows every link of a wide object" {
   expect heap.drain().freed == 0
   expect heap.collect_cycles().freed == 1 + 2 * links and heap.old_bytes == 0
 }
+
+test "a large count in a freed cycle isn't passed on to the object that takes its place" {
+  var heap = heap_with(0)
+  for _ in 0..2 {
+    popular = heap.allocate(links: 1)
+    hub = heap.allocate(links: 2000)
+    heap.set_link(popular, 0, hub)
+    for index in 0..2000 { heap.set_link(hub, index, popular) }
+    root = heap.hold(popular)
+    heap.collect()
+    expect heap.count(heap.get(root)) == 2000
+
+    heap.release(root)
+    expect heap.collect_cycles().freed == 2
+  }
+}
