@@ -4,10 +4,14 @@
 // ones, and a random read of a large heap then spends much of its time finding the page. Reserved
 // room gets huge pages. So that a small heap doesn't pay for one, it starts outside that room.
 
-import ./layout { Address, offset }
+import ./layout { Address, offset, word_bytes }
 
 // How much of the old space a new heap starts with.
 const first_words = 32 << 10
+
+// The move to reserved room copies the nursery too. If that's larger than this, it would make one
+// pause far longer than the rest, so the heap starts at its full size and keeps its small pages.
+const most_moved_bytes = 16 << 20
 
 // It grows in pieces that are still in the cache when they're used.
 const growth_words = 2 << 10
@@ -32,7 +36,12 @@ pub type Memory {
 
 // Makes the memory for an old space, and for all that comes before it.
 pub fn Memory.new(start: Address, end: Address) -> Memory {
-  first_end = min(start + first_words, end)
+  first_end = if offset(start) > most_moved_bytes + word_bytes {
+    end
+  } else {
+    min(start + first_words, end)
+  }
+
   var memory = Memory {
     bytes: List.filled(offset(first_end), u8(0)),
     tag_groups: List.filled(groups_for(first_end), u64(0)),

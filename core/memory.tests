@@ -9,6 +9,12 @@ test "memory keeps its bytes as it grows, and stops at its end" {
   }
 }
 
+test "memory with a very large nursery never has to move" {
+  start: Address = 3 << 20
+  memory = Memory.new(start, start + first_words * 2)
+  expect memory.bytes.size == offset(start + first_words * 2)
+}
+
 test "tags read back, are found and are unmarked as a plain list of them would be" (
   writes: List<(u8, u8)>,
   start: u8,
