@@ -57,7 +57,7 @@ fn Shape.words_with(self, header_bytes: Size) -> Size {
 
 // What an object counts as, toward the heap's capacity, its totals and its next collection.
 pub fn Shape.charged_words(self) -> Size {
-  tested claim 0 <= result * 8 - (16 + Int(@links) * 4 + Int(@bytes)) < 8
+  claim 0 <= result * 8 - (16 + Int(@links) * 4 + Int(@bytes)) < 8
 
   @words_with(charged_header_bytes)
 }
@@ -66,8 +66,8 @@ pub fn Shape.charged_words(self) -> Size {
 pub fn Shape.stored_words(self) -> Size {
   // It has room for all that it holds, wastes less than a word, and takes no more than it's
   // charged.
-  tested claim 0 <= result * 8 - (@header_bytes() + Int(@links) * 4 + Int(@bytes)) < 8
-  tested claim result <= @charged_words()
+  claim 0 <= result * 8 - (@header_bytes() + Int(@links) * 4 + Int(@bytes)) < 8
+  claim result <= @charged_words()
 
   @words_with(@header_bytes())
 }
@@ -79,13 +79,13 @@ pub fn Body.link_offset(self, index: u32) -> Size { @start + Int(index) * link_b
 
 pub fn Body.data_offset(self) -> Size {
   // Writing an object's data can't touch its header or its links.
-  tested claim result >= @start
-  tested claim every index: u32 {
+  claim result >= @start
+  claim every index: u32 {
     if index < @shape.links { @link_offset(index) + 4 <= result }
   }
 
   // Nor can it touch the next object.
-  tested claim result + Int(@shape.bytes)
+  claim result + Int(@shape.bytes)
     <= @start - @shape.header_bytes() + @shape.stored_words() * 8
 
   @link_offset(@shape.links)
@@ -119,6 +119,9 @@ pub inline fn find_wide_link(memory: Memory, object: Address, index: Int) -> Siz
 
 // Makes a young object out of zeroed memory.
 pub inline fn set_shape(edit memory: Memory, object: Address, shape: Shape) {
+  // The shape reads back, and the body starts where the header ends.
+  claim body_of(memory, object) == Body { start: offset(object) + shape.header_bytes(), shape }
+
   if shape.is_wide() {
     memory.bytes[offset(object) + 1] = wide_mark
     memory.bytes.store_le32(offset(object) + short_header_bytes, shape.links)
