@@ -85,8 +85,7 @@ pub fn Body.data_offset(self) -> Size {
   }
 
   // Nor can it touch the next object.
-  claim result + Int(@shape.bytes)
-    <= @start - @shape.header_bytes() + @shape.stored_words() * 8
+  claim result + Int(@shape.bytes) <= @start - @shape.header_bytes() + @shape.stored_words() * 8
 
   @link_offset(@shape.links)
 }

@@ -51,3 +51,18 @@ test "the nursery is used again once a full trace has made room" {
   _ = chain(edit heap, 100)
   expect not heap.is_due()
 }
+
+test "the capacity holds what objects are charged, though they take less" {
+  var heap = Heap(Options { capacity_bytes: 160_000, nursery_bytes: each(0, 4096, 200_000) })
+  for _ in 0..10_000 {
+    _ = heap.hold(heap.allocate() catch _ {
+      heap.collect()
+      heap.allocate()
+    })
+  }
+
+  expect heap.allocate() fails OutOfMemory { wanted_bytes: 16 }
+  heap.collect()
+  expect heap.old_bytes == 160_000
+  expect heap.allocate() fails OutOfMemory { wanted_bytes: 16 }
+}

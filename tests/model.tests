@@ -165,6 +165,7 @@ fn Trial.collect(edit self, kind: Collection) {
 
   expect report.promoted == survivors and report.settled <= @writes
   expect @heap.old_objects == objects_before + survivors - report.freed
+  expect @heap.old_bytes <= @options.capacity_bytes
   @writes = 0
   @compare_graphs()
   if kind == :ordinary {
