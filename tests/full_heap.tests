@@ -1,6 +1,6 @@
 // The nursery may only take what the old space is sure to have room for.
 
-import ulterior { Heap, Options, OutOfMemory }
+import ulterior { Heap, Options, OutOfMemory, Root }
 import ./helpers { chain }
 
 expect "{OutOfMemory { wanted_bytes: 32 }}"
@@ -65,4 +65,40 @@ test "the capacity holds what objects are charged, though they take less" {
   heap.collect()
   expect heap.old_bytes == 160_000
   expect heap.allocate() fails OutOfMemory { wanted_bytes: 16 }
+}
+
+// Half of this heap is free, but only 10,000 bytes of that can hold an object of 2,000.
+fn heap_with_small_holes() -> Heap {
+  var heap = Heap(Options { capacity_bytes: 50_000, nursery_bytes: 50_000 })
+  var roots = List<Root>()
+  for _ in 0..40 {
+    roots.push(heap.hold(heap.allocate(bytes: 1000 - 16)))
+    heap.collect()
+  }
+
+  for index in 0..40 by 2 { heap.release(roots[index]) }
+  heap.drain()
+  heap
+}
+
+test "small holes aren't counted as room for the nursery's survivors" {
+  var heap = heap_with_small_holes()
+  _ = heap.hold(heap.allocate())
+  large_bytes = each(2100, 5000)
+  _ = heap.hold(heap.allocate(bytes: large_bytes))
+  var held = 2
+  loop {
+    object = heap.allocate(bytes: 2000) catch _ { break }
+    _ = heap.hold(object)
+    held += 1
+  }
+
+  expect held > 2 and heap.collect().promoted == held
+}
+
+test "nor do they let a large object take the room that survivors need" {
+  var heap = heap_with_small_holes()
+  for _ in 0..3 { _ = heap.hold(heap.allocate(bytes: 2000)) }
+  expect heap.allocate(bytes: 7000) fails OutOfMemory { .. }
+  expect heap.collect().promoted == 3
 }

@@ -17,12 +17,13 @@ fn panics_with<E: Copy>(message: Str, mistake: concurrent fn() fails E) -> Bool 
 }
 
 test "a link that an object doesn't have can't be used" {
-  (links, bytes) = each((2, 8), (0, 0), (2, 255), (255, 0), (256, 0))
+  (links, bytes) = each((2, 8), (0, 0), (0, 8), (2, 255), (255, 0), (256, 0))
   index = each(-1, links, 1 << 32)
   is_write = each(true, false)
   expect panics_with("no such link", () => {
     var heap = small_heap()
     object = heap.allocate(links, bytes)
+    heap.bytes(object).fill(0xff)
     if is_write { heap.set_link(object, index, object) } else { _ = heap.link(object, index) }
   })
 }
