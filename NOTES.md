@@ -4,6 +4,7 @@
 - **Who starts a collection?** The spec doesn't say. Here the program does, at points that it chooses, such as between requests. Allocating never moves an object, so the program needn't root its temporaries.
 - **Does a link from an object to itself count?** The spec says "links from other old objects", so it doesn't. Nor does a root.
 - **How much of a changed old object is logged?** Only the links that changed, each once between collections. Logging all of it would make one write to a table of a million links cost a million steps of the next pause.
+- **Should sizes follow the smaller header?** An old object's header now takes 4 or 12 bytes, but it's still charged the 16 that it used to take, so that `old_bytes`, `wanted_bytes` and when a collection is due mean what they did. A heap can therefore be full by its charges while it still has room.
 
 ## Rules that must always hold
 1. Whatever I can reach from a root is still there, with the links and bytes that I gave it. That includes a young object held only by an old one, and an old object held only by a live young one.
@@ -20,4 +21,5 @@
 - A young object survives if any old object links to it, even one that has just become garbage. If nothing else holds it, it's then freed with that object.
 - Room for everything in the nursery is reserved in the old space, where the last 2 KiB of each hole isn't relied on. So a nearly full heap has a smaller nursery, and may refuse an allocation that would fit after a collection.
 - An allocation that doesn't fit does pending freeing until it does, with no budget, before it's refused.
+- Three things are rare exceptions to rule 4. A pause may wait for a new huge page. One pause in a heap's life copies its nursery and its first 256 KiB into huge pages. And one may grow the table of large counts, which has at most an entry for every 512 links and every 16 roots.
 - Freed memory is reused, but only goes back to the system when the heap is dropped.

@@ -86,7 +86,7 @@ pub unique type Heap {
   free_steps: Size,
   pub readonly collections: Int = 0,
 
-  // The old objects that haven't been freed, and their size with headers.
+  // The old objects that haven't been freed, and the bytes that they're charged.
   pub readonly old_objects: Int = 0,
   pub readonly old_bytes: Int = 0,
 }
