@@ -149,10 +149,7 @@ inline fn Heap.evacuate(edit self, edit run: Span, object: Address) -> Address {
   if layout.copy_of(@memory, object) is some(home) { return home }
 
   words = layout.body_of(@memory, object).shape.stored_words()
-  if run.words() < words {
-    hint.cold_path()
-    run = @next_run(run, words)
-  }
+  if run.words() < words { run = @next_run(run, words) }
 
   home = run.start
   run.start += u32(words)
@@ -162,7 +159,6 @@ inline fn Heap.evacuate(edit self, edit run: Span, object: Address) -> Address {
 }
 
 fn Heap.next_run(edit self, unused: Span, least_words: Int) -> Span {
-  hint.no_inline()
   @free_space.give_back(edit @memory, unused)
   @free_space.carve(edit @memory, least_words, run_words) else panic("survivors' room is reserved")
 }

@@ -29,7 +29,6 @@ type Unscanned { owner: Address, first_link: u32 }
 // Marks each object that has links, if a root leads to it. It takes them in batches, so that the
 // waits for their memory, and then for their targets' tags, overlap.
 fn Heap.mark(edit self) {
-  hint.no_inline()
   var found = List<Address>(), unfinished = List<Unscanned>(), targets = List<Address>()
   @roots.each_target(object => reach(edit @memory, edit found, object))
   loop {
@@ -85,7 +84,6 @@ inline fn reach(edit memory: Memory, edit found: List<Address>, object: Address)
 
 // Frees each unmarked object that has links, and the objects without links that only those hold.
 fn Heap.sweep(edit self) {
-  hint.no_inline()
   end = @free_space.tail.start
 
   // Their links to each other needn't be let go. Only the tags can tell those links from the rest,

@@ -7,7 +7,6 @@ pub module
 
 part collector, freeing, cycles
 
-import hint
 import ./core/counts { Counts, Field }
 import ./core/free_space { FreeSpace, Span, max_small_words }
 import ./core/layout { Address, Body, Shape, null, offset, word_bytes }
@@ -116,7 +115,6 @@ pub inline fn Heap.allocate(edit self, links: Length = 0, bytes: Length = 0) -> 
     @memory.bytes.prefetch((end + zeroing_words) * word_bytes)
     replace(edit @nursery_next, u32(end))
   } else {
-    hint.cold_path()
     @allocate_slowly(shape)
   }
 
@@ -125,7 +123,6 @@ pub inline fn Heap.allocate(edit self, links: Length = 0, bytes: Length = 0) -> 
 }
 
 fn Heap.allocate_slowly(edit self, shape: Shape) -> Address {
-  hint.no_inline()
   words = shape.charged_words()
   end = Int(@nursery_next) + words
   if words > max_small_words or end > @nursery_limit { return @allocate_in_place(shape) }
@@ -220,13 +217,11 @@ pub inline fn Heap.set_link(edit self, object: Ref, index: Int, target: Ref?) {
   if owner < @old_space.start {
     layout.set_target(edit @memory, link, address)
   } else {
-    hint.cold_path()
     @set_link_in_old_space(owner, link, address)
   }
 }
 
 fn Heap.set_link_in_old_space(edit self, owner: Address, link: Size, target: Address) {
-  hint.no_inline()
   if not layout.is_old(@memory, owner) { return layout.set_target(edit @memory, link, target) }
 
   if not layout.is_logged(@memory, link) {

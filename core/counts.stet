@@ -4,7 +4,6 @@
 // half of it is moved to a table, and it's moved back when the field runs out. So even an object
 // that everything links to is only looked up once in hundreds of changes.
 
-import hint
 import ./layout { Address }
 import ./memory { Memory }
 
@@ -49,13 +48,11 @@ pub inline fn Counts.decrease(
 }
 
 fn Counts.spill(edit self, object: Address, field: Field, status: u16) -> u16 {
-  hint.no_inline()
   @batches.increment((object, field.mask))
   (status - field.batch) | spilled_bit
 }
 
 fn Counts.refill(edit self, object: Address, field: Field, status: u16) -> u16 {
-  hint.no_inline()
   edit left = @batches.get((object, field.mask)) else panic("only what was counted is let go")
   left -= 1
   if left == 0 { _ = @batches.swap_remove((object, field.mask)) }

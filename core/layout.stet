@@ -15,7 +15,6 @@
 //   while it's old       its counts, as counts.stet keeps them
 //   while it's dying     zero
 
-import hint
 import ./memory { Memory }
 
 pub const word_bytes = 8
@@ -93,7 +92,6 @@ pub fn Body.data_offset(self) -> Size {
 pub inline fn body_of(memory: Memory, object: Address) -> Body {
   bytes = memory.bytes[offset(object) + 1]
   if bytes == wide_mark {
-    hint.cold_path()
     both = memory.bytes.load_le64(offset(object) + short_header_bytes)
     shape = Shape { links: u32.wrap(both), bytes: u32(both >> 32) }
     return Body { start: offset(object) + wide_header_bytes, shape }
