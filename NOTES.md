@@ -1,6 +1,7 @@
 # Notes
 
 ## Open questions
+- **Is refusing another heap's Refs worth a grant?** Two new heaps are alike in every way, so only a random id can tell them apart. Here each draws one, and so a program that adds or upgrades the package has to grant it `may use Random`. The alternative is an id that the caller passes, which protects nobody who leaves it out.
 - **Who starts a collection?** The spec doesn't say. Here the program does, at points that it chooses, such as between requests. Allocating never moves an object, so the program needn't root its temporaries.
 - **Does a link from an object to itself count?** The spec says "links from other old objects", so it doesn't. Nor does a root.
 - **How much of a changed old object is logged?** Only the links that changed, each once between collections. Logging all of it would make one write to a table of a million links cost a million steps of the next pause.
@@ -13,7 +14,7 @@
 4. A pause follows what I did since the last one, and not how much I keep or how much I just dropped.
 5. I get all my garbage back: by counting, or by the full trace if a cycle holds it.
 6. Running out of memory refuses one allocation and harms nothing. A collection never runs out.
-7. A reference or a root that's out of date never reads or changes some other object.
+7. A reference or a root that's out of date, or is another heap's, never reads or changes some other object.
 
 ## Other rules
 - An object becomes old by surviving one collection.

@@ -58,6 +58,7 @@ pub fn Heap.collect(edit self) -> ignorable Report {
 
   @free_dying(@freeing_budget(report), edit report)
   @collections += 1
+  @stamp += 1
   report
 }
 

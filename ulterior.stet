@@ -16,6 +16,9 @@ import ./core/roots { RootTable }
 // An address has 31 bits, and counts words.
 const addressable_bytes = 16 << 30
 
+// Each heap draws an id below this, which leaves its stamp as much room again to count up in.
+const heap_ids = 1 << 62
+
 const nursery_start: Address = 1
 const cache_line_bytes = 64
 
@@ -36,13 +39,13 @@ pub data Options {
 // How many links, or bytes of data, an object has.
 pub type Length = Int where 0 <= it < 1 << 32
 
-// Refers to an object until the next collection, after which using it panics. Nothing ties it to
-// one heap, so use it only with the heap that it came from.
-pub type Ref { address: Address, collections: Int }
+// Refers to an object until the next collection, after which using it panics. So does using it
+// with another heap.
+pub type Ref { address: Address, stamp: Int }
 
 Ref is Equal
 
-// Keeps an object alive until it's released. Use it only with the heap that it came from.
+// Keeps an object alive until it's released. Using it after that, or with another heap, panics.
 pub type Root = roots.Root
 
 pub type TooManyRoots = roots.TooManyRoots
@@ -63,7 +66,7 @@ pub unique type Heap {
   memory: Memory,
   old_space: Span,
   free_space: FreeSpace,
-  roots: RootTable = RootTable.new(),
+  roots: RootTable,
   counts: Counts = Counts.new(),
 
   // An object takes as much of the nursery as it's charged.
@@ -83,6 +86,10 @@ pub unique type Heap {
   unscanned: List<Address> = [],
   dying: List<Dying> = [],
   free_steps: Size,
+
+  // What a Ref has to match. It starts at the heap's id and goes up with each collection, so one
+  // comparison refuses both a Ref that has expired and a Ref of another heap.
+  stamp: Int,
   pub readonly collections: Int = 0,
 
   // The old objects that haven't been freed, and the bytes that they're charged.
@@ -90,14 +97,17 @@ pub unique type Heap {
   pub readonly old_bytes: Int = 0,
 }
 
-pub fn Heap.new(options: Options = Options {}) -> Heap {
+pub fn Heap.new(options: Options = Options {}) -> Heap uses Random.below {
+  id = Random.below(heap_ids)
   start = nursery_start + u32(options.nursery_bytes / word_bytes)
   old_space = Span { start, end: start + u32(options.capacity_bytes / word_bytes) }
   var heap = Heap {
     memory: Memory.new(old_space.start, old_space.end),
     old_space,
     free_space: FreeSpace.new(old_space),
+    roots: RootTable.new(id),
     free_steps: options.free_steps,
+    stamp: id,
   }
 
   heap.update_nursery_limit()
@@ -258,14 +268,17 @@ pub fn Heap.count(self, object: Ref) -> Int? {
   @counts.of(@memory, address, counts.links)
 }
 
-fn Heap.ref_to(self, address: Address) -> Ref { Ref { address, collections: @collections } }
+fn Heap.ref_to(self, address: Address) -> Ref { Ref { address, stamp: @stamp } }
 
 fn Heap.ref_if_any(self, address: Address) -> Ref? {
   if address == null { none } else { @ref_to(address) }
 }
 
 fn Heap.address_of(self, object: Ref) -> Address {
-  if object.collections != @collections { panic("the Ref is from before the last collection") }
+  if object.stamp != @stamp {
+    panic("the Ref is from another heap, or from before the last collection")
+  }
+
   object.address
 }
 

@@ -5,7 +5,7 @@ import ./layout { Address, null }
 // A slot that reaches this generation is retired, since starting over would revive its old Roots.
 const last_generation: u32 = 0xffff_ffff
 
-pub type Root { index: u32, generation: u32 }
+pub type Root { table: Int, index: u32, generation: u32 }
 
 Root is Equal
 
@@ -22,13 +22,19 @@ type Slot { target: Address = null, generation: u32 = 0, is_logged: Bool = false
 pub data RootChange { index: u32, previous: Address }
 
 // Changes are logged so that a collection needn't look at the roots that stayed as they were.
-pub type RootTable { slots: List<Slot>, vacant: List<u32>, pub changes: List<RootChange> }
+pub type RootTable {
+  id: Int,
+  slots: List<Slot> = [],
+  vacant: List<u32> = [],
+  pub changes: List<RootChange> = [],
+}
 
-pub fn RootTable.new() -> RootTable { RootTable { slots: [], vacant: [], changes: [] } }
+// Tables with different ids refuse each other's Roots.
+pub fn RootTable.new(id: Int) -> RootTable { RootTable { id } }
 
 pub fn RootTable.add(edit self, target: Address) -> Root fails TooManyRoots {
   index = @vacant.pop() else { @add_slot() }
-  root = Root { index, generation: @slots[index].generation }
+  root = Root { table: @id, index, generation: @slots[index].generation }
   @set(root, target)
   root
 }
@@ -71,6 +77,7 @@ pub fn RootTable.settle(edit self, index: u32, target: Address) {
 }
 
 fn RootTable.index_of(self, root: Root) -> u32 {
+  if root.table != @id { panic("the Root is from another heap") }
   if @slots[root.index].generation != root.generation { panic("the Root has been released") }
   root.index
 }

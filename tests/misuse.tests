@@ -3,7 +3,7 @@
 import runtime
 import sim
 import tasks
-import ulterior { Heap, Options }
+import ulterior { Heap, Options, Ref, Root }
 
 fn small_heap() -> Heap { Heap(Options { capacity_bytes: 8192, nursery_bytes: 1024 }) }
 
@@ -14,6 +14,30 @@ fn panics_with<E: Copy>(message: Str, mistake: concurrent fn() fails E) -> Bool 
   }
 
   false
+}
+
+fn use_root(edit heap: Heap, root: Root, call: Str) {
+  match call {
+    "get" => _ = heap.get(root)
+    "set" => heap.set(root, heap.allocate())
+    else => heap.release(root)
+  }
+}
+
+// First makes an object, which takes the nursery's first place if that's free.
+fn use_ref(edit heap: Heap, object: Ref, call: Str) {
+  current = heap.allocate(links: 1, bytes: 8)
+  root = heap.hold(current)
+  match call {
+    "link" => _ = heap.link(object, 0)
+    "link_slots" => _ = heap.link_slots(object)
+    "bytes" => heap.bytes(object).fill(1)
+    "count" => _ = heap.count(object)
+    "hold" => _ = heap.hold(object)
+    "set" => heap.set(root, object)
+    "link from" => heap.set_link(object, 0, current)
+    else => heap.set_link(current, 0, object)
+  }
 }
 
 test "a link that an object doesn't have can't be used" {
@@ -32,15 +56,10 @@ test "a released root doesn't reach the object that took its slot" {
   call = each("get", "set", "release")
   expect panics_with("has been released", () => {
     var heap = small_heap()
-    object = heap.allocate()
-    released = heap.hold(object)
+    released = heap.hold(heap.allocate())
     heap.release(released)
     _ = heap.hold(heap.allocate())
-    match call {
-      "get" => _ = heap.get(released)
-      "set" => heap.set(released, object)
-      else => heap.release(released)
-    }
+    use_root(edit heap, released, call)
   })
 }
 
@@ -50,17 +69,38 @@ test "a Ref from before a collection doesn't reach the object that took its plac
     var heap = small_heap()
     expired = heap.allocate(links: 1)
     heap.collect()
-    current = heap.allocate(links: 1)
-    root = heap.hold(current)
-    match call {
-      "link" => _ = heap.link(expired, 0)
-      "link_slots" => _ = heap.link_slots(expired)
-      "bytes" => heap.bytes(expired).fill(1)
-      "count" => _ = heap.count(expired)
-      "hold" => _ = heap.hold(expired)
-      "set" => heap.set(root, expired)
-      "link from" => heap.set_link(expired, 0, current)
-      else => heap.set_link(current, 0, expired)
-    }
+    use_ref(edit heap, expired, call)
   })
+}
+
+test "a Ref of another heap doesn't reach the object at the same place in this one" {
+  call = each("link", "link_slots", "bytes", "count", "hold", "set", "link from", "link to")
+  collections = each(0, 1)
+  expect panics_with("the Ref is from another heap", () => {
+    var heap = small_heap(), other = small_heap()
+    for _ in 0..collections {
+      heap.collect()
+      other.collect()
+    }
+
+    foreign = other.allocate(links: 1, bytes: 8)
+    use_ref(edit heap, foreign, call)
+  })
+}
+
+test "nor does a Root of another heap" {
+  call = each("get", "set", "release")
+  has_same_slot = each(true, false)
+  expect panics_with("the Root is from another heap", () => {
+    var heap = small_heap(), other = small_heap()
+    foreign = other.hold(other.allocate())
+    if has_same_slot { _ = heap.hold(heap.allocate()) }
+    use_root(edit heap, foreign, call)
+  })
+}
+
+test "Refs and Roots of two heaps are never equal" {
+  var heap = small_heap(), other = small_heap()
+  (object, foreign) = (heap.allocate(), other.allocate())
+  expect object != foreign and heap.hold(object) != other.hold(foreign)
 }
