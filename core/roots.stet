@@ -24,13 +24,16 @@ pub data RootChange { index: u32, previous: Address }
 // Changes are logged so that a collection needn't look at the roots that stayed as they were.
 pub type RootTable {
   id: Int,
+  most_slots: u32,
   slots: List<Slot> = [],
   vacant: List<u32> = [],
   pub changes: List<RootChange> = [],
 }
 
-// Tables with different ids refuse each other's Roots.
-pub fn RootTable.new(id: Int) -> RootTable { RootTable { id } }
+// Tables with different ids refuse each other's Roots. Only a test lowers the limit.
+pub fn RootTable.new(id: Int, most_slots: u32 = u32.max_value()) -> RootTable {
+  RootTable { id, most_slots }
+}
 
 pub fn RootTable.add(edit self, target: Address) -> Root fails TooManyRoots {
   index = @vacant.pop() else { @add_slot() }
@@ -40,9 +43,9 @@ pub fn RootTable.add(edit self, target: Address) -> Root fails TooManyRoots {
 }
 
 fn RootTable.add_slot(edit self) -> u32 {
-  count = u32.of(@slots.size + 1) else fail TooManyRoots {}
+  if @slots.size >= @most_slots { fail TooManyRoots {} }
   @slots.push(Slot {})
-  count - 1
+  u32(@slots.size - 1)
 }
 
 pub fn RootTable.get(self, root: Root) -> Address { @slots[@index_of(root)].target }
