@@ -47,6 +47,8 @@ fn Heap.logged_changes(self) -> Int { @roots.changes.size + @changed_links.size 
 // Frees the young objects that nothing holds, and makes the rest old. It can't run out of memory.
 // Objects may move, so every Ref expires. Keep a Root to find an object again.
 pub fn Heap.collect(edit self) -> ignorable Report {
+  claim @collections == old @collections + 1
+
   var report = Report { settled: @logged_changes() }
 
   @prefetch_previous_targets()
@@ -116,7 +118,7 @@ fn Heap.settle_root(edit self, edit run: Span, at: Int) {
   target = @evacuate(edit run, @roots.target_at(change.index))
   @roots.settle(change.index, target)
   if target == change.previous {
-    @roots.changes[at].previous = null
+    @roots.forget_previous(at)
   } else if target != null {
     @increase(target, counts.roots)
   }
@@ -181,7 +183,7 @@ fn Heap.discard_young(edit self) {
 }
 
 fn Heap.apply_decreases(edit self) {
-  while @roots.changes.pop() is some(change) {
+  while @roots.pop_change() is some(change) {
     if change.previous != null { @decrease(change.previous, counts.roots) }
   }
 

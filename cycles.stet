@@ -13,6 +13,8 @@ const links_per_turn = 1024
 // Drains the heap, and then frees every object that no root leads to. Its pause follows the size of
 // the whole heap, so it only ever runs when you call it.
 pub fn Heap.collect_cycles(edit self) -> ignorable Report {
+  claim @collections == old @collections + 1
+
   // After this, every object is old and every link is counted.
   var report = @drain()
 

@@ -17,6 +17,8 @@ pub fn Heap.has_pending_frees(self) -> Bool { not @dying.is_empty() }
 // Collects, and then finishes all freeing, however long it takes. Every count then exactly matches
 // the links from other old objects.
 pub fn Heap.drain(edit self) -> ignorable Report {
+  claim @collections == old @collections + 1 and not @has_pending_frees()
+
   var report = @collect()
   @finish_freeing(edit report)
   report

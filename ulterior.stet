@@ -96,6 +96,11 @@ pub unique type Heap {
   pub readonly old_objects: Int = 0,
   pub readonly old_bytes: Int = 0,
 }
+  // No call revives a Ref that has expired, or a Root that has been released.
+  claim every method except [bytes] { @stamp >= old @stamp and @roots.keeps_released(old @roots) }
+
+  // Each collection expires every Ref, and nothing else does.
+  claim every method except [bytes] { @stamp - old @stamp == @collections - old @collections }
 
 pub fn Heap.new(options: Options = Options {}) -> Heap uses Random.below {
   id = Random.below(heap_ids)
@@ -117,6 +122,8 @@ pub fn Heap.new(options: Options = Options {}) -> Heap uses Random.below {
 // Makes a young object whose links are empty and whose data is zeroed.
 pub inline fn Heap.allocate(edit self, links: Length = 0, bytes: Length = 0) -> Ref
     fails OutOfMemory {
+  claim if succeeds { @accepts(result) }
+
   shape = Shape { links: u32(links), bytes: u32(bytes) }
   words = shape.charged_words()
   end = Int(@nursery_next) + words
@@ -196,11 +203,16 @@ fn Heap.update_nursery_limit(edit self) {
 
 // How many links an object has, including empty ones.
 pub fn Heap.link_slots(self, object: Ref) -> Length {
-  layout.body_of(@memory, @address_of(object)).shape.links
+  claim @accepts(object)
+
+  @body_of(object).shape.links
 }
 
 // Returns what one of an object's links leads to, or none if it's empty.
 pub inline fn Heap.link(self, object: Ref, index: Int) -> Ref? {
+  claim @accepts(object)
+  claim if result is some(target) { @accepts(target) }
+
   owner = @address_of(object)
   if layout.find_short_link(@memory, owner, index) is some(link) {
     return @ref_if_any(layout.target_at(@memory, link))
@@ -221,6 +233,9 @@ fn Heap.prefetch_after(self, object: Address) {
 
 // Changes no count. The first write to a link of an old object is logged for the next collection.
 pub inline fn Heap.set_link(edit self, object: Ref, index: Int, target: Ref?) {
+  claim @accepts(object)
+  claim if target is some(other) { @accepts(other) }
+
   owner = @address_of(object)
   link = layout.find_short_link(@memory, owner, index) else @wide_link(owner, index)
   address = if target is some(other) { @address_of(other) } else { null }
@@ -243,30 +258,50 @@ fn Heap.set_link_in_old_space(edit self, owner: Address, link: Size, target: Add
 
 // Lends an object's data, to read or to change in place.
 pub inline fn Heap.bytes(self, object: Ref) -> edit [u8] {
-  body = layout.body_of(@memory, @address_of(object))
+  body = @body_of(object)
   start = body.data_offset()
   @memory.bytes[start..start + Int(body.shape.bytes)]
 }
 
 // Keeps an object alive, with all that it leads to, until the Root is released.
 pub fn Heap.hold(edit self, object: Ref) -> Root fails TooManyRoots {
+  claim @accepts(object)
+
   @roots.add(@address_of(object))
 }
 
-pub fn Heap.get(self, root: Root) -> Ref { @ref_to(@roots.get(root)) }
+pub fn Heap.get(self, root: Root) -> Ref {
+  claim @roots.accepts(root) and @accepts(result)
+
+  @ref_to(@roots.get(root))
+}
 
 // Makes a Root hold another object instead.
-pub fn Heap.set(edit self, root: Root, object: Ref) { @roots.set(root, @address_of(object)) }
+pub fn Heap.set(edit self, root: Root, object: Ref) {
+  claim (old @roots).accepts(root) and @accepts(object)
+
+  @roots.set(root, @address_of(object))
+}
 
 // Lets go of an object. Any later use of the Root panics.
-pub fn Heap.release(edit self, root: Root) { @roots.release(root) }
+pub fn Heap.release(edit self, root: Root) {
+  claim (old @roots).accepts(root) and @roots.has_released(root)
+
+  @roots.release(root)
+}
 
 // How many links from other old objects have been counted for an object, or none if it's young.
 pub fn Heap.count(self, object: Ref) -> Int? {
+  claim @accepts(object)
+
   address = @address_of(object)
   if not layout.is_old(@memory, address) { return none }
   @counts.of(@memory, address, counts.links)
 }
+
+// Whether a Ref is from this heap, since its last collection. A claim covers the calls that return,
+// so one that claims this of its argument says that it panics on any other.
+spec fn Heap.accepts(self, object: Ref) -> Bool { object.stamp == @stamp }
 
 fn Heap.ref_to(self, address: Address) -> Ref { Ref { address, stamp: @stamp } }
 
@@ -280,6 +315,12 @@ fn Heap.address_of(self, object: Ref) -> Address {
   }
 
   object.address
+}
+
+inline fn Heap.body_of(self, object: Ref) -> Body {
+  claim @accepts(object)
+
+  layout.body_of(@memory, @address_of(object))
 }
 
 inline fn Heap.wide_link(self, owner: Address, index: Int) -> Size {

@@ -23,19 +23,35 @@ pub data RootChange { index: u32, previous: Address }
 
 // Changes are logged so that a collection needn't look at the roots that stayed as they were.
 pub type RootTable {
-  id: Int,
+  pub readonly id: Int,
   most_slots: u32,
   slots: List<Slot> = [],
   vacant: List<u32> = [],
-  pub changes: List<RootChange> = [],
+  pub readonly changes: List<RootChange> = [],
 }
+  claim every method { @keeps_released(old self) }
 
 // Tables with different ids refuse each other's Roots. Only a test lowers the limit.
 pub fn RootTable.new(id: Int, most_slots: u32 = u32.max_value()) -> RootTable {
+  claim result.is_valid() and result.id == id
+
   RootTable { id, most_slots }
 }
 
 pub fn RootTable.add(edit self, target: Address) -> Root fails TooManyRoots {
+  // It's only refused if there's no slot to be had, and then nothing changes.
+  claim fails == (old @vacant.is_empty() and old @slots.size >= @most_slots)
+  claim if fails { identical(self, old self) }
+
+  // The Root is a new one, and every other still holds what it did.
+  claim if succeeds and (old self).is_valid() {
+    @is_valid()
+      and @held_by(result) == target
+      and @keeps_others(old self, result)
+      and (old self).held_by(result) is none
+      and not (old self).has_released(result)
+  }
+
   index = @vacant.pop() else { @add_slot() }
   root = Root { table: @id, index, generation: @slots[index].generation }
   @set(root, target)
@@ -48,9 +64,20 @@ fn RootTable.add_slot(edit self) -> u32 {
   u32(@slots.size - 1)
 }
 
-pub fn RootTable.get(self, root: Root) -> Address { @slots[@index_of(root)].target }
+pub fn RootTable.get(self, root: Root) -> Address {
+  claim @accepts(root)
+  claim if @held_by(root) is some(target) { result == target }
+
+  @slots[@index_of(root)].target
+}
 
 pub fn RootTable.set(edit self, root: Root, target: Address) {
+  claim (old self).accepts(root)
+  claim if (old self).held_by(root) is not none { @held_by(root) == target }
+  claim @keeps_others(old self, root)
+  claim if (old self).is_valid() { @is_valid() }
+  claim @logs_once(old self, root.index)
+
   index = @index_of(root)
   edit slot = @slots[index]
   if not slot.is_logged { @changes.push(RootChange { index, previous: slot.target }) }
@@ -59,6 +86,13 @@ pub fn RootTable.set(edit self, root: Root, target: Address) {
 }
 
 pub fn RootTable.release(edit self, root: Root) {
+  claim (old self).accepts(root) and @has_released(root) and @target_at(root.index) == null
+  claim if (old self).is_valid() and (old self).held_by(root) is not none {
+    @is_valid() and @keeps_others(old self, root)
+  }
+
+  claim @logs_once(old self, root.index)
+
   @set(root, null)
   edit slot = @slots[root.index]
   slot.generation += 1
@@ -75,12 +109,78 @@ pub fn RootTable.target_at(self, index: u32) -> Address { @slots[index].target }
 
 // Gives a changed slot its object's final address, and has its next change logged again.
 pub fn RootTable.settle(edit self, index: u32, target: Address) {
+  claim @target_at(index) == target and not @slots[index].is_logged
+  claim every root: Root {
+    if root.index != index { @held_by(root) == (old self).held_by(root) }
+  }
+
+  claim if (old self).is_valid() { @is_valid() }
+
   @slots[index].target = target
   @slots[index].is_logged = false
 }
+
+// Forgets what a logged slot used to hold, so that nothing is let go for it.
+pub fn RootTable.forget_previous(edit self, at: Int) { @changes[at].previous = null }
+
+pub fn RootTable.pop_change(edit self) -> RootChange? { @changes.pop() }
 
 fn RootTable.index_of(self, root: Root) -> u32 {
   if root.table != @id { panic("the Root is from another heap") }
   if @slots[root.index].generation != root.generation { panic("the Root has been released") }
   root.index
+}
+
+// The terms that the claims use.
+
+// Whether a call may use a Root. With any other, it panics.
+pub spec fn RootTable.accepts(self, root: Root) -> Bool {
+  root.table == @id
+    and root.index < @slots.size
+    and root.generation == @slots[root.index].generation
+}
+
+pub spec fn RootTable.has_released(self, root: Root) -> Bool {
+  root.table == @id and root.index < @slots.size and root.generation < @slots[root.index].generation
+}
+
+// A Root that had been released still is.
+pub spec fn RootTable.keeps_released(self, before: RootTable) -> Bool {
+  @id == before.id and @slots.size >= before.slots.size and every index in 0..before.slots.size {
+    @slots[index].generation >= before.slots[index].generation
+  }
+}
+
+// What a Root holds, if it has been handed out and not released.
+pub spec fn RootTable.held_by(self, root: Root) -> Address? {
+  if @accepts(root) and not @vacant.has(root.index) { @slots[root.index].target } else { none }
+}
+
+pub spec fn RootTable.keeps_others(self, before: RootTable, root: Root) -> Bool {
+  every other: Root {
+    if other != root and before.held_by(other) is not none {
+      @held_by(other) == before.held_by(other)
+    }
+  }
+}
+
+// No slot is listed as vacant twice.
+pub spec fn RootTable.is_valid(self) -> Bool {
+  (every index in @vacant { index < @slots.size }) and every i in 0..@vacant.size {
+    every j in 0..i { @vacant[i] != @vacant[j] }
+  }
+}
+
+// A slot's first change is logged, with what it held, and no later one is.
+spec fn RootTable.logs_once(self, before: RootTable, index: u32) -> Bool {
+  slot = before.slots.get(index) else return false
+  added = if slot.is_logged { [] } else { [RootChange { index, previous: slot.target }] }
+  @changes == before.changes + added and @slots.get(index)?.is_logged == true
+}
+
+// A released Root is refused from then on, and so is a Root of a table with another id.
+pub proof fn stays_refused(before: RootTable, after: RootTable, root: Root) {
+  require after.keeps_released(before)
+  claim if before.has_released(root) { after.has_released(root) and not after.accepts(root) }
+  claim if root.table != before.id { not after.accepts(root) }
 }
