@@ -96,6 +96,9 @@ pub unique type Heap {
   pub readonly old_objects: Int = 0,
   pub readonly old_bytes: Int = 0,
 }
+  // Whatever the options are, a link can hold the address of any word.
+  claim layout.fits_in_link(Int(@old_space.end) - 1)
+
   // No call revives a Ref that has expired, or a Root that has been released.
   claim every method except [bytes] { @stamp >= old @stamp and @roots.keeps_released(old @roots) }
 
@@ -247,6 +250,21 @@ pub inline fn Heap.set_link(edit self, object: Ref, index: Int, target: Ref?) {
 }
 
 fn Heap.set_link_in_old_space(edit self, owner: Address, link: Size, target: Address) {
+  spec is_first_write =
+    layout.is_old(old @memory, owner) and not layout.is_logged(old @memory, link)
+
+  claim if layout.fits_in_link(target) { layout.target_at(@memory, link) == target }
+  claim @memory.differs_only_in(old @memory, link, link + 4)
+
+  // The first write to a link of an old object is logged with what it held, and no other write is.
+  claim if layout.is_old(old @memory, owner) { layout.is_logged(@memory, link) }
+  claim if is_first_write {
+    previous = layout.target_at(old @memory, link)
+    @changed_links == old @changed_links + [LinkChange { link, owner, previous }]
+  } else {
+    @changed_links == old @changed_links
+  }
+
   if not layout.is_old(@memory, owner) { return layout.set_target(edit @memory, link, target) }
 
   if not layout.is_logged(@memory, link) {

@@ -118,6 +118,19 @@ pub inline fn find_wide_link(memory: Memory, object: Address, index: Int) -> Siz
 pub inline fn set_shape(edit memory: Memory, object: Address, shape: Shape) {
   // The shape reads back, and the body starts where the header ends.
   claim body_of(memory, object) == Body { start: offset(object) + shape.header_bytes(), shape }
+  claim memory.differs_only_in(old memory, offset(object), offset(object) + shape.header_bytes())
+
+  // The object is young, and has exactly the links that were asked for, where the collector looks.
+  claim if (old memory).bytes.le64(offset(object)) == 0 {
+    not is_old(memory, object) and every index: Int {
+      found = find_short_link(memory, object, index) else find_wide_link(memory, object, index)
+      if 0 <= index < shape.links {
+        found == body_of(memory, object).link_offset(u32(index))
+      } else {
+        found is none
+      }
+    }
+  }
 
   if shape.is_wide() {
     memory.bytes[offset(object) + 1] = wide_mark
@@ -135,6 +148,9 @@ pub fn status_of(memory: Memory, object: Address) -> u16 {
 }
 
 pub fn set_status(edit memory: Memory, object: Address, status: u16) {
+  claim status_of(memory, object) == status
+  claim memory.differs_only_in(old memory, offset(object) + 2, offset(object) + 4)
+
   memory.bytes.store_le16(offset(object) + 2, status)
 }
 
@@ -147,8 +163,14 @@ pub fn copy_of(memory: Memory, object: Address) -> Address? {
 }
 
 pub fn set_copy(edit memory: Memory, object: Address, home: Address) {
+  claim copy_of(memory, object) == home
+  claim memory.differs_only_in(old memory, offset(object), offset(object) + word_bytes)
+
   memory.bytes.store_le64(offset(object), (u64(home) << 32) | (1 << 16))
 }
+
+// Whether an address stays clear of a link's logged bit.
+pub spec fn fits_in_link(address: Int) -> Bool { 0 <= address < logged_bit }
 
 // These take the offset of a link.
 pub fn target_at(memory: Memory, link: Size) -> Address {
@@ -161,9 +183,19 @@ pub fn is_logged(memory: Memory, link: Size) -> Bool {
 
 // Writes a link, and leaves it marked as not logged.
 pub fn set_target(edit memory: Memory, link: Size, target: Address) {
+  claim if fits_in_link(target) {
+    target_at(memory, link) == target and not is_logged(memory, link)
+  }
+
+  claim memory.differs_only_in(old memory, link, link + link_bytes)
+
   memory.bytes.store_le32(link, target)
 }
 
 pub fn set_logged_target(edit memory: Memory, link: Size, target: Address) {
+  claim is_logged(memory, link)
+  claim if fits_in_link(target) { target_at(memory, link) == target }
+  claim memory.differs_only_in(old memory, link, link + link_bytes)
+
   memory.bytes.store_le32(link, target | logged_bit)
 }

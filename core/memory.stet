@@ -34,6 +34,14 @@ pub type Memory {
   end: Address,
 }
 
+// Whether nothing has changed but some of the bytes from `start` up to `end`.
+pub spec fn Memory.differs_only_in(self, before: Memory, start: Int, end: Int) -> Bool {
+  @tag_groups == before.tag_groups
+    and @end == before.end
+    and @bytes.size == before.bytes.size
+    and every at in 0..@bytes.size { start <= at < end or @bytes[at] == before.bytes[at] }
+}
+
 // Makes the memory for an old space, and for all that comes before it.
 pub fn Memory.new(start: Address, end: Address) -> Memory {
   first_end = if offset(start) > most_moved_bytes + word_bytes {

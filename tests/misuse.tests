@@ -104,3 +104,11 @@ test "Refs and Roots of two heaps are never equal" {
   (object, foreign) = (heap.allocate(), other.allocate())
   expect object != foreign and heap.hold(object) != other.hold(foreign)
 }
+
+test "a heap of 16 GiB, whose last words a link couldn't hold, can't be asked for" {
+  nursery_bytes = each(0, 1 << 20)
+  expect Options { capacity_bytes: (16 << 30) - nursery_bytes - 1, nursery_bytes }.free_steps > 0
+  expect panics_with("", () => {
+    _ = Options { capacity_bytes: (16 << 30) - nursery_bytes, nursery_bytes }
+  })
+}
