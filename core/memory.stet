@@ -4,6 +4,8 @@
 // ones, and a random read of a large heap then spends much of its time finding the page. Reserved
 // room gets huge pages. So that a small heap doesn't pay for one, it starts outside that room.
 
+part proofs/tags
+
 import ./layout { Address, offset, word_bytes }
 
 // How much of the old space a new heap starts with.
@@ -33,6 +35,25 @@ pub type Memory {
   tag_room: List<u64>? = none,
   end: Address,
 }
+  claim if @byte_room is some(room) { room.is_empty() }
+  claim if @tag_room is some(room) { room.is_empty() }
+
+// A word's tag, for any word. Those that the memory hasn't grown to have none.
+pub spec fn Memory.tag_at(self, word: Int) -> u64 {
+  if 0 <= word < @tag_groups.size * 32 {
+    tag_in(@tag_groups[word / 32], word % 32)
+  } else {
+    untagged
+  }
+}
+
+spec fn tag_in(group: u64, place: Int) -> u64 {
+  opaque
+
+  require 0 <= place < 32
+
+  (group >> (place * 2)) & 3
+}
 
 // Whether nothing has changed but some of the bytes from `start` up to `end`.
 pub spec fn Memory.differs_only_in(self, before: Memory, start: Int, end: Int) -> Bool {
@@ -44,6 +65,8 @@ pub spec fn Memory.differs_only_in(self, before: Memory, start: Int, end: Int) -
 
 // Makes the memory for an old space, and for all that comes before it.
 pub fn Memory.new(start: Address, end: Address) -> Memory {
+  claim every word: Int { result.tag_at(word) == untagged }
+
   first_end = if offset(start) > most_moved_bytes + word_bytes {
     end
   } else {
@@ -66,6 +89,10 @@ pub fn Memory.new(start: Address, end: Address) -> Memory {
 
 // Makes sure that the words before an address can be used. New ones are zeroed.
 pub fn Memory.extend_to(edit self, wanted: Address) {
+  claim if wanted <= @end { offset(wanted) <= @bytes.size }
+  claim (old @bytes).is_prefix_of(@bytes)
+  claim every word: Int { @tag_at(word) == (old self).tag_at(word) }
+
   if offset(wanted) <= @bytes.size { return }
   end = min(wanted + growth_words, @end)
   grow(edit @bytes, edit @byte_room, offset(end), 0)
@@ -75,6 +102,8 @@ pub fn Memory.extend_to(edit self, wanted: Address) {
 fn groups_for(words: Address) -> Size { Int(words).ceil_div(tags_per_group) }
 
 fn room_for<T>(size: Size) -> List<T> {
+  claim result.is_empty()
+
   var room = List<T>()
   room.reserve_exact(size)
   room
@@ -93,11 +122,21 @@ fn grow<T: Plain>(edit items: List<T>, edit room: List<T>?, size: Size, zero: T)
 fn shift_of(word: Address) -> Int { Int(word % tags_per_group) * 2 }
 
 pub fn Memory.tag(self, word: Address) -> u64 {
+  claim result == @tag_at(word)
+
   (@tag_groups[word / tags_per_group] >> shift_of(word)) & 3
 }
 
 pub fn Memory.set_tag(edit self, word: Address, tag: u64) {
+  claim @bytes == old @bytes
+  claim if tag <= marked {
+    every other: Int {
+      @tag_at(other) == if other == word { tag } else { (old self).tag_at(other) }
+    }
+  }
+
   edit group = @tag_groups[word / tags_per_group]
+  proof writing_a_tag(group, word % 32, tag)
   group = (group & ~(u64(3) <<% shift_of(word))) | (tag <<% shift_of(word))
 }
 
@@ -105,10 +144,19 @@ pub fn Memory.prefetch_tag(self, word: Address) { @tag_groups.prefetch(word / ta
 
 // Returns the first word from `start` up to `end` whose tag is `linking`.
 pub fn Memory.find_linking(self, start: Address, end: Address) -> Address? {
+  claim if result is some(word) { start <= word < end and @tag_at(word) == linking }
+  claim every word in Int(start)..Int(result else end) { @tag_at(word) != linking }
+
   var wanted = low_bits <<% shift_of(start)
   for group in Int(start / tags_per_group)..groups_for(end) {
+    spec first = if group == start / 32 { Int(start % 32) } else { 0 }
+
+    invariant wanted == low_bits <<% (first * 2)
+    invariant every word in Int(start)..group * 32 { @tag_at(word) != linking }
+
     tags = @tag_groups[group]
     found = (tags >> 1) & ~tags & wanted
+    proof finding_a_tag(tags, first)
     if found != 0 {
       word = u32(group * tags_per_group + found.trailing_zeros() / 2)
       return if word < end { word } else { none }
@@ -122,7 +170,18 @@ pub fn Memory.find_linking(self, start: Address, end: Address) -> Address? {
 
 // Turns `marked` tags back into `linking`. They all have to be from `start` up to `end`.
 pub fn Memory.unmark(edit self, start: Address, end: Address) {
+  claim @bytes == old @bytes
+  claim every word: Int {
+    before = (old self).tag_at(word)
+    if before != marked {
+      @tag_at(word) == before
+    } else if start <= word < end {
+      @tag_at(word) == linking
+    }
+  }
+
   for edit tags in @tag_groups[Int(start / tags_per_group)..groups_for(end)] {
+    proof unmarking_a_group(tags)
     tags &= ~((tags >> 1) & low_bits)
   }
 }
