@@ -168,6 +168,8 @@ fn Heap.next_run(edit self, unused: Span, least_words: Int) -> Span {
 
 // An object's first count is what makes it old, and then its own links have to be counted.
 inline fn Heap.increase(edit self, object: Address, field: Field) {
+  proved require field == counts.links or field == counts.roots
+
   if @counts.increase(edit @memory, object, field) { @unscanned.push(object) }
 }
 

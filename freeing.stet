@@ -36,6 +36,8 @@ fn Heap.freeing_budget(self, report: Report) -> Int {
 }
 
 inline fn Heap.decrease(edit self, object: Address, field: Field) {
+  proved require field == counts.links or field == counts.roots
+
   if @counts.decrease(edit @memory, object, field) { @dying.push(Dying { object, links_done: 0 }) }
 }
 

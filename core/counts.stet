@@ -4,7 +4,7 @@
 // half of it is moved to a table, and it's moved back when the field runs out. So even an object
 // that everything links to is only looked up once in hundreds of changes.
 
-import ./layout { Address }
+import ./layout { Address, offset }
 import ./memory { Memory }
 
 // Where a kind of holder is counted in a status, and how much of its count moves at a time.
@@ -16,10 +16,15 @@ pub const roots = Field { one: 0x0400, mask: 0x7c00, batch: 0x4000 }
 // The object has batches in the table. With this bit, a status is only zero if nothing holds it.
 const spilled_bit: u16 = 0x8000
 
-// For an object and a field's mask, how many batches have been moved out. None of them is zero.
-pub type Counts { batches: Map<(Address, u16), Int> = Map() }
+// For an object and a field's mask, how many batches have been moved out.
+pub type Counts { pub readonly batches: Map<(Address, u16), Int> = Map() }
+  claim every _, moved in @batches { moved > 0 }
 
-pub fn Counts.new() -> Counts { Counts {} }
+pub fn Counts.new() -> Counts {
+  claim result.batches.size == 0
+
+  Counts {}
+}
 
 // Returns whether this is the object's first holder.
 pub inline fn Counts.increase(
@@ -28,6 +33,16 @@ pub inline fn Counts.increase(
   object: Address,
   field: Field,
 ) -> Bool {
+  spec before = (old self).holders(old memory, object)
+
+  proved require field == links or field == roots
+  claim if before is some(held) {
+    @holders(memory, object) == held.plus(field, 1) and result == held.is_zero()
+  }
+
+  claim @keeps_others(old self, object)
+  claim memory.differs_only_in(old memory, offset(object) + 2, offset(object) + 4)
+
   var status = layout.status_of(memory, object)
   if (status & field.mask) == field.mask { status = @spill(object, field, status) }
   layout.set_status(edit memory, object, status + field.one)
@@ -41,6 +56,16 @@ pub inline fn Counts.decrease(
   object: Address,
   field: Field,
 ) -> Bool {
+  spec before = (old self).holders(old memory, object)
+
+  proved require field == links or field == roots
+  claim if before is some(held) {
+    @holders(memory, object) == held.plus(field, -1) and result == held.plus(field, -1).is_zero()
+  }
+
+  claim @keeps_others(old self, object)
+  claim memory.differs_only_in(old memory, offset(object) + 2, offset(object) + 4)
+
   var status = layout.status_of(memory, object)
   if (status & field.mask) == 0 { status = @refill(object, field, status) }
   layout.set_status(edit memory, object, status - field.one)
@@ -48,7 +73,14 @@ pub inline fn Counts.decrease(
 }
 
 fn Counts.spill(edit self, object: Address, field: Field, status: u16) -> u16 {
-  @batches.increment((object, field.mask))
+  proved require field == links or field == roots, (status & field.mask) == field.mask
+  claim result == status % spilled_bit - field.batch + spilled_bit
+  claim @batches.get((object, field.mask)) == ((old @batches).get((object, field.mask)) else 0) + 1
+  claim every key: (Address, u16) {
+    key == (object, field.mask) or @batches.get(key) == (old @batches).get(key)
+  }
+
+  @batches.get_or_insert((object, field.mask), 0) += 1
   (status - field.batch) | spilled_bit
 }
 
@@ -63,12 +95,71 @@ fn Counts.refill(edit self, object: Address, field: Field, status: u16) -> u16 {
 
 // Call this before freeing an object that's still counted, as one in a cycle is.
 pub fn Counts.forget(edit self, memory: Memory, object: Address) {
+  claim if (old self).holders(memory, object) is not none { not @has_entry(object) }
+  claim @keeps_others(old self, object)
+
   if (layout.status_of(memory, object) & spilled_bit) == 0 { return }
   for field in [links, roots] { _ = @batches.swap_remove((object, field.mask)) }
 }
 
 pub fn Counts.of(self, memory: Memory, object: Address, field: Field) -> Int {
+  claim if @holders(memory, object) is some(held) {
+    (field != links or result == held.links) and (field != roots or result == held.roots)
+  }
+
   status = layout.status_of(memory, object)
   batches = if (status & spilled_bit) == 0 { 0 } else { @batches.get((object, field.mask)) else 0 }
   (Int(status & field.mask) + batches * field.batch) / field.one
+}
+
+// The terms that the claims use.
+
+// An object's two counts, as plain numbers.
+pub spec data Holders { links: Int, roots: Int }
+
+pub spec fn Holders.is_zero(self) -> Bool { @links == 0 and @roots == 0 }
+
+pub spec fn Holders.plus(self, field: Field, change: Int) -> Holders {
+  if field == links {
+    Holders { ..self, links: @links + change }
+  } else {
+    Holders { ..self, roots: @roots + change }
+  }
+}
+
+// What a status and the table add up to. It's none if they disagree on whether there's an entry.
+pub spec fn Counts.holders(self, memory: Memory, object: Address) -> Holders? {
+  @holders_by(try memory.bytes.le16(offset(object) + 2), object)
+}
+
+spec fn Counts.holders_by(self, status: Int, object: Address) -> Holders? {
+  if (status >= 1 << 15) != @has_entry(object) { return none }
+  Holders {
+    links: status % 1024 + (@batches.get((object, links.mask)) else 0) * 512,
+    roots: status / 1024 % 32 + (@batches.get((object, roots.mask)) else 0) * 16,
+  }
+}
+
+pub spec fn Counts.has_entry(self, object: Address) -> Bool {
+  @batches.has((object, links.mask)) or @batches.has((object, roots.mask))
+}
+
+pub spec fn Counts.keeps_others(self, before: Counts, object: Address) -> Bool {
+  every key: (Address, u16) {
+    if key != (object, links.mask) and key != (object, roots.mask) {
+      @batches.get(key) == before.batches.get(key)
+    }
+  }
+}
+
+// An object looks old exactly while something is counted for it. It only has an entry in the table
+// while it has 512 links or 16 roots, so one that's freed by its count leaves none.
+pub proof fn what_holders_mean(counts: Counts, memory: Memory, object: Address) {
+  claim if counts.holders(memory, object) is some(held) {
+    held.links >= 0
+      and held.roots >= 0
+      and layout.is_old(memory, object) == not held.is_zero()
+      and (held.links >= 512 or not counts.batches.has((object, links.mask)))
+      and (held.roots >= 16 or not counts.batches.has((object, roots.mask)))
+  }
 }
