@@ -1,12 +1,12 @@
 // The allocator of the old space. Free chunks are kept in bins by size, and a chunk is merged with
 // its free neighbors as soon as it's given back, so memory that held one size can hold any other.
 //
-// A free chunk stores its own bookkeeping, as u32s:
+// A free chunk stores its own bookkeeping, in halves of its words:
 //
-//   byte 0        its size in words
-//   byte 4        the next chunk in its bin
-//   byte 8        the previous chunk in its bin
-//   last 4 bytes  its size again, for the neighbor that follows it
+//   first word, low    its size in words
+//   first word, high   the next chunk in its bin
+//   second word, low   the previous chunk in its bin
+//   last word, high    its size again, for the neighbor that follows it
 //
 // A chunk of one word has just the sizes. It's in no bin, so it waits for a neighbor. The first and
 // last word of every chunk are tagged `free_edge`.
@@ -15,7 +15,7 @@
 // memory for them needn't exist until they're taken.
 
 import bitset { BitSet }
-import ./layout { Address, null, offset }
+import ./layout { Address, null }
 import ./memory { Memory, free_edge, untagged }
 
 // The largest size, in words, that `assured_words` makes its promise for.
@@ -23,8 +23,6 @@ pub const max_small_words = 256
 
 const bin_count = 448
 const least_binned_words = 2
-const next_at = 4
-const previous_at = 8
 
 type ChunkWords = Int where 0 <= it < 1 << 31
 
@@ -100,11 +98,11 @@ fn chunk_after(memory: Memory, boundary: Address) -> Span? {
 
 fn chunk_before(memory: Memory, boundary: Address) -> Span? {
   if memory.tag(boundary - 1) != free_edge { return none }
-  Span { start: boundary - memory.bytes.load_le32(offset(boundary) - 4), end: boundary }
+  Span { start: boundary - memory.high(boundary - 1), end: boundary }
 }
 
 fn chunk_at(memory: Memory, start: Address) -> Span {
-  Span { start, end: start + memory.bytes.load_le32(offset(start)) }
+  Span { start, end: start + memory.low(start) }
 }
 
 // Each size below 32 words has its own bin, and after that each doubling has 16.
@@ -132,7 +130,7 @@ fn FreeSpace.find(self, memory: Memory, words: ChunkWords) -> Span? {
   while candidate != null {
     chunk = chunk_at(memory, candidate)
     if chunk.words() >= words { return chunk }
-    candidate = memory.bytes.load_le32(offset(candidate) + next_at)
+    candidate = memory.high(candidate)
   }
 
   none
@@ -142,8 +140,8 @@ fn FreeSpace.find(self, memory: Memory, words: ChunkWords) -> Span? {
 fn assured_part(chunk: Span) -> Int { max(0, chunk.words() - (max_small_words - 1)) }
 
 fn FreeSpace.insert(edit self, edit memory: Memory, chunk: Span) {
-  memory.bytes.store_le32(offset(chunk.start), u32(chunk.words()))
-  memory.bytes.store_le32(offset(chunk.end) - 4, u32(chunk.words()))
+  memory.set_low(chunk.start, u32(chunk.words()))
+  memory.set_high(chunk.end - 1, u32(chunk.words()))
   memory.set_tag(chunk.start, free_edge)
   memory.set_tag(chunk.end - 1, free_edge)
   @assured_in_bins += assured_part(chunk)
@@ -151,13 +149,9 @@ fn FreeSpace.insert(edit self, edit memory: Memory, chunk: Span) {
 
   bin = bin_of(chunk.words())
   next = replace(edit @first_in_bin[bin], chunk.start)
-  memory.bytes.store_le32(offset(chunk.start) + next_at, next)
-  memory.bytes.store_le32(offset(chunk.start) + previous_at, null)
-  if next == null {
-    @filled_bins.add(bin)
-  } else {
-    memory.bytes.store_le32(offset(next) + previous_at, chunk.start)
-  }
+  memory.set_high(chunk.start, next)
+  memory.set_low(Int(chunk.start) + 1, null)
+  if next == null { @filled_bins.add(bin) } else { memory.set_low(Int(next) + 1, chunk.start) }
 }
 
 fn FreeSpace.remove(edit self, edit memory: Memory, chunk: Span) {
@@ -166,14 +160,12 @@ fn FreeSpace.remove(edit self, edit memory: Memory, chunk: Span) {
   @assured_in_bins -= assured_part(chunk)
   if chunk.words() < least_binned_words { return }
 
-  next = memory.bytes.load_le32(offset(chunk.start) + next_at)
-  previous = memory.bytes.load_le32(offset(chunk.start) + previous_at)
-  if next != null {
-    memory.bytes.store_le32(offset(next) + previous_at, previous)
-  }
+  next = memory.high(chunk.start)
+  previous = memory.low(Int(chunk.start) + 1)
+  if next != null { memory.set_low(Int(next) + 1, previous) }
 
   if previous != null {
-    memory.bytes.store_le32(offset(previous) + next_at, next)
+    memory.set_high(previous, next)
   } else {
     bin = bin_of(chunk.words())
     @first_in_bin[bin] = next

@@ -1,4 +1,5 @@
 import random
+import ./layout { offset }
 
 // An allocator, and the spans that it has handed out.
 type Arena { memory: Memory, space: FreeSpace, whole: Span, used: List<Span> = [] }

@@ -40,6 +40,8 @@ pub type Memory {
 
 // A word's tag, for any word. Those that the memory hasn't grown to have none.
 pub spec fn Memory.tag_at(self, word: Int) -> u64 {
+  opaque
+
   if 0 <= word < @tag_groups.size * 32 {
     tag_in(@tag_groups[word / 32], word % 32)
   } else {
@@ -61,6 +63,39 @@ pub spec fn Memory.differs_only_in(self, before: Memory, start: Int, end: Int) -
     and @end == before.end
     and @bytes.size == before.bytes.size
     and every at in 0..@bytes.size { start <= at < end or @bytes[at] == before.bytes[at] }
+}
+
+// The halves of a word, for any word. Those that the memory hasn't grown to are zero.
+pub spec fn Memory.low_at(self, word: Int) -> Int {
+  opaque
+
+  claim 0 <= result < 1 << 32
+
+  number_at(@bytes, word * 8)
+}
+
+pub spec fn Memory.high_at(self, word: Int) -> Int {
+  opaque
+
+  claim 0 <= result < 1 << 32
+
+  number_at(@bytes, word * 8 + 4)
+}
+
+spec fn number_at(bytes: [u8], at: Int) -> Int {
+  byte_at(bytes, at)
+    + (byte_at(bytes, at + 1) << 8)
+    + (byte_at(bytes, at + 2) << 16)
+    + (byte_at(bytes, at + 3) << 24)
+}
+
+spec fn byte_at(bytes: [u8], at: Int) -> Int { bytes.get(at) else 0 }
+
+// Whether a word has the bytes and the tag that it had before.
+pub spec fn Memory.has_same_word(self, before: Memory, word: Int) -> Bool {
+  @low_at(word) == before.low_at(word)
+    and @high_at(word) == before.high_at(word)
+    and @tag_at(word) == before.tag_at(word)
 }
 
 // Makes the memory for an old space, and for all that comes before it.
@@ -91,7 +126,7 @@ pub fn Memory.new(start: Address, end: Address) -> Memory {
 pub fn Memory.extend_to(edit self, wanted: Address) {
   claim if wanted <= @end { offset(wanted) <= @bytes.size }
   claim (old @bytes).is_prefix_of(@bytes)
-  claim every word: Int { @tag_at(word) == (old self).tag_at(word) }
+  claim every word: Int { @has_same_word(old self, word) }
 
   if offset(wanted) <= @bytes.size { return }
   end = min(wanted + growth_words, @end)
@@ -119,6 +154,40 @@ fn grow<T: Plain>(edit items: List<T>, edit room: List<T>?, size: Size, zero: T)
   items.grow_to(size, zero)
 }
 
+pub inline fn Memory.low(self, word: Int) -> u32 {
+  claim result == @low_at(word)
+
+  @bytes.load_le32(word * word_bytes)
+}
+
+pub inline fn Memory.high(self, word: Int) -> u32 {
+  claim result == @high_at(word)
+
+  @bytes.load_le32(word * word_bytes + 4)
+}
+
+pub inline fn Memory.set_low(edit self, word: Int, half: u32) {
+  claim every other: Int {
+    @low_at(other) == if other == word { half } else { (old self).low_at(other) }
+  }
+
+  claim every other: Int { @high_at(other) == (old self).high_at(other) }
+  claim every other: Int { @tag_at(other) == (old self).tag_at(other) }
+
+  @bytes.store_le32(word * word_bytes, half)
+}
+
+pub inline fn Memory.set_high(edit self, word: Int, half: u32) {
+  claim every other: Int {
+    @high_at(other) == if other == word { half } else { (old self).high_at(other) }
+  }
+
+  claim every other: Int { @low_at(other) == (old self).low_at(other) }
+  claim every other: Int { @tag_at(other) == (old self).tag_at(other) }
+
+  @bytes.store_le32(word * word_bytes + 4, half)
+}
+
 fn shift_of(word: Address) -> Int { Int(word % tags_per_group) * 2 }
 
 pub fn Memory.tag(self, word: Address) -> u64 {
@@ -129,6 +198,8 @@ pub fn Memory.tag(self, word: Address) -> u64 {
 
 pub fn Memory.set_tag(edit self, word: Address, tag: u64) {
   claim @bytes == old @bytes
+  claim every other: Int { @low_at(other) == (old self).low_at(other) }
+  claim every other: Int { @high_at(other) == (old self).high_at(other) }
   claim if tag <= marked {
     every other: Int {
       @tag_at(other) == if other == word { tag } else { (old self).tag_at(other) }
