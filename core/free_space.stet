@@ -14,6 +14,8 @@
 // The free words at the end of the space, its tail, are in no bin either, and store nothing. So the
 // memory for them needn't exist until they're taken.
 
+part free_chunks
+
 import bitset { BitSet }
 import ./layout { Address, null }
 import ./memory { Memory, free_edge, untagged }
@@ -37,9 +39,19 @@ pub type FreeSpace {
 
   pub readonly tail: Span,
   assured_in_bins: Int = 0,
+  chunks: ProofOnly<Chunks> = proof_only(no_chunks()),
 }
 
 pub fn FreeSpace.new(whole: Span) -> FreeSpace {
+  claim result.tail == whole and result.assured_words() == sure_part(whole.words())
+  claim every word: Int { result.is_used(word) == (word < whole.start) }
+  claim every memory: Memory {
+    if 0 < whole.start <= whole.end <= 1 << 31
+        and every word: Int { memory.tag_at(word) == untagged } {
+      result.is_sound(memory)
+    }
+  }
+
   FreeSpace { first_in_bin: [null; bin_count], filled_bins: BitSet.new(), tail: whole }
 }
 
@@ -50,7 +62,22 @@ pub fn FreeSpace.assured_words(self) -> Int { @assured_in_bins + assured_part(@t
 // Takes from `least` to `most` words, out of about the smallest chunk that has `least`, or else out
 // of the tail. Returns none only if neither has that many, not counting chunks of one word.
 pub fn FreeSpace.carve(edit self, edit memory: Memory, least: Int, most: Int) -> Span? {
+  spec was_sound = (old self).is_sound(old memory)
+
   require 1 <= least <= most
+  claim if was_sound {
+    @is_sound(memory) and (old self).spares_used_words(old memory, memory)
+  }
+
+  // It hands out only words that were free, and no other word changes hands.
+  claim if was_sound and result is some(span) {
+    least <= span.words() <= most and @has_lent(span) and @differs_by(old self, span)
+  }
+
+  // It only refuses if nothing fits, and then nothing changes.
+  claim if was_sound and result is none { (old self).has_no_room_for(least) }
+  claim if result is none { identical(self, old self) and identical(memory, old memory) }
+  claim @tail.end == old @tail.end
 
   chunk = @find(memory, try ChunkWords.of(least)) else return @carve_tail(edit memory, least, most)
   @remove(edit memory, chunk)
@@ -71,6 +98,14 @@ fn FreeSpace.carve_tail(edit self, edit memory: Memory, least: Int, most: Int) -
 
 // Frees a span that's in use, and has no tags.
 pub fn FreeSpace.give_back(edit self, edit memory: Memory, span: Span) {
+  spec is_fair = (old self).is_sound(old memory) and (old self).has_lent(span)
+
+  claim if is_fair { @is_sound(memory) and @spares_used_words(old memory, memory) }
+
+  // Exactly those words become free.
+  claim if is_fair { (old self).differs_by(self, span) }
+  claim @tail.end == old @tail.end
+
   if span.words() == 0 { return }
 
   var merged = span
@@ -107,7 +142,7 @@ fn chunk_at(memory: Memory, start: Address) -> Span {
 
 // Each size below 32 words has its own bin, and after that each doubling has 16.
 fn bin_of(words: ChunkWords) -> Int {
-  claim 0 <= result < bin_count
+  claim 0 <= result < bin_count and result == bin_for(words)
 
   if words < 32 { return words }
   shift = words.bit_width() - 5
@@ -115,6 +150,14 @@ fn bin_of(words: ChunkWords) -> Int {
 }
 
 fn FreeSpace.find(self, memory: Memory, words: ChunkWords) -> Span? {
+  claim if @is_sound(memory) and result is some(chunk) {
+    @chunks.size_at(chunk.start) == chunk.words() and chunk.words() >= words and chunk.words() > 0
+  }
+
+  claim if @is_sound(memory) and result is none and @tail.words() < words {
+    @has_no_room_for(words)
+  }
+
   bin = bin_of(words)
   var candidate = @first_in_bin[bin]
   if candidate != null and chunk_at(memory, candidate).words() >= words {
@@ -127,9 +170,35 @@ fn FreeSpace.find(self, memory: Memory, words: ChunkWords) -> Span? {
 
   // Searching a bin can take long, so it's only done when the alternative is to refuse.
   if @tail.words() >= words { return none }
+  prove every start: Int {
+    if @is_sound(memory) and @chunks.size_at(start) >= max(words, 2) {
+      @chunks.is_in_bin(start, bin) and @chunks.leads_to(memory, candidate, start)
+    }
+  } by {
+    first_leads_to(self, memory, start)
+    bins_are_in_order(words, @chunks.size_at(start))
+  }
+
   while candidate != null {
+    invariant if @is_sound(memory) { candidate == null or @chunks.is_in_bin(candidate, bin) }
+    invariant if @is_sound(memory) {
+      every start: Int {
+        if @chunks.is_in_bin(start, bin) and @chunks.size_at(start) >= words {
+          @chunks.leads_to(memory, candidate, start)
+        }
+      }
+    }
+
     chunk = chunk_at(memory, candidate)
     if chunk.words() >= words { return chunk }
+    prove every start: Int {
+      if @is_sound(memory) and @chunks.is_in_bin(start, bin) and @chunks.size_at(start) >= words {
+        @chunks.leads_to(memory, memory.high_at(candidate), start)
+      }
+    } by {
+      next_leads_to(self, memory, candidate, start)
+    }
+
     candidate = memory.high(candidate)
   }
 
@@ -140,6 +209,20 @@ fn FreeSpace.find(self, memory: Memory, words: ChunkWords) -> Span? {
 fn assured_part(chunk: Span) -> Int { max(0, chunk.words() - (max_small_words - 1)) }
 
 fn FreeSpace.insert(edit self, edit memory: Memory, chunk: Span) {
+  spec is_fair = (old self).is_sound(old memory)
+    and 0 < chunk.start < chunk.end < old @tail.start
+    and every start: Int {
+      words = (old @chunks).size_at(start)
+      words == 0 or start + words < chunk.start or chunk.end < start
+    }
+
+  claim @chunks == (old @chunks).with_size(chunk.start, chunk.words())
+  claim if is_fair { @is_sound(memory) }
+  claim if is_fair {
+    (old self).differs_by(self, chunk) and @spares_used_words(old memory, memory)
+  }
+
+  @chunks = proof_only(@chunks.with_size(chunk.start, chunk.words()))
   memory.set_low(chunk.start, u32(chunk.words()))
   memory.set_high(chunk.end - 1, u32(chunk.words()))
   memory.set_tag(chunk.start, free_edge)
@@ -155,6 +238,17 @@ fn FreeSpace.insert(edit self, edit memory: Memory, chunk: Span) {
 }
 
 fn FreeSpace.remove(edit self, edit memory: Memory, chunk: Span) {
+  spec is_fair = (old self).is_sound(old memory)
+    and (old @chunks).size_at(chunk.start) == chunk.words()
+    and chunk.words() > 0
+
+  claim @chunks == (old @chunks).with_size(chunk.start, 0)
+  claim if is_fair { @is_sound(memory) }
+  claim if is_fair {
+    @differs_by(old self, chunk) and (old self).spares_used_words(old memory, memory)
+  }
+
+  @chunks = proof_only(@chunks.with_size(chunk.start, 0))
   memory.set_tag(chunk.start, untagged)
   memory.set_tag(chunk.end - 1, untagged)
   @assured_in_bins -= assured_part(chunk)
@@ -174,8 +268,7 @@ fn FreeSpace.remove(edit self, edit memory: Memory, chunk: Span) {
 }
 
 // `find` relies on this: any chunk in a later bin is large enough.
-claim every a: ChunkWords {
-  every b: ChunkWords {
-    if bin_of(a) < bin_of(b) { a < b }
-  }
+pub proof fn bins_are_in_order(a: Int, b: Int) {
+  about bin_for(a), bin_for(b)
+  claim if 0 <= a <= b < 1 << 31 { bin_for(a) <= bin_for(b) } by bits
 }

@@ -1,0 +1,236 @@
+// What the allocator's claims mean. None of this is compiled.
+
+part of free_space
+
+// The free chunks, by the word that each starts at. One that was binned later has a higher turn.
+spec data Chunks { sizes: List<Int>, turns: List<Int>, next_turn: Int }
+
+spec fn no_chunks() -> Chunks {
+  claim result.has_every_word() and result.assured_words() == 0
+  claim every start: Int { result.size_at(start) == 0 }
+
+  zeros = range_list(0, 1 << 32).map(_ => 0)
+  Chunks { sizes: zeros, turns: zeros, next_turn: 0 }
+}
+
+spec fn Chunks.has_every_word(self) -> Bool { @sizes.size == 1 << 32 and @turns.size == 1 << 32 }
+
+// It's zero where no chunk starts.
+spec fn Chunks.size_at(self, start: Int) -> Int {
+  opaque
+
+  @sizes.get(start) else 0
+}
+
+spec fn Chunks.turn_at(self, start: Int) -> Int {
+  opaque
+
+  @turns.get(start) else 0
+}
+
+spec fn Chunks.assured_words(self) -> Int {
+  opaque
+
+  @sizes.sum(words => sure_part(words))
+}
+
+spec fn sure_part(words: Int) -> Int { max(0, words - 255) }
+
+// Adds a chunk, or with a size of zero, removes one.
+spec fn Chunks.with_size(self, start: Address, words: Int) -> Chunks {
+  opaque
+
+  claim if @has_every_word() {
+    result.has_every_word()
+      and result.next_turn == @next_turn + 1
+      and result.assured_words() == @assured_words() - sure_part(@size_at(start)) + sure_part(words)
+      and (every at: Int {
+        result.size_at(at) == if at == start { words } else { @size_at(at) }
+      })
+      and every at: Int {
+        result.turn_at(at) == if at == start { @next_turn } else { @turn_at(at) }
+      }
+  }
+
+  if not @has_every_word() { return self }
+  Chunks {
+    sizes: @sizes.with_item_at(start, words),
+    turns: @turns.with_item_at(start, @next_turn),
+    next_turn: @next_turn + 1,
+  }
+}
+
+// Whether a word is before the tail, and in no free chunk.
+pub spec fn FreeSpace.is_used(self, word: Int) -> Bool {
+  word < @tail.start and every start: Int { not start <= word < start + @chunks.size_at(start) }
+}
+
+// Whether all of a span is in use. An empty one may be anywhere.
+pub spec fn FreeSpace.has_lent(self, span: Span) -> Bool {
+  span.start == span.end
+    or 0 < span.start < span.end <= @tail.start
+      and every word in Int(span.start)..Int(span.end) { @is_used(word) }
+}
+
+// Whether the words in use are those of `other`, and a span that's free there.
+pub spec fn FreeSpace.differs_by(self, other: FreeSpace, span: Span) -> Bool {
+  every word: Int {
+    if span.start <= word < span.end {
+      @is_used(word) and not other.is_used(word)
+    } else {
+      @is_used(word) == other.is_used(word)
+    }
+  }
+}
+
+// A chunk of one word is in no bin, so it isn't counted.
+pub spec fn FreeSpace.has_no_room_for(self, words: Int) -> Bool {
+  @tail.words() < words and every start: Int { @chunks.size_at(start) < max(words, 2) }
+}
+
+// Whether the bookkeeping, in the memory and outside it, describes the free chunks exactly.
+pub spec fn FreeSpace.is_sound(self, memory: Memory) -> Bool {
+  0 < @tail.start <= @tail.end <= 1 << 31
+    and @chunks.has_every_word()
+    and @assured_in_bins == @chunks.assured_words()
+    and @chunks.are_apart(@tail.start)
+    and @chunks.have_their_edges(memory)
+    and @chunks.own_every_edge(memory)
+    and @chunks.link_forward(memory)
+    and @chunks.link_back(memory, @first_in_bin)
+    and @chunks.head_the_bins(memory, @first_in_bin, @filled_bins)
+}
+
+// No chunk touches another, or the tail, since they'd have been merged.
+spec fn Chunks.are_apart(self, tail_start: Int) -> Bool {
+  (every start: Int {
+    @size_at(start) == 0 or 0 < start < start + @size_at(start) < tail_start
+  })
+    and every first: Int {
+      every second: Int {
+        if first < second and @size_at(first) > 0 and @size_at(second) > 0 {
+          first + @size_at(first) < second
+        }
+      }
+    }
+}
+
+spec fn Chunks.have_their_edges(self, memory: Memory) -> Bool {
+  every start: Int {
+    words = @size_at(start)
+    if words > 0 {
+      memory.low_at(start) == words
+        and memory.high_at(start + words - 1) == words
+        and memory.tag_at(start) == free_edge
+        and memory.tag_at(start + words - 1) == free_edge
+    }
+  }
+}
+
+spec fn Chunks.own_every_edge(self, memory: Memory) -> Bool {
+  every word: Int {
+    if memory.tag_at(word) == free_edge {
+      any start: Int {
+        @size_at(start) > 0 and (word == start or word == start + @size_at(start) - 1)
+      }
+    }
+  }
+}
+
+spec fn Chunks.is_in_bin(self, start: Int, bin: Int) -> Bool {
+  @size_at(start) >= least_binned_words and bin_for(@size_at(start)) == bin
+}
+
+spec fn Chunks.link_forward(self, memory: Memory) -> Bool {
+  every start: Int {
+    next = memory.high_at(start)
+    if @size_at(start) >= least_binned_words and next != null {
+      @is_in_bin(next, bin_for(@size_at(start))) and memory.low_at(next + 1) == start
+    }
+  }
+}
+
+// The turns rule out a ring, so going back from any chunk leads to the first in its bin.
+spec fn Chunks.link_back(self, memory: Memory, first_in_bin: [Address; bin_count]) -> Bool {
+  every start: Int {
+    previous = memory.low_at(start + 1)
+    bin = bin_for(@size_at(start))
+    if @size_at(start) >= least_binned_words {
+      @turn_at(start) < @next_turn
+        and if previous == null {
+          first_in_bin[bin] == start
+        } else {
+          @is_in_bin(previous, bin)
+            and memory.high_at(previous) == start
+            and @turn_at(previous) > @turn_at(start)
+        }
+    }
+  }
+}
+
+spec fn Chunks.head_the_bins(
+  self,
+  memory: Memory,
+  first_in_bin: [Address; bin_count],
+  filled_bins: BitSet,
+) -> Bool {
+  (every bin: Int {
+    filled_bins.has(bin) == (0 <= bin < bin_count and first_in_bin[bin] != null)
+  })
+    and every bin in 0..bin_count {
+      first = Int(first_in_bin[bin])
+      first == null or @is_in_bin(first, bin) and memory.low_at(first + 1) == null
+    }
+}
+
+spec fn bin_for(words: Int) -> Int {
+  opaque
+
+  claim 0 <= result < bin_count
+
+  if not 0 <= words < 1 << 31 { return 0 }
+  shift = max(0, words.bit_width() - 5)
+  shift * 16 + (words >> shift)
+}
+
+// Every word that was in use has the bytes and the tag that it had.
+pub spec fn FreeSpace.spares_used_words(self, before: Memory, after: Memory) -> Bool {
+  every word: Int {
+    if @is_used(word) { after.has_same_word(before, word) }
+  }
+}
+
+// Whether a search that has got to one chunk of a bin is going to get to another.
+spec fn Chunks.leads_to(self, memory: Memory, from: Int, to: Int) -> Bool {
+  decreases @next_turn - @turn_at(to)
+
+  previous = memory.low_at(to + 1)
+  from != null
+    and (from == to
+      or previous != null
+        and @turn_at(to) < @turn_at(previous) < @next_turn
+        and @leads_to(memory, from, previous))
+}
+
+proof fn first_leads_to(space: FreeSpace, memory: Memory, to: Int) {
+  spec chunks = space.chunks
+
+  require space.is_sound(memory), chunks.size_at(to) >= least_binned_words
+  decreases chunks.next_turn - chunks.turn_at(to)
+
+  claim chunks.leads_to(memory, space.first_in_bin[bin_for(chunks.size_at(to))], to)
+
+  if memory.low_at(to + 1) != null { first_leads_to(space, memory, memory.low_at(to + 1)) }
+}
+
+proof fn next_leads_to(space: FreeSpace, memory: Memory, from: Int, to: Int) {
+  spec chunks = space.chunks
+
+  require space.is_sound(memory), chunks.size_at(to) >= least_binned_words
+  require chunks.leads_to(memory, from, to), from != to
+  decreases chunks.next_turn - chunks.turn_at(to)
+
+  claim chunks.leads_to(memory, memory.high_at(from), to)
+
+  if memory.low_at(to + 1) != from { next_leads_to(space, memory, from, memory.low_at(to + 1)) }
+}
