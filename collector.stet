@@ -3,10 +3,6 @@
 
 part of ulterior
 
-// Survivors are packed into runs of up to this many words. Longer runs would spread into untouched
-// memory while holes go unused.
-const run_words = 512
-
 // How many words of allocation a logged change weighs as, in deciding when a collection is due.
 const words_per_change = 4
 
@@ -152,18 +148,10 @@ inline fn Heap.evacuate(edit self, edit run: Span, object: Address) -> Address {
   if layout.copy_of(@memory, object) is some(home) { return home }
 
   words = layout.body_of(@memory, object).shape.stored_words()
-  if run.words() < words { run = @next_run(run, words) }
-
-  home = run.start
-  run.start += u32(words)
+  home = @free_space.pack(edit @memory, edit run, words) else panic("survivors' room is reserved")
   @memory.bytes.copy_items(offset(object), offset(home), words * word_bytes)
   layout.set_copy(edit @memory, object, home)
   home
-}
-
-fn Heap.next_run(edit self, unused: Span, least_words: Int) -> Span {
-  @free_space.give_back(edit @memory, unused)
-  @free_space.carve(edit @memory, least_words, run_words) else panic("survivors' room is reserved")
 }
 
 // An object's first count is what makes it old, and then its own links have to be counted.

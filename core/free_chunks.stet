@@ -83,6 +83,15 @@ pub spec fn FreeSpace.differs_by(self, other: FreeSpace, span: Span) -> Bool {
   }
 }
 
+// What `assured_words` would be if a span were given back, and merged with what follows it.
+pub spec fn FreeSpace.assured_with(self, span: Span) -> Int {
+  following = if span.end == @tail.start { @tail.words() } else { @chunks.size_at(span.end) }
+  @assured_in_bins
+    + sure_part(@tail.words())
+    - sure_part(following)
+    + sure_part(span.words() + following)
+}
+
 // A chunk of one word is in no bin, so it isn't counted.
 pub spec fn FreeSpace.has_no_room_for(self, words: Int) -> Bool {
   @tail.words() < words and every start: Int { @chunks.size_at(start) < max(words, 2) }
@@ -233,4 +242,13 @@ proof fn next_leads_to(space: FreeSpace, memory: Memory, from: Int, to: Int) {
   claim chunks.leads_to(memory, memory.high_at(from), to)
 
   if memory.low_at(to + 1) != from { next_leads_to(space, memory, from, memory.low_at(to + 1)) }
+}
+
+proof fn assured_words_are_there(space: FreeSpace, memory: Memory) {
+  claim if space.is_sound(memory) and space.has_no_room_for(max_small_words) {
+    space.assured_words() == 0
+  } by {
+    prove every at, words in space.chunks.sizes { space.chunks.size_at(at) == words }
+    unfold space.chunks.assured_words()
+  }
 }

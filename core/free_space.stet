@@ -23,6 +23,10 @@ import ./memory { Memory, free_edge, untagged }
 // The largest size, in words, that `assured_words` makes its promise for.
 pub const max_small_words = 256
 
+// Small objects are packed into runs of up to this many words. Longer runs would spread into
+// untouched memory while holes go unused.
+const run_words = 512
+
 const bin_count = 448
 const least_binned_words = 2
 
@@ -74,6 +78,8 @@ pub fn FreeSpace.carve(edit self, edit memory: Memory, least: Int, most: Int) ->
     least <= span.words() <= most and @has_lent(span) and @differs_by(old self, span)
   }
 
+  claim if was_sound and result is some(span) { @assured_with(span) >= (old self).assured_words() }
+
   // It only refuses if nothing fits, and then nothing changes.
   claim if was_sound and result is none { (old self).has_no_room_for(least) }
   claim if result is none { identical(self, old self) and identical(memory, old memory) }
@@ -96,6 +102,51 @@ fn FreeSpace.carve_tail(edit self, edit memory: Memory, least: Int, most: Int) -
   span
 }
 
+// Takes a small object's words from the start of a run. If that's too short, it's exchanged for
+// another. Begin with an empty run, and give back what's left of the last one.
+pub inline fn FreeSpace.pack(
+  edit self,
+  edit memory: Memory,
+  edit run: Span,
+  words: Int,
+) -> Address? {
+  spec is_fair = (old self).is_sound(old memory)
+    and (old self).has_lent(old run)
+    and 1 <= words <= max_small_words
+
+  // This is the promise of `assured_words`: an object fits in them, and uses up only its own size.
+  claim if is_fair and words <= (old self).assured_with(old run) { result is not none }
+  claim if is_fair and result is not none {
+    @is_sound(memory)
+      and @has_lent(run)
+      and @assured_with(run) >= (old self).assured_with(old run) - words
+  }
+
+  // The object gets words that nothing had, and all that was in use outside the run is left alone.
+  claim if is_fair and result is some(home) {
+    home > 0 and home + words == run.start and every word: Int {
+      was_taken = (old self).is_used(word) and not old run.start <= word < old run.end
+      is_taken = @is_used(word) and not run.start <= word < run.end
+      if home <= word < home + words {
+        is_taken and not was_taken
+      } else {
+        is_taken == was_taken and (not was_taken or memory.has_same_word(old memory, word))
+      }
+    }
+  }
+
+  claim @tail.end == old @tail.end
+
+  if run.words() < words { run = try @next_run(edit memory, run, words) }
+  replace(edit run.start, run.start + u32(words))
+}
+
+fn FreeSpace.next_run(edit self, edit memory: Memory, unused: Span, least: Int) -> Span? {
+  @give_back(edit memory, unused)
+  proof assured_words_are_there(self, memory)
+  @carve(edit memory, least, run_words)
+}
+
 // Frees a span that's in use, and has no tags.
 pub fn FreeSpace.give_back(edit self, edit memory: Memory, span: Span) {
   spec is_fair = (old self).is_sound(old memory) and (old self).has_lent(span)
@@ -104,6 +155,10 @@ pub fn FreeSpace.give_back(edit self, edit memory: Memory, span: Span) {
 
   // Exactly those words become free.
   claim if is_fair { (old self).differs_by(self, span) }
+  claim if is_fair {
+    @assured_words() >= (old self).assured_with(span) >= (old self).assured_words()
+  }
+
   claim @tail.end == old @tail.end
 
   if span.words() == 0 { return }
