@@ -45,6 +45,18 @@ fn Heap.logged_changes(self) -> Int { @roots.changes.size + @changed_links.size 
 pub fn Heap.collect(edit self) -> ignorable Report {
   claim @collections == old @collections + 1
 
+  // Every increase is applied before any decrease.
+  claim before counts.Counts.increase { counts.Counts.decrease never called }
+
+  // It settles what was logged, and its freeing stops at the budget.
+  claim result.settled == (old self).logged_changes()
+  claim 0 <= result.free_steps <= @free_steps + 2 * (result.promoted + result.scanned_links)
+
+  // It leaves garbage waiting only if it has used all of that budget.
+  claim if @has_pending_frees() {
+    result.free_steps == @free_steps + 2 * (result.promoted + result.scanned_links)
+  }
+
   var report = Report { settled: @logged_changes() }
 
   @prefetch_previous_targets()

@@ -42,6 +42,9 @@ inline fn Heap.decrease(edit self, object: Address, field: Field) {
 }
 
 fn Heap.free_dying(edit self, budget: Int, edit report: Report) {
+  claim 0 <= report.free_steps - old report.free_steps <= max(budget, 0)
+  claim if @has_pending_frees() { report.free_steps - old report.free_steps >= budget }
+
   var steps_left = budget
   while steps_left > 0 and @dying.pop() is some(Dying { object, links_done }) {
     // A tree is freed in about the order that it was copied in, so its next objects lie ahead.

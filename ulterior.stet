@@ -167,6 +167,15 @@ fn Heap.allocate_in_place(edit self, shape: Shape) -> Address {
 // Does as much of the pending freeing as it has to before it refuses. That can't affect a Ref,
 // since it only frees what was already out of reach at the last collection.
 fn Heap.make_room(edit self, shape: Shape) -> Span {
+  // It frees a turn at a time, and only while the object doesn't fit.
+  claim before Heap.free_dying(_, budget, _) {
+    budget == old @free_steps and last Heap.carve_unreserved returned none
+  }
+
+  claim after Heap.free_dying returned _ { Heap.carve_unreserved called }
+  claim never uses Heap.free_object except [Heap.free_dying]
+  claim if fails { not @has_pending_frees() }
+
   var report = Report {}
   loop {
     if @carve_unreserved(shape) is some(span) { return span }

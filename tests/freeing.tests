@@ -147,3 +147,18 @@ test "an object that very many links and roots hold is freed with the last of th
   heap.drain()
   expect heap.old_objects == 0
 }
+
+test "an allocation stops freeing once its object fits, and one that fits does none" {
+  var heap = Heap(Options { capacity_bytes: 240_000, nursery_bytes: 0, free_steps: 10 })
+  root = heap.hold(chain(edit heap, 9000))
+  heap.collect()
+  heap.release(root)
+  heap.collect()
+  expect heap.old_objects == 8995
+
+  // That leaves 24,120 bytes, and each turn frees five objects of 24.
+  _ = heap.allocate(bytes: 24_120 - 16)
+  expect heap.old_objects == 8995
+  _ = heap.allocate(bytes: 2400 - 16)
+  expect heap.old_objects == 8895 and heap.has_pending_frees()
+}

@@ -52,6 +52,23 @@ test "the nursery is used again once a full trace has made room" {
   expect not heap.is_due()
 }
 
+test "and that's so before anything more is allocated" {
+  var heap = Heap(Options { capacity_bytes: 8016, nursery_bytes: 4096 })
+  first = heap.allocate(links: 1, bytes: 4000 - 20)
+  second = heap.allocate(links: 1, bytes: 4000 - 20)
+  heap.set_link(first, 0, second)
+  heap.set_link(second, 0, first)
+  kept = heap.hold(heap.allocate())
+  dropped = heap.hold(first)
+  heap.collect()
+  heap.release(dropped)
+  expect heap.collect_cycles().freed == 2
+
+  // With no room in the nursery, even this much would make a collection due.
+  heap.set(kept, heap.get(kept))
+  expect not heap.is_due()
+}
+
 test "the capacity holds what objects are charged, though they take less" {
   var heap = Heap(Options { capacity_bytes: 160_000, nursery_bytes: each(0, 4096, 200_000) })
   for _ in 0..10_000 {
