@@ -159,9 +159,10 @@ inline fn Heap.evacuate(edit self, edit run: Span, object: Address) -> Address {
   if object == null or object >= @old_space.start { return object }
   if layout.copy_of(@memory, object) is some(home) { return home }
 
-  words = layout.body_of(@memory, object).shape.stored_words()
+  shape = layout.body_of(@memory, object).shape
+  words = shape.stored_words()
   home = @free_space.pack(edit @memory, edit run, words) else panic("survivors' room is reserved")
-  @memory.bytes.copy_items(offset(object), offset(home), words * word_bytes)
+  layout.copy_object(edit @memory, object, home, shape)
   layout.set_copy(edit @memory, object, home)
   home
 }

@@ -148,7 +148,7 @@ fn Heap.allocate_slowly(edit self, shape: Shape) -> Address {
   if words > max_small_words or end > @nursery_limit { return @allocate_in_place(shape) }
 
   zeroed_end = min(u32(end) + zeroing_words, @nursery_limit)
-  @memory.bytes[offset(@zeroed_end)..offset(zeroed_end)].fill(0)
+  layout.clear(edit @memory, @zeroed_end, zeroed_end)
   @zeroed_end = zeroed_end
   replace(edit @nursery_next, u32(end))
 }
@@ -157,7 +157,7 @@ fn Heap.allocate_slowly(edit self, shape: Shape) -> Address {
 // as young as any other, but if it survives, it stays where it is.
 fn Heap.allocate_in_place(edit self, shape: Shape) -> Address {
   span = @make_room(shape)
-  @memory.bytes[offset(span.start)..offset(span.end)].fill(0)
+  layout.clear(edit @memory, span.start, span.end)
   @young_in_place.push(span)
   @charged_in_place += shape.charged_words()
   @update_nursery_limit()

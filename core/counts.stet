@@ -4,7 +4,7 @@
 // half of it is moved to a table, and it's moved back when the field runs out. So even an object
 // that everything links to is only looked up once in hundreds of changes.
 
-import ./layout { Address, offset }
+import ./layout { Address }
 import ./memory { Memory }
 
 // Where a kind of holder is counted in a status, and how much of its count moves at a time.
@@ -41,7 +41,7 @@ pub inline fn Counts.increase(
   }
 
   claim @keeps_others(old self, object)
-  claim memory.differs_only_in(old memory, offset(object) + 2, offset(object) + 4)
+  claim layout.only_wrote_status(memory, old memory, object)
 
   var status = layout.status_of(memory, object)
   if (status & field.mask) == field.mask { status = @spill(object, field, status) }
@@ -64,7 +64,7 @@ pub inline fn Counts.decrease(
   }
 
   claim @keeps_others(old self, object)
-  claim memory.differs_only_in(old memory, offset(object) + 2, offset(object) + 4)
+  claim layout.only_wrote_status(memory, old memory, object)
 
   var status = layout.status_of(memory, object)
   if (status & field.mask) == 0 { status = @refill(object, field, status) }
@@ -129,10 +129,10 @@ pub spec fn Holders.plus(self, field: Field, change: Int) -> Holders {
 
 // What a status and the table add up to. It's none if they disagree on whether there's an entry.
 pub spec fn Counts.holders(self, memory: Memory, object: Address) -> Holders? {
-  @holders_by(try memory.bytes.le16(offset(object) + 2), object)
+  @holders_by(layout.status_at(memory, object), object)
 }
 
-spec fn Counts.holders_by(self, status: Int, object: Address) -> Holders? {
+pub spec fn Counts.holders_by(self, status: Int, object: Address) -> Holders? {
   if (status >= 1 << 15) != @has_entry(object) { return none }
   Holders {
     links: status % 1024 + (@batches.get((object, links.mask)) else 0) * 512,
@@ -158,7 +158,7 @@ pub proof fn what_holders_mean(counts: Counts, memory: Memory, object: Address) 
   claim if counts.holders(memory, object) is some(held) {
     held.links >= 0
       and held.roots >= 0
-      and layout.is_old(memory, object) == not held.is_zero()
+      and (layout.status_at(memory, object) == 0) == held.is_zero()
       and (held.links >= 512 or not counts.batches.has((object, links.mask)))
       and (held.roots >= 16 or not counts.batches.has((object, roots.mask)))
   }

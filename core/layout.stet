@@ -15,6 +15,8 @@
 //   while it's old       its counts, as counts.stet keeps them
 //   while it's dying     zero
 
+part layout_terms
+
 import ./memory { Memory }
 
 pub const word_bytes = 8
@@ -57,6 +59,7 @@ fn Shape.words_with(self, header_bytes: Size) -> Size {
 // What an object counts as, toward the heap's capacity, its totals and its next collection.
 pub fn Shape.charged_words(self) -> Size {
   claim 0 <= result * 8 - (16 + Int(@links) * 4 + Int(@bytes)) < 8
+  claim result == charge_of(self)
 
   @words_with(charged_header_bytes)
 }
@@ -66,7 +69,7 @@ pub fn Shape.stored_words(self) -> Size {
   // It has room for all that it holds, wastes less than a word, and takes no more than it's
   // charged.
   claim 0 <= result * 8 - (@header_bytes() + Int(@links) * 4 + Int(@bytes)) < 8
-  claim result <= @charged_words()
+  claim result <= @charged_words() and result == words_of(self)
 
   @words_with(@header_bytes())
 }
@@ -90,6 +93,12 @@ pub fn Body.data_offset(self) -> Size {
 }
 
 pub inline fn body_of(memory: Memory, object: Address) -> Body {
+  claim every shape: Shape {
+    if has_shape(memory, object, shape) {
+      result.shape == shape and result.start == place_of(object, shape, 0)
+    }
+  }
+
   bytes = memory.bytes[offset(object) + 1]
   if bytes == wide_mark {
     both = memory.bytes.load_le64(offset(object) + short_header_bytes)
@@ -103,12 +112,24 @@ pub inline fn body_of(memory: Memory, object: Address) -> Body {
 
 // Returns the offset of a link, unless the object is wide or has no such link.
 pub inline fn find_short_link(memory: Memory, object: Address, index: Int) -> Size? {
+  claim every shape: Shape {
+    if has_shape(memory, object, shape) {
+      is_found(result, object, shape, index, short_header_bytes)
+    }
+  }
+
   if not 0 <= index < memory.bytes[offset(object)] { return none }
   offset(object) + short_header_bytes + index * link_bytes
 }
 
 // Returns the offset of a link, if the object is wide and has that link.
 pub inline fn find_wide_link(memory: Memory, object: Address, index: Int) -> Size? {
+  claim every shape: Shape {
+    if has_shape(memory, object, shape) {
+      is_found(result, object, shape, index, wide_header_bytes)
+    }
+  }
+
   header = memory.bytes[offset(object)..offset(object) + word_bytes]
   if header[1] != wide_mark or not 0 <= index < header.load_le32(short_header_bytes) { return none }
   offset(object) + wide_header_bytes + index * link_bytes
@@ -118,7 +139,7 @@ pub inline fn find_wide_link(memory: Memory, object: Address, index: Int) -> Siz
 pub inline fn set_shape(edit memory: Memory, object: Address, shape: Shape) {
   // The shape reads back, and the body starts where the header ends.
   claim body_of(memory, object) == Body { start: offset(object) + shape.header_bytes(), shape }
-  claim memory.differs_only_in(old memory, offset(object), offset(object) + shape.header_bytes())
+  claim only_wrote(memory, old memory, offset(object), offset(object) + shape.header_bytes())
 
   // The object is young, and has exactly the links that were asked for, where the collector looks.
   claim if (old memory).bytes.le64(offset(object)) == 0 {
@@ -132,6 +153,15 @@ pub inline fn set_shape(edit memory: Memory, object: Address, shape: Shape) {
     }
   }
 
+  claim if (old memory).is_zeroed(object, object + words_of(shape)) {
+    has_shape(memory, object, shape)
+      and status_at(memory, object) == 0
+      and (every index in 0..Int(shape.links) {
+        link_at(memory, place_of(object, shape, index)) == Link {}
+      })
+      and data_at(memory, object, shape).all(byte => byte == 0)
+  }
+
   if shape.is_wide() {
     memory.bytes[offset(object) + 1] = wide_mark
     memory.bytes.store_le32(offset(object) + short_header_bytes, shape.links)
@@ -141,17 +171,22 @@ pub inline fn set_shape(edit memory: Memory, object: Address, shape: Shape) {
     memory.bytes[offset(object) + 1] = u8(shape.bytes)
     memory.bytes[offset(object)] = u8(shape.links)
   }
+
+  proof others_read_same(memory, old memory, offset(object), place_of(object, shape, 0))
 }
 
 pub fn status_of(memory: Memory, object: Address) -> u16 {
+  claim result == status_at(memory, object)
+
   memory.bytes.load_le16(offset(object) + 2)
 }
 
 pub fn set_status(edit memory: Memory, object: Address, status: u16) {
-  claim status_of(memory, object) == status
-  claim memory.differs_only_in(old memory, offset(object) + 2, offset(object) + 4)
+  claim status_at(memory, object) == status
+  claim only_wrote_status(memory, old memory, object)
 
   memory.bytes.store_le16(offset(object) + 2, status)
+  proof others_read_same(memory, old memory, offset(object) + 2, offset(object) + 4)
 }
 
 // Counts only change in the collector, so an old object that the program can reach always has one.
@@ -159,14 +194,20 @@ pub fn is_old(memory: Memory, object: Address) -> Bool { status_of(memory, objec
 
 // Returns where an object of the nursery has been copied to, if it has.
 pub fn copy_of(memory: Memory, object: Address) -> Address? {
+  claim (result is none) == (status_at(memory, object) == 0)
+  claim every home: Address {
+    if has_copy(memory, object, home) { result == home }
+  }
+
   if status_of(memory, object) == 0 { none } else { memory.bytes.load_le32(offset(object) + 4) }
 }
 
 pub fn set_copy(edit memory: Memory, object: Address, home: Address) {
-  claim copy_of(memory, object) == home
-  claim memory.differs_only_in(old memory, offset(object), offset(object) + word_bytes)
+  claim has_copy(memory, object, home) and status_at(memory, object) != 0
+  claim only_wrote(memory, old memory, offset(object), offset(object) + word_bytes)
 
   memory.bytes.store_le64(offset(object), (u64(home) << 32) | (1 << 16))
+  proof others_read_same(memory, old memory, offset(object), offset(object) + word_bytes)
 }
 
 // Whether an address stays clear of a link's logged bit.
@@ -174,28 +215,61 @@ pub spec fn fits_in_link(address: Int) -> Bool { 0 <= address < logged_bit }
 
 // These take the offset of a link.
 pub fn target_at(memory: Memory, link: Size) -> Address {
+  claim result == link_at(memory, link).target
+
   memory.bytes.load_le32(link) & ~logged_bit
 }
 
 pub fn is_logged(memory: Memory, link: Size) -> Bool {
+  claim result == link_at(memory, link).is_logged
+
   (memory.bytes.load_le32(link) & logged_bit) != 0
 }
 
 // Writes a link, and leaves it marked as not logged.
 pub fn set_target(edit memory: Memory, link: Size, target: Address) {
-  claim if fits_in_link(target) {
-    target_at(memory, link) == target and not is_logged(memory, link)
-  }
+  claim if fits_in_link(target) { link_at(memory, link) == Link { target } }
 
-  claim memory.differs_only_in(old memory, link, link + link_bytes)
+  claim only_wrote(memory, old memory, link, link + link_bytes)
 
   memory.bytes.store_le32(link, target)
+  proof others_read_same(memory, old memory, link, link + link_bytes)
 }
 
 pub fn set_logged_target(edit memory: Memory, link: Size, target: Address) {
-  claim is_logged(memory, link)
-  claim if fits_in_link(target) { target_at(memory, link) == target }
-  claim memory.differs_only_in(old memory, link, link + link_bytes)
+  claim link_at(memory, link).is_logged
+  claim if fits_in_link(target) { link_at(memory, link).target == target }
+  claim only_wrote(memory, old memory, link, link + link_bytes)
 
   memory.bytes.store_le32(link, target | logged_bit)
+  proof others_read_same(memory, old memory, link, link + link_bytes)
+}
+
+// Zeroes the words from `start` up to `end`.
+pub inline fn clear(edit memory: Memory, start: Address, end: Address) {
+  claim start <= end and memory.is_zeroed(start, end)
+  claim only_wrote(memory, old memory, offset(start), offset(end))
+
+  memory.bytes[offset(start)..offset(end)].fill(0)
+  proof others_read_same(memory, old memory, offset(start), offset(end))
+}
+
+// Copies the words of an object to another place.
+pub inline fn copy_object(edit memory: Memory, object: Address, home: Address, shape: Shape) {
+  claim has_shape(memory, home, shape) == has_shape(old memory, object, shape)
+  claim status_at(memory, home) == status_at(old memory, object)
+  claim every index in 0..Int(shape.links) {
+    link_at(memory, place_of(home, shape, index))
+      == link_at(old memory, place_of(object, shape, index))
+  }
+
+  claim data_at(memory, home, shape) == data_at(old memory, object, shape)
+  claim only_wrote(memory, old memory, offset(home), (home + words_of(shape)) * 8)
+
+  memory.bytes.copy_items(offset(object), offset(home), shape.stored_words() * word_bytes)
+  prove every at in offset(home)..(home + words_of(shape)) * 8 {
+    memory.byte_at(at) == (old memory).byte_at(at - offset(home) + offset(object))
+  }
+
+  proof others_read_same(memory, old memory, offset(home), (home + words_of(shape)) * 8)
 }

@@ -57,21 +57,36 @@ spec fn tag_in(group: u64, place: Int) -> u64 {
   (group >> (place * 2)) & 3
 }
 
-// Whether nothing has changed but some of the bytes from `start` up to `end`.
-pub spec fn Memory.differs_only_in(self, before: Memory, start: Int, end: Int) -> Bool {
-  @tag_groups == before.tag_groups
-    and @end == before.end
-    and @bytes.size == before.bytes.size
-    and every at in 0..@bytes.size { start <= at < end or @bytes[at] == before.bytes[at] }
+// A byte, for any offset. Those that the memory hasn't grown to are zero.
+pub spec fn Memory.byte_at(self, at: Int) -> Int {
+  opaque
+
+  claim 0 <= result < 256
+
+  @bytes.get(at) else 0
 }
 
-// The halves of a word, for any word. Those that the memory hasn't grown to are zero.
+pub spec fn Memory.number_at(self, at: Int) -> Int {
+  @byte_at(at) + (@byte_at(at + 1) << 8) + (@byte_at(at + 2) << 16) + (@byte_at(at + 3) << 24)
+}
+
+pub spec fn Memory.is_zeroed(self, start: Int, end: Int) -> Bool {
+  every at in start * 8..end * 8 { @byte_at(at) == 0 }
+}
+
+// Whether nothing has changed but some of the bytes from `start` up to `end`.
+pub spec fn Memory.differs_only_in(self, before: Memory, start: Int, end: Int) -> Bool {
+  (every word: Int { @tag_at(word) == before.tag_at(word) })
+    and every at: Int { start <= at < end or @byte_at(at) == before.byte_at(at) }
+}
+
+// The halves of a word.
 pub spec fn Memory.low_at(self, word: Int) -> Int {
   opaque
 
   claim 0 <= result < 1 << 32
 
-  number_at(@bytes, word * 8)
+  @number_at(word * 8)
 }
 
 pub spec fn Memory.high_at(self, word: Int) -> Int {
@@ -79,17 +94,8 @@ pub spec fn Memory.high_at(self, word: Int) -> Int {
 
   claim 0 <= result < 1 << 32
 
-  number_at(@bytes, word * 8 + 4)
+  @number_at(word * 8 + 4)
 }
-
-spec fn number_at(bytes: [u8], at: Int) -> Int {
-  byte_at(bytes, at)
-    + (byte_at(bytes, at + 1) << 8)
-    + (byte_at(bytes, at + 2) << 16)
-    + (byte_at(bytes, at + 3) << 24)
-}
-
-spec fn byte_at(bytes: [u8], at: Int) -> Int { bytes.get(at) else 0 }
 
 // Whether a word has the bytes and the tag that it had before.
 pub spec fn Memory.has_same_word(self, before: Memory, word: Int) -> Bool {
