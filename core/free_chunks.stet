@@ -62,7 +62,14 @@ spec fn Chunks.with_size(self, start: Address, words: Int) -> Chunks {
 
 // Whether a word is before the tail, and in no free chunk.
 pub spec fn FreeSpace.is_used(self, word: Int) -> Bool {
+  opaque
+
   word < @tail.start and every start: Int { not start <= word < start + @chunks.size_at(start) }
+}
+
+// Whether a word is in use, and not just part of a run that's being handed out.
+pub spec fn FreeSpace.is_taken(self, word: Int, run: Span) -> Bool {
+  @is_used(word) and not run.start <= word < run.end
 }
 
 // Whether all of a span is in use. An empty one may be anywhere.
@@ -99,6 +106,8 @@ pub spec fn FreeSpace.has_no_room_for(self, words: Int) -> Bool {
 
 // Whether the bookkeeping, in the memory and outside it, describes the free chunks exactly.
 pub spec fn FreeSpace.is_sound(self, memory: Memory) -> Bool {
+  opaque
+
   0 < @tail.start <= @tail.end <= 1 << 31
     and @chunks.has_every_word()
     and @assured_in_bins == @chunks.assured_words()
@@ -209,6 +218,12 @@ pub spec fn FreeSpace.spares_used_words(self, before: Memory, after: Memory) -> 
   }
 }
 
+pub spec fn adds_no_marks(before: Memory, after: Memory) -> Bool {
+  every word: Int {
+    after.tag_at(word) <= free_edge or after.tag_at(word) == before.tag_at(word)
+  }
+}
+
 // Whether a search that has got to one chunk of a bin is going to get to another.
 spec fn Chunks.leads_to(self, memory: Memory, from: Int, to: Int) -> Bool {
   decreases @next_turn - @turn_at(to)
@@ -250,5 +265,26 @@ proof fn assured_words_are_there(space: FreeSpace, memory: Memory) {
   } by {
     prove every at, words in space.chunks.sizes { space.chunks.size_at(at) == words }
     unfold space.chunks.assured_words()
+  }
+}
+
+// The words that are in use can be changed in any way, as long as none is tagged as free.
+pub proof fn stays_sound(space: FreeSpace, before: Memory, after: Memory) {
+  claim if space.is_sound(before) and every word: Int {
+    if space.is_used(word) {
+      after.tag_at(word) != free_edge or before.tag_at(word) == free_edge
+    } else {
+      after.has_same_word(before, word)
+    }
+  } {
+    space.is_sound(after)
+  }
+}
+
+pub proof fn what_soundness_gives(space: FreeSpace, memory: Memory) {
+  claim if space.is_sound(memory) {
+    0 < space.tail.start <= space.tail.end and space.assured_in_bins >= 0 and every word: Int {
+      if space.is_used(word) { word < space.tail.start and memory.tag_at(word) != free_edge }
+    }
   }
 }

@@ -83,7 +83,7 @@ pub fn FreeSpace.carve(edit self, edit memory: Memory, least: Int, most: Int) ->
   // It only refuses if nothing fits, and then nothing changes.
   claim if was_sound and result is none { (old self).has_no_room_for(least) }
   claim if result is none { identical(self, old self) and identical(memory, old memory) }
-  claim @tail.end == old @tail.end
+  claim @tail.end == old @tail.end and adds_no_marks(old memory, memory)
 
   chunk = @find(memory, try ChunkWords.of(least)) else return @carve_tail(edit memory, least, most)
   @remove(edit memory, chunk)
@@ -125,8 +125,8 @@ pub inline fn FreeSpace.pack(
   // The object gets words that nothing had, and all that was in use outside the run is left alone.
   claim if is_fair and result is some(home) {
     home > 0 and home + words == run.start and every word: Int {
-      was_taken = (old self).is_used(word) and not old run.start <= word < old run.end
-      is_taken = @is_used(word) and not run.start <= word < run.end
+      was_taken = (old self).is_taken(word, old run)
+      is_taken = @is_taken(word, run)
       if home <= word < home + words {
         is_taken and not was_taken
       } else {
@@ -135,7 +135,7 @@ pub inline fn FreeSpace.pack(
     }
   }
 
-  claim @tail.end == old @tail.end
+  claim @tail.end == old @tail.end and adds_no_marks(old memory, memory)
 
   if run.words() < words { run = try @next_run(edit memory, run, words) }
   replace(edit run.start, run.start + u32(words))
@@ -159,7 +159,7 @@ pub fn FreeSpace.give_back(edit self, edit memory: Memory, span: Span) {
     @assured_words() >= (old self).assured_with(span) >= (old self).assured_words()
   }
 
-  claim @tail.end == old @tail.end
+  claim @tail.end == old @tail.end and adds_no_marks(old memory, memory)
 
   if span.words() == 0 { return }
 
@@ -272,6 +272,7 @@ fn FreeSpace.insert(edit self, edit memory: Memory, chunk: Span) {
     }
 
   claim @chunks == (old @chunks).with_size(chunk.start, chunk.words())
+  claim adds_no_marks(old memory, memory)
   claim if is_fair { @is_sound(memory) }
   claim if is_fair {
     (old self).differs_by(self, chunk) and @spares_used_words(old memory, memory)
@@ -298,6 +299,7 @@ fn FreeSpace.remove(edit self, edit memory: Memory, chunk: Span) {
     and chunk.words() > 0
 
   claim @chunks == (old @chunks).with_size(chunk.start, 0)
+  claim adds_no_marks(old memory, memory)
   claim if is_fair { @is_sound(memory) }
   claim if is_fair {
     @differs_by(old self, chunk) and (old self).spares_used_words(old memory, memory)

@@ -104,6 +104,13 @@ pub spec fn Memory.has_same_word(self, before: Memory, word: Int) -> Bool {
     and @tag_at(word) == before.tag_at(word)
 }
 
+// A word's halves say the same as its bytes.
+pub proof fn halves_are_bytes(memory: Memory, before: Memory, word: Int) {
+  claim (memory.low_at(word) == before.low_at(word)
+      and memory.high_at(word) == before.high_at(word))
+    == every at in word * 8..word * 8 + 8 { memory.byte_at(at) == before.byte_at(at) }
+}
+
 // Makes the memory for an old space, and for all that comes before it.
 pub fn Memory.new(start: Address, end: Address) -> Memory {
   claim every word: Int { result.tag_at(word) == untagged }

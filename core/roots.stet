@@ -52,6 +52,8 @@ pub fn RootTable.add(edit self, target: Address) -> Root fails TooManyRoots {
       and not (old self).has_released(result)
   }
 
+  claim if succeeds { @only_logged(old self, target) }
+
   index = @vacant.pop() else { @add_slot() }
   root = Root { table: @id, index, generation: @slots[index].generation }
   @set(root, target)
@@ -76,7 +78,7 @@ pub fn RootTable.set(edit self, root: Root, target: Address) {
   claim if (old self).held_by(root) is not none { @held_by(root) == target }
   claim @keeps_others(old self, root)
   claim if (old self).is_valid() { @is_valid() }
-  claim @logs_once(old self, root.index)
+  claim @logs_once(old self, root.index) and @only_logged(old self, target)
 
   index = @index_of(root)
   edit slot = @slots[index]
@@ -91,7 +93,7 @@ pub fn RootTable.release(edit self, root: Root) {
     @is_valid() and @keeps_others(old self, root)
   }
 
-  claim @logs_once(old self, root.index)
+  claim @logs_once(old self, root.index) and @only_logged(old self, null)
 
   @set(root, null)
   edit slot = @slots[root.index]
@@ -183,4 +185,48 @@ pub proof fn stays_refused(before: RootTable, after: RootTable, root: Root) {
   require after.keeps_released(before)
   claim if before.has_released(root) { after.has_released(root) and not after.accepts(root) }
   claim if root.table != before.id { not after.accepts(root) }
+}
+
+// What a slot holds, for any index.
+pub spec fn RootTable.held_at(self, index: Int) -> Address { @slots.get(index)?.target else null }
+
+pub spec fn RootTable.is_logged_at(self, index: Int) -> Bool {
+  @slots.get(index)?.is_logged else false
+}
+
+// The roots that are counted for an object: those that hold it and haven't changed, and those that
+// held it before they did.
+pub spec fn RootTable.counted_for(self, object: Address) -> Int {
+  @settled_for(object) + @changes.count(change => change.previous == object)
+}
+
+pub spec fn RootTable.settled_for(self, object: Address) -> Int {
+  @slots.count(slot => not slot.is_logged and slot.target == object)
+}
+
+// Whether the log, from one entry on, lists each changed slot once and no other.
+pub spec fn RootTable.is_logged_from(self, first: Int) -> Bool {
+  opaque
+
+  first >= 0
+    and (every at in first..@changes.size {
+      @is_logged_at(@changes[at].index)
+        and every other in first..at { @changes[other].index != @changes[at].index }
+    })
+    and every index: Int {
+      if @is_logged_at(index) {
+        any at in first..@changes.size { @changes[at].index == index }
+      }
+    }
+}
+
+// Whether a change is in the log and no count depends on it, and it brought no object but this one.
+pub spec fn RootTable.only_logged(self, before: RootTable, target: Address) -> Bool {
+  (not before.is_logged_from(0) or @is_logged_from(0))
+    and (every object: Address {
+      object == null or @counted_for(object) == before.counted_for(object)
+    })
+    and every index: Int {
+      @held_at(index) == before.held_at(index) or @held_at(index) == target
+    }
 }
