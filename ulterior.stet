@@ -5,11 +5,13 @@
 
 pub module
 
-part collector, freeing, cycles
+part collector, freeing, cycles, model, soundness
 
-import ./core/counts { Counts, Field }
+import ./core/counts { Counts, Field, Holders }
 import ./core/free_space { FreeSpace, Span, max_small_words }
-import ./core/layout { Address, Body, Shape, null, offset, word_bytes }
+import ./core/layout {
+  Address, Body, Link, Shape, charge_of, null, offset, place_of, word_bytes, words_of,
+}
 import ./core/memory { Memory, linking, marked, untagged }
 import ./core/roots { RootTable }
 
@@ -95,6 +97,7 @@ pub unique type Heap {
   // The old objects that haven't been freed, and the bytes that they're charged.
   pub readonly old_objects: Int = 0,
   pub readonly old_bytes: Int = 0,
+  model: ProofOnly<Model> = proof_only(Model {}),
 }
   // Whatever the options are, a link can hold the address of any word.
   claim layout.fits_in_link(Int(@old_space.end) - 1)
@@ -106,6 +109,8 @@ pub unique type Heap {
   claim every method except [bytes] { @stamp - old @stamp == @collections - old @collections }
 
 pub fn Heap.new(options: Options = Options {}) -> Heap uses Random.below {
+  claim result.is_sound() and result.old_objects == 0
+
   id = Random.below(heap_ids)
   start = nursery_start + u32(options.nursery_bytes / word_bytes)
   old_space = Span { start, end: start + u32(options.capacity_bytes / word_bytes) }
@@ -208,6 +213,9 @@ fn Heap.uncharged_words(self) -> Int {
 fn Heap.nursery_used(self) -> Span { Span { start: nursery_start, end: @nursery_next } }
 
 fn Heap.update_nursery_limit(edit self) {
+  claim @nursery_limit == min(@old_space.start, nursery_start + @room_for_nursery())
+  claim @zeroed_end == min(old @zeroed_end, @nursery_limit)
+
   room = min(@free_space.assured_words(), @uncharged_words())
   @nursery_limit = min(@old_space.start, nursery_start + u32(room))
   @zeroed_end = min(@zeroed_end, @nursery_limit)

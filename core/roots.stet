@@ -33,7 +33,9 @@ pub type RootTable {
 
 // Tables with different ids refuse each other's Roots. Only a test lowers the limit.
 pub fn RootTable.new(id: Int, most_slots: u32 = u32.max_value()) -> RootTable {
-  claim result.is_valid() and result.id == id
+  claim result.is_valid() and result.id == id and result.is_logged_from(0)
+  claim every index: Int { result.held_at(index) == null }
+  claim every object: Address { result.counted_for(object) == 0 }
 
   RootTable { id, most_slots }
 }

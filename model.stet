@@ -1,0 +1,130 @@
+// A heap as its proofs see it: a plain list of objects, which is never compiled. Each step of the
+// real heap takes the same step here, and soundness.stet says how the two have to agree.
+
+part of ulterior
+
+// An object of the nursery is `copied` once it has a new home. One that has just got its first
+// count is `promoted`, until its own links have been counted.
+spec type Age = absent | young | copied | promoted | mature | dying
+
+spec data Object {
+  age: Age = :absent,
+  shape: Shape = Shape { links: 0, bytes: 0 },
+  links: List<Link> = [],
+  holders: Holders = Holders { links: 0, roots: 0 },
+
+  // For each link, the object whose count includes it, or null.
+  counted: List<Address> = [],
+
+  // How many links have been counted while it's promoted, or let go while it's being freed.
+  done: Int = 0,
+
+  // The words that it would take if it were copied out of the nursery, and then where it went.
+  needs: Int = 0,
+  home: Address = null,
+}
+
+spec fn Object.is_old(self) -> Bool { @age is :mature | :dying }
+
+// An object for each address.
+spec type Objects { all: List<Object> } where all.size == 1 << 32
+
+spec fn no_objects() -> Objects {
+  opaque
+
+  claim every address: Address {
+    result.at(address) == Object {} and result.links_to(address) == 0
+  }
+
+  claim result.needs() == 0 and result.old_count() == 0 and result.old_words() == 0
+
+  Objects { all: range_list(0, 1 << 32).map(_ => Object {}) }
+}
+
+spec fn Objects.at(self, address: Address) -> Object {
+  opaque
+
+  @all[address]
+}
+
+// How many links are counted for an object.
+spec fn Objects.links_to(self, target: Address) -> Int {
+  opaque
+
+  claim result >= 0
+
+  @all.sum(object => object.counted.count_of(target))
+}
+
+spec fn Objects.needs(self) -> Int {
+  opaque
+
+  @all.sum(object => max(0, object.needs))
+}
+
+spec fn Objects.old_count(self) -> Int {
+  opaque
+
+  @all.count(object => object.is_old())
+}
+
+spec fn Objects.old_words(self) -> Int {
+  opaque
+
+  @all.sum(object => object.old_words())
+}
+
+spec fn Object.old_words(self) -> Int {
+  if @is_old() { charge_of(@shape) } else { 0 }
+}
+
+// A set of addresses.
+spec type Addresses { all: List<Bool> } where all.size == 1 << 32
+
+spec fn no_addresses() -> Addresses {
+  opaque
+
+  claim every address: Address { not result.has(address) }
+
+  Addresses { all: range_list(0, 1 << 32).map(_ => false) }
+}
+
+spec fn Addresses.has(self, address: Address) -> Bool {
+  opaque
+
+  @all[address]
+}
+
+// A collection is `increasing` and then `decreasing`. The full trace is `sweeping` once it has
+// marked.
+spec type Phase = serving | increasing | decreasing | sweeping
+
+spec data Model {
+  objects: Objects = no_objects(),
+  phase: Phase = :serving,
+
+  // What the program may have a Ref to: all that a root led to at the last collection, and all that
+  // has been allocated since.
+  live: Addresses = no_addresses(),
+
+  // How many entries of the log of changed links have been settled.
+  settled: Int = 0,
+
+  // An object that has its words, but no header.
+  blank: Address = null,
+
+  // A copy that's yet to get its first count.
+  arriving: Address = null,
+
+  // The object that's being scanned or freed. If it's back on the stack of dying objects, this also
+  // has the link that it will go on from.
+  busy: Address = null,
+  resumes_at: u32? = none,
+}
+
+spec fn Model.at(self, address: Address) -> Object { @objects.at(address) }
+
+// Whether it's garbage that the full trace is going to sweep, whatever its count is.
+spec fn Model.is_doomed(self, address: Address) -> Bool {
+  @phase == :sweeping and @at(address).shape.links > 0 and not @live.has(address)
+}
