@@ -26,7 +26,16 @@ pub fn Heap.drain(edit self) -> ignorable Report {
 
 // It goes in turns, so that a wide object's targets aren't all on the stack at once.
 fn Heap.finish_freeing(edit self, edit report: Report) {
-  while @has_pending_frees() { @free_dying(steps_per_turn, edit report) }
+  claim not @has_pending_frees()
+  claim if (old self).may_free() { @may_free() and @only_freed(old self) }
+  claim if (old self).has_right_limit() { @has_right_limit() }
+
+  while @has_pending_frees() {
+    invariant if (old self).may_free() { @may_free() and @only_freed(old self) }
+    invariant if (old self).has_right_limit() { @has_right_limit() }
+
+    @free_dying(steps_per_turn, edit report)
+  }
 }
 
 // Freeing gets twice the steps that this collection's survivors will need one day, so garbage can't
@@ -36,17 +45,28 @@ fn Heap.freeing_budget(self, report: Report) -> Int {
 }
 
 inline fn Heap.decrease(edit self, object: Address, field: Field) {
-  proved require field == counts.links or field == counts.roots
+  spec is_fair = (old self).may_decrease(object, field)
 
+  proved require field == counts.links or field == counts.roots
+  claim if is_fair { @is_consistent(no_run) and @only_freed(old self) }
+  claim @model == (old @model).after_decrease(object, field)
+
+  proof if is_fair { about_to_decrease(self, object, field) }
+  @model = proof_only(@model.after_decrease(object, field))
   if @counts.decrease(edit @memory, object, field) { @dying.push(Dying { object, links_done: 0 }) }
+  proof if is_fair { @after_decreasing(old self, object, field) }
 }
 
 fn Heap.free_dying(edit self, budget: Int, edit report: Report) {
   claim 0 <= report.free_steps - old report.free_steps <= max(budget, 0)
   claim if @has_pending_frees() { report.free_steps - old report.free_steps >= budget }
+  claim if (old self).may_free() { @may_free() and @only_freed(old self) }
+  claim @has_right_limit()
 
   var steps_left = budget
-  while steps_left > 0 and @dying.pop() is some(Dying { object, links_done }) {
+  while steps_left > 0 and @next_dying() is some(Dying { object, links_done }) {
+    invariant if (old self).may_free() { @may_free() and @only_freed(old self) }
+
     // A tree is freed in about the order that it was copied in, so its next objects lie ahead.
     for line in [16, 17] {
       @memory.bytes.prefetch(offset(object) + line * cache_line_bytes)
@@ -60,9 +80,7 @@ fn Heap.free_dying(edit self, budget: Int, edit report: Report) {
       report.freed += 1
       steps_left -= steps_needed
     } else {
-      stop = links_done + u32(steps_left)
-      @dying.push(Dying { object, links_done: stop })
-      @let_go(object, body, links_done, stop)
+      @let_go_of_some(object, body, links_done, links_done + u32(steps_left))
       steps_left = 0
     }
   }
@@ -71,19 +89,88 @@ fn Heap.free_dying(edit self, budget: Int, edit report: Report) {
   @update_nursery_limit()
 }
 
+inline fn Heap.next_dying(edit self) -> Dying? {
+  claim if result is none { @dying.is_empty() and identical(self, old self) }
+  claim if (old self).may_free() and result is some(next) {
+    @is_freeing(next.object, next.links_done)
+      and @model.resumes_at is none
+      and @only_freed(old self)
+  }
+
+  next = try @dying.pop()
+  @model = proof_only(Model { ..@model, busy: next.object })
+  proof if (old self).may_free() { @after_taking_dying(old self, next) }
+  next
+}
+
+// Puts an object back, below the targets that die as it lets them go.
+inline fn Heap.let_go_of_some(edit self, owner: Address, body: Body, first_link: u32, end: u32) {
+  spec is_fair = (old self).is_freeing(owner, first_link)
+    and (old @model).resumes_at is none
+    and (old @model).has_body(owner, body)
+    and first_link <= end <= body.shape.links
+
+  claim if is_fair { @may_free() and @only_freed(old self) }
+
+  @dying.push(Dying { object: owner, links_done: end })
+  @model = proof_only(Model { ..@model, resumes_at: end })
+  proof if is_fair { @after_putting_back(old self, owner, end) }
+  @let_go(owner, body, first_link, end)
+  spec unpaused = self
+  @model = proof_only(Model { ..@model, busy: null, resumes_at: none })
+  proof if is_fair { @after_pausing(unpaused, owner, end) }
+}
+
 fn Heap.let_go(edit self, owner: Address, body: Body, first_link: u32, end: u32) {
+  spec is_fair = (old self).is_freeing(owner, first_link)
+    and (old @model).has_body(owner, body)
+    and first_link <= end <= body.shape.links
+
+  claim if is_fair {
+    @is_freeing(owner, end) and @model.has_body(owner, body) and @only_freed(old self)
+  }
+
+  claim @model.resumes_at == (old @model).resumes_at
+
   for index in first_link..end {
-    target = layout.target_at(@memory, body.link_offset(index))
+    invariant if is_fair {
+      @is_freeing(owner, index) and @model.has_body(owner, body) and @only_freed(old self)
+    }
+
+    invariant @model.resumes_at == (old @model).resumes_at
+
+    target = @unlink(owner, body.link_offset(index))
     if is_counted(owner, target) { @decrease(target, counts.links) }
   }
 }
 
+// Reads the next link that an object is going to let go. The model stops counting it.
+inline fn Heap.unlink(edit self, owner: Address, link: Size) -> Address {
+  spec is_fair = (old self).may_unlink(owner, link)
+
+  claim @model == (old @model).after_letting_go(owner)
+  claim if is_fair {
+    @is_whole(no_run)
+      and @keeps_live_objects(old self)
+      and @counts_are_off_by(result, counts.links, Int(result != owner))
+  }
+
+  @model = proof_only(@model.after_letting_go(owner))
+  proof if is_fair { @after_unlinking(old self, owner, link) }
+  layout.target_at(@memory, link)
+}
+
 fn Heap.free_object(edit self, object: Address, shape: Shape) {
+  spec is_fair = (old self).may_give_back(object) and (old @model).at(object).shape == shape
+
+  claim if is_fair { @may_free() and @keeps_live_objects(old self) }
+  claim @model == (old @model).after_freeing(object)
+
+  span = Span { start: object, end: object + u32(shape.stored_words()) }
   @memory.set_tag(object, untagged)
   @old_objects -= 1
   @old_bytes -= shape.charged_words() * word_bytes
-  @free_space.give_back(edit @memory, Span {
-    start: object,
-    end: object + u32(shape.stored_words()),
-  })
+  @model = proof_only(@model.after_freeing(object))
+  proof if is_fair { @after_forgetting(old self, object, span) }
+  @give_back(span)
 }

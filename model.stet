@@ -26,6 +26,20 @@ spec data Object {
 
 spec fn Object.is_old(self) -> Bool { @age is :mature | :dying }
 
+spec fn Object.target(self, index: Int) -> Address { @links.get(index)?.target else null }
+
+spec fn Object.with_counted(self, index: Int, target: Address) -> Object {
+  claim every other: Address {
+    if 0 <= index < @counted.size {
+      result.counted.count_of(other)
+        == @counted.count_of(other) - Int(@counted[index] == other) + Int(target == other)
+    }
+  }
+
+  if not 0 <= index < @counted.size { return self }
+  Object { ..self, counted: @counted.with_item_at(index, target) }
+}
+
 // An object for each address.
 spec type Objects { all: List<Object> } where all.size == 1 << 32
 
@@ -78,6 +92,26 @@ spec fn Object.old_words(self) -> Int {
   if @is_old() { charge_of(@shape) } else { 0 }
 }
 
+spec fn Objects.with_object(self, address: Address, object: Object) -> Objects {
+  opaque
+  spec was = @at(address)
+
+  claim every other: Address {
+    result.at(other) == if other == address { object } else { @at(other) }
+  }
+
+  claim every target: Address {
+    result.links_to(target)
+      == @links_to(target) - was.counted.count_of(target) + object.counted.count_of(target)
+  }
+
+  claim result.needs() == @needs() - max(0, was.needs) + max(0, object.needs)
+  claim result.old_count() == @old_count() - Int(was.is_old()) + Int(object.is_old())
+  claim result.old_words() == @old_words() - was.old_words() + object.old_words()
+
+  Objects { all: @all.with_item_at(address, object) }
+}
+
 // A set of addresses.
 spec type Addresses { all: List<Bool> } where all.size == 1 << 32
 
@@ -124,7 +158,28 @@ spec data Model {
 
 spec fn Model.at(self, address: Address) -> Object { @objects.at(address) }
 
+spec fn Model.with_object(self, address: Address, object: Object) -> Model {
+  Model { ..self, objects: @objects.with_object(address, object) }
+}
+
 // Whether it's garbage that the full trace is going to sweep, whatever its count is.
 spec fn Model.is_doomed(self, address: Address) -> Bool {
   @phase == :sweeping and @at(address).shape.links > 0 and not @live.has(address)
+}
+
+// The steps.
+
+spec fn Model.after_decrease(self, address: Address, field: Field) -> Model {
+  holders = @at(address).holders.plus(field, -1)
+  age: Age = if holders.is_zero() { :dying } else { :mature }
+  @with_object(address, Object { ..@at(address), holders, age })
+}
+
+spec fn Model.after_letting_go(self, owner: Address) -> Model {
+  object = @at(owner)
+  @with_object(owner, Object { ..object.with_counted(object.done, null), done: object.done + 1 })
+}
+
+spec fn Model.after_freeing(self, address: Address) -> Model {
+  Model { ..@with_object(address, Object {}), blank: null, busy: null }
 }

@@ -150,7 +150,9 @@ spec fn Model.is_counted_in(self, memory: Memory, table: Counts) -> Bool {
 }
 
 spec fn Model.is_tagged(self, address: Address) -> Bool {
-  @at(address).shape.links > 0 and (@at(address).is_old() or address == @busy)
+  @objects.has(address)
+    and @at(address).shape.links > 0
+    and (@at(address).is_old() or address == @busy)
 }
 
 spec fn Model.is_tagged_in(self, memory: Memory) -> Bool {
@@ -183,7 +185,7 @@ spec fn Model.has_orderly_objects(self, old_start: Address) -> Bool {
         == if object.age == :young and address < old_start { words_of(object.shape) } else { 0 }
       and match object.age {
         :absent => object.shape.links == 0
-        :young => object.done == 0
+        :young => @phase != :sweeping and object.done == 0
         :copied => @phase == :increasing and address < old_start <= object.home
         :promoted =>
           @phase == :increasing and address >= old_start and (address == @busy or object.done == 0)
@@ -356,4 +358,95 @@ spec fn Heap.has_room_for_survivors(self, run: Span) -> Bool {
       <= @nursery_next - nursery_start
       <= min(@free_space.assured_with(run), uncharged)
   }
+}
+
+// What a step leaves alone.
+
+spec fn Heap.data_of(self, address: Address) -> List<Int> {
+  layout.data_at(@memory, address, @model.at(address).shape)
+}
+
+// Whether all that was live still is, with the same links and the same data.
+spec fn Heap.keeps_live_objects(self, before: Heap) -> Bool {
+  every address: Address {
+    if before.model.live.has(address) {
+      @model.live.has(address)
+        and @model.at(address).shape == before.model.at(address).shape
+        and @model.at(address).links == before.model.at(address).links
+        and @data_of(address) == before.data_of(address)
+    }
+  }
+}
+
+// Whether freeing has left alone all but the counts of the live objects, and of those to be swept.
+spec fn Heap.only_freed(self, before: Heap) -> Bool {
+  @model.live == before.model.live
+    and @model.phase == before.model.phase
+    and @model.settled == before.model.settled
+    and @keeps_live_objects(before)
+    and every address: Address {
+      if before.model.is_doomed(address) or @model.is_doomed(address) {
+        @model.at(address) == before.model.at(address)
+      }
+    }
+}
+
+// Whether an object's count still includes a holder that has let go.
+spec fn Heap.may_decrease(self, object: Address, field: Field) -> Bool {
+  @is_whole(no_run)
+    and @counts_are_off_by(object, field, 1)
+    and object != null
+    and @model.phase != :increasing
+    and @model.blank == null
+    and not @model.is_doomed(object)
+    and (@model.busy == null or @model.at(@model.busy).age == :dying)
+}
+
+spec fn Heap.may_free(self) -> Bool { @is_idle() and @model.blank == null }
+
+spec fn Heap.is_freeing(self, object: Address, links_done: Int) -> Bool {
+  @is_consistent(no_run)
+    and @model.phase != :increasing
+    and @model.blank == null
+    and @model.busy == object
+    and @model.at(object).age == :dying
+    and @model.at(object).done == links_done
+}
+
+// Whether an old object has let go of all its links, and nothing is counted for it.
+spec fn Heap.may_give_back(self, object: Address) -> Bool {
+  @model.resumes_at is none
+    and if @model.is_doomed(object) {
+      @is_idle()
+        and @model.blank == object
+        and @model.at(object).done == @model.at(object).shape.links
+        and @model.objects.links_to(object)
+            + logged_for(@changed_links, object)
+            + @roots.counted_for(object)
+          == 0
+    } else {
+      @is_freeing(object, @model.at(object).shape.links)
+    }
+}
+
+spec fn Model.has_body(self, object: Address, body: Body) -> Bool {
+  body.shape == @at(object).shape and body.start == place_of(object, body.shape, 0)
+}
+
+spec fn Heap.keeps_all_data(self, before: Heap) -> Bool {
+  every address: Address {
+    if before.model.objects.has(address) and @model.objects.has(address) {
+      @data_of(address) == before.data_of(address)
+    }
+  }
+}
+
+// Whether it's the turn of this link to be let go.
+spec fn Heap.may_unlink(self, owner: Address, link: Int) -> Bool {
+  object = @model.at(owner)
+  @is_consistent(no_run)
+    and @model.blank == null
+    and (object.age == :dying and @model.busy == owner or @model.is_doomed(owner))
+    and object.done < object.shape.links
+    and link == place_of(owner, object.shape, object.done)
 }

@@ -5,14 +5,14 @@
 
 pub module
 
-part collector, freeing, cycles, model, soundness
+part collector, freeing, cycles, model, soundness, proofs/storage, proofs/freeing_steps
 
 import ./core/counts { Counts, Field, Holders }
 import ./core/free_space { FreeSpace, Span, max_small_words }
 import ./core/layout {
   Address, Body, Link, Shape, charge_of, null, offset, place_of, word_bytes, words_of,
 }
-import ./core/memory { Memory, linking, marked, untagged }
+import ./core/memory as memories { Memory, linking, marked, untagged }
 import ./core/roots { RootTable }
 
 // An address has 31 bits, and counts words.
@@ -203,6 +203,17 @@ fn Heap.carve_unreserved(edit self, shape: Shape) -> Span? {
   }
 
   span
+}
+
+inline fn Heap.give_back(edit self, run: Span) {
+  claim if (old self).is_consistent(run) {
+    @is_consistent(no_run)
+      and @keeps_all_data(old self)
+      and @free_space.assured_with(no_run) >= (old @free_space).assured_with(run)
+  }
+
+  @free_space.give_back(edit @memory, run)
+  proof if (old self).is_consistent(run) { @after_exchanging_runs(old self, run, no_run) }
 }
 
 // How much of the capacity isn't charged to an object in the old space.

@@ -104,6 +104,16 @@ pub spec fn Memory.has_same_word(self, before: Memory, word: Int) -> Bool {
     and @tag_at(word) == before.tag_at(word)
 }
 
+// Whether one word has been given a tag, and nothing else has changed.
+pub spec fn Memory.only_tagged(self, before: Memory, word: Int, tag: u64) -> Bool {
+  (every other: Int {
+    @tag_at(other) == if other == word { tag } else { before.tag_at(other) }
+  })
+    and (every other: Int { @low_at(other) == before.low_at(other) })
+    and (every other: Int { @high_at(other) == before.high_at(other) })
+    and every at: Int { @byte_at(at) == before.byte_at(at) }
+}
+
 // A word's halves say the same as its bytes.
 pub proof fn halves_are_bytes(memory: Memory, before: Memory, word: Int) {
   claim (memory.low_at(word) == before.low_at(word)
@@ -211,13 +221,7 @@ pub fn Memory.tag(self, word: Address) -> u64 {
 
 pub fn Memory.set_tag(edit self, word: Address, tag: u64) {
   claim @bytes == old @bytes
-  claim every other: Int { @low_at(other) == (old self).low_at(other) }
-  claim every other: Int { @high_at(other) == (old self).high_at(other) }
-  claim if tag <= marked {
-    every other: Int {
-      @tag_at(other) == if other == word { tag } else { (old self).tag_at(other) }
-    }
-  }
+  claim if tag <= marked { @only_tagged(old self, word, tag) }
 
   edit group = @tag_groups[word / tags_per_group]
   proof writing_a_tag(group, word % 32, tag)

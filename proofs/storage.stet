@@ -1,0 +1,124 @@
+// Why a write to one object, or a call of the allocator, leaves the other objects as they were.
+
+part of ulterior
+
+// The allocator leaves the objects and the nursery alone, since it leaves their words alone.
+proof fn taken_words_are_spared(heap: Heap, before: Memory, run: Span) {
+  spec objects = heap.model.objects
+
+  require objects.fill_taken_words(heap.free_space, heap.old_space.start, run)
+  require every word: Int {
+    if heap.free_space.is_taken(word, run) {
+      heap.memory.low_at(word) == before.low_at(word)
+        and heap.memory.high_at(word) == before.high_at(word)
+    }
+  }
+
+  claim every address: Address {
+    if objects.has(address) {
+      layout.reads_same_in(heap.memory, before, address * 8, objects.end_of(address) * 8)
+    }
+  } by {
+    words_are_spared(heap.memory, before, address, objects.end_of(address))
+  }
+
+  claim every at in 0..heap.old_space.start * 8 {
+    heap.memory.byte_at(at) == before.byte_at(at)
+  } by {
+    memories.halves_are_bytes(heap.memory, before, at / 8)
+  }
+}
+
+proof fn words_are_spared(memory: Memory, before: Memory, start: Int, end: Int) {
+  require 0 <= start, end <= 1 << 40
+  claim if every word in start..end {
+    memory.low_at(word) == before.low_at(word) and memory.high_at(word) == before.high_at(word)
+  } {
+    layout.reads_same_in(memory, before, start * 8, end * 8)
+  } by {
+    prove every at in start * 8..end * 8 { memory.byte_at(at) == before.byte_at(at) } by {
+      memories.halves_are_bytes(memory, before, at / 8)
+    }
+
+    layout.same_bytes_read_same(memory, before, start * 8, end * 8)
+  }
+}
+
+// A write to words that are in use leaves the allocator sound.
+proof fn writing_in_use(space: FreeSpace, memory: Memory, before: Memory, start: Int, end: Int) {
+  claim if space.is_sound(before)
+      and memory.differs_only_in(before, start * 8, end * 8)
+      and every word in start..end { space.is_used(word) } {
+    space.is_sound(memory)
+  } by {
+    prove every word: Int { space.is_used(word) or memory.has_same_word(before, word) } by {
+      memories.halves_are_bytes(memory, before, word)
+    }
+
+    free_space.stays_sound(space, before, memory)
+  }
+}
+
+proof fn a_counted_link_counts(objects: Objects, owner: Address, target: Address) {
+  claim objects.links_to(target) >= objects.at(owner).counted.count_of(target)
+
+  spec rest = objects.with_object(owner, Object {})
+  prove rest.links_to(target) >= 0
+}
+
+// An object's words are its own.
+proof fn Heap.owns_its_words(self, run: Span, object: Address) {
+  spec end = @model.objects.end_of(object)
+
+  require @is_stored(run), @model.objects.has(object)
+
+  claim object != null and end <= @old_space.end and end <= @free_space.tail.start
+  claim every word in Int(object)..end { @free_space.is_taken(word, run) }
+  claim @free_space.is_taken(object, run)
+
+  free_space.what_soundness_gives(@free_space, @memory)
+  prove @free_space.is_taken(end - 1, run)
+}
+
+// The allocator has exchanged one run for another.
+proof fn Heap.after_exchanging_runs(self, before: Heap, run_before: Span, run: Span) {
+  require before.is_stored(run_before)
+  require identical(self, Heap { ..before, memory: @memory, free_space: @free_space })
+  require @free_space.is_sound(@memory),
+    @free_space.has_lent(run),
+    @free_space.tail.end == @old_space.end
+  require run.start == run.end or run.start >= @old_space.start
+  require free_space.adds_no_marks(before.memory, @memory)
+  require every word: Int {
+    @free_space.is_taken(word, run) == before.free_space.is_taken(word, run_before)
+      and (not @free_space.is_taken(word, run) or @memory.has_same_word(before.memory, word))
+  }
+
+  claim @is_stored(run) and @keeps_all_data(before)
+
+  prove @model.objects.fill_taken_words(@free_space, @old_space.start, run)
+
+  taken_words_are_spared(self, before.memory, run)
+  prove every address: Address {
+    if @model.objects.has(address) { @free_space.is_taken(address, run) }
+  } by {
+    if @model.objects.has(address) { before.owns_its_words(run_before, address) }
+  }
+
+  prove @memory.is_zeroed(@nursery_next, @zeroed_end)
+  prove @model.is_written_in(@memory)
+  prove @model.is_counted_in(@memory, @counts)
+  prove @model.is_tagged_in(@memory)
+  prove @keeps_all_data(before)
+}
+
+proof fn after_tagging(space: FreeSpace, memory: Memory, before: Memory, word: Int, tag: u64) {
+  require space.is_sound(before),
+    space.is_used(word),
+    memory.only_tagged(before, word, tag),
+    tag != memories.free_edge
+  claim space.is_sound(memory) and layout.reads_same_in(memory, before, 0, 1 << 60)
+
+  free_space.stays_sound(space, before, memory)
+  layout.same_bytes_read_same(memory, before, 0, 1 << 60)
+}
