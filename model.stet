@@ -24,6 +24,16 @@ spec data Object {
   home: Address = null,
 }
 
+spec fn new_object(shape: Shape, is_in_nursery: Bool) -> Object {
+  Object {
+    age: :young,
+    shape,
+    links: range_list(0, shape.links).map(_ => Link {}),
+    counted: range_list(0, shape.links).map(_ => null),
+    needs: if is_in_nursery { words_of(shape) } else { 0 },
+  }
+}
+
 spec fn Object.is_old(self) -> Bool { @age is :mature | :dying }
 
 spec fn Object.target(self, index: Int) -> Address { @links.get(index)?.target else null }
@@ -129,6 +139,16 @@ spec fn Addresses.has(self, address: Address) -> Bool {
   @all[address]
 }
 
+spec fn Addresses.with_member(self, address: Address, is_member: Bool) -> Addresses {
+  opaque
+
+  claim every other: Address {
+    result.has(other) == if other == address { is_member } else { @has(other) }
+  }
+
+  Addresses { all: @all.with_item_at(address, is_member) }
+}
+
 // A collection is `increasing` and then `decreasing`. The full trace is `sweeping` once it has
 // marked.
 spec type Phase = serving | increasing | decreasing | sweeping
@@ -182,4 +202,12 @@ spec fn Model.after_letting_go(self, owner: Address) -> Model {
 
 spec fn Model.after_freeing(self, address: Address) -> Model {
   Model { ..@with_object(address, Object {}), blank: null, busy: null }
+}
+
+spec fn Model.after_adding(self, address: Address, shape: Shape, is_in_nursery: Bool) -> Model {
+  Model {
+    ..@with_object(address, new_object(shape, is_in_nursery)),
+    live: @live.with_member(address, true),
+    blank: address,
+  }
 }

@@ -8,18 +8,23 @@ const no_run = Span { start: null, end: null }
 pub spec fn Heap.is_sound(self) -> Bool { @is_ready() and @model.blank == null }
 
 spec fn Heap.is_ready(self) -> Bool {
-  @is_idle()
-    and @model.phase == :serving
-    and @has_right_limit()
+  @is_consistent(no_run) and @is_serving() and @has_right_limit()
+}
+
+spec fn Heap.is_serving(self) -> Bool {
+  @model.phase == :serving
+    and @model.busy == null
+    and @model.resumes_at is none
     and @model.settled == 0
     and @roots.is_logged_from(0)
 }
 
 spec fn Heap.has_right_limit(self) -> Bool { @nursery_limit - nursery_start <= @room_for_nursery() }
 
-spec fn Heap.room_for_nursery(self) -> Int {
-  uncharged = @old_space.end - @old_space.start - @old_bytes / 8 - @charged_in_place
-  min(@free_space.assured_with(no_run), uncharged)
+spec fn Heap.room_for_nursery(self) -> Int { min(@free_space.assured_with(no_run), @uncharged()) }
+
+spec fn Heap.uncharged(self) -> Int {
+  @old_space.end - @old_space.start - @old_bytes / 8 - @charged_in_place
 }
 
 // Holds between the steps of freeing.
@@ -353,10 +358,9 @@ spec fn Heap.has_room_for_survivors(self, run: Span) -> Bool {
   if @model.phase == :increasing {
     @model.objects.needs() <= @free_space.assured_with(run)
   } else {
-    uncharged = @old_space.end - @old_space.start - @old_bytes / 8 - @charged_in_place
     @model.objects.needs()
       <= @nursery_next - nursery_start
-      <= min(@free_space.assured_with(run), uncharged)
+      <= min(@free_space.assured_with(run), @uncharged())
   }
 }
 
@@ -449,4 +453,25 @@ spec fn Heap.may_unlink(self, owner: Address, link: Int) -> Bool {
     and (object.age == :dying and @model.busy == owner or @model.is_doomed(owner))
     and object.done < object.shape.links
     and link == place_of(owner, object.shape, object.done)
+}
+
+// Whether there's a new object, which only lacks its header.
+spec fn Heap.has_added(self, before: Heap, address: Address, shape: Shape) -> Bool {
+  @is_ready()
+    and @keeps_live_objects(before)
+    and not before.model.live.has(address)
+    and @model.blank == address
+    and @model.live.has(address)
+    and @model.at(address) == new_object(shape, address < @old_space.start)
+    and @memory.is_zeroed(address, address + words_of(shape))
+}
+
+// Whether a run is just the size of a new object, and the nursery's survivors can do without it.
+spec fn Heap.has_carved(self, run: Span, shape: Shape) -> Bool {
+  @is_consistent(run)
+    and @is_serving()
+    and @model.blank == null
+    and run.words() == words_of(shape)
+    and @nursery_next - nursery_start
+      <= min(@free_space.assured_with(no_run), @uncharged() - charge_of(shape))
 }

@@ -5,7 +5,14 @@
 
 pub module
 
-part collector, freeing, cycles, model, soundness, proofs/storage, proofs/freeing_steps
+part collector
+part freeing
+part cycles
+part model
+part soundness
+part proofs/storage
+part proofs/allocation_steps
+part proofs/freeing_steps
 
 import ./core/counts { Counts, Field, Holders }
 import ./core/free_space { FreeSpace, Span, max_small_words }
@@ -132,22 +139,54 @@ pub inline fn Heap.allocate(edit self, links: Length = 0, bytes: Length = 0) -> 
     fails OutOfMemory {
   claim if succeeds { @accepts(result) }
 
+  // Whether or not it's refused, all that the program has is left as it was.
+  claim if (old self).is_sound() { @is_sound() and @keeps_live_objects(old self) }
+  claim if (old self).is_sound() and succeeds {
+    object = @model.at(result.address)
+    @knows(result)
+      and not (old self).knows(result)
+      and object.age == :young
+      and object.shape.links == links
+      and object.shape.bytes == bytes
+      and object.links.all(link => link.target == null)
+      and @data_of(result.address).all(byte => byte == 0)
+  }
+
   shape = Shape { links: u32(links), bytes: u32(bytes) }
   words = shape.charged_words()
   end = Int(@nursery_next) + words
   address = if words <= max_small_words and end <= @zeroed_end {
     // By the time that the next piece is zeroed, this has brought it into the cache.
     @memory.bytes.prefetch((end + zeroing_words) * word_bytes)
-    replace(edit @nursery_next, u32(end))
+    @bump_nursery(shape)
   } else {
     @allocate_slowly(shape)
   }
 
+  spec blank = self
   layout.set_shape(edit @memory, address, shape)
+  @model = proof_only(Model { ..@model, blank: null })
+  proof if (old self).is_sound() { @after_shaping(blank, address) }
   @ref_to(address)
 }
 
+inline fn Heap.bump_nursery(edit self, shape: Shape) -> Address {
+  spec is_fair = (old self).is_sound()
+    and charge_of(shape) <= max_small_words
+    and old @nursery_next + charge_of(shape) <= old @zeroed_end
+
+  claim if is_fair { @has_added(old self, result, shape) }
+
+  address = replace(edit @nursery_next, u32(Int(@nursery_next) + shape.charged_words()))
+  @model = proof_only(@model.after_adding(address, shape, true))
+  proof if is_fair { @after_bumping(old self, shape) }
+  address
+}
+
 fn Heap.allocate_slowly(edit self, shape: Shape) -> Address {
+  claim if (old self).is_sound() and succeeds { @has_added(old self, result, shape) }
+  claim if (old self).is_sound() and fails { @is_sound() and @keeps_live_objects(old self) }
+
   words = shape.charged_words()
   end = Int(@nursery_next) + words
   if words > max_small_words or end > @nursery_limit { return @allocate_in_place(shape) }
@@ -155,16 +194,23 @@ fn Heap.allocate_slowly(edit self, shape: Shape) -> Address {
   zeroed_end = min(u32(end) + zeroing_words, @nursery_limit)
   layout.clear(edit @memory, @zeroed_end, zeroed_end)
   @zeroed_end = zeroed_end
-  replace(edit @nursery_next, u32(end))
+  proof if (old self).is_sound() { @after_zeroing(old self) }
+  @bump_nursery(shape)
 }
 
 // An object that's too large to copy, or that finds the nursery full, starts in the old space. It's
 // as young as any other, but if it survives, it stays where it is.
 fn Heap.allocate_in_place(edit self, shape: Shape) -> Address {
+  claim if (old self).is_sound() and succeeds { @has_added(old self, result, shape) }
+  claim if (old self).is_sound() and fails { @is_sound() and @keeps_live_objects(old self) }
+
   span = @make_room(shape)
+  spec carved = self
   layout.clear(edit @memory, span.start, span.end)
   @young_in_place.push(span)
   @charged_in_place += shape.charged_words()
+  @model = proof_only(@model.after_adding(span.start, shape, false))
+  proof if (old self).is_sound() { @after_placing(carved, span, shape) }
   @update_nursery_limit()
   span.start
 }
@@ -180,9 +226,15 @@ fn Heap.make_room(edit self, shape: Shape) -> Span {
   claim after Heap.free_dying returned _ { Heap.carve_unreserved called }
   claim never uses Heap.free_object except [Heap.free_dying]
   claim if fails { not @has_pending_frees() }
+  claim if (old self).is_sound() { @keeps_live_objects(old self) }
+  claim if (old self).is_sound() {
+    if succeeds { @has_carved(result, shape) } else { @is_sound() }
+  }
 
   var report = Report {}
   loop {
+    invariant if (old self).is_sound() { @is_sound() and @keeps_live_objects(old self) }
+
     if @carve_unreserved(shape) is some(span) { return span }
     if not @has_pending_frees() {
       fail OutOfMemory { wanted_bytes: shape.charged_words() * word_bytes }
@@ -194,11 +246,17 @@ fn Heap.make_room(edit self, shape: Shape) -> Span {
 
 // Takes words from the old space, unless the nursery's objects might need them.
 fn Heap.carve_unreserved(edit self, shape: Shape) -> Span? {
+  claim if (old self).is_sound() { @keeps_live_objects(old self) }
+  claim if (old self).is_sound() {
+    if result is some(span) { @has_carved(span, shape) } else { @is_sound() }
+  }
+
   if shape.charged_words() + @nursery_used().words() > @uncharged_words() { return none }
   words = shape.stored_words()
   span = try @free_space.carve(edit @memory, words, words)
+  proof if (old self).is_sound() { @after_exchanging_runs(old self, no_run, span) }
   if @free_space.assured_words() < @nursery_used().words() {
-    @free_space.give_back(edit @memory, span)
+    @give_back(span)
     return none
   }
 
@@ -226,6 +284,7 @@ fn Heap.nursery_used(self) -> Span { Span { start: nursery_start, end: @nursery_
 fn Heap.update_nursery_limit(edit self) {
   claim @nursery_limit == min(@old_space.start, nursery_start + @room_for_nursery())
   claim @zeroed_end == min(old @zeroed_end, @nursery_limit)
+  claim if (old self).is_idle() { @is_idle() }
 
   room = min(@free_space.assured_words(), @uncharged_words())
   @nursery_limit = min(@old_space.start, nursery_start + u32(room))
@@ -348,6 +407,12 @@ pub fn Heap.count(self, object: Ref) -> Int? {
 // Whether a Ref is from this heap, since its last collection. A claim covers the calls that return,
 // so one that claims this of its argument says that it panics on any other.
 spec fn Heap.accepts(self, object: Ref) -> Bool { object.stamp == @stamp }
+
+// Whether a Ref is to an object that the program has. Every call that returns one claims that it
+// is.
+pub spec fn Heap.knows(self, object: Ref) -> Bool {
+  @accepts(object) and @model.live.has(object.address)
+}
 
 fn Heap.ref_to(self, address: Address) -> Ref { Ref { address, stamp: @stamp } }
 

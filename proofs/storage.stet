@@ -122,3 +122,19 @@ proof fn after_tagging(space: FreeSpace, memory: Memory, before: Memory, word: I
   free_space.stays_sound(space, before, memory)
   layout.same_bytes_read_same(memory, before, 0, 1 << 60)
 }
+
+// No object has any of a run's words, from its start up to `end`.
+proof fn Heap.run_is_vacant(self, run: Span, end: Int) {
+  require @is_stored(run), run.start < end <= run.end
+  claim @old_space.start <= run.start and end <= @old_space.end
+  claim every address: Address {
+    if @model.objects.has(address) {
+      @model.objects.end_of(address) <= run.start or address >= end
+    }
+  } by {
+    if @model.objects.has(address) { @owns_its_words(run, address) }
+    prove not @free_space.is_taken(run.start, run)
+  }
+
+  free_space.what_soundness_gives(@free_space, @memory)
+}
