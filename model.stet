@@ -50,6 +50,11 @@ spec fn Object.with_counted(self, index: Int, target: Address) -> Object {
   Object { ..self, counted: @counted.with_item_at(index, target) }
 }
 
+spec fn Object.with_link(self, index: Int, link: Link) -> Object {
+  if not 0 <= index < @links.size { return self }
+  Object { ..self, links: @links.with_item_at(index, link) }
+}
+
 // An object for each address.
 spec type Objects { all: List<Object> } where all.size == 1 << 32
 
@@ -210,4 +215,10 @@ spec fn Model.after_adding(self, address: Address, shape: Shape, is_in_nursery: 
     live: @live.with_member(address, true),
     blank: address,
   }
+}
+
+// A link that the program writes isn't counted until the next collection.
+spec fn Model.after_writing(self, owner: Address, index: Int, target: Address) -> Model {
+  object = @at(owner).with_counted(index, null)
+  @with_object(owner, object.with_link(index, Link { target, is_logged: object.age == :mature }))
 }

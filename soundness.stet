@@ -17,6 +17,7 @@ spec fn Heap.is_serving(self) -> Bool {
     and @model.resumes_at is none
     and @model.settled == 0
     and @roots.is_logged_from(0)
+    and @roots.is_valid()
 }
 
 spec fn Heap.has_right_limit(self) -> Bool { @nursery_limit - nursery_start <= @room_for_nursery() }
@@ -474,4 +475,15 @@ spec fn Heap.has_carved(self, run: Span, shape: Shape) -> Bool {
     and run.words() == words_of(shape)
     and @nursery_next - nursery_start
       <= min(@free_space.assured_with(no_run), @uncharged() - charge_of(shape))
+}
+
+// Whether one link has been given a target, and all other links and all data are as they were.
+spec fn Heap.only_linked(self, before: Heap, owner: Address, index: Int, target: Address) -> Bool {
+  @model.live == before.model.live and @keeps_all_data(before) and every address: Address {
+    object = @model.at(address)
+    was = before.model.at(address)
+    object.shape == was.shape and every at in 0..Int(object.shape.links) {
+      object.target(at) == if address == owner and at == index { target } else { was.target(at) }
+    }
+  }
 }

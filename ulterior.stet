@@ -13,6 +13,7 @@ part soundness
 part proofs/storage
 part proofs/allocation_steps
 part proofs/freeing_steps
+part proofs/writing_steps
 
 import ./core/counts { Counts, Field, Holders }
 import ./core/free_space { FreeSpace, Span, max_small_words }
@@ -294,6 +295,7 @@ fn Heap.update_nursery_limit(edit self) {
 // How many links an object has, including empty ones.
 pub fn Heap.link_slots(self, object: Ref) -> Length {
   claim @accepts(object)
+  claim if @is_sound() and @knows(object) { result == @model.at(object.address).shape.links }
 
   @body_of(object).shape.links
 }
@@ -302,8 +304,12 @@ pub fn Heap.link_slots(self, object: Ref) -> Length {
 pub inline fn Heap.link(self, object: Ref, index: Int) -> Ref? {
   claim @accepts(object)
   claim if result is some(target) { @accepts(target) }
+  claim if @is_sound() and @knows(object) {
+    @knows_any(result) and (result?.address else null) == @model.at(object.address).target(index)
+  }
 
   owner = @address_of(object)
+  proof if @is_sound() and @knows(object) { @reads_as_modeled(owner, no_run) }
   if layout.find_short_link(@memory, owner, index) is some(link) {
     return @ref_if_any(layout.target_at(@memory, link))
   }
@@ -323,8 +329,15 @@ fn Heap.prefetch_after(self, object: Address) {
 
 // Changes no count. The first write to a link of an old object is logged for the next collection.
 pub inline fn Heap.set_link(edit self, object: Ref, index: Int, target: Ref?) {
+  spec is_fair = (old self).is_sound() and (old self).knows(object) and (old self).knows_any(target)
+
   claim @accepts(object)
   claim if target is some(other) { @accepts(other) }
+
+  // That one link changes, and nothing else that the program can read.
+  claim if is_fair {
+    @is_sound() and @only_linked(old self, object.address, index, target?.address else null)
+  }
 
   owner = @address_of(object)
   link = layout.find_short_link(@memory, owner, index) else @wide_link(owner, index)
@@ -334,20 +347,27 @@ pub inline fn Heap.set_link(edit self, object: Ref, index: Int, target: Ref?) {
   } else {
     @set_link_in_old_space(owner, link, address)
   }
+
+  @model = proof_only(@model.after_writing(owner, index, address))
+  proof if is_fair {
+    (old self).reads_as_modeled(owner, no_run)
+    (old self).fits_in_link(address, no_run)
+    @after_linking(old self, owner, index, address)
+  }
 }
 
 fn Heap.set_link_in_old_space(edit self, owner: Address, link: Size, target: Address) {
-  spec is_first_write =
-    layout.is_old(old @memory, owner) and not layout.is_logged(old @memory, link)
+  spec is_old = layout.status_at(old @memory, owner) != 0
+  spec was = layout.link_at(old @memory, link)
 
-  claim if layout.fits_in_link(target) { layout.target_at(@memory, link) == target }
-  claim @memory.differs_only_in(old @memory, link, link + 4)
+  claim layout.only_wrote(@memory, old @memory, link, link + 4)
+  claim if layout.fits_in_link(target) {
+    layout.link_at(@memory, link) == Link { target, is_logged: is_old }
+  }
 
   // The first write to a link of an old object is logged with what it held, and no other write is.
-  claim if layout.is_old(old @memory, owner) { layout.is_logged(@memory, link) }
-  claim if is_first_write {
-    previous = layout.target_at(old @memory, link)
-    @changed_links == old @changed_links + [LinkChange { link, owner, previous }]
+  claim if is_old and not was.is_logged {
+    @changed_links == old @changed_links + [LinkChange { link, owner, previous: was.target }]
   } else {
     @changed_links == old @changed_links
   }
@@ -370,36 +390,67 @@ pub inline fn Heap.bytes(self, object: Ref) -> edit [u8] {
 
 // Keeps an object alive, with all that it leads to, until the Root is released.
 pub fn Heap.hold(edit self, object: Ref) -> Root fails TooManyRoots {
-  claim @accepts(object)
+  spec is_fair = (old self).is_sound() and (old self).knows(object)
 
-  @roots.add(@address_of(object))
+  claim @accepts(object)
+  claim if is_fair { @is_sound() }
+  claim if is_fair and succeeds {
+    @roots.held_by(result) == object.address and @roots.keeps_others(old @roots, result)
+  }
+
+  root = @roots.add(@address_of(object))
+  proof if is_fair { @after_rooting(old self, object.address) }
+  root
 }
 
 pub fn Heap.get(self, root: Root) -> Ref {
   claim @roots.accepts(root) and @accepts(result)
+  claim if @is_sound() and @roots.held_by(root) is some(address) and address != null {
+    @knows(result) and result.address == address
+  }
 
   @ref_to(@roots.get(root))
 }
 
 // Makes a Root hold another object instead.
 pub fn Heap.set(edit self, root: Root, object: Ref) {
+  spec is_fair =
+    (old self).is_sound() and (old self).knows(object) and (old @roots).held_by(root) is not none
+
   claim (old @roots).accepts(root) and @accepts(object)
+  claim if is_fair {
+    @is_sound() and @roots.held_by(root) == object.address and @roots.keeps_others(old @roots, root)
+  }
 
   @roots.set(root, @address_of(object))
+  proof if is_fair { @after_rooting(old self, object.address) }
 }
 
 // Lets go of an object. Any later use of the Root panics.
 pub fn Heap.release(edit self, root: Root) {
+  spec is_fair = (old self).is_sound() and (old @roots).held_by(root) is not none
+
   claim (old @roots).accepts(root) and @roots.has_released(root)
+  claim if is_fair { @is_sound() and @roots.keeps_others(old @roots, root) }
 
   @roots.release(root)
+  proof if is_fair { @after_rooting(old self, null) }
 }
 
 // How many links from other old objects have been counted for an object, or none if it's young.
 pub fn Heap.count(self, object: Ref) -> Int? {
   claim @accepts(object)
+  claim if @is_sound() and @knows(object) {
+    modeled = @model.at(object.address)
+    if result is some(links) {
+      modeled.age == :mature and links == modeled.holders.links
+    } else {
+      modeled.age == :young
+    }
+  }
 
   address = @address_of(object)
+  proof if @is_sound() and @knows(object) { @reads_as_modeled(address, no_run) }
   if not layout.is_old(@memory, address) { return none }
   @counts.of(@memory, address, counts.links)
 }
@@ -412,6 +463,10 @@ spec fn Heap.accepts(self, object: Ref) -> Bool { object.stamp == @stamp }
 // is.
 pub spec fn Heap.knows(self, object: Ref) -> Bool {
   @accepts(object) and @model.live.has(object.address)
+}
+
+pub spec fn Heap.knows_any(self, object: Ref?) -> Bool {
+  if object is some(known) { @knows(known) } else { true }
 }
 
 fn Heap.ref_to(self, address: Address) -> Ref { Ref { address, stamp: @stamp } }
@@ -430,7 +485,9 @@ fn Heap.address_of(self, object: Ref) -> Address {
 
 inline fn Heap.body_of(self, object: Ref) -> Body {
   claim @accepts(object)
+  claim if @is_sound() and @knows(object) { @model.has_body(object.address, result) }
 
+  proof if @is_sound() and @knows(object) { @reads_as_modeled(object.address, no_run) }
   layout.body_of(@memory, @address_of(object))
 }
 

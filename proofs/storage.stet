@@ -138,3 +138,82 @@ proof fn Heap.run_is_vacant(self, run: Span, end: Int) {
 
   free_space.what_soundness_gives(@free_space, @memory)
 }
+
+// What the code finds when it reads an object.
+proof fn Heap.reads_as_modeled(self, address: Address, run: Span) {
+  spec object = @model.at(address)
+
+  require @is_whole(run),
+    @model.live.has(address) or object.is_old(),
+    object.age != :copied,
+    address != @model.blank
+
+  claim address != null and layout.has_shape(@memory, address, object.shape)
+  claim object.links.size == object.shape.links and object.counted.size == object.shape.links
+  claim every index, link in object.links {
+    layout.link_at(@memory, place_of(address, object.shape, index)) == link
+  }
+
+  claim @counts.holders(@memory, address) == object.holders
+  claim (layout.status_at(@memory, address) == 0) == (object.age is :young | :dying)
+  claim if address < @old_space.start { object.age == :young }
+  claim if @model.phase != :increasing and @model.live.has(address) {
+    object.age is :young | :mature
+  }
+
+  claim if @model.live.has(address) {
+    every link in object.links { @model.is_live_or_null(link.target) }
+  }
+
+  counts.what_holders_mean(@counts, @memory, address)
+}
+
+proof fn Heap.fits_in_link(self, address: Address, run: Span) {
+  require @is_whole(run), @model.is_live_or_null(address)
+  claim layout.fits_in_link(address) and not @model.live.has(null)
+}
+
+// One link has been written, as the model says, and perhaps its owner has got further.
+proof fn Heap.after_storing_link(self, before: Heap, run: Span, owner: Address, index: Int) {
+  spec was = before.model.at(owner)
+  spec object = @model.at(owner)
+  spec link = place_of(owner, was.shape, index)
+
+  require before.is_stored(run),
+    was.age is :young | :promoted | :mature,
+    0 <= index < was.shape.links,
+    was.links.size == was.shape.links
+  require identical(self, Heap {
+    ..before,
+    memory: @memory,
+    changed_links: @changed_links,
+    model: before.model.with_object(owner, object),
+  })
+
+  require object == Object {
+    ..was.with_link(index, layout.link_at(@memory, link)),
+    counted: object.counted,
+    done: object.done,
+  }
+
+  require layout.only_wrote(@memory, before.memory, link, link + 4)
+
+  claim @is_stored(run) and @keeps_all_data(before)
+
+  before.owns_its_words(run, owner)
+  writing_in_use(@free_space, @memory, before.memory, owner, owner + words_of(was.shape))
+  prove every other: Address {
+    if @model.objects.has(other) and other != owner {
+      @model.objects.end_of(other) * 8 <= link or link + 4 <= other * 8
+    }
+  }
+
+  prove @memory.is_zeroed(@nursery_next, @zeroed_end)
+  prove @model.objects.are_apart()
+  prove @model.objects.are_in_bounds(@old_space, @nursery_next)
+  prove @model.objects.fill_taken_words(@free_space, @old_space.start, run)
+  prove @model.is_written_in(@memory)
+  prove @model.is_counted_in(@memory, @counts)
+  prove @model.is_tagged_in(@memory)
+  prove @keeps_all_data(before)
+}
