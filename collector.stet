@@ -92,53 +92,155 @@ fn Heap.prefetch_for_freeing(self, object: Address) {
 }
 
 fn Heap.apply_increases(edit self, edit report: Report) {
+  spec is_fair = (old self).is_sound()
+
+  claim if is_fair { @has_increased() and @view().follows((old self).view()) }
+  claim if is_fair { FreeSpace.pack never returned none }
+
   var run = Span { start: null, end: null }
+  @model = proof_only(Model { ..@model, phase: :increasing })
+  proof if is_fair { @after_starting(old self) }
   for at in 0..@roots.changes.size {
+    invariant @roots.changes.size == old @roots.changes.size
+    invariant if is_fair {
+      @is_between_changes(run, at, 0) and @view().follows((old self).view())
+    }
+
+    invariant if is_fair { FreeSpace.pack never returned none }
+
     @settle_root(edit run, at)
     @scan_survivors(edit run, edit report)
   }
 
   for at in 0..@changed_links.size {
+    invariant @changed_links.size == old @changed_links.size
+    invariant if is_fair {
+      @is_between_changes(run, @roots.changes.size, at) and @view().follows((old self).view())
+    }
+
+    invariant if is_fair { FreeSpace.pack never returned none }
+
     @settle_link(edit run, at)
     @scan_survivors(edit run, edit report)
   }
 
-  @free_space.give_back(edit @memory, run)
+  spec packed = self
+  @give_back(run)
+  proof if is_fair { @follows_in_place(packed) }
 }
 
 // This follows each change, so that an object's children are copied to just after it, where `link`
 // prefetches them.
 inline fn Heap.scan_survivors(edit self, edit run: Span, edit report: Report) {
-  while @unscanned.pop() is some(survivor) {
-    body = layout.body_of(@memory, survivor)
-    shape = body.shape
-    if shape.links > 0 { @memory.set_tag(survivor, linking) }
-    for index in 0..shape.links { @count_link(edit run, survivor, body.link_offset(index)) }
-    report.promoted += 1
-    report.scanned_links += shape.links
-    @old_objects += 1
-    @old_bytes += shape.charged_words() * word_bytes
+  spec is_fair = (old self).is_increasing(old run) and (old @model).busy == null
+
+  claim @unscanned.is_empty()
+  claim if is_fair { @has_scanned(old self, run) }
+  claim if is_fair { FreeSpace.pack never returned none }
+
+  proof if is_fair { @follows_in_place(self) }
+  while not @unscanned.is_empty() {
+    invariant if is_fair { @has_scanned(old self, run) }
+    invariant if is_fair { FreeSpace.pack never returned none }
+
+    @scan_survivor(edit run, edit report)
   }
 }
 
+inline fn Heap.scan_survivor(edit self, edit run: Span, edit report: Report) {
+  spec is_fair = (old self).is_increasing(old run) and (old @model).busy == null
+
+  require not @unscanned.is_empty()
+  claim if is_fair { @has_scanned(old self, run) }
+  claim if is_fair { FreeSpace.pack never returned none }
+
+  survivor = @unscanned.pop() else never
+  proof if is_fair { (old self).about_to_scan(run, survivor) }
+  body = layout.body_of(@memory, survivor)
+  shape = body.shape
+  if shape.links > 0 { @memory.set_tag(survivor, linking) }
+  @model = proof_only(Model { ..@model, busy: survivor })
+  proof if is_fair { @after_taking_survivor(old self, run, survivor) }
+  for index in 0..shape.links {
+    invariant if is_fair { @is_scanning(old self, run, survivor, body, index) }
+    invariant if is_fair { FreeSpace.pack never returned none }
+
+    @count_link(edit run, survivor, body.link_offset(index))
+  }
+
+  spec scanned = self
+  report.promoted += 1
+  report.scanned_links += shape.links
+  @old_objects += 1
+  @old_bytes += shape.charged_words() * word_bytes
+  @model = proof_only(@model.after_scanning())
+  proof if is_fair { @after_scanning(scanned, run) }
+}
+
 fn Heap.settle_root(edit self, edit run: Span, at: Int) {
+  spec is_fair = (old self).is_increasing(old run)
+    and (old @model).busy == null
+    and (old @roots).is_logged_from(at)
+
+  claim @roots.changes.size == old @roots.changes.size
+  claim if is_fair {
+    @has_scanned(old self, run) and @roots.is_logged_from(at + 1)
+  }
+
+  claim if is_fair { FreeSpace.pack never returned none }
+
   change = @roots.changes[at]
+  prove if is_fair {
+    @roots.is_logged_at(change.index) and @model.is_live_or_null(@roots.held_at(change.index))
+  }
+
+  prove if is_fair {
+    change.previous == null
+      or @roots.counted_for(change.previous) > 0 and @model.objects.has(change.previous)
+  }
+
   target = @evacuate(edit run, @roots.target_at(change.index))
+  spec evacuated = self
   @roots.settle(change.index, target)
+  prove if is_fair { @roots.is_logged_from(at + 1) }
   if target == change.previous {
     @roots.forget_previous(at)
-  } else if target != null {
-    @increase(target, counts.roots)
+    prove if is_fair { @roots.is_logged_from(at + 1) }
+    proof if is_fair {
+      @after_settling_root(evacuated, run, change.index, target, 0)
+    }
+  } else {
+    proof if is_fair {
+      @after_settling_root(evacuated, run, change.index, target, Int(target != null))
+    }
+
+    if target != null { @increase(proof_only(run), target, counts.roots) }
   }
 }
 
 fn Heap.settle_link(edit self, edit run: Span, at: Int) {
+  spec is_fair =
+    (old self).is_increasing(old run) and (old @model).busy == null and (old @model).settled == at
+
+  claim @changed_links.size == old @changed_links.size
+  claim if is_fair {
+    @is_increasing(run)
+      and @model.busy == null
+      and @model.settled == at + 1
+      and @view().follows((old self).view())
+  }
+
+  claim if is_fair { FreeSpace.pack never returned none }
+
   LinkChange { link, owner, previous } = @changed_links[at]
+  proof if is_fair { @about_to_count(run, owner, link) }
 
   // A link that was put back needs neither an increase nor a decrease.
   if layout.target_at(@memory, link) == previous {
-    layout.set_target(edit @memory, link, previous)
+    @set_counted_link(proof_only(run), owner, link, previous)
+    spec counted = self
     @changed_links[at].previous = null
+    proof if is_fair { @after_canceling(counted, run, at) }
   } else {
     @count_link(edit run, owner, link)
   }
@@ -146,9 +248,55 @@ fn Heap.settle_link(edit self, edit run: Span, at: Int) {
 
 // Points a link at its target's final address, and adds it to that object's count.
 inline fn Heap.count_link(edit self, edit run: Span, owner: Address, link: Size) {
+  spec is_fair = (old self).is_increasing(old run) and (old self).may_count(owner, link)
+
+  claim if is_fair {
+    @is_increasing(run) and @has_counted(old self, owner) and @view().follows((old self).view())
+  }
+
+  claim if is_fair { FreeSpace.pack never returned none }
+
+  proof if is_fair { @about_to_count(run, owner, link) }
   target = @evacuate(edit run, layout.target_at(@memory, link))
+  prove if is_fair {
+    @model.at(owner) == (old @model).at(owner) and @may_count(owner, link)
+  }
+
+  @set_counted_link(proof_only(run), owner, link, target)
+  if is_counted(owner, target) { @increase(proof_only(run), target, counts.links) }
+}
+
+// Writes a link that's no longer logged. The model counts it from here on.
+inline fn Heap.set_counted_link(
+  edit self,
+  run: ProofOnly<Span>,
+  owner: Address,
+  link: Size,
+  target: Address,
+) {
+  spec model = old @model
+  spec is_fair = (old self).is_consistent(run)
+    and model.is_increasing()
+    and (old self).may_count(owner, link)
+    and model.is_live_or_null(target)
+    and model.objects.home_of(target) == model.objects.home_of(model.link(owner, link).target)
+
+  claim if is_fair {
+    @is_whole(run)
+      and @counts_are_off_by(target, counts.links, -Int(target != owner))
+      and @model.is_increasing()
+      and @has_counted(old self, owner)
+      and @view().follows((old self).view())
+  }
+
+  claim @model.live == model.live and @model.arriving == model.arriving
+
   layout.set_target(edit @memory, link, target)
-  if is_counted(owner, target) { @increase(target, counts.links) }
+  @model = proof_only(@model.after_counting(owner, link, target))
+  proof if is_fair {
+    (old self).fits_in_link(target, run)
+    @after_counting(old self, run, owner, link, target)
+  }
 }
 
 // An object's links to itself are left out, so that they can't keep it alive.
@@ -156,22 +304,63 @@ fn is_counted(owner: Address, target: Address) -> Bool { target != null and targ
 
 // Returns an object's final address. If it's in the nursery, the first call copies it out.
 inline fn Heap.evacuate(edit self, edit run: Span, object: Address) -> Address {
-  if object == null or object >= @old_space.start { return object }
-  if layout.copy_of(@memory, object) is some(home) { return home }
+  spec is_fair = (old self).is_increasing(old run) and (old @model).is_live_or_null(object)
 
+  claim if is_fair { @has_evacuated(old self, run, object, result) }
+
+  // A collection never runs out of memory.
+  claim if is_fair { FreeSpace.pack never returned none }
+
+  proof if is_fair { @is_in_place(run, object) }
+  if object == null or object >= @old_space.start { return object }
+  proof if is_fair { @about_to_evacuate(run, object) }
+  if layout.copy_of(@memory, object) is some(home) { return home }
+  @copy_out(edit run, object)
+}
+
+inline fn Heap.copy_out(edit self, edit run: Span, object: Address) -> Address {
+  spec is_fair = (old self).is_increasing(old run)
+    and (old @model).live.has(object)
+    and object < old @old_space.start
+    and (old @model).at(object).age == :young
+
+  claim if is_fair { @has_evacuated(old self, run, object, result) }
+  claim if is_fair { FreeSpace.pack never returned none }
+
+  proof if is_fair { @about_to_evacuate(run, object) }
   shape = layout.body_of(@memory, object).shape
   words = shape.stored_words()
   home = @free_space.pack(edit @memory, edit run, words) else panic("survivors' room is reserved")
+  proof if is_fair { @after_packing(old self, old run, run, home) }
+  spec packed = self
   layout.copy_object(edit @memory, object, home, shape)
+  spec filled = @memory
   layout.set_copy(edit @memory, object, home)
+  @model = proof_only(@model.after_copying(object, home))
+  proof if is_fair {
+    @stores_copy(packed, filled, run, object, home)
+    @after_copying(old self, old run, run, object, home)
+  }
+
   home
 }
 
 // An object's first count is what makes it old, and then its own links have to be counted.
-inline fn Heap.increase(edit self, object: Address, field: Field) {
+inline fn Heap.increase(edit self, run: ProofOnly<Span>, object: Address, field: Field) {
+  spec is_fair = (old self).may_increase(run, object, field)
+
   proved require field == counts.links or field == counts.roots
+  claim if is_fair { @is_increasing(run) and @view().follows((old self).view()) }
+  claim @model == (old @model).after_increase(object, field)
+
+  proof if is_fair {
+    prove @model.at(object).age != :copied
+    @reads_as_modeled(object, run)
+  }
 
   if @counts.increase(edit @memory, object, field) { @unscanned.push(object) }
+  @model = proof_only(@model.after_increase(object, field))
+  proof if is_fair { @after_increasing(old self, run, object, field) }
 }
 
 // Whatever is still young is garbage. Its links were never counted, so there's nothing to undo.

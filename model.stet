@@ -65,7 +65,10 @@ spec fn no_objects() -> Objects {
     result.at(address) == Object {} and result.links_to(address) == 0
   }
 
-  claim result.needs() == 0 and result.old_count() == 0 and result.old_words() == 0
+  claim result.needs() == 0
+    and result.old_count() == 0
+    and result.old_words() == 0
+    and result.charged_words() == 0
 
   Objects { all: range_list(0, 1 << 32).map(_ => Object {}) }
 }
@@ -88,6 +91,8 @@ spec fn Objects.links_to(self, target: Address) -> Int {
 spec fn Objects.needs(self) -> Int {
   opaque
 
+  claim result >= 0
+
   @all.sum(object => max(0, object.needs))
 }
 
@@ -107,6 +112,16 @@ spec fn Object.old_words(self) -> Int {
   if @is_old() { charge_of(@shape) } else { 0 }
 }
 
+spec fn Objects.charged_words(self) -> Int {
+  opaque
+
+  @all.sum(object => object.charged_words())
+}
+
+spec fn Object.charged_words(self) -> Int {
+  if @age is :absent | :copied { 0 } else { charge_of(@shape) }
+}
+
 spec fn Objects.with_object(self, address: Address, object: Object) -> Objects {
   opaque
   spec was = @at(address)
@@ -123,6 +138,7 @@ spec fn Objects.with_object(self, address: Address, object: Object) -> Objects {
   claim result.needs() == @needs() - max(0, was.needs) + max(0, object.needs)
   claim result.old_count() == @old_count() - Int(was.is_old()) + Int(object.is_old())
   claim result.old_words() == @old_words() - was.old_words() + object.old_words()
+  claim result.charged_words() == @charged_words() - was.charged_words() + object.charged_words()
 
   Objects { all: @all.with_item_at(address, object) }
 }
@@ -154,9 +170,9 @@ spec fn Addresses.with_member(self, address: Address, is_member: Bool) -> Addres
   Addresses { all: @all.with_item_at(address, is_member) }
 }
 
-// A collection is `increasing` and then `decreasing`. The full trace is `sweeping` once it has
-// marked.
-spec type Phase = serving | increasing | decreasing | sweeping
+// A collection is `increasing`, `discarding` and then `decreasing`. The full trace is `sweeping`
+// once it has marked.
+spec type Phase = serving | increasing | discarding | decreasing | sweeping
 
 spec data Model {
   objects: Objects = no_objects(),
@@ -180,6 +196,8 @@ spec data Model {
   busy: Address = null,
   resumes_at: u32? = none,
 }
+
+spec fn Model.can_free(self) -> Bool { @phase is not :increasing | :discarding }
 
 spec fn Model.at(self, address: Address) -> Object { @objects.at(address) }
 
@@ -221,4 +239,36 @@ spec fn Model.after_adding(self, address: Address, shape: Shape, is_in_nursery: 
 spec fn Model.after_writing(self, owner: Address, index: Int, target: Address) -> Model {
   object = @at(owner).with_counted(index, null)
   @with_object(owner, object.with_link(index, Link { target, is_logged: object.age == :mature }))
+}
+
+spec fn Model.after_copying(self, address: Address, home: Address) -> Model {
+  twin = Object { ..@at(address), needs: 0 }
+  moved = @with_object(home, twin).with_object(address, Object { ..twin, age: :copied, home })
+  Model { ..moved, live: @live.with_member(home, true), arriving: home }
+}
+
+spec fn Model.after_increase(self, address: Address, field: Field) -> Model {
+  object = @at(address)
+  age: Age = if object.age == :young { :promoted } else { object.age }
+  Model {
+    ..@with_object(address, Object { ..object, holders: object.holders.plus(field, 1), age }),
+    arriving: null,
+  }
+}
+
+// The link is either the next of a survivor, or the next in the log.
+spec fn Model.after_counting(self, owner: Address, link: Int, target: Address) -> Model {
+  index = @index_of(owner, link)
+  object = @at(owner)
+    .with_counted(index, if target == owner { null } else { target })
+    .with_link(index, Link { target })
+  if object.age == :promoted {
+    @with_object(owner, Object { ..object, done: object.done + 1 })
+  } else {
+    Model { ..@with_object(owner, object), settled: @settled + 1 }
+  }
+}
+
+spec fn Model.after_scanning(self) -> Model {
+  Model { ..@with_object(@busy, Object { ..@at(@busy), age: :mature, done: 0 }), busy: null }
 }

@@ -30,10 +30,7 @@ spec fn Heap.uncharged(self) -> Int {
 
 // Holds between the steps of freeing.
 spec fn Heap.is_idle(self) -> Bool {
-  @is_consistent(no_run)
-    and @model.phase != :increasing
-    and @model.busy == null
-    and @model.resumes_at is none
+  @is_consistent(no_run) and @model.can_free() and @model.busy == null and @model.resumes_at is none
 }
 
 // Holds between any two steps. The run is words that have been taken, and given to no object yet.
@@ -306,7 +303,7 @@ spec fn Model.agrees_with_young(self, spans: [Span], old_start: Address) -> Bool
       age = @at(span.start).age
       span.start >= old_start
         and span.end == @objects.end_of(span.start)
-        and (age == :young or age is :promoted | :mature and @phase == :increasing)
+        and (age == :young or age is :promoted | :mature and not @can_free())
     }
 }
 
@@ -356,13 +353,15 @@ spec fn Model.has_counts(
 }
 
 spec fn Heap.has_room_for_survivors(self, run: Span) -> Bool {
-  if @model.phase == :increasing {
-    @model.objects.needs() <= @free_space.assured_with(run)
-  } else {
-    @model.objects.needs()
-      <= @nursery_next - nursery_start
-      <= min(@free_space.assured_with(run), @uncharged())
-  }
+  objects = @model.objects
+  used = @nursery_next - nursery_start
+  objects.charged_words() <= @old_space.end - @old_space.start
+    and if @model.can_free() {
+      objects.needs() <= used <= min(@free_space.assured_with(run), @uncharged())
+        and objects.charged_words() <= objects.old_words() + used + @charged_in_place
+    } else {
+      objects.needs() <= @free_space.assured_with(run)
+    }
 }
 
 // What a step leaves alone.
@@ -401,7 +400,7 @@ spec fn Heap.may_decrease(self, object: Address, field: Field) -> Bool {
   @is_whole(no_run)
     and @counts_are_off_by(object, field, 1)
     and object != null
-    and @model.phase != :increasing
+    and @model.can_free()
     and @model.blank == null
     and not @model.is_doomed(object)
     and (@model.busy == null or @model.at(@model.busy).age == :dying)
@@ -411,7 +410,7 @@ spec fn Heap.may_free(self) -> Bool { @is_idle() and @model.blank == null }
 
 spec fn Heap.is_freeing(self, object: Address, links_done: Int) -> Bool {
   @is_consistent(no_run)
-    and @model.phase != :increasing
+    and @model.can_free()
     and @model.blank == null
     and @model.busy == object
     and @model.at(object).age == :dying
@@ -486,4 +485,179 @@ spec fn Heap.only_linked(self, before: Heap, owner: Address, index: Int, target:
       object.target(at) == if address == owner and at == index { target } else { was.target(at) }
     }
   }
+}
+
+// Holds between the steps that apply a collection's increases.
+spec fn Heap.is_increasing(self, run: Span) -> Bool {
+  @is_consistent(run) and @model.is_increasing() and @model.arriving == null
+}
+
+spec fn Model.is_increasing(self) -> Bool {
+  @phase == :increasing
+    and @blank == null
+    and @resumes_at is none
+    and (@busy == null or @at(@busy).age == :promoted)
+}
+
+// Whether it's the turn of this link to be counted.
+spec fn Heap.may_count(self, owner: Address, link: Int) -> Bool {
+  if @model.busy == null {
+    @changed_links.get(@model.settled) is some(change)
+      and change.owner == owner
+      and change.link == link
+  } else {
+    object = @model.at(owner)
+    owner == @model.busy
+      and object.done < object.shape.links
+      and link == place_of(owner, object.shape, object.done)
+  }
+}
+
+spec fn Heap.has_counted(self, before: Heap, owner: Address) -> Bool {
+  @model.busy == before.model.busy
+    and @model.at(owner).shape == before.model.at(owner).shape
+    and if @model.busy == null {
+      @model.settled == before.model.settled + 1
+    } else {
+      @model.settled == before.model.settled
+        and @model.at(owner).done == before.model.at(owner).done + 1
+    }
+}
+
+// Whether an object is live, at its final address, and the only one that may be waiting for its
+// first count.
+spec fn Heap.is_evacuated(self, target: Address) -> Bool {
+  (@model.arriving == null or @model.arriving == target)
+    and (target == null or @model.live.has(target) and target >= @old_space.start)
+}
+
+// Whether a count is about to include a holder that it lacks.
+spec fn Heap.may_increase(self, run: Span, object: Address, field: Field) -> Bool {
+  @is_whole(run)
+    and @counts_are_off_by(object, field, -1)
+    and @model.is_increasing()
+    and object != null
+    and @is_evacuated(object)
+}
+
+// All that the program could read, with the forwarding that a collection has done so far.
+spec data View { objects: Objects, live: Addresses, memory: Memory, roots: RootTable }
+
+spec fn Heap.view(self) -> View {
+  View { objects: @model.objects, live: @model.live, memory: @memory, roots: @roots }
+}
+
+spec fn Objects.is_copied(self, address: Address) -> Bool { @at(address).age == :copied }
+
+spec fn Objects.home_of(self, address: Address) -> Address {
+  if @is_copied(address) { @at(address).home } else { address }
+}
+
+// Whether nothing has happened to the live objects and the roots, except that some have been
+// copied.
+spec fn View.follows(self, before: View) -> Bool {
+  opaque
+
+  @only_moved(before)
+    and @has_same_contents(before)
+    and @roots.has_same_roots(before.roots)
+    and every index: Int {
+      @objects.home_of(@roots.held_at(index)) == @objects.home_of(before.roots.held_at(index))
+    }
+}
+
+// An object is copied at most once, to a place of its own.
+spec fn View.only_moved(self, before: View) -> Bool {
+  (every address: Address {
+    home = @objects.home_of(address)
+    (@live.has(address) or not before.live.has(address))
+      and if before.objects.is_copied(address) {
+        @objects.is_copied(address)
+          and home == before.objects.home_of(address)
+          and not @objects.is_copied(home)
+      } else {
+        not @objects.is_copied(address)
+          or @live.has(home) and not before.live.has(home) and not @objects.is_copied(home)
+      }
+  })
+    and every first: Address {
+      every second: Address {
+        if first != second
+            and @objects.is_copied(first)
+            and @objects.is_copied(second)
+            and not before.objects.is_copied(first)
+            and not before.objects.is_copied(second) {
+          @objects.home_of(first) != @objects.home_of(second)
+        }
+      }
+    }
+}
+
+spec fn View.has_same_contents(self, before: View) -> Bool {
+  every address: Address {
+    if before.live.has(address) and not before.objects.is_copied(address) {
+      was = before.objects.at(address)
+      home = @objects.home_of(address)
+      @objects.at(home).shape == was.shape
+        and layout.data_at(@memory, home, was.shape)
+          == layout.data_at(before.memory, address, was.shape)
+        and every index: Int {
+          @objects.home_of(@objects.at(home).target(index)) == @objects.home_of(was.target(index))
+        }
+    }
+  }
+}
+
+spec fn Heap.has_evacuated(self, before: Heap, run: Span, object: Address, home: Address) -> Bool {
+  @is_consistent(run)
+    and @model.is_increasing()
+    and @is_evacuated(home)
+    and @view().follows(before.view())
+    and @model.objects.home_of(object) == home
+    and not @model.objects.is_copied(home)
+    and @model.busy == before.model.busy
+    and @model.settled == before.model.settled
+    and (@model.arriving == null or not before.model.objects.has(home))
+    and every address: Address {
+      if address >= @old_space.start and before.model.objects.has(address) {
+        @model.at(address) == before.model.at(address)
+      }
+    }
+}
+
+spec fn Heap.is_scanning(
+  self,
+  before: Heap,
+  run: Span,
+  survivor: Address,
+  body: Body,
+  index: Int,
+) -> Bool {
+  @is_increasing(run)
+    and @model.settled == before.model.settled
+    and @view().follows(before.view())
+    and survivor != null
+    and @model.busy == survivor
+    and @model.has_body(survivor, body)
+    and @model.at(survivor).done == index
+}
+
+spec fn Heap.has_scanned(self, before: Heap, run: Span) -> Bool {
+  @is_increasing(run)
+    and @model.busy == null
+    and @model.settled == before.model.settled
+    and @view().follows(before.view())
+}
+
+// Whether this many changes of roots and of links have been settled, with all that they lead to.
+spec fn Heap.is_between_changes(self, run: Span, roots_done: Int, links_done: Int) -> Bool {
+  @is_increasing(run)
+    and @model.busy == null
+    and @roots.is_logged_from(roots_done)
+    and @model.settled == links_done
+    and @unscanned.is_empty()
+}
+
+spec fn Heap.has_increased(self) -> Bool {
+  @is_between_changes(no_run, @roots.changes.size, @changed_links.size)
 }

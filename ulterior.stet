@@ -14,6 +14,7 @@ part proofs/storage
 part proofs/allocation_steps
 part proofs/freeing_steps
 part proofs/writing_steps
+part proofs/increasing_steps
 
 import ./core/counts { Counts, Field, Holders }
 import ./core/free_space { FreeSpace, Span, max_small_words }

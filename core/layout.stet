@@ -256,15 +256,7 @@ pub inline fn clear(edit memory: Memory, start: Address, end: Address) {
 
 // Copies the words of an object to another place.
 pub inline fn copy_object(edit memory: Memory, object: Address, home: Address, shape: Shape) {
-  claim has_shape(memory, home, shape) == has_shape(old memory, object, shape)
-  claim status_at(memory, home) == status_at(old memory, object)
-  claim every index in 0..Int(shape.links) {
-    link_at(memory, place_of(home, shape, index))
-      == link_at(old memory, place_of(object, shape, index))
-  }
-
-  claim data_at(memory, home, shape) == data_at(old memory, object, shape)
-  claim only_wrote(memory, old memory, offset(home), (home + words_of(shape)) * 8)
+  claim has_copied(memory, old memory, object, home, shape)
 
   memory.bytes.copy_items(offset(object), offset(home), shape.stored_words() * word_bytes)
   prove every at in offset(home)..(home + words_of(shape)) * 8 {

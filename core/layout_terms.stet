@@ -145,3 +145,21 @@ pub proof fn others_read_same(memory: Memory, before: Memory, start: Int, end: I
   same_bytes_read_same(memory, before, 0, start)
   same_bytes_read_same(memory, before, end, 1 << 60)
 }
+
+// Whether an object now reads at its home as it did where it was, and nothing else has changed.
+pub spec fn has_copied(
+  memory: Memory,
+  before: Memory,
+  object: Address,
+  home: Address,
+  shape: Shape,
+) -> Bool {
+  has_shape(memory, home, shape) == has_shape(before, object, shape)
+    and status_at(memory, home) == status_at(before, object)
+    and data_at(memory, home, shape) == data_at(before, object, shape)
+    and only_wrote(memory, before, home * 8, (home + words_of(shape)) * 8)
+    and every index in 0..Int(shape.links) {
+      link_at(memory, place_of(home, shape, index))
+        == link_at(before, place_of(object, shape, index))
+    }
+}

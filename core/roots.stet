@@ -120,14 +120,51 @@ pub fn RootTable.settle(edit self, index: u32, target: Address) {
 
   claim if (old self).is_valid() { @is_valid() }
 
+  claim @changes == old @changes
+  claim every other: Int {
+    @held_at(other) == if other == index { target } else { (old self).held_at(other) }
+  }
+
+  claim every other: Int {
+    @is_logged_at(other) == (other != index and (old self).is_logged_at(other))
+  }
+
+  claim if (old self).is_logged_at(index) {
+    every object: Address {
+      @counted_for(object) == (old self).counted_for(object) + Int(object == target)
+    }
+  }
+
   @slots[index].target = target
   @slots[index].is_logged = false
 }
 
 // Forgets what a logged slot used to hold, so that nothing is let go for it.
-pub fn RootTable.forget_previous(edit self, at: Int) { @changes[at].previous = null }
+pub fn RootTable.forget_previous(edit self, at: Int) {
+  claim @changes
+    == (old @changes).with_item_at(at, RootChange { ..(old @changes)[at], previous: null })
+  claim every object: Address {
+    object == null
+      or @counted_for(object)
+        == (old self).counted_for(object) - Int(object == (old @changes)[at].previous)
+  }
 
-pub fn RootTable.pop_change(edit self) -> RootChange? { @changes.pop() }
+  @changes[at].previous = null
+}
+
+pub fn RootTable.pop_change(edit self) -> RootChange? {
+  claim if result is some(change) {
+    old @changes == @changes + [change]
+  } else {
+    @changes.is_empty() and identical(self, old self)
+  }
+
+  claim every object: Address {
+    @counted_for(object) == (old self).counted_for(object) - Int(result?.previous == object)
+  }
+
+  @changes.pop()
+}
 
 fn RootTable.index_of(self, root: Root) -> u32 {
   if root.table != @id { panic("the Root is from another heap") }
@@ -231,4 +268,18 @@ pub spec fn RootTable.only_logged(self, before: RootTable, target: Address) -> B
     and every index: Int {
       @held_at(index) == before.held_at(index) or @held_at(index) == target
     }
+}
+
+// Whether the same Roots are held, though their objects may have moved.
+pub spec fn RootTable.has_same_roots(self, before: RootTable) -> Bool {
+  @vacant == before.vacant
+    and @id == before.id
+    and @slots.size == before.slots.size
+    and every index in 0..@slots.size { @slots[index].generation == before.slots[index].generation }
+}
+
+pub proof fn a_settled_root_counts(roots: RootTable, index: Int) {
+  claim roots.held_at(index) == null
+    or roots.is_logged_at(index)
+    or roots.settled_for(roots.held_at(index)) > 0
 }

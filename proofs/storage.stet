@@ -187,7 +187,7 @@ proof fn Heap.after_storing_link(self, before: Heap, run: Span, owner: Address, 
     ..before,
     memory: @memory,
     changed_links: @changed_links,
-    model: before.model.with_object(owner, object),
+    model: Model { ..before.model.with_object(owner, object), settled: @model.settled },
   })
 
   require object == Object {
