@@ -28,6 +28,11 @@ pub data Report {
 // Collects if enough has happened since the last collection. Call it often, wherever you have no
 // Ref that you still need, such as between requests.
 pub fn Heap.collect_if_due(edit self) -> ignorable Report? {
+  claim if result is none { identical(self, old self) }
+  claim if (old self).is_sound() and result is not none {
+    @is_settled() and @has_same_graph(old self)
+  }
+
   if @is_due() { @collect() } else { none }
 }
 
@@ -43,7 +48,13 @@ fn Heap.logged_changes(self) -> Int { @roots.changes.size + @changed_links.size 
 // Frees the young objects that nothing holds, and makes the rest old. It can't run out of memory.
 // Objects may move, so every Ref expires. Keep a Root to find an object again.
 pub fn Heap.collect(edit self) -> ignorable Report {
+  spec was_sound = (old self).is_sound()
+
   claim @collections == old @collections + 1
+
+  // All that a root leads to is still there, with the same links and data, and there was room.
+  claim if was_sound { @is_settled() and @has_same_graph(old self) }
+  claim if was_sound { FreeSpace.pack never returned none }
 
   // Every increase is applied before any decrease.
   claim before counts.Counts.increase { counts.Counts.decrease never called }
@@ -63,12 +74,16 @@ pub fn Heap.collect(edit self) -> ignorable Report {
 
   // Increases come first, so that a count only reaches zero if it's going to stay there.
   @apply_increases(edit report)
+  spec increased = self
   @discard_young()
+  spec discarded = self
+  proof if was_sound { @after_moving(increased, old self) }
   @apply_decreases()
 
   @free_dying(@freeing_budget(report), edit report)
   @collections += 1
   @stamp += 1
+  proof if was_sound { @keeps_graph(discarded, old self) }
   report
 }
 
@@ -94,6 +109,7 @@ fn Heap.prefetch_for_freeing(self, object: Address) {
 fn Heap.apply_increases(edit self, edit report: Report) {
   spec is_fair = (old self).is_sound()
 
+  claim report.promoted >= old report.promoted and report.scanned_links >= old report.scanned_links
   claim if is_fair { @has_increased() and @view().follows((old self).view()) }
   claim if is_fair { FreeSpace.pack never returned none }
 
@@ -135,6 +151,7 @@ inline fn Heap.scan_survivors(edit self, edit run: Span, edit report: Report) {
   spec is_fair = (old self).is_increasing(old run) and (old @model).busy == null
 
   claim @unscanned.is_empty()
+  claim report.promoted >= old report.promoted and report.scanned_links >= old report.scanned_links
   claim if is_fair { @has_scanned(old self, run) }
   claim if is_fair { FreeSpace.pack never returned none }
 
@@ -151,6 +168,7 @@ inline fn Heap.scan_survivor(edit self, edit run: Span, edit report: Report) {
   spec is_fair = (old self).is_increasing(old run) and (old @model).busy == null
 
   require not @unscanned.is_empty()
+  claim report.promoted >= old report.promoted and report.scanned_links >= old report.scanned_links
   claim if is_fair { @has_scanned(old self, run) }
   claim if is_fair { FreeSpace.pack never returned none }
 
@@ -365,21 +383,97 @@ inline fn Heap.increase(edit self, run: ProofOnly<Span>, object: Address, field:
 
 // Whatever is still young is garbage. Its links were never counted, so there's nothing to undo.
 fn Heap.discard_young(edit self) {
+  spec is_fair = (old self).has_increased()
+
+  claim if is_fair {
+    @is_settling(:decreasing) and @model.is_traced(@roots) and @has_part_of(old self)
+  }
+
+  claim @young_in_place.is_empty() and @moves == (old @model).objects
+
   @nursery_next = nursery_start
   @zeroed_end = nursery_start
-
   @charged_in_place = 0
-  while @young_in_place.pop() is some(span) {
-    if not layout.is_old(@memory, span.start) { @free_space.give_back(edit @memory, span) }
+  @moves = proof_only(@model.objects)
+  @model = proof_only(@model.after_emptying_nursery(@roots, @old_space.start))
+  proof if is_fair { @after_emptying_nursery(old self) }
+
+  while not @young_in_place.is_empty() {
+    invariant if is_fair {
+      @is_settling(:discarding) and @model.is_traced(@roots) and @has_part_of(old self)
+    }
+
+    @discard_if_young()
+  }
+
+  spec discarded = self
+  @model = proof_only(Model { ..@model, phase: :decreasing })
+  proof if is_fair {
+    @after_all_discarded(discarded)
+    @stays_traced(discarded)
+  }
+}
+
+inline fn Heap.discard_if_young(edit self) {
+  spec is_fair = (old self).is_settling(:discarding)
+    and (old @model).is_traced(old @roots)
+    and (old self).has_part_of(old self)
+
+  require not @young_in_place.is_empty()
+  claim if is_fair {
+    @is_settling(:discarding) and @model.is_traced(@roots) and @has_part_of(old self)
+  }
+
+  span = @young_in_place.pop() else never
+  proof if is_fair { (old self).about_to_discard(span) }
+  if layout.is_old(@memory, span.start) {
+    proof if is_fair { @after_keeping(old self, span) }
+  } else {
+    @model = proof_only(@model.with_object(span.start, Object {}))
+    proof if is_fair { @after_discarding(old self, span) }
+    @give_back(span)
+    proof if is_fair { @stays_traced(old self) }
   }
 }
 
 fn Heap.apply_decreases(edit self) {
-  while @roots.pop_change() is some(change) {
+  spec is_fair = (old self).is_settling(:decreasing)
+
+  claim @changed_links.is_empty()
+    and @roots.changes.is_empty()
+    and @roots.holds_the_same(old @roots)
+  claim if is_fair { @may_free() and @has_same_live_objects(old self) }
+  claim if is_fair {
+    @model.phase == :serving and @model.settled == 0 and @roots.is_logged_from(0)
+  }
+
+  loop {
+    invariant @roots.holds_the_same(old @roots)
+    invariant if is_fair {
+      @is_settling(:decreasing) and @has_same_live_objects(old self)
+    }
+
+    spec logged = self
+    change = @roots.pop_change() else break
+    proof if is_fair { @after_unlogging(logged, change.previous, counts.roots, 1) }
     if change.previous != null { @decrease(change.previous, counts.roots) }
   }
 
-  while @changed_links.pop() is some(change) {
+  loop {
+    invariant if is_fair {
+      @is_settling(:decreasing) and @has_same_live_objects(old self)
+    }
+
+    spec logged = self
+    change = @changed_links.pop() else break
+    proof if is_fair {
+      @after_unlogging(logged, change.previous, counts.links, Int(change.previous != change.owner))
+    }
+
     if is_counted(change.owner, change.previous) { @decrease(change.previous, counts.links) }
   }
+
+  spec decreased = self
+  @model = proof_only(Model { ..@model, phase: :serving, settled: 0 })
+  proof if is_fair { @after_all_decreased(decreased) }
 }

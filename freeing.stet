@@ -18,9 +18,12 @@ pub fn Heap.has_pending_frees(self) -> Bool { not @dying.is_empty() }
 // the links from other old objects.
 pub fn Heap.drain(edit self) -> ignorable Report {
   claim @collections == old @collections + 1 and not @has_pending_frees()
+  claim if (old self).is_sound() { @is_settled() and @has_same_graph(old self) }
 
   var report = @collect()
+  spec collected = self
   @finish_freeing(edit report)
+  proof if (old self).is_sound() { @keeps_graph(collected, old self) }
   report
 }
 

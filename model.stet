@@ -143,6 +143,18 @@ spec fn Objects.with_object(self, address: Address, object: Object) -> Objects {
   Objects { all: @all.with_item_at(address, object) }
 }
 
+spec fn Objects.without_nursery(self, old_start: Address) -> Objects {
+  opaque
+
+  claim every address: Address {
+    result.at(address) == if address < old_start { Object {} } else { @at(address) }
+  }
+
+  Objects {
+    all: range_list(0, 1 << 32).map(at => if at < old_start { Object {} } else { @all[at] }),
+  }
+}
+
 // A set of addresses.
 spec type Addresses { all: List<Bool> } where all.size == 1 << 32
 
@@ -168,6 +180,41 @@ spec fn Addresses.with_member(self, address: Address, is_member: Bool) -> Addres
   }
 
   Addresses { all: @all.with_item_at(address, is_member) }
+}
+
+// Whether a set has all that the roots hold, and all that its own members link to.
+spec fn Addresses.is_closed(self, objects: Objects, roots: RootTable) -> Bool {
+  (every index: Int { roots.held_at(index) == null or @has(roots.held_at(index)) })
+    and every address: Address {
+      if @has(address) {
+        every link in objects.at(address).links { link.target == null or @has(link.target) }
+      }
+    }
+}
+
+spec fn Addresses.is_within(self, other: Addresses) -> Bool {
+  every address: Address {
+    if @has(address) { other.has(address) }
+  }
+}
+
+// What the roots lead to, which is what's in every closed set.
+spec fn Objects.reachable(self, roots: RootTable) -> Addresses {
+  opaque
+
+  claim every address: Address { result.has(address) == @is_reachable(roots, address) }
+
+  Addresses {
+    all: range_list(0, 1 << 32).map(at => 0 <= at < 1 << 32 and @is_reachable(roots, u32(at))),
+  }
+}
+
+spec fn Objects.is_reachable(self, roots: RootTable, address: Address) -> Bool {
+  opaque
+
+  every set: Addresses {
+    if set.is_closed(self, roots) { set.has(address) }
+  }
 }
 
 // A collection is `increasing`, `discarding` and then `decreasing`. The full trace is `sweeping`
@@ -271,4 +318,13 @@ spec fn Model.after_counting(self, owner: Address, link: Int, target: Address) -
 
 spec fn Model.after_scanning(self) -> Model {
   Model { ..@with_object(@busy, Object { ..@at(@busy), age: :mature, done: 0 }), busy: null }
+}
+
+spec fn Model.after_emptying_nursery(self, roots: RootTable, old_start: Address) -> Model {
+  Model {
+    ..self,
+    objects: @objects.without_nursery(old_start),
+    live: @objects.reachable(roots),
+    phase: :discarding,
+  }
 }

@@ -384,15 +384,18 @@ spec fn Heap.keeps_live_objects(self, before: Heap) -> Bool {
 
 // Whether freeing has left alone all but the counts of the live objects, and of those to be swept.
 spec fn Heap.only_freed(self, before: Heap) -> Bool {
-  @model.live == before.model.live
+  @has_same_live_objects(before)
     and @model.phase == before.model.phase
     and @model.settled == before.model.settled
-    and @keeps_live_objects(before)
     and every address: Address {
       if before.model.is_doomed(address) or @model.is_doomed(address) {
         @model.at(address) == before.model.at(address)
       }
     }
+}
+
+spec fn Heap.has_same_live_objects(self, before: Heap) -> Bool {
+  @model.live == before.model.live and @keeps_live_objects(before)
 }
 
 // Whether an object's count still includes a holder that has let go.
@@ -660,4 +663,77 @@ spec fn Heap.is_between_changes(self, run: Span, roots_done: Int, links_done: In
 
 spec fn Heap.has_increased(self) -> Bool {
   @is_between_changes(no_run, @roots.changes.size, @changed_links.size)
+}
+
+// Holds once the nursery is empty, and only what the roots lead to is live.
+spec fn Heap.is_settling(self, phase: Phase) -> Bool {
+  @is_consistent(no_run)
+    and @model.phase == phase
+    and @model.blank == null
+    and @model.busy == null
+    and @model.resumes_at is none
+    and @model.settled >= @changed_links.size
+    and @roots.has_nothing_logged()
+    and @nursery_next == nursery_start
+    and @charged_in_place == 0
+}
+
+// Whether everything that's live can be reached from a root, so that no smaller set is closed.
+spec fn Model.is_traced(self, roots: RootTable) -> Bool {
+  opaque
+
+  every set: Addresses {
+    if set.is_within(@live) and set.is_closed(@objects, roots) { @live.is_within(set) }
+  }
+}
+
+// Whether nothing has been allocated or written since a collection.
+pub spec fn Heap.is_settled(self) -> Bool {
+  @is_sound()
+    and @model.is_traced(@roots)
+    and @changed_links.is_empty()
+    and @roots.changes.is_empty()
+    and @nursery_next == nursery_start
+    and @young_in_place.is_empty()
+}
+
+// Where the last collection put an object.
+spec fn Heap.moved(self, address: Address) -> Address { @moves.home_of(address) }
+
+// Whether each root holds the same object as before, and each object that's live has the same data
+// and links to the same objects, wherever they've been moved. In a sound heap, the roots' objects
+// are live, and so is whatever a live object links to.
+pub spec fn Heap.has_same_graph(self, before: Heap) -> Bool {
+  @roots.has_same_roots(before.roots)
+    and @moved(null) == null
+    and (every index: Int { @roots.held_at(index) == @moved(before.roots.held_at(index)) })
+    and (every address: Address {
+      was = before.model.at(address)
+      object = @model.at(@moved(address))
+      if before.model.live.has(address) and @model.live.has(@moved(address)) {
+        object.shape == was.shape
+          and @data_of(@moved(address)) == before.data_of(address)
+          and every index: Int { object.target(index) == @moved(was.target(index)) }
+      }
+    })
+    and every first: Address {
+      every second: Address {
+        if before.model.is_live_or_null(first)
+            and before.model.live.has(second)
+            and first != second {
+          @moved(first) != @moved(second)
+        }
+      }
+    }
+}
+
+// Whether each live object is mature, and as it was before.
+spec fn Heap.has_part_of(self, before: Heap) -> Bool {
+  every address: Address {
+    if @model.live.has(address) {
+      @model.at(address).age == :mature
+        and @model.at(address) == before.model.at(address)
+        and @data_of(address) == before.data_of(address)
+    }
+  }
 }

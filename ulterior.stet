@@ -15,6 +15,7 @@ part proofs/allocation_steps
 part proofs/freeing_steps
 part proofs/writing_steps
 part proofs/increasing_steps
+part proofs/decreasing_steps
 
 import ./core/counts { Counts, Field, Holders }
 import ./core/free_space { FreeSpace, Span, max_small_words }
@@ -107,6 +108,9 @@ pub unique type Heap {
   pub readonly old_objects: Int = 0,
   pub readonly old_bytes: Int = 0,
   model: ProofOnly<Model> = proof_only(Model {}),
+
+  // The objects just after the last collection had copied them, which says where each one went.
+  moves: ProofOnly<Objects> = proof_only(no_objects()),
 }
   // Whatever the options are, a link can hold the address of any word.
   claim layout.fits_in_link(Int(@old_space.end) - 1)

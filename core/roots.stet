@@ -163,6 +163,9 @@ pub fn RootTable.pop_change(edit self) -> RootChange? {
     @counted_for(object) == (old self).counted_for(object) - Int(result?.previous == object)
   }
 
+  claim @holds_the_same(old self) and @has_nothing_logged() == (old self).has_nothing_logged()
+  claim every object: Address { @settled_for(object) == (old self).settled_for(object) }
+
   @changes.pop()
 }
 
@@ -282,4 +285,12 @@ pub proof fn a_settled_root_counts(roots: RootTable, index: Int) {
   claim roots.held_at(index) == null
     or roots.is_logged_at(index)
     or roots.settled_for(roots.held_at(index)) > 0
+}
+
+pub spec fn RootTable.has_nothing_logged(self) -> Bool {
+  every index: Int { not @is_logged_at(index) }
+}
+
+pub spec fn RootTable.holds_the_same(self, before: RootTable) -> Bool {
+  @has_same_roots(before) and every index: Int { @held_at(index) == before.held_at(index) }
 }
