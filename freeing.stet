@@ -18,7 +18,7 @@ pub fn Heap.has_pending_frees(self) -> Bool { not @dying.is_empty() }
 // the links from other old objects.
 pub fn Heap.drain(edit self) -> ignorable Report {
   claim @collections == old @collections + 1 and not @has_pending_frees()
-  claim if (old self).is_sound() { @is_settled() and @has_same_graph(old self) }
+  claim if (old self).is_sound() { @is_drained() and @has_same_graph(old self) }
 
   var report = @collect()
   spec collected = self

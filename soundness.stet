@@ -697,6 +697,14 @@ pub spec fn Heap.is_settled(self) -> Bool {
     and @young_in_place.is_empty()
 }
 
+pub spec fn Heap.is_drained(self) -> Bool { @is_settled() and @dying.is_empty() }
+
+pub spec fn Heap.holds_only_live_objects(self) -> Bool {
+  every address: Address {
+    if @model.objects.has(address) { @model.live.has(address) }
+  }
+}
+
 // Where the last collection put an object.
 spec fn Heap.moved(self, address: Address) -> Address { @moves.home_of(address) }
 
@@ -736,4 +744,139 @@ spec fn Heap.has_part_of(self, before: Heap) -> Bool {
         and @data_of(address) == before.data_of(address)
     }
   }
+}
+
+// Whether the live objects read as the model says, and link only to each other.
+spec fn Model.is_readable(self, memory: Memory) -> Bool {
+  opaque
+
+  every address: Address {
+    object = @at(address)
+    if @live.has(address) {
+      layout.has_shape(memory, address, object.shape)
+        and every index in 0..Int(object.shape.links) {
+          layout.link_at(memory, place_of(address, object.shape, index)).target
+              == object.target(index)
+            and @is_live_or_null(object.target(index))
+        }
+    }
+  }
+}
+
+// Whether each link of a marked object has been followed, or is still to be.
+spec fn Model.is_marking(
+  self,
+  memory: Memory,
+  before: Memory,
+  found: [Address],
+  unfinished: [Unscanned],
+  targets: [Address],
+) -> Bool {
+  @has_only_marks(memory, before)
+    and @is_live_work(found, unfinished, targets)
+    and every owner: Address {
+      every index in 0..Int(@at(owner).shape.links) {
+        if memory.tag_at(owner) == marked {
+          found.has(owner)
+            or @is_ahead(owner, index, unfinished, targets)
+            or memory.tag_at(@at(owner).target(index)) != linking
+        }
+      }
+    }
+}
+
+spec fn Model.is_ahead(
+  self,
+  owner: Address,
+  index: Int,
+  unfinished: [Unscanned],
+  targets: [Address],
+) -> Bool {
+  targets.has(@at(owner).target(index))
+    or any rest in unfinished { rest.owner == owner and rest.first_link <= index }
+}
+
+spec fn Model.is_live_work(
+  self,
+  found: [Address],
+  unfinished: [Unscanned],
+  targets: [Address],
+) -> Bool {
+  (every object in found { @live.has(object) })
+    and (every rest in unfinished { @live.has(rest.owner) })
+    and every target in targets { @is_live_or_null(target) }
+}
+
+// Whether nothing has changed, except that some live objects have been marked.
+spec fn Model.has_only_marks(self, memory: Memory, before: Memory) -> Bool {
+  memory.has_same_bytes(before) and every word: Int {
+    memory.tag_at(word) == before.tag_at(word)
+      or before.tag_at(word) == linking
+        and memory.tag_at(word) == marked
+        and 0 <= word < 1 << 32
+        and @live.has(u32(word))
+  }
+}
+
+// The same, and each of those has been added to the objects that were found.
+spec fn Model.has_marked(
+  self,
+  memory: Memory,
+  before: Memory,
+  found: [Address],
+  found_before: [Address],
+) -> Bool {
+  @has_only_marks(memory, before)
+    and (every object in found { @live.has(object) or found_before.has(object) })
+    and every object: Address {
+      if found_before.has(object) or memory.tag_at(object) != before.tag_at(object) {
+        found.has(object)
+      }
+    }
+}
+
+spec fn Heap.is_sweeping(self) -> Bool {
+  @may_free()
+    and @model.phase == :sweeping
+    and @model.settled == 0
+    and @roots.is_logged_from(0)
+    and @roots.is_valid()
+    and @dying.is_empty()
+    and @changed_links.is_empty()
+    and @roots.changes.is_empty()
+}
+
+// Whether the doomed objects before an address have let go of their links, and no others have.
+spec fn Model.has_let_go(self, at: Address, end: Address) -> Bool {
+  every address: Address {
+    if @is_doomed(address) {
+      address < end and @at(address).done == if address < at { @at(address).shape.links } else { 0 }
+    }
+  }
+}
+
+spec fn Model.has_let_go_of_all(self) -> Bool {
+  every address: Address {
+    if @is_doomed(address) { @at(address).done == @at(address).shape.links }
+  }
+}
+
+spec fn Model.has_freed(self, at: Address, end: Address) -> Bool {
+  @has_let_go_of_all() and every address: Address {
+    if @is_doomed(address) { at <= address < end }
+  }
+}
+
+// Whether one doomed object has got as far as a link, and the others are as they were.
+spec fn Heap.is_unlinking(self, before: Heap, garbage: Address, links_done: Int) -> Bool {
+  @has_same_live_objects(before)
+    and @model.phase == :sweeping
+    and @model.settled == 0
+    and @model.at(garbage).shape == before.model.at(garbage).shape
+    and @model.at(garbage).done == links_done
+    and every address: Address {
+      if address != garbage and (before.model.is_doomed(address) or @model.is_doomed(address)) {
+        @model.at(address) == before.model.at(address)
+      }
+    }
 }

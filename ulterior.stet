@@ -16,6 +16,7 @@ part proofs/freeing_steps
 part proofs/writing_steps
 part proofs/increasing_steps
 part proofs/decreasing_steps
+part proofs/tracing_steps
 
 import ./core/counts { Counts, Field, Holders }
 import ./core/free_space { FreeSpace, Span, max_small_words }

@@ -274,7 +274,9 @@ pub proof fn stays_sound(space: FreeSpace, before: Memory, after: Memory) {
     if space.is_used(word) {
       after.tag_at(word) != free_edge or before.tag_at(word) == free_edge
     } else {
-      after.has_same_word(before, word)
+      after.low_at(word) == before.low_at(word)
+        and after.high_at(word) == before.high_at(word)
+        and (after.tag_at(word) == free_edge) == (before.tag_at(word) == free_edge)
     }
   } {
     space.is_sound(after)

@@ -108,9 +108,12 @@ pub spec fn Memory.has_same_word(self, before: Memory, word: Int) -> Bool {
 pub spec fn Memory.only_tagged(self, before: Memory, word: Int, tag: u64) -> Bool {
   (every other: Int {
     @tag_at(other) == if other == word { tag } else { before.tag_at(other) }
-  })
-    and (every other: Int { @low_at(other) == before.low_at(other) })
-    and (every other: Int { @high_at(other) == before.high_at(other) })
+  }) and @has_same_bytes(before)
+}
+
+pub spec fn Memory.has_same_bytes(self, before: Memory) -> Bool {
+  (every word: Int { @low_at(word) == before.low_at(word) })
+    and (every word: Int { @high_at(word) == before.high_at(word) })
     and every at: Int { @byte_at(at) == before.byte_at(at) }
 }
 
@@ -258,7 +261,7 @@ pub fn Memory.find_linking(self, start: Address, end: Address) -> Address? {
 
 // Turns `marked` tags back into `linking`. They all have to be from `start` up to `end`.
 pub fn Memory.unmark(edit self, start: Address, end: Address) {
-  claim @bytes == old @bytes
+  claim @bytes == old @bytes and @has_same_bytes(old self)
   claim every word: Int {
     before = (old self).tag_at(word)
     if before != marked {
@@ -266,6 +269,10 @@ pub fn Memory.unmark(edit self, start: Address, end: Address) {
     } else if start <= word < end {
       @tag_at(word) == linking
     }
+  }
+
+  claim every word: Int {
+    if (old self).tag_at(word) == marked { @tag_at(word) >= linking }
   }
 
   for edit tags in @tag_groups[Int(start / tags_per_group)..groups_for(end)] {

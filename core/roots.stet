@@ -103,10 +103,10 @@ pub fn RootTable.release(edit self, root: Root) {
   if slot.generation < last_generation { @vacant.push(root.index) }
 }
 
-pub fn RootTable.each_target(self, visit: fn(Address)) {
-  for slot in @slots {
-    if slot.target != null { visit(slot.target) }
-  }
+pub fn RootTable.slot_count(self) -> Size {
+  claim every index: Int { 0 <= index < result or @held_at(index) == null }
+
+  @slots.size
 }
 
 pub fn RootTable.target_at(self, index: u32) -> Address { @slots[index].target }
@@ -293,4 +293,11 @@ pub spec fn RootTable.has_nothing_logged(self) -> Bool {
 
 pub spec fn RootTable.holds_the_same(self, before: RootTable) -> Bool {
   @has_same_roots(before) and every index: Int { @held_at(index) == before.held_at(index) }
+}
+
+pub proof fn an_unheld_object_has_no_roots(roots: RootTable, object: Address) {
+  require every index: Int { roots.held_at(index) != object }
+  claim roots.settled_for(object) == 0
+
+  prove every index, slot in roots.slots { slot.target == roots.held_at(index) }
 }
