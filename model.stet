@@ -99,6 +99,8 @@ spec fn Objects.needs(self) -> Int {
 spec fn Objects.old_count(self) -> Int {
   opaque
 
+  claim result >= 0
+
   @all.count(object => object.is_old())
 }
 

@@ -10,6 +10,7 @@ part freeing
 part cycles
 part model
 part soundness
+part totals
 part proofs/storage
 part proofs/allocation_steps
 part proofs/freeing_steps
@@ -455,8 +456,14 @@ pub fn Heap.count(self, object: Ref) -> Int? {
     }
   }
 
+  // Once pending work is drained, it's exactly the links from other objects, which are all old.
+  claim if @is_drained() and @knows(object) {
+    result is some(links) and links == @links_from_others(object.address)
+  }
+
   address = @address_of(object)
   proof if @is_sound() and @knows(object) { @reads_as_modeled(address, no_run) }
+  proof if @is_drained() { @counts_are_exact(address) }
   if not layout.is_old(@memory, address) { return none }
   @counts.of(@memory, address, counts.links)
 }

@@ -19,6 +19,7 @@ const spilled_bit: u16 = 0x8000
 // For an object and a field's mask, how many batches have been moved out.
 pub type Counts { pub readonly batches: Map<(Address, u16), Int> = Map() }
   claim every _, moved in @batches { moved > 0 }
+  claim every key, _ in @batches { key.1 == links.mask or key.1 == roots.mask }
 
 pub fn Counts.new() -> Counts {
   claim result.batches.size == 0

@@ -290,3 +290,14 @@ pub proof fn what_soundness_gives(space: FreeSpace, memory: Memory) {
     }
   }
 }
+
+// With nothing in use from some word on, all of that has been merged into the tail.
+pub proof fn all_free_is_one_span(space: FreeSpace, memory: Memory, first: Int) {
+  require space.is_sound(memory),
+    first > 0,
+    every word: Int { space.is_used(word) == (word < first) }
+  claim space.tail.start == first
+
+  prove space.is_used(first - 1)
+  prove space.is_used(space.tail.start - 1)
+}

@@ -415,3 +415,45 @@ proof fn Heap.stays_traced(self, before: Heap) {
     }
   }
 }
+
+proof fn Heap.counts_every_link(self, target: Address) {
+  spec objects = @model.objects
+  spec others = objects.with_object(target, Object {})
+
+  require @is_drained(), target != null
+
+  claim objects.links_to(target) == @links_from_others(target)
+
+  @has_no_young()
+  @has_none_dying()
+  prove every owner: Address {
+    every link in objects.at(owner).links { not link.is_logged }
+  }
+
+  prove every owner: Address {
+    others.at(owner).counted.count_of(target) == others.at(owner).links_to(target)
+  } by {
+    if owner != target { counts_each_link(objects.at(owner), owner, target) }
+  }
+
+  prove every at in 0..1 << 32 { others.all[at] == others.at(u32(at)) }
+  prove others.links_to(target) == others.all.sum(owner => owner.links_to(target))
+  prove others.all == objects.all.with_item_at(target, Object {})
+    and objects.all[target] == objects.at(target)
+  prove every index, each in objects.at(target).counted { each != target }
+}
+
+proof fn counts_each_link(object: Object, owner: Address, target: Address) {
+  require object.age is :absent | :mature, object.done == 0, owner != target, target != null
+  require object.counted.size == object.links.size, object.age == :mature or object.links.is_empty()
+  require every index, link in object.links {
+    not link.is_logged and object.counted[index] == object.counted_at(owner, index)
+  }
+
+  claim object.counted.count_of(target) == object.links_to(target)
+
+  prove every done in 0..=object.links.size {
+    object.counted[..done].count_of(target)
+      == object.links[..done].count(link => link.target == target)
+  }
+}
