@@ -880,3 +880,29 @@ spec fn Heap.is_unlinking(self, before: Heap, garbage: Address, links_done: Int)
       }
     }
 }
+
+spec fn Heap.only_changed_roots(self, before: Heap) -> Bool {
+  identical(self, Heap { ..before, roots: @roots })
+}
+
+pub spec fn Heap.has_data(self, object: Ref, contents: [u8]) -> Bool {
+  bytes = @data_of(object.address)
+  bytes.size == contents.size and every at, byte in contents { bytes[at] == byte }
+}
+
+// Whether nothing has changed but some of the bytes that `bytes` lends for an object.
+pub spec fn Heap.only_wrote_data(self, before: Heap, object: Ref) -> Bool {
+  shape = before.model.at(object.address).shape
+  start = place_of(object.address, shape, shape.links)
+  identical(self, Heap { ..before, memory: @memory })
+    and @memory.differs_only_in(before.memory, start, start + shape.bytes)
+}
+
+// The same, as the program sees it: no link or root has changed, and no other object's data.
+pub spec fn Heap.only_changed_data(self, before: Heap, object: Ref) -> Bool {
+  identical(self, Heap { ..before, memory: @memory }) and every other: Address {
+    if other != object.address and @model.objects.has(other) {
+      @data_of(other) == before.data_of(other)
+    }
+  }
+}

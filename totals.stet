@@ -61,3 +61,26 @@ pub proof fn Heap.is_one_span_when_empty(self) {
   prove every at in 0..1 << 32 { @model.objects.all[at] == @model.at(u32(at)) }
   free_space.all_free_is_one_span(@free_space, @memory, @old_space.start)
 }
+
+// Whether a Root's object has a link to an object with this data.
+pub spec fn Heap.leads_to_data(self, root: Root, index: Int, contents: [u8]) -> Bool {
+  address = @model.at(@roots.held_by(root) else null).target(index)
+  @holds(root) and address != null and @has_data(Ref { address, stamp: @stamp }, contents)
+}
+
+// What `has_same_graph` means for one Root, and for one link from it.
+pub proof fn Heap.keeps_root(self, before: Heap, root: Root, index: Int, contents: [u8]) {
+  spec owner = before.roots.held_by(root) else null
+  spec target = before.model.at(owner).target(index)
+
+  require before.is_sound(), @is_sound(), @has_same_graph(before), before.holds(root)
+
+  claim @holds(root)
+  claim if before.leads_to_data(root, index, contents) { @leads_to_data(root, index, contents) }
+
+  prove before.model.live.has(owner) and before.model.is_live_or_null(target)
+  prove @roots.held_by(root) == @moved(owner) and @moved(owner) != null
+  prove @model.live.has(@moved(owner))
+  prove @model.at(@moved(owner)).target(index) == @moved(target)
+  prove @model.is_live_or_null(@moved(target))
+}

@@ -149,6 +149,7 @@ pub inline fn Heap.allocate(edit self, links: Length = 0, bytes: Length = 0) -> 
 
   // Whether or not it's refused, all that the program has is left as it was.
   claim if (old self).is_sound() { @is_sound() and @keeps_live_objects(old self) }
+  claim identical(@roots, old @roots) and @collections == old @collections
   claim if (old self).is_sound() and succeeds {
     object = @model.at(result.address)
     @knows(result)
@@ -312,7 +313,9 @@ pub inline fn Heap.link(self, object: Ref, index: Int) -> Ref? {
   claim @accepts(object)
   claim if result is some(target) { @accepts(target) }
   claim if @is_sound() and @knows(object) {
-    @knows_any(result) and (result?.address else null) == @model.at(object.address).target(index)
+    0 <= index < @model.at(object.address).shape.links
+      and @knows_any(result)
+      and (result?.address else null) == @model.at(object.address).target(index)
   }
 
   owner = @address_of(object)
@@ -342,6 +345,8 @@ pub inline fn Heap.set_link(edit self, object: Ref, index: Int, target: Ref?) {
   claim if target is some(other) { @accepts(other) }
 
   // That one link changes, and nothing else that the program can read.
+  claim identical(@roots, old @roots) and @collections == old @collections
+  claim if is_fair { 0 <= index < (old @model).at(object.address).shape.links }
   claim if is_fair {
     @is_sound() and @only_linked(old self, object.address, index, target?.address else null)
   }
@@ -400,6 +405,8 @@ pub fn Heap.hold(edit self, object: Ref) -> Root fails TooManyRoots {
   spec is_fair = (old self).is_sound() and (old self).knows(object)
 
   claim @accepts(object)
+  claim @only_changed_roots(old self)
+  claim if fails { identical(self, old self) }
   claim if is_fair { @is_sound() }
   claim if is_fair and succeeds {
     @roots.held_by(result) == object.address and @roots.keeps_others(old @roots, result)
@@ -424,7 +431,7 @@ pub fn Heap.set(edit self, root: Root, object: Ref) {
   spec is_fair =
     (old self).is_sound() and (old self).knows(object) and (old @roots).held_by(root) is not none
 
-  claim (old @roots).accepts(root) and @accepts(object)
+  claim (old @roots).accepts(root) and @accepts(object) and @only_changed_roots(old self)
   claim if is_fair {
     @is_sound() and @roots.held_by(root) == object.address and @roots.keeps_others(old @roots, root)
   }
@@ -437,7 +444,7 @@ pub fn Heap.set(edit self, root: Root, object: Ref) {
 pub fn Heap.release(edit self, root: Root) {
   spec is_fair = (old self).is_sound() and (old @roots).held_by(root) is not none
 
-  claim (old @roots).accepts(root) and @roots.has_released(root)
+  claim (old @roots).accepts(root) and @roots.has_released(root) and @only_changed_roots(old self)
   claim if is_fair { @is_sound() and @roots.keeps_others(old @roots, root) }
 
   @roots.release(root)
@@ -480,6 +487,11 @@ pub spec fn Heap.knows(self, object: Ref) -> Bool {
 
 pub spec fn Heap.knows_any(self, object: Ref?) -> Bool {
   if object is some(known) { @knows(known) } else { true }
+}
+
+// Whether a Root is this heap's, and hasn't been released.
+pub spec fn Heap.holds(self, root: Root) -> Bool {
+  @roots.held_by(root) is some(address) and address != null
 }
 
 fn Heap.ref_to(self, address: Address) -> Ref { Ref { address, stamp: @stamp } }

@@ -440,7 +440,7 @@ proof fn Heap.counts_every_link(self, target: Address) {
   prove others.links_to(target) == others.all.sum(owner => owner.links_to(target))
   prove others.all == objects.all.with_item_at(target, Object {})
     and objects.all[target] == objects.at(target)
-  prove every index, each in objects.at(target).counted { each != target }
+  prove every each in objects.at(target).counted { each != target }
 }
 
 proof fn counts_each_link(object: Object, owner: Address, target: Address) {

@@ -68,3 +68,30 @@ proof fn Heap.after_rooting(self, before: Heap, target: Address) {
   prove @model.has_anchors(@roots, @changed_links)
   prove @counts_are_off_by(null, counts.links, 0)
 }
+
+// Whatever is written to an object's data, the heap stays sound.
+pub proof fn Heap.after_changing_data(self, before: Heap, object: Ref) {
+  spec address = object.address
+  spec shape = before.model.at(address).shape
+  spec start = place_of(address, shape, shape.links)
+
+  require before.is_sound(), before.knows(object), @only_wrote_data(before, object)
+
+  claim @is_sound() and @only_changed_data(before, object)
+
+  before.reads_as_modeled(address, no_run)
+  before.owns_its_words(no_run, address)
+  layout.others_read_same(@memory, before.memory, start, start + shape.bytes)
+  writing_in_use(@free_space, @memory, before.memory, address, address + words_of(shape))
+  prove every other: Address {
+    if @model.objects.has(other) and other != address {
+      @model.objects.end_of(other) <= address or other >= @model.objects.end_of(address)
+    }
+  }
+
+  prove @memory.is_zeroed(@nursery_next, @zeroed_end)
+  prove @model.is_written_in(@memory)
+  prove @model.is_counted_in(@memory, @counts)
+  prove @model.is_tagged_in(@memory)
+  prove @only_changed_data(before, object)
+}
