@@ -224,6 +224,40 @@ pub spec fn adds_no_marks(before: Memory, after: Memory) -> Bool {
   }
 }
 
+// Whether every chunk that starts before a span ends also stops short of its start.
+spec fn Chunks.end_before(self, span: Span) -> Bool {
+  every start: Int {
+    @size_at(start) == 0 or start + @size_at(start) < span.start or span.end <= start
+  }
+}
+
+// Whether a span touches no chunk, nor the tail.
+spec fn FreeSpace.has_gap_around(self, span: Span) -> Bool {
+  0 < span.start < span.end < @tail.start
+    and @chunks.end_before(span)
+    and @chunks.size_at(span.end) == 0
+}
+
+// Whether a span that's being given back has grown, by words that were free.
+spec fn FreeSpace.has_widened(
+  self,
+  before: FreeSpace,
+  memory: Memory,
+  memory_before: Memory,
+  span: Span,
+  wider: Span,
+) -> Bool {
+  @is_sound(memory)
+    and @has_lent(wider)
+    and wider.start <= span.start
+    and span.end <= wider.end
+    and @assured_with(wider) >= before.assured_with(span)
+    and every word: Int {
+      @is_taken(word, wider) == before.is_taken(word, span)
+        and (not @is_taken(word, wider) or memory.has_same_word(memory_before, word))
+    }
+}
+
 // Whether a search that has got to one chunk of a bin is going to get to another.
 spec fn Chunks.leads_to(self, memory: Memory, from: Int, to: Int) -> Bool {
   decreases @next_turn - @turn_at(to)
@@ -300,4 +334,35 @@ pub proof fn all_free_is_one_span(space: FreeSpace, memory: Memory, first: Int) 
 
   prove space.is_used(first - 1)
   prove space.is_used(space.tail.start - 1)
+}
+
+// The tags on either side of a span that's in use say whether a chunk touches it there.
+proof fn tags_tell_neighbors(space: FreeSpace, memory: Memory, span: Span) {
+  spec chunks = space.chunks
+  spec words = memory.high_at(span.start - 1)
+
+  require space.is_sound(memory), space.has_lent(span), span.start != span.end
+
+  claim every start: Int {
+    chunks.size_at(start) == 0 or start + chunks.size_at(start) <= span.start or span.end <= start
+  }
+
+  claim if memory.tag_at(span.start - 1) == free_edge {
+    words > 0 and chunks.size_at(span.start - words) == words
+  } else {
+    chunks.end_before(span)
+  }
+
+  claim if memory.tag_at(span.end) == free_edge {
+    chunks.size_at(span.end) == memory.low_at(span.end) and memory.low_at(span.end) > 0
+  } else {
+    chunks.size_at(span.end) == 0
+  }
+
+  prove space.is_used(span.start) and space.is_used(span.end - 1)
+  prove every start: Int {
+    chunks.size_at(start) == 0 or start + chunks.size_at(start) <= span.start or span.end <= start
+  } by {
+    prove if span.start <= start < span.end { space.is_used(start) }
+  }
 }

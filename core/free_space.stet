@@ -163,23 +163,44 @@ pub fn FreeSpace.give_back(edit self, edit memory: Memory, span: Span) {
 
   if span.words() == 0 { return }
 
-  var merged = span
-  if chunk_before(memory, span.start) is some(before) {
-    @remove(edit memory, before)
-    merged.start = before.start
-  }
-
+  merged = @merge_backward(edit memory, span)
   if span.end == @tail.start {
     @tail.start = merged.start
-    return
+  } else {
+    whole = @merge_forward(edit memory, merged)
+    @insert(edit memory, whole)
   }
+}
 
-  if chunk_after(memory, span.end) is some(after) {
-    @remove(edit memory, after)
-    merged.end = after.end
-  }
+// These take the free chunk that's next to a span, if there is one, and return the two as one span.
+inline fn FreeSpace.merge_backward(edit self, edit memory: Memory, span: Span) -> Span {
+  spec is_fair =
+    (old self).is_sound(old memory) and (old self).has_lent(span) and span.start != span.end
 
-  @insert(edit memory, merged)
+  claim if is_fair { @has_widened(old self, memory, old memory, span, result) }
+  claim if is_fair { @chunks.end_before(result) }
+  claim result.end == span.end and adds_no_marks(old memory, memory)
+
+  proof if is_fair { tags_tell_neighbors(self, memory, span) }
+  before = chunk_before(memory, span.start) else return span
+  @remove(edit memory, before)
+  Span { start: before.start, end: span.end }
+}
+
+inline fn FreeSpace.merge_forward(edit self, edit memory: Memory, span: Span) -> Span {
+  spec is_fair = (old self).is_sound(old memory)
+    and (old self).has_lent(span)
+    and span.start < span.end < old @tail.start
+    and (old @chunks).end_before(span)
+
+  claim if is_fair { @has_widened(old self, memory, old memory, span, result) }
+  claim if is_fair { @has_gap_around(result) }
+  claim adds_no_marks(old memory, memory)
+
+  proof if is_fair { tags_tell_neighbors(self, memory, span) }
+  after = chunk_after(memory, span.end) else return span
+  @remove(edit memory, after)
+  Span { start: span.start, end: after.end }
 }
 
 fn chunk_after(memory: Memory, boundary: Address) -> Span? {
@@ -264,12 +285,7 @@ fn FreeSpace.find(self, memory: Memory, words: ChunkWords) -> Span? {
 fn assured_part(chunk: Span) -> Int { max(0, chunk.words() - (max_small_words - 1)) }
 
 fn FreeSpace.insert(edit self, edit memory: Memory, chunk: Span) {
-  spec is_fair = (old self).is_sound(old memory)
-    and 0 < chunk.start < chunk.end < old @tail.start
-    and every start: Int {
-      words = (old @chunks).size_at(start)
-      words == 0 or start + words < chunk.start or chunk.end < start
-    }
+  spec is_fair = (old self).is_sound(old memory) and (old self).has_gap_around(chunk)
 
   claim @chunks == (old @chunks).with_size(chunk.start, chunk.words())
   claim adds_no_marks(old memory, memory)
