@@ -8,9 +8,10 @@ pub module
 part collector
 part freeing
 part cycles
-part model
-part soundness
-part totals
+part spec/model
+part spec/soundness
+part spec/promises
+part spec/stages
 part proofs/storage
 part proofs/allocation_steps
 part proofs/freeing_steps
@@ -473,25 +474,6 @@ pub fn Heap.count(self, object: Ref) -> Int? {
   proof if @is_drained() { @counts_are_exact(address) }
   if not layout.is_old(@memory, address) { return none }
   @counts.of(@memory, address, counts.links)
-}
-
-// Whether a Ref is from this heap, since its last collection. A claim covers the calls that return,
-// so one that claims this of its argument says that it panics on any other.
-spec fn Heap.accepts(self, object: Ref) -> Bool { object.stamp == @stamp }
-
-// Whether a Ref is to an object that the program has. Every call that returns one claims that it
-// is.
-pub spec fn Heap.knows(self, object: Ref) -> Bool {
-  @accepts(object) and @model.live.has(object.address)
-}
-
-pub spec fn Heap.knows_any(self, object: Ref?) -> Bool {
-  if object is some(known) { @knows(known) } else { true }
-}
-
-// Whether a Root is this heap's, and hasn't been released.
-pub spec fn Heap.holds(self, root: Root) -> Bool {
-  @roots.held_by(root) is some(address) and address != null
 }
 
 fn Heap.ref_to(self, address: Address) -> Ref { Ref { address, stamp: @stamp } }

@@ -126,6 +126,7 @@ pub proof fn halves_are_bytes(memory: Memory, before: Memory, word: Int) {
 
 // Makes the memory for an old space, and for all that comes before it.
 pub fn Memory.new(start: Address, end: Address) -> Memory {
+  claim result.bytes.size >= offset(min(start, end))
   claim every word: Int { result.tag_at(word) == untagged }
 
   first_end = if offset(start) > most_moved_bytes + word_bytes {

@@ -79,6 +79,16 @@ spec fn Objects.at(self, address: Address) -> Object {
   @all[address]
 }
 
+spec fn Objects.has(self, address: Address) -> Bool { @at(address).age != :absent }
+
+spec fn Objects.end_of(self, address: Address) -> Int { address + words_of(@at(address).shape) }
+
+spec fn Objects.is_copied(self, address: Address) -> Bool { @at(address).age == :copied }
+
+spec fn Objects.home_of(self, address: Address) -> Address {
+  if @is_copied(address) { @at(address).home } else { address }
+}
+
 // How many links are counted for an object.
 spec fn Objects.links_to(self, target: Address) -> Int {
   opaque
