@@ -117,7 +117,6 @@ fn Heap.apply_increases(edit self, edit report: Report) {
   @model = proof_only(Model { ..@model, phase: :increasing })
   proof if is_fair { @after_starting(old self) }
   for at in 0..@roots.changes.size {
-    invariant @roots.changes.size == old @roots.changes.size
     invariant if is_fair {
       @is_between_changes(run, at, 0) and @view().follows((old self).view())
     }
@@ -129,12 +128,9 @@ fn Heap.apply_increases(edit self, edit report: Report) {
   }
 
   for at in 0..@changed_links.size {
-    invariant @changed_links.size == old @changed_links.size
     invariant if is_fair {
       @is_between_changes(run, @roots.changes.size, at) and @view().follows((old self).view())
     }
-
-    invariant if is_fair { FreeSpace.pack never returned none }
 
     @settle_link(edit run, at)
     @scan_survivors(edit run, edit report)
@@ -158,7 +154,6 @@ inline fn Heap.scan_survivors(edit self, edit run: Span, edit report: Report) {
   proof if is_fair { @follows_in_place(self) }
   while not @unscanned.is_empty() {
     invariant if is_fair { @has_scanned(old self, run) }
-    invariant if is_fair { FreeSpace.pack never returned none }
 
     @scan_survivor(edit run, edit report)
   }
@@ -181,7 +176,6 @@ inline fn Heap.scan_survivor(edit self, edit run: Span, edit report: Report) {
   proof if is_fair { @after_taking_survivor(old self, run, survivor) }
   for index in 0..shape.links {
     invariant if is_fair { @is_scanning(old self, run, survivor, body, index) }
-    invariant if is_fair { FreeSpace.pack never returned none }
 
     @count_link(edit run, survivor, body.link_offset(index))
   }
@@ -329,7 +323,6 @@ inline fn Heap.evacuate(edit self, edit run: Span, object: Address) -> Address {
   // A collection never runs out of memory.
   claim if is_fair { FreeSpace.pack never returned none }
 
-  proof if is_fair { @is_in_place(run, object) }
   if object == null or object >= @old_space.start { return object }
   proof if is_fair { @about_to_evacuate(run, object) }
   if layout.copy_of(@memory, object) is some(home) { return home }
@@ -371,10 +364,7 @@ inline fn Heap.increase(edit self, run: ProofOnly<Span>, object: Address, field:
   claim if is_fair { @is_increasing(run) and @view().follows((old self).view()) }
   claim @model == (old @model).after_increase(object, field)
 
-  proof if is_fair {
-    prove @model.at(object).age != :copied
-    @reads_as_modeled(object, run)
-  }
+  proof if is_fair { @reads_as_modeled(object, run) }
 
   if @counts.increase(edit @memory, object, field) { @unscanned.push(object) }
   @model = proof_only(@model.after_increase(object, field))
@@ -408,10 +398,7 @@ fn Heap.discard_young(edit self) {
 
   spec discarded = self
   @model = proof_only(Model { ..@model, phase: :decreasing })
-  proof if is_fair {
-    @after_all_discarded(discarded)
-    @stays_traced(discarded)
-  }
+  proof if is_fair { @after_all_discarded(discarded) }
 }
 
 inline fn Heap.discard_if_young(edit self) {
@@ -426,14 +413,12 @@ inline fn Heap.discard_if_young(edit self) {
 
   span = @young_in_place.pop() else never
   proof if is_fair { (old self).about_to_discard(span) }
-  if layout.is_old(@memory, span.start) {
-    proof if is_fair { @after_keeping(old self, span) }
-  } else {
-    @model = proof_only(@model.with_object(span.start, Object {}))
-    proof if is_fair { @after_discarding(old self, span) }
-    @give_back(span)
-    proof if is_fair { @stays_traced(old self) }
-  }
+  if layout.is_old(@memory, span.start) { return }
+
+  @model = proof_only(@model.with_object(span.start, Object {}))
+  proof if is_fair { @after_discarding(old self, span) }
+  @give_back(span)
+  proof if is_fair { @stays_traced(old self) }
 }
 
 fn Heap.apply_decreases(edit self) {
@@ -448,7 +433,6 @@ fn Heap.apply_decreases(edit self) {
   }
 
   loop {
-    invariant @roots.holds_the_same(old @roots)
     invariant if is_fair {
       @is_settling(:decreasing) and @has_same_live_objects(old self)
     }

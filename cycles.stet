@@ -63,11 +63,11 @@ fn Heap.mark(edit self) {
   }
 
   loop {
-    invariant targets.is_empty()
     invariant if is_fair {
       @model.is_marking(@memory, old @memory, found, unfinished, targets)
     }
 
+    // No root's object is waiting for a mark, so when no work is left, no live object is.
     invariant if is_fair {
       every at: Int { @memory.tag_at(@roots.held_at(at)) != linking }
     }
@@ -195,12 +195,7 @@ inline fn reach_all(
   claim if is_fair { model.has_marked(memory, old memory, found, old found) }
   claim every target in targets { memory.tag_at(target) != linking }
 
-  for done, target in targets {
-    invariant if is_fair { model.has_marked(memory, old memory, found, old found) }
-    invariant every at in 0..done { memory.tag_at(targets[at]) != linking }
-
-    reach(model, edit memory, edit found, target)
-  }
+  for target in targets { reach(model, edit memory, edit found, target) }
 }
 
 inline fn reach(

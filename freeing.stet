@@ -33,12 +33,7 @@ fn Heap.finish_freeing(edit self, edit report: Report) {
   claim if (old self).may_free() { @may_free() and @only_freed(old self) }
   claim if (old self).has_right_limit() { @has_right_limit() }
 
-  while @has_pending_frees() {
-    invariant if (old self).may_free() { @may_free() and @only_freed(old self) }
-    invariant if (old self).has_right_limit() { @has_right_limit() }
-
-    @free_dying(steps_per_turn, edit report)
-  }
+  while @has_pending_frees() { @free_dying(steps_per_turn, edit report) }
 }
 
 // Freeing gets twice the steps that this collection's survivors will need one day, so garbage can't

@@ -50,6 +50,8 @@ pub fn young_survives(edit heap: Heap, owner: Root, contents: [u8]) -> Bool {
   prove if is_fair { heap.is_sound() and heap.leads_to_data(owner, 0, contents) }
   spec linked = heap
   heap.collect()
+
+  // The owner and its target may both have moved, but the one still leads to the other.
   proof if is_fair { heap.keeps_root(linked, owner, 0, contents) }
   heap.link(heap.get(owner), 0) is some(kept) and read_data(heap, kept) == contents
 }

@@ -494,7 +494,6 @@ inline fn Heap.body_of(self, object: Ref) -> Body {
   claim @accepts(object)
   claim if @is_sound() and @knows(object) { @model.has_body(object.address, result) }
 
-  proof if @is_sound() and @knows(object) { @reads_as_modeled(object.address, no_run) }
   layout.body_of(@memory, @address_of(object))
 }
 

@@ -296,9 +296,6 @@ proof fn next_leads_to(space: FreeSpace, memory: Memory, from: Int, to: Int) {
 proof fn assured_words_are_there(space: FreeSpace, memory: Memory) {
   claim if space.is_sound(memory) and space.has_no_room_for(max_small_words) {
     space.assured_words() == 0
-  } by {
-    prove every at, words in space.chunks.sizes { space.chunks.size_at(at) == words }
-    unfold space.chunks.assured_words()
   }
 }
 
@@ -332,7 +329,6 @@ pub proof fn all_free_is_one_span(space: FreeSpace, memory: Memory, first: Int) 
     every word: Int { space.is_used(word) == (word < first) }
   claim space.tail.start == first
 
-  prove space.is_used(first - 1)
   prove space.is_used(space.tail.start - 1)
 }
 
@@ -360,9 +356,4 @@ proof fn tags_tell_neighbors(space: FreeSpace, memory: Memory, span: Span) {
   }
 
   prove space.is_used(span.start) and space.is_used(span.end - 1)
-  prove every start: Int {
-    chunks.size_at(start) == 0 or start + chunks.size_at(start) <= span.start or span.end <= start
-  } by {
-    prove if span.start <= start < span.end { space.is_used(start) }
-  }
 }

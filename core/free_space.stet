@@ -197,6 +197,7 @@ inline fn FreeSpace.merge_forward(edit self, edit memory: Memory, span: Span) ->
   claim if is_fair { @has_gap_around(result) }
   claim adds_no_marks(old memory, memory)
 
+  // A tag is all that says whether the next word starts a chunk.
   proof if is_fair { tags_tell_neighbors(self, memory, span) }
   after = chunk_after(memory, span.end) else return span
   @remove(edit memory, after)

@@ -171,8 +171,6 @@ pub inline fn set_shape(edit memory: Memory, object: Address, shape: Shape) {
     memory.bytes[offset(object) + 1] = u8(shape.bytes)
     memory.bytes[offset(object)] = u8(shape.links)
   }
-
-  proof others_read_same(memory, old memory, offset(object), place_of(object, shape, 0))
 }
 
 pub fn status_of(memory: Memory, object: Address) -> u16 {
@@ -186,7 +184,6 @@ pub fn set_status(edit memory: Memory, object: Address, status: u16) {
   claim only_wrote_status(memory, old memory, object)
 
   memory.bytes.store_le16(offset(object) + 2, status)
-  proof others_read_same(memory, old memory, offset(object) + 2, offset(object) + 4)
 }
 
 // Counts only change in the collector, so an old object that the program can reach always has one.
@@ -207,7 +204,6 @@ pub fn set_copy(edit memory: Memory, object: Address, home: Address) {
   claim only_wrote(memory, old memory, offset(object), offset(object) + word_bytes)
 
   memory.bytes.store_le64(offset(object), (u64(home) << 32) | (1 << 16))
-  proof others_read_same(memory, old memory, offset(object), offset(object) + word_bytes)
 }
 
 // Whether an address stays clear of a link's logged bit.
@@ -233,7 +229,6 @@ pub fn set_target(edit memory: Memory, link: Size, target: Address) {
   claim only_wrote(memory, old memory, link, link + link_bytes)
 
   memory.bytes.store_le32(link, target)
-  proof others_read_same(memory, old memory, link, link + link_bytes)
 }
 
 pub fn set_logged_target(edit memory: Memory, link: Size, target: Address) {
@@ -242,7 +237,6 @@ pub fn set_logged_target(edit memory: Memory, link: Size, target: Address) {
   claim only_wrote(memory, old memory, link, link + link_bytes)
 
   memory.bytes.store_le32(link, target | logged_bit)
-  proof others_read_same(memory, old memory, link, link + link_bytes)
 }
 
 // Zeroes the words from `start` up to `end`.
@@ -251,7 +245,6 @@ pub inline fn clear(edit memory: Memory, start: Address, end: Address) {
   claim only_wrote(memory, old memory, offset(start), offset(end))
 
   memory.bytes[offset(start)..offset(end)].fill(0)
-  proof others_read_same(memory, old memory, offset(start), offset(end))
 }
 
 // Copies the words of an object to another place.

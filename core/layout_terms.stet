@@ -141,9 +141,6 @@ pub spec fn only_wrote_status(memory: Memory, before: Memory, object: Address) -
 pub proof fn others_read_same(memory: Memory, before: Memory, start: Int, end: Int) {
   require 0 <= start <= end <= 1 << 60
   claim if memory.differs_only_in(before, start, end) { only_wrote(memory, before, start, end) }
-
-  same_bytes_read_same(memory, before, 0, start)
-  same_bytes_read_same(memory, before, end, 1 << 60)
 }
 
 // Whether an object now reads at its home as it did where it was, and nothing else has changed.

@@ -298,6 +298,4 @@ pub spec fn RootTable.holds_the_same(self, before: RootTable) -> Bool {
 pub proof fn an_unheld_object_has_no_roots(roots: RootTable, object: Address) {
   require every index: Int { roots.held_at(index) != object }
   claim roots.settled_for(object) == 0
-
-  prove every index, slot in roots.slots { slot.target == roots.held_at(index) }
 }

@@ -20,7 +20,6 @@ proof fn Heap.after_zeroing(self, before: Heap) {
   prove @model.is_written_in(@memory)
   prove @model.is_counted_in(@memory, @counts)
   prove @model.is_tagged_in(@memory)
-  prove @keeps_live_objects(before)
 }
 
 proof fn Heap.after_bumping(self, before: Heap, shape: Shape) {
@@ -87,16 +86,12 @@ proof fn Heap.after_placing(self, before: Heap, run: Span, shape: Shape) {
   before.run_is_vacant(run, run.end)
   writing_in_use(@free_space, @memory, before.memory, run.start, run.end)
   prove not before.model.objects.has(address) and not before.model.live.has(address)
-  prove every target: Address {
-    target == null or before.model.at(address).counted.count_of(target) == 0
-  }
 
   prove every target: Address {
     target == null or @model.at(address).counted.count_of(target) == 0
   }
 
   prove before.young_in_place.count(span => span.start == address) == 0
-  prove @memory.is_zeroed(@nursery_next, @zeroed_end)
   prove @model.objects.are_apart()
   prove @model.objects.are_in_bounds(@old_space, @nursery_next)
   prove @model.objects.fill_taken_words(@free_space, @old_space.start, no_run)
@@ -111,8 +106,6 @@ proof fn Heap.after_placing(self, before: Heap, run: Span, shape: Shape) {
   prove @model.agrees_with_young(@young_in_place, @old_space.start)
   prove @model.has_anchors(@roots, @changed_links)
   prove @counts_are_off_by(null, counts.links, 0)
-  prove @keeps_live_objects(before)
-  prove @has_room_for_survivors(no_run)
 }
 
 proof fn Heap.after_shaping(self, before: Heap, address: Address) {

@@ -99,22 +99,7 @@ proof fn Heap.traced_has_anchors(self, address: Address) {
   if @roots.settled_for(address) <= 0 and every owner: Address {
     not @model.live.has(owner) or not @model.at(owner).counted.has(address)
   } {
-    prove every index: Int { @roots.held_at(index) != address } by {
-      roots.a_settled_root_counts(@roots, index)
-    }
-
-    prove every owner: Address {
-      every index, link in @model.at(owner).links {
-        if rest.has(owner) { link.target != address }
-      }
-    } by {
-      prove if rest.has(owner) {
-        @model.at(owner).counted[index] == @model.at(owner).counted_at(owner, index)
-      }
-    }
-
     prove rest.is_within(@model.live) and rest.is_closed(@model.objects, @roots)
-    prove @model.live.is_within(rest)
   }
 }
 
@@ -178,14 +163,12 @@ proof fn Heap.after_emptying_nursery(self, before: Heap) {
     }
   }
 
-  prove @model.is_traced(@roots)
   prove every address: Address {
     if address < @old_space.start { not @counts.has_entry(address) }
   } by {
     counts.what_holders_mean(@counts, @memory, address)
   }
 
-  prove @memory.is_zeroed(@nursery_next, @zeroed_end)
   prove @model.objects.are_apart()
   prove @model.objects.are_in_bounds(@old_space, @nursery_next)
   prove @model.objects.fill_taken_words(@free_space, @old_space.start, no_run)
@@ -193,9 +176,6 @@ proof fn Heap.after_emptying_nursery(self, before: Heap) {
   prove @model.is_counted_in(@memory, @counts)
   prove @model.is_tagged_in(@memory)
   prove @model.has_orderly_objects(@old_space.start)
-  prove @model.has_no_dangling_links(@roots)
-  prove @model.agrees_with_log(@changed_links)
-  prove @model.agrees_with_unscanned(@unscanned)
   prove @model.agrees_with_dying(@dying)
   prove @model.agrees_with_young(@young_in_place, @old_space.start)
   prove @counts_are_off_by(null, counts.links, 0)
@@ -220,18 +200,6 @@ proof fn Heap.about_to_discard(self, span: Span) {
 
   claim object.age is :young | :mature
     and (layout.status_at(@memory, span.start) == 0) == (object.age == :young)
-
-  prove object.age is :young | :mature
-  counts.what_holders_mean(@counts, @memory, span.start)
-}
-
-proof fn Heap.after_keeping(self, before: Heap, span: Span) {
-  require before.is_settling(:discarding), before.young_in_place == @young_in_place + [span]
-  require before.model.at(span.start).age == :mature,
-    identical(self, Heap { ..before, young_in_place: @young_in_place })
-  claim @is_consistent(no_run)
-
-  prove @model.agrees_with_young(@young_in_place, @old_space.start)
 }
 
 proof fn Heap.after_discarding(self, before: Heap, run: Span) {
@@ -281,8 +249,6 @@ proof fn only_old_is_charged(objects: Objects) {
   }
 
   claim objects.charged_words() == objects.old_words() and objects.needs() == 0
-
-  prove every at in 0..1 << 32 { objects.all[at] == objects.at(u32(at)) }
 }
 
 proof fn Heap.has_no_young(self) {
@@ -303,17 +269,12 @@ proof fn Heap.after_all_discarded(self, before: Heap) {
   before.has_no_young()
   only_old_is_charged(@model.objects)
   prove @model.is_written_in(@memory)
-  prove @model.is_counted_in(@memory, @counts)
   prove @model.is_tagged_in(@memory)
   prove @model.has_orderly_objects(@old_space.start)
   prove @model.has_no_dangling_links(@roots)
   prove @model.agrees_with_log(@changed_links)
-  prove @model.agrees_with_unscanned(@unscanned)
-  prove @model.agrees_with_dying(@dying)
-  prove @model.agrees_with_young(@young_in_place, @old_space.start)
   prove @model.has_anchors(@roots, @changed_links)
   prove @counts_are_off_by(null, counts.links, 0)
-  prove @has_room_for_survivors(no_run)
 }
 
 // A change has left one of the logs, so the count of what it used to hold is one too many.
@@ -335,10 +296,7 @@ proof fn Heap.after_unlogging(self, before: Heap, object: Address, field: Field,
   claim @is_whole(no_run) and @counts_are_off_by(object, field, excess)
   claim if object == null or excess == 0 { @is_consistent(no_run) }
 
-  prove @model.has_no_dangling_links(@roots)
   prove @model.agrees_with_log(@changed_links)
-  prove @model.has_anchors(@roots, @changed_links)
-  prove @counts_are_off_by(object, field, excess)
 }
 
 proof fn Heap.after_all_decreased(self, before: Heap) {
@@ -351,14 +309,10 @@ proof fn Heap.after_all_decreased(self, before: Heap) {
   claim @may_free() and @roots.is_logged_from(0)
 
   prove @model.is_written_in(@memory)
-  prove @model.is_counted_in(@memory, @counts)
   prove @model.is_tagged_in(@memory)
   prove @model.has_orderly_objects(@old_space.start)
   prove @model.has_no_dangling_links(@roots)
   prove @model.agrees_with_log(@changed_links)
-  prove @model.agrees_with_unscanned(@unscanned)
-  prove @model.agrees_with_dying(@dying)
-  prove @model.agrees_with_young(@young_in_place, @old_space.start)
   prove @model.has_anchors(@roots, @changed_links)
   prove @counts_are_off_by(null, counts.links, 0)
 }
@@ -380,16 +334,8 @@ proof fn Heap.after_moving(self, increased: Heap, before: Heap) {
   }
 
   prove every address: Address {
-    every index: Int {
-      if @model.live.has(address) { @model.is_live_or_null(@model.at(address).target(index)) }
-    }
-  }
-
-  prove every address: Address {
     if @moves.is_copied(address) { @moved(address) != null }
   }
-
-  prove every index: Int { @roots.held_at(index) == @moved(before.roots.held_at(index)) }
 }
 
 // Freeing what isn't live changes nothing that the program can see.
@@ -399,8 +345,6 @@ proof fn Heap.keeps_graph(self, middle: Heap, before: Heap) {
     @roots.holds_the_same(middle.roots),
     @moves == middle.moves
   claim @has_same_graph(before) and @model.is_traced(@roots)
-
-  @stays_traced(middle)
 }
 
 proof fn Heap.stays_traced(self, before: Heap) {
@@ -408,12 +352,6 @@ proof fn Heap.stays_traced(self, before: Heap) {
     @has_same_live_objects(before),
     @roots.holds_the_same(before.roots)
   claim @model.is_traced(@roots)
-
-  prove every set: Addresses {
-    if set.is_within(@model.live) and set.is_closed(@model.objects, @roots) {
-      set.is_closed(before.model.objects, before.roots)
-    }
-  }
 }
 
 proof fn Heap.counts_every_link(self, target: Address) {
@@ -451,9 +389,4 @@ proof fn counts_each_link(object: Object, owner: Address, target: Address) {
   }
 
   claim object.counted.count_of(target) == object.links_to(target)
-
-  prove every done in 0..=object.links.size {
-    object.counted[..done].count_of(target)
-      == object.links[..done].count(link => link.target == target)
-  }
 }

@@ -14,8 +14,6 @@ proof fn about_to_decrease(heap: Heap, object: Address, field: Field) {
 
   prove every owner: Address {
     if model.at(owner).counted.has(object) { model.objects.links_to(object) > 0 }
-  } by {
-    a_counted_link_counts(model.objects, owner, object)
   }
 }
 
@@ -75,8 +73,6 @@ proof fn Heap.after_taking_dying(self, before: Heap, next: Dying) {
 
   claim @is_freeing(next.object, next.links_done)
 
-  prove before.dying[@dying.size] == next
-  prove @model.at(next.object).age == :dying and next.object != null
   prove @model.is_written_in(@memory)
   prove @model.is_counted_in(@memory, @counts)
   prove @model.is_tagged_in(@memory)
@@ -109,7 +105,6 @@ proof fn Heap.after_putting_back(self, before: Heap, object: Address, links_done
   prove @model.agrees_with_log(@changed_links)
   prove @model.agrees_with_unscanned(@unscanned)
   prove @model.agrees_with_dying(@dying)
-  prove @model.agrees_with_young(@young_in_place, @old_space.start)
   prove @model.has_anchors(@roots, @changed_links)
   prove @counts_are_off_by(null, counts.links, 0)
 }
@@ -123,7 +118,6 @@ proof fn Heap.after_pausing(self, before: Heap, object: Address, links_done: u32
 
   claim @may_free()
 
-  prove not @model.objects.has(null)
   prove @model.is_written_in(@memory)
   prove @model.is_counted_in(@memory, @counts)
   prove @model.is_tagged_in(@memory)
@@ -132,7 +126,6 @@ proof fn Heap.after_pausing(self, before: Heap, object: Address, links_done: u32
   prove @model.agrees_with_log(@changed_links)
   prove @model.agrees_with_unscanned(@unscanned)
   prove @model.agrees_with_dying(@dying)
-  prove @model.agrees_with_young(@young_in_place, @old_space.start)
   prove @model.has_anchors(@roots, @changed_links)
   prove @counts_are_off_by(null, counts.links, 0)
 }

@@ -5,12 +5,9 @@ part of ulterior
 proof fn following_is_transitive(last: View, middle: View, first: View) {
   about last.follows(middle), middle.follows(first)
   claim if last.follows(middle) and middle.follows(first) { last.follows(first) } by {
-    prove last.only_moved(first)
     prove every address: Address {
       last.objects.home_of(middle.objects.home_of(address)) == last.objects.home_of(address)
     }
-
-    prove last.has_same_contents(first)
   }
 }
 
@@ -40,9 +37,6 @@ proof fn Heap.follows_in_place(self, before: Heap) {
   }
 
   claim @view().follows(before.view())
-
-  prove @view().only_moved(before.view())
-  prove @view().has_same_contents(before.view())
 }
 
 proof fn Heap.after_starting(self, before: Heap) {
@@ -50,22 +44,16 @@ proof fn Heap.after_starting(self, before: Heap) {
     identical(self, Heap { ..before, model: Model { ..before.model, phase: :increasing } })
   claim @is_between_changes(no_run, 0, 0) and @view().follows(before.view())
 
-  prove not @model.objects.has(null) and @model.arriving == null
   prove if @unscanned.size > 0 { @unscanned.count_of(@unscanned[0]) > 0 }
   prove @unscanned.is_empty()
   prove @model.is_written_in(@memory)
-  prove @model.is_counted_in(@memory, @counts)
   prove @model.is_tagged_in(@memory)
   prove @model.has_orderly_objects(@old_space.start)
   prove @model.has_no_dangling_links(@roots)
   prove @model.agrees_with_log(@changed_links)
   prove @model.agrees_with_unscanned(@unscanned)
   prove @model.agrees_with_dying(@dying)
-  prove @model.agrees_with_young(@young_in_place, @old_space.start)
-  prove @model.has_anchors(@roots, @changed_links)
   prove @counts_are_off_by(null, counts.links, 0)
-
-  @follows_in_place(before)
 }
 
 // What the code finds when it reads an object of the nursery, and that there's room for it.
@@ -85,11 +73,7 @@ proof fn Heap.about_to_evacuate(self, run: Span, address: Address) {
       and words_of(object.shape) <= min(max_small_words, @free_space.assured_with(run))
   }
 
-  @owns_its_words(run, address)
-  if object.age != :copied {
-    @reads_as_modeled(address, run)
-    prove @model.objects.with_object(address, Object {}).needs() >= 0
-  }
+  if object.age != :copied { @reads_as_modeled(address, run) }
 }
 
 // The allocator has set aside a home, which counts as the start of the run until it's filled.
@@ -114,10 +98,7 @@ proof fn Heap.after_packing(self, before: Heap, run_before: Span, run: Span, hom
 
   claim @is_stored(wider) and @keeps_all_data(before) and run.start <= run.end
 
-  free_space.what_soundness_gives(@free_space, @memory)
   prove @free_space.is_taken(home, run) and @free_space.is_taken(run.start - 1, run)
-  prove home >= @old_space.start
-  prove @free_space.has_lent(wider)
   @after_exchanging_runs(before, run_before, wider)
 }
 
@@ -294,11 +275,6 @@ proof fn Heap.about_to_count(self, run: Span, owner: Address, link: Int) {
   claim @model.link(owner, link).is_logged == (@model.busy == null)
   claim layout.link_at(@memory, link) == @model.link(owner, link)
     and @model.is_live_or_null(@model.link(owner, link).target)
-
-  prove @model.has_link(owner, link)
-  prove @model.live.has(owner) and @model.at(owner).age is :mature | :promoted
-
-  @reads_as_modeled(owner, run)
 }
 
 proof fn Heap.after_counting(
@@ -363,7 +339,6 @@ proof fn Heap.after_canceling(self, before: Heap, run: Span, at: Int) {
   claim @is_consistent(run)
 
   prove @model.agrees_with_log(@changed_links)
-  prove @model.has_anchors(@roots, @changed_links)
   prove @counts_are_off_by(null, counts.links, 0)
 }
 
@@ -398,7 +373,6 @@ proof fn Heap.after_taking_survivor(self, before: Heap, run: Span, survivor: Add
     after_tagging(@free_space, @memory, before.memory, survivor, linking)
   }
 
-  prove @free_space.is_sound(@memory)
   prove @memory.is_zeroed(@nursery_next, @zeroed_end)
   prove @model.is_written_in(@memory)
   prove @model.is_counted_in(@memory, @counts)
@@ -409,9 +383,7 @@ proof fn Heap.after_taking_survivor(self, before: Heap, run: Span, survivor: Add
   prove @model.agrees_with_unscanned(@unscanned)
   prove @model.agrees_with_dying(@dying)
   prove @model.agrees_with_young(@young_in_place, @old_space.start)
-  prove @model.has_anchors(@roots, @changed_links)
   prove @counts_are_off_by(null, counts.links, 0)
-  prove @keeps_all_data(before)
   @follows_in_place(before)
 }
 
@@ -419,11 +391,6 @@ proof fn Heap.about_to_scan(self, run: Span, survivor: Address) {
   require @is_increasing(run), @unscanned.last() == survivor
   claim @model.at(survivor).age == :promoted
     and layout.has_shape(@memory, survivor, @model.at(survivor).shape)
-
-  prove @unscanned.count_of(survivor) > 0
-  prove @model.at(survivor).age == :promoted and @model.live.has(survivor)
-
-  @reads_as_modeled(survivor, run)
 }
 
 proof fn Heap.after_scanning(self, before: Heap, run: Span) {
@@ -492,18 +459,4 @@ proof fn Heap.after_settling_root(
   prove @model.has_no_dangling_links(@roots)
   prove @model.has_anchors(@roots, @changed_links)
   prove @counts_are_off_by(target, counts.roots, -lacking)
-
-  @follows_in_place(before)
-}
-
-proof fn Heap.is_in_place(self, run: Span, object: Address) {
-  spec home = @model.objects.home_of(object)
-
-  require @is_increasing(run)
-
-  claim @view().follows(@view()) and not @model.objects.is_copied(home)
-  claim if object == null or object >= @old_space.start { home == object }
-
-  prove not @model.objects.has(null)
-  @follows_in_place(self)
 }

@@ -36,11 +36,7 @@ proof fn words_are_spared(memory: Memory, before: Memory, start: Int, end: Int) 
   } {
     layout.reads_same_in(memory, before, start * 8, end * 8)
   } by {
-    prove every at in start * 8..end * 8 { memory.byte_at(at) == before.byte_at(at) } by {
-      memories.halves_are_bytes(memory, before, at / 8)
-    }
-
-    layout.same_bytes_read_same(memory, before, start * 8, end * 8)
+    prove every at in start * 8..end * 8 { memory.byte_at(at) == before.byte_at(at) }
   }
 }
 
@@ -51,19 +47,12 @@ proof fn writing_in_use(space: FreeSpace, memory: Memory, before: Memory, start:
       and every word in start..end { space.is_used(word) } {
     space.is_sound(memory)
   } by {
-    prove every word: Int { space.is_used(word) or memory.has_same_word(before, word) } by {
-      memories.halves_are_bytes(memory, before, word)
-    }
-
     free_space.stays_sound(space, before, memory)
   }
 }
 
 proof fn a_counted_link_counts(objects: Objects, owner: Address, target: Address) {
   claim objects.links_to(target) >= objects.at(owner).counted.count_of(target)
-
-  spec rest = objects.with_object(owner, Object {})
-  prove rest.links_to(target) >= 0
 }
 
 // An object's words are its own.
@@ -75,9 +64,6 @@ proof fn Heap.owns_its_words(self, run: Span, object: Address) {
   claim object != null and end <= @old_space.end and end <= @free_space.tail.start
   claim every word in Int(object)..end { @free_space.is_taken(word, run) }
   claim @free_space.is_taken(object, run)
-
-  free_space.what_soundness_gives(@free_space, @memory)
-  prove @free_space.is_taken(end - 1, run)
 }
 
 // The allocator has exchanged one run for another.
@@ -96,20 +82,11 @@ proof fn Heap.after_exchanging_runs(self, before: Heap, run_before: Span, run: S
 
   claim @is_stored(run) and @keeps_all_data(before)
 
-  prove @model.objects.fill_taken_words(@free_space, @old_space.start, run)
-
   taken_words_are_spared(self, before.memory, run)
-  prove every address: Address {
-    if @model.objects.has(address) { @free_space.is_taken(address, run) }
-  } by {
-    if @model.objects.has(address) { before.owns_its_words(run_before, address) }
-  }
 
-  prove @memory.is_zeroed(@nursery_next, @zeroed_end)
   prove @model.is_written_in(@memory)
   prove @model.is_counted_in(@memory, @counts)
   prove @model.is_tagged_in(@memory)
-  prove @keeps_all_data(before)
 }
 
 proof fn after_tagging(space: FreeSpace, memory: Memory, before: Memory, word: Int, tag: u64) {
@@ -118,9 +95,6 @@ proof fn after_tagging(space: FreeSpace, memory: Memory, before: Memory, word: I
     memory.only_tagged(before, word, tag),
     tag != memories.free_edge
   claim space.is_sound(memory) and layout.reads_same_in(memory, before, 0, 1 << 60)
-
-  free_space.stays_sound(space, before, memory)
-  layout.same_bytes_read_same(memory, before, 0, 1 << 60)
 }
 
 // No object has any of a run's words, from its start up to `end`.
@@ -132,11 +106,8 @@ proof fn Heap.run_is_vacant(self, run: Span, end: Int) {
       @model.objects.end_of(address) <= run.start or address >= end
     }
   } by {
-    if @model.objects.has(address) { @owns_its_words(run, address) }
     prove not @free_space.is_taken(run.start, run)
   }
-
-  free_space.what_soundness_gives(@free_space, @memory)
 }
 
 // What the code finds when it reads an object.
@@ -164,8 +135,6 @@ proof fn Heap.reads_as_modeled(self, address: Address, run: Span) {
   claim if @model.live.has(address) {
     every link in object.links { @model.is_live_or_null(link.target) }
   }
-
-  counts.what_holders_mean(@counts, @memory, address)
 }
 
 proof fn Heap.fits_in_link(self, address: Address, run: Span) {
@@ -208,12 +177,10 @@ proof fn Heap.after_storing_link(self, before: Heap, run: Span, owner: Address, 
     }
   }
 
-  prove @memory.is_zeroed(@nursery_next, @zeroed_end)
   prove @model.objects.are_apart()
   prove @model.objects.are_in_bounds(@old_space, @nursery_next)
   prove @model.objects.fill_taken_words(@free_space, @old_space.start, run)
   prove @model.is_written_in(@memory)
   prove @model.is_counted_in(@memory, @counts)
   prove @model.is_tagged_in(@memory)
-  prove @keeps_all_data(before)
 }

@@ -7,28 +7,11 @@ proof fn Heap.about_to_mark(self) {
   claim @model.is_readable(@memory) and @memory.tag_at(null) != linking
   claim every address: Address { @memory.tag_at(address) != marked }
   claim every index: Int { @model.is_live_or_null(@roots.held_at(index)) }
-
-  prove not @model.objects.has(null)
-  prove every address: Address {
-    object = @model.at(address)
-    if @model.live.has(address) {
-      layout.has_shape(@memory, address, object.shape)
-        and every index in 0..Int(object.shape.links) {
-          layout.link_at(@memory, place_of(address, object.shape, index)).target
-              == object.target(index)
-            and @model.is_live_or_null(object.target(index))
-        }
-    }
-  } by {
-    if @model.live.has(address) { @reads_as_modeled(address, no_run) }
-  }
 }
 
 proof fn Model.stays_readable(self, memory: Memory, before: Memory) {
   require @is_readable(before), memory.has_same_bytes(before)
   claim @is_readable(memory)
-
-  layout.same_bytes_read_same(memory, before, 0, 1 << 60)
 }
 
 // The live objects that aren't waiting for a mark.
@@ -59,13 +42,9 @@ proof fn Heap.after_retagging(self, before: Heap) {
   require @model.is_tagged_in(@memory)
   claim @is_stored(no_run) and @has_same_live_objects(before)
 
-  free_space.stays_sound(@free_space, before.memory, @memory)
   layout.same_bytes_read_same(@memory, before.memory, 0, 1 << 60)
-  prove @free_space.is_sound(@memory)
-  prove @memory.is_zeroed(@nursery_next, @zeroed_end)
   prove @model.is_written_in(@memory)
   prove @model.is_counted_in(@memory, @counts)
-  prove @keeps_live_objects(before)
 }
 
 proof fn Heap.after_marking(self, before: Heap) {
@@ -106,14 +85,12 @@ proof fn Heap.after_marking(self, before: Heap) {
 
   prove reached.is_closed(@model.objects, @roots) and reached.is_within(@model.live)
   prove @model.live.is_within(reached)
-  prove @model.is_tagged_in(@memory)
   @after_retagging(before)
   prove @model.has_orderly_objects(@old_space.start)
   prove @model.has_no_dangling_links(@roots)
   prove @model.agrees_with_log(@changed_links)
   prove @model.agrees_with_unscanned(@unscanned)
   prove @model.agrees_with_dying(@dying)
-  prove @model.agrees_with_young(@young_in_place, @old_space.start)
   prove @model.has_anchors(@roots, @changed_links)
   prove @counts_are_off_by(null, counts.links, 0)
 }
@@ -121,16 +98,12 @@ proof fn Heap.after_marking(self, before: Heap) {
 proof fn Heap.has_none_dying(self) {
   require @is_idle(), @dying.is_empty()
   claim every address: Address { @model.at(address).age != :dying }
-
-  prove not @model.objects.has(null)
 }
 
 proof fn Heap.about_to_sweep(self) {
   require @is_sweeping()
   claim every address: Address {
     if @model.objects.has(address) { @old_space.start <= address < @free_space.tail.start }
-  } by {
-    if @model.objects.has(address) { @owns_its_words(no_run, address) }
   }
 
   claim every address: Address {
@@ -147,29 +120,17 @@ proof fn Heap.tags_tell_doomed(self) {
   claim every address: Address {
     if @model.is_doomed(address) { address >= @old_space.start }
   }
-
-  prove every address: Address {
-    if @model.is_doomed(address) { @model.at(address).age == :mature }
-  }
-
-  prove not @model.objects.has(null)
 }
 
 proof fn Heap.about_to_read_garbage(self, garbage: Address) {
   require @is_sweeping(), @model.is_doomed(garbage)
   claim layout.has_shape(@memory, garbage, @model.at(garbage).shape)
     and @counts.holders(@memory, garbage) is not none
-
-  prove @model.at(garbage).age == :mature
-
-  @reads_as_modeled(garbage, no_run)
 }
 
 proof fn no_counted_link_is_none(objects: Objects, target: Address) {
   require every owner: Address { not objects.at(owner).counted.has(target) }
   claim objects.links_to(target) == 0
-
-  prove every at in 0..1 << 32 { objects.all[at] == objects.at(u32(at)) }
 }
 
 // Once the doomed objects have let go, nothing is counted for an object that isn't live.
@@ -184,7 +145,6 @@ proof fn Heap.garbage_is_unheld(self, garbage: Address) {
   }
 
   no_counted_link_is_none(@model.objects, garbage)
-  roots.an_unheld_object_has_no_roots(@roots, garbage)
 }
 
 proof fn Heap.after_uncounting(self, before: Heap, garbage: Address) {
@@ -198,8 +158,6 @@ proof fn Heap.after_uncounting(self, before: Heap, garbage: Address) {
   require not @counts.has_entry(garbage), @counts.keeps_others(before.counts, garbage)
   claim @may_give_back(garbage)
 
-  prove not @model.objects.has(null) and @model.objects.has(garbage)
-
   before.garbage_is_unheld(garbage)
   prove @model.is_written_in(@memory)
   prove @model.is_counted_in(@memory, @counts)
@@ -209,7 +167,6 @@ proof fn Heap.after_uncounting(self, before: Heap, garbage: Address) {
   prove @model.agrees_with_log(@changed_links)
   prove @model.agrees_with_unscanned(@unscanned)
   prove @model.agrees_with_dying(@dying)
-  prove @model.agrees_with_young(@young_in_place, @old_space.start)
   prove @model.has_anchors(@roots, @changed_links)
   prove @counts_are_off_by(null, counts.links, 0)
 }
@@ -239,15 +196,12 @@ proof fn Heap.after_unmarking(self, before: Heap, end: Address) {
   claim @may_free() and @has_same_live_objects(before) and @holds_only_live_objects()
 
   before.has_none_dying()
-  prove not @model.objects.has(null)
-  prove @model.is_tagged_in(@memory)
   @after_retagging(before)
   prove @model.has_orderly_objects(@old_space.start)
   prove @model.has_no_dangling_links(@roots)
   prove @model.agrees_with_log(@changed_links)
   prove @model.agrees_with_unscanned(@unscanned)
   prove @model.agrees_with_dying(@dying)
-  prove @model.agrees_with_young(@young_in_place, @old_space.start)
   prove @model.has_anchors(@roots, @changed_links)
   prove @counts_are_off_by(null, counts.links, 0)
   prove every address: Address {

@@ -53,7 +53,6 @@ proof fn Heap.after_linking(self, before: Heap, owner: Address, index: Int, targ
   prove @model.agrees_with_young(@young_in_place, @old_space.start)
   prove @model.has_anchors(@roots, @changed_links)
   prove @counts_are_off_by(null, counts.links, 0)
-  prove @only_linked(before, owner, index, target)
 }
 
 proof fn Heap.after_rooting(self, before: Heap, target: Address) {
@@ -63,8 +62,6 @@ proof fn Heap.after_rooting(self, before: Heap, target: Address) {
     @roots.is_valid()
   claim @is_sound()
 
-  prove not @model.objects.has(null)
-  prove @model.has_no_dangling_links(@roots)
   prove @model.has_anchors(@roots, @changed_links)
   prove @counts_are_off_by(null, counts.links, 0)
 }
@@ -93,5 +90,4 @@ pub proof fn Heap.after_changing_data(self, before: Heap, object: Ref) {
   prove @model.is_written_in(@memory)
   prove @model.is_counted_in(@memory, @counts)
   prove @model.is_tagged_in(@memory)
-  prove @only_changed_data(before, object)
 }

@@ -164,7 +164,6 @@ pub proof fn Heap.counts_are_exact(self, address: Address) {
 
   @has_no_young()
   @has_none_dying()
-  prove not @model.objects.has(null)
   if @model.objects.has(address) {
     @counts_every_link(address)
     if every index: Int { @roots.held_at(index) != address } {
@@ -181,8 +180,6 @@ pub proof fn Heap.has_few_large_counts(self, address: Address, mask: u16) {
 
   claim mask == counts.links.mask and holders.links >= 512
     or mask == counts.roots.mask and holders.roots >= 16
-
-  counts.what_holders_mean(@counts, @memory, address)
 }
 
 // The totals count the old objects, and a drained heap that has none has all its memory in one
@@ -217,8 +214,6 @@ pub proof fn Heap.keeps_root(self, before: Heap, root: Root, index: Int, content
   claim if before.leads_to_data(root, index, contents) { @leads_to_data(root, index, contents) }
 
   prove before.model.live.has(owner) and before.model.is_live_or_null(target)
-  prove @roots.held_by(root) == @moved(owner) and @moved(owner) != null
   prove @model.live.has(@moved(owner))
-  prove @model.at(@moved(owner)).target(index) == @moved(target)
   prove @model.is_live_or_null(@moved(target))
 }
