@@ -110,6 +110,8 @@ pub unique type Heap {
   // The old objects that haven't been freed, and the bytes that they're charged.
   pub readonly old_objects: Int = 0,
   pub readonly old_bytes: Int = 0,
+
+  // What the memory holds, as plain values for the proofs. A build leaves these two out.
   model: ProofOnly<Model> = proof_only(Model {}),
 
   // The objects just after the last collection had copied them, which says where each one went.
