@@ -360,7 +360,6 @@ inline fn Heap.copy_out(edit self, edit run: Span, object: Address) -> Address {
 inline fn Heap.increase(edit self, run: ProofOnly<Span>, object: Address, field: Field) {
   spec is_fair = (old self).may_increase(run, object, field)
 
-  proved require field == counts.links or field == counts.roots
   claim if is_fair { @is_increasing(run) and @view().follows((old self).view()) }
   claim @model == (old @model).after_increase(object, field)
 

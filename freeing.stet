@@ -45,7 +45,6 @@ fn Heap.freeing_budget(self, report: Report) -> Int {
 inline fn Heap.decrease(edit self, object: Address, field: Field) {
   spec is_fair = (old self).may_decrease(object, field)
 
-  proved require field == counts.links or field == counts.roots
   claim if is_fair { @is_consistent(no_run) and @only_freed(old self) }
   claim @model == (old @model).after_decrease(object, field)
 

@@ -8,10 +8,13 @@ import ./layout { Address }
 import ./memory { Memory }
 
 // Where a kind of holder is counted in a status, and how much of its count moves at a time.
-pub data Field { one: u16, mask: u16, batch: u16 }
+pub table Field | one: u16 | mask: u16 | batch: u16 {
+  links         | 0x0001   | 0x03ff    | 0x0200
+  roots         | 0x0400   | 0x7c00    | 0x4000
+}
 
-pub const links = Field { one: 1, mask: 0x03ff, batch: 0x0200 }
-pub const roots = Field { one: 0x0400, mask: 0x7c00, batch: 0x4000 }
+pub const links = Field.links
+pub const roots = Field.roots
 
 // The object has batches in the table. With this bit, a status is only zero if nothing holds it.
 const spilled_bit: u16 = 0x8000
@@ -36,7 +39,6 @@ pub inline fn Counts.increase(
 ) -> Bool {
   spec before = (old self).holders(old memory, object)
 
-  proved require field == links or field == roots
   claim if before is some(held) {
     @holders(memory, object) == held.plus(field, 1) and result == held.is_zero()
   }
@@ -59,7 +61,6 @@ pub inline fn Counts.decrease(
 ) -> Bool {
   spec before = (old self).holders(old memory, object)
 
-  proved require field == links or field == roots
   claim if before is some(held) {
     @holders(memory, object) == held.plus(field, -1) and result == held.plus(field, -1).is_zero()
   }
@@ -74,8 +75,10 @@ pub inline fn Counts.decrease(
 }
 
 fn Counts.spill(edit self, object: Address, field: Field, status: u16) -> u16 {
-  proved require field == links or field == roots, (status & field.mask) == field.mask
-  claim result == status % spilled_bit - field.batch + spilled_bit
+  claim if (status & field.mask) == field.mask {
+    result == status % spilled_bit - field.batch + spilled_bit
+  }
+
   claim @batches.get((object, field.mask)) == ((old @batches).get((object, field.mask)) else 0) + 1
   claim every key: (Address, u16) {
     key == (object, field.mask) or @batches.get(key) == (old @batches).get(key)

@@ -279,7 +279,7 @@ proof fn Heap.after_all_discarded(self, before: Heap) {
 
 // A change has left one of the logs, so the count of what it used to hold is one too many.
 proof fn Heap.after_unlogging(self, before: Heap, object: Address, field: Field, excess: Int) {
-  require before.is_settling(:decreasing), field == counts.links or field == counts.roots
+  require before.is_settling(:decreasing)
   require identical(self, Heap { ..before, roots: @roots, changed_links: @changed_links })
   require @roots.holds_the_same(before.roots), @changed_links.size <= before.changed_links.size
   require every address: Address {

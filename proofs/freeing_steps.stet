@@ -7,7 +7,7 @@ part of ulterior
 proof fn about_to_decrease(heap: Heap, object: Address, field: Field) {
   spec model = heap.model
 
-  require heap.may_decrease(object, field), field == counts.links or field == counts.roots
+  require heap.may_decrease(object, field)
 
   claim model.at(object).age == :mature
   claim if model.live.has(object) { not model.at(object).holders.plus(field, -1).is_zero() }
@@ -20,7 +20,7 @@ proof fn about_to_decrease(heap: Heap, object: Address, field: Field) {
 proof fn Heap.after_decreasing(self, before: Heap, object: Address, field: Field) {
   spec holders = before.model.at(object).holders.plus(field, -1)
 
-  require before.may_decrease(object, field), field == counts.links or field == counts.roots
+  require before.may_decrease(object, field)
   require identical(self, Heap {
     ..before,
     memory: @memory,

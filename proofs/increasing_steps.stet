@@ -224,7 +224,7 @@ proof fn Heap.after_copying(
 proof fn Heap.after_increasing(self, before: Heap, run: Span, object: Address, field: Field) {
   spec was = before.model.at(object)
 
-  require before.may_increase(run, object, field), field == counts.links or field == counts.roots
+  require before.may_increase(run, object, field)
   require identical(self, Heap {
     ..before,
     memory: @memory,
