@@ -9,6 +9,7 @@ import ./ulterior { Heap, Ref, Root }
 pub fn write_data(edit heap: Heap, object: Ref, contents: [u8]) {
   spec is_fair = (old heap).is_sound() and (old heap).knows(object)
 
+  claim (old heap).accepts(object)
   claim if is_fair {
     heap.is_sound() and heap.only_changed_data(old heap, object) and heap.has_data(object, contents)
   }
@@ -20,6 +21,7 @@ pub fn write_data(edit heap: Heap, object: Ref, contents: [u8]) {
 pub fn write_byte(edit heap: Heap, object: Ref, at: Int, byte: u8) {
   spec is_fair = (old heap).is_sound() and (old heap).knows(object)
 
+  claim (old heap).accepts(object)
   claim if is_fair { heap.is_sound() and heap.only_changed_data(old heap, object) }
 
   heap.bytes(object)[at] = byte
@@ -27,6 +29,7 @@ pub fn write_byte(edit heap: Heap, object: Ref, at: Int, byte: u8) {
 }
 
 pub fn read_data(heap: Heap, object: Ref) -> List<u8> {
+  claim heap.accepts(object)
   claim if heap.is_sound() and heap.knows(object) { heap.has_data(object, result) }
 
   copy heap.bytes(object)

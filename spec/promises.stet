@@ -5,7 +5,7 @@ part of ulterior
 
 // Whether a Ref is from this heap, since its last collection. A claim covers the calls that return,
 // so one that claims this of its argument says that it panics on any other.
-spec fn Heap.accepts(self, object: Ref) -> Bool { object.stamp == @stamp }
+pub spec fn Heap.accepts(self, object: Ref) -> Bool { object.stamp == @stamp }
 
 // Whether a Ref is to an object that the program has. Every call that returns one claims that it
 // is.
