@@ -85,6 +85,9 @@ pub fn FreeSpace.carve(edit self, edit memory: Memory, least: Int, most: Int) ->
   claim if result is none { identical(self, old self) and identical(memory, old memory) }
   claim @tail.end == old @tail.end and adds_no_marks(old memory, memory)
 
+  // For under 512 KiB, it reads only the chunk that it takes, however many there are.
+  claim if least < 1 << 16 { Memory.low.calls.size <= 3 and Memory.high.calls.size <= 1 }
+
   chunk = @find(memory, try ChunkWords.of(least)) else return @carve_tail(edit memory, least, most)
   @remove(edit memory, chunk)
   if chunk.words() <= most { return chunk }

@@ -21,26 +21,31 @@ fn compare(what: Str, usual_times: [Duration], times: [Duration]) {
   if found > (usual + tick) * most_ratio { fail Slower { what, usual, found } }
 }
 
+fn add_if_room(edit heap: Heap, bytes: Int) -> Root? {
+  object = heap.allocate(bytes: bytes) catch OutOfMemory(_) { return none }
+  heap.hold(object)
+}
+
 // A cache that evicts records at random whenever the heap refuses a new one.
 type Cache { heap: Heap, records: List<Root> = [], rng: Rng = random.new(1) }
 
 fn Cache.full_of(bytes: Int) -> Cache {
   var cache = Cache { heap: Heap(Options { capacity_bytes: 32 << 20 }) }
-  while cache.add_if_room(bytes) {}
+  while cache.insert(bytes) {}
   cache
 }
 
-fn Cache.add_if_room(edit self, bytes: Int) -> Bool {
-  record = @heap.allocate(bytes: bytes) catch OutOfMemory(_) { return false }
-  @records.push(@heap.hold(record))
+fn Cache.insert(edit self, bytes: Int) -> Bool {
+  record = add_if_room(edit @heap, bytes) else return false
+  @records.push(record)
   @heap.collect_if_due()
   true
 }
 
-fn Cache.time_adding(edit self, bytes: Int) -> Duration {
+fn Cache.time_inserts(edit self, bytes: Int) -> Duration {
   start = Clock.monotonic()
   for _ in 0..calls_per_turn {
-    while not @add_if_room(bytes) {
+    while not @insert(bytes) {
       @heap.release(@records.swap_remove(@rng.below(@records.size)))
       @heap.drain()
     }
@@ -54,11 +59,58 @@ fn grow_records() {
   var by_much = Cache.full_of(1030), by_little = Cache.full_of(1030)
   var usual_times = List<Duration>(), times = List<Duration>()
   for _ in 0..turns {
-    usual_times.push(by_much.time_adding(1100))
-    times.push(by_little.time_adding(1060))
+    usual_times.push(by_much.time_inserts(1100))
+    times.push(by_little.time_inserts(1060))
   }
 
   compare("records that grow a little", usual_times, times)
 }
 
-fn main() { grow_records() }
+// Returns a heap with this many holes, and no room for an object that's a word larger than one.
+fn heap_with_holes(count: Int, bytes: Int) -> Heap {
+  var heap = Heap(Options { capacity_bytes: count * (bytes + 40), nursery_bytes: 0 })
+  dropped = List.filled_by(count, _ => {
+    root = heap.hold(heap.allocate(bytes: bytes))
+    _ = heap.hold(heap.allocate())  // This keeps it apart from the next.
+    root
+  })
+
+  heap.collect()
+  for root in dropped { heap.release(root) }
+  heap.drain()
+  while add_if_room(edit heap, bytes + 8) is not none {}
+  heap
+}
+
+fn time_refusals(edit heap: Heap, bytes: Int) -> Duration {
+  start = Clock.monotonic()
+  for _ in 0..calls_per_turn {
+    if add_if_room(edit heap, bytes) is not none { panic("the heap has no room for it") }
+  }
+
+  Clock.monotonic() - start
+}
+
+// A refusal is the longest search, since it has to rule out every hole.
+fn refuse_among_holes(bytes: Int) {
+  var few = heap_with_holes(4, bytes), many = heap_with_holes(min(5000, (64 << 20) / bytes), bytes)
+  var usual_times = List<Duration>(), times = List<Duration>()
+  for _ in 0..turns {
+    usual_times.push(time_refusals(edit few, bytes + 8))
+    times.push(time_refusals(edit many, bytes + 8))
+  }
+
+  compare("many holes of {bytes} bytes", usual_times, times)
+}
+
+fn main() {
+  grow_records()
+
+  // Some sizes from each doubling, up to 512 KiB.
+  var rng = random.new(1)
+  for bits in 6..19 {
+    for _ in 0..3 {
+      refuse_among_holes((1 << bits) + rng.below((1 << bits) - 32))
+    }
+  }
+}
