@@ -115,8 +115,8 @@ pub spec fn FreeSpace.is_sound(self, memory: Memory) -> Bool {
     and @chunks.have_their_edges(memory)
     and @chunks.own_every_edge(memory)
     and @chunks.link_forward(memory)
-    and @chunks.link_back(memory, @first_in_bin)
-    and @chunks.head_the_bins(memory, @first_in_bin, @filled_bins)
+    and @chunks.link_back(memory, @bins)
+    and @chunks.head_the_bins(memory, @bins)
 }
 
 // No chunk touches another, or the tail, since they'd have been merged.
@@ -169,14 +169,14 @@ spec fn Chunks.link_forward(self, memory: Memory) -> Bool {
 }
 
 // The turns rule out a ring, so going back from any chunk leads to the first in its bin.
-spec fn Chunks.link_back(self, memory: Memory, first_in_bin: [Address; bin_count]) -> Bool {
+spec fn Chunks.link_back(self, memory: Memory, bins: Bins) -> Bool {
   every start: Int {
     previous = memory.low_at(start + 1)
     bin = bin_for(@size_at(start))
     if @size_at(start) >= least_binned_words {
       @turn_at(start) < @next_turn
         and if previous == null {
-          first_in_bin[bin] == start
+          bins.first_at(bin) == start
         } else {
           @is_in_bin(previous, bin)
             and memory.high_at(previous) == start
@@ -186,19 +186,11 @@ spec fn Chunks.link_back(self, memory: Memory, first_in_bin: [Address; bin_count
   }
 }
 
-spec fn Chunks.head_the_bins(
-  self,
-  memory: Memory,
-  first_in_bin: [Address; bin_count],
-  filled_bins: BitSet,
-) -> Bool {
-  (every bin: Int {
-    filled_bins.has(bin) == (0 <= bin < bin_count and first_in_bin[bin] != null)
-  })
-    and every bin in 0..bin_count {
-      first = Int(first_in_bin[bin])
-      first == null or @is_in_bin(first, bin) and memory.low_at(first + 1) == null
-    }
+spec fn Chunks.head_the_bins(self, memory: Memory, bins: Bins) -> Bool {
+  bins.is_valid() and every bin: Int {
+    first = Int(bins.first_at(bin))
+    first == null or @is_in_bin(first, bin) and memory.low_at(first + 1) == null
+  }
 }
 
 spec fn bin_for(words: Int) -> Int {
@@ -276,7 +268,7 @@ proof fn first_leads_to(space: FreeSpace, memory: Memory, to: Int) {
   require space.is_sound(memory), chunks.size_at(to) >= least_binned_words
   decreases chunks.next_turn - chunks.turn_at(to)
 
-  claim chunks.leads_to(memory, space.first_in_bin[bin_for(chunks.size_at(to))], to)
+  claim chunks.leads_to(memory, space.bins.first_at(bin_for(chunks.size_at(to))), to)
 
   if memory.low_at(to + 1) != null { first_leads_to(space, memory, memory.low_at(to + 1)) }
 }

@@ -16,7 +16,7 @@
 
 part free_chunks
 
-import bitset { BitSet }
+import ./bins { Bins }
 import ./layout { Address, null }
 import ./memory { Memory, free_edge, untagged }
 
@@ -38,9 +38,7 @@ pub data Span { start: Address, end: Address }
 pub fn Span.words(self) -> Int { Int(@end) - Int(@start) }
 
 pub type FreeSpace {
-  first_in_bin: [Address; bin_count],
-  filled_bins: BitSet,
-
+  bins: Bins,
   pub readonly tail: Span,
   assured_in_bins: Int = 0,
   chunks: ProofOnly<Chunks> = proof_only(no_chunks()),
@@ -56,7 +54,7 @@ pub fn FreeSpace.new(whole: Span) -> FreeSpace {
     }
   }
 
-  FreeSpace { first_in_bin: [null; bin_count], filled_bins: BitSet.new(), tail: whole }
+  FreeSpace { bins: Bins.new(bin_count), tail: whole }
 }
 
 // Small objects that add up to this many words are sure to fit, in any order, however scattered the
@@ -239,14 +237,12 @@ fn FreeSpace.find(self, memory: Memory, words: ChunkWords) -> Span? {
   }
 
   bin = bin_of(words)
-  var candidate = @first_in_bin[bin]
+  var candidate = @bins.first(bin)
   if candidate != null and chunk_at(memory, candidate).words() >= words {
     return chunk_at(memory, candidate)
   }
 
-  if @filled_bins.first_from(bin + 1) is some(larger) {
-    return chunk_at(memory, @first_in_bin[larger])
-  }
+  if @bins.filled_from(bin + 1) is some(larger) { return chunk_at(memory, @bins.first(larger)) }
 
   // Searching a bin can take long, so it's only done when the alternative is to refuse.
   if @tail.words() >= words { return none }
@@ -307,10 +303,11 @@ fn FreeSpace.insert(edit self, edit memory: Memory, chunk: Span) {
   if chunk.words() < least_binned_words { return }
 
   bin = bin_of(chunk.words())
-  next = replace(edit @first_in_bin[bin], chunk.start)
+  next = @bins.first(bin)
+  @bins.set_first(bin, chunk.start)
   memory.set_high(chunk.start, next)
   memory.set_low(Int(chunk.start) + 1, null)
-  if next == null { @filled_bins.add(bin) } else { memory.set_low(Int(next) + 1, chunk.start) }
+  if next != null { memory.set_low(Int(next) + 1, chunk.start) }
 }
 
 fn FreeSpace.remove(edit self, edit memory: Memory, chunk: Span) {
@@ -338,9 +335,8 @@ fn FreeSpace.remove(edit self, edit memory: Memory, chunk: Span) {
   if previous != null {
     memory.set_high(previous, next)
   } else {
-    bin = bin_of(chunk.words())
-    @first_in_bin[bin] = next
-    if next == null { @filled_bins.remove(bin) } else { memory.prefetch_tag(next) }
+    @bins.set_first(bin_of(chunk.words()), next)
+    if next != null { memory.prefetch_tag(next) }
   }
 }
 
