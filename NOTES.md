@@ -22,5 +22,6 @@
 - A young object survives if any old object links to it, even one that has just become garbage. If nothing else holds it, it's then freed with that object.
 - Room for everything in the nursery is reserved in the old space, where the last 2 KiB of each hole isn't relied on. So a nearly full heap has a smaller nursery, and may refuse an allocation that would fit after a collection.
 - An allocation that doesn't fit does pending freeing until it does, with no budget, before it's refused.
+- When no other room is left, an object of 512 KiB or more is tried in each hole of about its size before it's refused.
 - Three things are rare exceptions to rule 4. A pause may wait for a new huge page. One pause in a heap's life copies its nursery and its first 256 KiB into huge pages. And one may grow the table of large counts, which has at most an entry for every 512 links and every 16 roots.
 - Freed memory is reused, but only goes back to the system when the heap is dropped.

@@ -196,11 +196,13 @@ spec fn Chunks.head_the_bins(self, memory: Memory, bins: Bins) -> Bool {
 spec fn bin_for(words: Int) -> Int {
   opaque
 
-  claim 0 <= result < bin_count
+  claim result >= 0
+  claim if 0 <= words < 1 << 31 { min(result, 1 << 16) == min(words, 1 << 16) }
 
   if not 0 <= words < 1 << 31 { return 0 }
-  shift = max(0, words.bit_width() - 5)
-  shift * 16 + (words >> shift)
+  if words < 1 << 16 { return words }
+  shift = words.bit_width() - 5
+  (1 << 16) + (shift - 13) * 16 + (words >> shift)
 }
 
 // Every word that was in use has the bytes and the tag that it had.

@@ -27,8 +27,11 @@ pub const max_small_words = 256
 // untouched memory while holes go unused.
 const run_words = 512
 
-const bin_count = 448
 const least_binned_words = 2
+
+// Each size below this has a bin to itself, so nothing smaller ever has to search one. A bin that's
+// shared can't hold as many chunks as one of them has words.
+const least_shared_words = 1 << 16
 
 type ChunkWords = Int where 0 <= it < 1 << 31
 
@@ -54,7 +57,7 @@ pub fn FreeSpace.new(whole: Span) -> FreeSpace {
     }
   }
 
-  FreeSpace { bins: Bins.new(bin_count), tail: whole }
+  FreeSpace { bins: Bins.new(bin_of(whole.words()) + 1), tail: whole }
 }
 
 // Small objects that add up to this many words are sure to fit, in any order, however scattered the
@@ -218,13 +221,13 @@ fn chunk_at(memory: Memory, start: Address) -> Span {
   Span { start, end: start + memory.low(start) }
 }
 
-// Each size below 32 words has its own bin, and after that each doubling has 16.
+// From `least_shared_words` on, each doubling has 16 bins.
 fn bin_of(words: ChunkWords) -> Int {
-  claim 0 <= result < bin_count and result == bin_for(words)
+  claim result == bin_for(words)
 
-  if words < 32 { return words }
-  shift = words.bit_width() - 5
-  shift * 16 + (words >> shift)
+  if words < least_shared_words { return words }
+  doublings = words.bit_width() - 17
+  least_shared_words + doublings * 16 + (words >> (doublings + 12)) - 16
 }
 
 fn FreeSpace.find(self, memory: Memory, words: ChunkWords) -> Span? {
@@ -244,8 +247,6 @@ fn FreeSpace.find(self, memory: Memory, words: ChunkWords) -> Span? {
 
   if @bins.filled_from(bin + 1) is some(larger) { return chunk_at(memory, @bins.first(larger)) }
 
-  // Searching a bin can take long, so it's only done when the alternative is to refuse.
-  if @tail.words() >= words { return none }
   prove every start: Int {
     if @is_sound(memory) and @chunks.size_at(start) >= max(words, 2) {
       @chunks.is_in_bin(start, bin) and @chunks.leads_to(memory, candidate, start)
@@ -254,6 +255,10 @@ fn FreeSpace.find(self, memory: Memory, words: ChunkWords) -> Span? {
     first_leads_to(self, memory, start)
     bins_are_in_order(words, @chunks.size_at(start))
   }
+
+  // Only a shared bin can have a chunk that fits behind one that doesn't. Searching it takes a
+  // while, so that's only done when the alternative is to refuse.
+  if words < least_shared_words or @tail.words() >= words { return none }
 
   while candidate != null {
     invariant if @is_sound(memory) { candidate == null or @chunks.is_in_bin(candidate, bin) }
@@ -308,6 +313,26 @@ fn FreeSpace.insert(edit self, edit memory: Memory, chunk: Span) {
   memory.set_high(chunk.start, next)
   memory.set_low(Int(chunk.start) + 1, null)
   if next != null { memory.set_low(Int(next) + 1, chunk.start) }
+  prove if is_fair { @bins.is_valid() }
+  prove if is_fair { next == null or (old @chunks).is_in_bin(next, bin) }
+  prove if is_fair {
+    every start: Int {
+      if start != chunk.start and start != next and @chunks.size_at(start) >= least_binned_words {
+        memory.low_at(start + 1) == (old memory).low_at(start + 1)
+      }
+    }
+  }
+
+  prove if is_fair {
+    every start: Int {
+      if start != chunk.start and @chunks.size_at(start) >= least_binned_words {
+        memory.high_at(start) == (old memory).high_at(start)
+      }
+    }
+  }
+
+  prove if is_fair { @chunks.head_the_bins(memory, @bins) }
+  prove if is_fair { @chunks.link_back(memory, @bins) }
 }
 
 fn FreeSpace.remove(edit self, edit memory: Memory, chunk: Span) {

@@ -69,13 +69,25 @@ test "small objects fit in the assured words of a scattered space" (seed: u32) {
   }
 }
 
-test "a chunk that fits is found behind a smaller one in its bin" {
-  var arena = Arena.new(100 + 2 + 103 + 2)
-  for words in [100, 2, 103, 2] { _ = arena.carve(words, words) }
+test "a chunk that fits is found, though a slightly smaller one was given back since" {
+  small = each(100, least_shared_words - 3, least_shared_words - 1, least_shared_words, 200_000)
+  large = small + 3
+  var arena = Arena.new(u32(small + 2 + large + 2))
+  for words in [small, 2, large, 2] { _ = arena.carve(words, words) }
   arena.give_back(2)
   arena.give_back(0)
-  expect bin_of(100) == bin_of(103)
-  expect arena.carve(103, 103) == Span { start: 103, end: 206 }
+  expect (bin_of(small) == bin_of(large)) == (small >= least_shared_words)
+  expect arena.carve(large + 1, large + 1) is none
+  expect arena.carve(large, large) == Span { start: u32(small + 3), end: u32(small + 3 + large) }
+}
+
+test "there's a bin for the largest chunk that a space can have" {
+  words = each(3, 64, 65, least_shared_words, least_shared_words + 1, (1 << 17) + 1)
+  var arena = Arena.new(u32(words))
+  hole = arena.carve(words - 1, words - 1)
+  _ = arena.carve(1, 1)
+  arena.give_back(0)
+  expect arena.carve(words, words) is none and arena.carve(words - 1, words - 1) == hole
 }
 
 test "a hole is reused before untouched memory" {
