@@ -415,6 +415,11 @@ pub fn Heap.hold(edit self, object: Ref) -> Root fails TooManyRoots {
     @roots.held_by(result) == object.address and @roots.keeps_others(old @roots, result)
   }
 
+  // The Root is a new one, so releasing it can't let go of what an earlier one holds.
+  claim if is_fair and succeeds {
+    not (old self).holds(result) and not (old @roots).has_released(result)
+  }
+
   root = @roots.add(@address_of(object))
   proof if is_fair { @after_rooting(old self, object.address) }
   root
