@@ -363,8 +363,6 @@ inline fn Heap.increase(edit self, run: ProofOnly<Span>, object: Address, field:
   claim if is_fair { @is_increasing(run) and @view().follows((old self).view()) }
   claim @model == (old @model).after_increase(object, field)
 
-  proof if is_fair { @reads_as_modeled(object, run) }
-
   if @counts.increase(edit @memory, object, field) { @unscanned.push(object) }
   @model = proof_only(@model.after_increase(object, field))
   proof if is_fair { @after_increasing(old self, run, object, field) }

@@ -253,7 +253,7 @@ fn FreeSpace.find(self, memory: Memory, words: ChunkWords) -> Span? {
     }
   } by {
     first_leads_to(self, memory, start)
-    bins_are_in_order(words, @chunks.size_at(start))
+    bins_are_in_order(words, @chunks.size_at(start))  // One that fits isn't in an earlier bin.
   }
 
   // Only a shared bin can have a chunk that fits behind one that doesn't. Searching it takes a
@@ -313,7 +313,8 @@ fn FreeSpace.insert(edit self, edit memory: Memory, chunk: Span) {
   memory.set_high(chunk.start, next)
   memory.set_low(Int(chunk.start) + 1, null)
   if next != null { memory.set_low(Int(next) + 1, chunk.start) }
-  prove if is_fair { @bins.is_valid() }
+
+  // Of the other chunks, only the one that was first in this bin has a link changed.
   prove if is_fair { next == null or (old @chunks).is_in_bin(next, bin) }
   prove if is_fair {
     every start: Int {
@@ -331,7 +332,6 @@ fn FreeSpace.insert(edit self, edit memory: Memory, chunk: Span) {
     }
   }
 
-  prove if is_fair { @chunks.head_the_bins(memory, @bins) }
   prove if is_fair { @chunks.link_back(memory, @bins) }
 }
 

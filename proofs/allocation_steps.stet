@@ -101,7 +101,6 @@ proof fn Heap.after_placing(self, before: Heap, run: Span, shape: Shape) {
   prove @model.has_orderly_objects(@old_space.start)
   prove @model.has_no_dangling_links(@roots)
   prove @model.agrees_with_log(@changed_links)
-  prove @model.agrees_with_unscanned(@unscanned)
   prove @model.agrees_with_dying(@dying)
   prove @model.agrees_with_young(@young_in_place, @old_space.start)
   prove @model.has_anchors(@roots, @changed_links)

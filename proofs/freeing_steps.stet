@@ -74,14 +74,10 @@ proof fn Heap.after_taking_dying(self, before: Heap, next: Dying) {
   claim @is_freeing(next.object, next.links_done)
 
   prove @model.is_written_in(@memory)
-  prove @model.is_counted_in(@memory, @counts)
-  prove @model.is_tagged_in(@memory)
   prove @model.has_orderly_objects(@old_space.start)
   prove @model.has_no_dangling_links(@roots)
   prove @model.agrees_with_log(@changed_links)
-  prove @model.agrees_with_unscanned(@unscanned)
   prove @model.agrees_with_dying(@dying)
-  prove @model.agrees_with_young(@young_in_place, @old_space.start)
   prove @model.has_anchors(@roots, @changed_links)
   prove @counts_are_off_by(null, counts.links, 0)
 }
@@ -103,7 +99,6 @@ proof fn Heap.after_putting_back(self, before: Heap, object: Address, links_done
   prove @model.has_orderly_objects(@old_space.start)
   prove @model.has_no_dangling_links(@roots)
   prove @model.agrees_with_log(@changed_links)
-  prove @model.agrees_with_unscanned(@unscanned)
   prove @model.agrees_with_dying(@dying)
   prove @model.has_anchors(@roots, @changed_links)
   prove @counts_are_off_by(null, counts.links, 0)
@@ -119,7 +114,6 @@ proof fn Heap.after_pausing(self, before: Heap, object: Address, links_done: u32
   claim @may_free()
 
   prove @model.is_written_in(@memory)
-  prove @model.is_counted_in(@memory, @counts)
   prove @model.is_tagged_in(@memory)
   prove @model.has_orderly_objects(@old_space.start)
   prove @model.has_no_dangling_links(@roots)

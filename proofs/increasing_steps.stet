@@ -47,12 +47,10 @@ proof fn Heap.after_starting(self, before: Heap) {
   prove if @unscanned.size > 0 { @unscanned.count_of(@unscanned[0]) > 0 }
   prove @unscanned.is_empty()
   prove @model.is_written_in(@memory)
-  prove @model.is_tagged_in(@memory)
   prove @model.has_orderly_objects(@old_space.start)
   prove @model.has_no_dangling_links(@roots)
   prove @model.agrees_with_log(@changed_links)
   prove @model.agrees_with_unscanned(@unscanned)
-  prove @model.agrees_with_dying(@dying)
   prove @counts_are_off_by(null, counts.links, 0)
 }
 
@@ -72,8 +70,6 @@ proof fn Heap.about_to_evacuate(self, run: Span, address: Address) {
       and layout.has_shape(@memory, address, object.shape)
       and words_of(object.shape) <= min(max_small_words, @free_space.assured_with(run))
   }
-
-  if object.age != :copied { @reads_as_modeled(address, run) }
 }
 
 // The allocator has set aside a home, which counts as the start of the run until it's filled.
@@ -339,7 +335,6 @@ proof fn Heap.after_canceling(self, before: Heap, run: Span, at: Int) {
   claim @is_consistent(run)
 
   prove @model.agrees_with_log(@changed_links)
-  prove @counts_are_off_by(null, counts.links, 0)
 }
 
 proof fn Heap.after_taking_survivor(self, before: Heap, run: Span, survivor: Address) {
@@ -458,5 +453,4 @@ proof fn Heap.after_settling_root(
 
   prove @model.has_no_dangling_links(@roots)
   prove @model.has_anchors(@roots, @changed_links)
-  prove @counts_are_off_by(target, counts.roots, -lacking)
 }

@@ -44,7 +44,6 @@ proof fn Heap.after_retagging(self, before: Heap) {
 
   layout.same_bytes_read_same(@memory, before.memory, 0, 1 << 60)
   prove @model.is_written_in(@memory)
-  prove @model.is_counted_in(@memory, @counts)
 }
 
 proof fn Heap.after_marking(self, before: Heap) {

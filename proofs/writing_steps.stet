@@ -61,9 +61,6 @@ proof fn Heap.after_rooting(self, before: Heap, target: Address) {
     @roots.only_logged(before.roots, target),
     @roots.is_valid()
   claim @is_sound()
-
-  prove @model.has_anchors(@roots, @changed_links)
-  prove @counts_are_off_by(null, counts.links, 0)
 }
 
 // Whatever is written to an object's data, the heap stays sound.
