@@ -162,3 +162,19 @@ test "an allocation stops freeing once its object fits, and one that fits does n
   _ = heap.allocate(bytes: 2400 - 16)
   expect heap.old_objects == 8895 and heap.has_pending_frees()
 }
+
+test "an object that's charged more than the capacity is refused before anything is freed" {
+  var heap = Heap(Options { capacity_bytes: 1_048_576, free_steps: 10 })
+  head = heap.hold(chain(edit heap, 1000))
+  heap.drain()
+  heap.release(head)
+  heap.collect()
+  expect heap.old_objects == 995
+
+  expect heap.allocate(bytes: 1_048_561) fails OutOfMemory { wanted_bytes: 1_048_584 }
+  expect heap.old_objects == 995 and heap.has_pending_frees()
+
+  // This one is charged exactly the capacity.
+  expect heap.allocate(bytes: 1_048_560) succeeds
+  expect heap.old_objects == 0 and not heap.has_pending_frees()
+}
