@@ -148,7 +148,14 @@ pub fn Heap.new(options: Options = Options {}) -> Heap uses Random.below {
 // Makes a young object whose links are empty and whose data is zeroed.
 pub inline fn Heap.allocate(edit self, links: Length = 0, bytes: Length = 0) -> Ref
     fails OutOfMemory {
+  spec is_too_large = 16 + links * 4 + bytes > (old @old_space).words() * 8
+
   claim if succeeds { @accepts(result) }
+
+  // What's charged more than the capacity is refused with nothing done. Anything else is only
+  // refused once there's nothing left to free.
+  claim if (old self).is_sound() and is_too_large { fails and identical(self, old self) }
+  claim if fails and not is_too_large { not @has_pending_frees() }
 
   // Whether or not it's refused, all that the program has is left as it was.
   claim if (old self).is_sound() { @is_sound() and @keeps_live_objects(old self) }
