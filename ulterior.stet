@@ -205,8 +205,16 @@ inline fn Heap.bump_nursery(edit self, shape: Shape) -> Address {
 fn Heap.allocate_slowly(edit self, shape: Shape) -> Address {
   claim if (old self).is_sound() and succeeds { @has_added(old self, result, shape) }
   claim if (old self).is_sound() and fails { @is_sound() and @keeps_live_objects(old self) }
+  claim if charge_of(shape) > @old_space.words() {
+    fails and identical(self, old self)
+  } else {
+    succeeds or not @has_pending_frees()
+  }
 
+  // No amount of freeing could make room for it.
   words = shape.charged_words()
+  if words > @old_space.words() { fail OutOfMemory { wanted_bytes: words * word_bytes } }
+
   end = Int(@nursery_next) + words
   if words > max_small_words or end > @nursery_limit { return @allocate_in_place(shape) }
 
@@ -222,6 +230,7 @@ fn Heap.allocate_slowly(edit self, shape: Shape) -> Address {
 fn Heap.allocate_in_place(edit self, shape: Shape) -> Address {
   claim if (old self).is_sound() and succeeds { @has_added(old self, result, shape) }
   claim if (old self).is_sound() and fails { @is_sound() and @keeps_live_objects(old self) }
+  claim if fails { not @has_pending_frees() }
 
   span = @make_room(shape)
   spec carved = self

@@ -89,6 +89,7 @@ pub fn Heap.new(options: Options = Options {}) -> Heap {
 pub fn Heap.allocate(edit self, links: Length = 0, bytes: Length = 0) -> Ref fails OutOfMemory {
   shape = Shape { links: u32(links), bytes: u32(bytes) }
   words = shape.words()
+  if words > @old_space.words() { fail OutOfMemory { wanted_bytes: words * word_bytes } }
   address = @allocate_in_nursery(words) else { @allocate_in_place(words) }
   layout.set_shape(edit @memory, address, shape)
   @ref_to(address)
