@@ -1,0 +1,95 @@
+// Rule 4 for the longest pause: it's about the same in a large heap as in a small one.
+//
+// A busy machine lengthens other pauses in each run, but the heap does the same work every time.
+// So a run is repeated, and each of its pauses is judged by the least time that it ever took.
+
+import ulterior { Heap, Options, Root }
+
+// A passing test stops early, usually after two or three.
+const most_runs = 6
+
+const most_ratio = 4
+
+// A few pauses wait for small pages, in any heap.
+const page_wait = 50us
+
+data LongerPause { what: Text, at: Int, small: Duration, large: Duration }
+
+// Repeats a run until none of its pauses is over the limit. Returns the longest, and its position.
+fn longest_pause<E>(limit: Duration, run: fn() -> List<Duration> fails E) -> (Duration, Int) {
+  var least = run()
+  for _ in 1..most_runs {
+    if least.all(time => time <= limit) { break }
+    for at, time in run() { least[at] = min(least[at], time) }
+  }
+
+  at = least.find_max_by(time => time) else panic("a run has pauses")
+  (least[at], at)
+}
+
+fn compare<E>(what: Str, few: Int, many: Int, run: fn(Int) -> List<Duration> fails E) {
+  (small, _) = longest_pause(page_wait, () => run(few))
+  limit = (small + page_wait) * most_ratio
+  (large, at) = longest_pause(limit, () => run(many))
+  Console.print("{what}: {small} with {few}, {large} with {many}")
+  if large > limit { fail LongerPause { what, at, small, large } }
+}
+
+fn time_pause(edit heap: Heap) -> Duration {
+  start = Clock.monotonic()
+  heap.collect()
+  Clock.monotonic() - start
+}
+
+// This heap already has its huge pages, since waiting for one is an exception to the rule.
+fn grown_heap(capacity_bytes: Size, used_bytes: Int) -> Heap {
+  var heap = Heap(Options { capacity_bytes })
+  _ = heap.allocate(bytes: used_bytes + (1 << 20))
+  heap.collect()
+  heap
+}
+
+// An object with this much data, which this many roots hold, and this many links of a held object.
+data Item { bytes: Int = 8, roots: Int = 0, links: Int = 0 }
+
+fn Item.root_count(self) -> Int { @roots + Int(@links > 0) }
+
+fn Item.add_to(self, edit heap: Heap, edit roots: List<Root>) {
+  object = heap.allocate(bytes: @bytes)
+  for _ in 0..@roots { roots.push(heap.hold(object)) }
+  if @links == 0 { return }
+
+  owner = heap.allocate(links: @links)
+  for index in 0..@links { heap.set_link(owner, index, object) }
+  roots.push(heap.hold(owner))
+}
+
+fn Item.is_counted(self, heap: Heap, roots: [Root]) -> Bool {
+  held = heap.get(roots[0])
+  object = if @roots > 0 { held } else { heap.link(held, 0) else return false }
+  heap.count(object) == @links
+}
+
+// Adds one item before each pause, and then lets go of one before each.
+fn come_and_go(item: Item, capacity_bytes: Size, count: Int) -> List<Duration> {
+  var heap = grown_heap(capacity_bytes, count * (item.bytes + item.links * 4 + 32))
+  var roots = List<Root>(), times = List<Duration>()
+  for _ in 0..count {
+    item.add_to(edit heap, edit roots)
+    times.push(time_pause(edit heap))
+  }
+
+  for own in roots.chunks(item.root_count()) {
+    if not item.is_counted(heap, own) { panic("a count is exact, however large") }
+    for root in own { heap.release(root) }
+    times.push(time_pause(edit heap))
+  }
+
+  if heap.old_objects != 0 { panic("every item has been let go") }
+  times
+}
+
+fn main() {
+  compare("32 roots", 100_000, 2_200_000, count => come_and_go(Item { roots: 32 }, 1 << 30, count))
+  compare("1,024 links", 5000, 300_000, count => come_and_go(Item { links: 1024 }, 8 << 30, count))
+}
