@@ -3,6 +3,7 @@
 // A busy machine lengthens other pauses in each run, but the heap does the same work every time.
 // So a run is repeated, and each of its pauses is judged by the least time that it ever took.
 
+import random
 import ulterior { Heap, Options, Root }
 
 // A passing test stops early, usually after two or three.
@@ -70,7 +71,8 @@ fn Item.is_counted(self, heap: Heap, roots: [Root]) -> Bool {
   heap.count(object) == @links
 }
 
-// Adds one item before each pause, and then lets go of one before each.
+// Adds one item before each pause, and then lets go of one before each. Every other one goes first,
+// so that the holes come and go too.
 fn come_and_go(item: Item, capacity_bytes: Size, count: Int) -> List<Duration> {
   var heap = grown_heap(capacity_bytes, count * (item.bytes + item.links * 4 + 32))
   var roots = List<Root>(), times = List<Duration>()
@@ -79,10 +81,13 @@ fn come_and_go(item: Item, capacity_bytes: Size, count: Int) -> List<Duration> {
     times.push(time_pause(edit heap))
   }
 
-  for own in roots.chunks(item.root_count()) {
-    if not item.is_counted(heap, own) { panic("a count is exact, however large") }
-    for root in own { heap.release(root) }
-    times.push(time_pause(edit heap))
+  for first in 0..2 {
+    for index in first..count by 2 {
+      own = roots[index * item.root_count()..][..item.root_count()]
+      if not item.is_counted(heap, own) { panic("a count is exact, however large") }
+      for root in own { heap.release(root) }
+      times.push(time_pause(edit heap))
+    }
   }
 
   if heap.old_objects != 0 { panic("every item has been let go") }
@@ -92,4 +97,21 @@ fn come_and_go(item: Item, capacity_bytes: Size, count: Int) -> List<Duration> {
 fn main() {
   compare("32 roots", 100_000, 2_200_000, count => come_and_go(Item { roots: 32 }, 1 << 30, count))
   compare("1,024 links", 5000, 300_000, count => come_and_go(Item { links: 1024 }, 8 << 30, count))
+
+  // Whatever else a heap keeps for an object has to grow as smoothly. Each of these lengths is
+  // drawn from below and from above the point where the heap treats it differently.
+  var rng = random.new(1)
+  for least_bytes in [0, 2048] {
+    for least_roots in [1, 32] {
+      for least_links in [0, 1024] {
+        item = Item {
+          bytes: least_bytes + rng.below(250),
+          roots: least_roots + rng.below(15),
+          links: least_links + rng.below(8),
+        }
+
+        compare("{item}", 3000, 150_000, count => come_and_go(item, 2 << 30, count))
+      }
+    }
+  }
 }
