@@ -2,7 +2,6 @@
 
 ## Open questions
 - **Should a heap with only small holes keep a nursery?** It has none, even if it's half empty, since no hole under 2 KiB is counted as room for survivors. Brief objects then cost about 40 times as much, and every `collect_if_due` after an allocation collects. The alternative is to reserve room by the sizes that the nursery really holds, which would add work to each allocation.
-- **Are the rare long pauses acceptable?** They're listed under the other rules. Growing the table of large counts took 17 ms with a million entries, and grows with it. The alternative is a table that grows a little in each pause.
 - **Is refusing another heap's Refs worth a grant?** Two new heaps are alike in every way, so only a random id can tell them apart. Here each draws one, and so a program that adds or upgrades the package has to grant it `may use Random`. The alternative is an id that the caller passes, which protects nobody who leaves it out.
 - **Who starts a collection?** The spec doesn't say. Here the program does, at points that it chooses, such as between requests. Allocating never moves an object, so the program needn't root its temporaries.
 - **Does a link from an object to itself count?** The spec says "links from other old objects", so it doesn't. Nor does a root.
@@ -25,6 +24,7 @@
 - Room for everything in the nursery is reserved in the old space, where the last 2 KiB of each hole isn't relied on. So a heap that's nearly full, or has only small holes, has a smaller nursery or none, and may refuse an allocation that would fit after a collection.
 - An allocation that doesn't fit does pending freeing until it does, with no budget, before it's refused. But an object that's charged more than `capacity_bytes` is refused at once, and frees nothing.
 - When no other room is left, an object of 512 KiB or more is tried in each hole of about its size before it's refused.
-- Four things are rare exceptions to rule 4. A pause may wait for a new huge page, or grow the list of objects that are waiting to be freed. One pause in a heap's life copies its nursery and its first 256 KiB into huge pages. And one may grow the table of large counts, which has at most an entry for every 512 links and every 16 roots.
+- Three things are rare exceptions to rule 4. A pause may wait for a new huge page, or grow the list of objects that are waiting to be freed. One pause in a heap's life copies its nursery and its first 256 KiB into huge pages.
 - That list takes 8 bytes for each object in it, outside `capacity_bytes`. Dropping a long chain can put an object in it for each node.
+- The table of large counts is outside `capacity_bytes` too. It has at most an entry for every 512 links and every 16 roots, and keeps the room that it has used.
 - Freed memory is reused, but only goes back to the system when the heap is dropped.

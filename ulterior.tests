@@ -30,7 +30,7 @@ test "the table of large counts has at most an entry for every 512 links and eve
     while held.size > roots { heap.release(held.remove(0)) }
     heap.drain()
     expect heap.count(heap.get(popular)) == links
-    expect heap.counts.batches.size <= min(1, links / 512) + min(1, (roots + 1) / 16)
-    if links >= 1024 { expect heap.counts.batches.size == 2 }
+    expect heap.counts.batches.count() <= min(1, links / 512) + min(1, (roots + 1) / 16)
+    if links >= 1024 { expect heap.counts.batches.count() == 2 }
   }
 }

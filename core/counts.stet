@@ -4,6 +4,7 @@
 // half of it is moved to a table, and it's moved back when the field runs out. So even an object
 // that everything links to is only looked up once in hundreds of changes.
 
+import ./batches { Batches }
 import ./layout { Address }
 import ./memory { Memory }
 
@@ -19,13 +20,15 @@ pub const roots = Field.roots
 // The object has batches in the table. With this bit, a status is only zero if nothing holds it.
 const spilled_bit: u16 = 0x8000
 
-// For an object and a field's mask, how many batches have been moved out.
-pub type Counts { pub readonly batches: Map<(Address, u16), Int> = Map() }
-  claim every _, moved in @batches { moved > 0 }
-  claim every key, _ in @batches { key.1 == links.mask or key.1 == roots.mask }
+pub type Counts { pub readonly batches: Batches = Batches.new() }
+  claim every key: (Address, u16) {
+    if @batches.at(key) is some(moved) {
+      moved > 0 and (key.1 == links.mask or key.1 == roots.mask)
+    }
+  }
 
 pub fn Counts.new() -> Counts {
-  claim result.batches.size == 0
+  claim every key: (Address, u16) { not result.batches.has(key) }
 
   Counts {}
 }
@@ -79,21 +82,23 @@ fn Counts.spill(edit self, object: Address, field: Field, status: u16) -> u16 {
     result == status % spilled_bit - field.batch + spilled_bit
   }
 
-  claim @batches.get((object, field.mask)) == ((old @batches).get((object, field.mask)) else 0) + 1
+  claim @batches.at((object, field.mask)) == ((old @batches).at((object, field.mask)) else 0) + 1
   claim every key: (Address, u16) {
-    key == (object, field.mask) or @batches.get(key) == (old @batches).get(key)
+    key == (object, field.mask) or @batches.at(key) == (old @batches).at(key)
   }
 
-  @batches.get_or_insert((object, field.mask), 0) += 1
+  moved = @batches.get((object, field.mask)) else 0
+  @batches.put((object, field.mask), moved + 1)
   (status - field.batch) | spilled_bit
 }
 
 fn Counts.refill(edit self, object: Address, field: Field, status: u16) -> u16 {
-  edit left = @batches.get((object, field.mask)) else panic("only what was counted is let go")
-  left -= 1
-  if left == 0 { _ = @batches.swap_remove((object, field.mask)) }
+  key = (object, field.mask)
+  moved = @batches.get(key) else panic("only what was counted is let go")
+  if moved > 1 { @batches.put(key, moved - 1) } else { @batches.remove(key) }
 
-  is_spilled = @batches.has((object, links.mask)) or @batches.has((object, roots.mask))
+  is_spilled =
+    @batches.get((object, links.mask)) is not none or @batches.get((object, roots.mask)) is not none
   (if is_spilled { status } else { status & ~spilled_bit }) + field.batch
 }
 
@@ -103,7 +108,7 @@ pub fn Counts.forget(edit self, memory: Memory, object: Address) {
   claim @keeps_others(old self, object)
 
   if (layout.status_of(memory, object) & spilled_bit) == 0 { return }
-  for field in [links, roots] { _ = @batches.swap_remove((object, field.mask)) }
+  for field in [links, roots] { @batches.remove((object, field.mask)) }
 }
 
 pub fn Counts.of(self, memory: Memory, object: Address, field: Field) -> Int {
@@ -139,8 +144,8 @@ pub spec fn Counts.holders(self, memory: Memory, object: Address) -> Holders? {
 pub spec fn Counts.holders_by(self, status: Int, object: Address) -> Holders? {
   if (status >= 1 << 15) != @has_entry(object) { return none }
   Holders {
-    links: status % 1024 + (@batches.get((object, links.mask)) else 0) * 512,
-    roots: status / 1024 % 32 + (@batches.get((object, roots.mask)) else 0) * 16,
+    links: status % 1024 + (@batches.at((object, links.mask)) else 0) * 512,
+    roots: status / 1024 % 32 + (@batches.at((object, roots.mask)) else 0) * 16,
   }
 }
 
@@ -151,7 +156,7 @@ pub spec fn Counts.has_entry(self, object: Address) -> Bool {
 pub spec fn Counts.keeps_others(self, before: Counts, object: Address) -> Bool {
   every key: (Address, u16) {
     if key != (object, links.mask) and key != (object, roots.mask) {
-      @batches.get(key) == before.batches.get(key)
+      @batches.at(key) == before.batches.at(key)
     }
   }
 }

@@ -23,5 +23,5 @@ test "counts go up and down in runs as plain numbers would" (runs: List<(Bool, B
     }
   }
 
-  expect counts.batches.size == 0 and layout.status_of(memory, 1) == 0
+  expect counts.batches.count() == 0 and layout.status_of(memory, 1) == 0
 }

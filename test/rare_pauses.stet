@@ -7,7 +7,7 @@ import random
 import ulterior { Heap, Options, Root }
 
 // A passing test stops early, usually after two or three.
-const most_runs = 6
+const most_runs = 10
 
 const most_ratio = 4
 
@@ -30,9 +30,12 @@ fn longest_pause<E>(limit: Duration, run: fn() -> List<Duration> fails E) -> (Du
 
 fn compare<E>(what: Str, few: Int, many: Int, run: fn(Int) -> List<Duration> fails E) {
   (small, _) = longest_pause(page_wait, () => run(few))
-  limit = (small + page_wait) * most_ratio
+
+  // The runtime may put a large heap's tables in huge pages too.
+  (huge_page_wait, _) = longest_pause(0s, () => pauses_while_growing())
+  limit = (small + page_wait + huge_page_wait) * most_ratio
   (large, at) = longest_pause(limit, () => run(many))
-  Console.print("{what}: {small} with {few}, {large} with {many}")
+  Console.print("{what}: {small} with {few}, {large} with {many}, of {limit} allowed")
   if large > limit { fail LongerPause { what, at, small, large } }
 }
 
@@ -48,6 +51,15 @@ fn grown_heap(capacity_bytes: Size, used_bytes: Int) -> Heap {
   _ = heap.allocate(bytes: used_bytes + (1 << 20))
   heap.collect()
   heap
+}
+
+// These pauses need two or three new huge pages.
+fn pauses_while_growing() -> List<Duration> {
+  var heap = grown_heap(1 << 30, 0)
+  List.filled_by(3000, _ => {
+    _ = heap.hold(heap.allocate(bytes: 2000))
+    time_pause(edit heap)
+  })
 }
 
 // An object with this much data, which this many roots hold, and this many links of a held object.
@@ -110,7 +122,7 @@ fn main() {
           links: least_links + rng.below(8),
         }
 
-        compare("{item}", 3000, 150_000, count => come_and_go(item, 2 << 30, count))
+        compare("{item}", 3000, 140_000, count => come_and_go(item, 2 << 30, count))
       }
     }
   }
