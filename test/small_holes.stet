@@ -1,0 +1,152 @@
+// A heap that was once full and is now half empty, with no hole over 2 KiB. Its brief objects have
+// to be about as cheap as those of a heap with as much live data that never filled.
+//
+// The two heaps take turns and their medians are compared, so a slow or busy machine affects both.
+
+import ulterior { Heap, Options, OutOfMemory, Ref, Root }
+
+const turns = 200
+const requests_per_turn = 1000
+
+const most_collections_ratio = 2
+const most_time_ratio = 3
+
+data Cost { collections: Int, median_turn: Duration }
+data Costlier { what: Text, usual: Cost, found: Cost }
+
+// A table of records, each of which starts with its index.
+type Cache { heap: Heap, table: Root, records: Int = 0 }
+
+fn Cache.new(capacity_bytes: Size, record_bytes: Int) -> Cache {
+  var heap = Heap(Options { capacity_bytes })
+  table = heap.hold(heap.allocate(links: capacity_bytes / (record_bytes + 16)))
+  Cache { heap, table }
+}
+
+fn numbered(edit heap: Heap, number: Int, links: Int, bytes: Int) -> Ref {
+  object = heap.allocate(links, bytes)
+  heap.bytes(object).store_le64(0, u64(number))
+  object
+}
+
+fn number_of(heap: Heap, object: Ref) -> Int { Int(heap.bytes(object).load_le64(0)) }
+
+fn Cache.put(edit self, index: Int, bytes: Int) {
+  record = numbered(edit @heap, index, 0, bytes)
+  @heap.set_link(@heap.get(@table), index, record)
+  @heap.collect_if_due()
+  @records = index + 1
+}
+
+fn Cache.half_empty(capacity_bytes: Size, record_bytes: Int) -> Cache {
+  var cache = Cache(capacity_bytes, record_bytes)
+  loop {
+    cache.put(cache.records, record_bytes) catch OutOfMemory(_) { break }
+  }
+
+  for index in 0..cache.records by 2 {
+    cache.heap.set_link(cache.heap.get(cache.table), index, none)
+    cache.heap.collect_if_due()
+  }
+
+  cache.heap.drain()
+  cache
+}
+
+fn Cache.never_filled(capacity_bytes: Size, record_bytes: Int, records: Int) -> Cache {
+  var cache = Cache(capacity_bytes, record_bytes)
+  for index in 1..records by 2 { cache.put(index, record_bytes) }
+  cache.heap.drain()
+  cache
+}
+
+// Each request makes an object with two links for each of these lengths of data.
+fn Cache.time_turn(edit self, lengths: [Int]) -> Duration {
+  start = Clock.monotonic()
+  for _ in 0..requests_per_turn {
+    for bytes in lengths { _ = @heap.allocate(2, bytes) }
+    @heap.collect_if_due()
+  }
+
+  Clock.monotonic() - start
+}
+
+fn Cache.cost(self, collections_before: Int, times: [Duration]) -> Cost {
+  Cost {
+    collections: @heap.collections - collections_before,
+    median_turn: times.sorted()[times.size / 2],
+  }
+}
+
+fn compare(what: Str, edit roomy: Cache, edit scattered: Cache, lengths: [Int]) -> ignorable Cost {
+  (usual_before, before) = (roomy.heap.collections, scattered.heap.collections)
+  var usual_times = List<Duration>(), times = List<Duration>()
+  for _ in 0..turns {
+    usual_times.push(roomy.time_turn(lengths))
+    times.push(scattered.time_turn(lengths))
+  }
+
+  (usual, found) = (roomy.cost(usual_before, usual_times), scattered.cost(before, times))
+  Console.print("{what}: {found}, against {usual}")
+  if found.collections > usual.collections * most_collections_ratio
+      or found.median_turn > usual.median_turn * most_time_ratio {
+    fail Costlier { what, usual, found }
+  }
+
+  found
+}
+
+// A held list, with its newest object first.
+type Chain { head: Root, length: Int = 0 }
+
+fn Chain.add(edit self, edit heap: Heap) {
+  object = numbered(edit heap, @length, 1, 8 + @length % 900)
+  heap.set_link(object, 0, heap.link(heap.get(@head), 0))
+  heap.set_link(heap.get(@head), 0, object)
+  @length += 1
+}
+
+fn Cache.check_intact(self, chain: Chain) {
+  var object = @heap.get(chain.head)
+  for number in reverse 0..chain.length {
+    object = @heap.link(object, 0) else panic("the list is whole")
+    if number_of(@heap, object) != number or @heap.bytes(object).size != 8 + number % 900 {
+      panic("the list's objects are as they were made")
+    }
+  }
+
+  for index in 1..@records by 2 {
+    record = @heap.link(@heap.get(@table), index) else panic("every odd record is there")
+    if number_of(@heap, record) != index { panic("the records are as they were made") }
+  }
+}
+
+fn Cache.fill_with_survivors(edit self) {
+  var chain = Chain { head: @heap.hold(@heap.allocate(links: 1)) }
+  for _ in 0..100_000 {
+    chain.add(edit @heap)
+    @heap.collect_if_due()
+  }
+
+  @heap.drain()
+  @check_intact(chain)
+  loop {
+    chain.add(edit @heap) catch OutOfMemory(_) { break }
+  }
+
+  @heap.collect()
+  @check_intact(chain)
+  Console.print("the list was refused at {chain.length} objects")
+}
+
+fn serve_in_default_heap() {
+  var scattered = Cache.half_empty(256 << 20, 1000)
+  var roomy = Cache.never_filled(256 << 20, 1000, scattered.records)
+  cost = compare("objects of 8 bytes", edit roomy, edit scattered, [8; 40])
+  if cost.collections > 650 { panic("they take at most 650 collections") }
+
+  compare("5 to 200 bytes", edit roomy, edit scattered, List.filled_by(40, at => 5 * (at + 1)))
+  scattered.fill_with_survivors()
+}
+
+fn main() { serve_in_default_heap() }
