@@ -3,10 +3,10 @@
 //
 // The two heaps take turns and their medians are compared, so a slow or busy machine affects both.
 
+import random { Rng }
 import ulterior { Heap, Options, OutOfMemory, Ref, Root }
 
 const turns = 200
-const requests_per_turn = 1000
 
 const most_collections_ratio = 2
 const most_time_ratio = 3
@@ -53,6 +53,15 @@ fn Cache.half_empty(capacity_bytes: Size, record_bytes: Int) -> Cache {
   cache
 }
 
+// Records take less than they're charged, so small ones leave much of a full heap untouched.
+fn Cache.use_up_tail(edit self) {
+  loop {
+    _ = @heap.hold(@heap.allocate(bytes: 2100) catch OutOfMemory(_) { break })
+  }
+
+  @heap.drain()
+}
+
 fn Cache.never_filled(capacity_bytes: Size, record_bytes: Int, records: Int) -> Cache {
   var cache = Cache(capacity_bytes, record_bytes)
   for index in 1..records by 2 { cache.put(index, record_bytes) }
@@ -60,11 +69,13 @@ fn Cache.never_filled(capacity_bytes: Size, record_bytes: Int, records: Int) -> 
   cache
 }
 
-// Each request makes an object with two links for each of these lengths of data.
-fn Cache.time_turn(edit self, lengths: [Int]) -> Duration {
+// The requests of one turn. Each makes an object with two links for each of these lengths of data.
+data Load { lengths: List<Int>, requests: Int = 1000 }
+
+fn Cache.time_turn(edit self, load: Load) -> Duration {
   start = Clock.monotonic()
-  for _ in 0..requests_per_turn {
-    for bytes in lengths { _ = @heap.allocate(2, bytes) }
+  for _ in 0..load.requests {
+    for bytes in load.lengths { _ = @heap.allocate(2, bytes) }
     @heap.collect_if_due()
   }
 
@@ -78,12 +89,12 @@ fn Cache.cost(self, collections_before: Int, times: [Duration]) -> Cost {
   }
 }
 
-fn compare(what: Str, edit roomy: Cache, edit scattered: Cache, lengths: [Int]) -> ignorable Cost {
+fn compare(what: Str, edit roomy: Cache, edit scattered: Cache, load: Load) -> ignorable Cost {
   (usual_before, before) = (roomy.heap.collections, scattered.heap.collections)
   var usual_times = List<Duration>(), times = List<Duration>()
   for _ in 0..turns {
-    usual_times.push(roomy.time_turn(lengths))
-    times.push(scattered.time_turn(lengths))
+    usual_times.push(roomy.time_turn(load))
+    times.push(scattered.time_turn(load))
   }
 
   (usual, found) = (roomy.cost(usual_before, usual_times), scattered.cost(before, times))
@@ -142,11 +153,39 @@ fn Cache.fill_with_survivors(edit self) {
 fn serve_in_default_heap() {
   var scattered = Cache.half_empty(256 << 20, 1000)
   var roomy = Cache.never_filled(256 << 20, 1000, scattered.records)
-  cost = compare("objects of 8 bytes", edit roomy, edit scattered, [8; 40])
+  cost =
+    compare("objects of 8 bytes", edit roomy, edit scattered, Load { lengths: List.filled(40, 8) })
   if cost.collections > 650 { panic("they take at most 650 collections") }
 
-  compare("5 to 200 bytes", edit roomy, edit scattered, List.filled_by(40, at => 5 * (at + 1)))
+  mixed = Load { lengths: List.filled_by(40, at => 5 * (at + 1)) }
+  compare("5 to 200 bytes", edit roomy, edit scattered, mixed)
   scattered.fill_with_survivors()
 }
 
-fn main() { serve_in_default_heap() }
+// The holes have plenty of room for any object that's no larger than a record.
+fn serve_among_holes(record_bytes: Int, edit rng: Rng) {
+  var scattered = Cache.half_empty(16 << 20, record_bytes)
+  var roomy = Cache.never_filled(16 << 20, record_bytes, scattered.records)
+  scattered.use_up_tail()
+  most = record_bytes - 8
+  for (what, lengths) in [
+    ("the smallest", List.filled(40, 0)),
+    ("mixed", List.filled_by(40, _ => rng.below(most + 1))),
+    ("just fitting", List.filled(40, most)),
+  ] {
+    load = Load { lengths, requests: 200 }
+    compare("{what}, in holes of {record_bytes}", edit roomy, edit scattered, load)
+  }
+}
+
+fn main() {
+  serve_in_default_heap()
+
+  // Some sizes from each doubling, up to 2 KiB.
+  var rng = random.new(1)
+  for bits in 4..11 {
+    for _ in 0..2 {
+      serve_among_holes((1 << bits) + rng.below((1 << bits) - 7), edit rng)
+    }
+  }
+}
