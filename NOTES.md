@@ -1,7 +1,6 @@
 # Notes
 
 ## Open questions
-- **Should a heap with only small holes keep a nursery?** It has none, even if it's half empty, since no hole under 2 KiB is counted as room for survivors. Brief objects then cost about 40 times as much, and every `collect_if_due` after an allocation collects. The alternative is to reserve room by the sizes that the nursery really holds, which would add work to each allocation.
 - **Is refusing another heap's Refs worth a grant?** Two new heaps are alike in every way, so only a random id can tell them apart. Here each draws one, and so a program that adds or upgrades the package has to grant it `may use Random`. The alternative is an id that the caller passes, which protects nobody who leaves it out.
 - **Who starts a collection?** The spec doesn't say. Here the program does, at points that it chooses, such as between requests. Allocating never moves an object, so the program needn't root its temporaries.
 - **Does a link from an object to itself count?** The spec says "links from other old objects", so it doesn't. Nor does a root.
@@ -21,7 +20,10 @@
 - An object becomes old by surviving one collection.
 - An object of over 2 KiB, or one that finds the nursery full, starts in the old space. It's young and uncounted like any other, but isn't copied if it survives.
 - A young object survives if any old object links to it, even one that has just become garbage. If nothing else holds it, it's then freed with that object.
-- Room for everything in the nursery is reserved in the old space, where the last 2 KiB of each hole isn't relied on. So a heap that's nearly full, or has only small holes, has a smaller nursery or none, and may refuse an allocation that would fit after a collection.
+- Room for everything in the nursery is reserved in the old space, and the nursery is no larger than that room. It's the greater of two amounts: all but the last 2 KiB of each hole, or half of all the holes that the nursery's largest object fits in, if those add up to 16 KiB. So holes of any size give a full nursery to objects that fit in them, once they add up to twice `nursery_bytes`.
+- A heap that's nearly full has a smaller nursery or none. Any heap may refuse an allocation that would fit after a collection, if it needs the reserved room.
+- An object that's larger than the nursery's others may shrink it until the next collection. It starts in the old space instead if the nursery already holds more than would be left, or if such objects are rare and large holes can take them.
+- A collection is also due once the objects that started in the old space are charged three quarters of what's left in holes of over 2 KiB, since small holes may be no use to the next one.
 - An allocation that doesn't fit does pending freeing until it does, with no budget, before it's refused. But an object that's charged more than `capacity_bytes` is refused at once, and frees nothing.
 - When no other room is left, an object of 512 KiB or more is tried in each hole of about its size before it's refused.
 - Three things are rare exceptions to rule 4. A pause may wait for a new huge page, or grow the list of objects that are waiting to be freed. One pause in a heap's life copies its nursery and its first 256 KiB into huge pages.

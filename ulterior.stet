@@ -20,8 +20,9 @@ part proofs/increasing_steps
 part proofs/decreasing_steps
 part proofs/tracing_steps
 
+import hint
 import ./core/counts { Counts, Field, Holders }
-import ./core/free_space { FreeSpace, Span, max_small_words }
+import ./core/free_space { FreeSpace, SmallWords, Span, max_small_words }
 import ./core/layout {
   Address, Body, Link, Shape, charge_of, null, offset, place_of, word_bytes, words_of,
 }
@@ -174,11 +175,12 @@ pub inline fn Heap.allocate(edit self, links: Length = 0, bytes: Length = 0) -> 
   shape = Shape { links: u32(links), bytes: u32(bytes) }
   words = shape.charged_words()
   end = Int(@nursery_next) + words
-  address = if words <= max_small_words and end <= @zeroed_end {
+  address = if end <= @zeroed_end and @suits_nursery(shape) {
     // By the time that the next piece is zeroed, this has brought it into the cache.
     @memory.bytes.prefetch((end + zeroing_words) * word_bytes)
     @bump_nursery(shape)
   } else {
+    hint.cold_path()
     @allocate_slowly(shape)
   }
 
@@ -189,9 +191,17 @@ pub inline fn Heap.allocate(edit self, links: Length = 0, bytes: Length = 0) -> 
   @ref_to(address)
 }
 
+// Whether the room that's reserved for survivors would do for an object of this shape. No object
+// takes more than it's charged, so the first test usually settles it.
+inline fn Heap.suits_nursery(self, shape: Shape) -> Bool {
+  largest = @free_space.largest_assured()
+  words = shape.charged_words()
+  words <= largest or words <= max_small_words and shape.stored_words() <= largest
+}
+
 inline fn Heap.bump_nursery(edit self, shape: Shape) -> Address {
   spec is_fair = (old self).is_sound()
-    and charge_of(shape) <= max_small_words
+    and words_of(shape) <= (old @free_space).largest_assured()
     and old @nursery_next + charge_of(shape) <= old @zeroed_end
 
   claim if is_fair { @has_added(old self, result, shape) }
@@ -218,14 +228,58 @@ fn Heap.allocate_slowly(edit self, shape: Shape) -> Address {
   end = Int(@nursery_next) + words
   if words > max_small_words or end > @nursery_limit { return @allocate_in_place(shape) }
 
+  if not @suits_nursery(shape) {
+    if not @should_admit(shape) { return @allocate_in_place(shape) }
+    @set_largest_in_nursery(shape.stored_words())
+  }
+
+  spec unzeroed = self
   zeroed_end = min(u32(end) + zeroing_words, @nursery_limit)
   layout.clear(edit @memory, @zeroed_end, zeroed_end)
   @zeroed_end = zeroed_end
-  proof if (old self).is_sound() { @after_zeroing(old self) }
+  proof if (old self).is_sound() { @after_zeroing(unzeroed) }
   @bump_nursery(shape)
 }
 
-// An object that's too large to copy, or that finds the nursery full, starts in the old space. It's
+// Whether the nursery should take an object that's larger than its others. From then on it could
+// only rely on the holes that this one fits in.
+fn Heap.should_admit(self, shape: Shape) -> Bool {
+  used = @nursery_used().words()
+  room = @free_space.assured_for(shape.stored_words())
+  if room < used + shape.charged_words() { return false }
+  if room >= @nursery_limit - nursery_start { return true }
+
+  // It would shrink the nursery, which a rare one isn't worth while large holes can take it.
+  is_rare = @young_in_place.size * max_small_words <= used
+  charged = @charged_in_place + shape.charged_words()
+  not is_rare or charged * 4 > @free_space.assured_in_large_chunks()
+}
+
+// Sets the size, in stored words, of the largest object that the nursery takes.
+fn Heap.set_largest_in_nursery(edit self, largest: SmallWords) {
+  spec used = old @nursery_next - nursery_start
+  spec room = (old @free_space).assured_for(largest)
+  spec is_fair = (old self).may_free()
+    and (used == 0 or (old @free_space).largest_assured() <= largest and used <= room)
+
+  claim @free_space.largest_assured() == largest
+  claim @nursery_limit == min(@old_space.start, nursery_start + min(room, @uncharged()))
+  claim @has_right_limit()
+  claim if is_fair { @may_free() }
+
+  @free_space.set_largest_assured(largest)
+  proof if is_fair { @after_changing_largest(old self) }
+  @update_nursery_limit()
+}
+
+// An empty nursery takes every small object if large holes have room for all of it. Otherwise it
+// starts with the smallest, which any hole fits, and admits larger ones as they come.
+fn Heap.starting_largest(self) -> SmallWords {
+  is_roomy = @free_space.assured_in_large_chunks() >= @old_space.start - nursery_start
+  if is_roomy { max_small_words } else { 2 }
+}
+
+// An object that's too large to copy, or that the nursery can't take, starts in the old space. It's
 // as young as any other, but if it survives, it stays where it is.
 fn Heap.allocate_in_place(edit self, shape: Shape) -> Address {
   claim if (old self).is_sound() and succeeds { @has_added(old self, result, shape) }

@@ -2,12 +2,15 @@
 
 part of free_space
 
+const no_span = Span { start: null, end: null }
+
 // The free chunks, by the word that each starts at. One that was binned later has a higher turn.
 spec data Chunks { sizes: List<Int>, turns: List<Int>, next_turn: Int }
 
 spec fn no_chunks() -> Chunks {
   claim result.has_every_word() and result.assured_words() == 0
   claim every start: Int { result.size_at(start) == 0 }
+  claim every least: SmallWords { result.fitting_words(least) == 0 }
 
   zeros = range_list(0, 1 << 32).map(_ => 0)
   Chunks { sizes: zeros, turns: zeros, next_turn: 0 }
@@ -36,6 +39,18 @@ spec fn Chunks.assured_words(self) -> Int {
 
 spec fn sure_part(words: Int) -> Int { max(0, words - 255) }
 
+spec fn Chunks.fitting_words(self, least: SmallWords) -> Int {
+  opaque
+
+  claim result >= 0
+
+  @sizes.sum(words => fitting_part(words, least))
+}
+
+spec fn fitting_part(words: Int, least: Int) -> Int {
+  if words >= least { words } else { 0 }
+}
+
 // Adds a chunk, or with a size of zero, removes one.
 spec fn Chunks.with_size(self, start: Address, words: Int) -> Chunks {
   opaque
@@ -44,6 +59,12 @@ spec fn Chunks.with_size(self, start: Address, words: Int) -> Chunks {
     result.has_every_word()
       and result.next_turn == @next_turn + 1
       and result.assured_words() == @assured_words() - sure_part(@size_at(start)) + sure_part(words)
+      and (every least: SmallWords {
+        result.fitting_words(least)
+          == @fitting_words(least)
+            - fitting_part(@size_at(start), least)
+            + fitting_part(words, least)
+      })
       and (every at: Int {
         result.size_at(at) == if at == start { words } else { @size_at(at) }
       })
@@ -92,11 +113,48 @@ pub spec fn FreeSpace.differs_by(self, other: FreeSpace, span: Span) -> Bool {
 
 // What `assured_words` would be if a span were given back, and merged with what follows it.
 pub spec fn FreeSpace.assured_with(self, span: Span) -> Int {
-  following = if span.end == @tail.start { @tail.words() } else { @chunks.size_at(span.end) }
+  fitting = @fitting_with(span)
+  max(@sure_with(span), if fitting >= least_relied_on_words { fitting / 2 } else { 0 })
+}
+
+// Its two measures: what large chunks are sure to hold, and all of the chunks that fit.
+spec fn FreeSpace.sure_with(self, span: Span) -> Int {
+  following = @words_after(span)
   @assured_in_bins
     + sure_part(@tail.words())
     - sure_part(following)
     + sure_part(span.words() + following)
+}
+
+spec fn FreeSpace.fitting_with(self, span: Span) -> Int {
+  following = @words_after(span)
+  @tally.words
+    + fitting_part(@tail.words(), @tally.least)
+    - fitting_part(following, @tally.least)
+    + fitting_part(span.words() + following, @tally.least)
+}
+
+spec fn FreeSpace.words_after(self, span: Span) -> Int {
+  if span.end == @tail.start { @tail.words() } else { @chunks.size_at(span.end) }
+}
+
+// Whether both measures are at least what they were, each time with a span given back.
+pub spec fn FreeSpace.has_as_much_room(
+  self,
+  span: Span,
+  before: FreeSpace,
+  span_before: Span,
+) -> Bool {
+  @sure_with(span) >= before.sure_with(span_before)
+    and @fitting_with(span) >= before.fitting_with(span_before)
+}
+
+// What's left of the promise of `assured_words`, partway through a run. An object may use up twice
+// its size of the chunks that fit, but within a run it uses only its own. That saving pays for the
+// end that a full run cut off, so the words of a long one count twice.
+pub spec fn FreeSpace.packable_with(self, run: Span) -> Int {
+  in_run = run.words() + max(0, run.words() - max_small_words)
+  max(@sure_with(run), (@fitting_with(no_span) + in_run) / 2)
 }
 
 // A chunk of one word is in no bin, so it isn't counted.
@@ -111,6 +169,7 @@ pub spec fn FreeSpace.is_sound(self, memory: Memory) -> Bool {
   0 < @tail.start <= @tail.end <= 1 << 31
     and @chunks.has_every_word()
     and @assured_in_bins == @chunks.assured_words()
+    and (every least: SmallWords { @tally.total_from(least) == @chunks.fitting_words(least) })
     and @chunks.are_apart(@tail.start)
     and @chunks.have_their_edges(memory)
     and @chunks.own_every_edge(memory)
@@ -245,7 +304,7 @@ spec fn FreeSpace.has_widened(
     and @has_lent(wider)
     and wider.start <= span.start
     and span.end <= wider.end
-    and @assured_with(wider) >= before.assured_with(span)
+    and @has_as_much_room(wider, before, span)
     and every word: Int {
       @is_taken(word, wider) == before.is_taken(word, span)
         and (not @is_taken(word, wider) or memory.has_same_word(memory_before, word))
@@ -289,7 +348,11 @@ proof fn next_leads_to(space: FreeSpace, memory: Memory, from: Int, to: Int) {
 
 proof fn assured_words_are_there(space: FreeSpace, memory: Memory) {
   claim if space.is_sound(memory) and space.has_no_room_for(max_small_words) {
-    space.assured_words() == 0
+    space.sure_with(no_span) == 0
+  }
+
+  claim if space.is_sound(memory) and space.has_no_room_for(space.largest_assured()) {
+    space.fitting_with(no_span) == 0
   }
 }
 

@@ -19,13 +19,20 @@ part free_chunks
 import ./bins { Bins }
 import ./layout { Address, null }
 import ./memory { Memory, free_edge, untagged }
+import ./tally { Tally }
 
-// The largest size, in words, that `assured_words` makes its promise for.
-pub const max_small_words = 256
+// The largest size, in words, that `assured_words` can make its promise for.
+pub const max_small_words = tally.most_words
+
+pub type SmallWords = tally.Least
 
 // Small objects are packed into runs of up to this many words. Longer runs would spread into
-// untouched memory while holes go unused.
-const run_words = 512
+// untouched memory while holes go unused. With shorter ones, the ends that are cut off could waste
+// more than `assured_words` allows for.
+const run_words = 3 * max_small_words
+
+// Only half of a small chunk can be relied on. That's not worth it when the last few are needed.
+const least_relied_on_words = 8 * max_small_words
 
 const least_binned_words = 2
 
@@ -44,6 +51,7 @@ pub type FreeSpace {
   bins: Bins,
   pub readonly tail: Span,
   assured_in_bins: Int = 0,
+  tally: Tally = Tally.new(),
   chunks: ProofOnly<Chunks> = proof_only(no_chunks()),
 }
 
@@ -60,9 +68,32 @@ pub fn FreeSpace.new(whole: Span) -> FreeSpace {
   FreeSpace { bins: Bins.new(bin_of(whole.words()) + 1), tail: whole }
 }
 
-// Small objects that add up to this many words are sure to fit, in any order, however scattered the
-// chunks are.
-pub fn FreeSpace.assured_words(self) -> Int { @assured_in_bins + assured_part(@tail) }
+// The size that `assured_words` makes its promise for. A lower one lets it rely on more chunks.
+pub fn FreeSpace.largest_assured(self) -> SmallWords { @tally.least }
+
+pub fn FreeSpace.set_largest_assured(edit self, largest: SmallWords) {
+  claim @largest_assured() == largest and @assured_words() == (old self).assured_for(largest)
+  claim every word: Int { @is_used(word) == (old self).is_used(word) }
+  claim every memory: Memory {
+    if (old self).is_sound(memory) { @is_sound(memory) }
+  }
+
+  @tally.set_least(largest)
+}
+
+// Objects that add up to this many words are sure to fit, in any order, however scattered the
+// chunks are, if none is over `largest_assured`.
+pub fn FreeSpace.assured_words(self) -> Int { @assured_for(@largest_assured()) }
+
+// What that would be for another size. Packing only leaves a gap where the next object is too long
+// for it, so the gaps take no more than the objects do, and half of each chunk that fits is enough.
+pub fn FreeSpace.assured_for(self, largest: SmallWords) -> Int {
+  fitting = @tally.words_from(largest) + if @tail.words() >= largest { @tail.words() } else { 0 }
+  max(@assured_in_large_chunks(), if fitting >= least_relied_on_words { fitting / 2 } else { 0 })
+}
+
+// Small objects of any size are sure to fill this much.
+pub fn FreeSpace.assured_in_large_chunks(self) -> Int { @assured_in_bins + assured_part(@tail) }
 
 // Takes from `least` to `most` words, out of about the smallest chunk that has `least`, or else out
 // of the tail. Returns none only if neither has that many, not counting chunks of one word.
@@ -79,7 +110,13 @@ pub fn FreeSpace.carve(edit self, edit memory: Memory, least: Int, most: Int) ->
     least <= span.words() <= most and @has_lent(span) and @differs_by(old self, span)
   }
 
-  claim if was_sound and result is some(span) { @assured_with(span) >= (old self).assured_words() }
+  claim if was_sound and result is some(span) { @has_as_much_room(span, old self, no_span) }
+
+  // Besides the span, only an end that it cuts off can stop counting as room.
+  claim if was_sound and result is some(span) {
+    cut_off = if span.words() == most { max_small_words - 1 } else { 0 }
+    @fitting_with(no_span) + span.words() + cut_off >= (old self).fitting_with(no_span)
+  }
 
   // It only refuses if nothing fits, and then nothing changes.
   claim if was_sound and result is none { (old self).has_no_room_for(least) }
@@ -116,14 +153,14 @@ pub inline fn FreeSpace.pack(
 ) -> Address? {
   spec is_fair = (old self).is_sound(old memory)
     and (old self).has_lent(old run)
-    and 1 <= words <= max_small_words
+    and 1 <= words <= (old self).largest_assured()
 
   // This is the promise of `assured_words`: an object fits in them, and uses up only its own size.
-  claim if is_fair and words <= (old self).assured_with(old run) { result is not none }
+  claim if is_fair and words <= (old self).packable_with(old run) { result is not none }
   claim if is_fair and result is not none {
     @is_sound(memory)
       and @has_lent(run)
-      and @assured_with(run) >= (old self).assured_with(old run) - words
+      and @packable_with(run) >= (old self).packable_with(old run) - words
   }
 
   // The object gets words that nothing had, and all that was in use outside the run is left alone.
@@ -160,7 +197,8 @@ pub fn FreeSpace.give_back(edit self, edit memory: Memory, span: Span) {
   // Exactly those words become free.
   claim if is_fair { (old self).differs_by(self, span) }
   claim if is_fair {
-    @assured_words() >= (old self).assured_with(span) >= (old self).assured_words()
+    @has_as_much_room(no_span, old self, span)
+      and (old self).has_as_much_room(span, old self, no_span)
   }
 
   claim @tail.end == old @tail.end and adds_no_marks(old memory, memory)
@@ -305,6 +343,7 @@ fn FreeSpace.insert(edit self, edit memory: Memory, chunk: Span) {
   memory.set_tag(chunk.start, free_edge)
   memory.set_tag(chunk.end - 1, free_edge)
   @assured_in_bins += assured_part(chunk)
+  @tally.change(chunk.words(), chunk.words())
   if chunk.words() < least_binned_words { return }
 
   bin = bin_of(chunk.words())
@@ -351,6 +390,7 @@ fn FreeSpace.remove(edit self, edit memory: Memory, chunk: Span) {
   memory.set_tag(chunk.start, untagged)
   memory.set_tag(chunk.end - 1, untagged)
   @assured_in_bins -= assured_part(chunk)
+  @tally.change(chunk.words(), -chunk.words())
   if chunk.words() < least_binned_words { return }
 
   next = memory.high(chunk.start)

@@ -49,7 +49,13 @@ test "spans never overlap, and one is refused only if no gap fits it" (seed: u32
 
     gaps = arena.gaps()
     expect gaps.all(gap => gap >= 0)
-    expect arena.space.assured_words() == gaps.sum(gap => max(0, gap - 255))
+    in_large = gaps.sum(gap => max(0, gap - 255))
+    expect arena.space.assured_in_large_chunks() == in_large
+
+    if rng.chance(0.1) { arena.space.set_largest_assured(rng.between(2, 256)) }
+    fitting = gaps.filter(gap => gap >= arena.space.largest_assured()).sum()
+    expect arena.space.assured_words()
+      == max(in_large, if fitting < 2048 { 0 } else { fitting / 2 })
   }
 
   while not arena.used.is_empty() { arena.give_back(rng.below(arena.used.size)) }
@@ -65,6 +71,25 @@ test "small objects fit in the assured words of a scattered space" (seed: u32) {
   while left >= 2 {
     words = min(left, max_small_words - rng.below(100))
     expect arena.carve(words, words) is not none
+    left -= words
+  }
+}
+
+test "objects can be packed into the assured words of small chunks, in any order" (seed: u32) {
+  var rng = random.new(seed), arena = Arena.new(12_000), run = no_span
+  largest = rng.between(8, 256)
+  spread = try rng.choice([1, largest, 1000])
+  while arena.carve(2, largest + rng.below(spread)) is not none { _ = arena.carve(1, 1) }
+  for index in reverse 0..arena.used.size {
+    if index % 2 == 0 { arena.give_back(index) }
+  }
+
+  arena.space.set_largest_assured(largest)
+  var left = arena.space.assured_words()
+  expect left >= 5000
+  while left > 0 {
+    words = min(left, try rng.choice([1, largest / 2 + 1, largest]))
+    expect arena.space.pack(edit arena.memory, edit run, words) is not none
     left -= words
   }
 }

@@ -22,10 +22,27 @@ proof fn Heap.after_zeroing(self, before: Heap) {
   prove @model.is_tagged_in(@memory)
 }
 
+proof fn Heap.after_changing_largest(self, before: Heap) {
+  spec used = @nursery_next - nursery_start
+
+  require before.may_free(), identical(self, Heap { ..before, free_space: @free_space })
+  require @free_space.is_sound(@memory), @free_space.tail == before.free_space.tail
+  require every word: Int { @free_space.is_used(word) == before.free_space.is_used(word) }
+  require used == 0
+    or before.free_space.largest_assured() <= @free_space.largest_assured()
+      and used <= @free_space.assured_with(no_run)
+
+  claim @may_free()
+
+  free_space.what_soundness_gives(@free_space, @memory)
+  prove @model.objects.are_in_bounds(@old_space, @nursery_next, @free_space.largest_assured())
+  prove @model.objects.fill_taken_words(@free_space, @old_space.start, no_run)
+}
+
 proof fn Heap.after_bumping(self, before: Heap, shape: Shape) {
   spec address = before.nursery_next
 
-  require before.is_sound(), charge_of(shape) <= max_small_words
+  require before.is_sound(), words_of(shape) <= @free_space.largest_assured()
   require identical(self, Heap {
     ..before,
     nursery_next: @nursery_next,
@@ -47,7 +64,7 @@ proof fn Heap.after_bumping(self, before: Heap, shape: Shape) {
 
   prove @memory.is_zeroed(@nursery_next, @zeroed_end)
   prove @model.objects.are_apart()
-  prove @model.objects.are_in_bounds(@old_space, @nursery_next)
+  prove @model.objects.are_in_bounds(@old_space, @nursery_next, @free_space.largest_assured())
   prove @model.objects.fill_taken_words(@free_space, @old_space.start, no_run)
   prove @model.is_written_in(@memory)
   prove @model.is_counted_in(@memory, @counts)
@@ -93,7 +110,7 @@ proof fn Heap.after_placing(self, before: Heap, run: Span, shape: Shape) {
 
   prove before.young_in_place.count(span => span.start == address) == 0
   prove @model.objects.are_apart()
-  prove @model.objects.are_in_bounds(@old_space, @nursery_next)
+  prove @model.objects.are_in_bounds(@old_space, @nursery_next, @free_space.largest_assured())
   prove @model.objects.fill_taken_words(@free_space, @old_space.start, no_run)
   prove @model.is_written_in(@memory)
   prove @model.is_counted_in(@memory, @counts)

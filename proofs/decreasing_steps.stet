@@ -170,7 +170,7 @@ proof fn Heap.after_emptying_nursery(self, before: Heap) {
   }
 
   prove @model.objects.are_apart()
-  prove @model.objects.are_in_bounds(@old_space, @nursery_next)
+  prove @model.objects.are_in_bounds(@old_space, @nursery_next, @free_space.largest_assured())
   prove @model.objects.fill_taken_words(@free_space, @old_space.start, no_run)
   prove @model.is_written_in(@memory)
   prove @model.is_counted_in(@memory, @counts)
@@ -225,7 +225,7 @@ proof fn Heap.after_discarding(self, before: Heap, run: Span) {
   counts.what_holders_mean(@counts, @memory, address)
   prove @free_space.has_lent(run)
   prove @model.objects.are_apart()
-  prove @model.objects.are_in_bounds(@old_space, @nursery_next)
+  prove @model.objects.are_in_bounds(@old_space, @nursery_next, @free_space.largest_assured())
   prove @model.objects.fill_taken_words(@free_space, @old_space.start, run)
   prove @model.is_written_in(@memory)
   prove @model.is_counted_in(@memory, @counts)

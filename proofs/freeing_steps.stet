@@ -47,7 +47,7 @@ proof fn Heap.after_decreasing(self, before: Heap, object: Address, field: Field
   prove @free_space.is_sound(@memory)
   prove @memory.is_zeroed(@nursery_next, @zeroed_end)
   prove @model.objects.are_apart()
-  prove @model.objects.are_in_bounds(@old_space, @nursery_next)
+  prove @model.objects.are_in_bounds(@old_space, @nursery_next, @free_space.largest_assured())
   prove @model.objects.fill_taken_words(@free_space, @old_space.start, no_run)
   prove @model.is_written_in(@memory)
   prove @model.is_counted_in(@memory, @counts)
@@ -143,7 +143,7 @@ proof fn Heap.after_unlinking(self, before: Heap, owner: Address, link: Int) {
   prove target == object.links[object.done].target
   prove object.counted[object.done] == if target == owner { null } else { target }
   prove @model.objects.are_apart()
-  prove @model.objects.are_in_bounds(@old_space, @nursery_next)
+  prove @model.objects.are_in_bounds(@old_space, @nursery_next, @free_space.largest_assured())
   prove @model.objects.fill_taken_words(@free_space, @old_space.start, no_run)
   prove @model.is_written_in(@memory)
   prove @model.is_counted_in(@memory, @counts)
@@ -192,7 +192,7 @@ proof fn Heap.after_forgetting(self, before: Heap, object: Address, run: Span) {
   prove @free_space.is_sound(@memory)
   prove @memory.is_zeroed(@nursery_next, @zeroed_end)
   prove @model.objects.are_apart()
-  prove @model.objects.are_in_bounds(@old_space, @nursery_next)
+  prove @model.objects.are_in_bounds(@old_space, @nursery_next, @free_space.largest_assured())
   prove @model.objects.fill_taken_words(@free_space, @old_space.start, run)
   prove @model.is_written_in(@memory)
   prove @model.is_counted_in(@memory, @counts)

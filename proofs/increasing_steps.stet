@@ -68,7 +68,8 @@ proof fn Heap.about_to_evacuate(self, run: Span, address: Address) {
     object.age == :young
       and layout.status_at(@memory, address) == 0
       and layout.has_shape(@memory, address, object.shape)
-      and words_of(object.shape) <= min(max_small_words, @free_space.assured_with(run))
+      and words_of(object.shape)
+        <= min(@free_space.largest_assured(), @free_space.packable_with(run))
   }
 }
 
@@ -80,7 +81,8 @@ proof fn Heap.after_packing(self, before: Heap, run_before: Span, run: Span, hom
   require identical(self, Heap { ..before, memory: @memory, free_space: @free_space })
   require @free_space.is_sound(@memory),
     @free_space.has_lent(run),
-    @free_space.tail.end == @old_space.end
+    @free_space.tail.end == @old_space.end,
+    @free_space.largest_assured() == before.free_space.largest_assured()
   require free_space.adds_no_marks(before.memory, @memory)
   require every word: Int {
     was_taken = before.free_space.is_taken(word, run_before)
@@ -156,7 +158,7 @@ proof fn Heap.stores_copy(
   prove @free_space.has_lent(run)
   prove @memory.is_zeroed(@nursery_next, @zeroed_end)
   prove @model.objects.are_apart()
-  prove @model.objects.are_in_bounds(@old_space, @nursery_next)
+  prove @model.objects.are_in_bounds(@old_space, @nursery_next, @free_space.largest_assured())
   prove @model.objects.fill_taken_words(@free_space, @old_space.start, run)
   prove @model.is_written_in(@memory)
   prove @model.is_counted_in(@memory, @counts)
@@ -185,8 +187,8 @@ proof fn Heap.after_copying(
   })
 
   require @is_stored(run), not before.model.objects.has(home), home >= @old_space.start
-  require @free_space.assured_with(run)
-    >= before.free_space.assured_with(run_before) - words_of(was.shape)
+  require @free_space.packable_with(run)
+    >= before.free_space.packable_with(run_before) - words_of(was.shape)
   require @data_of(home) == before.data_of(address)
   require every other: Address {
     if other != address and before.model.objects.has(other) {
@@ -195,6 +197,7 @@ proof fn Heap.after_copying(
   }
 
   claim @is_consistent(run) and @model.is_increasing() and @view().follows(before.view())
+  claim @can_pack_survivors(run)
 
   prove not before.model.live.has(home) and not before.model.objects.has(null)
   prove every target in was.counted { target == null }
@@ -246,7 +249,7 @@ proof fn Heap.after_increasing(self, before: Heap, run: Span, object: Address, f
   prove @free_space.is_sound(@memory)
   prove @memory.is_zeroed(@nursery_next, @zeroed_end)
   prove @model.objects.are_apart()
-  prove @model.objects.are_in_bounds(@old_space, @nursery_next)
+  prove @model.objects.are_in_bounds(@old_space, @nursery_next, @free_space.largest_assured())
   prove @model.objects.fill_taken_words(@free_space, @old_space.start, run)
   prove @model.is_written_in(@memory)
   prove @model.is_counted_in(@memory, @counts)
@@ -406,7 +409,7 @@ proof fn Heap.after_scanning(self, before: Heap, run: Span) {
 
   prove not before.model.objects.has(null)
   prove @model.objects.are_apart()
-  prove @model.objects.are_in_bounds(@old_space, @nursery_next)
+  prove @model.objects.are_in_bounds(@old_space, @nursery_next, @free_space.largest_assured())
   prove @model.objects.fill_taken_words(@free_space, @old_space.start, run)
   prove @model.is_written_in(@memory)
   prove @model.is_counted_in(@memory, @counts)

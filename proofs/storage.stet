@@ -72,7 +72,8 @@ proof fn Heap.after_exchanging_runs(self, before: Heap, run_before: Span, run: S
   require identical(self, Heap { ..before, memory: @memory, free_space: @free_space })
   require @free_space.is_sound(@memory),
     @free_space.has_lent(run),
-    @free_space.tail.end == @old_space.end
+    @free_space.tail.end == @old_space.end,
+    @free_space.largest_assured() == before.free_space.largest_assured()
   require run.start == run.end or run.start >= @old_space.start
   require free_space.adds_no_marks(before.memory, @memory)
   require every word: Int {
@@ -178,7 +179,7 @@ proof fn Heap.after_storing_link(self, before: Heap, run: Span, owner: Address, 
   }
 
   prove @model.objects.are_apart()
-  prove @model.objects.are_in_bounds(@old_space, @nursery_next)
+  prove @model.objects.are_in_bounds(@old_space, @nursery_next, @free_space.largest_assured())
   prove @model.objects.fill_taken_words(@free_space, @old_space.start, run)
   prove @model.is_written_in(@memory)
   prove @model.is_counted_in(@memory, @counts)

@@ -62,7 +62,7 @@ spec fn Heap.is_stored(self, run: Span) -> Bool {
       <= @old_space.end
     and @memory.is_zeroed(@nursery_next, @zeroed_end)
     and @model.objects.are_apart()
-    and @model.objects.are_in_bounds(@old_space, @nursery_next)
+    and @model.objects.are_in_bounds(@old_space, @nursery_next, @free_space.largest_assured())
     and @model.objects.fill_taken_words(@free_space, @old_space.start, run)
     and @model.is_written_in(@memory)
     and @model.is_counted_in(@memory, @counts)
@@ -79,7 +79,7 @@ spec fn Objects.are_apart(self) -> Bool {
   }
 }
 
-spec fn Objects.are_in_bounds(self, old_space: Span, nursery_next: Address) -> Bool {
+spec fn Objects.are_in_bounds(self, old_space: Span, nursery_next: Address, largest: Int) -> Bool {
   opaque
 
   every address: Address {
@@ -87,7 +87,7 @@ spec fn Objects.are_in_bounds(self, old_space: Span, nursery_next: Address) -> B
       if address < old_space.start {
         address != null
           and @end_of(address) <= nursery_next
-          and words_of(@at(address).shape) <= max_small_words
+          and words_of(@at(address).shape) <= largest
       } else {
         @end_of(address) <= old_space.end
       }
@@ -343,14 +343,12 @@ spec fn Model.has_counts(
   }
 }
 
+// While a collection is copying them, `can_pack_survivors` takes over.
 spec fn Heap.has_room_for_survivors(self, run: Span) -> Bool {
   objects = @model.objects
   used = @nursery_next - nursery_start
   objects.charged_words() <= @old_space.end - @old_space.start
-    and if @model.can_free() {
-      objects.needs() <= used <= min(@free_space.assured_with(run), @uncharged())
-        and objects.charged_words() <= objects.old_words() + used + @charged_in_place
-    } else {
-      objects.needs() <= @free_space.assured_with(run)
-    }
+    and (not @model.can_free()
+      or objects.needs() <= used <= min(@free_space.assured_with(run), @uncharged())
+        and objects.charged_words() <= objects.old_words() + used + @charged_in_place)
 }

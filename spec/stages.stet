@@ -105,7 +105,15 @@ spec fn Heap.has_same_live_objects(self, before: Heap) -> Bool {
 
 // Holds between the steps that apply a collection's increases.
 spec fn Heap.is_increasing(self, run: Span) -> Bool {
-  @is_consistent(run) and @model.is_increasing() and @model.arriving == null
+  @is_consistent(run)
+    and @model.is_increasing()
+    and @model.arriving == null
+    and @can_pack_survivors(run)
+}
+
+// Whether there's room for all of the nursery's objects that haven't been copied.
+spec fn Heap.can_pack_survivors(self, run: Span) -> Bool {
+  @model.objects.needs() <= @free_space.packable_with(run)
 }
 
 spec fn Model.is_increasing(self) -> Bool {
@@ -125,7 +133,13 @@ spec fn Heap.is_between_changes(self, run: Span, roots_done: Int, links_done: In
 }
 
 spec fn Heap.has_increased(self) -> Bool {
-  @is_between_changes(no_run, @roots.changes.size, @changed_links.size)
+  @is_consistent(no_run)
+    and @model.is_increasing()
+    and @model.arriving == null
+    and @model.busy == null
+    and @roots.is_logged_from(@roots.changes.size)
+    and @model.settled == @changed_links.size
+    and @unscanned.is_empty()
 }
 
 spec fn Heap.is_scanning(
@@ -187,6 +201,7 @@ spec fn Heap.is_evacuated(self, target: Address) -> Bool {
 spec fn Heap.has_evacuated(self, before: Heap, run: Span, object: Address, home: Address) -> Bool {
   @is_consistent(run)
     and @model.is_increasing()
+    and @can_pack_survivors(run)
     and @is_evacuated(home)
     and @view().follows(before.view())
     and @model.objects.home_of(object) == home
@@ -206,6 +221,7 @@ spec fn Heap.may_increase(self, run: Span, object: Address, field: Field) -> Boo
   @is_whole(run)
     and @counts_are_off_by(object, field, -1)
     and @model.is_increasing()
+    and @can_pack_survivors(run)
     and object != null
     and @is_evacuated(object)
 }
