@@ -28,12 +28,16 @@ fn longest_pause<E>(limit: Duration, run: fn() -> List<Duration> fails E) -> (Du
   (least[at], at)
 }
 
-fn compare<E>(what: Str, few: Int, many: Int, run: fn(Int) -> List<Duration> fails E) {
-  (small, _) = longest_pause(page_wait, () => run(few))
-
-  // The runtime may put a large heap's tables in huge pages too.
-  (huge_page_wait, _) = longest_pause(0s, () => pauses_while_growing())
-  limit = (small + page_wait + huge_page_wait) * most_ratio
+// `wait` is how long any of the pauses may have to wait for new memory.
+fn compare<E>(
+  what: Str,
+  few: Int,
+  many: Int,
+  wait: Duration,
+  run: fn(Int) -> List<Duration> fails E,
+) {
+  (small, _) = longest_pause(wait, () => run(few))
+  limit = (small + wait) * most_ratio
   (large, at) = longest_pause(limit, () => run(many))
   Console.print("{what}: {small} with {few}, {large} with {many}, of {limit} allowed")
   if large > limit { fail LongerPause { what, at, small, large } }
@@ -106,9 +110,40 @@ fn come_and_go(item: Item, capacity_bytes: Size, count: Int) -> List<Duration> {
   times
 }
 
+// Keeps a wide table of objects, and replaces just one before each pause.
+fn replace_in_table(size: Int) -> List<Duration> {
+  var heap = grown_heap(1 << 30, size * 20)
+  table = heap.hold(heap.allocate(links: size))
+  for index in 0..size {
+    heap.set_link(heap.get(table), index, heap.allocate(bytes: 8))
+  }
+
+  heap.drain()
+  List.filled_by(2000, _ => {
+    heap.set_link(heap.get(table), 0, heap.allocate(bytes: 8))
+    time_pause(edit heap)
+  })
+}
+
 fn main() {
-  compare("32 roots", 100_000, 2_200_000, count => come_and_go(Item { roots: 32 }, 1 << 30, count))
-  compare("1,024 links", 5000, 300_000, count => come_and_go(Item { links: 1024 }, 8 << 30, count))
+  compare("a table", 60_000, 4_000_000, page_wait, size => replace_in_table(size))
+
+  // The rest add to the table of large counts, which the runtime may put in huge pages too.
+  wait = page_wait + longest_pause(0s, () => pauses_while_growing()).0
+  compare(
+    "32 roots",
+    100_000,
+    2_200_000,
+    wait,
+    count => come_and_go(Item { roots: 32 }, 1 << 30, count),
+  )
+  compare(
+    "1,024 links",
+    5000,
+    300_000,
+    wait,
+    count => come_and_go(Item { links: 1024 }, 8 << 30, count),
+  )
 
   // Whatever else a heap keeps for an object has to grow as smoothly. Each of these lengths is
   // drawn from below and from above the point where the heap treats it differently.
@@ -122,7 +157,7 @@ fn main() {
           links: least_links + rng.below(8),
         }
 
-        compare("{item}", 3000, 140_000, count => come_and_go(item, 2 << 30, count))
+        compare("{item}", 3000, 140_000, wait, count => come_and_go(item, 2 << 30, count))
       }
     }
   }
