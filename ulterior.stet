@@ -20,6 +20,7 @@ part proofs/increasing_steps
 part proofs/decreasing_steps
 part proofs/tracing_steps
 
+import cost
 import hint
 import ./core/counts { Counts, Field, Holders }
 import ./core/free_space { FreeSpace, SmallWords, Span, max_small_words }
@@ -126,6 +127,11 @@ pub unique type Heap {
 
   // Each collection expires every Ref, and nothing else does.
   claim every method except [bytes] { @stamp - old @stamp == @collections - old @collections }
+
+  // No other call can stall in a pause's place.
+  claim every pub method except [allocate, bytes, collect, collect_if_due, drain, collect_cycles] {
+    cost.steps() <= 100
+  }
 
 pub fn Heap.new(options: Options = Options {}) -> Heap uses Random.below {
   claim result.is_sound() and result.old_objects == 0
