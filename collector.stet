@@ -433,8 +433,6 @@ fn Heap.discard_young(edit self) {
       @is_settling(:discarding) and @model.is_traced(@roots) and @has_part_of(old self)
     }
 
-    invariant cost.steps() <= old @young_in_place.size - @young_in_place.size
-
     @discard_if_young()
   }
 

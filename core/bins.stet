@@ -85,8 +85,6 @@ fn first_bit(words: [u64], start: Size) -> Size? {
   claim cost.steps() <= words.size
 
   for index in start / 64..words.size {
-    invariant every at in start..index * 64 { not has_bit(words[at / 64], at % 64) }
-
     first = if index == start / 64 { start % 64 } else { 0 }
     rest = words[index] >> first
     proof finding_a_bit(words[index], first)

@@ -34,7 +34,6 @@ proof fn Heap.after_changing_largest(self, before: Heap) {
 
   claim @may_free()
 
-  free_space.what_soundness_gives(@free_space, @memory)
   prove @model.objects.are_in_bounds(@old_space, @nursery_next, @free_space.largest_assured())
   prove @model.objects.fill_taken_words(@free_space, @old_space.start, no_run)
 }

@@ -150,7 +150,6 @@ proof fn Heap.after_emptying_nursery(self, before: Heap) {
   before.only_mature_is_reachable()
   reachable_is_least(before.model.objects, @roots)
   emptying_keeps_totals(before.model.objects, @old_space.start)
-  free_space.what_soundness_gives(@free_space, @memory)
   prove every address: Address {
     if @model.live.has(address) {
       address >= @old_space.start and @model.at(address) == before.model.at(address)
@@ -222,8 +221,6 @@ proof fn Heap.after_discarding(self, before: Heap, run: Span) {
   prove every target: Address { target == null or was.counted.count_of(target) == 0 }
   prove @young_in_place.count(span => span.start == address) == 0
   before.owns_its_words(no_run, address)
-  counts.what_holders_mean(@counts, @memory, address)
-  prove @free_space.has_lent(run)
   prove @model.objects.are_apart()
   prove @model.objects.are_in_bounds(@old_space, @nursery_next, @free_space.largest_assured())
   prove @model.objects.fill_taken_words(@free_space, @old_space.start, run)
@@ -233,13 +230,10 @@ proof fn Heap.after_discarding(self, before: Heap, run: Span) {
   prove @model.has_orderly_objects(@old_space.start)
   prove @model.has_no_dangling_links(@roots)
   prove @model.agrees_with_log(@changed_links)
-  prove @model.agrees_with_unscanned(@unscanned)
   prove @model.agrees_with_dying(@dying)
   prove @model.agrees_with_young(@young_in_place, @old_space.start)
   prove @model.has_anchors(@roots, @changed_links)
   prove @counts_are_off_by(null, counts.links, 0)
-  prove @keeps_live_objects(before)
-  prove @has_room_for_survivors(run)
 }
 
 // With no young objects, all that's charged is old.

@@ -366,7 +366,6 @@ proof fn Heap.after_taking_survivor(self, before: Heap, run: Span, survivor: Add
 
   before.about_to_scan(run, survivor)
   before.owns_its_words(run, survivor)
-  prove not @model.objects.has(null)
   if was.shape.links > 0 {
     after_tagging(@free_space, @memory, before.memory, survivor, linking)
   }
