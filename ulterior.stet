@@ -181,6 +181,12 @@ pub inline fn Heap.allocate(edit self, links: Length = 0, bytes: Length = 0) -> 
   shape = Shape { links: u32(links), bytes: u32(bytes) }
   words = shape.charged_words()
   end = Int(@nursery_next) + words
+
+  // What's too large can't take the quick way. Saying so keeps the proof short.
+  prove if (old self).is_sound() and is_too_large {
+    charge_of(shape) > @old_space.words() and end > @zeroed_end
+  }
+
   address = if end <= @zeroed_end and @suits_nursery(shape) {
     // By the time that the next piece is zeroed, this has brought it into the cache.
     @memory.bytes.prefetch((end + zeroing_words) * word_bytes)
