@@ -371,14 +371,6 @@ pub proof fn stays_sound(space: FreeSpace, before: Memory, after: Memory) {
   }
 }
 
-pub proof fn what_soundness_gives(space: FreeSpace, memory: Memory) {
-  claim if space.is_sound(memory) {
-    0 < space.tail.start <= space.tail.end and space.assured_in_bins >= 0 and every word: Int {
-      if space.is_used(word) { word < space.tail.start and memory.tag_at(word) != free_edge }
-    }
-  }
-}
-
 // With nothing in use from some word on, all of that has been merged into the tail.
 pub proof fn all_free_is_one_span(space: FreeSpace, memory: Memory, first: Int) {
   require space.is_sound(memory),
