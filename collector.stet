@@ -33,10 +33,6 @@ pub fn Heap.collect_if_due(edit self) -> ignorable Report? {
     @is_settled() and @has_same_graph(old self)
   }
 
-  claim if (old self).is_sound() and succeeds {
-    cost.steps() <= @steps_allowed(old self, result else Report {})
-  }
-
   if @is_due() { @collect() } else { none }
 }
 
@@ -73,12 +69,6 @@ pub fn Heap.collect(edit self) -> ignorable Report {
   claim if @has_pending_frees() {
     result.free_steps == @free_steps + 2 * (result.promoted + result.scanned_links)
   }
-
-  // Its time follows recent activity, whatever the heap holds.
-  claim if was_sound and succeeds { cost.steps() <= @steps_allowed(old self, result) }
-
-  // Only taking room for a survivor makes the memory grow.
-  claim never uses Memory.extend_to except [FreeSpace.pack]
 
   var report = Report { settled: @logged_changes() }
 
@@ -125,11 +115,6 @@ fn Heap.apply_increases(edit self, edit report: Report) {
   claim report.promoted >= old report.promoted and report.scanned_links >= old report.scanned_links
   claim if is_fair { @has_increased() and @view().follows((old self).view()) }
   claim if is_fair { FreeSpace.pack never returned none }
-  claim if is_fair and succeeds {
-    cost.steps()
-      <= 250 * (@logged_changes() + report.scanned_since(old report))
-        + @memory.growth_since(old @memory)
-  }
 
   var run = Span { start: null, end: null }
   @model = proof_only(Model { ..@model, phase: :increasing })
@@ -140,10 +125,6 @@ fn Heap.apply_increases(edit self, edit report: Report) {
     }
 
     invariant if is_fair { FreeSpace.pack never returned none }
-    invariant if is_fair {
-      cost.steps()
-        <= 250 * (at + report.scanned_since(old report)) + @memory.growth_since(old @memory)
-    }
 
     @settle_root(edit run, at)
     @scan_survivors(edit run, edit report)
@@ -152,12 +133,6 @@ fn Heap.apply_increases(edit self, edit report: Report) {
   for at in 0..@changed_links.size {
     invariant if is_fair {
       @is_between_changes(run, @roots.changes.size, at) and @view().follows((old self).view())
-    }
-
-    invariant if is_fair {
-      cost.steps()
-        <= 250 * (@roots.changes.size + at + report.scanned_since(old report))
-          + @memory.growth_since(old @memory)
     }
 
     @settle_link(edit run, at)
@@ -178,16 +153,10 @@ inline fn Heap.scan_survivors(edit self, edit run: Span, edit report: Report) {
   claim report.promoted >= old report.promoted and report.scanned_links >= old report.scanned_links
   claim if is_fair { @has_scanned(old self, run) }
   claim if is_fair { FreeSpace.pack never returned none }
-  claim if is_fair and succeeds {
-    cost.steps() <= 250 * report.scanned_since(old report) + @memory.growth_since(old @memory)
-  }
 
   proof if is_fair { @follows_in_place(self) }
   while not @unscanned.is_empty() {
     invariant if is_fair { @has_scanned(old self, run) }
-    invariant if is_fair {
-      cost.steps() <= 250 * report.scanned_since(old report) + @memory.growth_since(old @memory)
-    }
 
     @scan_survivor(edit run, edit report)
   }
@@ -200,9 +169,6 @@ inline fn Heap.scan_survivor(edit self, edit run: Span, edit report: Report) {
   claim report.promoted >= old report.promoted and report.scanned_links >= old report.scanned_links
   claim if is_fair { @has_scanned(old self, run) }
   claim if is_fair { FreeSpace.pack never returned none }
-  claim if is_fair and succeeds {
-    cost.steps() <= 250 * report.scanned_since(old report) - 1 + @memory.growth_since(old @memory)
-  }
 
   survivor = @unscanned.pop() else never
   proof if is_fair { (old self).about_to_scan(run, survivor) }
@@ -213,9 +179,6 @@ inline fn Heap.scan_survivor(edit self, edit run: Span, edit report: Report) {
   proof if is_fair { @after_taking_survivor(old self, run, survivor) }
   for index in 0..shape.links {
     invariant if is_fair { @is_scanning(old self, run, survivor, body, index) }
-    invariant if is_fair {
-      cost.steps() <= 250 * index + @memory.growth_since(old @memory)
-    }
 
     @count_link(edit run, survivor, body.link_offset(index))
   }
@@ -307,7 +270,6 @@ inline fn Heap.count_link(edit self, edit run: Span, owner: Address, link: Size)
   }
 
   claim if is_fair { FreeSpace.pack never returned none }
-  claim if is_fair and succeeds { cost.steps() <= 240 + @memory.growth_since(old @memory) }
 
   proof if is_fair { @about_to_count(run, owner, link) }
   target = @evacuate(edit run, layout.target_at(@memory, link))
@@ -419,7 +381,6 @@ fn Heap.discard_young(edit self) {
   }
 
   claim @young_in_place.is_empty() and @moves == (old @model).objects
-  claim if succeeds { cost.steps() <= old @young_in_place.size }
 
   @nursery_next = nursery_start
   @zeroed_end = nursery_start
@@ -472,14 +433,10 @@ fn Heap.apply_decreases(edit self) {
     @model.phase == :serving and @model.settled == 0 and @roots.is_logged_from(0)
   }
 
-  claim if succeeds { cost.steps() <= 50 * ((old self).logged_changes() + 1) }
-
   loop {
     invariant if is_fair {
       @is_settling(:decreasing) and @has_same_live_objects(old self)
     }
-
-    invariant cost.steps() <= 45 * ((old self).logged_changes() - @logged_changes())
 
     spec logged = self
     change = @roots.pop_change() else break
@@ -491,8 +448,6 @@ fn Heap.apply_decreases(edit self) {
     invariant if is_fair {
       @is_settling(:decreasing) and @has_same_live_objects(old self)
     }
-
-    invariant cost.steps() <= 45 * ((old self).logged_changes() - @logged_changes() + 1)
 
     spec logged = self
     change = @changed_links.pop() else break

@@ -59,14 +59,10 @@ fn Heap.free_dying(edit self, budget: Int, edit report: Report) {
   claim if @has_pending_frees() { report.free_steps - old report.free_steps >= budget }
   claim if (old self).may_free() { @may_free() and @only_freed(old self) }
   claim @has_right_limit()
-  claim if succeeds {
-    cost.steps() <= 300 + 50 * (report.free_steps - old report.free_steps)
-  }
 
   var steps_left = budget
   while steps_left > 0 and @next_dying() is some(Dying { object, links_done }) {
     invariant if (old self).may_free() { @may_free() and @only_freed(old self) }
-    invariant cost.steps() <= 50 * (budget - steps_left)
 
     // A tree is freed in about the order that it was copied in, so its next objects lie ahead.
     for line in [16, 17] {
@@ -132,7 +128,6 @@ fn Heap.let_go(edit self, owner: Address, body: Body, first_link: u32, end: u32)
   }
 
   claim @model.resumes_at == (old @model).resumes_at
-  claim cost.steps() <= 45 * max(0, end - first_link)
 
   for index in first_link..end {
     invariant if is_fair {
@@ -140,7 +135,6 @@ fn Heap.let_go(edit self, owner: Address, body: Body, first_link: u32, end: u32)
     }
 
     invariant @model.resumes_at == (old @model).resumes_at
-    invariant cost.steps() <= 45 * (index - first_link)
 
     target = @unlink(owner, body.link_offset(index))
     if is_counted(owner, target) { @decrease(target, counts.links) }

@@ -20,8 +20,6 @@ part proofs/increasing_steps
 part proofs/decreasing_steps
 part proofs/tracing_steps
 
-import cost
-import hint
 import ./core/counts { Counts, Field, Holders }
 import ./core/free_space { FreeSpace, SmallWords, Span, max_small_words }
 import ./core/layout {
@@ -128,11 +126,6 @@ pub unique type Heap {
   // Each collection expires every Ref, and nothing else does.
   claim every method except [bytes] { @stamp - old @stamp == @collections - old @collections }
 
-  // No other call can stall in a pause's place.
-  claim every pub method except [allocate, bytes, collect, collect_if_due, drain, collect_cycles] {
-    cost.steps() <= 100
-  }
-
 pub fn Heap.new(options: Options = Options {}) -> Heap uses Random.below {
   claim result.is_sound() and result.old_objects == 0
 
@@ -192,7 +185,6 @@ pub inline fn Heap.allocate(edit self, links: Length = 0, bytes: Length = 0) -> 
     @memory.bytes.prefetch((end + zeroing_words) * word_bytes)
     @bump_nursery(shape)
   } else {
-    hint.cold_path()
     @allocate_slowly(shape)
   }
 

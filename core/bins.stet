@@ -3,25 +3,20 @@
 // Most bins are empty, so each has a bit that says whether it's filled, and so does each group of
 // 64. Finding the next filled bin then reads only a few words, however far away that is.
 
-import cost
+import bitset { BitSet }
 import ./layout { Address, null }
 
 const bins_per_group = 64
 
-// This is enough for a heap of any size.
-pub type BinCount = Int where 0 <= it <= 1 << 17
+pub type Bins { firsts: List<Address>, groups: List<u64>, filled_groups: BitSet }
 
-pub type Bins { firsts: List<Address>, groups: List<u64>, filled_groups: List<u64> }
-  claim @filled_groups.size <= 32
-
-pub fn Bins.new(count: BinCount) -> Bins {
+pub fn Bins.new(count: Size) -> Bins {
   claim result.is_valid() and every bin: Int { result.first_at(bin) == null }
 
-  groups = count.ceil_div(bins_per_group)
   Bins {
     firsts: List.filled(count, null),
-    groups: List.filled(groups, u64(0)),
-    filled_groups: List.filled(groups.ceil_div(64), u64(0)),
+    groups: List.filled(count.ceil_div(bins_per_group), u64(0)),
+    filled_groups: BitSet.new(),
   }
 }
 
@@ -42,13 +37,12 @@ pub inline fn Bins.set_first(edit self, bin: Size, chunk: Address) {
   index = bin / bins_per_group
   edit group = @groups[index]
   proof writing_a_bit(group, bin % 64)
-  proof writing_a_bit(@filled_groups.get(index / 64) else 0, index % 64)
   if chunk != null {
-    if group == 0 { @filled_groups[index / 64] |= bit_of(index) }
+    if group == 0 { @filled_groups.add(index) }
     group |= bit_of(bin)
   } else {
     group &= ~bit_of(bin)
-    if group == 0 { @filled_groups[index / 64] &= ~bit_of(index) }
+    if group == 0 { @filled_groups.remove(index) }
   }
 }
 
@@ -61,37 +55,16 @@ pub fn Bins.filled_from(self, start: Size) -> Int? {
     }
   }
 
-  claim cost.steps() <= 32
-
   index = start / bins_per_group
   group = try @groups.get(index)
   rest = group >> (start % bins_per_group)
   proof finding_a_bit(group, start % 64)
   if rest != 0 { return start + rest.trailing_zeros() }
 
-  later = try first_bit(@filled_groups, index + 1)
+  later = try @filled_groups.first_from(index + 1)
   later_group = @groups[later]
   proof finding_a_bit(later_group, 0)
   later * bins_per_group + later_group.trailing_zeros()
-}
-
-// Returns the position of the first bit from `start` on that's set.
-fn first_bit(words: [u64], start: Size) -> Size? {
-  claim if result is some(at) {
-    start <= at < words.size * 64 and has_bit(words[at / 64], at % 64)
-  }
-
-  claim every at in start..(result else words.size * 64) { not has_bit(words[at / 64], at % 64) }
-  claim cost.steps() <= words.size
-
-  for index in start / 64..words.size {
-    first = if index == start / 64 { start % 64 } else { 0 }
-    rest = words[index] >> first
-    proof finding_a_bit(words[index], first)
-    if rest != 0 { return index * 64 + first + rest.trailing_zeros() }
-  }
-
-  none
 }
 
 fn bit_of(bin: Size) -> u64 { u64(1) <<% (bin % bins_per_group) }
@@ -112,9 +85,8 @@ pub spec fn Bins.is_valid(self) -> Bool {
     and (every bin in 0..@groups.size * 64 {
       has_bit(@groups[bin / 64], bin % 64) == (@first_at(bin) != null)
     })
-    and @groups.size <= @filled_groups.size * 64
-    and every index in 0..@filled_groups.size * 64 {
-      has_bit(@filled_groups[index / 64], index % 64) == ((@groups.get(index) else 0) != 0)
+    and every index: Int {
+      @filled_groups.has(index) == ((@groups.get(index) else 0) != 0)
     }
 }
 

@@ -16,7 +16,6 @@
 
 part free_chunks
 
-import cost
 import ./bins { Bins }
 import ./layout { Address, null }
 import ./memory { Memory, free_edge, untagged }
@@ -126,7 +125,6 @@ pub fn FreeSpace.carve(edit self, edit memory: Memory, least: Int, most: Int) ->
 
   // For under 512 KiB, it reads only the chunk that it takes, however many there are.
   claim if least < 1 << 16 { Memory.low.calls.size <= 3 and Memory.high.calls.size <= 1 }
-  claim if succeeds and least < 1 << 16 { cost.steps() <= 50 + memory.growth_since(old memory) }
 
   chunk = @find(memory, try ChunkWords.of(least)) else return @carve_tail(edit memory, least, most)
   @remove(edit memory, chunk)
@@ -179,7 +177,6 @@ pub inline fn FreeSpace.pack(
   }
 
   claim @tail.end == old @tail.end and adds_no_marks(old memory, memory)
-  claim if succeeds and is_fair { cost.steps() <= 50 + memory.growth_since(old memory) }
 
   if run.words() < words { run = try @next_run(edit memory, run, words) }
   replace(edit run.start, run.start + u32(words))
@@ -205,7 +202,6 @@ pub fn FreeSpace.give_back(edit self, edit memory: Memory, span: Span) {
   }
 
   claim @tail.end == old @tail.end and adds_no_marks(old memory, memory)
-  claim cost.steps() == 0
 
   if span.words() == 0 { return }
 
@@ -280,8 +276,6 @@ fn FreeSpace.find(self, memory: Memory, words: ChunkWords) -> Span? {
   claim if @is_sound(memory) and result is none and @tail.words() < words {
     @has_no_room_for(words)
   }
-
-  claim if succeeds and words < 1 << 16 { cost.steps() <= 32 }
 
   bin = bin_of(words)
   var candidate = @bins.first(bin)

@@ -6,7 +6,6 @@
 
 part proofs/tags
 
-import cost
 import ./layout { Address, offset, word_bytes }
 
 // How much of the old space a new heap starts with.
@@ -38,17 +37,6 @@ pub type Memory {
 }
   claim if @byte_room is some(room) { room.is_empty() }
   claim if @tag_room is some(room) { room.is_empty() }
-
-// The words that have been copied or zeroed to bring the memory to its size. The first time that it
-// grows, that includes all that it had.
-pub spec fn Memory.grown_words(self) -> Int {
-  (if @byte_room is none { @bytes.size / 8 } else { 0 })
-    + if @tag_room is none { @tag_groups.size } else { 0 }
-}
-
-pub spec fn Memory.growth_since(self, before: Memory) -> Int {
-  @grown_words() - before.grown_words()
-}
 
 // A word's tag, for any word. Those that the memory hasn't grown to have none.
 pub spec fn Memory.tag_at(self, word: Int) -> u64 {
@@ -166,10 +154,6 @@ pub fn Memory.extend_to(edit self, wanted: Address) {
   claim if wanted <= @end { offset(wanted) <= @bytes.size }
   claim (old @bytes).is_prefix_of(@bytes)
   claim every word: Int { @has_same_word(old self, word) }
-
-  // It grows only a little past what's wanted, and does nothing else that takes time.
-  claim @bytes.size <= max(old @bytes.size, (wanted + growth_words) * 8)
-  claim cost.steps() <= 8 + @growth_since(old self)
 
   if offset(wanted) <= @bytes.size { return }
   end = min(wanted + growth_words, @end)

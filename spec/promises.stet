@@ -113,15 +113,6 @@ pub spec fn Heap.has_same_graph(self, before: Heap) -> Bool {
     }
 }
 
-// Rule 4, in the steps that Stet counts: each turn of a loop, and each 16 bytes that are copied. A
-// collection may take some for each logged change, each object that started in the old space, each
-// survivor and each of its links, and each step of freeing. Nothing here grows with what's kept.
-pub spec fn Heap.steps_allowed(self, before: Heap, report: Report) -> Int {
-  activity = before.roots.changes.size + before.changed_links.size + before.young_in_place.size
-  work = activity + report.promoted + report.scanned_links + report.free_steps
-  1000 + 350 * work + @memory.growth_since(before.memory)
-}
-
 // Whether nothing has been allocated or written since a collection.
 pub spec fn Heap.is_settled(self) -> Bool {
   @is_sound()

@@ -103,10 +103,6 @@ spec fn Heap.has_same_live_objects(self, before: Heap) -> Bool {
 
 // Applying a collection's increases.
 
-spec fn Report.scanned_since(self, before: Report) -> Int {
-  @promoted - before.promoted + @scanned_links - before.scanned_links
-}
-
 // Holds between the steps that apply a collection's increases.
 spec fn Heap.is_increasing(self, run: Span) -> Bool {
   @is_consistent(run)
