@@ -93,6 +93,10 @@ pub unique type Heap {
   // The nursery is only filled as far as the old space is sure to have room for all of it, so that
   // a collection can't run out of memory halfway.
   nursery_limit: Address = nursery_start,
+
+  // That room is for objects up to some size. One comparison with this says that a body is within
+  // it.
+  quick_body_bytes: Int = quick_body_bytes_for(max_small_words),
   young_in_place: List<Span> = [],
   charged_in_place: Int = 0,
   changed_links: List<LinkChange> = [],
@@ -180,7 +184,7 @@ pub inline fn Heap.allocate(edit self, links: Length = 0, bytes: Length = 0) -> 
     charge_of(shape) > @old_space.words() and end > @zeroed_end
   }
 
-  address = if end <= @zeroed_end and @suits_nursery(shape) {
+  address = if shape.body_bytes() <= @quick_body_bytes and end <= @zeroed_end {
     // By the time that the next piece is zeroed, this has brought it into the cache.
     @memory.bytes.prefetch((end + zeroing_words) * word_bytes)
     @bump_nursery(shape)
@@ -193,14 +197,6 @@ pub inline fn Heap.allocate(edit self, links: Length = 0, bytes: Length = 0) -> 
   @model = proof_only(Model { ..@model, blank: null })
   proof if (old self).is_sound() { @after_shaping(blank, address) }
   @ref_to(address)
-}
-
-// Whether the room that's reserved for survivors would do for an object of this shape. No object
-// takes more than it's charged, so the first test usually settles it.
-inline fn Heap.suits_nursery(self, shape: Shape) -> Bool {
-  largest = @free_space.largest_assured()
-  words = shape.charged_words()
-  words <= largest or words <= max_small_words and shape.stored_words() <= largest
 }
 
 inline fn Heap.bump_nursery(edit self, shape: Shape) -> Address {
@@ -232,7 +228,7 @@ fn Heap.allocate_slowly(edit self, shape: Shape) -> Address {
   end = Int(@nursery_next) + words
   if words > max_small_words or end > @nursery_limit { return @allocate_in_place(shape) }
 
-  if not @suits_nursery(shape) {
+  if shape.stored_words() > @free_space.largest_assured() {
     if not @should_admit(shape) { return @allocate_in_place(shape) }
     @set_largest_in_nursery(shape.stored_words())
   }
@@ -272,8 +268,16 @@ fn Heap.set_largest_in_nursery(edit self, largest: SmallWords) {
   claim if is_fair { @may_free() }
 
   @free_space.set_largest_assured(largest)
+  @quick_body_bytes = quick_body_bytes_for(largest)
   proof if is_fair { @after_changing_largest(old self) }
   @update_nursery_limit()
+}
+
+fn quick_body_bytes_for(largest: SmallWords) -> Int {
+  min(
+    layout.body_bytes_within(u32(largest)),
+    max_small_words * word_bytes - layout.charged_header_bytes,
+  )
 }
 
 // An empty nursery takes every small object if large holes have room for all of it. Otherwise it

@@ -26,7 +26,7 @@ const short_header_bytes = 4
 const wide_header_bytes = 12
 
 // What's charged for a header, in every size that a user gives or sees.
-const charged_header_bytes = 16
+pub const charged_header_bytes = 16
 
 const max_short_links = 255
 const max_short_bytes = 254
@@ -52,8 +52,16 @@ fn Shape.header_bytes(self) -> Size {
   if @is_wide() { wide_header_bytes } else { short_header_bytes }
 }
 
+pub fn Shape.body_bytes(self) -> Size { Int(@links) * link_bytes + Int(@bytes) }
+
 fn Shape.words_with(self, header_bytes: Size) -> Size {
-  (header_bytes + Int(@links) * link_bytes + Int(@bytes) + word_bytes - 1) >> 3
+  (header_bytes + @body_bytes() + word_bytes - 1) >> 3
+}
+
+// Any object whose links and data take no more than this can be stored in so many words.
+pub fn body_bytes_within(words: u32) -> Int {
+  if_short = Int(words) * word_bytes - short_header_bytes
+  if if_short <= max_short_bytes { if_short } else { Int(words) * word_bytes - wide_header_bytes }
 }
 
 // What an object counts as, toward the heap's capacity, its totals and its next collection.

@@ -25,7 +25,9 @@ proof fn Heap.after_zeroing(self, before: Heap) {
 proof fn Heap.after_changing_largest(self, before: Heap) {
   spec used = @nursery_next - nursery_start
 
-  require before.may_free(), identical(self, Heap { ..before, free_space: @free_space })
+  require before.may_free(),
+    identical(self, Heap { ..before, free_space: @free_space, quick_body_bytes: @quick_body_bytes })
+  require @quick_body_bytes == quick_body_bytes_for(@free_space.largest_assured())
   require @free_space.is_sound(@memory), @free_space.tail == before.free_space.tail
   require every word: Int { @free_space.is_used(word) == before.free_space.is_used(word) }
   require used == 0

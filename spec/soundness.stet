@@ -61,6 +61,7 @@ spec fn Heap.is_stored(self, run: Span) -> Bool {
       <= @old_space.start
       <= @old_space.end
     and @memory.is_zeroed(@nursery_next, @zeroed_end)
+    and @quick_body_bytes == quick_body_bytes_for(@free_space.largest_assured())
     and @model.objects.are_apart()
     and @model.objects.are_in_bounds(@old_space, @nursery_next, @free_space.largest_assured())
     and @model.objects.fill_taken_words(@free_space, @old_space.start, run)
