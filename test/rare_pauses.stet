@@ -50,8 +50,8 @@ fn time_pause(edit heap: Heap) -> Duration {
 }
 
 // This heap already has its huge pages, since waiting for one is an exception to the rule.
-fn grown_heap(capacity_bytes: Size, used_bytes: Int) -> Heap {
-  var heap = Heap(Options { capacity_bytes })
+fn grown_heap(capacity_bytes: Size, used_bytes: Int, free_steps: Size = 4096) -> Heap {
+  var heap = Heap(Options { capacity_bytes, free_steps })
   _ = heap.allocate(bytes: used_bytes + (1 << 20))
   heap.collect()
   heap
@@ -110,23 +110,50 @@ fn come_and_go(item: Item, capacity_bytes: Size, count: Int) -> List<Duration> {
   times
 }
 
-// Keeps a wide table of objects, and replaces just one before each pause.
-fn replace_in_table(size: Int) -> List<Duration> {
-  var heap = grown_heap(1 << 30, size * 20)
-  table = heap.hold(heap.allocate(links: size))
+// What a heap has few or many of, while only one link changes between its pauses.
+type Bulk = table | roots | holes | dropped
+
+fn heap_with(bulk: Bulk, size: Int) -> (Heap, Root) {
+  var heap = grown_heap(1 << 30, size * 20, if bulk == :dropped { 1 } else { 4096 })
+  table = heap.hold(heap.allocate(links: if bulk == :table { size } else { 1 }))
+  var roots = List<Root>()
   for index in 0..size {
-    heap.set_link(heap.get(table), index, heap.allocate(bytes: 8))
+    object = heap.allocate(bytes: 8)
+    if bulk == :table {
+      heap.set_link(heap.get(table), index, object)
+    } else {
+      roots.push(heap.hold(object))
+    }
   }
 
   heap.drain()
-  List.filled_by(2000, _ => {
-    heap.set_link(heap.get(table), 0, heap.allocate(bytes: 8))
-    time_pause(edit heap)
+  for index, root in roots {
+    if bulk == :dropped or bulk == :holes and index % 2 == 0 { heap.release(root) }
+  }
+
+  if bulk == :dropped { heap.collect() } else { heap.drain() }
+  (heap, table)
+}
+
+// These pauses are so short that the longest of each 2,000 can stand for them all. That also shows
+// a long one that comes at another point in each run.
+fn replace_one_link(bulk: Bulk, size: Int) -> List<Duration> {
+  var (heap, table) = heap_with(bulk, size)
+  List.filled_by(50, _ => {
+    var longest = 0s
+    for _ in 0..2000 {
+      heap.set_link(heap.get(table), 0, heap.allocate(bytes: 8))
+      longest = max(longest, time_pause(edit heap))
+    }
+
+    longest
   })
 }
 
 fn main() {
-  compare("a table", 60_000, 4_000_000, page_wait, size => replace_in_table(size))
+  for bulk in Bulk.all {
+    compare(bulk.name, 60_000, 4_000_000, page_wait, size => replace_one_link(bulk, size))
+  }
 
   // The rest add to the table of large counts, which the runtime may put in huge pages too.
   wait = page_wait + longest_pause(0s, () => pauses_while_growing()).0
