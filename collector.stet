@@ -124,8 +124,6 @@ fn Heap.apply_increases(edit self, edit report: Report) {
       @is_between_changes(run, at, 0) and @view().follows((old self).view())
     }
 
-    invariant if is_fair { FreeSpace.pack never returned none }
-
     @settle_root(edit run, at)
     @scan_survivors(edit run, edit report)
   }

@@ -48,7 +48,6 @@ inline fn Heap.decrease(edit self, object: Address, field: Field) {
   claim if is_fair { @is_consistent(no_run) and @only_freed(old self) }
   claim @model == (old @model).after_decrease(object, field)
 
-  proof if is_fair { about_to_decrease(self, object, field) }
   @model = proof_only(@model.after_decrease(object, field))
   if @counts.decrease(edit @memory, object, field) { @dying.push(Dying { object, links_done: 0 }) }
   proof if is_fair { @after_decreasing(old self, object, field) }

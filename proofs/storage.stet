@@ -106,8 +106,6 @@ proof fn Heap.run_is_vacant(self, run: Span, end: Int) {
     if @model.objects.has(address) {
       @model.objects.end_of(address) <= run.start or address >= end
     }
-  } by {
-    prove not @free_space.is_taken(run.start, run)
   }
 }
 

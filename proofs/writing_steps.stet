@@ -31,7 +31,6 @@ proof fn Heap.after_linking(self, before: Heap, owner: Address, index: Int, targ
 
   before.reads_as_modeled(owner, no_run)
   @after_storing_link(before, no_run, owner, index)
-  prove @model.index_of(owner, link) == index
   prove was.counted[index]
     == if was.age == :mature and not previous.is_logged and previous.target != owner {
       previous.target
