@@ -7,10 +7,12 @@ None.
 1. Whatever I can reach from a root is still there, with the links and bytes that I gave it. That includes a young object held only by an old one, and an old object held only by a live young one.
 2. Moving the only link to an object never frees it: increases are applied before decreases.
 3. Once pending work is drained, every count exactly matches the links from other old objects.
-4. A pause follows what I did since the last one, and not how much I keep or how much I just dropped, even a rare pause.
-5. I get all my garbage back: by counting, or by the full trace if a cycle holds it.
+4. A pause follows what I did since the last one, and not how much I keep or how much I just dropped, even a rare pause, and in any part of a paced trace.
+5. I get all my garbage back: by counting, or by a full or paced trace if a cycle holds it.
 6. Running out of memory refuses one allocation, and leaves all that I can reach as it was. A collection never runs out, whatever the holes are like and whatever survives.
 7. A reference or a root that's out of date, or is another heap's, never reads or changes some other object.
+8. A paced trace never frees or changes what I can reach, whatever I do while it runs.
+9. A paced trace always finishes, however fast I allocate or change links. Once pending freeing is done too, all that was garbage when it began is gone.
 
 ## Other rules
 - Each heap draws a random id, by which it refuses another heap's Refs and Roots. So a program has to grant the package `may use Random`.
@@ -30,3 +32,7 @@ None.
 - Three things are rare exceptions to rule 4, and README.md has their times. A pause may wait for a new huge page, or grow the list of objects that are waiting to be freed. One pause in a heap's life copies its nursery and its first 256 KiB into huge pages.
 - The table of large counts is outside `capacity_bytes`. It has at most an entry for every 512 links and every 16 roots, and keeps the room that it has used.
 - Freed memory is reused, but only goes back to the system when the heap is dropped.
+- A paced trace empties the links of the garbage that it finds, and frees what that leaves unheld with its own steps. Those count in `trace_steps`, and not in `free_steps`. What it has no steps left for is pending freeing like any other.
+- A paced trace's stretch of memory is 256 bytes. It sweeps as far as the old space was in use when it began, holes included.
+- For starting a trace by itself, a drain or a full trace is one collection, which ends when the call returns.
+- The full trace takes no trace steps, so one trace finishes in it, even if a paced one was about to.
