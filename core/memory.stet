@@ -23,7 +23,7 @@ const growth_words = 2 << 10
 pub const untagged: u64 = 0
 pub const free_edge: u64 = 1  // The first or last word of a free chunk.
 pub const linking: u64 = 2    // The start of an old object that has links.
-pub const marked: u64 = 3     // The same, once the full trace has reached it.
+pub const marked: u64 = 3     // The same, once a trace has reached it.
 
 const tags_per_group = 32
 const low_bits: u64 = 0x5555_5555_5555_5555
@@ -280,4 +280,26 @@ pub fn Memory.unmark(edit self, start: Address, end: Address) {
     proof unmarking_a_group(tags)
     tags &= ~((tags >> 1) & low_bits)
   }
+}
+
+// Unmarks from `start` on, and returns where it stopped: at the first `linking` tag, at the end of
+// the group of tags or at `end`.
+pub inline fn Memory.unmark_stretch(edit self, start: Address, end: Address) -> Address {
+  require start < end
+  claim start <= result <= end and (result > start or (old self).tag_at(start) == linking)
+  claim every word in Int(start)..Int(result) { (old self).tag_at(word) != linking }
+  claim @bytes == old @bytes and @has_same_bytes(old self)
+  claim every word: Int {
+    before = (old self).tag_at(word)
+    @tag_at(word) == if start <= word < result and before == marked { linking } else { before }
+  }
+
+  group_end = min(end, start - start % tags_per_group + tags_per_group)
+  stop = @find_linking(start, group_end) else group_end
+  if stop == start { return stop }
+
+  edit tags = @tag_groups[start / tags_per_group]
+  passed = (low_bits <<% shift_of(start)) & (low_bits >> (62 - shift_of(stop - 1)))
+  tags &= ~((tags >> 1) & passed)
+  stop
 }

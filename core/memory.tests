@@ -37,3 +37,23 @@ test "tags read back, are found and are unmarked as a plain list of them would b
     expect memory.tag(u32(word)) == if tag == marked { linking } else { tag }
   }
 }
+
+test "a stretch is unmarked up to its first linking tag, and no other tag changes" (
+  writes: List<(u8, u8)>,
+  start: u8,
+  length: u8,
+) {
+  var memory = Memory.new(0, 512), tags = List.filled(512, marked)
+  for (word, tag) in writes { tags[word] = tag % 4 }
+  for word, tag in tags { memory.set_tag(u32(word), tag) }
+
+  end = u32(start) + u32(length) + 1
+  var stop = u32(start)
+  while stop < end and stop / 32 == start / 32 and tags[stop] != linking {
+    if tags[stop] == marked { tags[stop] = linking }
+    stop += 1
+  }
+
+  expect memory.unmark_stretch(start, end) == stop
+  for word, tag in tags { expect memory.tag(u32(word)) == tag }
+}
