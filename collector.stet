@@ -18,11 +18,14 @@ pub data Report {
   // Roots, and links of old objects, that had been written. Each counts once.
   settled: Int = 0,
 
-  // Old objects that were freed.
+  // Old objects that were freed, by counts or by a trace.
   freed: Int = 0,
 
   // The work of freeing by counts: one step for each object, and one for each of its links.
   free_steps: Int = 0,
+
+  // The work of a paced trace: one step for each root, object, link or 256 bytes of memory.
+  trace_steps: Int = 0,
 }
 
 // Collects if enough has happened since the last collection. Call it often, wherever you have no
@@ -75,12 +78,18 @@ pub fn Heap.collect(edit self) -> ignorable Report {
   @prefetch_previous_targets()
 
   // Increases come first, so that a count only reaches zero if it's going to stay there.
+  bytes_before = @old_bytes
   @apply_increases(edit report)
+  promoted_bytes = @old_bytes - bytes_before
   spec increased = self
   @discard_young()
   spec discarded = self
   proof if was_sound { @after_moving(increased, old self) }
   @apply_decreases()
+
+  if @is_tracing() {
+    @advance_trace(@trace_steps + promoted_bytes / bytes_per_trace_step, edit report)
+  }
 
   @free_dying(@freeing_budget(report), edit report)
   @set_largest_in_nursery(@starting_largest())
@@ -172,7 +181,7 @@ inline fn Heap.scan_survivor(edit self, edit run: Span, edit report: Report) {
   proof if is_fair { (old self).about_to_scan(run, survivor) }
   body = layout.body_of(@memory, survivor)
   shape = body.shape
-  if shape.links > 0 { @memory.set_tag(survivor, linking) }
+  if shape.links > 0 { @memory.set_tag(survivor, @trace.tag_for(survivor)) }
   @model = proof_only(Model { ..@model, busy: survivor })
   proof if is_fair { @after_taking_survivor(old self, run, survivor) }
   for index in 0..shape.links {
@@ -250,6 +259,7 @@ fn Heap.settle_link(edit self, edit run: Span, at: Int) {
 
   // A link that was put back needs neither an increase nor a decrease.
   if layout.target_at(@memory, link) == previous {
+    @shade(previous)
     @set_counted_link(proof_only(run), owner, link, previous)
     spec counted = self
     @changed_links[at].previous = null
@@ -316,7 +326,8 @@ inline fn Heap.set_counted_link(
 // An object's links to itself are left out, so that they can't keep it alive.
 fn is_counted(owner: Address, target: Address) -> Bool { target != null and target != owner }
 
-// Returns an object's final address. If it's in the nursery, the first call copies it out.
+// Returns an object's final address. If it's in the nursery, the first call copies it out. Either
+// way it's in use, so a paced trace has to keep it.
 inline fn Heap.evacuate(edit self, edit run: Span, object: Address) -> Address {
   spec is_fair = (old self).is_increasing(old run) and (old @model).is_live_or_null(object)
 
@@ -325,7 +336,12 @@ inline fn Heap.evacuate(edit self, edit run: Span, object: Address) -> Address {
   // A collection never runs out of memory.
   claim if is_fair { FreeSpace.pack never returned none }
 
-  if object == null or object >= @old_space.start { return object }
+  if object == null { return object }
+  if object >= @old_space.start {
+    @shade(object)
+    return object
+  }
+
   proof if is_fair { @about_to_evacuate(run, object) }
   if layout.copy_of(@memory, object) is some(home) { return home }
   @copy_out(edit run, object)

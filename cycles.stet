@@ -11,7 +11,7 @@ const batch_size = 64
 const links_per_turn = 1024
 
 // Drains the heap, and then frees every object that no root leads to. Its pause follows the size of
-// the whole heap, so it only ever runs when you call it.
+// the whole heap, so it only ever runs when you call it. It replaces a paced trace.
 pub fn Heap.collect_cycles(edit self) -> ignorable Report {
   spec was_sound = (old self).is_sound()
 
@@ -22,6 +22,8 @@ pub fn Heap.collect_cycles(edit self) -> ignorable Report {
     @is_drained() and @has_same_graph(old self) and @holds_only_live_objects()
   }
 
+  @abandon_trace()
+
   // After this, every object is old and every link is counted.
   var report = @drain()
   spec drained = self
@@ -29,6 +31,7 @@ pub fn Heap.collect_cycles(edit self) -> ignorable Report {
   objects_before = @old_objects
   @mark()
   @sweep()
+  @count_trace()
   report.freed += objects_before - @old_objects
   proof if was_sound { @keeps_graph(drained, old self) }
   report

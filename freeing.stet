@@ -60,29 +60,40 @@ fn Heap.free_dying(edit self, budget: Int, edit report: Report) {
   claim @has_right_limit()
 
   var steps_left = budget
-  while steps_left > 0 and @next_dying() is some(Dying { object, links_done }) {
+  while steps_left > 0 and @has_pending_frees() {
     invariant if (old self).may_free() { @may_free() and @only_freed(old self) }
 
-    // A tree is freed in about the order that it was copied in, so its next objects lie ahead.
-    for line in [16, 17] {
-      @memory.bytes.prefetch(offset(object) + line * cache_line_bytes)
-    }
-
-    body = layout.body_of(@memory, object)
-    steps_needed = Int(body.shape.links - links_done) + 1
-    if steps_needed <= steps_left {
-      @let_go(object, body, links_done, body.shape.links)
-      @free_object(object, body.shape)
-      report.freed += 1
-      steps_left -= steps_needed
-    } else {
-      @let_go_of_some(object, body, links_done, links_done + u32(steps_left))
-      steps_left = 0
-    }
+    steps_left -= @free_next(steps_left, edit report)
   }
 
   report.free_steps += budget - steps_left
   @update_nursery_limit()
+}
+
+// Frees the object that died last, or lets go of as many of its links as it has steps for. Returns
+// the steps that it took.
+inline fn Heap.free_next(edit self, most_steps: Int, edit report: Report) -> Int {
+  claim if most_steps > 0 { 0 < result <= most_steps }
+  claim if (old self).may_free() and most_steps > 0 { @may_free() and @only_freed(old self) }
+
+  Dying { object, links_done } = @next_dying() else panic("an object is dying")
+
+  // A tree is freed in about the order that it was copied in, so its next objects lie ahead.
+  for line in [16, 17] {
+    @memory.bytes.prefetch(offset(object) + line * cache_line_bytes)
+  }
+
+  body = layout.body_of(@memory, object)
+  steps_needed = Int(body.shape.links - links_done) + 1
+  if steps_needed > most_steps {
+    @let_go_of_some(object, body, links_done, links_done + u32(most_steps))
+    return most_steps
+  }
+
+  @let_go(object, body, links_done, body.shape.links)
+  @free_object(object, body.shape)
+  report.freed += 1
+  steps_needed
 }
 
 inline fn Heap.next_dying(edit self) -> Dying? {

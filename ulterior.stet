@@ -8,6 +8,7 @@ pub module
 part collector
 part freeing
 part cycles
+part paced_trace
 part spec/model
 part spec/soundness
 part spec/promises
@@ -27,6 +28,7 @@ import ./core/layout {
 }
 import ./core/memory as memories { Memory, linking, marked, untagged }
 import ./core/roots { RootTable }
+import ./core/stack { Stack }
 
 // An address has 31 bits, and counts words.
 const addressable_bytes = 16 << 30
@@ -49,7 +51,10 @@ pub data Options {
 
   // The steps of freeing that a collection may take, besides those that its survivors add.
   free_steps: Size = 4096,
-} where capacity_bytes + nursery_bytes < addressable_bytes and free_steps > 0
+
+  // The same for a paced trace, which gets one more for every 4 bytes that are promoted.
+  trace_steps: Size = 4096,
+} where capacity_bytes + nursery_bytes < addressable_bytes and free_steps > 0 and trace_steps > 0
 
 // How many links, or bytes of data, an object has.
 pub type Length = Int where 0 <= it < 1 << 32
@@ -106,10 +111,18 @@ pub unique type Heap {
   dying: List<Dying> = [],
   free_steps: Size,
 
+  // The paced trace, and whether the next collection is to begin one.
+  trace: Trace,
+  is_trace_asked: Bool = false,
+  trace_steps: Size,
+
   // What a Ref has to match. It starts at the heap's id and goes up with each collection, so one
   // comparison refuses both a Ref that has expired and a Ref of another heap.
   stamp: Int,
   pub readonly collections: Int = 0,
+
+  // How many traces have finished, whether full or paced.
+  pub readonly traces: Int = 0,
 
   // The old objects that haven't been freed, and the bytes that they're charged.
   pub readonly old_objects: Int = 0,
@@ -142,6 +155,8 @@ pub fn Heap.new(options: Options = Options {}) -> Heap uses Random.below {
     free_space: FreeSpace.new(old_space),
     roots: RootTable.new(id),
     free_steps: options.free_steps,
+    trace: Trace.new(old_space),
+    trace_steps: options.trace_steps,
     stamp: id,
   }
 

@@ -24,6 +24,9 @@ pub data Report {
 
   // The work of freeing by counts: one step for each object, and one for each of its links.
   free_steps: Int = 0,
+
+  // This version has no paced trace, so it never takes any.
+  trace_steps: Int = 0,
 }
 
 // Collects if enough has happened since the last collection. Call it often, wherever you have no

@@ -1,0 +1,194 @@
+import ulterior { Heap, Options, OutOfMemory, Ref, Report, Root }
+
+// A heap, with the totals of its Reports.
+type Watched { heap: Heap, freed: Int = 0, most_trace_steps: Int = 0 }
+
+fn Watched.new(trace_steps: Size) -> Watched { Watched { heap: Heap(Options { trace_steps }) } }
+
+fn Watched.note(edit self, report: Report) {
+  @freed += report.freed
+  @most_trace_steps = max(@most_trace_steps, report.trace_steps)
+}
+
+fn Watched.collect(edit self, times: Int) {
+  for _ in 0..times { @note(@heap.collect()) }
+}
+
+fn Watched.finish_trace(edit self) {
+  while @heap.is_tracing() { @collect(1) }
+  @note(@heap.drain())
+}
+
+fn node(edit heap: Heap, number: Int) -> Ref {
+  object = heap.allocate(links: 1, bytes: 8)
+  heap.bytes(object).store_le64(0, u64(number))
+  object
+}
+
+// Makes nodes that are numbered from 0, and returns the first.
+fn nodes(edit heap: Heap, length: Int, is_ring: Bool) -> Ref {
+  first = node(edit heap, 0)
+  var last = first
+  for number in 1..length {
+    next = node(edit heap, number)
+    heap.set_link(last, 0, next)
+    last = next
+  }
+
+  if is_ring { heap.set_link(last, 0, first) }
+  first
+}
+
+fn hold_ring(edit heap: Heap, length: Int) -> Root { heap.hold(nodes(edit heap, length, true)) }
+
+fn hold_list(edit heap: Heap, length: Int) -> Root { heap.hold(nodes(edit heap, length, false)) }
+
+// Checks each node's number and each count but the first, and returns what the last one links to.
+fn after_nodes(heap: Heap, first: Ref, length: Int) -> Ref? {
+  var next: Ref? = first
+  for number in 0..length {
+    object = next else panic("no node is missing")
+    expect heap.bytes(object).load_le64(0) == u64(number)
+    expect number == 0 or heap.count(object) == 1
+    next = heap.link(object, 0)
+  }
+
+  next
+}
+
+// One ring is held and the other is garbage, 20 collections into a trace.
+fn partway_through_two_rings() -> (Watched, Root) {
+  var watched = Watched(10)
+  kept = hold_ring(edit watched.heap, 1000)
+  dropped = hold_ring(edit watched.heap, 500)
+  watched.heap.drain()
+  watched.heap.release(dropped)
+  watched.heap.drain()
+  expect watched.heap.old_objects == 1500 and not watched.heap.is_tracing()
+
+  watched.heap.ask_for_trace()
+  watched.collect(20)
+  (watched, kept)
+}
+
+fn expect_one_ring_left(heap: Heap, kept: Root) {
+  expect heap.old_objects == 1000 and heap.old_bytes == 32_000
+  expect after_nodes(heap, heap.get(kept), 1000) == heap.get(kept)
+  expect heap.count(heap.get(kept)) == 1
+  expect heap.traces == 1 and not heap.is_tracing()
+}
+
+test "a paced trace frees an old ring within its steps, and a refusal leaves it under way" {
+  var (watched, kept) = partway_through_two_rings()
+  if each(false, true) {
+    expect watched.heap.allocate(bytes: 268_435_440) fails OutOfMemory { .. }
+  }
+
+  expect watched.heap.is_tracing() and watched.heap.traces == 0
+
+  watched.heap.ask_for_trace()
+  watched.finish_trace()
+  expect_one_ring_left(watched.heap, kept)
+  expect watched.most_trace_steps == 10 and watched.freed == 500
+}
+
+fn collections_left() -> Int {
+  var (watched, _) = partway_through_two_rings()
+  var left = 0
+  while watched.heap.is_tracing() {
+    watched.collect(1)
+    left += 1
+  }
+
+  left
+}
+
+test "the full trace replaces a paced one, while it marks or up to the end of its sweep" {
+  var (watched, kept) = partway_through_two_rings()
+  watched.collect(if each(true, false) { 0 } else { collections_left() - each(1..=15) })
+  expect watched.heap.is_tracing()
+
+  report = watched.heap.collect_cycles()
+  expect report.trace_steps == 0 and watched.freed + report.freed == 500
+  expect_one_ring_left(watched.heap, kept)
+
+  watched.heap.release(kept)
+  watched.heap.ask_for_trace()
+  watched.finish_trace()
+  expect watched.heap.old_objects == 0 and watched.heap.traces == 2
+}
+
+test "asking expires no Ref and makes no collection due, and the full trace answers it" {
+  var heap = Heap()
+  object = node(edit heap, 7)
+  heap.ask_for_trace()
+  expect heap.is_tracing() and not heap.is_due() and heap.collections == 0
+  expect heap.bytes(object).load_le64(0) == 7
+
+  heap.collect_cycles()
+  expect not heap.is_tracing() and heap.traces == 1 and heap.collect() == Report {}
+}
+
+type Holder = other_node | new_root | new_node
+
+test "a ring survives though its only holder changes before each collection" {
+  holder = each(Holder.all)
+  var heap = Heap(Options { trace_steps: 1 })
+  var (from, to) = (heap.hold(node(edit heap, 0)), heap.hold(node(edit heap, 1)))
+  if each(false, true) { swap(edit from, edit to) }
+  first = nodes(edit heap, 100, true)
+  if holder == :new_root {
+    from = heap.hold(first)
+  } else {
+    heap.set_link(heap.get(from), 0, first)
+  }
+
+  heap.drain()
+
+  heap.ask_for_trace()
+  var is_first_move = true
+  while heap.is_tracing() {
+    ring = if holder == :new_root { heap.get(from) } else { try heap.link(heap.get(from), 0) }
+    if holder != :other_node {
+      to = heap.hold(if holder == :new_root { ring } else { node(edit heap, 2) })
+    }
+
+    if holder != :new_root { heap.set_link(heap.get(to), 0, ring) }
+    if holder == :other_node or holder == :new_node and is_first_move {
+      heap.set_link(heap.get(from), 0, none)
+    } else {
+      heap.release(from)
+    }
+
+    swap(edit from, edit to)
+    is_first_move = false
+    heap.collect()
+  }
+
+  heap.drain()
+  expect heap.old_objects == if holder == :new_node { 103 } else { 102 }
+  ring = if holder == :new_root { heap.get(from) } else { try heap.link(heap.get(from), 0) }
+  expect after_nodes(heap, ring, 100) == ring
+}
+
+test "counting frees a list from under a trace, and a new one can take its place" {
+  var watched = Watched(10)
+  roots = if each(false, true) {
+    [hold_ring(edit watched.heap, 1000), hold_list(edit watched.heap, 1000)]
+  } else {
+    [hold_list(edit watched.heap, 1000), hold_ring(edit watched.heap, 1000)]
+  }
+
+  watched.heap.drain()
+  watched.heap.ask_for_trace()
+  watched.collect(20)
+  for root in roots { watched.heap.release(root) }
+  expect watched.heap.drain().trace_steps <= 10 and watched.heap.old_objects <= 1000
+
+  list = hold_list(edit watched.heap, 1000)
+  watched.finish_trace()
+  watched.heap.ask_for_trace()
+  watched.finish_trace()
+  expect watched.heap.old_objects == 1000 and watched.heap.traces == 2
+  expect after_nodes(watched.heap, watched.heap.get(list), 1000) is none
+}
