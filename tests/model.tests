@@ -8,7 +8,19 @@ import ulterior { Heap, Options, OutOfMemory, Ref, Root }
 type Id = Int
 type Age = young | mature | freed
 data Object { links: List<Id?>, bytes: List<u8>, age: Age = :young }
-data Model { objects: List<Object> = [], roots: List<Id> = [] }
+
+data Model {
+  objects: List<Object> = [],
+  roots: List<Id> = [],
+
+  // A paced trace is asked for, and then has the garbage that it began with.
+  is_trace_asked: Bool = false,
+  traced_garbage: List<Id>? = none,
+  traces: Int = 0,
+
+  // A paced trace may also free garbage that the model still has.
+  is_exact: Bool = true,
+}
 
 fn Model.with_age(self, age: Age) -> List<Id> {
   List.filled_by(@objects.size, id => id).filter(id => @objects[id].age == age)
@@ -24,9 +36,11 @@ fn Model.reachable_from(self, take starts: List<Id>) -> Set<Id> {
 }
 
 // For each object, the links to it from other old objects.
-fn Model.counts(self) -> List<Int> {
+fn Model.counts(self) -> List<Int> { @counts_from(@with_age(:mature)) }
+
+fn Model.counts_from(self, owners: [Id]) -> List<Int> {
   var counts = List.filled(@objects.size, 0)
-  for owner in @with_age(:mature) {
+  for owner in owners {
     for link in @objects[owner].links {
       if link is some(target) and target != owner { counts[target] += 1 }
     }
@@ -55,12 +69,32 @@ fn Model.free_uncounted(edit self) {
   }
 }
 
-fn Model.free_unreachable(edit self) {
+fn Model.garbage(self) -> List<Id> {
   live = @reachable_from(@roots)
-  for id in @with_age(:mature) {
-    if not live.has(id) { @objects[id].age = :freed }
-  }
+  @with_age(:mature).filter(id => not live.has(id))
 }
+
+fn Model.is_tracing(self) -> Bool { @is_trace_asked or @traced_garbage is not none }
+
+fn Model.begin_trace(edit self) {
+  @is_trace_asked = false
+  @traced_garbage = @garbage()
+  @is_exact = false
+}
+
+fn Model.finish_trace(edit self) {
+  garbage = @traced_garbage.take() else panic("a trace has begun")
+  for id in garbage { @objects[id].age = :freed }
+  @traces += 1
+}
+
+fn Model.free_unreachable(edit self) {
+  @begin_trace()
+  @finish_trace()
+  @is_exact = true
+}
+
+fn Object.charge(self) -> Int { (16 + @links.size * 4 + @bytes.size).round_up(8) }
 
 type Collection = ordinary | drain | full_trace
 
@@ -77,6 +111,11 @@ type Trial {
   // since the last collection, which it's free to link again.
   refs: Map<Id, Ref> = Map(),
   writes: Int = 0,
+}
+
+fn Trial.ask_for_trace(edit self) {
+  @heap.ask_for_trace()
+  if not @model.is_tracing() { @model.is_trace_asked = true }
 }
 
 fn Trial.step(edit self) {
@@ -149,19 +188,31 @@ fn Trial.move_or_release_root(edit self, id: Id) {
 }
 
 fn Trial.collect(edit self, kind: Collection) {
+  young = @model.with_age(:young)
   survivors = @model.collect()
+  promoted = young.map(id => @model.objects[id]).filter(object => object.age == :mature)
+  if @model.is_trace_asked { @model.begin_trace() }
+  most_trace_steps = if @model.is_tracing() and kind != :full_trace {
+    @options.trace_steps + promoted.sum(object => object.charge()) / 4
+  } else {
+    0
+  }
+
   objects_before = @heap.old_objects
   report = match kind {
     :ordinary => @heap.collect()
-    :drain => {
-      @model.free_uncounted()
-      @heap.drain()
-    }
+    :drain => @heap.drain()
     :full_trace => {
       @model.free_unreachable()
       @heap.collect_cycles()
     }
   }
+
+  // Only the heap can say which collection finishes a paced trace.
+  if @model.is_tracing() and not @heap.is_tracing() { @model.finish_trace() }
+  if kind == :drain { @model.free_uncounted() }
+  expect @heap.is_tracing() == @model.is_tracing() and @heap.traces == @model.traces
+  expect 0 <= report.trace_steps <= most_trace_steps
 
   expect report.promoted == survivors and report.settled <= @writes
   expect @heap.old_objects == objects_before + survivors - report.freed
@@ -199,9 +250,13 @@ fn Trial.compare_graphs(edit self) {
 
 fn Trial.compare_counts(self) {
   expect not @heap.has_pending_frees()
-  expect @heap.old_objects == @model.with_age(:mature).size
-  counts = @model.counts()
-  for id, object in @refs { expect @heap.count(object) == counts[id] }
+  most = @model.with_age(:mature)
+  least = if @model.is_exact { most } else { @refs.keys() }
+  expect least.size <= @heap.old_objects <= most.size
+  (least_counts, most_counts) = (@model.counts_from(least), @model.counts_from(most))
+  for id, object in @refs {
+    expect @heap.count(object) is some(count) and least_counts[id] <= count <= most_counts[id]
+  }
 }
 
 // No trial can fill this.
@@ -221,6 +276,39 @@ test "a heap agrees with the model, and gives all of its memory back" (seed: u32
 
     for root in trial.roots { trial.heap.release(root) }
     trial.heap.collect_cycles()
+    expect trial.heap.old_objects == 0 and trial.heap.old_bytes == 0
+    expect trial.heap.allocate(bytes: capacity_bytes - 16) succeeds
+  }
+}
+
+test "it agrees with the model while paced traces run, and they alone give all memory back" (
+  seed: u32,
+) {
+  var rng = random.new(seed)
+  for capacity_bytes in [1024, 6000, roomy_capacity] {
+    options = Options {
+      capacity_bytes,
+      nursery_bytes: try rng.choice([0, 200, 8192]),
+      free_steps: try rng.choice([1, 3, 1000]),
+      trace_steps: try rng.choice([1, 2, 7, 1000]),
+    }
+
+    var trial = Trial { heap: Heap(options), options, rng: random.new(rng.next()) }
+    for _ in 0..4 {
+      // What's promoted speeds a trace up, so it takes quiet spells to see it at every step.
+      for _ in 0..100 { trial.step() }
+      trial.ask_for_trace()
+      for _ in 0..150 {
+        if rng.chance(0.5) { trial.step() } else { trial.collect(:ordinary) }
+        if rng.chance(0.05) { trial.ask_for_trace() }
+      }
+    }
+
+    while trial.heap.is_tracing() { trial.collect(:drain) }
+    for root in trial.roots { trial.heap.release(root) }
+    trial.heap.ask_for_trace()
+    while trial.heap.is_tracing() { trial.heap.collect() }
+    trial.heap.drain()
     expect trial.heap.old_objects == 0 and trial.heap.old_bytes == 0
     expect trial.heap.allocate(bytes: capacity_bytes - 16) succeeds
   }

@@ -1,4 +1,5 @@
 import ulterior { Heap, Options, OutOfMemory, Ref, Report, Root }
+import ./helpers { fan }
 
 // A heap, with the totals of its Reports.
 type Watched { heap: Heap, freed: Int = 0, most_trace_steps: Int = 0 }
@@ -191,4 +192,104 @@ test "counting frees a list from under a trace, and a new one can take its place
   watched.finish_trace()
   expect watched.heap.old_objects == 1000 and watched.heap.traces == 2
   expect after_nodes(watched.heap, watched.heap.get(list), 1000) is none
+}
+
+test "a wide object can die and be replaced at any step of its scan or its sweep" {
+  var watched = Watched(1)
+  kept = hold_ring(edit watched.heap, 3)
+  wide = watched.heap.hold(fan(edit watched.heap, 20))
+  if each(false, true) {
+    // Then it's garbage in a cycle, and the sweep kills it partway through its links.
+    watched.heap.set_link(watched.heap.get(wide), 5, node(edit watched.heap, 0))
+    watched.heap.set_link(
+      try watched.heap.link(watched.heap.get(wide), 5),
+      0,
+      watched.heap.get(wide),
+    )
+  }
+
+  watched.heap.drain()
+  is_dropped_first = each(false, true)
+  if is_dropped_first { watched.heap.release(wide) }
+  watched.heap.ask_for_trace()
+  watched.collect(each(1..35))
+  if not is_dropped_first { watched.heap.release(wide) }
+  watched.heap.drain()
+
+  links = each(0, 2, 20)
+  successor = watched.heap.hold(fan(edit watched.heap, links))
+  watched.finish_trace()
+  watched.heap.ask_for_trace()
+  watched.finish_trace()
+  expect watched.heap.old_objects == 3 + 1 + links
+  expect after_nodes(watched.heap, watched.heap.get(kept), 3) == watched.heap.get(kept)
+  for index in 0..links {
+    expect watched.heap.count(try watched.heap.link(watched.heap.get(successor), index)) == 1
+  }
+}
+
+test "garbage that's waiting to be freed doesn't save a cycle from the trace" {
+  var heap = Heap(Options { free_steps: 1, trace_steps: each(1, 1000) })
+  list = hold_list(edit heap, 300)
+  var last = heap.get(list)
+  while heap.link(last, 0) is some(next) { last = next }
+  heap.set_link(last, 0, nodes(edit heap, 10, true))
+  heap.drain()
+  heap.release(list)
+  heap.collect()
+
+  heap.ask_for_trace()
+  while heap.is_tracing() { heap.collect() }
+  heap.drain()
+  expect heap.old_objects == 0
+}
+
+type Flood = roots | survivors | links | buffers
+
+test "a trace of one step at a time finishes, whatever floods in between its steps" {
+  flood = each(Flood.all)
+  var heap = Heap(Options { trace_steps: 1 })
+  table = heap.hold(heap.allocate(links: 50))
+  for index in 0..50 {
+    heap.set_link(heap.get(table), index, nodes(edit heap, 2, true))
+  }
+
+  dropped = hold_ring(edit heap, 50)
+  heap.drain()
+  heap.release(dropped)
+
+  heap.ask_for_trace()
+  for round in 0..500 {
+    for index in 0..50 {
+      held = heap.get(table)
+      match flood {
+        :roots => _ = heap.hold(held)
+        :survivors => _ = heap.hold(heap.allocate(links: 1))
+        :links => heap.set_link(held, index, heap.link(held, (index + round) % 50))
+        :buffers => _ = heap.allocate(bytes: 3000 + round)
+      }
+    }
+
+    heap.collect()
+  }
+
+  expect heap.traces == 1
+}
+
+test "with no garbage in a cycle, counting reports the same with a trace as without" {
+  var (traced, untraced) =
+    (Heap(Options { free_steps: 7, trace_steps: 5 }), Heap(Options { free_steps: 7 }))
+  lists = [hold_list(edit traced, 200), hold_list(edit untraced, 200)]
+  _ = (hold_ring(edit traced, 200), hold_ring(edit untraced, 200))
+  traced.ask_for_trace()
+  for round in 0..80 {
+    if round == 2 {
+      traced.release(lists[0])
+      untraced.release(lists[1])
+    }
+
+    expect Report { ..traced.collect(), trace_steps: 0 } == untraced.collect()
+  }
+
+  expect traced.old_objects == 200
 }
