@@ -93,6 +93,7 @@ pub fn Heap.collect(edit self) -> ignorable Report {
 
   @free_dying(@freeing_budget(report), edit report)
   @set_largest_in_nursery(@starting_largest())
+  @watch_growth()
   @collections += 1
   @stamp += 1
   proof if was_sound { @keeps_graph(discarded, old self) }

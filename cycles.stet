@@ -32,6 +32,7 @@ pub fn Heap.collect_cycles(edit self) -> ignorable Report {
   @mark()
   @sweep()
   @count_trace()
+  @watch_growth()
   report.freed += objects_before - @old_objects
   proof if was_sound { @keeps_graph(drained, old self) }
   report

@@ -176,4 +176,14 @@ fn Heap.abandon_trace(edit self) {
 }
 
 // A trace of either kind has finished.
-fn Heap.count_trace(edit self) { @traces += 1 }
+fn Heap.count_trace(edit self) {
+  @traces += 1
+  @growth.restart()
+}
+
+// Ends a collection, which has begun any trace that the program asked for. A call that goes on to
+// free more calls this again, and so only asks for a trace by what it ends with.
+fn Heap.watch_growth(edit self) {
+  @growth.observe(@old_bytes)
+  @is_trace_asked = @trace.stage == :idle and @growth.calls_for_trace(@old_bytes)
+}

@@ -23,6 +23,7 @@ part proofs/tracing_steps
 
 import ./core/counts { Counts, Field, Holders }
 import ./core/free_space { FreeSpace, SmallWords, Span, max_small_words }
+import ./core/growth { Growth }
 import ./core/layout {
   Address, Body, Link, Shape, charge_of, null, offset, place_of, word_bytes, words_of,
 }
@@ -54,7 +55,13 @@ pub data Options {
 
   // The same for a paced trace, which gets one more for every 4 bytes that are promoted.
   trace_steps: Size = 4096,
+
+  // A paced trace starts by itself once the old bytes have grown this much since the last trace.
+  trace_growth_percent: Percent? = none,
 } where capacity_bytes + nursery_bytes < addressable_bytes and free_steps > 0 and trace_steps > 0
+
+// A whole percentage, of at least 1.
+pub type Percent = growth.Percent
 
 // How many links, or bytes of data, an object has.
 pub type Length = Int where 0 <= it < 1 << 32
@@ -115,6 +122,7 @@ pub unique type Heap {
   trace: Trace,
   is_trace_asked: Bool = false,
   trace_steps: Size,
+  growth: Growth,
 
   // What a Ref has to match. It starts at the heap's id and goes up with each collection, so one
   // comparison refuses both a Ref that has expired and a Ref of another heap.
@@ -157,6 +165,7 @@ pub fn Heap.new(options: Options = Options {}) -> Heap uses Random.below {
     free_steps: options.free_steps,
     trace: Trace.new(old_space),
     trace_steps: options.trace_steps,
+    growth: Growth.new(options.trace_growth_percent, options.capacity_bytes),
     stamp: id,
   }
 
