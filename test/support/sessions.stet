@@ -1,0 +1,42 @@
+// A service whose sessions are cycles. It never asks for a trace.
+
+import ulterior { Heap, Root }
+import ./longest { time_pause }
+
+pub const open_sessions = 5000
+
+fn collect_if_due(edit heap: Heap, edit pauses: List<Duration>) {
+  if heap.is_due() { pauses.push(time_pause(edit heap)) }
+}
+
+// Holds a table of records. Record n is in link n * stride of it, so a large prime scatters them.
+pub fn load(edit heap: Heap, records: Int, stride: Int = 1) -> List<Duration> {
+  var pauses = List<Duration>()
+  table = heap.hold(heap.allocate(links: records))
+  for number in 0..records {
+    heap.set_link(heap.get(table), number * stride % records, heap.allocate(links: 1, bytes: 40))
+    collect_if_due(edit heap, edit pauses)
+  }
+
+  pauses
+}
+
+// Puts a new session in the place of an earlier one.
+pub fn open(edit heap: Heap, table: Root, number: Int, state_bytes: Int) {
+  session = heap.allocate(links: 1, bytes: 40)
+  state = heap.allocate(links: 1, bytes: state_bytes)
+  heap.set_link(session, 0, state)
+  heap.set_link(state, 0, session)
+  heap.set_link(heap.get(table), number % open_sessions, session)
+}
+
+pub fn serve(edit heap: Heap, sessions: Int, state_bytes: Int) -> List<Duration> {
+  var pauses = List<Duration>()
+  table = heap.hold(heap.allocate(links: open_sessions))
+  for number in 0..sessions {
+    open(edit heap, table, number, state_bytes)
+    collect_if_due(edit heap, edit pauses)
+  }
+
+  pauses
+}
