@@ -73,6 +73,16 @@ pub fn Heap.collect(edit self) -> ignorable Report {
     result.free_steps == @free_steps + 2 * (result.promoted + result.scanned_links)
   }
 
+  // A paced trace takes no more than its steps, and all of them unless it finishes.
+  claim if was_sound { 0 <= result.trace_steps <= @most_trace_steps(old self) }
+  claim if was_sound and (old self).is_tracing() and @traces == old @traces {
+    @is_tracing() and result.trace_steps == @most_trace_steps(old self)
+  }
+
+  claim if not (old self).is_tracing() {
+    result.trace_steps == 0 and @traces == old @traces and @trace.stage == :idle
+  }
+
   var report = Report { settled: @logged_changes() }
 
   @prefetch_previous_targets()
@@ -87,16 +97,20 @@ pub fn Heap.collect(edit self) -> ignorable Report {
   proof if was_sound { @after_moving(increased, old self) }
   @apply_decreases()
 
+  proof if was_sound { @keeps_graph(discarded, old self) }
+  prove if was_sound { @may_trace() and @is_serving() }
+  spec decreased = self
   if @is_tracing() {
     @advance_trace(@trace_steps + promoted_bytes / bytes_per_trace_step, edit report)
   }
 
+  prove if was_sound { @has_traced(decreased) }
   @free_dying(@freeing_budget(report), edit report)
   @set_largest_in_nursery(@starting_largest())
   @watch_growth()
   @collections += 1
   @stamp += 1
-  proof if was_sound { @keeps_graph(discarded, old self) }
+  proof if was_sound { @keeps_graph(decreased, old self) }
   report
 }
 
@@ -123,6 +137,7 @@ fn Heap.apply_increases(edit self, edit report: Report) {
   spec is_fair = (old self).is_sound()
 
   claim report.promoted >= old report.promoted and report.scanned_links >= old report.scanned_links
+  claim @old_bytes >= old @old_bytes
   claim if is_fair { @has_increased() and @view().follows((old self).view()) }
   claim if is_fair { FreeSpace.pack never returned none }
 
@@ -159,6 +174,7 @@ inline fn Heap.scan_survivors(edit self, edit run: Span, edit report: Report) {
 
   claim @unscanned.is_empty()
   claim report.promoted >= old report.promoted and report.scanned_links >= old report.scanned_links
+  claim @old_bytes >= old @old_bytes
   claim if is_fair { @has_scanned(old self, run) }
   claim if is_fair { FreeSpace.pack never returned none }
 
@@ -175,6 +191,7 @@ inline fn Heap.scan_survivor(edit self, edit run: Span, edit report: Report) {
 
   require not @unscanned.is_empty()
   claim report.promoted >= old report.promoted and report.scanned_links >= old report.scanned_links
+  claim @old_bytes >= old @old_bytes
   claim if is_fair { @has_scanned(old self, run) }
   claim if is_fair { FreeSpace.pack never returned none }
 
@@ -223,6 +240,9 @@ fn Heap.settle_root(edit self, edit run: Span, at: Int) {
   }
 
   target = @evacuate(edit run, @roots.target_at(change.index))
+  spec unshaded = self
+  @shade(proof_only(run), target)
+  proof if is_fair { @follows_in_place(unshaded) }
   spec evacuated = self
   @roots.settle(change.index, target)
   prove if is_fair { @roots.is_logged_from(at + 1) }
@@ -260,7 +280,6 @@ fn Heap.settle_link(edit self, edit run: Span, at: Int) {
 
   // A link that was put back needs neither an increase nor a decrease.
   if layout.target_at(@memory, link) == previous {
-    @shade(previous)
     @set_counted_link(proof_only(run), owner, link, previous)
     spec counted = self
     @changed_links[at].previous = null
@@ -290,7 +309,8 @@ inline fn Heap.count_link(edit self, edit run: Span, owner: Address, link: Size)
   if is_counted(owner, target) { @increase(proof_only(run), target, counts.links) }
 }
 
-// Writes a link that's no longer logged. The model counts it from here on.
+// Writes a link that's no longer logged, and shows its target to the paced trace. The model counts
+// it from here on.
 inline fn Heap.set_counted_link(
   edit self,
   run: ProofOnly<Span>,
@@ -316,19 +336,21 @@ inline fn Heap.set_counted_link(
   claim @model.live == model.live and @model.arriving == model.arriving
   claim @model.objects.needs() == model.objects.needs()
 
+  @shade(run, target)
+  spec shaded = self
+  proof if is_fair { @follows_in_place(old self) }
   layout.set_target(edit @memory, link, target)
   @model = proof_only(@model.after_counting(owner, link, target))
   proof if is_fair {
-    (old self).fits_in_link(target, run)
-    @after_counting(old self, run, owner, link, target)
+    shaded.fits_in_link(target, run)
+    @after_counting(shaded, run, owner, link, target)
   }
 }
 
 // An object's links to itself are left out, so that they can't keep it alive.
 fn is_counted(owner: Address, target: Address) -> Bool { target != null and target != owner }
 
-// Returns an object's final address. If it's in the nursery, the first call copies it out. Either
-// way it's in use, so a paced trace has to keep it.
+// Returns an object's final address. If it's in the nursery, the first call copies it out.
 inline fn Heap.evacuate(edit self, edit run: Span, object: Address) -> Address {
   spec is_fair = (old self).is_increasing(old run) and (old @model).is_live_or_null(object)
 
@@ -337,12 +359,7 @@ inline fn Heap.evacuate(edit self, edit run: Span, object: Address) -> Address {
   // A collection never runs out of memory.
   claim if is_fair { FreeSpace.pack never returned none }
 
-  if object == null { return object }
-  if object >= @old_space.start {
-    @shade(object)
-    return object
-  }
-
+  if object == null or object >= @old_space.start { return object }
   proof if is_fair { @about_to_evacuate(run, object) }
   if layout.copy_of(@memory, object) is some(home) { return home }
   @copy_out(edit run, object)

@@ -22,7 +22,11 @@ pub fn Heap.collect_cycles(edit self) -> ignorable Report {
     @is_drained() and @has_same_graph(old self) and @holds_only_live_objects()
   }
 
+  // It replaces any paced trace, and counts as the one that finished.
+  claim @traces == old @traces + 1 and @trace.stage == :idle and result.trace_steps == 0
+
   @abandon_trace()
+  spec abandoned = self
 
   // After this, every object is old and every link is counted.
   var report = @drain()
@@ -34,7 +38,11 @@ pub fn Heap.collect_cycles(edit self) -> ignorable Report {
   @count_trace()
   @watch_growth()
   report.freed += objects_before - @old_objects
-  proof if was_sound { @keeps_graph(drained, old self) }
+  proof if was_sound {
+    drained.has_same_graph_as_earlier(abandoned, old self)
+    @keeps_graph(drained, old self)
+  }
+
   report
 }
 
@@ -44,7 +52,7 @@ type Unscanned { owner: Address, first_link: u32 }
 // Marks each object that has links, if a root leads to it. It takes them in batches, so that the
 // waits for their memory, and then for their targets' tags, overlap.
 fn Heap.mark(edit self) {
-  spec is_fair = (old self).is_drained()
+  spec is_fair = (old self).is_drained() and old @trace.stage == :idle
 
   claim if is_fair {
     @is_sweeping()

@@ -20,6 +20,12 @@ pub fn Heap.drain(edit self) -> ignorable Report {
   claim @collections == old @collections + 1 and not @has_pending_frees()
   claim if (old self).is_sound() { @is_drained() and @has_same_graph(old self) }
 
+  // It takes no more trace steps than any collection.
+  claim if (old self).is_sound() { 0 <= result.trace_steps <= @most_trace_steps(old self) }
+  claim if not (old self).is_tracing() {
+    result.trace_steps == 0 and @traces == old @traces and @trace.stage == :idle
+  }
+
   var report = @collect()
   spec collected = self
   @finish_freeing(edit report)

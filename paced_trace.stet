@@ -17,6 +17,8 @@ const bytes_per_trace_step = 4
 // one's aren't all on the stack at once.
 const steps_per_scan = 64
 
+const no_entry = Unscanned { owner: null, first_link: 0 }
+
 type TraceStage = idle | marking | sweeping
 
 type Trace {
@@ -30,6 +32,9 @@ type Trace {
   roots_left: Size = 0,
   unscanned: Stack<Unscanned>,
 
+  // The entry that's off the stack while it's scanned. A build leaves this out.
+  scanning: ProofOnly<Unscanned> = proof_only(no_entry),
+
   // How far the sweep has got in an unmarked object at the start of `unswept`.
   links_cut: u32 = 0,
 }
@@ -37,7 +42,7 @@ type Trace {
 // The stack has at most one entry for each object that had links when the trace began.
 fn Trace.new(old_space: Span) -> Trace {
   most_objects = old_space.words() / Shape { links: 1, bytes: 0 }.charged_words()
-  Trace { unscanned: Stack.new(most_objects, Unscanned { owner: null, first_link: 0 }) }
+  Trace { unscanned: Stack.new(most_objects, no_entry) }
 }
 
 inline fn Trace.covers(self, object: Address) -> Bool {
@@ -52,6 +57,10 @@ inline fn Trace.tag_for(self, survivor: Address) -> u64 {
 // Asks for a paced trace, unless one is under way. It begins at the next collection, and frees all
 // that no root leads to then.
 pub fn Heap.ask_for_trace(edit self) {
+  claim @is_tracing() and identical(self, Heap { ..old self, is_trace_asked: @is_trace_asked })
+  claim if (old self).is_tracing() { identical(self, old self) }
+  claim if (old self).is_sound() { @is_sound() }
+
   if @trace.stage == :idle { @is_trace_asked = true }
 }
 
@@ -59,6 +68,17 @@ pub fn Heap.ask_for_trace(edit self) {
 pub fn Heap.is_tracing(self) -> Bool { @is_trace_asked or @trace.stage != :idle }
 
 fn Heap.advance_trace(edit self, budget: Int, edit report: Report) {
+  spec is_fair = (old self).may_trace()
+    and old @trace.scanning == no_entry
+    and (not old @is_trace_asked or old @trace.stage == :idle)
+
+  require budget >= 0
+  claim if is_fair { @has_traced(old self) and @trace.scanning == no_entry }
+  claim 0 <= report.trace_steps <= budget
+  claim if (old self).is_tracing() and @traces == old @traces {
+    @trace.stage != :idle and report.trace_steps == budget
+  }
+
   if @is_trace_asked { @begin_trace() }
 
   var steps_left = budget
@@ -68,44 +88,106 @@ fn Heap.advance_trace(edit self, budget: Int, edit report: Report) {
 }
 
 fn Heap.begin_trace(edit self) {
+  spec is_fair = (old self).may_trace() and old @trace.stage == :idle
+
+  claim if is_fair { @has_traced(old self) }
+  claim @trace.stage == :marking
+
   @is_trace_asked = false
   @trace.stage = :marking
   @trace.unswept = Span { start: @old_space.start, end: @free_space.tail.start }
   @trace.roots_left = @roots.slot_count()
   @trace.links_cut = 0
+  @model = proof_only(@model.after_beginning_trace())
+  proof if is_fair { @after_beginning_trace(old self) }
 }
 
 // Marks an object and has its links scanned, if it's waiting for that.
-inline fn Heap.shade(edit self, object: Address) {
-  if @trace.covers(object) and @memory.tag(object) == linking { @mark_for_scanning(object) }
+inline fn Heap.shade(edit self, run: ProofOnly<Span>, object: Address) {
+  spec is_fair = (old self).may_shade(run)
+
+  claim if is_fair {
+    @is_consistent(run) and @only_shaded(old self) and not @model.suspects.has(object)
+  }
+
+  claim @model == Model { ..old @model, suspects: @model.suspects }
+  claim (old @trace).unscanned.items().is_prefix_of(@trace.unscanned.items())
+
+  proof if is_fair { @tags_tell_suspects(run, object) }
+  if @trace.covers(object) and @memory.tag(object) == linking { @mark_for_scanning(run, object) }
 }
 
-fn Heap.mark_for_scanning(edit self, object: Address) {
+fn Heap.mark_for_scanning(edit self, run: ProofOnly<Span>, object: Address) {
+  spec is_fair = (old self).may_shade(run) and (old @model).suspects.has(object)
+
+  claim if is_fair { @is_consistent(run) and @keeps_all_data(old self) }
+  claim @model == (old @model).after_clearing(object)
+  claim (old @trace).unscanned.items().is_prefix_of(@trace.unscanned.items())
+
   @memory.set_tag(object, marked)
   @memory.bytes.prefetch(offset(object))
   @trace.unscanned.push(Unscanned { owner: object, first_link: 0 })
+  @model = proof_only(@model.after_clearing(object))
+  proof if is_fair { @after_shading(old self, run, object) }
 }
 
 fn Heap.mark_some(edit self, edit steps_left: Int) {
+  spec is_fair =
+    (old self).may_trace() and old @trace.stage == :marking and old @trace.scanning == no_entry
+
+  require steps_left >= 0
+  claim if is_fair { @has_traced(old self) and @trace.scanning == no_entry }
+  claim 0 <= steps_left <= old steps_left
+  claim @trace.stage == :sweeping or @trace.stage == old @trace.stage and steps_left == 0
+
   while steps_left > 0 {
+    invariant if is_fair { @has_traced(old self) and @trace.scanning == no_entry }
+    invariant @trace.stage == old @trace.stage
+
+    spec before = self
     if @trace.unscanned.pop() is some(next) {
+      @trace.scanning = proof_only(next)
+      proof if is_fair { @after_popping(before, next) }
       steps_left -= @scan_some(next, min(steps_left, steps_per_scan))
+      spec scanned = self
+      @trace.scanning = proof_only(no_entry)
+      proof if is_fair { @after_dropping_entry(scanned) }
     } else if @trace.roots_left > 0 {
-      @shade(@roots.target_at(u32(@trace.roots_left - 1)))
-      @trace.roots_left -= 1
+      @scan_root()
       steps_left -= 1
     } else {
       @trace.stage = :sweeping
+      proof if is_fair { @after_all_marked(before) }
       return
     }
   }
 }
 
+inline fn Heap.scan_root(edit self) {
+  spec is_fair = (old self).may_trace()
+
+  claim if is_fair { @has_traced(old self) }
+
+  @shade(proof_only(no_run), @roots.target_at(u32(@trace.roots_left - 1)))
+  spec shaded = self
+  @trace.roots_left -= 1
+  proof if is_fair {
+    @after_scanning_root(shaded)
+    @stays_traced(old self)
+  }
+}
+
 // Returns the steps that it took: one for each link, and one to finish the object.
 inline fn Heap.scan_some(edit self, next: Unscanned, most_steps: Int) -> Int {
+  spec is_fair = (old self).may_trace() and most_steps > 0
+
+  claim if most_steps > 0 { 0 < result <= most_steps }
+  claim if is_fair { @has_traced(old self) and @is_done_with(next) }
+
   // Since it was marked, the object may have died, and its words may be another's. One that starts
   // in the same place is marked too, and scanning it does no harm, but it may have fewer links.
   Unscanned { owner, first_link } = next
+  proof if is_fair { @about_to_scan_entry(owner) }
   if @memory.tag(owner) != marked or not layout.is_old(@memory, owner) { return 1 }
   body = layout.body_of(@memory, owner)
   if first_link >= body.shape.links { return 1 }
@@ -117,22 +199,54 @@ inline fn Heap.scan_some(edit self, next: Unscanned, most_steps: Int) -> Int {
     @trace.unscanned.push(Unscanned { owner, first_link: end })
   }
 
-  for index in first_link..end { @shade(layout.target_at(@memory, body.link_offset(index))) }
+  proof if is_fair { @after_putting_entry_back(old self) }
+  spec stacked = @trace.unscanned.items()
+  for index in first_link..end {
+    invariant if is_fair { @is_consistent(no_run) and @only_shaded(old self) }
+    invariant stacked.is_prefix_of(@trace.unscanned.items())
+    invariant if is_fair {
+      every at in Int(first_link)..Int(index) {
+        not @model.suspects.has(@model.at(owner).target(at))
+      }
+    }
+
+    proof if is_fair { @reads_as_modeled(owner, no_run) }
+    @shade(proof_only(no_run), layout.target_at(@memory, body.link_offset(index)))
+  }
+
+  proof if is_fair { @stays_traced(old self) }
   min(steps_needed, most_steps)
 }
 
 // It frees what it kills before it goes on, so that the stack of dying objects stays short. What
 // was already waiting is left to counting, which gets its own steps.
 fn Heap.sweep_some(edit self, edit steps_left: Int, edit report: Report) {
+  spec is_fair = (old self).may_trace() and old @trace.stage == :sweeping
+
+  require steps_left >= 0
+  claim if is_fair { @has_traced(old self) }
+  claim 0 <= steps_left <= old steps_left
+  claim if @traces == old @traces {
+    @trace.stage == old @trace.stage and steps_left == 0
+  } else {
+    @trace.stage == :idle and @traces == old @traces + 1
+  }
+
   already_dying = @dying.size
   while steps_left > 0 {
+    invariant if is_fair { @has_traced(old self) }
+    invariant @trace.stage == old @trace.stage and @traces == old @traces
+
+    spec before = self
     if @dying.size > already_dying {
       steps_left -= @free_next(steps_left, edit report)
+      proof if is_fair { @stays_traced(before) }
     } else if @trace.unswept.words() > 0 {
       @sweep_step()
       steps_left -= 1
     } else {
       @trace.stage = :idle
+      proof if is_fair { @after_sweeping(before) }
       return @count_trace()
     }
   }
@@ -140,17 +254,32 @@ fn Heap.sweep_some(edit self, edit steps_left: Int, edit report: Report) {
 
 // Passes a stretch of memory or an unmarked object, or cuts one link of that object.
 inline fn Heap.sweep_step(edit self) {
+  spec is_fair =
+    (old self).may_trace() and old @trace.stage == :sweeping and (old @trace).unswept.words() > 0
+
+  claim if is_fair { @has_traced(old self) }
+
   Span { start, end } = @trace.unswept
-  if @memory.tag(start) != linking { return @trace.sweep_to(@memory.unmark_stretch(start, end)) }
+  proof if is_fair { @tags_tell_suspects(no_run, start) }
+  if @memory.tag(start) != linking {
+    @trace.sweep_to(@memory.unmark_stretch(start, end))
+    proof if is_fair { @after_passing_stretch(old self) }
+    return
+  }
 
   // One that's dying lets go of its own links.
+  proof if is_fair { @reads_as_modeled(start, no_run) }
   body = layout.body_of(@memory, start)
   if @trace.links_cut >= body.shape.links or not layout.is_old(@memory, start) {
-    return @trace.sweep_to(start + 1)
+    @trace.sweep_to(start + 1)
+    @model = proof_only(@model.after_clearing(start))
+    proof if is_fair { @after_passing_suspect(old self) }
+    return
   }
 
   target = @cut_link(start, body.link_offset(@trace.links_cut))
   if is_counted(start, target) { @decrease(target, counts.links) }
+  proof if is_fair { @stays_traced(old self) }
 }
 
 inline fn Trace.sweep_to(edit self, address: Address) {
@@ -158,21 +287,37 @@ inline fn Trace.sweep_to(edit self, address: Address) {
   @links_cut = 0
 }
 
-// Empties a link, and returns what it led to.
+// Empties a link, and returns what it led to. The model stops counting it.
 inline fn Heap.cut_link(edit self, owner: Address, link: Size) -> Address {
+  spec is_fair = (old self).may_cut(owner, link)
+
+  claim @model == (old @model).after_cutting(owner, old @trace.links_cut)
+  claim if is_fair {
+    @is_whole(no_run)
+      and @keeps_live_objects(old self)
+      and @counts_are_off_by(result, counts.links, Int(result != owner))
+  }
+
   target = layout.target_at(@memory, link)
   layout.set_target(edit @memory, link, null)
+  @model = proof_only(@model.after_cutting(owner, @trace.links_cut))
   @trace.links_cut += 1
+  proof if is_fair { @after_cutting(old self, owner, link) }
   target
 }
 
 // Makes way for the full trace. Links that have been cut stay so, since they were garbage's.
 fn Heap.abandon_trace(edit self) {
+  claim not @is_tracing()
+  claim if (old self).is_sound() { @is_sound() and @has_same_live_objects(old self) }
+
   @memory.unmark(@trace.unswept.start, @trace.unswept.end)
   @is_trace_asked = false
   @trace.stage = :idle
   @trace.unswept.start = @trace.unswept.end
   @trace.unscanned.clear()
+  @model = proof_only(Model { ..@model, suspects: no_addresses() })
+  proof if (old self).is_sound() { @after_abandoning(old self) }
 }
 
 // A trace of either kind has finished.

@@ -20,6 +20,7 @@ part proofs/writing_steps
 part proofs/increasing_steps
 part proofs/decreasing_steps
 part proofs/tracing_steps
+part proofs/paced_steps
 
 import ./core/counts { Counts, Field, Holders }
 import ./core/free_space { FreeSpace, SmallWords, Span, max_small_words }
@@ -188,6 +189,7 @@ pub inline fn Heap.allocate(edit self, links: Length = 0, bytes: Length = 0) -> 
   // Whether or not it's refused, all that the program has is left as it was.
   claim if (old self).is_sound() { @is_sound() and @keeps_live_objects(old self) }
   claim identical(@roots, old @roots) and @collections == old @collections
+  claim identical(@trace, old @trace) and @is_tracing() == (old self).is_tracing()
   claim if (old self).is_sound() and succeeds {
     object = @model.at(result.address)
     @knows(result)

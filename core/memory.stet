@@ -299,6 +299,7 @@ pub inline fn Memory.unmark_stretch(edit self, start: Address, end: Address) -> 
   if stop == start { return stop }
 
   edit tags = @tag_groups[start / tags_per_group]
+  proof unmarking_some(tags, start % 32, (stop - 1) % 32)
   passed = (low_bits <<% shift_of(start)) & (low_bits >> (62 - shift_of(stop - 1)))
   tags &= ~((tags >> 1) & passed)
   stop

@@ -269,7 +269,9 @@ pub spec fn RootTable.only_logged(self, before: RootTable, target: Address) -> B
       object == null or @counted_for(object) == before.counted_for(object)
     })
     and every index: Int {
-      @held_at(index) == before.held_at(index) or @held_at(index) == target
+      (@held_at(index) == before.held_at(index) or @held_at(index) == target)
+        and (@is_logged_at(index)
+          or not before.is_logged_at(index) and @held_at(index) == before.held_at(index))
     }
 }
 

@@ -19,7 +19,7 @@ proof fn Heap.after_zeroing(self, before: Heap) {
   prove @memory.is_zeroed(@nursery_next, @zeroed_end)
   prove @model.is_written_in(@memory)
   prove @model.is_counted_in(@memory, @counts)
-  prove @model.is_tagged_in(@memory)
+  prove @model.is_tagged_in(@memory, @trace.unswept)
 }
 
 proof fn Heap.after_changing_largest(self, before: Heap) {
@@ -69,7 +69,7 @@ proof fn Heap.after_bumping(self, before: Heap, shape: Shape) {
   prove @model.objects.fill_taken_words(@free_space, @old_space.start, no_run)
   prove @model.is_written_in(@memory)
   prove @model.is_counted_in(@memory, @counts)
-  prove @model.is_tagged_in(@memory)
+  prove @model.is_tagged_in(@memory, @trace.unswept)
   prove @model.has_orderly_objects(@old_space.start)
   prove @model.has_no_dangling_links(@roots)
   prove @model.agrees_with_log(@changed_links)
@@ -77,6 +77,7 @@ proof fn Heap.after_bumping(self, before: Heap, shape: Shape) {
   prove @model.agrees_with_dying(@dying)
   prove @model.agrees_with_young(@young_in_place, @old_space.start)
   prove @model.has_anchors(@roots, @changed_links)
+  prove @model.agrees_with_trace(@trace, @roots)
   prove @counts_are_off_by(null, counts.links, 0)
   prove @keeps_live_objects(before)
   prove @has_room_for_survivors(no_run)
@@ -115,13 +116,14 @@ proof fn Heap.after_placing(self, before: Heap, run: Span, shape: Shape) {
   prove @model.objects.fill_taken_words(@free_space, @old_space.start, no_run)
   prove @model.is_written_in(@memory)
   prove @model.is_counted_in(@memory, @counts)
-  prove @model.is_tagged_in(@memory)
+  prove @model.is_tagged_in(@memory, @trace.unswept)
   prove @model.has_orderly_objects(@old_space.start)
   prove @model.has_no_dangling_links(@roots)
   prove @model.agrees_with_log(@changed_links)
   prove @model.agrees_with_dying(@dying)
   prove @model.agrees_with_young(@young_in_place, @old_space.start)
   prove @model.has_anchors(@roots, @changed_links)
+  prove @model.agrees_with_trace(@trace, @roots)
   prove @counts_are_off_by(null, counts.links, 0)
 }
 
@@ -152,7 +154,7 @@ proof fn Heap.after_shaping(self, before: Heap, address: Address) {
   prove @memory.is_zeroed(@nursery_next, @zeroed_end)
   prove @model.is_written_in(@memory)
   prove @model.is_counted_in(@memory, @counts)
-  prove @model.is_tagged_in(@memory)
+  prove @model.is_tagged_in(@memory, @trace.unswept)
   prove @model.has_orderly_objects(@old_space.start)
   prove @model.has_no_dangling_links(@roots)
   prove @model.agrees_with_log(@changed_links)
@@ -160,6 +162,7 @@ proof fn Heap.after_shaping(self, before: Heap, address: Address) {
   prove @model.agrees_with_dying(@dying)
   prove @model.agrees_with_young(@young_in_place, @old_space.start)
   prove @model.has_anchors(@roots, @changed_links)
+  prove @model.agrees_with_trace(@trace, @roots)
   prove @counts_are_off_by(null, counts.links, 0)
   prove @keeps_live_objects(before)
 }

@@ -173,7 +173,7 @@ proof fn Heap.after_emptying_nursery(self, before: Heap) {
   prove @model.objects.fill_taken_words(@free_space, @old_space.start, no_run)
   prove @model.is_written_in(@memory)
   prove @model.is_counted_in(@memory, @counts)
-  prove @model.is_tagged_in(@memory)
+  prove @model.is_tagged_in(@memory, @trace.unswept)
   prove @model.has_orderly_objects(@old_space.start)
   prove @model.agrees_with_dying(@dying)
   prove @model.agrees_with_young(@young_in_place, @old_space.start)
@@ -189,6 +189,7 @@ proof fn Heap.after_emptying_nursery(self, before: Heap) {
   }
 
   prove @model.has_anchors(@roots, @changed_links)
+  prove @model.agrees_with_trace(@trace, @roots)
 }
 
 // What the code finds when it looks at an object that started in the old space.
@@ -226,13 +227,14 @@ proof fn Heap.after_discarding(self, before: Heap, run: Span) {
   prove @model.objects.fill_taken_words(@free_space, @old_space.start, run)
   prove @model.is_written_in(@memory)
   prove @model.is_counted_in(@memory, @counts)
-  prove @model.is_tagged_in(@memory)
+  prove @model.is_tagged_in(@memory, @trace.unswept)
   prove @model.has_orderly_objects(@old_space.start)
   prove @model.has_no_dangling_links(@roots)
   prove @model.agrees_with_log(@changed_links)
   prove @model.agrees_with_dying(@dying)
   prove @model.agrees_with_young(@young_in_place, @old_space.start)
   prove @model.has_anchors(@roots, @changed_links)
+  prove @model.agrees_with_trace(@trace, @roots)
   prove @counts_are_off_by(null, counts.links, 0)
 }
 
@@ -263,11 +265,12 @@ proof fn Heap.after_all_discarded(self, before: Heap) {
   before.has_no_young()
   only_old_is_charged(@model.objects)
   prove @model.is_written_in(@memory)
-  prove @model.is_tagged_in(@memory)
+  prove @model.is_tagged_in(@memory, @trace.unswept)
   prove @model.has_orderly_objects(@old_space.start)
   prove @model.has_no_dangling_links(@roots)
   prove @model.agrees_with_log(@changed_links)
   prove @model.has_anchors(@roots, @changed_links)
+  prove @model.agrees_with_trace(@trace, @roots)
   prove @counts_are_off_by(null, counts.links, 0)
 }
 
@@ -291,6 +294,7 @@ proof fn Heap.after_unlogging(self, before: Heap, object: Address, field: Field,
   claim if object == null or excess == 0 { @is_consistent(no_run) }
 
   prove @model.agrees_with_log(@changed_links)
+  prove @model.agrees_with_trace(@trace, @roots)
 }
 
 proof fn Heap.after_all_decreased(self, before: Heap) {
@@ -303,11 +307,12 @@ proof fn Heap.after_all_decreased(self, before: Heap) {
   claim @may_free() and @roots.is_logged_from(0)
 
   prove @model.is_written_in(@memory)
-  prove @model.is_tagged_in(@memory)
+  prove @model.is_tagged_in(@memory, @trace.unswept)
   prove @model.has_orderly_objects(@old_space.start)
   prove @model.has_no_dangling_links(@roots)
   prove @model.agrees_with_log(@changed_links)
   prove @model.has_anchors(@roots, @changed_links)
+  prove @model.agrees_with_trace(@trace, @roots)
   prove @counts_are_off_by(null, counts.links, 0)
 }
 

@@ -51,7 +51,7 @@ proof fn Heap.after_decreasing(self, before: Heap, object: Address, field: Field
   prove @model.objects.fill_taken_words(@free_space, @old_space.start, no_run)
   prove @model.is_written_in(@memory)
   prove @model.is_counted_in(@memory, @counts)
-  prove @model.is_tagged_in(@memory)
+  prove @model.is_tagged_in(@memory, @trace.unswept)
   prove @model.has_orderly_objects(@old_space.start)
   prove @model.has_no_dangling_links(@roots)
   prove @model.agrees_with_log(@changed_links)
@@ -59,6 +59,7 @@ proof fn Heap.after_decreasing(self, before: Heap, object: Address, field: Field
   prove @model.agrees_with_dying(@dying)
   prove @model.agrees_with_young(@young_in_place, @old_space.start)
   prove @model.has_anchors(@roots, @changed_links)
+  prove @model.agrees_with_trace(@trace, @roots)
   prove @counts_are_off_by(null, counts.links, 0)
   prove @keeps_live_objects(before)
 }
@@ -79,6 +80,7 @@ proof fn Heap.after_taking_dying(self, before: Heap, next: Dying) {
   prove @model.agrees_with_log(@changed_links)
   prove @model.agrees_with_dying(@dying)
   prove @model.has_anchors(@roots, @changed_links)
+  prove @model.agrees_with_trace(@trace, @roots)
   prove @counts_are_off_by(null, counts.links, 0)
 }
 
@@ -95,12 +97,13 @@ proof fn Heap.after_putting_back(self, before: Heap, object: Address, links_done
 
   prove @model.is_written_in(@memory)
   prove @model.is_counted_in(@memory, @counts)
-  prove @model.is_tagged_in(@memory)
+  prove @model.is_tagged_in(@memory, @trace.unswept)
   prove @model.has_orderly_objects(@old_space.start)
   prove @model.has_no_dangling_links(@roots)
   prove @model.agrees_with_log(@changed_links)
   prove @model.agrees_with_dying(@dying)
   prove @model.has_anchors(@roots, @changed_links)
+  prove @model.agrees_with_trace(@trace, @roots)
   prove @counts_are_off_by(null, counts.links, 0)
 }
 
@@ -114,13 +117,14 @@ proof fn Heap.after_pausing(self, before: Heap, object: Address, links_done: u32
   claim @may_free()
 
   prove @model.is_written_in(@memory)
-  prove @model.is_tagged_in(@memory)
+  prove @model.is_tagged_in(@memory, @trace.unswept)
   prove @model.has_orderly_objects(@old_space.start)
   prove @model.has_no_dangling_links(@roots)
   prove @model.agrees_with_log(@changed_links)
   prove @model.agrees_with_unscanned(@unscanned)
   prove @model.agrees_with_dying(@dying)
   prove @model.has_anchors(@roots, @changed_links)
+  prove @model.agrees_with_trace(@trace, @roots)
   prove @counts_are_off_by(null, counts.links, 0)
 }
 
@@ -147,7 +151,7 @@ proof fn Heap.after_unlinking(self, before: Heap, owner: Address, link: Int) {
   prove @model.objects.fill_taken_words(@free_space, @old_space.start, no_run)
   prove @model.is_written_in(@memory)
   prove @model.is_counted_in(@memory, @counts)
-  prove @model.is_tagged_in(@memory)
+  prove @model.is_tagged_in(@memory, @trace.unswept)
   prove @model.has_orderly_objects(@old_space.start)
   prove @model.has_no_dangling_links(@roots)
   prove @model.agrees_with_log(@changed_links)
@@ -155,6 +159,7 @@ proof fn Heap.after_unlinking(self, before: Heap, owner: Address, link: Int) {
   prove @model.agrees_with_dying(@dying)
   prove @model.agrees_with_young(@young_in_place, @old_space.start)
   prove @model.has_anchors(@roots, @changed_links)
+  prove @model.agrees_with_trace(@trace, @roots)
   prove @counts_are_off_by(target, counts.links, Int(target != owner))
   prove @keeps_live_objects(before)
 }
@@ -196,7 +201,7 @@ proof fn Heap.after_forgetting(self, before: Heap, object: Address, run: Span) {
   prove @model.objects.fill_taken_words(@free_space, @old_space.start, run)
   prove @model.is_written_in(@memory)
   prove @model.is_counted_in(@memory, @counts)
-  prove @model.is_tagged_in(@memory)
+  prove @model.is_tagged_in(@memory, @trace.unswept)
   prove @model.has_orderly_objects(@old_space.start)
   prove @model.has_no_dangling_links(@roots)
   prove @model.agrees_with_log(@changed_links)
@@ -204,6 +209,7 @@ proof fn Heap.after_forgetting(self, before: Heap, object: Address, run: Span) {
   prove @model.agrees_with_dying(@dying)
   prove @model.agrees_with_young(@young_in_place, @old_space.start)
   prove @model.has_anchors(@roots, @changed_links)
+  prove @model.agrees_with_trace(@trace, @roots)
   prove @counts_are_off_by(null, counts.links, 0)
   prove @keeps_live_objects(before)
   prove @has_room_for_survivors(run)

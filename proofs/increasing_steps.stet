@@ -50,6 +50,7 @@ proof fn Heap.after_starting(self, before: Heap) {
   prove @model.has_orderly_objects(@old_space.start)
   prove @model.has_no_dangling_links(@roots)
   prove @model.agrees_with_log(@changed_links)
+  prove @model.agrees_with_trace(@trace, @roots)
   prove @model.agrees_with_unscanned(@unscanned)
   prove @counts_are_off_by(null, counts.links, 0)
 }
@@ -162,7 +163,7 @@ proof fn Heap.stores_copy(
   prove @model.objects.fill_taken_words(@free_space, @old_space.start, run)
   prove @model.is_written_in(@memory)
   prove @model.is_counted_in(@memory, @counts)
-  prove @model.is_tagged_in(@memory)
+  prove @model.is_tagged_in(@memory, @trace.unswept)
 }
 
 proof fn Heap.after_copying(
@@ -213,6 +214,7 @@ proof fn Heap.after_copying(
   prove @model.agrees_with_dying(@dying)
   prove @model.agrees_with_young(@young_in_place, @old_space.start)
   prove @model.has_anchors(@roots, @changed_links)
+  prove @model.agrees_with_trace(@trace, @roots)
   prove @counts_are_off_by(null, counts.links, 0)
   prove @has_room_for_survivors(run)
   prove @view().only_moved(before.view())
@@ -253,7 +255,7 @@ proof fn Heap.after_increasing(self, before: Heap, run: Span, object: Address, f
   prove @model.objects.fill_taken_words(@free_space, @old_space.start, run)
   prove @model.is_written_in(@memory)
   prove @model.is_counted_in(@memory, @counts)
-  prove @model.is_tagged_in(@memory)
+  prove @model.is_tagged_in(@memory, @trace.unswept)
   prove @model.has_orderly_objects(@old_space.start)
   prove @model.has_no_dangling_links(@roots)
   prove @model.agrees_with_log(@changed_links)
@@ -261,6 +263,7 @@ proof fn Heap.after_increasing(self, before: Heap, run: Span, object: Address, f
   prove @model.agrees_with_dying(@dying)
   prove @model.agrees_with_young(@young_in_place, @old_space.start)
   prove @model.has_anchors(@roots, @changed_links)
+  prove @model.agrees_with_trace(@trace, @roots)
   prove @counts_are_off_by(null, counts.links, 0)
   prove @keeps_all_data(before)
   @follows_in_place(before)
@@ -290,7 +293,8 @@ proof fn Heap.after_counting(
   require before.is_consistent(run),
     before.model.is_increasing(),
     before.may_count(owner, link),
-    before.model.is_live_or_null(target)
+    before.model.is_live_or_null(target),
+    not before.model.suspects.has(target)
   require before.model.objects.home_of(target)
     == before.model.objects.home_of(before.model.link(owner, link).target)
   require identical(self, Heap {
@@ -316,6 +320,7 @@ proof fn Heap.after_counting(
   prove @model.agrees_with_dying(@dying)
   prove @model.agrees_with_young(@young_in_place, @old_space.start)
   prove @model.has_anchors(@roots, @changed_links)
+  prove @model.agrees_with_trace(@trace, @roots)
   prove @counts_are_off_by(target, counts.links, -Int(target != owner))
   @follows_in_place(before)
 }
@@ -338,6 +343,7 @@ proof fn Heap.after_canceling(self, before: Heap, run: Span, at: Int) {
   claim @is_consistent(run)
 
   prove @model.agrees_with_log(@changed_links)
+  prove @model.agrees_with_trace(@trace, @roots)
 }
 
 proof fn Heap.after_taking_survivor(self, before: Heap, run: Span, survivor: Address) {
@@ -354,7 +360,7 @@ proof fn Heap.after_taking_survivor(self, before: Heap, run: Span, survivor: Add
   })
 
   require if was.shape.links > 0 {
-    @memory.only_tagged(before.memory, survivor, linking)
+    @memory.only_tagged(before.memory, survivor, @trace.tag_for(survivor))
   } else {
     identical(@memory, before.memory)
   }
@@ -367,19 +373,20 @@ proof fn Heap.after_taking_survivor(self, before: Heap, run: Span, survivor: Add
   before.about_to_scan(run, survivor)
   before.owns_its_words(run, survivor)
   if was.shape.links > 0 {
-    after_tagging(@free_space, @memory, before.memory, survivor, linking)
+    after_tagging(@free_space, @memory, before.memory, survivor, @trace.tag_for(survivor))
   }
 
   prove @memory.is_zeroed(@nursery_next, @zeroed_end)
   prove @model.is_written_in(@memory)
   prove @model.is_counted_in(@memory, @counts)
-  prove @model.is_tagged_in(@memory)
+  prove @model.is_tagged_in(@memory, @trace.unswept)
   prove @model.has_orderly_objects(@old_space.start)
   prove @model.has_no_dangling_links(@roots)
   prove @model.agrees_with_log(@changed_links)
   prove @model.agrees_with_unscanned(@unscanned)
   prove @model.agrees_with_dying(@dying)
   prove @model.agrees_with_young(@young_in_place, @old_space.start)
+  prove @model.agrees_with_trace(@trace, @roots)
   prove @counts_are_off_by(null, counts.links, 0)
   @follows_in_place(before)
 }
@@ -412,7 +419,7 @@ proof fn Heap.after_scanning(self, before: Heap, run: Span) {
   prove @model.objects.fill_taken_words(@free_space, @old_space.start, run)
   prove @model.is_written_in(@memory)
   prove @model.is_counted_in(@memory, @counts)
-  prove @model.is_tagged_in(@memory)
+  prove @model.is_tagged_in(@memory, @trace.unswept)
   prove @model.has_orderly_objects(@old_space.start)
   prove @model.has_no_dangling_links(@roots)
   prove @model.agrees_with_log(@changed_links)
@@ -420,6 +427,7 @@ proof fn Heap.after_scanning(self, before: Heap, run: Span) {
   prove @model.agrees_with_dying(@dying)
   prove @model.agrees_with_young(@young_in_place, @old_space.start)
   prove @model.has_anchors(@roots, @changed_links)
+  prove @model.agrees_with_trace(@trace, @roots)
   prove @counts_are_off_by(null, counts.links, 0)
   @follows_in_place(before)
 }
@@ -435,12 +443,17 @@ proof fn Heap.after_settling_root(
 ) {
   require before.is_consistent(run),
     before.model.is_increasing(),
-    before.model.is_live_or_null(target)
+    before.model.is_live_or_null(target),
+    not before.model.suspects.has(target)
   require before.model.objects.home_of(target)
     == before.model.objects.home_of(before.roots.held_at(index))
   require identical(self, Heap { ..before, roots: @roots }), @roots.has_same_roots(before.roots)
   require every other: Int {
     @roots.held_at(other) == if other == index { target } else { before.roots.held_at(other) }
+  }
+
+  require every other: Int {
+    other == index or @roots.is_logged_at(other) == before.roots.is_logged_at(other)
   }
 
   require every object: Address {
@@ -455,4 +468,5 @@ proof fn Heap.after_settling_root(
 
   prove @model.has_no_dangling_links(@roots)
   prove @model.has_anchors(@roots, @changed_links)
+  prove @model.agrees_with_trace(@trace, @roots)
 }

@@ -87,7 +87,7 @@ proof fn Heap.after_exchanging_runs(self, before: Heap, run_before: Span, run: S
 
   prove @model.is_written_in(@memory)
   prove @model.is_counted_in(@memory, @counts)
-  prove @model.is_tagged_in(@memory)
+  prove @model.is_tagged_in(@memory, @trace.unswept)
 }
 
 proof fn after_tagging(space: FreeSpace, memory: Memory, before: Memory, word: Int, tag: u64) {
@@ -155,6 +155,7 @@ proof fn Heap.after_storing_link(self, before: Heap, run: Span, owner: Address, 
     ..before,
     memory: @memory,
     changed_links: @changed_links,
+    trace: Trace { ..before.trace, links_cut: @trace.links_cut },
     model: Model { ..before.model.with_object(owner, object), settled: @model.settled },
   })
 
@@ -181,5 +182,5 @@ proof fn Heap.after_storing_link(self, before: Heap, run: Span, owner: Address, 
   prove @model.objects.fill_taken_words(@free_space, @old_space.start, run)
   prove @model.is_written_in(@memory)
   prove @model.is_counted_in(@memory, @counts)
-  prove @model.is_tagged_in(@memory)
+  prove @model.is_tagged_in(@memory, @trace.unswept)
 }

@@ -3,7 +3,7 @@
 part of ulterior
 
 proof fn Heap.about_to_mark(self) {
-  require @is_drained()
+  require @is_drained(), @trace.stage == :idle
   claim @model.is_readable(@memory) and @memory.tag_at(null) != linking
   claim every address: Address { @memory.tag_at(address) != marked }
   claim every index: Int { @model.is_live_or_null(@roots.held_at(index)) }
@@ -26,12 +26,14 @@ spec fn Addresses.reached(self, memory: Memory) -> Addresses {
 }
 
 // Changing only marks leaves the objects, and the allocator, as they were.
-proof fn Heap.after_retagging(self, before: Heap) {
-  require before.is_stored(no_run), @memory.has_same_bytes(before.memory)
+proof fn Heap.after_retagging(self, before: Heap, run: Span) {
+  require before.is_stored(run), @memory.has_same_bytes(before.memory)
   require identical(self, Heap {
     ..before,
     memory: @memory,
-    model: Model { ..before.model, phase: @model.phase },
+    trace: @trace,
+    is_trace_asked: @is_trace_asked,
+    model: Model { ..before.model, phase: @model.phase, suspects: @model.suspects },
   })
 
   require every word: Int {
@@ -39,8 +41,8 @@ proof fn Heap.after_retagging(self, before: Heap) {
       or @memory.tag_at(word) >= linking and before.memory.tag_at(word) >= linking
   }
 
-  require @model.is_tagged_in(@memory)
-  claim @is_stored(no_run) and @has_same_live_objects(before)
+  require @model.is_tagged_in(@memory, @trace.unswept)
+  claim @is_stored(run) and @has_same_live_objects(before) and @keeps_all_data(before)
 
   layout.same_bytes_read_same(@memory, before.memory, 0, 1 << 60)
   prove @model.is_written_in(@memory)
@@ -49,7 +51,9 @@ proof fn Heap.after_retagging(self, before: Heap) {
 proof fn Heap.after_marking(self, before: Heap) {
   spec reached = @model.live.reached(@memory)
 
-  require before.is_drained(), before.model.is_marking(@memory, before.memory, [], [], [])
+  require before.is_drained(),
+    @trace.stage == :idle,
+    before.model.is_marking(@memory, before.memory, [], [], [])
   require every index: Int { @memory.tag_at(@roots.held_at(index)) != linking }
   require identical(self, Heap {
     ..before,
@@ -84,13 +88,14 @@ proof fn Heap.after_marking(self, before: Heap) {
 
   prove reached.is_closed(@model.objects, @roots) and reached.is_within(@model.live)
   prove @model.live.is_within(reached)
-  @after_retagging(before)
+  @after_retagging(before, no_run)
   prove @model.has_orderly_objects(@old_space.start)
   prove @model.has_no_dangling_links(@roots)
   prove @model.agrees_with_log(@changed_links)
   prove @model.agrees_with_unscanned(@unscanned)
   prove @model.agrees_with_dying(@dying)
   prove @model.has_anchors(@roots, @changed_links)
+  prove @model.agrees_with_trace(@trace, @roots)
   prove @counts_are_off_by(null, counts.links, 0)
 }
 
@@ -111,7 +116,7 @@ proof fn Heap.about_to_sweep(self) {
 }
 
 proof fn Heap.tags_tell_doomed(self) {
-  require @is_whole(no_run), @model.phase == :sweeping, @model.busy == null
+  require @is_whole(no_run), @model.phase == :sweeping, @model.busy == null, @trace.stage == :idle
   claim every address: Address {
     (@memory.tag_at(address) == linking) == @model.is_doomed(address)
   }
@@ -160,13 +165,14 @@ proof fn Heap.after_uncounting(self, before: Heap, garbage: Address) {
   before.garbage_is_unheld(garbage)
   prove @model.is_written_in(@memory)
   prove @model.is_counted_in(@memory, @counts)
-  prove @model.is_tagged_in(@memory)
+  prove @model.is_tagged_in(@memory, @trace.unswept)
   prove @model.has_orderly_objects(@old_space.start)
   prove @model.has_no_dangling_links(@roots)
   prove @model.agrees_with_log(@changed_links)
   prove @model.agrees_with_unscanned(@unscanned)
   prove @model.agrees_with_dying(@dying)
   prove @model.has_anchors(@roots, @changed_links)
+  prove @model.agrees_with_trace(@trace, @roots)
   prove @counts_are_off_by(null, counts.links, 0)
 }
 
@@ -195,13 +201,14 @@ proof fn Heap.after_unmarking(self, before: Heap, end: Address) {
   claim @may_free() and @has_same_live_objects(before) and @holds_only_live_objects()
 
   before.has_none_dying()
-  @after_retagging(before)
+  @after_retagging(before, no_run)
   prove @model.has_orderly_objects(@old_space.start)
   prove @model.has_no_dangling_links(@roots)
   prove @model.agrees_with_log(@changed_links)
   prove @model.agrees_with_unscanned(@unscanned)
   prove @model.agrees_with_dying(@dying)
   prove @model.has_anchors(@roots, @changed_links)
+  prove @model.agrees_with_trace(@trace, @roots)
   prove @counts_are_off_by(null, counts.links, 0)
   prove every address: Address {
     if not @model.is_live_or_null(address) { not @model.objects.has(address) }

@@ -51,6 +51,7 @@ proof fn Heap.after_linking(self, before: Heap, owner: Address, index: Int, targ
   prove @model.agrees_with_dying(@dying)
   prove @model.agrees_with_young(@young_in_place, @old_space.start)
   prove @model.has_anchors(@roots, @changed_links)
+  prove @model.agrees_with_trace(@trace, @roots)
   prove @counts_are_off_by(null, counts.links, 0)
 }
 
@@ -85,5 +86,5 @@ pub proof fn Heap.after_changing_data(self, before: Heap, object: Ref) {
   prove @memory.is_zeroed(@nursery_next, @zeroed_end)
   prove @model.is_written_in(@memory)
   prove @model.is_counted_in(@memory, @counts)
-  prove @model.is_tagged_in(@memory)
+  prove @model.is_tagged_in(@memory, @trace.unswept)
 }

@@ -194,6 +194,15 @@ spec fn Addresses.with_member(self, address: Address, is_member: Bool) -> Addres
   Addresses { all: @all.with_item_at(address, is_member) }
 }
 
+// The objects that have links.
+spec fn Objects.linking(self) -> Addresses {
+  opaque
+
+  claim every address: Address { result.has(address) == (@at(address).shape.links > 0) }
+
+  Addresses { all: @all.map(object => object.shape.links > 0) }
+}
+
 // Whether a set has all that the roots hold, and all that its own members link to.
 spec fn Addresses.is_closed(self, objects: Objects, roots: RootTable) -> Bool {
   (every index: Int { roots.held_at(index) == null or @has(roots.held_at(index)) })
@@ -241,6 +250,10 @@ spec data Model {
   // has been allocated since.
   live: Addresses = no_addresses(),
 
+  // The objects with links that were there when the paced trace began, and that it has neither
+  // marked nor swept.
+  suspects: Addresses = no_addresses(),
+
   // How many entries of the log of changed links have been settled.
   settled: Int = 0,
 
@@ -283,7 +296,19 @@ spec fn Model.after_letting_go(self, owner: Address) -> Model {
 }
 
 spec fn Model.after_freeing(self, address: Address) -> Model {
-  Model { ..@with_object(address, Object {}), blank: null, busy: null }
+  Model { ..@with_object(address, Object {}).after_clearing(address), blank: null, busy: null }
+}
+
+spec fn Model.after_clearing(self, address: Address) -> Model {
+  Model { ..self, suspects: @suspects.with_member(address, false) }
+}
+
+spec fn Model.after_beginning_trace(self) -> Model {
+  Model { ..self, suspects: @objects.linking() }
+}
+
+spec fn Model.after_cutting(self, owner: Address, index: Int) -> Model {
+  @with_object(owner, @at(owner).with_counted(index, null).with_link(index, Link {}))
 }
 
 spec fn Model.after_adding(self, address: Address, shape: Shape, is_in_nursery: Bool) -> Model {

@@ -18,6 +18,8 @@ spec fn Heap.is_serving(self) -> Bool {
     and @model.settled == 0
     and @roots.is_logged_from(0)
     and @roots.is_valid()
+    and @trace.scanning == no_entry
+    and (not @is_trace_asked or @trace.stage == :idle)
 }
 
 spec fn Heap.has_right_limit(self) -> Bool { @nursery_limit - nursery_start <= @room_for_nursery() }
@@ -43,6 +45,7 @@ spec fn Heap.is_whole(self, run: Span) -> Bool {
     and @model.agrees_with_dying(@dying)
     and @model.agrees_with_young(@young_in_place, @old_space.start)
     and @model.has_anchors(@roots, @changed_links)
+    and @model.agrees_with_trace(@trace, @roots)
     and @has_room_for_survivors(run)
     and @old_objects == @model.objects.old_count()
     and @old_bytes == @model.objects.old_words() * 8
@@ -67,7 +70,7 @@ spec fn Heap.is_stored(self, run: Span) -> Bool {
     and @model.objects.fill_taken_words(@free_space, @old_space.start, run)
     and @model.is_written_in(@memory)
     and @model.is_counted_in(@memory, @counts)
-    and @model.is_tagged_in(@memory)
+    and @model.is_tagged_in(@memory, @trace.unswept)
 }
 
 spec fn Objects.are_apart(self) -> Bool {
@@ -150,13 +153,14 @@ spec fn Model.is_tagged(self, address: Address) -> Bool {
     and (@at(address).is_old() or address == @busy)
 }
 
-spec fn Model.is_tagged_in(self, memory: Memory) -> Bool {
+spec fn Model.is_tagged_in(self, memory: Memory, unswept: Span) -> Bool {
   opaque
 
   every address: Address {
     if not @is_tagged(address) {
       memory.tag_at(address) < linking
-    } else if @phase == :sweeping and @live.has(address) {
+    } else if @phase == :sweeping and @live.has(address)
+        or unswept.start <= address < unswept.end and not @suspects.has(address) {
       memory.tag_at(address) == marked
     } else {
       memory.tag_at(address) == linking
@@ -310,6 +314,60 @@ spec fn Model.has_anchors(self, roots: RootTable, log: [LinkChange]) -> Bool {
         or any owner: Address { @live.has(owner) and @at(owner).counted.has(address) }
     }
   }
+}
+
+// The paced trace can't miss a live object.
+spec fn Model.agrees_with_trace(self, trace: Trace, roots: RootTable) -> Bool {
+  (trace.stage != :idle or trace.unswept.words() <= 0)
+    and @has_fair_suspects(trace)
+    and @will_scan_roots(trace, roots)
+    and @will_scan_links(trace)
+}
+
+// Once the marking is over, no suspect is live.
+spec fn Model.has_fair_suspects(self, trace: Trace) -> Bool {
+  opaque
+
+  every address: Address {
+    if @suspects.has(address) {
+      @at(address).is_old()
+        and @at(address).shape.links > 0
+        and trace.unswept.start <= address < trace.unswept.end
+        and (trace.stage == :marking or not @live.has(address))
+    }
+  }
+}
+
+// A root that holds a suspect is yet to be settled or scanned.
+spec fn Model.will_scan_roots(self, trace: Trace, roots: RootTable) -> Bool {
+  opaque
+
+  every index: Int {
+    if @suspects.has(roots.held_at(index)) { roots.is_logged_at(index) or index < trace.roots_left }
+  }
+}
+
+// So is a link to a suspect from any other live object. One that isn't settled isn't counted.
+spec fn Model.will_scan_links(self, trace: Trace) -> Bool {
+  opaque
+
+  every owner: Address {
+    every index, target in @at(owner).counted {
+      if @live.has(owner) and not @suspects.has(owner) and @suspects.has(target) {
+        trace.covers(owner) and trace.will_scan(owner, index)
+      }
+    }
+  }
+}
+
+spec fn Trace.will_scan(self, owner: Address, index: Int) -> Bool {
+  opaque
+
+  @scanning.owner == owner and @scanning.first_link <= index or @has_stacked(owner, index)
+}
+
+spec fn Trace.has_stacked(self, owner: Address, index: Int) -> Bool {
+  any rest in @unscanned.items() { rest.owner == owner and rest.first_link <= index }
 }
 
 // The links that used to lead to an object, and are counted for it until they're settled.

@@ -408,6 +408,8 @@ spec fn Model.has_marked(
 spec fn Heap.is_sweeping(self) -> Bool {
   @may_free()
     and @model.phase == :sweeping
+    and @trace.stage == :idle
+    and @trace.scanning == no_entry
     and @model.settled == 0
     and @roots.is_logged_from(0)
     and @roots.is_valid()
@@ -449,4 +451,57 @@ spec fn Heap.is_unlinking(self, before: Heap, garbage: Address, links_done: Int)
         @model.at(address) == before.model.at(address)
       }
     }
+}
+
+// The paced trace.
+
+// Holds between its steps. Every change has been settled, and only what the roots lead to is live.
+spec fn Heap.may_trace(self) -> Bool {
+  @may_free()
+    and @model.phase == :serving
+    and @model.is_traced(@roots)
+    and @roots.has_nothing_logged()
+    and @changed_links.is_empty()
+    and @young_in_place.is_empty()
+    and @nursery_next == nursery_start
+}
+
+spec fn Heap.has_traced(self, before: Heap) -> Bool { @may_trace() and @only_freed(before) }
+
+spec fn Heap.may_shade(self, run: Span) -> Bool {
+  @is_consistent(run) and @model.phase != :sweeping
+}
+
+// Whether some suspects have been cleared, and nothing else has changed in the model or the
+// objects.
+spec fn Heap.only_shaded(self, before: Heap) -> Bool {
+  @model == Model { ..before.model, suspects: @model.suspects }
+    and @model.suspects.is_within(before.model.suspects)
+    and @keeps_all_data(before)
+}
+
+// Whether an entry can be dropped, since any suspect that it led to is cleared or back on the
+// stack.
+spec fn Heap.is_done_with(self, entry: Unscanned) -> Bool {
+  every index, target in @model.at(entry.owner).counted {
+    if @model.live.has(entry.owner)
+        and not @model.suspects.has(entry.owner)
+        and @trace.covers(entry.owner)
+        and index >= entry.first_link
+        and @model.suspects.has(target) {
+      @trace.has_stacked(entry.owner, index)
+    }
+  }
+}
+
+// Whether it's the turn of this link of a suspect to be cut.
+spec fn Heap.may_cut(self, owner: Address, link: Int) -> Bool {
+  object = @model.at(owner)
+  @may_trace()
+    and @trace.stage == :sweeping
+    and owner == @trace.unswept.start
+    and @model.suspects.has(owner)
+    and object.age == :mature
+    and @trace.links_cut < object.shape.links
+    and link == place_of(owner, object.shape, @trace.links_cut)
 }

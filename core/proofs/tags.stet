@@ -33,3 +33,17 @@ proof fn finding_a_tag(group: u64, first: Int) {
     if first <= place < found { tag_in(group, place) != linking }
   } by bits
 }
+
+proof fn unmarking_some(group: u64, first: Int, last: Int) {
+  require 0 <= first <= last < 32
+
+  spec passed = (low_bits <<% (first * 2)) & (low_bits >> (62 - last * 2))
+  claim every place in 0..32 {
+    tag_in(group & ~((group >> 1) & passed), place)
+      == if first <= place <= last and tag_in(group, place) == marked {
+        linking
+      } else {
+        tag_in(group, place)
+      }
+  } by bits
+}
