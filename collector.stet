@@ -79,6 +79,9 @@ pub fn Heap.collect(edit self) -> ignorable Report {
     @is_tracing() and result.trace_steps == @most_trace_steps(old self)
   }
 
+  // One that was asked for begins here, with all that no root leads to as its garbage.
+  claim if was_sound and old @is_trace_asked { @has_begun_trace() }
+
   claim if not (old self).is_tracing() {
     result.trace_steps == 0 and @traces == old @traces and @trace.stage == :idle
   }
@@ -104,7 +107,7 @@ pub fn Heap.collect(edit self) -> ignorable Report {
     @advance_trace(@trace_steps + promoted_bytes / bytes_per_trace_step, edit report)
   }
 
-  prove if was_sound { @has_traced(decreased) }
+  prove if was_sound { @has_begun_or_traced(decreased, old @is_trace_asked) }
   @free_dying(@freeing_budget(report), edit report)
   @set_largest_in_nursery(@starting_largest())
   @watch_growth()
@@ -241,6 +244,7 @@ fn Heap.settle_root(edit self, edit run: Span, at: Int) {
 
   target = @evacuate(edit run, @roots.target_at(change.index))
   spec unshaded = self
+  proof if is_fair { @live_is_spared(run) }
   @shade(proof_only(run), target)
   proof if is_fair { @follows_in_place(unshaded) }
   spec evacuated = self
@@ -336,6 +340,7 @@ inline fn Heap.set_counted_link(
   claim @model.live == model.live and @model.arriving == model.arriving
   claim @model.objects.needs() == model.objects.needs()
 
+  proof if is_fair { @live_is_spared(run) }
   @shade(run, target)
   spec shaded = self
   proof if is_fair { @follows_in_place(old self) }

@@ -22,6 +22,7 @@ pub fn Heap.drain(edit self) -> ignorable Report {
 
   // It takes no more trace steps than any collection.
   claim if (old self).is_sound() { 0 <= result.trace_steps <= @most_trace_steps(old self) }
+  claim if (old self).is_sound() and old @is_trace_asked { @has_begun_trace() }
   claim if not (old self).is_tracing() {
     result.trace_steps == 0 and @traces == old @traces and @trace.stage == :idle
   }

@@ -73,7 +73,10 @@ fn Heap.advance_trace(edit self, budget: Int, edit report: Report) {
     and (not old @is_trace_asked or old @trace.stage == :idle)
 
   require budget >= 0
-  claim if is_fair { @has_traced(old self) and @trace.scanning == no_entry }
+  claim if is_fair {
+    @has_begun_or_traced(old self, old @is_trace_asked) and @trace.scanning == no_entry
+  }
+
   claim 0 <= report.trace_steps <= budget
   claim if (old self).is_tracing() and @traces == old @traces {
     @trace.stage != :idle and report.trace_steps == budget
@@ -90,7 +93,7 @@ fn Heap.advance_trace(edit self, budget: Int, edit report: Report) {
 fn Heap.begin_trace(edit self) {
   spec is_fair = (old self).may_trace() and old @trace.stage == :idle
 
-  claim if is_fair { @has_traced(old self) }
+  claim if is_fair { @has_begun_or_traced(old self, true) }
   claim @trace.stage == :marking
 
   @is_trace_asked = false
@@ -104,7 +107,7 @@ fn Heap.begin_trace(edit self) {
 
 // Marks an object and has its links scanned, if it's waiting for that.
 inline fn Heap.shade(edit self, run: ProofOnly<Span>, object: Address) {
-  spec is_fair = (old self).may_shade(run)
+  spec is_fair = (old self).may_shade(run) and not (old @model).is_condemned(object)
 
   claim if is_fair {
     @is_consistent(run) and @only_shaded(old self) and not @model.suspects.has(object)
@@ -118,7 +121,9 @@ inline fn Heap.shade(edit self, run: ProofOnly<Span>, object: Address) {
 }
 
 fn Heap.mark_for_scanning(edit self, run: ProofOnly<Span>, object: Address) {
-  spec is_fair = (old self).may_shade(run) and (old @model).suspects.has(object)
+  spec is_fair = (old self).may_shade(run)
+    and (old @model).suspects.has(object)
+    and not (old @model).is_condemned(object)
 
   claim if is_fair { @is_consistent(run) and @keeps_all_data(old self) }
   claim @model == (old @model).after_clearing(object)
@@ -168,6 +173,7 @@ inline fn Heap.scan_root(edit self) {
 
   claim if is_fair { @has_traced(old self) }
 
+  proof if is_fair { @live_is_spared(no_run) }
   @shade(proof_only(no_run), @roots.target_at(u32(@trace.roots_left - 1)))
   spec shaded = self
   @trace.roots_left -= 1
@@ -211,7 +217,10 @@ inline fn Heap.scan_some(edit self, next: Unscanned, most_steps: Int) -> Int {
     }
 
     proof if is_fair { @reads_as_modeled(owner, no_run) }
-    @shade(proof_only(no_run), layout.target_at(@memory, body.link_offset(index)))
+    target = layout.target_at(@memory, body.link_offset(index))
+    prove if is_fair { target == (old @model).at(owner).links[index].target }
+    prove if is_fair { not @model.is_condemned(target) }
+    @shade(proof_only(no_run), target)
   }
 
   proof if is_fair { @stays_traced(old self) }
@@ -316,7 +325,7 @@ fn Heap.abandon_trace(edit self) {
   @trace.stage = :idle
   @trace.unswept.start = @trace.unswept.end
   @trace.unscanned.clear()
-  @model = proof_only(Model { ..@model, suspects: no_addresses() })
+  @model = proof_only(@model.after_abandoning())
   proof if (old self).is_sound() { @after_abandoning(old self) }
 }
 

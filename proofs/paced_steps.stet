@@ -9,6 +9,15 @@ proof fn Heap.tags_tell_suspects(self, run: Span, address: Address) {
   claim if @model.suspects.has(address) { @model.at(address).is_old() }
 }
 
+proof fn Heap.live_is_spared(self, run: Span) {
+  require @is_whole(run)
+  claim every address: Address {
+    if @model.is_live_or_null(address) { not @model.is_condemned(address) }
+  }
+
+  claim every index: Int { not @model.is_condemned(@roots.held_at(index)) }
+}
+
 proof fn Heap.after_beginning_trace(self, before: Heap) {
   require before.may_trace(), before.trace.stage == :idle, @trace.stage == :marking
   require identical(self, Heap {
@@ -18,12 +27,13 @@ proof fn Heap.after_beginning_trace(self, before: Heap) {
     model: before.model.after_beginning_trace(),
   })
 
+  require @trace.links_cut == 0
   require @trace.unswept == Span { start: @old_space.start, end: @free_space.tail.start }
   require every index: Int {
     0 <= index < @trace.roots_left or @roots.held_at(index) == null
   }
 
-  claim @has_traced(before)
+  claim @has_begun_or_traced(before, true)
 
   before.has_no_young()
   prove every address: Address {
@@ -43,6 +53,7 @@ proof fn Heap.after_beginning_trace(self, before: Heap) {
   prove @model.agrees_with_young(@young_in_place, @old_space.start)
   prove @model.has_anchors(@roots, @changed_links)
   prove @counts_are_off_by(null, counts.links, 0)
+  prove @model.will_cut_condemned(@trace)
   prove @model.has_fair_suspects(@trace)
   prove @model.will_scan_roots(@trace, @roots)
   prove @model.will_scan_links(@trace)
@@ -52,7 +63,9 @@ proof fn Heap.after_beginning_trace(self, before: Heap) {
 proof fn Heap.after_shading(self, before: Heap, run: Span, object: Address) {
   spec entry = Unscanned { owner: object, first_link: 0 }
 
-  require before.may_shade(run), before.model.suspects.has(object)
+  require before.may_shade(run),
+    before.model.suspects.has(object),
+    not before.model.is_condemned(object)
   require identical(self, Heap {
     ..before,
     memory: @memory,
@@ -86,6 +99,7 @@ proof fn Heap.after_shading(self, before: Heap, run: Span, object: Address) {
   prove @model.agrees_with_young(@young_in_place, @old_space.start)
   prove @model.has_anchors(@roots, @changed_links)
   prove @counts_are_off_by(null, counts.links, 0)
+  prove @model.will_cut_condemned(@trace)
   prove @model.has_fair_suspects(@trace)
   prove @model.will_scan_roots(@trace, @roots)
   prove @model.will_scan_links(@trace)
@@ -170,6 +184,7 @@ proof fn Heap.after_scanning_root(self, before: Heap) {
     }
   }
 
+  prove @model.will_cut_condemned(@trace)
   prove @model.has_fair_suspects(@trace)
   prove @model.will_scan_roots(@trace, @roots)
   prove @model.will_scan_links(@trace)
@@ -184,6 +199,10 @@ proof fn Heap.about_to_scan_entry(self, owner: Address) {
   claim object.counted.size == object.shape.links
   claim every index, target in object.counted { target == null or target == object.target(index) }
   claim not @model.suspects.has(null)
+  claim if object.age == :mature and not @model.suspects.has(owner) {
+    every link in object.links { not @model.is_condemned(link.target) }
+  }
+
   claim if @model.live.has(owner) { object.age == :mature }
   claim (@memory.tag_at(owner) == marked)
     == (object.is_old()
@@ -243,6 +262,7 @@ proof fn Heap.after_all_marked(self, before: Heap) {
   prove every index: Int { not @model.suspects.has(@roots.held_at(index)) }
   prove cleared.is_closed(@model.objects, @roots) and cleared.is_within(@model.live)
   prove @model.live.is_within(cleared)
+  prove @model.will_cut_condemned(@trace)
   prove @model.has_fair_suspects(@trace)
   @has_nothing_to_scan()
 }
@@ -294,6 +314,7 @@ proof fn Heap.after_passing_stretch(self, before: Heap) {
 
   prove @model.is_tagged_in(@memory, @trace.unswept)
   @after_retagging(before, no_run)
+  prove @model.will_cut_condemned(@trace)
   prove @model.has_fair_suspects(@trace)
   @has_nothing_to_scan()
 }
@@ -313,6 +334,7 @@ proof fn Heap.after_passing_suspect(self, before: Heap) {
   })
 
   require @trace.unswept.start == object + 1
+  require @model.at(object).age == :dying or before.trace.links_cut >= @model.at(object).shape.links
 
   claim @has_traced(before)
 
@@ -326,6 +348,7 @@ proof fn Heap.after_passing_suspect(self, before: Heap) {
   prove @model.agrees_with_young(@young_in_place, @old_space.start)
   prove @model.has_anchors(@roots, @changed_links)
   prove @counts_are_off_by(null, counts.links, 0)
+  prove @model.will_cut_condemned(@trace)
   prove @model.has_fair_suspects(@trace)
   @has_nothing_to_scan()
   @stays_traced(before)
@@ -364,6 +387,7 @@ proof fn Heap.after_cutting(self, before: Heap, owner: Address, link: Int) {
   prove @model.agrees_with_young(@young_in_place, @old_space.start)
   prove @model.has_anchors(@roots, @changed_links)
   prove @counts_are_off_by(target, counts.links, Int(target != owner))
+  prove @model.will_cut_condemned(@trace)
   prove @model.has_fair_suspects(@trace)
   @has_nothing_to_scan()
 }
@@ -373,6 +397,7 @@ proof fn Heap.after_sweeping(self, before: Heap) {
   require identical(self, Heap { ..before, trace: Trace { ..before.trace, stage: :idle } })
   claim @has_traced(before)
 
+  prove @model.will_cut_condemned(@trace)
   prove @model.has_fair_suspects(@trace)
 
   @has_nothing_to_scan()
@@ -385,7 +410,7 @@ proof fn Heap.after_abandoning(self, before: Heap) {
     memory: @memory,
     is_trace_asked: @is_trace_asked,
     trace: @trace,
-    model: Model { ..before.model, suspects: no_addresses() },
+    model: before.model.after_abandoning(),
   })
 
   require @trace.scanning == no_entry, @memory.has_same_bytes(before.memory)
@@ -412,9 +437,32 @@ proof fn Heap.after_abandoning(self, before: Heap) {
   prove @model.agrees_with_young(@young_in_place, @old_space.start)
   prove @model.has_anchors(@roots, @changed_links)
   prove @counts_are_off_by(null, counts.links, 0)
+  prove @model.will_cut_condemned(@trace)
   prove @model.has_fair_suspects(@trace)
   prove @model.will_scan_roots(@trace, @roots)
   prove @model.will_scan_links(@trace)
+}
+
+// With no suspects and nothing dying, nothing would hold a condemned object.
+proof fn Heap.condemned_is_unheld(self, address: Address) {
+  require @is_drained(), @trace.stage == :idle, @model.is_condemned(address)
+  claim @model.objects.links_to(address) == 0 and @roots.counted_for(address) == 0
+
+  @has_none_dying()
+  @live_is_spared(no_run)
+  prove address != null and every other: Address { not @model.suspects.has(other) }
+  prove every owner: Address {
+    every link in @model.at(owner).links { link.target != address }
+  }
+
+  prove every owner: Address {
+    every index, target in @model.at(owner).counted { target != address }
+  } by {
+    prove target == @model.at(owner).counted_at(owner, index)
+  }
+
+  no_counted_link_is_none(@model.objects, address)
+  roots.an_unheld_object_has_no_roots(@roots, address)
 }
 
 // A step that changes no live object makes no difference to what a collection after it keeps.

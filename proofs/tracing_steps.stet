@@ -33,7 +33,12 @@ proof fn Heap.after_retagging(self, before: Heap, run: Span) {
     memory: @memory,
     trace: @trace,
     is_trace_asked: @is_trace_asked,
-    model: Model { ..before.model, phase: @model.phase, suspects: @model.suspects },
+    model: Model {
+      ..before.model,
+      phase: @model.phase,
+      suspects: @model.suspects,
+      spared: @model.spared,
+    },
   })
 
   require every word: Int {

@@ -178,6 +178,14 @@ spec fn no_addresses() -> Addresses {
   Addresses { all: range_list(0, 1 << 32).map(_ => false) }
 }
 
+spec fn all_addresses() -> Addresses {
+  opaque
+
+  claim every address: Address { result.has(address) }
+
+  Addresses { all: range_list(0, 1 << 32).map(_ => true) }
+}
+
 spec fn Addresses.has(self, address: Address) -> Bool {
   opaque
 
@@ -254,6 +262,10 @@ spec data Model {
   // marked nor swept.
   suspects: Addresses = no_addresses(),
 
+  // What was live when the last paced trace began, and all that has been allocated or copied since.
+  // That trace has to free any other object, unless the full trace replaces it.
+  spared: Addresses = no_addresses(),
+
   // How many entries of the log of changed links have been settled.
   settled: Int = 0,
 
@@ -282,6 +294,11 @@ spec fn Model.is_doomed(self, address: Address) -> Bool {
   @phase == :sweeping and @at(address).shape.links > 0 and not @live.has(address)
 }
 
+// Whether it's an object that no root led to when the last paced trace began.
+spec fn Model.is_condemned(self, address: Address) -> Bool {
+  @objects.has(address) and not @spared.has(address)
+}
+
 // The steps.
 
 spec fn Model.after_decrease(self, address: Address, field: Field) -> Model {
@@ -304,7 +321,11 @@ spec fn Model.after_clearing(self, address: Address) -> Model {
 }
 
 spec fn Model.after_beginning_trace(self) -> Model {
-  Model { ..self, suspects: @objects.linking() }
+  Model { ..self, suspects: @objects.linking(), spared: @live }
+}
+
+spec fn Model.after_abandoning(self) -> Model {
+  Model { ..self, suspects: no_addresses(), spared: all_addresses() }
 }
 
 spec fn Model.after_cutting(self, owner: Address, index: Int) -> Model {
@@ -315,6 +336,7 @@ spec fn Model.after_adding(self, address: Address, shape: Shape, is_in_nursery: 
   Model {
     ..@with_object(address, new_object(shape, is_in_nursery)),
     live: @live.with_member(address, true),
+    spared: @spared.with_member(address, true),
     blank: address,
   }
 }
@@ -328,7 +350,12 @@ spec fn Model.after_writing(self, owner: Address, index: Int, target: Address) -
 spec fn Model.after_copying(self, address: Address, home: Address) -> Model {
   twin = Object { ..@at(address), needs: 0 }
   moved = @with_object(home, twin).with_object(address, Object { ..twin, age: :copied, home })
-  Model { ..moved, live: @live.with_member(home, true), arriving: home }
+  Model {
+    ..moved,
+    live: @live.with_member(home, true),
+    spared: @spared.with_member(home, true),
+    arriving: home,
+  }
 }
 
 spec fn Model.after_increase(self, address: Address, field: Field) -> Model {

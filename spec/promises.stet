@@ -177,6 +177,21 @@ pub proof fn Heap.counts_are_exact(self, address: Address) {
   }
 }
 
+// Whether the objects that are condemned are exactly those that no root leads to.
+spec fn Heap.has_begun_trace(self) -> Bool {
+  @model.is_traced(@roots) and @model.spared == @model.live
+}
+
+// Once a paced trace has finished and pending freeing is done, none of the garbage that it began
+// with is left. That's so even if the next one has been asked for.
+pub proof fn Heap.has_freed_traced_garbage(self, address: Address) {
+  require @is_drained(), @trace.stage == :idle
+  claim not @model.is_condemned(address)
+
+  @has_none_dying()
+  if @model.is_condemned(address) { @condemned_is_unheld(address) }
+}
+
 // The table of large counts has an entry only for an object that 512 links or 16 roots hold.
 pub proof fn Heap.has_few_large_counts(self, address: Address, mask: u16) {
   spec holders = @model.at(address).holders

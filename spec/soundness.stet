@@ -316,12 +316,13 @@ spec fn Model.has_anchors(self, roots: RootTable, log: [LinkChange]) -> Bool {
   }
 }
 
-// The paced trace can't miss a live object.
+// The paced trace can't miss a live object, or any of the garbage that it began with.
 spec fn Model.agrees_with_trace(self, trace: Trace, roots: RootTable) -> Bool {
   (trace.stage != :idle or trace.unswept.words() <= 0)
     and @has_fair_suspects(trace)
     and @will_scan_roots(trace, roots)
     and @will_scan_links(trace)
+    and @will_cut_condemned(trace)
 }
 
 // Once the marking is over, no suspect is live.
@@ -368,6 +369,24 @@ spec fn Trace.will_scan(self, owner: Address, index: Int) -> Bool {
 
 spec fn Trace.has_stacked(self, owner: Address, index: Int) -> Bool {
   any rest in @unscanned.items() { rest.owner == owner and rest.first_link <= index }
+}
+
+// Only condemned objects link to each other, and each of their links is yet to be cut or let go.
+spec fn Model.will_cut_condemned(self, trace: Trace) -> Bool {
+  opaque
+
+  every address: Address {
+    object = @at(address)
+    if @is_condemned(address) {
+      object.is_old() and not @live.has(address) and every index, link in object.links {
+        object.age == :dying
+          or link.target == null
+          or @suspects.has(address) and (address != trace.unswept.start or index >= trace.links_cut)
+      }
+    } else {
+      every link in object.links { not @is_condemned(link.target) }
+    }
+  }
 }
 
 // The links that used to lead to an object, and are counted for it until they're settled.

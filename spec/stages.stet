@@ -90,6 +90,7 @@ spec fn Heap.only_freed(self, before: Heap) -> Bool {
   @has_same_live_objects(before)
     and @model.phase == before.model.phase
     and @model.settled == before.model.settled
+    and @model.spared == before.model.spared
     and every address: Address {
       if before.model.is_doomed(address) or @model.is_doomed(address) {
         @model.at(address) == before.model.at(address)
@@ -467,6 +468,14 @@ spec fn Heap.may_trace(self) -> Bool {
 }
 
 spec fn Heap.has_traced(self, before: Heap) -> Bool { @may_trace() and @only_freed(before) }
+
+// The same, except that a trace may have begun.
+spec fn Heap.has_begun_or_traced(self, before: Heap, has_begun: Bool) -> Bool {
+  @may_trace()
+    and @has_same_live_objects(before)
+    and @model.settled == before.model.settled
+    and @model.spared == if has_begun { @model.live } else { before.model.spared }
+}
 
 spec fn Heap.may_shade(self, run: Span) -> Bool {
   @is_consistent(run) and @model.phase != :sweeping
