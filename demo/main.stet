@@ -46,14 +46,28 @@ fn close_one_room(edit heap: Heap, rooms: Root) {
   while heap.has_pending_frees() { Console.print("  and then {heap.collect().freed}") }
 }
 
-fn close_partner_rooms(edit heap: Heap, rooms: Root) {
-  first = room_at(heap, rooms, 1)
-  second = room_at(heap, rooms, 2)
+fn close_as_partners(edit heap: Heap, rooms: Root, indexes: [Int; 2]) {
+  first = room_at(heap, rooms, indexes[0])
+  second = room_at(heap, rooms, indexes[1])
   heap.set_link(first, partner_room, second)
   heap.set_link(second, partner_room, first)
-  for index in [1, 2] { heap.set_link(heap.get(rooms), index, none) }
+  for index in indexes { heap.set_link(heap.get(rooms), index, none) }
+}
+
+fn close_partner_rooms(edit heap: Heap, rooms: Root) {
+  close_as_partners(edit heap, rooms, [1, 2])
   Console.print("closing two rooms that link to each other frees {heap.drain().freed} by counting")
   Console.print("  and {heap.collect_cycles().freed} by a full trace")
+
+  close_as_partners(edit heap, rooms, [3, 4])
+  heap.ask_for_trace()
+  var freed = 0, pauses = 0
+  while heap.is_tracing() or heap.has_pending_frees() {
+    freed += heap.collect().freed
+    pauses += 1
+  }
+
+  Console.print("closing two more frees {freed} by a paced trace, in {pauses} short pauses")
 }
 
 fn main() {

@@ -12,5 +12,6 @@ test "the demo keeps what's posted, and frees each closed room with its 200 mess
     "  and then 52",
     "closing two rooms that link to each other frees 0 by counting",
     "  and 402 by a full trace",
+    "closing two more frees 402 by a paced trace, in 11 short pauses",
   ]
 }
