@@ -1,7 +1,7 @@
 # Notes
 
 ## Open questions
-None.
+- Should a refused allocation ask for a paced trace, if `trace_growth_percent` is set? With too little spare capacity, a trace can finish with the heap full of newer garbage. The base is then about the capacity, so the old bytes can't rise above it and no trace starts again, though every allocation is refused. For now the rule is just as it was given, and README.md says to ask for a trace after a refusal.
 
 ## Rules that must always hold
 1. Whatever I can reach from a root is still there, with the links and bytes that I gave it. That includes a young object held only by an old one, and an old object held only by a live young one.
@@ -34,5 +34,6 @@ None.
 - Freed memory is reused, but only goes back to the system when the heap is dropped.
 - A paced trace empties the links of the garbage that it finds, and frees what that leaves unheld with its own steps. Those count in `trace_steps`, and not in `free_steps`. What it has no steps left for is pending freeing like any other.
 - A paced trace's stretch of memory is 256 bytes. It sweeps as far as the old space was in use when it began, holes included.
+- A paced trace's stack is outside `capacity_bytes`. Every heap reserves it when it's made, so that no pause has to, and it keeps the pages that it has used.
 - For starting a trace by itself, a drain or a full trace is one collection, which ends when the call returns.
 - The full trace takes no trace steps, so one trace finishes in it, even if a paced one was about to.

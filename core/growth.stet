@@ -23,7 +23,7 @@ pub fn Growth.restart(edit self) { @base = @capacity_bytes }
 pub fn Growth.observe(edit self, old_bytes: Int) { @base = min(@base, old_bytes) }
 
 pub fn Growth.calls_for_trace(self, old_bytes: Int) -> Bool {
-  // However large the percentage is, a trace is called for before the heap can fill up.
+  // However large the percentage is, a heap that has grown to its capacity calls for one.
   claim if @percent is not none and 0 <= @base < @capacity_bytes and old_bytes >= @capacity_bytes {
     result
   }

@@ -1,4 +1,4 @@
-import ulterior { Heap, Options, Root }
+import ulterior { Heap, Options, OutOfMemory, Root }
 
 const mebibyte = 1 << 20
 
@@ -83,4 +83,21 @@ test "cycles that come and go never fill a small heap" {
 
   heap.collect_cycles()
   expect heap.old_objects == 101
+}
+
+test "a heap that was full when its last trace finished has to be asked for the next" {
+  var heap = Heap(Options { capacity_bytes: 48, nursery_bytes: 0, trace_growth_percent: 1 })
+  (first, second) = (heap.allocate(links: 1), heap.allocate(links: 1))
+  heap.set_link(first, 0, second)
+  heap.set_link(second, 0, first)
+  root = heap.hold(first)
+  heap.collect_cycles()
+  heap.release(root)
+  heap.drain()
+  expect heap.allocate() fails OutOfMemory { .. }
+  expect not heap.is_tracing()
+
+  heap.ask_for_trace()
+  while heap.is_tracing() { heap.collect() }
+  expect heap.allocate() succeeds
 }
