@@ -96,18 +96,15 @@ pub fn Heap.collect(edit self) -> ignorable Report {
   promoted_bytes = @old_bytes - bytes_before
   spec increased = self
   @discard_young()
-  spec discarded = self
   proof if was_sound { @after_moving(increased, old self) }
   @apply_decreases()
 
-  proof if was_sound { @keeps_graph(discarded, old self) }
   prove if was_sound { @may_trace() and @is_serving() }
   spec decreased = self
   if @is_tracing() {
     @advance_trace(@trace_steps + promoted_bytes / bytes_per_trace_step, edit report)
   }
 
-  prove if was_sound { @has_begun_or_traced(decreased, old @is_trace_asked) }
   @free_dying(@freeing_budget(report), edit report)
   @set_largest_in_nursery(@starting_largest())
   @watch_growth()
@@ -244,7 +241,6 @@ fn Heap.settle_root(edit self, edit run: Span, at: Int) {
 
   target = @evacuate(edit run, @roots.target_at(change.index))
   spec unshaded = self
-  proof if is_fair { @live_is_spared(run) }
   @shade(proof_only(run), target)
   proof if is_fair { @follows_in_place(unshaded) }
   spec evacuated = self

@@ -26,7 +26,6 @@ pub fn Heap.collect_cycles(edit self) -> ignorable Report {
   claim @traces == old @traces + 1 and @trace.stage == :idle and result.trace_steps == 0
 
   @abandon_trace()
-  spec abandoned = self
 
   // After this, every object is old and every link is counted.
   var report = @drain()
@@ -38,10 +37,7 @@ pub fn Heap.collect_cycles(edit self) -> ignorable Report {
   @count_trace()
   @watch_growth()
   report.freed += objects_before - @old_objects
-  proof if was_sound {
-    drained.has_same_graph_as_earlier(abandoned, old self)
-    @keeps_graph(drained, old self)
-  }
+  proof if was_sound { @keeps_graph(drained, old self) }
 
   report
 }

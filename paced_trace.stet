@@ -116,7 +116,6 @@ inline fn Heap.shade(edit self, run: ProofOnly<Span>, object: Address) {
   claim @model == Model { ..old @model, suspects: @model.suspects }
   claim (old @trace).unscanned.items().is_prefix_of(@trace.unscanned.items())
 
-  proof if is_fair { @tags_tell_suspects(run, object) }
   if @trace.covers(object) and @memory.tag(object) == linking { @mark_for_scanning(run, object) }
 }
 
@@ -147,7 +146,6 @@ fn Heap.mark_some(edit self, edit steps_left: Int) {
 
   while steps_left > 0 {
     invariant if is_fair { @has_traced(old self) and @trace.scanning == no_entry }
-    invariant @trace.stage == old @trace.stage
 
     spec before = self
     if @trace.unscanned.pop() is some(next) {
@@ -219,7 +217,6 @@ inline fn Heap.scan_some(edit self, next: Unscanned, most_steps: Int) -> Int {
     proof if is_fair { @reads_as_modeled(owner, no_run) }
     target = layout.target_at(@memory, body.link_offset(index))
     prove if is_fair { target == (old @model).at(owner).links[index].target }
-    prove if is_fair { not @model.is_condemned(target) }
     @shade(proof_only(no_run), target)
   }
 

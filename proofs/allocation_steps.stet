@@ -16,7 +16,6 @@ proof fn Heap.after_zeroing(self, before: Heap) {
     }
   }
 
-  prove @memory.is_zeroed(@nursery_next, @zeroed_end)
   prove @model.is_written_in(@memory)
   prove @model.is_counted_in(@memory, @counts)
   prove @model.is_tagged_in(@memory, @trace.unswept)

@@ -189,13 +189,8 @@ proof fn Heap.after_forgetting(self, before: Heap, object: Address, run: Span) {
     and not before.model.live.has(object)
     and was.needs == 0
   prove every target in was.counted { target == null }
-  prove every target: Address { target == null or was.counted.count_of(target) == 0 }
   before.owns_its_words(no_run, object)
   after_tagging(@free_space, @memory, before.memory, object, untagged)
-  counts.what_holders_mean(@counts, before.memory, object)
-  prove @free_space.has_lent(run)
-  prove @free_space.is_sound(@memory)
-  prove @memory.is_zeroed(@nursery_next, @zeroed_end)
   prove @model.objects.are_apart()
   prove @model.objects.are_in_bounds(@old_space, @nursery_next, @free_space.largest_assured())
   prove @model.objects.fill_taken_words(@free_space, @old_space.start, run)
@@ -204,7 +199,6 @@ proof fn Heap.after_forgetting(self, before: Heap, object: Address, run: Span) {
   prove @model.is_tagged_in(@memory, @trace.unswept)
   prove @model.has_orderly_objects(@old_space.start)
   prove @model.has_no_dangling_links(@roots)
-  prove @model.agrees_with_log(@changed_links)
   prove @model.agrees_with_unscanned(@unscanned)
   prove @model.agrees_with_dying(@dying)
   prove @model.agrees_with_young(@young_in_place, @old_space.start)

@@ -343,7 +343,6 @@ proof fn Heap.after_canceling(self, before: Heap, run: Span, at: Int) {
   claim @is_consistent(run)
 
   prove @model.agrees_with_log(@changed_links)
-  prove @model.agrees_with_trace(@trace, @roots)
 }
 
 proof fn Heap.after_taking_survivor(self, before: Heap, run: Span, survivor: Address) {

@@ -43,7 +43,6 @@ proof fn Heap.after_beginning_trace(self, before: Heap) {
   }
 
   prove not @model.objects.has(null) and not @model.suspects.has(null)
-  prove @model.is_tagged_in(@memory, @trace.unswept)
   @after_retagging(before, no_run)
   prove @model.has_orderly_objects(@old_space.start)
   prove @model.has_no_dangling_links(@roots)
@@ -55,9 +54,7 @@ proof fn Heap.after_beginning_trace(self, before: Heap) {
   prove @counts_are_off_by(null, counts.links, 0)
   prove @model.will_cut_condemned(@trace)
   prove @model.has_fair_suspects(@trace)
-  prove @model.will_scan_roots(@trace, @roots)
   prove @model.will_scan_links(@trace)
-  @stays_traced(before)
 }
 
 proof fn Heap.after_shading(self, before: Heap, run: Span, object: Address) {
@@ -125,14 +122,11 @@ proof fn Heap.after_popping(self, before: Heap, next: Unscanned) {
 
   claim @has_traced(before)
 
-  prove not @model.live.has(null)
   prove every owner: Address {
     every index: Int {
       if owner != null and before.trace.will_scan(owner, index) { @trace.will_scan(owner, index) }
     }
   }
-
-  prove @model.will_scan_links(@trace)
 
   @after_changing_work(before)
 }
@@ -151,8 +145,6 @@ proof fn Heap.after_putting_entry_back(self, before: Heap) {
       if before.trace.will_scan(owner, index) { @trace.will_scan(owner, index) }
     }
   }
-
-  prove @model.will_scan_links(@trace)
 
   @after_changing_work(before)
 }
@@ -184,9 +176,6 @@ proof fn Heap.after_scanning_root(self, before: Heap) {
     }
   }
 
-  prove @model.will_cut_condemned(@trace)
-  prove @model.has_fair_suspects(@trace)
-  prove @model.will_scan_roots(@trace, @roots)
   prove @model.will_scan_links(@trace)
 }
 
@@ -215,7 +204,6 @@ proof fn Heap.about_to_scan_entry(self, owner: Address) {
   }
 
   @has_no_young()
-  prove not @model.objects.has(null)
   if object.is_old() { @reads_as_modeled(owner, no_run) }
 }
 
@@ -241,7 +229,6 @@ proof fn Heap.after_all_marked(self, before: Heap) {
   claim @has_traced(before)
 
   before.has_no_young()
-  prove not @model.live.has(null) and not @model.objects.has(null) and not @model.suspects.has(null)
   prove every owner: Address {
     every index: Int { owner == null or not before.trace.will_scan(owner, index) }
   }
@@ -259,11 +246,9 @@ proof fn Heap.after_all_marked(self, before: Heap) {
     prove link.target == owner or @model.at(owner).counted[index] == link.target
   }
 
-  prove every index: Int { not @model.suspects.has(@roots.held_at(index)) }
   prove cleared.is_closed(@model.objects, @roots) and cleared.is_within(@model.live)
   prove @model.live.is_within(cleared)
   prove @model.will_cut_condemned(@trace)
-  prove @model.has_fair_suspects(@trace)
   @has_nothing_to_scan()
 }
 
@@ -272,14 +257,6 @@ proof fn Heap.has_nothing_to_scan(self) {
   require @trace.stage != :marking, @model.has_fair_suspects(@trace), not @model.objects.has(null)
   require @model.has_orderly_objects(@old_space.start), @model.has_no_dangling_links(@roots)
   claim @model.will_scan_roots(@trace, @roots) and @model.will_scan_links(@trace)
-
-  prove every owner: Address {
-    every index, target in @model.at(owner).counted {
-      if @model.live.has(owner) { @model.is_live_or_null(target) }
-    }
-  } by {
-    prove target == @model.at(owner).counted_at(owner, index)
-  }
 }
 
 proof fn Heap.after_passing_stretch(self, before: Heap) {
@@ -312,10 +289,8 @@ proof fn Heap.after_passing_stretch(self, before: Heap) {
     before.tags_tell_suspects(no_run, address)
   }
 
-  prove @model.is_tagged_in(@memory, @trace.unswept)
   @after_retagging(before, no_run)
   prove @model.will_cut_condemned(@trace)
-  prove @model.has_fair_suspects(@trace)
   @has_nothing_to_scan()
 }
 
@@ -338,10 +313,8 @@ proof fn Heap.after_passing_suspect(self, before: Heap) {
 
   claim @has_traced(before)
 
-  prove @model.is_tagged_in(@memory, @trace.unswept)
   @after_retagging(before, no_run)
   prove @model.has_orderly_objects(@old_space.start)
-  prove @model.has_no_dangling_links(@roots)
   prove @model.agrees_with_log(@changed_links)
   prove @model.agrees_with_unscanned(@unscanned)
   prove @model.agrees_with_dying(@dying)
@@ -349,9 +322,7 @@ proof fn Heap.after_passing_suspect(self, before: Heap) {
   prove @model.has_anchors(@roots, @changed_links)
   prove @counts_are_off_by(null, counts.links, 0)
   prove @model.will_cut_condemned(@trace)
-  prove @model.has_fair_suspects(@trace)
   @has_nothing_to_scan()
-  @stays_traced(before)
 }
 
 proof fn Heap.after_cutting(self, before: Heap, owner: Address, link: Int) {
@@ -399,8 +370,6 @@ proof fn Heap.after_sweeping(self, before: Heap) {
 
   prove @model.will_cut_condemned(@trace)
   prove @model.has_fair_suspects(@trace)
-
-  @has_nothing_to_scan()
 }
 
 proof fn Heap.after_abandoning(self, before: Heap) {
@@ -426,21 +395,15 @@ proof fn Heap.after_abandoning(self, before: Heap) {
 
   claim @is_sound() and @has_same_live_objects(before)
 
-  prove @model.is_tagged_in(@memory, @trace.unswept)
-
   @after_retagging(before, no_run)
   prove @model.has_orderly_objects(@old_space.start)
   prove @model.has_no_dangling_links(@roots)
   prove @model.agrees_with_log(@changed_links)
   prove @model.agrees_with_unscanned(@unscanned)
   prove @model.agrees_with_dying(@dying)
-  prove @model.agrees_with_young(@young_in_place, @old_space.start)
   prove @model.has_anchors(@roots, @changed_links)
   prove @counts_are_off_by(null, counts.links, 0)
   prove @model.will_cut_condemned(@trace)
-  prove @model.has_fair_suspects(@trace)
-  prove @model.will_scan_roots(@trace, @roots)
-  prove @model.will_scan_links(@trace)
 }
 
 // With no suspects and nothing dying, nothing would hold a condemned object.
@@ -448,12 +411,7 @@ proof fn Heap.condemned_is_unheld(self, address: Address) {
   require @is_drained(), @trace.stage == :idle, @model.is_condemned(address)
   claim @model.objects.links_to(address) == 0 and @roots.counted_for(address) == 0
 
-  @has_none_dying()
   @live_is_spared(no_run)
-  prove address != null and every other: Address { not @model.suspects.has(other) }
-  prove every owner: Address {
-    every link in @model.at(owner).links { link.target != address }
-  }
 
   prove every owner: Address {
     every index, target in @model.at(owner).counted { target != address }
@@ -462,12 +420,4 @@ proof fn Heap.condemned_is_unheld(self, address: Address) {
   }
 
   no_counted_link_is_none(@model.objects, address)
-  roots.an_unheld_object_has_no_roots(@roots, address)
-}
-
-// A step that changes no live object makes no difference to what a collection after it keeps.
-proof fn Heap.has_same_graph_as_earlier(self, middle: Heap, before: Heap) {
-  require @has_same_graph(middle), middle.has_same_live_objects(before)
-  require identical(middle.roots, before.roots)
-  claim @has_same_graph(before)
 }

@@ -87,7 +87,6 @@ proof fn Heap.after_exchanging_runs(self, before: Heap, run_before: Span, run: S
 
   prove @model.is_written_in(@memory)
   prove @model.is_counted_in(@memory, @counts)
-  prove @model.is_tagged_in(@memory, @trace.unswept)
 }
 
 proof fn after_tagging(space: FreeSpace, memory: Memory, before: Memory, word: Int, tag: u64) {
