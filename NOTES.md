@@ -1,7 +1,7 @@
 # Notes
 
 ## Open questions
-- Should a refused allocation ask for a paced trace, if `trace_growth_percent` is set? With too little spare capacity, a trace can finish with the heap full of newer garbage. The base is then about the capacity, so the old bytes can't rise above it and no trace starts again, though every allocation is refused. For now the rule is just as it was given, and README.md says to ask for a trace after a refusal.
+None.
 
 ## Rules that must always hold
 1. Whatever I can reach from a root is still there, with the links and bytes that I gave it. That includes a young object held only by an old one, and an old object held only by a live young one.
@@ -13,9 +13,13 @@
 7. A reference or a root that's out of date, or is another heap's, never reads or changes some other object.
 8. A paced trace never frees or changes what I can reach, whatever I do while it runs.
 9. A paced trace always finishes, however fast I allocate or change links. Once pending freeing is done too, all that was garbage when it began is gone.
+10. A held root's number always gives me that root back, and I can use it like the original. Any other number gives none.
+11. With a growth percentage, garbage never leaves a service that collects when it's due refused for good.
 
 ## Other rules
 - Each heap draws a random id, by which it refuses another heap's Refs and Roots. So a program has to grant the package `may use Random`.
+- A released root's number is never given to a later root of that heap.
+- A root's number depends on its heap's id, so it differs from run to run, and another heap's number almost always gives none. 64 bits leave no room to make that certain.
 - Only the program starts a collection. Allocating never moves an object.
 - A count leaves out roots, and an object's links to itself.
 - Only the links that changed are logged, each once between collections, and not the whole object.
@@ -28,6 +32,7 @@
 - An object that's larger than the nursery's others may shrink it until the next collection. It starts in the old space instead if the nursery already holds more than would be left, or if such objects are rare and large holes can take them.
 - A collection is also due once the objects that started in the old space are charged three quarters of what's left in holes of over 2 KiB, since small holes may be no use to the next one.
 - An allocation that doesn't fit does pending freeing until it does, with no budget, before it's refused. But an object that's charged more than `capacity_bytes` is refused at once, and frees nothing.
+- With a growth percentage, any other refusal asks for a paced trace, and makes a collection due until the next one of any kind. A refusal during a trace doesn't queue another.
 - When no other room is left, an object of 512 KiB or more is tried in each hole of about its size before it's refused.
 - Three things are rare exceptions to rule 4, and README.md has their times. A pause may wait for a new huge page, or grow the list of objects that are waiting to be freed. One pause in a heap's life copies its nursery and its first 256 KiB into huge pages.
 - The table of large counts is outside `capacity_bytes`. It has at most an entry for every 512 links and every 16 roots, and keeps the room that it has used.
