@@ -563,6 +563,13 @@ pub fn Heap.release(edit self, root: Root) {
   proof if is_fair { @after_rooting(old self, null) }
 }
 
+// A number that stands for a Root where only 8 bytes fit. It's never 0, and keeps nothing alive.
+// It stays the same while the Root is held, and no other Root of this heap ever has it.
+pub fn Heap.number_of(self, root: Root) -> u64 { @roots.number_of(root) }
+
+// Returns the held Root that has a number, or none if there isn't one. Any number may be given.
+pub fn Heap.find_root(self, number: u64) -> Root? { @roots.find(number) }
+
 // How many links from other old objects have been counted for an object, or none if it's young.
 pub fn Heap.count(self, object: Ref) -> Int? {
   claim @accepts(object)

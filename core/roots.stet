@@ -5,6 +5,9 @@ import ./layout { Address, null }
 // A slot that reaches this generation is retired, since starting over would revive its old Roots.
 const last_generation: u32 = 0xffff_ffff
 
+// How many values each half of a Root's number has.
+const half_of_number: u64 = 1 << 32
+
 pub type Root { table: Int, index: u32, generation: u32 }
 
 Root is Equal
@@ -101,6 +104,23 @@ pub fn RootTable.release(edit self, root: Root) {
   edit slot = @slots[root.index]
   slot.generation += 1
   if slot.generation < last_generation { @vacant.push(root.index) }
+}
+
+// The low half is the index plus one, so that no number is 0. The high half is the generation,
+// offset by the table's id so that another table's numbers seldom match.
+pub fn RootTable.number_of(self, root: Root) -> u64 {
+  index = @index_of(root)
+  u64(root.generation +% u32.wrap(@id)) * half_of_number + u64(index + 1)
+}
+
+pub fn RootTable.find(self, number: u64) -> Root? {
+  index = try u32.of(Int(number % half_of_number) - 1)
+  slot = try @slots.get(index)
+  generation = u32(number / half_of_number) -% u32.wrap(@id)
+
+  // An empty slot already has the generation of its next Root, which hasn't been handed out.
+  if slot.target == null or slot.generation != generation { return none }
+  Root { table: @id, index, generation }
 }
 
 pub fn RootTable.slot_count(self) -> Size {

@@ -20,6 +20,7 @@ fn use_root(edit heap: Heap, root: Root, call: Str) {
   match call {
     "get" => _ = heap.get(root)
     "set" => heap.set(root, heap.allocate())
+    "number_of" => _ = heap.number_of(root)
     else => heap.release(root)
   }
 }
@@ -53,13 +54,24 @@ test "a link that an object doesn't have can't be used" {
 }
 
 test "a released root doesn't reach the object that took its slot" {
-  call = each("get", "set", "release")
+  call = each("get", "set", "release", "number_of")
   expect panics_with("has been released", () => {
     var heap = small_heap()
     released = heap.hold(heap.allocate())
     heap.release(released)
     _ = heap.hold(heap.allocate())
     use_root(edit heap, released, call)
+  })
+}
+
+test "a root that was released by way of its number can't be used either" {
+  call = each("get", "set", "release", "number_of")
+  expect panics_with("has been released", () => {
+    var heap = small_heap()
+    original = heap.hold(heap.allocate())
+    heap.release(heap.find_root(heap.number_of(original)) else panic("the root is held"))
+    heap.drain()
+    use_root(edit heap, original, call)
   })
 }
 
@@ -89,7 +101,7 @@ test "a Ref of another heap doesn't reach the object at the same place in this o
 }
 
 test "nor does a Root of another heap" {
-  call = each("get", "set", "release")
+  call = each("get", "set", "release", "number_of")
   has_same_slot = each(true, false)
   expect panics_with("the Root is from another heap", () => {
     var heap = small_heap(), other = small_heap()

@@ -1,5 +1,5 @@
 import ulterior { Heap, Options, OutOfMemory, Ref, Report, Root }
-import ./helpers { fan }
+import ./helpers { fan, node }
 
 // A heap, with the totals of its Reports.
 type Watched { heap: Heap, freed: Int = 0, most_trace_steps: Int = 0 }
@@ -18,12 +18,6 @@ fn Watched.collect(edit self, times: Int) {
 fn Watched.finish_trace(edit self) {
   while @heap.is_tracing() { @collect(1) }
   @note(@heap.drain())
-}
-
-fn node(edit heap: Heap, number: Int) -> Ref {
-  object = heap.allocate(links: 1, bytes: 8)
-  heap.bytes(object).store_le64(0, u64(number))
-  object
 }
 
 // Makes nodes that are numbered from 0, and returns the first.
