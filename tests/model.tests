@@ -107,6 +107,9 @@ type Trial {
   // In the same order as the model's.
   roots: List<Root> = [],
 
+  // Every number that a root has had, and that root while it's held.
+  numbers: Map<u64, Root?> = Map(),
+
   // Every object that the program could have a Ref to. That includes those that it has unlinked
   // since the last collection, which it's free to link again.
   refs: Map<Id, Ref> = Map(),
@@ -168,9 +171,25 @@ fn Trial.write_link(edit self, id: Id) {
 }
 
 fn Trial.hold(edit self, id: Id) {
-  @roots.push(@heap.hold(@ref_to(id)))
+  root = @heap.hold(@ref_to(id))
+  number = @heap.number_of(root)
+  expect number != 0 and not @numbers.has(number)
+  @numbers[number] = root
+  @roots.push(root)
   @model.roots.push(id)
   @writes += 1
+  @compare_numbers()
+}
+
+// The numbers that are nearest to a real one are the likeliest to be taken for one.
+fn Trial.compare_numbers(self) {
+  for number, root in @numbers {
+    expect @heap.find_root(number) == root
+    if root is some(held) { expect @heap.number_of(held) == number }
+    for near in [number +% 1, number -% 1, number +% (1 << 32), number -% (1 << 32)] {
+      if not @numbers.has(near) { expect @heap.find_root(near) is none }
+    }
+  }
 }
 
 fn Trial.move_or_release_root(edit self, id: Id) {
@@ -180,11 +199,13 @@ fn Trial.move_or_release_root(edit self, id: Id) {
     @heap.set(@roots[index], @ref_to(id))
     @model.roots[index] = id
   } else {
+    @numbers[@heap.number_of(@roots[index])] = none
     @heap.release(@roots.remove(index))
     @model.roots.remove(index)
   }
 
   @writes += 1
+  @compare_numbers()
 }
 
 fn Trial.collect(edit self, kind: Collection) {
@@ -219,6 +240,7 @@ fn Trial.collect(edit self, kind: Collection) {
   expect @heap.old_bytes <= @options.capacity_bytes
   @writes = 0
   @compare_graphs()
+  @compare_numbers()
   if kind == :ordinary {
     expect report.free_steps <= @options.free_steps + 2 * (survivors + report.scanned_links)
   } else {
