@@ -42,10 +42,12 @@ pub fn Heap.collect_if_due(edit self) -> ignorable Report? {
 // Whether recent activity calls for a collection. A quarter of the nursery is kept back for what's
 // allocated before the next chance to collect. What starts in the old space may not fit in the
 // small holes that the nursery relies on, so it's weighed against the large ones too.
+// With `trace_growth_percent`, a refused allocation also makes one due.
 pub fn Heap.is_due(self) -> Bool {
   activity = @nursery_used().words() + @charged_in_place + @logged_changes() * words_per_change
   activity * 4 > Int(@nursery_limit - nursery_start) * 3
     or @charged_in_place * 4 > @free_space.assured_in_large_chunks() * 3
+    or @is_collection_asked
 }
 
 fn Heap.logged_changes(self) -> Int { @roots.changes.size + @changed_links.size }
@@ -108,6 +110,7 @@ pub fn Heap.collect(edit self) -> ignorable Report {
   @free_dying(@freeing_budget(report), edit report)
   @set_largest_in_nursery(@starting_largest())
   @watch_growth()
+  @is_collection_asked = false
   @collections += 1
   @stamp += 1
   proof if was_sound { @keeps_graph(decreased, old self) }

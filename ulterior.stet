@@ -58,6 +58,7 @@ pub data Options {
   trace_steps: Size = 4096,
 
   // A paced trace starts by itself once the old bytes have grown this much since the last trace.
+  // If this is set, a refused allocation asks for one too, and makes a collection due.
   trace_growth_percent: Percent? = none,
 } where capacity_bytes + nursery_bytes < addressable_bytes and free_steps > 0 and trace_steps > 0
 
@@ -125,6 +126,9 @@ pub unique type Heap {
   trace_steps: Size,
   growth: Growth,
 
+  // Whether a refused allocation has made a collection due.
+  is_collection_asked: Bool = false,
+
   // What a Ref has to match. It starts at the heap's id and goes up with each collection, so one
   // comparison refuses both a Ref that has expired and a Ref of another heap.
   stamp: Int,
@@ -178,6 +182,7 @@ pub fn Heap.new(options: Options = Options {}) -> Heap uses Random.below {
 pub inline fn Heap.allocate(edit self, links: Length = 0, bytes: Length = 0) -> Ref
     fails OutOfMemory {
   spec is_too_large = 16 + links * 4 + bytes > (old @old_space).words() * 8
+  spec asks_for_room = fails and not is_too_large and old @growth.percent is not none
 
   claim if succeeds { @accepts(result) }
 
@@ -189,7 +194,8 @@ pub inline fn Heap.allocate(edit self, links: Length = 0, bytes: Length = 0) -> 
   // Whether or not it's refused, all that the program has is left as it was.
   claim if (old self).is_sound() { @is_sound() and @keeps_live_objects(old self) }
   claim identical(@roots, old @roots) and @collections == old @collections
-  claim identical(@trace, old @trace) and @is_tracing() == (old self).is_tracing()
+  claim identical(@trace, old @trace)
+  claim @is_tracing() == ((old self).is_tracing() or asks_for_room)
   claim if (old self).is_sound() and succeeds {
     object = @model.at(result.address)
     @knows(result)
@@ -353,6 +359,7 @@ fn Heap.make_room(edit self, shape: Shape) -> Span {
 
     if @carve_unreserved(shape) is some(span) { return span }
     if not @has_pending_frees() {
+      @ask_for_room()
       fail OutOfMemory { wanted_bytes: shape.charged_words() * word_bytes }
     }
 

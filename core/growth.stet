@@ -10,7 +10,7 @@ fn margin_of(base: Int, percent: Percent, capacity_bytes: Int) -> Int {
   Int(min(share, (capacity_bytes - base) / 2))
 }
 
-pub type Growth { percent: Percent?, capacity_bytes: Size, base: Int = 0 }
+pub type Growth { pub readonly percent: Percent?, capacity_bytes: Size, base: Int = 0 }
 
 pub fn Growth.new(percent: Percent?, capacity_bytes: Size) -> Growth {
   Growth { percent, capacity_bytes }

@@ -85,7 +85,7 @@ test "cycles that come and go never fill a small heap" {
   expect heap.old_objects == 101
 }
 
-test "a heap that was full when its last trace finished has to be asked for the next" {
+test "a heap that was full when its last trace finished starts the next at a refusal" {
   var heap = Heap(Options { capacity_bytes: 48, nursery_bytes: 0, trace_growth_percent: 1 })
   (first, second) = (heap.allocate(links: 1), heap.allocate(links: 1))
   heap.set_link(first, 0, second)
@@ -94,10 +94,10 @@ test "a heap that was full when its last trace finished has to be asked for the 
   heap.collect_cycles()
   heap.release(root)
   heap.drain()
-  expect heap.allocate() fails OutOfMemory { .. }
   expect not heap.is_tracing()
+  expect heap.allocate() fails OutOfMemory { .. }
+  expect heap.is_tracing()
 
-  heap.ask_for_trace()
   while heap.is_tracing() { heap.collect() }
   expect heap.allocate() succeeds
 }

@@ -1,0 +1,111 @@
+// With a growth percentage, a refusal sets going what it takes to get the garbage back.
+
+import ulterior { Heap, Options, OutOfMemory, Percent, Ref }
+import ./helpers { node, number_in }
+
+fn cycle(edit heap: Heap, bytes: Int) -> Ref {
+  (first, second) = (heap.allocate(links: 1, bytes), heap.allocate(links: 1, bytes))
+  heap.set_link(first, 0, second)
+  heap.set_link(second, 0, first)
+  first
+}
+
+// It was already full when its last trace finished, so it has no room to grow.
+fn full_of_garbage(trace_growth_percent: Percent?) -> Heap {
+  var heap = Heap(Options { capacity_bytes: 32_000, trace_steps: 1, trace_growth_percent })
+  root = heap.hold(cycle(edit heap, 15_980))
+  heap.collect_cycles()
+  heap.release(root)
+  heap.drain()
+  expect not heap.is_tracing() and not heap.is_due()
+  heap
+}
+
+test "a refusal asks for a trace, and makes one collection due" {
+  var heap = full_of_garbage(50)
+  expect node(edit heap, 0) fails OutOfMemory { .. }
+  expect heap.old_objects == 2 and heap.is_tracing() and heap.is_due()
+
+  heap.collect()
+  expect heap.is_tracing() and not heap.is_due()
+  expect node(edit heap, 0) fails OutOfMemory { .. }
+  expect heap.is_due()
+
+  while heap.is_tracing() { heap.collect() }
+  heap.drain()
+  expect heap.old_objects == 0 and heap.traces == 2
+  expect node(edit heap, 0) succeeds
+}
+
+test "an object that's charged more than the capacity asks for nothing, and one that isn't does" {
+  var heap = full_of_garbage(50)
+  bytes = each(32_000, 31_985, 31_984)
+  expect heap.allocate(bytes: bytes) fails OutOfMemory { .. }
+  expect heap.is_tracing() == (bytes == 31_984) and heap.is_due() == (bytes == 31_984)
+}
+
+test "with no growth percentage, a refusal asks for nothing" {
+  var heap = full_of_garbage(none)
+  expect node(edit heap, 0) fails OutOfMemory { .. }
+  expect not heap.is_tracing() and not heap.is_due()
+}
+
+test "a refusal expires no Ref, and the collection stays due until one of any kind" {
+  var heap = Heap(Options { capacity_bytes: 32_000, trace_growth_percent: 50 })
+  _ = heap.hold(heap.allocate(bytes: 10_000))
+  heap.collect_cycles()
+  object = node(edit heap, 7)
+  expect not heap.is_due()
+  expect heap.allocate(bytes: 30_000) fails OutOfMemory { .. }
+
+  heap.set_link(node(edit heap, 8), 0, object)
+  expect number_in(heap, object) == 7 and heap.is_due()
+  match each("if due", "drain", "full trace") {
+    "if due" => expect heap.collect_if_due() is not none
+    "drain" => heap.drain()
+    else => heap.collect_cycles()
+  }
+
+  expect not heap.is_due() and not heap.is_tracing() and heap.traces == 2
+}
+
+test "refusals neither restart a trace nor hurry it" {
+  var refused = full_of_garbage(50), asked = full_of_garbage(50)
+  asked.ask_for_trace()
+  while asked.old_objects > 0 {
+    for _ in 0..3 {
+      expect refused.allocate(bytes: 31_984) fails OutOfMemory { .. }
+    }
+
+    expect refused.collect_if_due() == asked.collect()
+  }
+
+  expect refused.old_objects == 0
+}
+
+test "a service that only collects when it's due gets its room back, time after time" {
+  var heap = Heap(Options {
+    capacity_bytes: 32_000,
+    nursery_bytes: each(0, 1024, 1 << 20),
+    free_steps: each(1, 4096),
+    trace_steps: each(1, 4096),
+    trace_growth_percent: each(1, Int.max_value()),
+  })
+
+  // Each cycle fills the heap, and is held until a trace has finished.
+  for _ in 0..5 {
+    var refusals = 0, first: Ref? = none
+    while first is none {
+      heap.collect_if_due()
+      first = cycle(edit heap, 15_980) catch OutOfMemory(_) { none }
+      refusals += Int(first is none)
+      expect refusals < 300
+    }
+
+    root = heap.hold(try first)
+    traces = heap.traces
+    heap.ask_for_trace()
+    while heap.traces == traces { heap.collect() }
+    heap.release(root)
+  }
+}
