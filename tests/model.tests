@@ -18,6 +18,10 @@ data Model {
   traced_garbage: List<Id>? = none,
   traces: Int = 0,
 
+  // What a trace starts by itself from, and whether a refusal has made a collection due.
+  base: Int = 0,
+  is_due: Bool = false,
+
   // A paced trace may also free garbage that the model still has.
   is_exact: Bool = true,
 }
@@ -76,6 +80,24 @@ fn Model.garbage(self) -> List<Id> {
 
 fn Model.is_tracing(self) -> Bool { @is_trace_asked or @traced_garbage is not none }
 
+fn Model.ask_for_trace(edit self) {
+  if not @is_tracing() { @is_trace_asked = true }
+}
+
+fn Model.refuse(edit self, options: Options, charge: Int) {
+  if options.trace_growth_percent is none or charge > options.capacity_bytes { return }
+  @ask_for_trace()
+  @is_due = true
+}
+
+fn Model.end_collection(edit self, options: Options, old_bytes: Int, has_finished_trace: Bool) {
+  @is_due = false
+  @base = if has_finished_trace { old_bytes } else { min(@base, old_bytes) }
+  percent = options.trace_growth_percent else return
+  margin = min(max(@base * percent / 100, 1 << 20), (options.capacity_bytes - @base) / 2)
+  if old_bytes > @base + margin { @ask_for_trace() }
+}
+
 fn Model.begin_trace(edit self) {
   @is_trace_asked = false
   @traced_garbage = @garbage()
@@ -118,10 +140,13 @@ type Trial {
 
 fn Trial.ask_for_trace(edit self) {
   @heap.ask_for_trace()
-  if not @model.is_tracing() { @model.is_trace_asked = true }
+  @model.ask_for_trace()
 }
 
 fn Trial.step(edit self) {
+  expect @heap.is_tracing() == @model.is_tracing()
+  if @model.is_due { expect @heap.is_due() }
+
   if @refs.size == 0 { return @allocate() }
   id = @any_object()
   match @rng.below(100) {
@@ -145,6 +170,7 @@ fn Trial.allocate(edit self) {
   bytes = @rng.below(if @rng.chance(0.05) { 3000 } else { 20 })
   object = @heap.allocate(links, bytes) catch OutOfMemory(_) {
     expect @options.capacity_bytes < roomy_capacity
+    @model.refuse(@options, (16 + links * 4 + bytes).round_up(8))
     return
   }
 
@@ -219,7 +245,7 @@ fn Trial.collect(edit self, kind: Collection) {
     0
   }
 
-  objects_before = @heap.old_objects
+  (objects_before, traces_before) = (@heap.old_objects, @heap.traces)
   report = match kind {
     :ordinary => @heap.collect()
     :drain => @heap.drain()
@@ -230,8 +256,10 @@ fn Trial.collect(edit self, kind: Collection) {
   }
 
   // Only the heap can say which collection finishes a paced trace.
-  if @model.is_tracing() and not @heap.is_tracing() { @model.finish_trace() }
+  if @model.is_tracing() and @heap.traces > traces_before { @model.finish_trace() }
   if kind == :drain { @model.free_uncounted() }
+  @model.end_collection(@options, @heap.old_bytes, @model.traces > traces_before)
+  expect not @heap.is_due()
   expect @heap.is_tracing() == @model.is_tracing() and @heap.traces == @model.traces
   expect 0 <= report.trace_steps <= most_trace_steps
 
@@ -333,5 +361,39 @@ test "it agrees with the model while paced traces run, and they alone give all m
     trial.heap.drain()
     expect trial.heap.old_objects == 0 and trial.heap.old_bytes == 0
     expect trial.heap.allocate(bytes: capacity_bytes - 16) succeeds
+  }
+}
+
+test "it agrees with the model while growth and refusals start traces, and so gets all memory back" (
+  seed: u32,
+) {
+  var rng = random.new(seed)
+  for capacity_bytes in [256, 1024, 6000] {
+    options = Options {
+      capacity_bytes,
+      nursery_bytes: try rng.choice([0, 200, 8192]),
+      free_steps: try rng.choice([1, 3, 1000]),
+      trace_steps: try rng.choice([1, 2, 7, 1000]),
+      trace_growth_percent: try rng.choice([1, 50, 10_000]),
+    }
+
+    var trial = Trial { heap: Heap(options), options, rng: random.new(rng.next()) }
+    for _ in 0..600 { trial.step() }
+
+    // It may take the rest of one trace and all of another, at a step for each try.
+    for root in trial.roots { trial.heap.release(root) }
+    var refusals = 0
+    loop {
+      _ = trial.heap.allocate(bytes: capacity_bytes - 16) catch OutOfMemory(_) {
+        refusals += 1
+        expect refusals < capacity_bytes
+        trial.heap.collect_if_due()
+        continue
+      }
+
+      break
+    }
+
+    expect trial.heap.old_objects == 0
   }
 }
