@@ -1,7 +1,7 @@
 # Notes
 
 ## Open questions
-None.
+- Should a refusal hold back other allocations until it's met? Rule 11 has one exception. A service may go on making old cycles out of small objects while a large one is refused. Each trace frees all that it began with, but leaves the cycles that were made while it ran, so an object that needs their room too is refused for as long as that goes on. Avoiding it would take longer pauses, against rule 4, or refusing small objects that fit today. For now neither is done, and README.md says to leave room for both.
 
 ## Rules that must always hold
 1. Whatever I can reach from a root is still there, with the links and bytes that I gave it. That includes a young object held only by an old one, and an old object held only by a live young one.

@@ -109,3 +109,22 @@ test "a service that only collects when it's due gets its room back, time after 
     heap.release(root)
   }
 }
+
+// NOTES.md has the open question about this.
+test "room that each trace's newer garbage takes only comes back once the service makes less" {
+  var heap = Heap(Options { capacity_bytes: 32_000, trace_steps: 1, trace_growth_percent: 50 })
+  _ = heap.hold(heap.allocate(links: 100))
+  latest = heap.hold(heap.allocate())
+  var served = List<Int>()
+  for request in 0..2000 {
+    if request < 1000 { heap.set(latest, cycle(edit heap, 0)) }
+    {
+      _ = heap.allocate(bytes: 31_300)
+      served.push(request)
+    } catch OutOfMemory(_) {}
+
+    heap.collect_if_due()
+  }
+
+  expect not served.any(request => 100 <= request < 1000) and served.has(1999)
+}
