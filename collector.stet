@@ -32,6 +32,7 @@ pub data Report {
 // Ref that you still need, such as between requests.
 pub fn Heap.collect_if_due(edit self) -> ignorable Report? {
   claim if result is none { identical(self, old self) }
+  claim if old @is_collection_asked { result is not none }
   claim if (old self).is_sound() and result is not none {
     @is_settled() and @has_same_graph(old self)
   }
@@ -57,7 +58,7 @@ fn Heap.logged_changes(self) -> Int { @roots.changes.size + @changed_links.size 
 pub fn Heap.collect(edit self) -> ignorable Report {
   spec was_sound = (old self).is_sound()
 
-  claim @collections == old @collections + 1
+  claim @collections == old @collections + 1 and not @is_collection_asked
 
   // All that a root leads to is still there, with the same links and data, and there was room.
   claim if was_sound { @is_settled() and @has_same_graph(old self) }

@@ -89,3 +89,27 @@ pub fn moved_survives(edit heap: Heap, owner: Root) -> Bool {
   proof if is_fair { heap.keeps_root(linked, root, 0, contents) }
   heap.link(heap.get(root), 0) is some(kept) and read_data(heap, kept) == contents
 }
+
+// Rule 10: after collections, a number still gives its Root, which can be moved and released.
+pub fn number_lasts(edit heap: Heap, original: Root) -> Bool {
+  spec is_fair = (old heap).is_sound() and (old heap).holds(original)
+
+  claim if is_fair and succeeds { result }
+
+  number = heap.number_of(original)
+  heap.ask_for_trace()
+  spec asked = heap
+  heap.collect()
+  proof if is_fair { heap.keeps_root(asked, original, 0, []) }
+  spec collected = heap
+  heap.collect_cycles()
+  proof if is_fair { heap.keeps_root(collected, original, 0, []) }
+
+  found = heap.find_root(number) else return false
+  object = heap.allocate()
+  heap.set(found, object)
+  if heap.get(original) != object or heap.number_of(original) != number { return false }
+
+  heap.release(found)
+  heap.find_root(number) is none
+}

@@ -156,8 +156,16 @@ pub unique type Heap {
   // Each collection expires every Ref, and nothing else does.
   claim every method except [bytes] { @stamp - old @stamp == @collections - old @collections }
 
+  // A collection that a refusal has made due stays so until there's been one.
+  claim every method except [bytes] {
+    if old @is_collection_asked and @collections == old @collections { @is_collection_asked }
+  }
+
+  claim every method except [bytes] { @growth.percent == old @growth.percent }
+
 pub fn Heap.new(options: Options = Options {}) -> Heap uses Random.below {
   claim result.is_sound() and result.old_objects == 0
+  claim result.growth.percent == options.trace_growth_percent
 
   id = Random.below(heap_ids)
   start = nursery_start + u32(options.nursery_bytes / word_bytes)
@@ -194,8 +202,13 @@ pub inline fn Heap.allocate(edit self, links: Length = 0, bytes: Length = 0) -> 
   // Whether or not it's refused, all that the program has is left as it was.
   claim if (old self).is_sound() { @is_sound() and @keeps_live_objects(old self) }
   claim identical(@roots, old @roots) and @collections == old @collections
+
+  // A refusal may ask for a trace and a collection, but nothing here takes a step of either.
   claim identical(@trace, old @trace)
   claim @is_tracing() == ((old self).is_tracing() or asks_for_room)
+  claim @is_collection_asked == (old @is_collection_asked or asks_for_room)
+  claim if asks_for_room { @is_due() }
+
   claim if (old self).is_sound() and succeeds {
     object = @model.at(result.address)
     @knows(result)
@@ -572,10 +585,25 @@ pub fn Heap.release(edit self, root: Root) {
 
 // A number that stands for a Root where only 8 bytes fit. It's never 0, and keeps nothing alive.
 // It stays the same while the Root is held, and no other Root of this heap ever has it.
-pub fn Heap.number_of(self, root: Root) -> u64 { @roots.number_of(root) }
+pub fn Heap.number_of(self, root: Root) -> u64 {
+  claim @roots.accepts(root) and result == root.number() and result != 0
+  claim if @is_sound() and @holds(root) { @find_root(result) == root }
+
+  @roots.number_of(root)
+}
 
 // Returns the held Root that has a number, or none if there isn't one. Any number may be given.
-pub fn Heap.find_root(self, number: u64) -> Root? { @roots.find(number) }
+pub fn Heap.find_root(self, number: u64) -> Root? {
+  claim never panics
+
+  // Whatever a client sends, it gets no Root but the held one that has that number.
+  claim if @is_sound() and result is some(root) { @holds(root) and root.number() == number }
+  claim every root: Root {
+    if @is_sound() and @holds(root) and root.number() == number { result == root }
+  }
+
+  @roots.find(number)
+}
 
 // How many links from other old objects have been counted for an object, or none if it's young.
 pub fn Heap.count(self, object: Ref) -> Int? {

@@ -36,7 +36,7 @@ pub type RootTable {
 
 // Tables with different ids refuse each other's Roots. Only a test lowers the limit.
 pub fn RootTable.new(id: Int, most_slots: u32 = u32.max_value()) -> RootTable {
-  claim result.is_valid() and result.id == id and result.is_logged_from(0)
+  claim result.is_valid() and result.is_numbered() and result.id == id and result.is_logged_from(0)
   claim every index: Int { result.held_at(index) == null }
   claim every object: Address { result.counted_for(object) == 0 }
 
@@ -58,6 +58,7 @@ pub fn RootTable.add(edit self, target: Address) -> Root fails TooManyRoots {
   }
 
   claim if succeeds { @only_logged(old self, target) }
+  claim if (old self).is_valid() and (old self).is_numbered() { @is_numbered() }
 
   index = @vacant.pop() else { @add_slot() }
   root = Root { table: @id, index, generation: @slots[index].generation }
@@ -83,6 +84,7 @@ pub fn RootTable.set(edit self, root: Root, target: Address) {
   claim if (old self).held_by(root) is not none { @held_by(root) == target }
   claim @keeps_others(old self, root)
   claim if (old self).is_valid() { @is_valid() }
+  claim if (old self).is_numbered() and (old self).held_by(root) is not none { @is_numbered() }
   claim @logs_once(old self, root.index) and @only_logged(old self, target)
 
   index = @index_of(root)
@@ -98,6 +100,7 @@ pub fn RootTable.release(edit self, root: Root) {
     @is_valid() and @keeps_others(old self, root)
   }
 
+  claim if (old self).is_numbered() { @is_numbered() }
   claim @logs_once(old self, root.index) and @only_logged(old self, null)
 
   @set(root, null)
@@ -109,11 +112,19 @@ pub fn RootTable.release(edit self, root: Root) {
 // The low half is the index plus one, so that no number is 0. The high half is the generation,
 // offset by the table's id so that another table's numbers seldom match.
 pub fn RootTable.number_of(self, root: Root) -> u64 {
+  claim @accepts(root) and result == root.number() and result != 0
+
   index = @index_of(root)
   u64(root.generation +% u32.wrap(@id)) * half_of_number + u64(index + 1)
 }
 
 pub fn RootTable.find(self, number: u64) -> Root? {
+  claim never panics
+  claim if @is_numbered() and result is some(root) { @holds(root) and root.number() == number }
+  claim every root: Root {
+    if @is_numbered() and @holds(root) and root.number() == number { result == root }
+  }
+
   index = try u32.of(Int(number % half_of_number) - 1)
   slot = try @slots.get(index)
   generation = u32(number / half_of_number) -% u32.wrap(@id)
@@ -218,6 +229,20 @@ pub spec fn RootTable.keeps_released(self, before: RootTable) -> Bool {
 // What a Root holds, if it has been handed out and not released.
 pub spec fn RootTable.held_by(self, root: Root) -> Address? {
   if @accepts(root) and not @vacant.has(root.index) { @slots[root.index].target } else { none }
+}
+
+pub spec fn RootTable.holds(self, root: Root) -> Bool {
+  @held_by(root) is some(target) and target != null
+}
+
+// It depends on the Root alone, so nothing that's done to the table can change it.
+pub spec fn Root.number(self) -> Int {
+  (@generation + @table).floor_mod(1 << 32) * (1 << 32) + @index + 1
+}
+
+// Each index fits in its half of a number, and a vacant slot can be told by its being empty.
+pub spec fn RootTable.is_numbered(self) -> Bool {
+  @slots.size < 1 << 32 and every index in @vacant { @held_at(index) == null }
 }
 
 pub spec fn RootTable.keeps_others(self, before: RootTable, root: Root) -> Bool {

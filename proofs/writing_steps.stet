@@ -59,7 +59,8 @@ proof fn Heap.after_rooting(self, before: Heap, target: Address) {
   require before.is_sound(), before.model.is_live_or_null(target)
   require identical(self, Heap { ..before, roots: @roots }),
     @roots.only_logged(before.roots, target),
-    @roots.is_valid()
+    @roots.is_valid(),
+    @roots.is_numbered()
   claim @is_sound()
 }
 

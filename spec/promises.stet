@@ -18,9 +18,7 @@ pub spec fn Heap.knows_any(self, object: Ref?) -> Bool {
 }
 
 // Whether a Root is this heap's, and hasn't been released.
-pub spec fn Heap.holds(self, root: Root) -> Bool {
-  @roots.held_by(root) is some(address) and address != null
-}
+pub spec fn Heap.holds(self, root: Root) -> Bool { @roots.holds(root) }
 
 spec fn Heap.data_of(self, address: Address) -> List<Int> {
   layout.data_at(@memory, address, @model.at(address).shape)
@@ -215,6 +213,12 @@ pub proof fn Heap.is_one_span_when_empty(self) {
 
   prove every at in 0..1 << 32 { @model.objects.all[at] == @model.at(u32(at)) }
   free_space.all_free_is_one_span(@free_space, @memory, @old_space.start)
+}
+
+// A released Root's number gives none for good, since no call revives a Root.
+pub proof fn Heap.forgets_number(self, root: Root, number: u64) {
+  require @is_sound(), @roots.has_released(root), root.number() == number
+  claim @find_root(number) is none
 }
 
 // Whether a Root's object has a link to an object with this data.

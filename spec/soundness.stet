@@ -18,6 +18,7 @@ spec fn Heap.is_serving(self) -> Bool {
     and @model.settled == 0
     and @roots.is_logged_from(0)
     and @roots.is_valid()
+    and @roots.is_numbered()
     and @trace.scanning == no_entry
     and (not @is_trace_asked or @trace.stage == :idle)
 }

@@ -414,6 +414,7 @@ spec fn Heap.is_sweeping(self) -> Bool {
     and @model.settled == 0
     and @roots.is_logged_from(0)
     and @roots.is_valid()
+    and @roots.is_numbered()
     and @dying.is_empty()
     and @changed_links.is_empty()
     and @roots.changes.is_empty()
