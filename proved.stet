@@ -86,6 +86,8 @@ pub fn moved_survives(edit heap: Heap, owner: Root) -> Bool {
   prove if is_fair { heap.is_sound() and heap.leads_to_data(root, 0, contents) }
   spec linked = heap
   heap.collect_cycles()
+
+  // The young object is old now, and still leads to the one that was moved.
   proof if is_fair { heap.keeps_root(linked, root, 0, contents) }
   heap.link(heap.get(root), 0) is some(kept) and read_data(heap, kept) == contents
 }
@@ -100,6 +102,8 @@ pub fn number_lasts(edit heap: Heap, original: Root) -> Bool {
   heap.ask_for_trace()
   spec asked = heap
   heap.collect()
+
+  // Each collection leaves the Root held, and its number depends on nothing else.
   proof if is_fair { heap.keeps_root(asked, original, 0, []) }
   spec collected = heap
   heap.collect_cycles()

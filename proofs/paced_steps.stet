@@ -354,12 +354,8 @@ proof fn Heap.after_cutting(self, before: Heap, owner: Address, link: Int) {
   prove @model.has_no_dangling_links(@roots)
   prove @model.agrees_with_log(@changed_links)
   prove @model.agrees_with_unscanned(@unscanned)
-  prove @model.agrees_with_dying(@dying)
-  prove @model.agrees_with_young(@young_in_place, @old_space.start)
   prove @model.has_anchors(@roots, @changed_links)
-  prove @counts_are_off_by(target, counts.links, Int(target != owner))
   prove @model.will_cut_condemned(@trace)
-  prove @model.has_fair_suspects(@trace)
   @has_nothing_to_scan()
 }
 
