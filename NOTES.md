@@ -38,7 +38,8 @@
 - The table of large counts is outside `capacity_bytes`. It has at most an entry for every 512 links and every 16 roots, and keeps the room that it has used.
 - Freed memory is reused, but only goes back to the system when the heap is dropped.
 - A paced trace empties the links of the garbage that it finds, and frees what that leaves unheld with its own steps. Those count in `trace_steps`, and not in `free_steps`. What it has no steps left for is pending freeing like any other.
-- A paced trace's stretch of memory is 256 bytes. It sweeps as far as the old space was in use when it began, holes included.
+- A paced trace sweeps as far as the old space was in use when it began, holes included.
+- The sweep counts in eighths of a step. It takes one for 32 bytes of memory, for cutting a link or letting one go, and for passing or freeing an object. Freeing takes three more for every 8 bytes that the object is charged, up to 24. A collection with any left may free one more object.
 - A paced trace's stack is outside `capacity_bytes`. Every heap reserves it when it's made, so that no pause has to, and it keeps the pages that it has used.
 - For starting a trace by itself, a drain or a full trace is one collection, which ends when the call returns.
 - The full trace takes no trace steps, so one trace finishes in it, even if a paced one was about to.

@@ -24,7 +24,8 @@ pub data Report {
   // The work of freeing by counts: one step for each object, and one for each of its links.
   free_steps: Int = 0,
 
-  // The work of a paced trace: one step for each root, object, link or 256 bytes of memory.
+  // The work of a paced trace. A step marks one root, object or link, or sweeps 256 bytes of memory
+  // or 8 links. Freeing an object takes up to about 3, by its size.
   trace_steps: Int = 0,
 }
 

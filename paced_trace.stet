@@ -17,6 +17,18 @@ const bytes_per_trace_step = 4
 // one's aren't all on the stack at once.
 const steps_per_scan = 64
 
+// The sweep has to free garbage of any shape far faster than steps are earned by promoting more, so
+// it weighs its work in parts of a step. Cutting a link takes a part, and so does letting one go.
+const parts_per_step = 8
+
+// A step passes 256 bytes of memory.
+const swept_words_per_part = 256 / word_bytes / parts_per_step
+
+// Freeing an object is the slow work, which these keep from making a pause long. A small one takes
+// fewer, or a heap of those would be swept too slowly.
+const parts_per_freed_word = 3
+const most_parts_for_freeing = 3 * parts_per_step
+
 const no_entry = Unscanned { owner: null, first_link: 0 }
 
 type TraceStage = idle | marking | sweeping
@@ -247,23 +259,35 @@ fn Heap.sweep_some(edit self, edit steps_left: Int, edit report: Report) {
   }
 
   already_dying = @dying.size
-  while steps_left > 0 {
+  var parts_left = steps_left * parts_per_step
+  while parts_left > 0 {
+    invariant parts_left <= steps_left * parts_per_step
     invariant if is_fair { @has_traced(old self) }
     invariant @trace.stage == old @trace.stage and @traces == old @traces
 
     spec before = self
     if @dying.size > already_dying {
-      steps_left -= @free_next(steps_left, edit report)
+      bytes_before = @old_bytes
+      parts_left -= @free_next(min(parts_left, steps_per_scan), edit report)
+      parts_left -= parts_for_freeing(bytes_before - @old_bytes)
       proof if is_fair { @stays_traced(before) }
     } else if @trace.unswept.words() > 0 {
+      start = @trace.unswept.start
       @sweep_step()
-      steps_left -= 1
+      parts_left -= max(1, Int(@trace.unswept.start - start) / swept_words_per_part)
     } else {
       @trace.stage = :idle
       proof if is_fair { @after_sweeping(before) }
+      steps_left = parts_left / parts_per_step
       return @count_trace()
     }
   }
+
+  steps_left = 0
+}
+
+fn parts_for_freeing(charged_bytes: Size) -> Size {
+  min(charged_bytes / word_bytes * parts_per_freed_word, most_parts_for_freeing)
 }
 
 // Passes a stretch of memory or an unmarked object, or cuts one link of that object.
