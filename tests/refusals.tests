@@ -1,4 +1,4 @@
-// With a growth percentage, a refusal sets going what it takes to get the garbage back.
+// A refusal sets going what it takes to get the garbage back.
 
 import ulterior { Heap, Options, OutOfMemory, Percent, Ref }
 import ./helpers { node, number_in }
@@ -44,10 +44,10 @@ test "an object that's charged more than the capacity asks for nothing, and one 
   expect heap.is_tracing() == (bytes == 31_984) and heap.is_due() == (bytes == 31_984)
 }
 
-test "with no growth percentage, a refusal asks for nothing" {
+test "with no growth percentage, a refusal makes a collection due, and asks for no trace" {
   var heap = full_of_garbage(none)
   expect node(edit heap, 0) fails OutOfMemory { .. }
-  expect not heap.is_tracing() and not heap.is_due()
+  expect not heap.is_tracing() and heap.is_due()
 }
 
 test "a refusal expires no Ref, and the collection stays due until one of any kind" {
