@@ -190,7 +190,8 @@ pub fn Heap.new(options: Options = Options {}) -> Heap uses Random.below {
 pub inline fn Heap.allocate(edit self, links: Length = 0, bytes: Length = 0) -> Ref
     fails OutOfMemory {
   spec is_too_large = 16 + links * 4 + bytes > (old @old_space).words() * 8
-  spec asks_for_room = fails and not is_too_large and old @growth.percent is not none
+  spec asks_for_room = fails and not is_too_large
+  spec asks_for_trace = asks_for_room and old @growth.percent is not none
 
   claim if succeeds { @accepts(result) }
 
@@ -203,9 +204,9 @@ pub inline fn Heap.allocate(edit self, links: Length = 0, bytes: Length = 0) -> 
   claim if (old self).is_sound() { @is_sound() and @keeps_live_objects(old self) }
   claim identical(@roots, old @roots) and @collections == old @collections
 
-  // A refusal may ask for a trace and a collection, but nothing here takes a step of either.
+  // A refusal asks for a collection, and may for a trace, but nothing here takes a step of either.
   claim identical(@trace, old @trace)
-  claim @is_tracing() == ((old self).is_tracing() or asks_for_room)
+  claim @is_tracing() == ((old self).is_tracing() or asks_for_trace)
   claim @is_collection_asked == (old @is_collection_asked or asks_for_room)
   claim if asks_for_room { @is_due() }
 

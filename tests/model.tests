@@ -85,8 +85,8 @@ fn Model.ask_for_trace(edit self) {
 }
 
 fn Model.refuse(edit self, options: Options, charge: Int) {
-  if options.trace_growth_percent is none or charge > options.capacity_bytes { return }
-  @ask_for_trace()
+  if charge > options.capacity_bytes { return }
+  if options.trace_growth_percent is not none { @ask_for_trace() }
   @is_due = true
 }
 

@@ -1,6 +1,7 @@
 // A refusal sets going what it takes to get the garbage back.
 
-import ulterior { Heap, Options, OutOfMemory, Percent, Ref }
+import random
+import ulterior { Heap, Options, OutOfMemory, Percent, Ref, Root }
 import ./helpers { node, number_in }
 
 fn cycle(edit heap: Heap, bytes: Int) -> Ref {
@@ -107,6 +108,41 @@ test "a service that only collects when it's due gets its room back, time after 
     heap.ask_for_trace()
     while heap.traces == traces { heap.collect() }
     heap.release(root)
+  }
+}
+
+fn is_given(edit heap: Heap, bytes: Int) -> Bool {
+  _ = heap.allocate(bytes: bytes) catch OutOfMemory(_) { return false }
+  true
+}
+
+test "once all is dropped, garbage with no cycle refuses an object at most once" (seed: u32) {
+  var rng = random.new(seed)
+  var heap = Heap(Options {
+    capacity_bytes: 32_000,
+    nursery_bytes: try rng.choice([0, 1024, 1 << 20]),
+    free_steps: try rng.choice([1, 4096]),
+    trace_growth_percent: if rng.chance(0.2) { 50 } else { none },
+  })
+
+  for _ in 0..10 {
+    var roots = List<Root>()
+    for _ in 0..rng.below(30) {
+      bytes = rng.below(try rng.choice([20, 3000, 20_000]))
+      object = heap.allocate(links: 1, bytes) catch OutOfMemory(_) { break }
+
+      // An object only links to an earlier one, so there's no cycle.
+      heap.set_link(object, 0, rng.choice(roots).map(root => heap.get(root)))
+      if rng.chance(0.7) { roots.push(heap.hold(object)) }
+      heap.collect_if_due()
+    }
+
+    for root in roots { heap.release(root) }
+    wanted = rng.between(0, 31_984)
+    if not is_given(edit heap, wanted) {
+      heap.collect_if_due()
+      expect is_given(edit heap, wanted)
+    }
   }
 }
 
