@@ -44,7 +44,7 @@ pub fn Heap.collect_if_due(edit self) -> ignorable Report? {
 // Whether recent activity calls for a collection. A quarter of the nursery is kept back for what's
 // allocated before the next chance to collect. What starts in the old space may not fit in the
 // small holes that the nursery relies on, so it's weighed against the large ones too.
-// With `trace_growth_percent`, a refused allocation also makes one due.
+// A refused allocation also makes one due.
 pub fn Heap.is_due(self) -> Bool {
   activity = @nursery_used().words() + @charged_in_place + @logged_changes() * words_per_change
   activity * 4 > Int(@nursery_limit - nursery_start) * 3

@@ -58,7 +58,7 @@ pub data Options {
   trace_steps: Size = 4096,
 
   // A paced trace starts by itself once the old bytes have grown this much since the last trace.
-  // If this is set, a refused allocation asks for one too, and makes a collection due.
+  // If this is set, a refused allocation asks for one too.
   trace_growth_percent: Percent? = none,
 } where capacity_bytes + nursery_bytes < addressable_bytes and free_steps > 0 and trace_steps > 0
 

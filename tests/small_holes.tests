@@ -57,7 +57,9 @@ test "and if one that fits nowhere has been refused" {
   lengths = List.filled(2000, 16)
   var heap = even_holes(1000)
   expect heap.allocate(bytes: 1500) fails OutOfMemory { .. }
-  expect serve(edit heap, lengths) == serve_with_room(lengths)
+
+  // The refusal's own collection follows the first object.
+  expect serve(edit heap, lengths) == 1 + serve_with_room(lengths[1..])
 }
 
 test "a collection is due before brief objects use up the only hole that they fit in" {
