@@ -53,6 +53,14 @@ test "a link that an object doesn't have can't be used" {
   })
 }
 
+test "a negative length panics, even beside one that would be refused" {
+  (links, bytes) = each((-1, 0), (0, -1), (-1, 1 << 32), (1 << 32, -1))
+  expect panics_with("", () => {
+    var heap = small_heap()
+    _ = heap.allocate(links, bytes) catch _ { return }
+  })
+}
+
 test "a released root doesn't reach the object that took its slot" {
   call = each("get", "set", "release", "number_of")
   expect panics_with("has been released", () => {
