@@ -23,3 +23,25 @@ test "an object with 2^32 or more links or bytes is refused at once, in any heap
   expect refusal_of(edit heap, links, bytes) == wanted_bytes
   expect not heap.is_due() and not heap.is_tracing() and number_in(heap, object) == 7
 }
+
+type Bits = Int where 0 <= it <= 63
+type Nudge = Int where -20 <= it <= 20
+
+// A length at or near a power of two, which is where a limit or an overflow would be.
+fn near(bits: Bits, nudge: Nudge) -> Int {
+  Int(((i128(1) << bits) + nudge).clamp(0, Int.max_value()))
+}
+
+test "any lengths of 0 or more are given or refused, by their charge" (
+  link_bits: Bits,
+  link_nudge: Nudge,
+  byte_bits: Bits,
+  byte_nudge: Nudge,
+) {
+  (links, bytes) = (near(link_bits, link_nudge), near(byte_bits, byte_nudge))
+  charge = (16 + i128(links) * 4 + bytes + 7) / 8 * 8
+  var heap = Heap(Options { capacity_bytes: 1 << 16, trace_growth_percent: 50 })
+  expected: Int? = if charge <= 1 << 16 { none } else { Int(min(charge, Int.max_value())) }
+  expect refusal_of(edit heap, links, bytes) == expected
+  if expected is not none { expect not heap.is_due() and not heap.is_tracing() }
+}
