@@ -15,6 +15,7 @@
 9. A paced trace always finishes, however fast I allocate or change links. Once pending freeing is done too, all that was garbage when it began is gone.
 10. A held root's number always gives me that root back, and I can use it like the original. Any other number gives none.
 11. If I collect when it's due, garbage never leaves me refused for good. Only old cycles need a growth percentage.
+12. No length of 0 or more makes an allocation panic.
 
 ## Other rules
 - Each heap draws a random id, by which it refuses another heap's Refs and Roots. So a program has to grant the package `may use Random`.
@@ -31,7 +32,7 @@
 - A heap that's nearly full has a smaller nursery or none. Any heap may refuse an allocation that would fit after a collection, if it needs the reserved room.
 - An object that's larger than the nursery's others may shrink it until the next collection. It starts in the old space instead if the nursery already holds more than would be left, or if such objects are rare and large holes can take them.
 - A collection is also due once the objects that started in the old space are charged three quarters of what's left in holes of over 2 KiB, since small holes may be no use to the next one.
-- An allocation that doesn't fit does pending freeing until it does, with no budget, before it's refused. But an object that's charged more than `capacity_bytes` is refused at once, and frees nothing.
+- An allocation that doesn't fit does pending freeing until it does, with no budget, before it's refused. But an object that's charged more than `capacity_bytes`, or has 2^32 or more links or bytes, is refused at once, and changes nothing.
 - Any other refusal makes a collection due until the next one of any kind. With a growth percentage, it also asks for a paced trace. A refusal during a trace doesn't queue another.
 - When no other room is left, an object of 512 KiB or more is tried in each hole of about its size before it's refused.
 - Three things are rare exceptions to rule 4, and README.md has their times. A pause may wait for a new huge page, or grow the list of objects that are waiting to be freed. One pause in a heap's life copies its nursery and its first 256 KiB into huge pages.

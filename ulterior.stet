@@ -38,6 +38,9 @@ const addressable_bytes = 16 << 30
 // Each heap draws an id below this, which leaves its stamp as much room again to count up in.
 const heap_ids = 1 << 62
 
+// An object's header has 32 bits for each of its lengths.
+const max_length = (1 << 32) - 1
+
 const nursery_start: Address = 1
 const cache_line_bytes = 64
 
@@ -66,7 +69,10 @@ pub data Options {
 pub type Percent = growth.Percent
 
 // How many links, or bytes of data, an object has.
-pub type Length = Int where 0 <= it < 1 << 32
+pub type Length = Int where 0 <= it <= max_length
+
+// How many a program may ask for. One that isn't a Length is refused.
+pub type WantedLength = Int where it >= 0
 
 // Refers to an object until the next collection, after which using it panics. So does using it
 // with another heap.
@@ -187,16 +193,17 @@ pub fn Heap.new(options: Options = Options {}) -> Heap uses Random.below {
 }
 
 // Makes a young object whose links are empty and whose data is zeroed.
-pub inline fn Heap.allocate(edit self, links: Length = 0, bytes: Length = 0) -> Ref
+pub inline fn Heap.allocate(edit self, links: WantedLength = 0, bytes: WantedLength = 0) -> Ref
     fails OutOfMemory {
-  spec is_too_large = 16 + links * 4 + bytes > (old @old_space).words() * 8
+  spec is_too_large =
+    max(links, bytes) >= 1 << 32 or 16 + links * 4 + bytes > (old @old_space).words() * 8
   spec asks_for_room = fails and not is_too_large
   spec asks_for_trace = asks_for_room and old @growth.percent is not none
 
   claim if succeeds { @accepts(result) }
 
-  // What's charged more than the capacity is refused with nothing done. Anything else is only
-  // refused once there's nothing left to free.
+  // What's too long, or is charged more than the capacity, is refused with nothing done. Anything
+  // else is only refused once there's nothing left to free.
   claim if (old self).is_sound() and is_too_large { fails and identical(self, old self) }
   claim if fails and not is_too_large { not @has_pending_frees() }
 
@@ -221,6 +228,7 @@ pub inline fn Heap.allocate(edit self, links: Length = 0, bytes: Length = 0) -> 
       and @data_of(result.address).all(byte => byte == 0)
   }
 
+  if links > max_length or bytes > max_length { fail refusal_of(links, bytes) }
   shape = Shape { links: u32(links), bytes: u32(bytes) }
   words = shape.charged_words()
   end = Int(@nursery_next) + words
@@ -243,6 +251,13 @@ pub inline fn Heap.allocate(edit self, links: Length = 0, bytes: Length = 0) -> 
   @model = proof_only(Model { ..@model, blank: null })
   proof if (old self).is_sound() { @after_shaping(blank, address) }
   @ref_to(address)
+}
+
+// Refuses lengths that no Shape can hold. Their charge may not fit in an Int either.
+fn refusal_of(links: WantedLength, bytes: WantedLength) -> OutOfMemory {
+  unrounded = layout.charged_header_bytes + i128(links) * layout.link_bytes + bytes
+  charge = (unrounded + word_bytes - 1) / word_bytes * word_bytes
+  OutOfMemory { wanted_bytes: Int(min(charge, Int.max_value())) }
 }
 
 inline fn Heap.bump_nursery(edit self, shape: Shape) -> Address {

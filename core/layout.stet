@@ -21,7 +21,7 @@ import ./memory { Memory }
 
 pub const word_bytes = 8
 
-const link_bytes = 4
+pub const link_bytes = 4
 const short_header_bytes = 4
 const wide_header_bytes = 12
 
