@@ -1,10 +1,13 @@
 // An allocation that has to do pending freeing takes at most about as long as a drain would, even
 // if it looks for room after every step. Each time is the least of a few runs.
 
+import random
 import ulterior { Heap, Options, OutOfMemory, Root }
 
 const most_runs = 5
-const most_ratio = 2
+
+// A look after every step can double the time. Searching the holes takes dozens of times as long.
+const most_ratio = 4
 
 data Slower { what: Text, allocation: Duration, drain: Duration }
 
@@ -68,6 +71,42 @@ fn buffers_between_lists() -> Heap {
   heap
 }
 
+// Its holes have this many bytes, and the records that are waiting to be freed leave only small
+// ones. So a larger object is only refused after the last of them.
+fn holes_and_records(bytes: Int, free_steps: Size) -> Heap {
+  (holes, records) = (min(5000, (64 << 20) / bytes), 300_000)
+  capacity_bytes = holes * (bytes + 40) + records * 64
+  var heap = Heap(Options { capacity_bytes, nursery_bytes: 0, free_steps })
+  [kept, dropped] = [0, 1].map(_ => heap.hold(heap.allocate())) else never
+  for at in 1..records {
+    push_record(edit heap, if at % 10 == 0 { kept } else { dropped })
+  }
+
+  buffers = List.filled_by(holes, _ => {
+    _ = heap.hold(heap.allocate())  // This keeps it apart from the last.
+    heap.hold(heap.allocate(bytes: bytes))
+  })
+
+  _ = heap.hold(heap.allocate())
+  heap.collect()
+  for buffer in buffers { heap.release(buffer) }
+  heap.drain()
+  while hold_if_room(edit heap, bytes + 8) is not none {}
+  heap.release(dropped)
+  heap.collect()
+  heap
+}
+
 fn main() {
+  // A size from each doubling, up to 4 MiB.
+  var rng = random.new(1)
+  for bits in 10..22 {
+    bytes = (1 << bits) + rng.below(1 << bits)
+    for free_steps in [1, rng.between(2, 20)] {
+      what = "holes of {bytes} bytes, and free steps of {free_steps}"
+      compare(what, bytes + 8, false, () => holes_and_records(bytes, free_steps))
+    }
+  }
+
   compare("buffers between lists", 1_010_000, true, buffers_between_lists)
 }
