@@ -34,7 +34,7 @@
 - A collection is also due once the objects that started in the old space are charged three quarters of what's left in holes of over 2 KiB, since small holes may be no use to the next one.
 - An allocation that doesn't fit does pending freeing until it does, with no budget, before it's refused. But an object that's charged more than `capacity_bytes`, or has 2^32 or more links or bytes, is refused at once, and changes nothing.
 - Any other refusal makes a collection due until the next one of any kind. With a growth percentage, it also asks for a paced trace. A refusal during a trace doesn't queue another.
-- When no other room is left, an object of 512 KiB or more is tried in each hole of about its size before it's refused.
+- When no other room is left, an object of 512 KiB or more is tried in each hole of about its size before it's refused. That search isn't repeated until a hole has been made that it fits in.
 - Three things are rare exceptions to rule 4, and README.md has their times. A pause may wait for a new huge page, or grow the list of objects that are waiting to be freed. One pause in a heap's life copies its nursery and its first 256 KiB into huge pages.
 - The table of large counts is outside `capacity_bytes`. It has at most an entry for every 512 links and every 16 roots, and keeps the room that it has used.
 - Freed memory is reused, but only goes back to the system when the heap is dropped.

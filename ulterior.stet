@@ -405,7 +405,11 @@ fn Heap.carve_unreserved(edit self, shape: Shape) -> Span? {
 
   if shape.charged_words() + @nursery_used().words() > @uncharged_words() { return none }
   words = shape.stored_words()
-  span = try @free_space.carve(edit @memory, words, words)
+  span = @free_space.carve(edit @memory, words, words) else {
+    proof if (old self).is_sound() { @after_exchanging_runs(old self, no_run, no_run) }
+    return none
+  }
+
   proof if (old self).is_sound() { @after_exchanging_runs(old self, no_run, span) }
   if @free_space.assured_words() < @nursery_used().words() {
     @give_back(span)

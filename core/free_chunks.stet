@@ -170,6 +170,7 @@ pub spec fn FreeSpace.is_sound(self, memory: Memory) -> Bool {
     and @chunks.has_every_word()
     and @assured_in_bins == @chunks.assured_words()
     and (every least: SmallWords { @tally.total_from(least) == @chunks.fitting_words(least) })
+    and (every start: Int { @chunks.size_at(start) <= @most_chunk_words })
     and @chunks.are_apart(@tail.start)
     and @chunks.have_their_edges(memory)
     and @chunks.own_every_edge(memory)

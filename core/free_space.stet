@@ -52,6 +52,10 @@ pub type FreeSpace {
   pub readonly tail: Span,
   assured_in_bins: Int = 0,
   tally: Tally = Tally.new(),
+
+  // No chunk has more words than this. A search that fails lowers it, and so isn't repeated until
+  // there's a chunk to find.
+  most_chunk_words: Int = 0,
   chunks: ProofOnly<Chunks> = proof_only(no_chunks()),
 }
 
@@ -118,21 +122,39 @@ pub fn FreeSpace.carve(edit self, edit memory: Memory, least: Int, most: Int) ->
     @fitting_with(no_span) + span.words() + cut_off >= (old self).fitting_with(no_span)
   }
 
-  // It only refuses if nothing fits, and then nothing changes.
+  // It only refuses if nothing fits, and then changes nothing but what it knows of the chunks.
   claim if was_sound and result is none { (old self).has_no_room_for(least) }
-  claim if result is none { identical(self, old self) and identical(memory, old memory) }
+  claim if result is none { @differs_by(old self, no_span) }
+  claim if result is none {
+    identical(self, FreeSpace { ..old self, most_chunk_words: @most_chunk_words })
+      and identical(memory, old memory)
+  }
+
   claim @tail.end == old @tail.end and adds_no_marks(old memory, memory)
 
   // For under 512 KiB, it reads only the chunk that it takes, however many there are.
   claim if least < 1 << 16 { Memory.low.calls.size <= 3 and Memory.high.calls.size <= 1 }
 
-  chunk = @find(memory, try ChunkWords.of(least)) else return @carve_tail(edit memory, least, most)
+  chunk = @find(memory, try ChunkWords.of(least)) else {
+    if @tail.words() < least { @rule_out(proof_only(memory), least) }
+    return @carve_tail(edit memory, least, most)
+  }
+
   @remove(edit memory, chunk)
   if chunk.words() <= most { return chunk }
 
   cut = chunk.start + u32(most)
   @insert(edit memory, Span { start: cut, end: chunk.end })
   Span { start: chunk.start, end: cut }
+}
+
+// No chunk has this many words, unless it's a chunk of one.
+fn FreeSpace.rule_out(edit self, memory: ProofOnly<Memory>, words: Int) {
+  claim identical(self, FreeSpace { ..old self, most_chunk_words: @most_chunk_words })
+  claim every word: Int { @is_used(word) == (old self).is_used(word) }
+  claim if (old self).is_sound(memory) and (old self).has_no_room_for(words) { @is_sound(memory) }
+
+  @most_chunk_words = min(@most_chunk_words, max(words, least_binned_words) - 1)
 }
 
 fn FreeSpace.carve_tail(edit self, edit memory: Memory, least: Int, most: Int) -> Span? {
@@ -277,6 +299,8 @@ fn FreeSpace.find(self, memory: Memory, words: ChunkWords) -> Span? {
     @has_no_room_for(words)
   }
 
+  if words > @most_chunk_words { return none }
+
   bin = bin_of(words)
   var candidate = @bins.first(bin)
   if candidate != null and chunk_at(memory, candidate).words() >= words {
@@ -344,6 +368,7 @@ fn FreeSpace.insert(edit self, edit memory: Memory, chunk: Span) {
   memory.set_tag(chunk.end - 1, free_edge)
   @assured_in_bins += assured_part(chunk)
   @tally.change(chunk.words(), chunk.words())
+  @most_chunk_words = max(@most_chunk_words, chunk.words())
   if chunk.words() < least_binned_words { return }
 
   bin = bin_of(chunk.words())
