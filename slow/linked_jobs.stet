@@ -1,7 +1,8 @@
-// The jobs of test/linked_jobs.stet, with other nodes and other checks. It's too slow for the gate,
-// so build it and run it by hand.
+// The jobs of test/linked_jobs.stet, with other nodes and other checks, and in the capacity that
+// README.md advises. It's too slow for the gate, so build it and run it by hand.
 
 import ulterior { Heap, Options }
+import /test/support/advice { Holdings }
 import /test/support/jobs { Job }
 
 fn main() {
@@ -12,6 +13,17 @@ fn main() {
     Job { links: 16, bytes: 8, per_check: 1 },
   ] {
     var heap = Heap(Options { trace_growth_percent: 50 })
+    job.serve_all(edit heap)
+    if job.per_check > 1 { continue }
+
+    holdings = Holdings {
+      live_bytes: job.nodes * (16 + job.links * 4 + job.bytes).round_up(8),
+      roots: 1,
+      links: job.nodes * job.links,
+      objects_with_links: job.nodes,
+    }
+
+    heap = Heap(Options { capacity_bytes: holdings.advised_capacity(), trace_growth_percent: 50 })
     job.serve_all(edit heap)
   }
 }
