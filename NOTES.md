@@ -16,6 +16,7 @@
 10. A held root's number always gives me that root back, and I can use it like the original. Any other number gives none.
 11. If I collect when it's due, garbage never leaves me refused for good. Only old cycles need a growth percentage.
 12. No length of 0 or more makes an allocation panic.
+13. With a growth percentage and the spare capacity that README.md advises, cycles never get me refused.
 
 ## Other rules
 - Each heap draws a random id, by which it refuses another heap's Refs and Roots. So a program has to grant the package `may use Random`.
@@ -38,7 +39,7 @@
 - Three things are rare exceptions to rule 4, and README.md has their times. A pause may wait for a new huge page, or grow the list of objects that are waiting to be freed. One pause in a heap's life copies its nursery and its first 256 KiB into huge pages.
 - The table of large counts is outside `capacity_bytes`. It has at most an entry for every 512 links and every 16 roots, and keeps the room that it has used.
 - Freed memory is reused, but only goes back to the system when the heap is dropped.
-- A paced trace empties the links of the garbage that it finds, and frees what that leaves unheld with its own steps. Those count in `trace_steps`, and not in `free_steps`. What it has no steps left for is pending freeing like any other.
+- A paced trace empties the links of the garbage that it finds, and frees what that leaves unheld with its own steps. Those count in `trace_steps`, and not in `free_steps`. What it has no steps left for is pending freeing like any other, and the sweep goes back to it first. So a trace doesn't finish before that's freed.
 - A paced trace sweeps as far as the old space was in use when it began, holes included.
 - The sweep counts in eighths of a step. It takes one for 32 bytes of memory, for cutting a link or letting one go, and for passing or freeing an object. Freeing takes three more for every 8 bytes that the object is charged, up to 24. A collection with any left may free one more object.
 - A paced trace's stack is outside `capacity_bytes`. Every heap reserves it when it's made, so that no pause has to, and it keeps the pages that it has used.

@@ -10,8 +10,9 @@
 
 part of ulterior
 
-// A collection gets one more step for this many bytes that it promotes. A link is charged as much.
-const bytes_per_trace_step = 4
+// A collection gets one more step for this many bytes that it promotes. README.md's spare capacity
+// rests on this and on the sweep's parts, as test/support/advice.stet shows.
+const bytes_per_trace_step = 3
 
 // An object is scanned this many steps at a time. Its targets are prefetched together, and a wide
 // one's aren't all on the stack at once.
@@ -49,6 +50,9 @@ type Trace {
 
   // How far the sweep has got in an unmarked object at the start of `unswept`.
   links_cut: u32 = 0,
+
+  // If the sweep ran out of steps while it was freeing, where its own dying objects start.
+  first_killed: Size? = none,
 }
 
 // The stack has at most one entry for each object that had links when the trace began.
@@ -120,6 +124,7 @@ fn Heap.begin_trace(edit self) {
   @trace.unswept = Span { start: @old_space.start, end: @free_space.tail.start }
   @trace.roots_left = @roots.slot_count()
   @trace.links_cut = 0
+  @trace.first_killed = none
   @model = proof_only(@model.after_beginning_trace())
   proof if is_fair { @after_beginning_trace(old self) }
 }
@@ -243,8 +248,9 @@ inline fn Heap.scan_some(edit self, next: Unscanned, most_steps: Int) -> Int {
   min(steps_needed, most_steps)
 }
 
-// It frees what it kills before it goes on, so that the stack of dying objects stays short. What
-// was already waiting is left to counting, which gets its own steps.
+// It frees what it kills before it goes on, even if that takes several collections. So the stack of
+// dying objects stays short, and its garbage can't raise the next base. What was already waiting is
+// left to counting, which gets its own steps.
 fn Heap.sweep_some(edit self, edit steps_left: Int, edit report: Report) {
   spec is_fair = (old self).may_trace() and old @trace.stage == :sweeping
 
@@ -257,7 +263,7 @@ fn Heap.sweep_some(edit self, edit steps_left: Int, edit report: Report) {
     @trace.stage == :idle and @traces == old @traces + 1
   }
 
-  already_dying = @dying.size
+  already_dying = min(@trace.first_killed else @dying.size, @dying.size)
   var parts_left = steps_left * parts_per_step
   while parts_left > 0 {
     invariant parts_left <= steps_left * parts_per_step
@@ -283,6 +289,9 @@ fn Heap.sweep_some(edit self, edit steps_left: Int, edit report: Report) {
   }
 
   steps_left = 0
+  spec swept = self
+  @trace.first_killed = if @dying.size > already_dying { already_dying } else { none }
+  proof if is_fair { @after_pausing_sweep(swept) }
 }
 
 fn parts_for_freeing(charged_bytes: Size) -> Size {

@@ -57,7 +57,7 @@ pub data Options {
   // The steps of freeing that a collection may take, besides those that its survivors add.
   free_steps: Size = 4096,
 
-  // The same for a paced trace, which gets one more for every 4 bytes that are promoted.
+  // The same for a paced trace, which gets one more for every 3 bytes that are promoted.
   trace_steps: Size = 4096,
 
   // A paced trace starts by itself once the old bytes have grown this much since the last trace.

@@ -44,6 +44,9 @@ fn run(stride: Int) {
   )
   print_pauses("serving, with no trace", untraced)
   print_pauses("serving, in a trace", traced)
+
+  // The last sessions would give the first idle pause more steps.
+  heap.collect()
   while heap.is_tracing() { heap.collect() }
   print_pauses("idle, in a trace", idle_trace(edit heap))
 

@@ -368,6 +368,19 @@ proof fn Heap.after_sweeping(self, before: Heap) {
   prove @model.has_fair_suspects(@trace)
 }
 
+proof fn Heap.after_pausing_sweep(self, before: Heap) {
+  require before.may_trace()
+  require identical(self, Heap {
+    ..before,
+    trace: Trace { ..before.trace, first_killed: @trace.first_killed },
+  })
+
+  claim @has_traced(before)
+
+  prove @model.will_cut_condemned(@trace)
+  prove @model.has_fair_suspects(@trace)
+}
+
 proof fn Heap.after_abandoning(self, before: Heap) {
   require before.is_sound(), not @is_tracing(), @trace.unswept.words() == 0
   require identical(self, Heap {

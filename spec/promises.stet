@@ -111,9 +111,9 @@ pub spec fn Heap.has_same_graph(self, before: Heap) -> Bool {
     }
 }
 
-// The option, and a step for every 4 bytes that are charged to what the last collection promoted.
+// The option, and a step for every 3 bytes that are charged to what the last collection promoted.
 spec fn Heap.most_trace_steps(self, before: Heap) -> Int {
-  @trace_steps + (@moves.old_words() - before.model.objects.old_words()) * 8 / 4
+  @trace_steps + (@moves.old_words() - before.model.objects.old_words()) * 8 / 3
 }
 
 // Whether nothing has been allocated or written since a collection.

@@ -240,7 +240,7 @@ fn Trial.collect(edit self, kind: Collection) {
   promoted = young.map(id => @model.objects[id]).filter(object => object.age == :mature)
   if @model.is_trace_asked { @model.begin_trace() }
   most_trace_steps = if @model.is_tracing() and kind != :full_trace {
-    @options.trace_steps + promoted.sum(object => object.charge()) / 4
+    @options.trace_steps + promoted.sum(object => object.charge()) / 3
   } else {
     0
   }

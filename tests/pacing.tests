@@ -31,8 +31,8 @@ fn tangle(edit heap: Heap, edit rng: Rng) -> Ref {
   hub
 }
 
-// A collection gets a step for every 4 bytes that it promotes, whatever those are. So this is what
-// lets a trace free well over twice what's promoted meanwhile.
+// A collection gets a step for every 3 bytes that it promotes, whatever those are. So this is what
+// lets a trace free over three times what's promoted meanwhile.
 test "sweeping garbage of any shape takes at most a step for 10 bytes, besides its memory" (
   seed: u32,
 ) {

@@ -25,6 +25,14 @@ fn any_job(edit rng: Rng, live_bytes: Int) -> Job {
   Job { links, bytes, per_check: 1, nodes: max(2, live_bytes / charge_of(links, bytes)) }
 }
 
+// README.md's 10 million records, with their tables and sessions.
+expect Holdings {
+  live_bytes: 680_660_032,
+  roots: 2,
+  links: 20_015_000,
+  objects_with_links: 10_010_002,
+}.advised_spare() >> 20 == 729
+
 test "cycles that change their shape, beside whatever is held or was" (seed: u32) {
   var rng = random.new(seed)
   [records, buffer_bytes, roots, job_bytes] =
@@ -39,6 +47,7 @@ test "cycles that change their shape, beside whatever is held or was" (seed: u32
     roots: max(roots, 3),
     links: 2 * records + job_links,
     objects_with_links: 1 + records + nodes,
+    bytes_between_collections: nursery_bytes + charge_of(most_links, most_bytes),
   }
 
   capacity_bytes = holdings.advised_capacity()
