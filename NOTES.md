@@ -1,7 +1,7 @@
 # Notes
 
 ## Open questions
-- Should a refusal hold back other allocations until it's met? Rule 11 has one exception. A service may go on making old cycles out of small objects while a large one is refused. Each trace frees all that it began with, but leaves the cycles that were made while it ran, so an object that needs their room too is refused for as long as that goes on. Avoiding it would take longer pauses, against rule 4, or refusing small objects that fit today. For now neither is done, and README.md says to leave room for both.
+- Does rule 11 cover a whole job that needs over half of the spare room? Each of its objects is given in the end, so it finishes if it keeps what it has and tries again. But one that drops its cycles at its first refusal, and starts over, may never finish: a trace that growth starts partway through a try leaves that try's cycles, so each trace frees only part of the room. It's rule 11's first exception, but for many small objects, and needs a heap with far less than the advised spare capacity. Mending it would take restarting a trace at a refusal, holding other allocations back, or changing when growth starts a trace, and the tickets rule out all three. So for now README.md gives it as a limit.
 
 ## Rules that must always hold
 1. Whatever I can reach from a root is still there, with the links and bytes that I gave it. That includes a young object held only by an old one, and an old object held only by a live young one.
@@ -14,7 +14,7 @@
 8. A paced trace never frees or changes what I can reach, whatever I do while it runs.
 9. A paced trace always finishes, however fast I allocate or change links. Once pending freeing is done too, all that was garbage when it began is gone.
 10. A held root's number always gives me that root back, and I can use it like the original. Any other number gives none.
-11. If I collect when it's due, garbage never leaves me refused for good. Only old cycles need a growth percentage.
+11. If I collect when it's due, garbage never leaves me refused for good. Only old cycles need a growth percentage. There are two exceptions, both for a single large object: it needs the room of the cycles that are made during a trace, or live objects leave no hole that fits it.
 12. No length of 0 or more makes an allocation panic.
 13. With a growth percentage and the spare capacity that README.md advises, cycles never get me refused.
 
@@ -29,7 +29,7 @@
 - An object becomes old by surviving one collection.
 - An object of over 2 KiB, or one that finds the nursery full, starts in the old space. It's young and uncounted like any other, but isn't copied if it survives.
 - A young object survives if any old object links to it, even one that has just become garbage. If nothing else holds it, it's then freed with that object.
-- Room for everything in the nursery is reserved in the old space, and the nursery is no larger than that room. It's the greater of two amounts: all but the last 2 KiB of each hole, or half of all the holes that the nursery's largest object fits in, if those add up to 16 KiB. So holes of any size give a full nursery to objects that fit in them, once they add up to twice `nursery_bytes`.
+- Room for everything in the nursery is reserved in the old space, and the nursery is no larger than that room. It's the greater of two amounts: all but the last 2 KiB of each hole, or half of all the holes that the nursery's largest object fits in, if those add up to 16 KiB. So holes of 16 bytes or more give a full nursery to objects that fit in them, once they add up to twice `nursery_bytes`. A hole of 8 bytes, which an object with up to 4 bytes of links and data leaves, waits for a neighbor to be freed.
 - A heap that's nearly full has a smaller nursery or none. Any heap may refuse an allocation that would fit after a collection, if it needs the reserved room.
 - An object that's larger than the nursery's others may shrink it until the next collection. It starts in the old space instead if the nursery already holds more than would be left, or if such objects are rare and large holes can take them.
 - A collection is also due once the objects that started in the old space are charged three quarters of what's left in holes of over 2 KiB, since small holes may be no use to the next one.

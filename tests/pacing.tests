@@ -1,7 +1,7 @@
 // A paced trace has to free cycles faster than a service can make them, whatever their shape.
 
 import random { Rng }
-import ulterior { Heap, Options, Ref }
+import ulterior { Heap, Options, OutOfMemory, Ref, Root }
 import /test/support/jobs { Job }
 import /test/support/sessions { load }
 
@@ -70,5 +70,36 @@ test "jobs of any shape go on being served in a heap that's too tight for its tr
     if job.run(edit heap) { traces_when_served = heap.traces }
     expect heap.traces - traces_when_served <= 4
     if heap.traces >= 12 { break }
+  }
+}
+
+// One that starts over at each refusal may never finish. NOTES.md has the open question about that.
+test "a job that needs most of the spare room finishes, if it keeps what it has" (seed: u32) {
+  var rng = random.new(seed)
+  records = rng.below(1500)
+  var heap = Heap(Options {
+    capacity_bytes: records * 68 + 20_000,
+    nursery_bytes: rng.between(0, 8000),
+    trace_steps: 50,
+    trace_growth_percent: 50,
+  })
+
+  _ = load(edit heap, records)
+  _ = Job { links: 2, bytes: 40, nodes: 50, per_check: 1 }.repeat(edit heap, rng.below(20))
+
+  var last: Root? = none, nodes = 0, traces = heap.traces
+  while nodes < 280 {
+    heap.collect_if_due()
+    expect heap.traces <= traces + 2
+    node = heap.allocate(links: 2, bytes: 40) catch OutOfMemory(_) { continue }
+    if last is some(root) {
+      heap.set_link(heap.get(root), 0, node)
+      heap.set_link(node, 1, heap.get(root))
+      heap.release(root)
+    }
+
+    last = heap.hold(node)
+    nodes += 1
+    traces = heap.traces
   }
 }
