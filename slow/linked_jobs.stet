@@ -1,5 +1,5 @@
-// The jobs of test/linked_jobs.stet, with other nodes and other checks, and in the capacity that
-// README.md advises. It's too slow for the gate, so build it and run it by hand.
+// Traces keep up with jobs whose garbage is mostly links, in the default capacity and in the one
+// that README.md advises. It's too slow for the gate, so build it and run it by hand.
 
 import ulterior { Heap, Options }
 import /test/support/advice { Holdings }
@@ -7,6 +7,7 @@ import /test/support/jobs { Job }
 
 fn main() {
   for job in [
+    Job { links: 3, bytes: 4, per_check: 10_000 },
     Job { links: 2, bytes: 0, per_check: 10_000 },
     Job { links: 8, bytes: 8, per_check: 1000 },
     Job { links: 3, bytes: 4, per_check: 1 },
