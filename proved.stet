@@ -59,7 +59,7 @@ pub fn young_survives(edit heap: Heap, owner: Root, contents: [u8]) -> Bool {
   heap.link(heap.get(owner), 0) is some(kept) and read_data(heap, kept) == contents
 }
 
-// Rules 1 and 2: so does an object whose only link is moved from an old object to a young one.
+// Rule 1: so does an object whose only link is moved from an old object to a young one.
 pub fn moved_survives(edit heap: Heap, owner: Root) -> Bool {
   spec is_fair = (old heap).is_sound() and (old heap).holds(owner)
 
@@ -92,7 +92,7 @@ pub fn moved_survives(edit heap: Heap, owner: Root) -> Bool {
   heap.link(heap.get(root), 0) is some(kept) and read_data(heap, kept) == contents
 }
 
-// Rule 10: after collections, a number still gives its Root, which can be moved and released.
+// Rule 7: after collections, a number still gives its Root, which can be moved and released.
 pub fn number_lasts(edit heap: Heap, original: Root) -> Bool {
   spec is_fair = (old heap).is_sound() and (old heap).holds(original)
 

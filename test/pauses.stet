@@ -1,4 +1,4 @@
-// Rule 4, by the clock: the same activity has to give the same pauses in a small heap and in a
+// Rule 3, by the clock: the same activity has to give the same pauses in a small heap and in a
 // large one. A Report can't show that, since it leaves out any work that the collector forgets to
 // count.
 //

@@ -1,4 +1,4 @@
-// Rule 4 for the longest pause: it's about the same in a large heap as in a small one.
+// Rule 3 for the longest pause: it's about the same in a large heap as in a small one.
 
 import ulterior { Heap, Root }
 import ./support/items { compare_drawn_items }

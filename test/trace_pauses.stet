@@ -1,4 +1,4 @@
-// Rule 4 for a paced trace: from its start to its end, its longest pause is about the same in a
+// Rule 3 for a paced trace: from its start to its end, its longest pause is about the same in a
 // large heap as in a small one.
 
 import ulterior { Heap, Options, Ref, Root }

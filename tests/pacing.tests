@@ -73,7 +73,7 @@ test "jobs of any shape go on being served in a heap that's too tight for its tr
   }
 }
 
-// One that starts over at each refusal may never finish. NOTES.md has the open question about that.
+// One that starts over at each refusal may never finish. README.md gives that as a limit.
 test "a job that needs most of the spare room finishes, if it keeps what it has" (seed: u32) {
   var rng = random.new(seed)
   records = rng.below(1500)

@@ -146,7 +146,7 @@ test "once all is dropped, garbage with no cycle refuses an object at most once"
   }
 }
 
-// This is the first exception to rule 11.
+// This is the first exception to rule 8.
 test "room that each trace's newer garbage takes only comes back once the service makes less" {
   var heap = Heap(Options { capacity_bytes: 32_000, trace_steps: 1, trace_growth_percent: 50 })
   _ = heap.hold(heap.allocate(links: 100))
