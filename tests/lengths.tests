@@ -1,6 +1,7 @@
 // A length may come straight from a request, so none of 0 or more may end the program.
 
 import ulterior { Heap, Options, OutOfMemory }
+import /test/support/objects { hold_list }
 import ./helpers { node, number_in }
 
 // Returns the wanted bytes, or none if the object is given.
@@ -44,4 +45,20 @@ test "any lengths of 0 or more are given or refused, by their charge" (
   expected: Int? = if charge <= 1 << 16 { none } else { Int(min(charge, Int.max_value())) }
   expect refusal_of(edit heap, links, bytes) == expected
   if expected is not none { expect not heap.is_due() and not heap.is_tracing() }
+}
+
+test "an object with 2^32 links is refused before anything is freed" {
+  var heap = Heap(Options { free_steps: 10, trace_growth_percent: 50 })
+  root = hold_list(edit heap, 1000)
+  heap.drain()
+  heap.release(root)
+  heap.collect()
+  expect heap.old_objects == 995
+
+  expect heap.allocate(links: 4_294_967_296, bytes: 1) fails OutOfMemory {
+    wanted_bytes: 17_179_869_208,
+  }
+
+  expect heap.old_objects == 995 and heap.has_pending_frees()
+  expect not heap.is_due() and not heap.is_tracing()
 }

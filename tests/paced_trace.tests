@@ -1,4 +1,5 @@
 import ulterior { Heap, Options, OutOfMemory, Ref, Report, Root }
+import /test/support/objects
 import ./helpers { fan, node }
 
 // A heap, with the totals of its Reports.
@@ -286,4 +287,40 @@ test "with no garbage in a cycle, counting reports the same with a trace as with
   }
 
   expect traced.old_objects == 200
+}
+
+test "a trace of a full heap has room on its stack, though every link is written meanwhile" {
+  var heap = Heap(Options { capacity_bytes: 24_000, trace_steps: 1 })
+  root = objects.hold_list(edit heap, 1000)
+  heap.drain()
+  heap.ask_for_trace()
+  heap.collect()
+
+  var object = heap.get(root)
+  while heap.link(object, 0) is some(next) {
+    heap.set_link(object, 0, next)
+    object = next
+  }
+
+  while heap.is_tracing() { heap.collect() }
+  expect heap.traces == 1 and heap.old_objects == 1000 and heap.old_bytes == 24_000
+}
+
+test "a drain can free what a sweep has killed, and the trace still finishes" {
+  var heap = Heap(Options { free_steps: 1, trace_steps: 1 })
+  (hub, partner) = (heap.allocate(links: 1001), heap.allocate(links: 1))
+  heap.set_link(partner, 0, hub)
+  heap.set_link(hub, 0, partner)
+  for index in 1..1001 { heap.set_link(hub, index, heap.allocate()) }
+  root = heap.hold(hub)
+  heap.drain()
+  heap.release(root)
+  heap.ask_for_trace()
+  while heap.old_objects > 500 { heap.collect() }
+  expect heap.is_tracing() and heap.has_pending_frees()
+
+  heap.drain()
+  expect heap.old_objects == 0 and heap.is_tracing()
+  while heap.is_tracing() { heap.collect() }
+  expect heap.traces == 1
 }

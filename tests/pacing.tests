@@ -3,6 +3,7 @@
 import random { Rng }
 import ulterior { Heap, Options, OutOfMemory, Ref, Root }
 import /test/support/jobs { Job }
+import /test/support/objects { hold_list }
 import /test/support/sessions { load }
 
 // Often next to nothing, since that's where an object has the most work for its size.
@@ -102,4 +103,16 @@ test "a job that needs most of the spare room finishes, if it keeps what it has"
     nodes += 1
     traces = heap.traces
   }
+}
+
+test "a collection gets a trace step for every 3 bytes that it promotes, and none for garbage" {
+  var heap = Heap()
+  _ = hold_list(edit heap, 100_000)
+  heap.drain()
+  heap.ask_for_trace()
+
+  _ = heap.hold(heap.allocate(bytes: 30_000))
+  expect heap.collect().trace_steps == 14_101
+  _ = heap.allocate(bytes: 30_000)
+  expect heap.collect().trace_steps == 4096 and heap.is_tracing()
 }

@@ -164,3 +164,31 @@ test "room that each trace's newer garbage takes only comes back once the servic
 
   expect not served.any(request => 100 <= request < 1000) and served.has(1999)
 }
+
+// This is the second exception to rule 8.
+test "a small survivor beside a brief buffer keeps a larger one out until it's released" {
+  var heap = Heap()
+  _ = heap.allocate(bytes: 130 << 20)
+  small = heap.hold(heap.allocate(bytes: 8))
+  heap.collect_cycles()
+  expect heap.old_bytes == 24
+  expect heap.allocate(bytes: 140 << 20) fails OutOfMemory { .. }
+
+  heap.release(small)
+  heap.collect_if_due()
+  expect heap.allocate(bytes: 140 << 20) succeeds
+}
+
+test "a large object is given once holes have joined, though a search of them failed before" {
+  var heap = Heap(Options { capacity_bytes: 4_000_064 })
+  roots = List.filled_by(4, _ => heap.hold(heap.allocate(bytes: 1_000_000)))
+  heap.collect()
+  heap.release(roots[0])
+  heap.release(roots[2])
+  heap.drain()
+  expect heap.allocate(bytes: 1_010_000) fails OutOfMemory { .. }
+
+  heap.release(roots[1])
+  heap.collect_if_due()
+  expect heap.allocate(bytes: 3_000_032) succeeds
+}

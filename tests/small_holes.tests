@@ -109,3 +109,21 @@ test "whatever the holes are like, all that's accepted can survive" (seed: u32) 
     heap.drain()
   }
 }
+
+test "the holes that objects of 4 bytes left can't be used again, and those of 5 bytes can" {
+  (bytes, rest_bytes, given) = each((4, 1_020_560, 0), (5, 1_019_760, 66))
+  var heap = Heap(Options { capacity_bytes: 1 << 20, nursery_bytes: 0 })
+  small = List.filled_by(100, _ => {
+    root = heap.hold(heap.allocate(bytes: bytes))
+    _ = heap.hold(heap.allocate(bytes: 256))
+    root
+  })
+
+  heap.collect()
+  for root in small { heap.release(root) }
+  heap.drain()
+
+  expect heap.allocate(bytes: rest_bytes) succeeds
+  for _ in 0..given { expect heap.allocate(bytes: bytes) succeeds }
+  expect heap.allocate(bytes: bytes) fails OutOfMemory { .. }
+}
