@@ -10,25 +10,45 @@
 
 part of ulterior
 
-// A collection gets one more step for this many bytes that it promotes. README.md's spare capacity
-// rests on this and on the sweep's parts, as test/support/advice.stet shows.
+// The pace. A collection's budget is in steps. Marking counts in whole ones, and the sweep in parts
+// of one, since it has to free garbage of any shape far faster than more is promoted.
+//
+// README.md's spare capacity rests on these constants. Say that L bytes are live, F are spare, a
+// trace begins with L + G in use, and marking takes M steps.
+// - Marking, and passing the memory, let A = 3 * (M + (L + F) / 256) bytes be promoted.
+// - Sweeping takes at most a step for 10 bytes of garbage, which lets 0.3 be promoted for each. So
+//   the next base is at most L + A + 0.3 * G, and the next trace starts by halfway from there:
+//   G <= (F + A) / 1.7.
+// - At worst every link is cut before anything is freed. That takes a part for 4 bytes, which lets
+//   3 / 32 be promoted for each byte in use. So the heap never fills if
+//   G + A + (L + G) * 3 / 32 <= F.
+//
+// That comes to F >= 14.6 * M + 0.34 * L. All of this only happens at collections, and being late
+// for each by N bytes adds under 12 * N.
+
+// A collection gets one more step for this many bytes that it promotes.
 const bytes_per_trace_step = 3
+
+const parts_per_step = 8
+
+// A step passes 256 bytes of memory. Passing an unmarked object or cutting a link takes a part.
+const swept_words_per_part = 256 / word_bytes / parts_per_step
+
+// A free step, as freeing.stet counts them, lets go of one link or frees one object.
+const parts_per_free_step = 1
+
+// Freeing an object is the slow work, so it takes these too, which keeps a pause short. A small one
+// takes fewer, or a heap of those would be swept too slowly.
+const parts_per_freed_word = 3
+const most_parts_for_size = 3 * parts_per_step
 
 // An object is scanned this many steps at a time. Its targets are prefetched together, and a wide
 // one's aren't all on the stack at once.
 const steps_per_scan = 64
 
-// The sweep has to free garbage of any shape far faster than steps are earned by promoting more, so
-// it weighs its work in parts of a step. Cutting a link takes a part, and so does letting one go.
-const parts_per_step = 8
-
-// A step passes 256 bytes of memory.
-const swept_words_per_part = 256 / word_bytes / parts_per_step
-
-// Freeing an object is the slow work, which these keep from making a pause long. A small one takes
-// fewer, or a heap of those would be swept too slowly.
-const parts_per_freed_word = 3
-const most_parts_for_freeing = 3 * parts_per_step
+// The sweep frees a wide object this many free steps at a time, so that its targets aren't all on
+// the dying stack at once.
+const free_steps_at_once = 64
 
 const no_entry = Unscanned { owner: null, first_link: 0 }
 
@@ -51,8 +71,9 @@ type Trace {
   // How far the sweep has got in an unmarked object at the start of `unswept`.
   links_cut: u32 = 0,
 
-  // If the sweep ran out of steps while it was freeing, where its own dying objects start.
-  first_killed: Size? = none,
+  // If the sweep paused before it had freed all that it killed, how many dying objects lay below
+  // those on the stack.
+  paused_floor: Size? = none,
 }
 
 // The stack has at most one entry for each object that had links when the trace began.
@@ -109,7 +130,11 @@ fn Heap.advance_trace(edit self, budget: Int, edit report: Report) {
 
   var steps_left = budget
   if @trace.stage == :marking { @mark_some(edit steps_left) }
-  if @trace.stage == :sweeping { @sweep_some(edit steps_left, edit report) }
+  if @trace.stage == :sweeping {
+    parts_left = @sweep_some(steps_left * parts_per_step, edit report)
+    steps_left = parts_left / parts_per_step
+  }
+
   report.trace_steps = budget - steps_left
 }
 
@@ -124,7 +149,7 @@ fn Heap.begin_trace(edit self) {
   @trace.unswept = Span { start: @old_space.start, end: @free_space.tail.start }
   @trace.roots_left = @roots.slot_count()
   @trace.links_cut = 0
-  @trace.first_killed = none
+  @trace.paused_floor = none
   @model = proof_only(@model.after_beginning_trace())
   proof if is_fair { @after_beginning_trace(old self) }
 }
@@ -251,58 +276,80 @@ inline fn Heap.scan_some(edit self, next: Unscanned, most_steps: Int) -> Int {
 // It frees what it kills before it goes on, even if that takes several collections. So the stack of
 // dying objects stays short, and its garbage can't raise the next base. What was already waiting is
 // left to counting, which gets its own steps.
-fn Heap.sweep_some(edit self, edit steps_left: Int, edit report: Report) {
+//
+// Returns the parts that it has left, which is 0 unless the trace has finished.
+fn Heap.sweep_some(edit self, parts: Int, edit report: Report) -> Int {
   spec is_fair = (old self).may_trace() and old @trace.stage == :sweeping
 
-  require steps_left >= 0
+  require parts >= 0
   claim if is_fair { @has_traced(old self) }
-  claim 0 <= steps_left <= old steps_left
+  claim 0 <= result <= parts
   claim if @traces == old @traces {
-    @trace.stage == old @trace.stage and steps_left == 0
+    @trace.stage == old @trace.stage and result == 0
   } else {
     @trace.stage == :idle and @traces == old @traces + 1
   }
 
-  already_dying = min(@trace.first_killed else @dying.size, @dying.size)
-  var parts_left = steps_left * parts_per_step
+  floor = @dying_floor()
+  var parts_left = parts
   while parts_left > 0 {
-    invariant parts_left <= steps_left * parts_per_step
+    invariant parts_left <= parts
     invariant if is_fair { @has_traced(old self) }
     invariant @trace.stage == old @trace.stage and @traces == old @traces
 
     spec before = self
-    if @dying.size > already_dying {
-      bytes_before = @old_bytes
-      parts_left -= @free_next(min(parts_left, steps_per_scan), edit report)
-      parts_left -= parts_for_freeing(bytes_before - @old_bytes)
+    if @dying.size > floor {
+      parts_left -= @free_killed(parts_left, edit report)
       proof if is_fair { @stays_traced(before) }
     } else if @trace.unswept.words() > 0 {
-      start = @trace.unswept.start
-      @sweep_step()
-      parts_left -= max(1, Int(@trace.unswept.start - start) / swept_words_per_part)
+      parts_left -= @sweep_next()
     } else {
       @trace.stage = :idle
       proof if is_fair { @after_sweeping(before) }
-      steps_left = parts_left / parts_per_step
-      return @count_trace()
+      @count_trace()
+      return parts_left
     }
   }
 
-  steps_left = 0
   spec swept = self
-  @trace.first_killed = if @dying.size > already_dying { already_dying } else { none }
+  @trace.paused_floor = if @dying.size > floor { floor } else { none }
   proof if is_fair { @after_pausing_sweep(swept) }
+  0
 }
 
-fn parts_for_freeing(charged_bytes: Size) -> Size {
-  min(charged_bytes / word_bytes * parts_per_freed_word, most_parts_for_freeing)
+// The height of the dying stack above which the objects are the sweep's to free.
+fn Heap.dying_floor(self) -> Size {
+  paused_floor = @trace.paused_floor else return @dying.size
+
+  // Counting frees from the same stack, and may have taken it below that floor since. What the
+  // sweep kills next would then land under the floor, and be left waiting.
+  min(paused_floor, @dying.size)
 }
 
-// Passes a stretch of memory or an unmarked object, or cuts one link of that object.
-inline fn Heap.sweep_step(edit self) {
+// Frees the object that died last, or lets go of some of its links. Returns the parts that it took,
+// which may be more than were left, since an object's size is only paid for once it's freed.
+inline fn Heap.free_killed(edit self, parts_left: Int, edit report: Report) -> Int {
+  require parts_left > 0
+  claim result > 0
+  claim if (old self).may_free() { @may_free() and @only_freed(old self) }
+
+  bytes_before = @old_bytes
+  most_free_steps = min(parts_left.ceil_div(parts_per_free_step), free_steps_at_once)
+  free_steps = @free_next(most_free_steps, edit report)
+  free_steps * parts_per_free_step + parts_for_size(bytes_before - @old_bytes)
+}
+
+fn parts_for_size(freed_bytes: Size) -> Size {
+  min(freed_bytes / word_bytes * parts_per_freed_word, most_parts_for_size)
+}
+
+// Passes a stretch of memory or an unmarked object, or cuts one link of that object. Returns the
+// parts that it took.
+inline fn Heap.sweep_next(edit self) -> Int {
   spec is_fair =
     (old self).may_trace() and old @trace.stage == :sweeping and (old @trace).unswept.words() > 0
 
+  claim result > 0
   claim if is_fair { @has_traced(old self) }
 
   Span { start, end } = @trace.unswept
@@ -310,7 +357,7 @@ inline fn Heap.sweep_step(edit self) {
   if @memory.tag(start) != linking {
     @trace.sweep_to(@memory.unmark_stretch(start, end))
     proof if is_fair { @after_passing_stretch(old self) }
-    return
+    return max(1, Int(@trace.unswept.start - start) / swept_words_per_part)
   }
 
   // One that's dying lets go of its own links.
@@ -320,12 +367,13 @@ inline fn Heap.sweep_step(edit self) {
     @trace.sweep_to(start + 1)
     @model = proof_only(@model.after_clearing(start))
     proof if is_fair { @after_passing_suspect(old self) }
-    return
+    return 1
   }
 
   target = @cut_link(start, body.link_offset(@trace.links_cut))
   if is_counted(start, target) { @decrease(target, counts.links) }
   proof if is_fair { @stays_traced(old self) }
+  1
 }
 
 inline fn Trace.sweep_to(edit self, address: Address) {

@@ -372,7 +372,7 @@ proof fn Heap.after_pausing_sweep(self, before: Heap) {
   require before.may_trace()
   require identical(self, Heap {
     ..before,
-    trace: Trace { ..before.trace, first_killed: @trace.first_killed },
+    trace: Trace { ..before.trace, paused_floor: @trace.paused_floor },
   })
 
   claim @has_traced(before)

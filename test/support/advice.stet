@@ -1,14 +1,4 @@
-// The spare capacity that README.md advises, and why it's enough.
-//
-// Say that L bytes are live, F are spare, and a trace begins with L + G in use.
-// - Marking, and passing the memory, let A = 3 * (steps + (L + F) / 256) bytes be promoted.
-// - Sweeping lets 0.3 be promoted for each byte of garbage. So the next base is at most
-//   L + A + 0.3 * G, and the next trace starts by halfway from there: G <= (F + A) / 1.7.
-// - At worst every link is cut before anything is freed, which lets 3 / 32 be promoted for each
-//   byte in use. So the heap never fills if G + A + (L + G) * 3 / 32 <= F.
-//
-// That comes to F >= 14.6 * steps + 0.34 * L. All of this only happens at collections, and being
-// late for each by N bytes adds under 12 * N.
+// The spare capacity that README.md advises. paced_trace.stet says why it's enough.
 
 // The most that a service has had at once, of each.
 pub data Holdings {
