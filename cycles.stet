@@ -35,7 +35,7 @@ pub fn Heap.collect_cycles(edit self) -> ignorable Report {
   @mark()
   @sweep()
   @count_trace()
-  @watch_growth()
+  @watch_growth_again()
   report.freed += objects_before - @old_objects
   proof if was_sound { @keeps_graph(drained, old self) }
 

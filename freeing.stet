@@ -30,7 +30,7 @@ pub fn Heap.drain(edit self) -> ignorable Report {
   var report = @collect()
   spec collected = self
   @finish_freeing(edit report)
-  @watch_growth()
+  @watch_growth_again()
   proof if (old self).is_sound() { @keeps_graph(collected, old self) }
   report
 }

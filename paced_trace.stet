@@ -121,6 +121,7 @@ fn Heap.advance_trace(edit self, budget: Int, edit report: Report) {
     @has_begun_or_traced(old self, old @is_trace_asked) and @trace.scanning == no_entry
   }
 
+  claim not @is_trace_asked
   claim 0 <= report.trace_steps <= budget
   claim if (old self).is_tracing() and @traces == old @traces {
     @trace.stage != :idle and report.trace_steps == budget
@@ -142,7 +143,7 @@ fn Heap.begin_trace(edit self) {
   spec is_fair = (old self).may_trace() and old @trace.stage == :idle
 
   claim if is_fair { @has_begun_or_traced(old self, true) }
-  claim @trace.stage == :marking
+  claim @trace.stage == :marking and not @is_trace_asked
 
   @is_trace_asked = false
   @trace.stage = :marking
@@ -420,9 +421,15 @@ fn Heap.count_trace(edit self) {
   @growth.restart()
 }
 
-// Ends a collection, which has begun any trace that the program asked for. A call that goes on to
-// free more calls this again, and so only asks for a trace by what it ends with.
+// Ends a collection, by asking for a trace if the old bytes have grown enough.
 fn Heap.watch_growth(edit self) {
   @growth.observe(@old_bytes)
-  @is_trace_asked = @trace.stage == :idle and @growth.calls_for_trace(@old_bytes)
+  if @growth.calls_for_trace(@old_bytes) { @ask_for_trace() }
+}
+
+// A call that has freed more since its collection goes by what it ends with. That collection began
+// any trace that the program or a refusal had asked for, so only growth's own request is withdrawn.
+fn Heap.watch_growth_again(edit self) {
+  @is_trace_asked = false
+  @watch_growth()
 }
