@@ -101,13 +101,6 @@ pub fn Heap.ask_for_trace(edit self) {
   if @trace.stage == :idle { @is_trace_asked = true }
 }
 
-// An allocation is being refused. Garbage may hold the room, and a heap that's full has neither the
-// growth to start a trace nor the activity to make a collection due.
-fn Heap.ask_for_room(edit self) {
-  if @growth.percent is not none { @ask_for_trace() }
-  @is_collection_asked = true
-}
-
 // Whether a paced trace is under way. Each collection does some more of it.
 pub fn Heap.is_tracing(self) -> Bool { @is_trace_asked or @trace.stage != :idle }
 

@@ -5,6 +5,8 @@
 
 pub module
 
+part allocation
+part nursery
 part collector
 part freeing
 part cycles
@@ -41,11 +43,7 @@ const heap_ids = 1 << 62
 // An object's header has 32 bits for each of its lengths.
 const max_length = (1 << 32) - 1
 
-const nursery_start: Address = 1
 const cache_line_bytes = 64
-
-// The nursery is zeroed this much at a time, just before it's used, and not in a pause.
-const zeroing_words = 1024
 
 pub data Options {
   // The room for all that's alive at once. The system supplies its pages as they're first used.
@@ -251,200 +249,6 @@ pub inline fn Heap.allocate(edit self, links: WantedLength = 0, bytes: WantedLen
   @model = proof_only(Model { ..@model, blank: null })
   proof if (old self).is_sound() { @after_shaping(blank, address) }
   @ref_to(address)
-}
-
-// Refuses lengths that no Shape can hold. Their charge may not fit in an Int either.
-fn refusal_of(links: WantedLength, bytes: WantedLength) -> OutOfMemory {
-  unrounded = layout.charged_header_bytes + i128(links) * layout.link_bytes + bytes
-  charge = (unrounded + word_bytes - 1) / word_bytes * word_bytes
-  OutOfMemory { wanted_bytes: Int(min(charge, Int.max_value())) }
-}
-
-inline fn Heap.bump_nursery(edit self, shape: Shape) -> Address {
-  spec is_fair = (old self).is_sound()
-    and words_of(shape) <= (old @free_space).largest_assured()
-    and old @nursery_next + charge_of(shape) <= old @zeroed_end
-
-  claim if is_fair { @has_added(old self, result, shape) }
-
-  address = replace(edit @nursery_next, u32(Int(@nursery_next) + shape.charged_words()))
-  @model = proof_only(@model.after_adding(address, shape, true))
-  proof if is_fair { @after_bumping(old self, shape) }
-  address
-}
-
-fn Heap.allocate_slowly(edit self, shape: Shape) -> Address {
-  claim if (old self).is_sound() and succeeds { @has_added(old self, result, shape) }
-  claim if (old self).is_sound() and fails { @is_sound() and @keeps_live_objects(old self) }
-  claim if charge_of(shape) > @old_space.words() {
-    fails and identical(self, old self)
-  } else {
-    succeeds or not @has_pending_frees()
-  }
-
-  // No amount of freeing could make room for it.
-  words = shape.charged_words()
-  if words > @old_space.words() { fail OutOfMemory { wanted_bytes: words * word_bytes } }
-
-  end = Int(@nursery_next) + words
-  if words > max_small_words or end > @nursery_limit { return @allocate_in_place(shape) }
-
-  if shape.stored_words() > @free_space.largest_assured() {
-    if not @should_admit(shape) { return @allocate_in_place(shape) }
-    @set_largest_in_nursery(shape.stored_words())
-  }
-
-  spec unzeroed = self
-  zeroed_end = min(u32(end) + zeroing_words, @nursery_limit)
-  layout.clear(edit @memory, @zeroed_end, zeroed_end)
-  @zeroed_end = zeroed_end
-  proof if (old self).is_sound() { @after_zeroing(unzeroed) }
-  @bump_nursery(shape)
-}
-
-// Whether the nursery should take an object that's larger than its others. From then on it could
-// only rely on the holes that this one fits in.
-fn Heap.should_admit(self, shape: Shape) -> Bool {
-  used = @nursery_used().words()
-  room = @free_space.assured_for(shape.stored_words())
-  if room < used + shape.charged_words() { return false }
-  if room >= @nursery_limit - nursery_start { return true }
-
-  // It would shrink the nursery, which a rare one isn't worth while large holes can take it.
-  is_rare = @young_in_place.size * max_small_words <= used
-  charged = @charged_in_place + shape.charged_words()
-  not is_rare or charged * 4 > @free_space.assured_in_large_chunks()
-}
-
-// Sets the size, in stored words, of the largest object that the nursery takes.
-fn Heap.set_largest_in_nursery(edit self, largest: SmallWords) {
-  spec used = old @nursery_next - nursery_start
-  spec room = (old @free_space).assured_for(largest)
-  spec is_fair = (old self).may_free()
-    and (used == 0 or (old @free_space).largest_assured() <= largest and used <= room)
-
-  claim @free_space.largest_assured() == largest
-  claim @nursery_limit == min(@old_space.start, nursery_start + min(room, @uncharged()))
-  claim @has_right_limit()
-  claim if is_fair { @may_free() }
-
-  @free_space.set_largest_assured(largest)
-  @quick_body_bytes = quick_body_bytes_for(largest)
-  proof if is_fair { @after_changing_largest(old self) }
-  @update_nursery_limit()
-}
-
-fn quick_body_bytes_for(largest: SmallWords) -> Int {
-  min(
-    layout.body_bytes_within(u32(largest)),
-    max_small_words * word_bytes - layout.charged_header_bytes,
-  )
-}
-
-// An empty nursery takes every small object if large holes have room for all of it. Otherwise it
-// starts with the smallest, which any hole fits, and admits larger ones as they come.
-fn Heap.starting_largest(self) -> SmallWords {
-  is_roomy = @free_space.assured_in_large_chunks() >= @old_space.start - nursery_start
-  if is_roomy { max_small_words } else { 2 }
-}
-
-// An object that's too large to copy, or that the nursery can't take, starts in the old space. It's
-// as young as any other, but if it survives, it stays where it is.
-fn Heap.allocate_in_place(edit self, shape: Shape) -> Address {
-  claim if (old self).is_sound() and succeeds { @has_added(old self, result, shape) }
-  claim if (old self).is_sound() and fails { @is_sound() and @keeps_live_objects(old self) }
-  claim if fails { not @has_pending_frees() }
-
-  span = @make_room(shape)
-  spec carved = self
-  layout.clear(edit @memory, span.start, span.end)
-  @young_in_place.push(span)
-  @charged_in_place += shape.charged_words()
-  @model = proof_only(@model.after_adding(span.start, shape, false))
-  proof if (old self).is_sound() { @after_placing(carved, span, shape) }
-  @update_nursery_limit()
-  span.start
-}
-
-// Does as much of the pending freeing as it has to before it refuses. That can't affect a Ref,
-// since it only frees what was already out of reach at the last collection.
-fn Heap.make_room(edit self, shape: Shape) -> Span {
-  // It frees a turn at a time, and only while the object doesn't fit.
-  claim before Heap.free_dying(_, budget, _) {
-    budget == old @free_steps and last Heap.carve_unreserved returned none
-  }
-
-  claim after Heap.free_dying returned _ { Heap.carve_unreserved called }
-  claim never uses Heap.free_object except [Heap.free_dying]
-  claim if fails { not @has_pending_frees() }
-  claim if (old self).is_sound() { @keeps_live_objects(old self) }
-  claim if (old self).is_sound() {
-    if succeeds { @has_carved(result, shape) } else { @is_sound() }
-  }
-
-  var report = Report {}
-  loop {
-    invariant if (old self).is_sound() { @is_sound() and @keeps_live_objects(old self) }
-
-    if @carve_unreserved(shape) is some(span) { return span }
-    if not @has_pending_frees() {
-      @ask_for_room()
-      fail OutOfMemory { wanted_bytes: shape.charged_words() * word_bytes }
-    }
-
-    @free_dying(@free_steps, edit report)
-  }
-}
-
-// Takes words from the old space, unless the nursery's objects might need them.
-fn Heap.carve_unreserved(edit self, shape: Shape) -> Span? {
-  claim if (old self).is_sound() { @keeps_live_objects(old self) }
-  claim if (old self).is_sound() {
-    if result is some(span) { @has_carved(span, shape) } else { @is_sound() }
-  }
-
-  if shape.charged_words() + @nursery_used().words() > @uncharged_words() { return none }
-  words = shape.stored_words()
-  span = @free_space.carve(edit @memory, words, words) else {
-    proof if (old self).is_sound() { @after_exchanging_runs(old self, no_run, no_run) }
-    return none
-  }
-
-  proof if (old self).is_sound() { @after_exchanging_runs(old self, no_run, span) }
-  if @free_space.assured_words() < @nursery_used().words() {
-    @give_back(span)
-    return none
-  }
-
-  span
-}
-
-inline fn Heap.give_back(edit self, run: Span) {
-  claim if (old self).is_consistent(run) {
-    @is_consistent(no_run)
-      and @keeps_all_data(old self)
-      and @free_space.assured_with(no_run) >= (old @free_space).assured_with(run)
-  }
-
-  @free_space.give_back(edit @memory, run)
-  proof if (old self).is_consistent(run) { @after_exchanging_runs(old self, run, no_run) }
-}
-
-// How much of the capacity isn't charged to an object in the old space.
-fn Heap.uncharged_words(self) -> Int {
-  @old_space.words() - @old_bytes / word_bytes - @charged_in_place
-}
-
-fn Heap.nursery_used(self) -> Span { Span { start: nursery_start, end: @nursery_next } }
-
-fn Heap.update_nursery_limit(edit self) {
-  claim @nursery_limit == min(@old_space.start, nursery_start + @room_for_nursery())
-  claim @zeroed_end == min(old @zeroed_end, @nursery_limit)
-  claim if (old self).is_idle() { @is_idle() }
-
-  room = min(@free_space.assured_words(), @uncharged_words())
-  @nursery_limit = min(@old_space.start, nursery_start + u32(room))
-  @zeroed_end = min(@zeroed_end, @nursery_limit)
 }
 
 // How many links an object has, including empty ones.
