@@ -14,7 +14,7 @@ fn Heap.allocate_slowly(edit self, shape: Shape) -> Address {
 
   // No amount of freeing could make room for it.
   words = shape.charged_words()
-  if words > @old_space.words() { fail OutOfMemory { wanted_bytes: words * word_bytes } }
+  if words > @old_space.words() { fail refusal_of(shape.links, shape.bytes) }
 
   end = Int(@nursery_next) + words
   if words > max_small_words or end > @nursery_limit { return @allocate_in_place(shape) }
@@ -73,7 +73,7 @@ fn Heap.make_room(edit self, shape: Shape) -> Span {
     if @carve_unreserved(shape) is some(span) { return span }
     if not @has_pending_frees() {
       @ask_for_room()
-      fail OutOfMemory { wanted_bytes: shape.charged_words() * word_bytes }
+      fail refusal_of(shape.links, shape.bytes)
     }
 
     @free_dying(@free_steps, edit report)
@@ -120,15 +120,14 @@ fn Heap.uncharged_words(self) -> Int {
 }
 
 // An allocation is being refused. Garbage may hold the room, and a heap that's full has neither the
-// growth to start a trace nor the activity to make a collection due.
+// activity to make a collection due nor the growth to start a trace.
 fn Heap.ask_for_room(edit self) {
   if @growth.percent is not none { @ask_for_trace() }
   @is_collection_asked = true
 }
 
-// Refuses lengths that no Shape can hold. Their charge may not fit in an Int either.
+// Lengths that no Shape can hold are refused too, and their charge in bytes may not fit in an Int.
 fn refusal_of(links: WantedLength, bytes: WantedLength) -> OutOfMemory {
-  unrounded = layout.charged_header_bytes + i128(links) * layout.link_bytes + bytes
-  charge = (unrounded + word_bytes - 1) / word_bytes * word_bytes
-  OutOfMemory { wanted_bytes: Int(min(charge, Int.max_value())) }
+  words = layout.charged_words_for(links, bytes)
+  OutOfMemory { wanted_bytes: words.checked_mul(word_bytes) else Int.max_value() }
 }

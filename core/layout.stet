@@ -21,7 +21,8 @@ import ./memory { Memory }
 
 pub const word_bytes = 8
 
-pub const link_bytes = 4
+const link_bytes = 4
+const links_per_word = word_bytes / link_bytes
 const short_header_bytes = 4
 const wide_header_bytes = 12
 
@@ -70,6 +71,16 @@ pub fn Shape.charged_words(self) -> Size {
   claim result == charge_of(self)
 
   @words_with(charged_header_bytes)
+}
+
+// The same for any lengths, even those that no Shape can hold. The links and bytes that fill whole
+// words are charged those words, and what's left over is a small Shape.
+pub fn charged_words_for(links: Int, bytes: Int) -> Int {
+  require links >= 0 and bytes >= 0
+  claim 0 <= result * 8 - (16 + links * 4 + bytes) < 8
+
+  left_over = Shape { links: u32(links % links_per_word), bytes: u32(bytes % word_bytes) }
+  links / links_per_word + bytes / word_bytes + left_over.charged_words()
 }
 
 // What an object takes in the old space.
