@@ -18,7 +18,7 @@ fn main() {
     if job.per_check > 1 { continue }
 
     holdings = Holdings {
-      live_bytes: job.nodes * (16 + job.links * 4 + job.bytes).round_up(8),
+      live_bytes: job.nodes * job.node_charge(),
       roots: 1,
       links: job.nodes * job.links,
       objects_with_links: job.nodes,

@@ -3,14 +3,16 @@
 
 import ulterior { Heap, Options }
 import ./support/advice { Holdings }
-import ./support/sessions { open_sessions, serve }
+import ./support/charges { charge_of }
+import ./support/sessions { open_sessions, record_charge, serve }
 
 const mebibyte = 1 << 20
 
 fn run(released_roots: Int, buffers: Int) {
   records = 2 * (open_sessions + 1)
+  session_bytes = charge_of(links: open_sessions) + records * record_charge
   holdings = Holdings {
-    live_bytes: buffers * (16 + mebibyte) + 16 + open_sessions * 4 + records * 64,
+    live_bytes: buffers * charge_of(bytes: mebibyte) + session_bytes,
     roots: max(released_roots, buffers + 1),
     links: open_sessions + records,
     objects_with_links: 1 + records,

@@ -5,6 +5,7 @@
 
 import random { Rng }
 import ulterior { Heap, Options, OutOfMemory, Ref, Root }
+import ./support/charges { charge_of }
 
 const turns = 200
 
@@ -19,7 +20,7 @@ type Cache { heap: Heap, table: Root, records: Int = 0 }
 
 fn Cache.new(capacity_bytes: Size, record_bytes: Int) -> Cache {
   var heap = Heap(Options { capacity_bytes })
-  table = heap.hold(heap.allocate(links: capacity_bytes / (record_bytes + 16)))
+  table = heap.hold(heap.allocate(links: capacity_bytes / charge_of(bytes: record_bytes)))
   Cache { heap, table }
 }
 

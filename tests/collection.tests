@@ -1,6 +1,7 @@
 // With no nursery, young objects start in the old space, so most of these try both.
 
 import ulterior { Report }
+import /test/support/charges { bytes_to_fill, charge_of }
 import ./helpers { fan, heap_with, name_of, named }
 
 test "only the young objects that a root leads to survive, and each is copied once" {
@@ -74,7 +75,7 @@ test "memory that's used again starts zeroed" {
 test "so does all of a large nursery" {
   var heap = heap_with(40_000)
   for size in [1000, 100, 2000] {
-    for _ in 0..40_000 / (size + 16) {
+    for _ in 0..40_000 / charge_of(bytes: size) {
       object = heap.allocate(bytes: size)
       expect heap.bytes(object) == List.filled(size, u8(0))
       heap.bytes(object).fill(0xff)
@@ -86,7 +87,7 @@ test "so does all of a large nursery" {
 
 test "a collection is due once the nursery is over three quarters full" {
   var heap = heap_with(4096)
-  for _ in 0..3 { _ = heap.allocate(bytes: 1024 - 16) }
+  for _ in 0..3 { _ = heap.allocate(bytes: bytes_to_fill(1024)) }
   expect heap.collect_if_due() is none
   _ = heap.allocate()
   expect heap.collect_if_due() is not none and heap.collect_if_due() is none

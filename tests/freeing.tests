@@ -1,4 +1,5 @@
 import ulterior { Heap, Options, OutOfMemory, Report }
+import /test/support/charges { bytes_to_fill }
 import ./helpers { chain, fan, heap_with, name_of, named }
 
 test "an old object held only by a young one survives exactly if that one does" {
@@ -127,7 +128,7 @@ test "a heap that's full of survivors can be collected, and emptied" {
 
   heap.release(root)
   expect heap.drain().freed == 1000
-  expect heap.allocate(bytes: 24_000 - 16) succeeds
+  expect heap.allocate(bytes: bytes_to_fill(24_000)) succeeds
 }
 
 test "an object that very many links and roots hold is freed with the last of them" {
@@ -157,9 +158,9 @@ test "an allocation stops freeing once its object fits, and one that fits does n
   expect heap.old_objects == 8995
 
   // That leaves 24,120 bytes, and each turn frees five objects of 24.
-  _ = heap.allocate(bytes: 24_120 - 16)
+  _ = heap.allocate(bytes: bytes_to_fill(24_120))
   expect heap.old_objects == 8995
-  _ = heap.allocate(bytes: 2400 - 16)
+  _ = heap.allocate(bytes: bytes_to_fill(2400))
   expect heap.old_objects == 8895 and heap.has_pending_frees()
 }
 

@@ -1,6 +1,7 @@
 // The nursery may only take what the old space is sure to have room for.
 
 import ulterior { Heap, Options, OutOfMemory, Root }
+import /test/support/charges { bytes_to_fill }
 import ./helpers { chain }
 
 expect "{OutOfMemory { wanted_bytes: 32 }}"
@@ -28,19 +29,19 @@ test "a large object can't take room that the nursery's survivors need" {
 
 test "an object that fits in no hole is refused at once, and not by the next collection" {
   var heap = Heap(Options { capacity_bytes: 30_000, nursery_bytes: 16_000 })
-  roots = List.filled_by(10, _ => heap.hold(heap.allocate(bytes: 3000 - 16)))
+  roots = List.filled_by(10, _ => heap.hold(heap.allocate(bytes: bytes_to_fill(3000))))
   heap.collect()
   for index in 0..10 by 2 { heap.release(roots[index]) }
   heap.drain()
 
   expect heap.allocate(bytes: 3000) fails OutOfMemory { .. }
-  expect heap.allocate(bytes: 3000 - 16) succeeds
+  expect heap.allocate(bytes: bytes_to_fill(3000)) succeeds
 }
 
 test "the nursery is used again once a full trace has made room" {
   var heap = Heap(Options { capacity_bytes: 8000, nursery_bytes: 4096 })
-  first = heap.allocate(links: 2, bytes: 4000 - 24)
-  second = heap.allocate(links: 2, bytes: 4000 - 24)
+  first = heap.allocate(links: 2, bytes: bytes_to_fill(4000, links: 2))
+  second = heap.allocate(links: 2, bytes: bytes_to_fill(4000, links: 2))
   heap.set_link(first, 0, second)
   heap.set_link(second, 0, first)
   root = heap.hold(first)
@@ -54,8 +55,8 @@ test "the nursery is used again once a full trace has made room" {
 
 test "and that's so before anything more is allocated" {
   var heap = Heap(Options { capacity_bytes: 8016, nursery_bytes: 4096 })
-  first = heap.allocate(links: 1, bytes: 4000 - 20)
-  second = heap.allocate(links: 1, bytes: 4000 - 20)
+  first = heap.allocate(links: 1, bytes: bytes_to_fill(4000, links: 1))
+  second = heap.allocate(links: 1, bytes: bytes_to_fill(4000, links: 1))
   heap.set_link(first, 0, second)
   heap.set_link(second, 0, first)
   kept = heap.hold(heap.allocate())
@@ -89,7 +90,7 @@ fn heap_with_small_holes() -> Heap {
   var heap = Heap(Options { capacity_bytes: 50_000, nursery_bytes: 50_000 })
   var roots = List<Root>()
   for _ in 0..40 {
-    roots.push(heap.hold(heap.allocate(bytes: 1000 - 16)))
+    roots.push(heap.hold(heap.allocate(bytes: bytes_to_fill(1000))))
     heap.collect()
   }
 

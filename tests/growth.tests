@@ -1,9 +1,10 @@
 import ulterior { Heap, Options, OutOfMemory, Root }
+import /test/support/charges { bytes_to_fill, charge_of }
 
 const mebibyte = 1 << 20
 
 fn hold_charged(edit heap: Heap, charge: Int) -> Root {
-  heap.hold(heap.allocate(bytes: charge - 16))
+  heap.hold(heap.allocate(bytes: bytes_to_fill(charge)))
 }
 
 // The next trace is asked for by the first collection that ends with more old bytes than this.
@@ -22,7 +23,7 @@ test "a trace starts by itself above the base and its margin, which leaves half 
   _ = heap.hold(heap.allocate(bytes: 4_194_288))
   heap.collect_cycles()
   expect heap.traces == 1 and not heap.is_tracing()
-  expect_threshold(edit heap, 4_194_304 + second + 16)
+  expect_threshold(edit heap, 4_194_304 + charge_of(bytes: second))
 }
 
 test "by default no trace starts unasked" {
@@ -38,7 +39,7 @@ test "the base is zero until a trace has finished, and then what that one left" 
   expect_threshold(edit heap, mebibyte)
   while heap.is_tracing() { heap.collect() }
   expect heap.traces == 1
-  expect_threshold(edit heap, 3 * (mebibyte + 16))
+  expect_threshold(edit heap, 3 * (mebibyte + charge_of()))
 }
 
 test "the base follows the old bytes down, in a collection or to the end of a drain" {

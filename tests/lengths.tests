@@ -1,6 +1,7 @@
 // A length may come straight from a request, so none of 0 or more may end the program.
 
 import ulterior { Heap, Options, OutOfMemory }
+import /test/support/charges { wide_charge_of }
 import /test/support/objects { hold_list }
 import ./helpers { node, number_in }
 
@@ -40,7 +41,7 @@ test "any lengths of 0 or more are given or refused, by their charge" (
   byte_nudge: Nudge,
 ) {
   (links, bytes) = (near(link_bits, link_nudge), near(byte_bits, byte_nudge))
-  charge = (16 + i128(links) * 4 + bytes + 7) / 8 * 8
+  charge = wide_charge_of(links, bytes)
   var heap = Heap(Options { capacity_bytes: 1 << 16, trace_growth_percent: 50 })
   expected: Int? = if charge <= 1 << 16 { none } else { Int(min(charge, Int.max_value())) }
   expect refusal_of(edit heap, links, bytes) == expected

@@ -3,6 +3,7 @@
 
 import random { Rng }
 import ulterior { Heap, Options, OutOfMemory, Ref, Root }
+import /test/support/charges { bytes_to_fill, charge_of }
 
 // An object's position in the model.
 type Id = Int
@@ -116,7 +117,7 @@ fn Model.free_unreachable(edit self) {
   @is_exact = true
 }
 
-fn Object.charge(self) -> Int { (16 + @links.size * 4 + @bytes.size).round_up(8) }
+fn Object.charge(self) -> Int { charge_of(@links.size, @bytes.size) }
 
 type Collection = ordinary | drain | full_trace
 
@@ -170,7 +171,7 @@ fn Trial.allocate(edit self) {
   bytes = @rng.below(if @rng.chance(0.05) { 3000 } else { 20 })
   object = @heap.allocate(links, bytes) catch OutOfMemory(_) {
     expect @options.capacity_bytes < roomy_capacity
-    @model.refuse(@options, (16 + links * 4 + bytes).round_up(8))
+    @model.refuse(@options, charge_of(links, bytes))
     return
   }
 
@@ -327,7 +328,7 @@ test "a heap agrees with the model, and gives all of its memory back" (seed: u32
     for root in trial.roots { trial.heap.release(root) }
     trial.heap.collect_cycles()
     expect trial.heap.old_objects == 0 and trial.heap.old_bytes == 0
-    expect trial.heap.allocate(bytes: capacity_bytes - 16) succeeds
+    expect trial.heap.allocate(bytes: bytes_to_fill(capacity_bytes)) succeeds
   }
 }
 
@@ -360,7 +361,7 @@ test "it agrees with the model while paced traces run, and they alone give all m
     while trial.heap.is_tracing() { trial.heap.collect() }
     trial.heap.drain()
     expect trial.heap.old_objects == 0 and trial.heap.old_bytes == 0
-    expect trial.heap.allocate(bytes: capacity_bytes - 16) succeeds
+    expect trial.heap.allocate(bytes: bytes_to_fill(capacity_bytes)) succeeds
   }
 }
 
@@ -384,7 +385,7 @@ test "it agrees with the model while growth and refusals start traces, and so ge
     for root in trial.roots { trial.heap.release(root) }
     var refusals = 0
     loop {
-      _ = trial.heap.allocate(bytes: capacity_bytes - 16) catch OutOfMemory(_) {
+      _ = trial.heap.allocate(bytes: bytes_to_fill(capacity_bytes)) catch OutOfMemory(_) {
         refusals += 1
         expect refusals < capacity_bytes
         trial.heap.collect_if_due()

@@ -2,9 +2,10 @@
 
 import random { Rng }
 import ulterior { Heap, Options, OutOfMemory, Ref, Root }
+import /test/support/charges { charge_of }
 import /test/support/jobs { Job }
 import /test/support/objects { hold_list }
-import /test/support/sessions { load }
+import /test/support/sessions { bytes_per_record, load }
 
 // Often next to nothing, since that's where an object has the most work for its size.
 fn any_length(edit rng: Rng, most: Int) -> Int {
@@ -54,7 +55,7 @@ test "jobs of any shape go on being served in a heap that's too tight for its tr
   var rng = random.new(seed)
   (records, spare_bytes) = (rng.below(1500), rng.between(10_000, 20_000))
   var heap = Heap(Options {
-    capacity_bytes: records * 68 + spare_bytes,
+    capacity_bytes: records * bytes_per_record + spare_bytes,
     nursery_bytes: rng.between(0, 8000),
     free_steps: try rng.choice([1, 4096]),
     trace_steps: rng.between(8, 100),
@@ -63,7 +64,7 @@ test "jobs of any shape go on being served in a heap that's too tight for its tr
 
   _ = load(edit heap, records)
   (links, bytes) = (2 + any_length(edit rng, 40), any_length(edit rng, 100))
-  nodes = spare_bytes * rng.between(10, 40) / 100 / (16 + links * 4 + bytes).round_up(8)
+  nodes = spare_bytes * rng.between(10, 40) / 100 / charge_of(links, bytes)
   job = Job { links, bytes, nodes, per_check: rng.between(1, nodes) }
 
   var traces_when_served = 0
@@ -79,7 +80,7 @@ test "a job that needs most of the spare room finishes, if it keeps what it has"
   var rng = random.new(seed)
   records = rng.below(1500)
   var heap = Heap(Options {
-    capacity_bytes: records * 68 + 20_000,
+    capacity_bytes: records * bytes_per_record + 20_000,
     nursery_bytes: rng.between(0, 8000),
     trace_steps: 50,
     trace_growth_percent: 50,

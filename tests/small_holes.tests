@@ -2,13 +2,14 @@
 
 import random { Rng }
 import ulterior { Heap, Options, OutOfMemory, Root }
+import /test/support/charges { charge_of }
 
 const nursery_bytes = 16 << 10
 
 // Fills a heap with records, in order, and then lets go of every other one. `spare_bytes` are left
 // in one piece.
 fn half_empty(record_bytes: [Int], spare_bytes: Int = 0) -> Heap {
-  charges = record_bytes.sum(bytes => (16 + bytes).round_up(8))
+  charges = record_bytes.sum(bytes => charge_of(bytes: bytes))
   var heap = Heap(Options { capacity_bytes: charges + spare_bytes, nursery_bytes })
   roots = record_bytes.map(bytes => {
     root = heap.hold(heap.allocate(bytes: bytes))

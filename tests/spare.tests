@@ -4,14 +4,13 @@
 import random { Rng }
 import ulterior { Heap, Options }
 import /test/support/advice { Holdings }
+import /test/support/charges { charge_of }
 import /test/support/jobs { Job }
-import /test/support/sessions { load }
+import /test/support/sessions { load, record_charge }
 
 const nursery_bytes = 256
 const most_links = 30
 const most_bytes = 200
-
-fn charge_of(links: Int, bytes: Int) -> Int { (16 + links * 4 + bytes).round_up(8) }
 
 // Its nodes are all links, all data, as small as can be, or anything.
 fn any_job(edit rng: Rng, live_bytes: Int) -> Job {
@@ -40,10 +39,10 @@ test "cycles that change their shape, beside whatever is held or was" (seed: u32
   jobs = List.filled_by(4, _ => any_job(edit rng, job_bytes))
   nodes = try jobs.map(job => job.nodes).max()
   job_links = try jobs.map(job => job.nodes * job.links).max()
-  job_charge = try jobs.map(job => job.nodes * charge_of(job.links, job.bytes)).max()
-  held_bytes = charge_of(records, 0) + records * 64 + charge_of(0, buffer_bytes)
+  job_charge = try jobs.map(job => job.nodes * job.node_charge()).max()
+  held_bytes = charge_of(records, 0) + records * record_charge + charge_of(0, buffer_bytes)
   holdings = Holdings {
-    live_bytes: max(roots * 16, held_bytes + job_charge),
+    live_bytes: max(roots * charge_of(), held_bytes + job_charge),
     roots: max(roots, 3),
     links: 2 * records + job_links,
     objects_with_links: 1 + records + nodes,

@@ -2,11 +2,14 @@
 // that's due, and never asks for a trace.
 
 import ulterior { Heap, OutOfMemory, Root }
+import ./charges { charge_of }
 
 // Its nodes have at least two links. It collects if that's due after every `per_check` of them.
 pub data Job { links: Int, bytes: Int, per_check: Int, nodes: Int = 100_000 }
 
 pub data Outcome { served: Int = 0, most_refused_in_a_row: Int = 0 }
+
+pub fn Job.node_charge(self) -> Int { charge_of(@links, @bytes) }
 
 fn Job.build(self, edit heap: Heap, last: Root) {
   for number in 1..@nodes {

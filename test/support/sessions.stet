@@ -1,9 +1,15 @@
 // A service whose sessions are cycles. It never asks for a trace.
 
 import ulterior { Heap, Root }
+import ./charges { charge_of, link_bytes }
 import ./longest { time_pause }
 
 pub const open_sessions = 5000
+
+pub const record_charge = charge_of(links: 1, bytes: 40)
+
+// That and its link in the table.
+pub const bytes_per_record = record_charge + link_bytes
 
 fn collect_if_due(edit heap: Heap, edit pauses: List<Duration>) {
   if heap.is_due() { pauses.push(time_pause(edit heap)) }
