@@ -2,7 +2,8 @@
 // medians are compared, so a slow or busy machine affects both.
 
 import random { Rng }
-import ulterior { Heap, Options, OutOfMemory, Root }
+import ulterior { Heap, Options, Root }
+import ./support/objects { hold_if_room }
 
 const turns = 101
 const calls_per_turn = 100
@@ -21,11 +22,6 @@ fn compare(what: Str, usual_times: [Duration], times: [Duration]) {
   if found > (usual + tick) * most_ratio { fail Slower { what, usual, found } }
 }
 
-fn add_if_room(edit heap: Heap, bytes: Int) -> Root? {
-  object = heap.allocate(bytes: bytes) catch OutOfMemory(_) { return none }
-  heap.hold(object)
-}
-
 // A cache that evicts records at random whenever the heap refuses a new one.
 type Cache { heap: Heap, records: List<Root> = [], rng: Rng = random.new(1) }
 
@@ -36,7 +32,7 @@ fn Cache.full_of(bytes: Int) -> Cache {
 }
 
 fn Cache.insert(edit self, bytes: Int) -> Bool {
-  record = add_if_room(edit @heap, bytes) else return false
+  record = hold_if_room(edit @heap, bytes) else return false
   @records.push(record)
   @heap.collect_if_due()
   true
@@ -78,14 +74,14 @@ fn heap_with_holes(count: Int, bytes: Int) -> Heap {
   heap.collect()
   for root in dropped { heap.release(root) }
   heap.drain()
-  while add_if_room(edit heap, bytes + 8) is not none {}
+  while hold_if_room(edit heap, bytes + 8) is not none {}
   heap
 }
 
 fn time_refusals(edit heap: Heap, bytes: Int) -> Duration {
   start = Clock.monotonic()
   for _ in 0..calls_per_turn {
-    if add_if_room(edit heap, bytes) is not none { panic("the heap has no room for it") }
+    if hold_if_room(edit heap, bytes) is not none { panic("the heap has no room for it") }
   }
 
   Clock.monotonic() - start

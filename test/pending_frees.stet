@@ -3,6 +3,7 @@
 
 import random
 import ulterior { Heap, Options, OutOfMemory, Root }
+import ./support/objects { hold_if_room }
 
 const most_runs = 5
 
@@ -10,11 +11,6 @@ const most_runs = 5
 const most_ratio = 4
 
 data Slower { what: Text, allocation: Duration, drain: Duration }
-
-fn hold_if_room(edit heap: Heap, bytes: Int) -> Root? {
-  object = heap.allocate(bytes: bytes) catch OutOfMemory(_) { return none }
-  heap.hold(object)
-}
 
 fn push_record(edit heap: Heap, list: Root) {
   record = heap.allocate(links: 1, bytes: 40)

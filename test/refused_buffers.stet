@@ -1,17 +1,14 @@
 // With the default options, a service that collects when it's due gets back the room of its
 // buffers, whether they died old or young.
 
-import ulterior { Heap, OutOfMemory, Root }
+import ulterior { Heap, Root }
+import ./support/objects { allocate_if_room, hold_if_room }
 
 // Asks for brief buffers, and returns how many were given.
 fn serve(edit heap: Heap, bytes: Int, requests: Int) -> Int {
   var given = 0
   for _ in 0..requests {
-    {
-      _ = heap.allocate(bytes: bytes)
-      given += 1
-    } catch OutOfMemory(_) {}
-
+    if allocate_if_room(edit heap, bytes: bytes) is not none { given += 1 }
     heap.collect_if_due()
   }
 
@@ -35,8 +32,8 @@ fn among_small_holes() {
   buffer = heap.hold(heap.allocate(bytes: 650_000))
   loop {
     heap.collect_if_due()
-    record = heap.allocate(bytes: 4000) catch OutOfMemory(_) { break }
-    records.push(heap.hold(record))
+    record = hold_if_room(edit heap, 4000) else break
+    records.push(record)
   }
 
   heap.release(buffer)

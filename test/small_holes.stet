@@ -6,6 +6,7 @@
 import random { Rng }
 import ulterior { Heap, Options, OutOfMemory, Ref, Root }
 import ./support/charges { charge_of }
+import ./support/objects { hold_if_room }
 
 const turns = 200
 
@@ -56,10 +57,7 @@ fn Cache.half_empty(capacity_bytes: Size, record_bytes: Int) -> Cache {
 
 // Records take less than they're charged, so small ones leave much of a full heap untouched.
 fn Cache.use_up_tail(edit self) {
-  loop {
-    _ = @heap.hold(@heap.allocate(bytes: 2100) catch OutOfMemory(_) { break })
-  }
-
+  while hold_if_room(edit @heap, 2100) is not none {}
   @heap.drain()
 }
 

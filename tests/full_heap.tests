@@ -2,6 +2,7 @@
 
 import ulterior { Heap, Options, OutOfMemory, Root }
 import /test/support/charges { bytes_to_fill }
+import /test/support/objects { hold_if_room }
 import ./helpers { chain }
 
 expect "{OutOfMemory { wanted_bytes: 32 }}"
@@ -11,12 +12,7 @@ test "a large object takes room away from the nursery's survivors" {
   var heap = Heap(Options { capacity_bytes: 16_000, nursery_bytes: 16_000 })
   _ = heap.hold(heap.allocate(bytes: 10_000))
   var held = 1
-  loop {
-    object = heap.allocate() catch _ { break }
-    _ = heap.hold(object)
-    held += 1
-  }
-
+  while hold_if_room(edit heap) is not none { held += 1 }
   expect held > 200 and heap.collect().promoted == held
 }
 
@@ -105,12 +101,7 @@ test "small holes aren't counted as room for the nursery's survivors" {
   large_bytes = each(2100, 5000)
   _ = heap.hold(heap.allocate(bytes: large_bytes))
   var held = 2
-  loop {
-    object = heap.allocate(bytes: 2000) catch _ { break }
-    _ = heap.hold(object)
-    held += 1
-  }
-
+  while hold_if_room(edit heap, 2000) is not none { held += 1 }
   expect held > 2 and heap.collect().promoted == held
 }
 

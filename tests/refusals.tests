@@ -2,6 +2,7 @@
 
 import random
 import ulterior { Heap, Options, OutOfMemory, Percent, Ref, Root }
+import /test/support/objects { allocate_if_room }
 import ./helpers { node, number_in }
 
 fn cycle(edit heap: Heap, bytes: Int) -> Ref {
@@ -111,11 +112,6 @@ test "a service that only collects when it's due gets its room back, time after 
   }
 }
 
-fn is_given(edit heap: Heap, bytes: Int) -> Bool {
-  _ = heap.allocate(bytes: bytes) catch OutOfMemory(_) { return false }
-  true
-}
-
 test "once all is dropped, garbage with no cycle refuses an object at most once" (seed: u32) {
   var rng = random.new(seed)
   var heap = Heap(Options {
@@ -139,9 +135,9 @@ test "once all is dropped, garbage with no cycle refuses an object at most once"
 
     for root in roots { heap.release(root) }
     wanted = rng.between(0, 31_984)
-    if not is_given(edit heap, wanted) {
+    if allocate_if_room(edit heap, bytes: wanted) is none {
       heap.collect_if_due()
-      expect is_given(edit heap, wanted)
+      expect heap.allocate(bytes: wanted) succeeds
     }
   }
 }
@@ -154,11 +150,7 @@ test "room that each trace's newer garbage takes only comes back once the servic
   var served = List<Int>()
   for request in 0..2000 {
     if request < 1000 { heap.set(latest, cycle(edit heap, 0)) }
-    {
-      _ = heap.allocate(bytes: 31_300)
-      served.push(request)
-    } catch OutOfMemory(_) {}
-
+    if allocate_if_room(edit heap, bytes: 31_300) is not none { served.push(request) }
     heap.collect_if_due()
   }
 

@@ -1,6 +1,15 @@
 // The objects that tests and scripts build.
 
-import ulterior { Heap, Root }
+import ulterior { Heap, OutOfMemory, Ref, Root }
+
+// Returns none if the object is refused.
+pub fn allocate_if_room(edit heap: Heap, links: Int = 0, bytes: Int = 0) -> Ref? {
+  heap.allocate(links, bytes) catch OutOfMemory(_) { none }
+}
+
+pub fn hold_if_room(edit heap: Heap, bytes: Int = 0) -> Root? {
+  heap.hold(try allocate_if_room(edit heap, bytes: bytes))
+}
 
 // Holds a list of nodes with one link, each to the one before. It collects whenever that's due.
 pub fn hold_list(edit heap: Heap, length: Int) -> Root {
