@@ -2,6 +2,7 @@
 
 import random { Rng }
 import ulterior { Heap, Options, Root }
+import ./support/objects { hold_ring, node, number_in }
 
 data Mismatch { what: Text, found: Int, expected: Int }
 
@@ -9,25 +10,11 @@ fn check_equal(what: Str, found: Int, expected: Int) {
   if found != expected { fail Mismatch { what, found, expected } }
 }
 
-// Returns a root for one object in a ring.
-fn build_ring(edit heap: Heap, length: Int) -> Root {
-  root = heap.hold(heap.allocate(links: 1))
-  heap.set_link(heap.get(root), 0, heap.get(root))
-  for _ in 1..length {
-    added = heap.allocate(links: 1)
-    heap.set_link(added, 0, heap.link(heap.get(root), 0))
-    heap.set_link(heap.get(root), 0, added)
-    heap.collect_if_due()
-  }
-
-  root
-}
-
 fn free_long_rings() {
   length = 3_000_000
   var heap = Heap()
-  cut = build_ring(edit heap, length)
-  whole = build_ring(edit heap, length)
+  cut = hold_ring(edit heap, length)
+  whole = hold_ring(edit heap, length)
   check_equal("freed while held", heap.collect_cycles().freed, 0)
 
   heap.set_link(heap.get(cut), 0, none)
@@ -41,9 +28,8 @@ fn free_long_rings() {
 }
 
 fn replace_value(edit heap: Heap, table: Root, key: Int, edit rng: Rng) {
-  value = heap.allocate(bytes: 8 + rng.below(if rng.chance(0.01) { 8000 } else { 200 }))
-  heap.bytes(value).store_le64(0, u64(key))
-  heap.set_link(heap.get(table), key, value)
+  bytes = 8 + rng.below(if rng.chance(0.01) { 8000 } else { 200 })
+  heap.set_link(heap.get(table), key, node(edit heap, key, links: 0, bytes))
   heap.collect_if_due()
 }
 
@@ -59,7 +45,7 @@ fn churn_mixed_sizes() {
   check_equal("objects", heap.old_objects, keys + 1)
   for key in 0..keys {
     value = heap.link(heap.get(table), key) else panic("every key has a value")
-    check_equal("stored key", Int(heap.bytes(value).load_le64(0)), key)
+    check_equal("stored key", number_in(heap, value), key)
     check_equal("count", heap.count(value) else panic("every value is old"), 1)
   }
 }

@@ -4,7 +4,8 @@
 //
 // The two heaps take turns and their medians are compared, so a slow or busy machine affects both.
 
-import ulterior { Heap, Options, Ref, Root }
+import ulterior { Heap, Options, Root }
+import ./support/objects { fan, list_of }
 
 // Even the small heap has garbage left for every pause, if it was dropped.
 const few = 60_000
@@ -20,23 +21,6 @@ type Bulk = objects | roots | holes | dropped_chain | dropped_table
 
 data LongerPauses { bulk: Bulk, small: Duration, large: Duration }
 
-fn table_of(edit heap: Heap, size: Int, bytes: Int) -> Ref {
-  table = heap.allocate(links: size)
-  for index in 0..size { heap.set_link(table, index, heap.allocate(bytes: bytes)) }
-  table
-}
-
-fn chain_of(edit heap: Heap, size: Int) -> Ref? {
-  var first: Ref? = none
-  for _ in 0..size {
-    added = heap.allocate(links: 1)
-    heap.set_link(added, 0, first)
-    first = added
-  }
-
-  first
-}
-
 // A survivor with this much data belongs in the same bin as the holes, and is too large for them.
 const hole_bytes = 252
 const survivor_bytes = 254
@@ -48,10 +32,10 @@ fn Subject.new(bulk: Bulk, size: Int) -> Subject {
   owner = heap.allocate(links: 2)
   kept = heap.hold(owner)
   match bulk {
-    :objects | :dropped_table => heap.set_link(owner, 0, table_of(edit heap, size, 8))
-    :dropped_chain => heap.set_link(owner, 0, chain_of(edit heap, size))
+    :objects | :dropped_table => heap.set_link(owner, 0, fan(edit heap, size, 8))
+    :dropped_chain => heap.set_link(owner, 0, list_of(edit heap, size))
     :roots => for _ in 0..size { _ = heap.hold(heap.allocate()) }
-    :holes => heap.set_link(owner, 0, table_of(edit heap, size / 20, hole_bytes))
+    :holes => heap.set_link(owner, 0, fan(edit heap, size / 20, hole_bytes))
   }
 
   heap.collect()

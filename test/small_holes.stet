@@ -4,9 +4,9 @@
 // The two heaps take turns and their medians are compared, so a slow or busy machine affects both.
 
 import random { Rng }
-import ulterior { Heap, Options, OutOfMemory, Ref, Root }
+import ulterior { Heap, Options, OutOfMemory, Root }
 import ./support/charges { charge_of }
-import ./support/objects { hold_if_room }
+import ./support/objects { hold_if_room, node, number_in }
 
 const turns = 200
 
@@ -25,16 +25,8 @@ fn Cache.new(capacity_bytes: Size, record_bytes: Int) -> Cache {
   Cache { heap, table }
 }
 
-fn numbered(edit heap: Heap, number: Int, links: Int, bytes: Int) -> Ref {
-  object = heap.allocate(links, bytes)
-  heap.bytes(object).store_le64(0, u64(number))
-  object
-}
-
-fn number_of(heap: Heap, object: Ref) -> Int { Int(heap.bytes(object).load_le64(0)) }
-
 fn Cache.put(edit self, index: Int, bytes: Int) {
-  record = numbered(edit @heap, index, 0, bytes)
+  record = node(edit @heap, index, links: 0, bytes)
   @heap.set_link(@heap.get(@table), index, record)
   @heap.collect_if_due()
   @records = index + 1
@@ -110,7 +102,7 @@ fn compare(what: Str, edit roomy: Cache, edit scattered: Cache, load: Load) -> i
 type Chain { head: Root, length: Int = 0 }
 
 fn Chain.add(edit self, edit heap: Heap) {
-  object = numbered(edit heap, @length, 1, 8 + @length % 900)
+  object = node(edit heap, @length, bytes: 8 + @length % 900)
   heap.set_link(object, 0, heap.link(heap.get(@head), 0))
   heap.set_link(heap.get(@head), 0, object)
   @length += 1
@@ -120,14 +112,14 @@ fn Cache.check_intact(self, chain: Chain) {
   var object = @heap.get(chain.head)
   for number in reverse 0..chain.length {
     object = @heap.link(object, 0) else panic("the list is whole")
-    if number_of(@heap, object) != number or @heap.bytes(object).size != 8 + number % 900 {
+    if number_in(@heap, object) != number or @heap.bytes(object).size != 8 + number % 900 {
       panic("the list's objects are as they were made")
     }
   }
 
   for index in 1..@records by 2 {
     record = @heap.link(@heap.get(@table), index) else panic("every odd record is there")
-    if number_of(@heap, record) != index { panic("the records are as they were made") }
+    if number_in(@heap, record) != index { panic("the records are as they were made") }
   }
 }
 

@@ -1,34 +1,18 @@
 // Rule 3 for a paced trace: from its start to its end, its longest pause is about the same in a
 // large heap as in a small one.
 
-import ulterior { Heap, Options, Ref, Root }
+import ulterior { Heap, Options, Root }
 import ./support/longest { compare, page_wait }
-
-fn node(edit heap: Heap) -> Ref { heap.allocate(links: 1, bytes: 8) }
+import ./support/objects { hold_ring, node }
 
 fn hold_table(edit heap: Heap, size: Int) -> Root {
   table = heap.hold(heap.allocate(links: size))
   for index in 0..size {
-    heap.set_link(heap.get(table), index, node(edit heap))
+    heap.set_link(heap.get(table), index, node(edit heap, index))
     heap.collect_if_due()
   }
 
   table
-}
-
-// Each node's last link leads on round the ring, and any others to nodes of their own.
-fn hold_ring(edit heap: Heap, size: Int, links: Int) -> Root {
-  root = heap.hold(heap.allocate(links, bytes: 8))
-  heap.set_link(heap.get(root), links - 1, heap.get(root))
-  for _ in 1..size {
-    added = heap.allocate(links, bytes: 8)
-    for index in 0..links - 1 { heap.set_link(added, index, node(edit heap)) }
-    heap.set_link(added, links - 1, heap.link(heap.get(root), links - 1))
-    heap.set_link(heap.get(root), links - 1, added)
-    heap.collect_if_due()
-  }
-
-  root
 }
 
 // Drops a root's objects, and times each pause of the trace that frees them.
@@ -55,18 +39,18 @@ fn trace_away(edit heap: Heap, dropped: Root, objects_left: Int) -> List<Duratio
 fn table_roots_and_ring(size: Int) -> List<Duration> {
   var heap = Heap(Options { capacity_bytes: 1 << 30 })
   _ = hold_table(edit heap, 4 * size)
-  for _ in 0..size {
-    _ = heap.hold(node(edit heap))
+  for number in 0..size {
+    _ = heap.hold(node(edit heap, number))
     heap.collect_if_due()
   }
 
-  trace_away(edit heap, hold_ring(edit heap, size, 1), 5 * size + 1)
+  trace_away(edit heap, hold_ring(edit heap, size, bytes: 8), 5 * size + 1)
 }
 
 // Marking the ring leaves a node on the stack for each that it passes, and the garbage is wide.
 fn deep_stack_and_wide_garbage(size: Int) -> List<Duration> {
   var heap = Heap(Options { capacity_bytes: 1 << 30 })
-  _ = hold_ring(edit heap, size, 2)
+  _ = hold_ring(edit heap, size, links: 2, bytes: 8)
   table = hold_table(edit heap, size)
   for index in 0..size {
     entry = heap.link(heap.get(table), index) else panic("the table is full")
@@ -74,7 +58,7 @@ fn deep_stack_and_wide_garbage(size: Int) -> List<Duration> {
     heap.collect_if_due()
   }
 
-  trace_away(edit heap, table, 2 * size - 1)
+  trace_away(edit heap, table, 2 * size)
 }
 
 fn main() {

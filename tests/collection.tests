@@ -2,7 +2,8 @@
 
 import ulterior { Report }
 import /test/support/charges { bytes_to_fill, charge_of }
-import ./helpers { fan, heap_with, name_of, named }
+import /test/support/objects { fan }
+import ./helpers { heap_with, name_of, named }
 
 test "only the young objects that a root leads to survive, and each is copied once" {
   var heap = heap_with(each(0, 4096))

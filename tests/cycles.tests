@@ -1,24 +1,17 @@
-import ulterior { Heap, Ref, Report }
-import ./helpers { chain, heap_with, name_of, named }
-
-fn pair_in_a_cycle(edit heap: Heap) -> Ref {
-  first = named(edit heap, "first")
-  second = named(edit heap, "second")
-  heap.set_link(first, 0, second)
-  heap.set_link(second, 0, first)
-  first
-}
+import ulterior { Report }
+import /test/support/objects { list_of, number_in, pair }
+import ./helpers { heap_with, name_of, named }
 
 test "a young cycle needs no full trace" {
   var heap = heap_with(each(0, 4096))
-  _ = pair_in_a_cycle(edit heap)
+  _ = pair(edit heap, links: 2, bytes: 8)
   expect heap.collect() == Report {} and heap.old_objects == 0
 }
 
 test "an old cycle is only freed by the full trace, which corrects the counts of what it held" {
   var heap = heap_with(4096)
-  kept = heap.hold(pair_in_a_cycle(edit heap))
-  dropped = heap.hold(pair_in_a_cycle(edit heap))
+  kept = heap.hold(pair(edit heap, links: 2, bytes: 8))
+  dropped = heap.hold(pair(edit heap, links: 2, bytes: 8))
   heap.set_link(heap.get(dropped), 1, heap.get(kept))
   heap.collect()
   heap.release(dropped)
@@ -26,13 +19,13 @@ test "an old cycle is only freed by the full trace, which corrects the counts of
 
   expect heap.collect_cycles().freed == 2 and heap.old_objects == 2
   expect heap.count(heap.get(kept)) == 1
-  expect name_of(heap, try heap.link(heap.get(kept), 0)) == "second"
+  expect number_in(heap, try heap.link(heap.get(kept), 0)) == 1
 }
 
 test "the full trace can start with young objects, logged changes and pending frees" {
   var heap = heap_with(4096, free_steps: 1)
-  kept = heap.hold(pair_in_a_cycle(edit heap))
-  dropped = heap.hold(chain(edit heap, 500))
+  kept = heap.hold(pair(edit heap, links: 2, bytes: 8))
+  dropped = heap.hold(list_of(edit heap, 500))
   heap.collect()
   heap.release(dropped)
   heap.collect()
@@ -49,7 +42,7 @@ test "the full trace follows every link of a wide object" {
   links = each(1023, 1024, 1025, 2500)
   hub = heap.hold(heap.allocate(links))
   for index in 0..links {
-    heap.set_link(heap.get(hub), index, pair_in_a_cycle(edit heap))
+    heap.set_link(heap.get(hub), index, pair(edit heap, links: 2, bytes: 8))
   }
 
   expect heap.collect_cycles().freed == 0

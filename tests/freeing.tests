@@ -1,6 +1,7 @@
 import ulterior { Heap, Options, OutOfMemory, Report }
 import /test/support/charges { bytes_to_fill }
-import ./helpers { chain, fan, heap_with, name_of, named }
+import /test/support/objects { fan, list_of }
+import ./helpers { heap_with, name_of, named }
 
 test "an old object held only by a young one survives exactly if that one does" {
   var heap = heap_with(each(0, 4096))
@@ -53,7 +54,7 @@ test "a pause doesn't grow with the old objects, the roots or the object that wa
   for _ in 0..size { _ = heap.hold(heap.allocate()) }
   heap.collect()
 
-  heap.set_link(heap.get(table), 7, chain(edit heap, 3))
+  heap.set_link(heap.get(table), 7, list_of(edit heap, 3))
   expect heap.collect()
     == Report { promoted: 3, scanned_links: 3, settled: 1, freed: 1, free_steps: 1 }
 }
@@ -61,7 +62,7 @@ test "a pause doesn't grow with the old objects, the roots or the object that wa
 test "freeing a long chain or one wide object is spread over collections" {
   var heap = heap_with(4096, free_steps: 100)
   is_chain = each(true, false)
-  root = heap.hold(if is_chain { chain(edit heap, 5000) } else { fan(edit heap, 5000) })
+  root = heap.hold(if is_chain { list_of(edit heap, 5000) } else { fan(edit heap, 5000) })
   heap.collect()
   heap.release(root)
 
@@ -91,7 +92,7 @@ test "freeing keeps up with survivors, even on the smallest budget" {
   var heap = heap_with(4096, free_steps: 1)
   root = heap.hold(heap.allocate())
   for _ in 0..50 {
-    heap.set(root, chain(edit heap, 100))
+    heap.set(root, list_of(edit heap, 100))
     heap.collect()
     expect heap.old_objects == 100
   }
@@ -99,7 +100,7 @@ test "freeing keeps up with survivors, even on the smallest budget" {
 
 test "an allocation does pending freeing before it gives up" {
   var heap = Heap(Options { capacity_bytes: 32_000, nursery_bytes: 1024, free_steps: 1 })
-  root = heap.hold(chain(edit heap, 1000))
+  root = heap.hold(list_of(edit heap, 1000))
   heap.collect()
   heap.release(root)
   heap.collect()
@@ -151,7 +152,7 @@ test "an object that very many links and roots hold is freed with the last of th
 
 test "an allocation stops freeing once its object fits, and one that fits does none" {
   var heap = Heap(Options { capacity_bytes: 240_000, nursery_bytes: 0, free_steps: 10 })
-  root = heap.hold(chain(edit heap, 9000))
+  root = heap.hold(list_of(edit heap, 9000))
   heap.collect()
   heap.release(root)
   heap.collect()
@@ -166,7 +167,7 @@ test "an allocation stops freeing once its object fits, and one that fits does n
 
 test "an object that's charged more than the capacity is refused before anything is freed" {
   var heap = Heap(Options { capacity_bytes: 1_048_576, free_steps: 10 })
-  head = heap.hold(chain(edit heap, 1000))
+  head = heap.hold(list_of(edit heap, 1000))
   heap.drain()
   heap.release(head)
   heap.collect()

@@ -2,8 +2,7 @@
 
 import ulterior { Heap, Options, OutOfMemory, Root }
 import /test/support/charges { bytes_to_fill }
-import /test/support/objects { hold_if_room }
-import ./helpers { chain }
+import /test/support/objects { hold_if_room, list_of, pair }
 
 expect "{OutOfMemory { wanted_bytes: 32 }}"
   == "the heap's capacity_bytes leaves no room for 32 more bytes"
@@ -18,7 +17,7 @@ test "a large object takes room away from the nursery's survivors" {
 
 test "a large object can't take room that the nursery's survivors need" {
   var heap = Heap(Options { capacity_bytes: 16_000, nursery_bytes: 16_000 })
-  _ = heap.hold(chain(edit heap, 400))
+  _ = heap.hold(list_of(edit heap, 400))
   expect heap.allocate(bytes: 10_000) fails OutOfMemory { .. }
   expect heap.collect().promoted == 400
 }
@@ -36,25 +35,18 @@ test "an object that fits in no hole is refused at once, and not by the next col
 
 test "the nursery is used again once a full trace has made room" {
   var heap = Heap(Options { capacity_bytes: 8000, nursery_bytes: 4096 })
-  first = heap.allocate(links: 2, bytes: bytes_to_fill(4000, links: 2))
-  second = heap.allocate(links: 2, bytes: bytes_to_fill(4000, links: 2))
-  heap.set_link(first, 0, second)
-  heap.set_link(second, 0, first)
-  root = heap.hold(first)
+  root = heap.hold(pair(edit heap, links: 2, bytes: bytes_to_fill(4000, links: 2)))
   heap.collect()
   heap.release(root)
   heap.collect_cycles()
 
-  _ = chain(edit heap, 100)
+  _ = list_of(edit heap, 100)
   expect not heap.is_due()
 }
 
 test "and that's so before anything more is allocated" {
   var heap = Heap(Options { capacity_bytes: 8016, nursery_bytes: 4096 })
-  first = heap.allocate(links: 1, bytes: bytes_to_fill(4000, links: 1))
-  second = heap.allocate(links: 1, bytes: bytes_to_fill(4000, links: 1))
-  heap.set_link(first, 0, second)
-  heap.set_link(second, 0, first)
+  first = pair(edit heap, bytes: bytes_to_fill(4000, links: 1))
   kept = heap.hold(heap.allocate())
   dropped = heap.hold(first)
   heap.collect()

@@ -1,5 +1,6 @@
 import ulterior { Heap, Options, OutOfMemory, Root }
 import /test/support/charges { bytes_to_fill, charge_of }
+import /test/support/objects { pair }
 
 const mebibyte = 1 << 20
 
@@ -75,10 +76,7 @@ test "cycles that come and go never fill a small heap" {
 
   table = heap.hold(heap.allocate(links: 50))
   for number in 0..20_000 {
-    (first, second) = (heap.allocate(links: 1), heap.allocate(links: 1))
-    heap.set_link(first, 0, second)
-    heap.set_link(second, 0, first)
-    heap.set_link(heap.get(table), number % 50, first)
+    heap.set_link(heap.get(table), number % 50, pair(edit heap))
     heap.collect_if_due()
   }
 
@@ -88,10 +86,7 @@ test "cycles that come and go never fill a small heap" {
 
 test "a heap that was full when its last trace finished starts the next at a refusal" {
   var heap = Heap(Options { capacity_bytes: 48, nursery_bytes: 0, trace_growth_percent: 1 })
-  (first, second) = (heap.allocate(links: 1), heap.allocate(links: 1))
-  heap.set_link(first, 0, second)
-  heap.set_link(second, 0, first)
-  root = heap.hold(first)
+  root = heap.hold(pair(edit heap))
   heap.collect_cycles()
   heap.release(root)
   heap.drain()

@@ -12,31 +12,3 @@ pub fn named(edit heap: Heap, name: Str) -> Ref {
 }
 
 pub fn name_of(heap: Heap, object: Ref) -> Text { heap.bytes(object).utf8_lossy() }
-
-// Makes an object with one link, whose data is a number.
-pub fn node(edit heap: Heap, number: Int) -> Ref {
-  object = heap.allocate(links: 1, bytes: 8)
-  heap.bytes(object).store_le64(0, u64(number))
-  object
-}
-
-pub fn number_in(heap: Heap, object: Ref) -> Int { Int(heap.bytes(object).load_le64(0)) }
-
-// Makes objects of one link that each lead to the next, and returns the first.
-pub fn chain(edit heap: Heap, length: Int) -> Ref {
-  var first = heap.allocate(links: 1)
-  for _ in 1..length {
-    rest = first
-    first = heap.allocate(links: 1)
-    heap.set_link(first, 0, rest)
-  }
-
-  first
-}
-
-// Makes an object whose links each lead to an empty object.
-pub fn fan(edit heap: Heap, links: Int) -> Ref {
-  hub = heap.allocate(links)
-  for index in 0..links { heap.set_link(hub, index, heap.allocate()) }
-  hub
-}

@@ -2,8 +2,7 @@
 
 import ulterior { Heap, Options, OutOfMemory }
 import /test/support/charges { wide_charge_of }
-import /test/support/objects { hold_list }
-import ./helpers { node, number_in }
+import /test/support/objects { hold_list, node, number_in }
 
 // Returns the wanted bytes, or none if the object is given.
 fn refusal_of(edit heap: Heap, links: Int, bytes: Int) -> Int? {

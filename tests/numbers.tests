@@ -1,5 +1,5 @@
 import ulterior { Heap, Options }
-import ./helpers { node, number_in }
+import /test/support/objects { node, number_in }
 
 test "two roots of one object have their own numbers, and using those changes nothing" {
   var heap = Heap()

@@ -1,6 +1,5 @@
 import ulterior { Heap, Options, OutOfMemory, Ref, Report, Root }
-import /test/support/objects
-import ./helpers { fan, node }
+import /test/support/objects { append, fan, hold_list, hold_ring, node, number_in, ring_of }
 
 // A heap, with the totals of its Reports.
 type Watched { heap: Heap, freed: Int = 0, most_trace_steps: Int = 0 }
@@ -21,30 +20,12 @@ fn Watched.finish_trace(edit self) {
   @note(@heap.drain())
 }
 
-// Makes nodes that are numbered from 0, and returns the first.
-fn nodes(edit heap: Heap, length: Int, is_ring: Bool) -> Ref {
-  first = node(edit heap, 0)
-  var last = first
-  for number in 1..length {
-    next = node(edit heap, number)
-    heap.set_link(last, 0, next)
-    last = next
-  }
-
-  if is_ring { heap.set_link(last, 0, first) }
-  first
-}
-
-fn hold_ring(edit heap: Heap, length: Int) -> Root { heap.hold(nodes(edit heap, length, true)) }
-
-fn hold_list(edit heap: Heap, length: Int) -> Root { heap.hold(nodes(edit heap, length, false)) }
-
 // Checks each node's number and each count but the first, and returns what the last one links to.
 fn after_nodes(heap: Heap, first: Ref, length: Int) -> Ref? {
   var next: Ref? = first
   for number in 0..length {
     object = next else panic("no node is missing")
-    expect heap.bytes(object).load_le64(0) == u64(number)
+    expect number_in(heap, object) == number
     expect number == 0 or heap.count(object) == 1
     next = heap.link(object, 0)
   }
@@ -55,8 +36,8 @@ fn after_nodes(heap: Heap, first: Ref, length: Int) -> Ref? {
 // One ring is held and the other is garbage, 20 collections into a trace.
 fn partway_through_two_rings() -> (Watched, Root) {
   var watched = Watched(10)
-  kept = hold_ring(edit watched.heap, 1000)
-  dropped = hold_ring(edit watched.heap, 500)
+  kept = hold_ring(edit watched.heap, 1000, bytes: 8)
+  dropped = hold_ring(edit watched.heap, 500, bytes: 8)
   watched.heap.drain()
   watched.heap.release(dropped)
   watched.heap.drain()
@@ -119,7 +100,7 @@ test "asking expires no Ref and makes no collection due, and the full trace answ
   object = node(edit heap, 7)
   heap.ask_for_trace()
   expect heap.is_tracing() and not heap.is_due() and heap.collections == 0
-  expect heap.bytes(object).load_le64(0) == 7
+  expect number_in(heap, object) == 7
 
   heap.collect_cycles()
   expect not heap.is_tracing() and heap.traces == 1 and heap.collect() == Report {}
@@ -132,7 +113,7 @@ test "a ring survives though its only holder changes before each collection" {
   var heap = Heap(Options { trace_steps: 1 })
   var (from, to) = (heap.hold(node(edit heap, 0)), heap.hold(node(edit heap, 1)))
   if each(false, true) { swap(edit from, edit to) }
-  first = nodes(edit heap, 100, true)
+  first = ring_of(edit heap, 100, bytes: 8)
   if holder == :new_root {
     from = heap.hold(first)
   } else {
@@ -170,9 +151,9 @@ test "a ring survives though its only holder changes before each collection" {
 test "counting frees a list from under a trace, and a new one can take its place" {
   var watched = Watched(10)
   roots = if each(false, true) {
-    [hold_ring(edit watched.heap, 1000), hold_list(edit watched.heap, 1000)]
+    [hold_ring(edit watched.heap, 1000, bytes: 8), hold_list(edit watched.heap, 1000, bytes: 8)]
   } else {
-    [hold_list(edit watched.heap, 1000), hold_ring(edit watched.heap, 1000)]
+    [hold_list(edit watched.heap, 1000, bytes: 8), hold_ring(edit watched.heap, 1000, bytes: 8)]
   }
 
   watched.heap.drain()
@@ -181,7 +162,7 @@ test "counting frees a list from under a trace, and a new one can take its place
   for root in roots { watched.heap.release(root) }
   expect watched.heap.drain().trace_steps <= 10 and watched.heap.old_objects <= 1000
 
-  list = hold_list(edit watched.heap, 1000)
+  list = hold_list(edit watched.heap, 1000, bytes: 8)
   watched.finish_trace()
   watched.heap.ask_for_trace()
   watched.finish_trace()
@@ -191,7 +172,7 @@ test "counting frees a list from under a trace, and a new one can take its place
 
 test "a wide object can die and be replaced at any step of its scan or its sweep" {
   var watched = Watched(1)
-  kept = hold_ring(edit watched.heap, 3)
+  kept = hold_ring(edit watched.heap, 3, bytes: 8)
   wide = watched.heap.hold(fan(edit watched.heap, 20))
   if each(false, true) {
     // Then it's garbage in a cycle, and the sweep kills it partway through its links.
@@ -225,10 +206,8 @@ test "a wide object can die and be replaced at any step of its scan or its sweep
 
 test "garbage that's waiting to be freed doesn't save a cycle from the trace" {
   var heap = Heap(Options { free_steps: 1, trace_steps: each(1, 1000) })
-  list = hold_list(edit heap, 300)
-  var last = heap.get(list)
-  while heap.link(last, 0) is some(next) { last = next }
-  heap.set_link(last, 0, nodes(edit heap, 10, true))
+  list = hold_list(edit heap, 300, bytes: 8)
+  append(edit heap, heap.get(list), ring_of(edit heap, 10, bytes: 8))
   heap.drain()
   heap.release(list)
   heap.collect()
@@ -246,10 +225,10 @@ test "a trace of one step at a time finishes, whatever floods in between its ste
   var heap = Heap(Options { trace_steps: 1 })
   table = heap.hold(heap.allocate(links: 50))
   for index in 0..50 {
-    heap.set_link(heap.get(table), index, nodes(edit heap, 2, true))
+    heap.set_link(heap.get(table), index, ring_of(edit heap, 2, bytes: 8))
   }
 
-  dropped = hold_ring(edit heap, 50)
+  dropped = hold_ring(edit heap, 50, bytes: 8)
   heap.drain()
   heap.release(dropped)
 
@@ -274,8 +253,8 @@ test "a trace of one step at a time finishes, whatever floods in between its ste
 test "with no garbage in a cycle, counting reports the same with a trace as without" {
   var (traced, untraced) =
     (Heap(Options { free_steps: 7, trace_steps: 5 }), Heap(Options { free_steps: 7 }))
-  lists = [hold_list(edit traced, 200), hold_list(edit untraced, 200)]
-  _ = (hold_ring(edit traced, 200), hold_ring(edit untraced, 200))
+  lists = [hold_list(edit traced, 200, bytes: 8), hold_list(edit untraced, 200, bytes: 8)]
+  _ = (hold_ring(edit traced, 200, bytes: 8), hold_ring(edit untraced, 200, bytes: 8))
   traced.ask_for_trace()
   for round in 0..80 {
     if round == 2 {
@@ -291,7 +270,7 @@ test "with no garbage in a cycle, counting reports the same with a trace as with
 
 test "a trace of a full heap has room on its stack, though every link is written meanwhile" {
   var heap = Heap(Options { capacity_bytes: 24_000, trace_steps: 1 })
-  root = objects.hold_list(edit heap, 1000)
+  root = hold_list(edit heap, 1000)
   heap.drain()
   heap.ask_for_trace()
   heap.collect()

@@ -2,20 +2,12 @@
 
 import random
 import ulterior { Heap, Options, OutOfMemory, Percent, Ref, Root }
-import /test/support/objects { allocate_if_room }
-import ./helpers { node, number_in }
-
-fn cycle(edit heap: Heap, bytes: Int) -> Ref {
-  (first, second) = (heap.allocate(links: 1, bytes), heap.allocate(links: 1, bytes))
-  heap.set_link(first, 0, second)
-  heap.set_link(second, 0, first)
-  first
-}
+import /test/support/objects { allocate_if_room, node, number_in, pair }
 
 // It was already full when its last trace finished, so it has no room to grow.
 fn full_of_garbage(trace_growth_percent: Percent?) -> Heap {
   var heap = Heap(Options { capacity_bytes: 32_000, trace_steps: 1, trace_growth_percent })
-  root = heap.hold(cycle(edit heap, 15_980))
+  root = heap.hold(pair(edit heap, bytes: 15_980))
   heap.collect_cycles()
   heap.release(root)
   heap.drain()
@@ -99,7 +91,7 @@ test "a service that only collects when it's due gets its room back, time after 
     var refusals = 0, first: Ref? = none
     while first is none {
       heap.collect_if_due()
-      first = cycle(edit heap, 15_980) catch OutOfMemory(_) { none }
+      first = pair(edit heap, bytes: 15_980) catch OutOfMemory(_) { none }
       refusals += Int(first is none)
       expect refusals < 300
     }
@@ -149,7 +141,7 @@ test "room that each trace's newer garbage takes only comes back once the servic
   latest = heap.hold(heap.allocate())
   var served = List<Int>()
   for request in 0..2000 {
-    if request < 1000 { heap.set(latest, cycle(edit heap, 0)) }
+    if request < 1000 { heap.set(latest, pair(edit heap)) }
     if allocate_if_room(edit heap, bytes: 31_300) is not none { served.push(request) }
     heap.collect_if_due()
   }
