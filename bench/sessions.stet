@@ -2,8 +2,8 @@
 // the records in the order of their table, and then scattered, so that marking misses the cache.
 
 import ulterior { Heap, Options }
-import /test/support/longest { time_pause }
 import /test/support/sessions { load, open, open_sessions }
+import /test/support/timing { time_pause }
 
 const records = 10_000_000
 const session_count = 30_000_000

@@ -1,26 +1,15 @@
-// Allocating in a heap that has only holes left, by the clock. Two heaps take turns and their
-// medians are compared, so a slow or busy machine affects both.
+// Allocating in a heap that has only holes left, by the clock.
 
 import random { Rng }
 import ulterior { Heap, Options, Root }
 import ./support/objects { hold_if_room }
+import ./support/timing { Limit, time_of }
 
 const turns = 101
 const calls_per_turn = 100
 
 // They're about equal. Looking through the holes takes dozens of times as long.
-const most_ratio = 4
-const tick = 1us
-
-data Slower { what: Text, usual: Duration, found: Duration }
-
-fn median(times: [Duration]) -> Duration { times.sorted()[times.size / 2] }
-
-fn compare(what: Str, usual_times: [Duration], times: [Duration]) {
-  (usual, found) = (median(usual_times), median(times))
-  Console.print("{what}: {found}, against {usual}")
-  if found > (usual + tick) * most_ratio { fail Slower { what, usual, found } }
-}
+const limit = Limit { most_ratio: 4, tick: 1us }
 
 // A cache that evicts records at random whenever the heap refuses a new one.
 type Cache { heap: Heap, records: List<Root> = [], rng: Rng = random.new(1) }
@@ -39,27 +28,25 @@ fn Cache.insert(edit self, bytes: Int) -> Bool {
 }
 
 fn Cache.time_inserts(edit self, bytes: Int) -> Duration {
-  start = Clock.monotonic()
-  for _ in 0..calls_per_turn {
-    while not @insert(bytes) {
-      @heap.release(@records.swap_remove(@rng.below(@records.size)))
-      @heap.drain()
+  time_of(() => {
+    for _ in 0..calls_per_turn {
+      while not @insert(bytes) {
+        @heap.release(@records.swap_remove(@rng.below(@records.size)))
+        @heap.drain()
+      }
     }
-  }
-
-  Clock.monotonic() - start
+  })
 }
 
 // Either way, the new records don't fit in the holes that single evictions leave.
 fn grow_records() {
   var by_much = Cache.full_of(1030), by_little = Cache.full_of(1030)
-  var usual_times = List<Duration>(), times = List<Duration>()
-  for _ in 0..turns {
-    usual_times.push(by_much.time_inserts(1100))
-    times.push(by_little.time_inserts(1060))
-  }
-
-  compare("records that grow a little", usual_times, times)
+  limit.check_turns(
+    "records that grow a little",
+    turns,
+    () => by_much.time_inserts(1100),
+    () => by_little.time_inserts(1060),
+  )
 }
 
 // Returns a heap with this many holes, and no room for an object that's a word larger than one.
@@ -79,24 +66,22 @@ fn heap_with_holes(count: Int, bytes: Int) -> Heap {
 }
 
 fn time_refusals(edit heap: Heap, bytes: Int) -> Duration {
-  start = Clock.monotonic()
-  for _ in 0..calls_per_turn {
-    if hold_if_room(edit heap, bytes) is not none { panic("the heap has no room for it") }
-  }
-
-  Clock.monotonic() - start
+  time_of(() => {
+    for _ in 0..calls_per_turn {
+      if hold_if_room(edit heap, bytes) is not none { panic("the heap has no room for it") }
+    }
+  })
 }
 
 // A refusal is the longest search, since it has to rule out every hole.
 fn refuse_among_holes(bytes: Int) {
   var few = heap_with_holes(4, bytes), many = heap_with_holes(min(5000, (64 << 20) / bytes), bytes)
-  var usual_times = List<Duration>(), times = List<Duration>()
-  for _ in 0..turns {
-    usual_times.push(time_refusals(edit few, bytes + 8))
-    times.push(time_refusals(edit many, bytes + 8))
-  }
-
-  compare("many holes of {bytes} bytes", usual_times, times)
+  limit.check_turns(
+    "many holes of {bytes} bytes",
+    turns,
+    () => time_refusals(edit few, bytes + 8),
+    () => time_refusals(edit many, bytes + 8),
+  )
 }
 
 fn main() {

@@ -1,11 +1,10 @@
 // Rule 3, by the clock: the same activity has to give the same pauses in a small heap and in a
 // large one. A Report can't show that, since it leaves out any work that the collector forgets to
 // count.
-//
-// The two heaps take turns and their medians are compared, so a slow or busy machine affects both.
 
 import ulterior { Heap, Options, Root }
 import ./support/objects { fan, list_of }
+import ./support/timing { Limit, time_pause }
 
 // Even the small heap has garbage left for every pause, if it was dropped.
 const few = 60_000
@@ -13,19 +12,16 @@ const many = 4_000_000
 const pauses = 1001
 
 // They're about equal, and about one tick of the clock. A walk of just the tags takes dozens.
-const most_ratio = 4
-const tick = 1us
+const limit = Limit { most_ratio: 4, tick: 1us }
 
 // What a heap has few or many of.
 type Bulk = objects | roots | holes | dropped_chain | dropped_table
-
-data LongerPauses { bulk: Bulk, small: Duration, large: Duration }
 
 // A survivor with this much data belongs in the same bin as the holes, and is too large for them.
 const hole_bytes = 252
 const survivor_bytes = 254
 
-type Subject { heap: Heap, kept: Root, times: List<Duration> = [] }
+type Subject { heap: Heap, kept: Root }
 
 fn Subject.new(bulk: Bulk, size: Int) -> Subject {
   var heap = Heap(Options { capacity_bytes: 1 << 30, free_steps: 50 })
@@ -48,32 +44,17 @@ fn Subject.new(bulk: Bulk, size: Int) -> Subject {
   Subject { heap, kept }
 }
 
-// Adds one survivor to a chain.
-fn Subject.pause(edit self) {
+// Adds one survivor to a chain, and times its collection.
+fn Subject.pause(edit self) -> Duration {
   survivor = @heap.allocate(links: 1, bytes: survivor_bytes)
   @heap.set_link(survivor, 0, @heap.link(@heap.get(@kept), 1))
   @heap.set_link(@heap.get(@kept), 1, survivor)
-
-  start = Clock.monotonic()
-  @heap.collect()
-  @times.push(Clock.monotonic() - start)
-}
-
-fn Subject.median(self) -> Duration { @times.sorted()[@times.size / 2] }
-
-fn compare(bulk: Bulk) {
-  var small = Subject(bulk, few), large = Subject(bulk, many)
-  for _ in 0..pauses {
-    small.pause()
-    large.pause()
-  }
-
-  Console.print("{bulk}: {small.median()} with few, {large.median()} with many")
-  if large.median() > (small.median() + tick) * most_ratio {
-    fail LongerPauses { bulk, small: small.median(), large: large.median() }
-  }
+  time_pause(edit @heap)
 }
 
 fn main() {
-  for bulk in Bulk.all { compare(bulk) }
+  for bulk in Bulk.all {
+    var small = Subject(bulk, few), large = Subject(bulk, many)
+    limit.check_turns(bulk.name, pauses, () => small.pause(), () => large.pause())
+  }
 }

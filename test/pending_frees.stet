@@ -4,13 +4,12 @@
 import random
 import ulterior { Heap, Options, OutOfMemory, Root }
 import ./support/objects { hold_if_room }
+import ./support/timing { Limit, time_of }
 
 const most_runs = 5
 
 // A look after every step can double the time. Searching the holes takes dozens of times as long.
-const most_ratio = 4
-
-data Slower { what: Text, allocation: Duration, drain: Duration }
+const limit = Limit { most_ratio: 4 }
 
 fn push_record(edit heap: Heap, list: Root) {
   record = heap.allocate(links: 1, bytes: 40)
@@ -24,23 +23,20 @@ fn compare<E>(what: Str, bytes: Int, is_given: Bool, prepare: fn() -> Heap fails
   for _ in 0..most_runs {
     allocation = min(allocation, time_allocation(prepare(), bytes, is_given))
     drain = min(drain, time_drain(prepare()))
-    if allocation <= drain * most_ratio { break }
+    if limit.allows(drain, allocation) { break }
   }
 
-  Console.print("{what}: {allocation}, against {drain} for a drain")
-  if allocation > drain * most_ratio { fail Slower { what, allocation, drain } }
+  limit.check(what, drain, allocation)
 }
 
 fn time_allocation(take heap: Heap, bytes: Int, is_given: Bool) -> Duration {
-  start = Clock.monotonic()
-  if (hold_if_room(edit heap, bytes) is not none) != is_given { panic("it's given if it fits") }
-  Clock.monotonic() - start
+  time_of(() => {
+    if (hold_if_room(edit heap, bytes) is not none) != is_given { panic("it's given if it fits") }
+  })
 }
 
 fn time_drain(take heap: Heap) -> Duration {
-  start = Clock.monotonic()
-  heap.drain()
-  Clock.monotonic() - start
+  time_of(() => { heap.drain() })
 }
 
 // Its holes are a little too small for 1,010,000 bytes, until the records beside one are freed.

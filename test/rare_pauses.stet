@@ -2,7 +2,8 @@
 
 import ulterior { Heap, Root }
 import ./support/items { compare_drawn_items }
-import ./support/longest { compare, grown_heap, page_wait, time_pause }
+import ./support/longest { compare, grown_heap, page_wait }
+import ./support/timing { time_pause }
 
 // What a heap has few or many of, while only one link changes between its pauses.
 type Bulk = table | roots | holes | dropped

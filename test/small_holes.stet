@@ -1,20 +1,16 @@
 // A heap that was once full and is now half empty, with no hole over 2 KiB. Its brief objects have
 // to be about as cheap as those of a heap with as much live data that never filled.
-//
-// The two heaps take turns and their medians are compared, so a slow or busy machine affects both.
 
 import random { Rng }
 import ulterior { Heap, Options, OutOfMemory, Root }
 import ./support/charges { charge_of }
 import ./support/objects { hold_if_room, node, number_in }
+import ./support/timing { Limit, time_of }
 
 const turns = 200
 
 const most_collections_ratio = 2
-const most_time_ratio = 3
-
-data Cost { collections: Int, median_turn: Duration }
-data Costlier { what: Text, usual: Cost, found: Cost }
+const time_limit = Limit { most_ratio: 3 }
 
 // A table of records, each of which starts with its index.
 type Cache { heap: Heap, table: Root, records: Int = 0 }
@@ -64,37 +60,22 @@ fn Cache.never_filled(capacity_bytes: Size, record_bytes: Int, records: Int) -> 
 data Load { lengths: List<Int>, requests: Int = 1000 }
 
 fn Cache.time_turn(edit self, load: Load) -> Duration {
-  start = Clock.monotonic()
-  for _ in 0..load.requests {
-    for bytes in load.lengths { _ = @heap.allocate(2, bytes) }
-    @heap.collect_if_due()
-  }
-
-  Clock.monotonic() - start
+  time_of(() => {
+    for _ in 0..load.requests {
+      for bytes in load.lengths { _ = @heap.allocate(2, bytes) }
+      @heap.collect_if_due()
+    }
+  })
 }
 
-fn Cache.cost(self, collections_before: Int, times: [Duration]) -> Cost {
-  Cost {
-    collections: @heap.collections - collections_before,
-    median_turn: times.sorted()[times.size / 2],
-  }
-}
-
-fn compare(what: Str, edit roomy: Cache, edit scattered: Cache, load: Load) -> ignorable Cost {
+// Returns how many collections the scattered heap took.
+fn compare(what: Str, edit roomy: Cache, edit scattered: Cache, load: Load) -> ignorable Int {
   (usual_before, before) = (roomy.heap.collections, scattered.heap.collections)
-  var usual_times = List<Duration>(), times = List<Duration>()
-  for _ in 0..turns {
-    usual_times.push(roomy.time_turn(load))
-    times.push(scattered.time_turn(load))
-  }
+  time_limit.check_turns(what, turns, () => roomy.time_turn(load), () => scattered.time_turn(load))
 
-  (usual, found) = (roomy.cost(usual_before, usual_times), scattered.cost(before, times))
-  Console.print("{what}: {found}, against {usual}")
-  if found.collections > usual.collections * most_collections_ratio
-      or found.median_turn > usual.median_turn * most_time_ratio {
-    fail Costlier { what, usual, found }
-  }
-
+  (usual, found) = (roomy.heap.collections - usual_before, scattered.heap.collections - before)
+  Console.print("  {found} collections, against {usual}")
+  if found > usual * most_collections_ratio { panic("they take about as many collections") }
   found
 }
 
@@ -144,9 +125,9 @@ fn Cache.fill_with_survivors(edit self) {
 fn serve_in_default_heap() {
   var scattered = Cache.half_empty(256 << 20, 1000)
   var roomy = Cache.never_filled(256 << 20, 1000, scattered.records)
-  cost =
+  collections =
     compare("objects of 8 bytes", edit roomy, edit scattered, Load { lengths: List.filled(40, 8) })
-  if cost.collections > 650 { panic("they take at most 650 collections") }
+  if collections > 650 { panic("they take at most 650 collections") }
 
   mixed = Load { lengths: List.filled_by(40, at => 5 * (at + 1)) }
   compare("5 to 200 bytes", edit roomy, edit scattered, mixed)

@@ -2,7 +2,8 @@
 
 import random
 import ulterior { Heap, Root }
-import ./longest { compare, grown_heap, huge_page_wait, time_pause }
+import ./longest { compare, grown_heap, huge_page_wait }
+import ./timing { time_pause }
 
 // An object with this much data, which this many roots hold, and this many links of a held object.
 pub data Item { bytes: Int = 8, roots: Int = 0, links: Int = 0 }

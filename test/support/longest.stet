@@ -4,6 +4,7 @@
 // So a run is repeated, and each of its pauses is judged by the least time that it ever took.
 
 import ulterior { Heap, Options }
+import ./timing { time_pause }
 
 // A passing test stops early, usually after two or three.
 const most_runs = 10
@@ -40,12 +41,6 @@ pub fn compare<E>(
   (large, at) = longest_pause(limit, () => run(many))
   Console.print("{what}: {small} with {few}, {large} with {many}, of {limit} allowed")
   if large > limit { fail LongerPause { what, at, small, large } }
-}
-
-pub fn time_pause(edit heap: Heap) -> Duration {
-  start = Clock.monotonic()
-  heap.collect()
-  Clock.monotonic() - start
 }
 
 // This heap already has its huge pages, since waiting for one is an exception to the rule.

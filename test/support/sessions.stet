@@ -2,7 +2,7 @@
 
 import ulterior { Heap, Root }
 import ./charges { charge_of, link_bytes }
-import ./longest { time_pause }
+import ./timing { time_pause }
 
 pub const open_sessions = 5000
 
