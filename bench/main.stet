@@ -2,25 +2,14 @@
 
 import random
 import ulterior { Heap, Options, Ref, Root }
+import /test/support/timing { Percentiles, time_full_trace, time_pause, time_pause_if_due }
 
 const requests = 5_000_000
 const scratch_per_request = 40
 const requests_per_update = 10
 
-// The times of the collections in one phase.
-type Pauses { times: List<Duration> = [] }
-
-fn Pauses.summary(self) -> Text {
-  times = @times.sorted().map(time => time.micros())
-  median = times[times.size / 2]
-  high = times[times.size * 99 / 100]
-  "{times.size} pauses: median {median} us, 99% {high} us, longest {times[times.size - 1]} us"
-}
-
-fn Pauses.collect(edit self, edit heap: Heap) {
-  start = Clock.monotonic()
-  heap.collect()
-  @times.push(Clock.monotonic() - start)
+fn summary_of(pauses: [Duration]) -> Text {
+  "{pauses.size} pauses: {Percentiles(pauses, :up).summary()}"
 }
 
 // A record is two objects: an entry and its value.
@@ -32,19 +21,19 @@ fn new_record(edit heap: Heap, key: Int) -> Ref {
 }
 
 fn load(edit heap: Heap, table: Root, records: Int) {
-  var pauses = Pauses {}
+  var pauses = List<Duration>()
   start = Clock.monotonic()
   for key in 0..records {
     heap.set_link(heap.get(table), key, new_record(edit heap, key))
-    if heap.is_due() { pauses.collect(edit heap) }
+    time_pause_if_due(edit heap, edit pauses)
   }
 
-  Console.print("  load   {nanos_each(start, records * 2)} ns an object, {pauses.summary()}")
+  Console.print("  load   {nanos_each(start, records * 2)} ns an object, {summary_of(pauses)}")
 }
 
 // Each request links a chain of scratch objects to an old record, and some replace that record.
 fn serve(edit heap: Heap, table: Root, records: Int) {
-  var pauses = Pauses {}, rng = random.new(1)
+  var pauses = List<Duration>(), rng = random.new(1)
   start = Clock.monotonic()
   for request in 0..requests {
     key = rng.below(records)
@@ -60,26 +49,25 @@ fn serve(edit heap: Heap, table: Root, records: Int) {
       heap.set_link(heap.get(table), key, new_record(edit heap, request))
     }
 
-    if heap.is_due() { pauses.collect(edit heap) }
+    time_pause_if_due(edit heap, edit pauses)
   }
 
   each_object = nanos_each(start, requests * scratch_per_request)
-  Console.print("  serve  {each_object} ns an object, {pauses.summary()}")
+  Console.print("  serve  {each_object} ns an object, {summary_of(pauses)}")
 }
 
 fn trace_all(edit heap: Heap) {
-  start = Clock.monotonic()
-  heap.collect_cycles()
-  Console.print("  trace  {Clock.monotonic() - start} for {heap.old_bytes >> 20} MiB")
+  time = time_full_trace(edit heap)
+  Console.print("  trace  {time} for {heap.old_bytes >> 20} MiB")
 }
 
 fn drop_all(edit heap: Heap, table: Root) {
-  var pauses = Pauses {}
+  var pauses = List<Duration>()
   objects = heap.old_objects
   start = Clock.monotonic()
   heap.release(table)
-  while heap.old_objects > 0 { pauses.collect(edit heap) }
-  Console.print("  drop   {nanos_each(start, objects)} ns an object, {pauses.summary()}")
+  while heap.old_objects > 0 { pauses.push(time_pause(edit heap)) }
+  Console.print("  drop   {nanos_each(start, objects)} ns an object, {summary_of(pauses)}")
 }
 
 fn nanos_each(start: MonotonicTime, count: Int) -> Text {

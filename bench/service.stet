@@ -6,6 +6,7 @@
 
 import random { Rng }
 import ulterior { Heap, Options, Ref, Root }
+import /test/support/timing { Percentiles, time_full_trace, time_pause_if_due }
 
 const records = 3_800_000
 const trees = 8
@@ -38,12 +39,7 @@ fn Service.new() -> Service {
   Service { heap, table, forest, sessions: List.filled(most_sessions, none) }
 }
 
-fn Service.collect_if_due(edit self) {
-  if not @heap.is_due() { return }
-  start = Clock.monotonic()
-  @heap.collect()
-  @pauses.push(Clock.monotonic() - start)
-}
+fn Service.collect_if_due(edit self) { time_pause_if_due(edit @heap, edit @pauses) }
 
 // Makes an object that's meant to last. One in a thousand has several KiB of data.
 fn Service.new_lasting(edit self, links: Int) -> Ref {
@@ -190,11 +186,7 @@ fn Service.serve(edit self) -> List<Duration> {
     @handle_request()
     @collect_if_due()
     if request % requests_per_rebuild == 0 { @plant_tree(@rng.below(trees)) }
-    if request % requests_per_trace == 0 {
-      start = Clock.monotonic()
-      @heap.collect_cycles()
-      traces.push(Clock.monotonic() - start)
-    }
+    if request % requests_per_trace == 0 { traces.push(time_full_trace(edit @heap)) }
   }
 
   traces
@@ -202,13 +194,14 @@ fn Service.serve(edit self) -> List<Duration> {
 
 fn Service.log_phase(edit self, start: MonotonicTime) {
   elapsed = (Clock.monotonic() - start).ms()
-  times = @pauses.take().sorted().map(time => time.micros())
-  Log.line("  {elapsed} ms, with {times.sum() / 1000} ms in {times.size} pauses")
-  Log.line("  median {per_mille(times, 500)} us, 99% {per_mille(times, 990)} us")
-  Log.line("  99.9% {per_mille(times, 999)} us, longest {per_mille(times, 1000)} us")
-}
+  pauses = @pauses.take()
+  paused_micros = pauses.sum(time => time.micros())
+  Log.line("  {elapsed} ms, with {paused_micros / 1000} ms in {pauses.size} pauses")
 
-fn per_mille(sorted: [Int], rank: Int) -> Int { sorted[(sorted.size - 1) * rank / 1000] }
+  times = Percentiles(pauses)
+  Log.line("  median {times.micros(500)} us, 99% {times.micros(990)} us")
+  Log.line("  99.9% {times.micros(999)} us, longest {times.micros(1000)} us")
+}
 
 fn main() {
   start = Clock.monotonic()

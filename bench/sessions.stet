@@ -3,18 +3,13 @@
 
 import ulterior { Heap, Options }
 import /test/support/sessions { load, open, open_sessions }
-import /test/support/timing { time_pause }
+import /test/support/timing { Percentiles, time_full_trace, time_pause }
 
 const records = 10_000_000
 const session_count = 30_000_000
 
 fn print_pauses(what: Str, pauses: [Duration]) {
-  times = pauses.sorted().map(time => time.micros())
-  [median, high, longest] =
-    [500, 990, 1000].map(rank => times[(times.size - 1) * rank / 1000]) else never
-  Console.print(
-    "  {what}: {times.size} pauses, median {median} us, 99% {high} us, longest {longest} us"
-  )
+  Console.print("  {what}: {pauses.size} pauses, {Percentiles(pauses).summary()}")
 }
 
 fn idle_trace(edit heap: Heap) -> List<Duration> {
@@ -50,9 +45,7 @@ fn run(stride: Int) {
   while heap.is_tracing() { heap.collect() }
   print_pauses("idle, in a trace", idle_trace(edit heap))
 
-  before_full_trace = Clock.monotonic()
-  heap.collect_cycles()
-  Console.print("  full trace {(Clock.monotonic() - before_full_trace).ms()} ms")
+  Console.print("  full trace {time_full_trace(edit heap).ms()} ms")
   Console.print("  old bytes: {heap.old_bytes >> 20} MiB live, {peak >> 20} MiB at most")
 }
 

@@ -2,7 +2,7 @@
 
 import ulterior { Heap, Root }
 import ./charges { charge_of, link_bytes }
-import ./timing { time_pause }
+import ./timing { time_pause_if_due }
 
 pub const open_sessions = 5000
 
@@ -11,17 +11,13 @@ pub const record_charge = charge_of(links: 1, bytes: 40)
 // That and its link in the table.
 pub const bytes_per_record = record_charge + link_bytes
 
-fn collect_if_due(edit heap: Heap, edit pauses: List<Duration>) {
-  if heap.is_due() { pauses.push(time_pause(edit heap)) }
-}
-
 // Holds a table of records. Record n is in link n * stride of it, so a large prime scatters them.
 pub fn load(edit heap: Heap, records: Int, stride: Int = 1) -> List<Duration> {
   var pauses = List<Duration>()
   table = heap.hold(heap.allocate(links: records))
   for number in 0..records {
     heap.set_link(heap.get(table), number * stride % records, heap.allocate(links: 1, bytes: 40))
-    collect_if_due(edit heap, edit pauses)
+    time_pause_if_due(edit heap, edit pauses)
   }
 
   pauses
@@ -41,7 +37,7 @@ pub fn serve(edit heap: Heap, sessions: Int, state_bytes: Int) -> List<Duration>
   table = heap.hold(heap.allocate(links: open_sessions))
   for number in 0..sessions {
     open(edit heap, table, number, state_bytes)
-    collect_if_due(edit heap, edit pauses)
+    time_pause_if_due(edit heap, edit pauses)
   }
 
   pauses
