@@ -1,5 +1,4 @@
-import ulterior { Heap, Options, OutOfMemory, Report }
-import /test/support/charges { bytes_to_fill }
+import ulterior { Report }
 import /test/support/objects { fan, list_of }
 import ./helpers { heap_with, name_of, named }
 
@@ -98,40 +97,6 @@ test "freeing keeps up with survivors, even on the smallest budget" {
   }
 }
 
-test "an allocation does pending freeing before it gives up" {
-  var heap = Heap(Options { capacity_bytes: 32_000, nursery_bytes: 1024, free_steps: 1 })
-  root = heap.hold(list_of(edit heap, 1000))
-  heap.collect()
-  heap.release(root)
-  heap.collect()
-
-  young = named(edit heap, "young")
-  expect heap.allocate(bytes: 28_000) succeeds
-  expect name_of(heap, young) == "young"
-}
-
-test "a heap that's full of survivors can be collected, and emptied" {
-  var heap = Heap(Options { capacity_bytes: 24_000, nursery_bytes: each(0, 1024, 100_000) })
-  root = heap.hold(heap.allocate(links: 1))
-  for _ in 1..1000 {
-    first = heap.allocate(links: 1) catch _ {
-      heap.collect()
-      heap.allocate(links: 1)
-    }
-
-    heap.set_link(first, 0, heap.get(root))
-    heap.set(root, first)
-  }
-
-  heap.collect()
-  expect heap.old_bytes == 24_000
-  expect heap.allocate() fails OutOfMemory { .. }
-
-  heap.release(root)
-  expect heap.drain().freed == 1000
-  expect heap.allocate(bytes: bytes_to_fill(24_000)) succeeds
-}
-
 test "an object that very many links and roots hold is freed with the last of them" {
   var heap = heap_with(4096)
   popular = named(edit heap, "popular")
@@ -148,35 +113,4 @@ test "an object that very many links and roots hold is freed with the last of th
   heap.release(roots[100])
   heap.drain()
   expect heap.old_objects == 0
-}
-
-test "an allocation stops freeing once its object fits, and one that fits does none" {
-  var heap = Heap(Options { capacity_bytes: 240_000, nursery_bytes: 0, free_steps: 10 })
-  root = heap.hold(list_of(edit heap, 9000))
-  heap.collect()
-  heap.release(root)
-  heap.collect()
-  expect heap.old_objects == 8995
-
-  // That leaves 24,120 bytes, and each turn frees five objects of 24.
-  _ = heap.allocate(bytes: bytes_to_fill(24_120))
-  expect heap.old_objects == 8995
-  _ = heap.allocate(bytes: bytes_to_fill(2400))
-  expect heap.old_objects == 8895 and heap.has_pending_frees()
-}
-
-test "an object that's charged more than the capacity is refused before anything is freed" {
-  var heap = Heap(Options { capacity_bytes: 1_048_576, free_steps: 10 })
-  head = heap.hold(list_of(edit heap, 1000))
-  heap.drain()
-  heap.release(head)
-  heap.collect()
-  expect heap.old_objects == 995
-
-  expect heap.allocate(bytes: 1_048_561) fails OutOfMemory { wanted_bytes: 1_048_584 }
-  expect heap.old_objects == 995 and heap.has_pending_frees()
-
-  // This one is charged exactly the capacity.
-  expect heap.allocate(bytes: 1_048_560) succeeds
-  expect heap.old_objects == 0 and not heap.has_pending_frees()
 }

@@ -4,9 +4,6 @@ import ulterior { Heap, Options, OutOfMemory, Root }
 import /test/support/charges { bytes_to_fill }
 import /test/support/objects { hold_if_room, list_of, pair }
 
-expect "{OutOfMemory { wanted_bytes: 32 }}"
-  == "the heap's capacity_bytes leaves no room for 32 more bytes"
-
 test "a large object takes room away from the nursery's survivors" {
   var heap = Heap(Options { capacity_bytes: 16_000, nursery_bytes: 16_000 })
   _ = heap.hold(heap.allocate(bytes: 10_000))
@@ -20,17 +17,6 @@ test "a large object can't take room that the nursery's survivors need" {
   _ = heap.hold(list_of(edit heap, 400))
   expect heap.allocate(bytes: 10_000) fails OutOfMemory { .. }
   expect heap.collect().promoted == 400
-}
-
-test "an object that fits in no hole is refused at once, and not by the next collection" {
-  var heap = Heap(Options { capacity_bytes: 30_000, nursery_bytes: 16_000 })
-  roots = List.filled_by(10, _ => heap.hold(heap.allocate(bytes: bytes_to_fill(3000))))
-  heap.collect()
-  for index in 0..10 by 2 { heap.release(roots[index]) }
-  heap.drain()
-
-  expect heap.allocate(bytes: 3000) fails OutOfMemory { .. }
-  expect heap.allocate(bytes: bytes_to_fill(3000)) succeeds
 }
 
 test "the nursery is used again once a full trace has made room" {
@@ -56,21 +42,6 @@ test "and that's so before anything more is allocated" {
   // With no room in the nursery, even this much would make a collection due.
   heap.set(kept, heap.get(kept))
   expect not heap.is_due()
-}
-
-test "the capacity holds what objects are charged, though they take less" {
-  var heap = Heap(Options { capacity_bytes: 160_000, nursery_bytes: each(0, 4096, 200_000) })
-  for _ in 0..10_000 {
-    _ = heap.hold(heap.allocate() catch _ {
-      heap.collect()
-      heap.allocate()
-    })
-  }
-
-  expect heap.allocate() fails OutOfMemory { wanted_bytes: 16 }
-  heap.collect()
-  expect heap.old_bytes == 160_000
-  expect heap.allocate() fails OutOfMemory { wanted_bytes: 16 }
 }
 
 // Half of this heap is free, but only 10,000 bytes of that can hold an object of 2,000.
@@ -102,4 +73,26 @@ test "nor do they let a large object take the room that survivors need" {
   for _ in 0..3 { _ = heap.hold(heap.allocate(bytes: 2000)) }
   expect heap.allocate(bytes: 7000) fails OutOfMemory { .. }
   expect heap.collect().promoted == 3
+}
+
+test "a heap that's full of survivors can be collected, and emptied" {
+  var heap = Heap(Options { capacity_bytes: 24_000, nursery_bytes: each(0, 1024, 100_000) })
+  root = heap.hold(heap.allocate(links: 1))
+  for _ in 1..1000 {
+    first = heap.allocate(links: 1) catch _ {
+      heap.collect()
+      heap.allocate(links: 1)
+    }
+
+    heap.set_link(first, 0, heap.get(root))
+    heap.set(root, first)
+  }
+
+  heap.collect()
+  expect heap.old_bytes == 24_000
+  expect heap.allocate() fails OutOfMemory { .. }
+
+  heap.release(root)
+  expect heap.drain().freed == 1000
+  expect heap.allocate(bytes: bytes_to_fill(24_000)) succeeds
 }

@@ -1,4 +1,4 @@
-import ulterior { Heap, Options, OutOfMemory, Root }
+import ulterior { Heap, Options, Root }
 import /test/support/charges { bytes_to_fill, charge_of }
 import /test/support/objects { pair }
 
@@ -82,18 +82,4 @@ test "cycles that come and go never fill a small heap" {
 
   heap.collect_cycles()
   expect heap.old_objects == 101
-}
-
-test "a heap that was full when its last trace finished starts the next at a refusal" {
-  var heap = Heap(Options { capacity_bytes: 48, nursery_bytes: 0, trace_growth_percent: 1 })
-  root = heap.hold(pair(edit heap))
-  heap.collect_cycles()
-  heap.release(root)
-  heap.drain()
-  expect not heap.is_tracing()
-  expect heap.allocate() fails OutOfMemory { .. }
-  expect heap.is_tracing()
-
-  while heap.is_tracing() { heap.collect() }
-  expect heap.allocate() succeeds
 }

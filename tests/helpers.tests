@@ -1,3 +1,4 @@
+import random { Rng }
 import ulterior { Heap, Options, Ref }
 
 pub fn heap_with(nursery_bytes: Size, free_steps: Size = 1000) -> Heap {
@@ -12,3 +13,9 @@ pub fn named(edit heap: Heap, name: Str) -> Ref {
 }
 
 pub fn name_of(heap: Heap, object: Ref) -> Text { heap.bytes(object).utf8_lossy() }
+
+// Often next to nothing, since that's where an object has the most work for its size.
+pub fn any_length(edit rng: Rng, most: Int) -> Int {
+  limit = [0, 2, 12, most][rng.below(4)]
+  rng.between(0, limit)
+}

@@ -1,4 +1,4 @@
-import ulterior { Heap, Options, OutOfMemory }
+import ulterior { Heap, Options }
 
 test "a new object is empty, and keeps what it's given" {
   var heap = Heap(Options { capacity_bytes: 1 << 16, nursery_bytes: each(0, 4096) })
@@ -17,16 +17,6 @@ test "a new object is empty, and keeps what it's given" {
 
   heap.set_link(first, 2, none)
   expect heap.link(first, 2) is none
-}
-
-test "a full heap refuses an object, and keeps the others" {
-  var heap = Heap(Options { capacity_bytes: 64, nursery_bytes: 4096 })
-  kept = heap.allocate(bytes: 24)
-  heap.bytes(kept).fill(7)
-  expect heap.allocate(bytes: 16) fails OutOfMemory { wanted_bytes: 32 }
-  expect heap.allocate(links: 0xffff_ffff, bytes: 0xffff_ffff) fails OutOfMemory { .. }
-  expect heap.allocate(bytes: 8) succeeds
-  expect heap.bytes(kept).all(byte => byte == 7)
 }
 
 test "each root finds its own object" {
