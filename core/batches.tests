@@ -1,6 +1,6 @@
 import random
 
-test "it agrees with one Map" (seed: u32) {
+test "the table of batches agrees with one Map" (seed: u32) {
   var rng = random.new(seed), table = Batches.new(), plain = Map<Key, Int>()
 
   // These are on both sides of the edges of blocks and regions.

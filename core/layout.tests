@@ -17,6 +17,6 @@ fn reads_back(shape: Shape) {
 
 test "a shape reads back, and leaves the bytes around it alone" (shape: Shape) { reads_back(shape) }
 
-test "so does each shape that's only just short, or only just wide" {
+test "a shape that's only just short, or only just wide, reads back" {
   reads_back(Shape { links: each(0, 1, 255, 256), bytes: each(0, 1, 254, 255, 256) })
 }

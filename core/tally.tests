@@ -1,4 +1,4 @@
-test "its totals are those of a list of the chunks" (changes: List<(u16, Least)>) {
+test "a tally's totals are those of a list of the chunks" (changes: List<(u16, Least)>) {
   var tally = Tally.new(), sizes = List<Size>()
   for (number, least) in changes {
     if number % 3 == 0 and sizes.pop() is some(size) {

@@ -73,7 +73,7 @@ test "memory that's used again starts zeroed" {
   expect heap.link(object, 0) is none and heap.bytes(object).all(byte => byte == 0)
 }
 
-test "so does all of a large nursery" {
+test "all of a large nursery starts zeroed when it's used again" {
   var heap = heap_with(40_000)
   for size in [1000, 100, 2000] {
     for _ in 0..40_000 / charge_of(bytes: size) {

@@ -30,7 +30,7 @@ test "the nursery is used again once a full trace has made room" {
   expect not heap.is_due()
 }
 
-test "and that's so before anything more is allocated" {
+test "a full trace gives the nursery its room back before anything more is allocated" {
   var heap = Heap(Options { capacity_bytes: 8016, nursery_bytes: 4096 })
   first = pair(edit heap, bytes: bytes_to_fill(4000, links: 1))
   kept = heap.hold(heap.allocate())
@@ -68,7 +68,7 @@ test "small holes aren't counted as room for the nursery's survivors" {
   expect held > 2 and heap.collect().promoted == held
 }
 
-test "nor do they let a large object take the room that survivors need" {
+test "small holes don't let a large object take the room that survivors need" {
   var heap = heap_with_small_holes()
   for _ in 0..3 { _ = heap.hold(heap.allocate(bytes: 2000)) }
   expect heap.allocate(bytes: 7000) fails OutOfMemory { .. }

@@ -72,7 +72,7 @@ test "a released root doesn't reach the object that took its slot" {
   })
 }
 
-test "a root that was released by way of its number can't be used either" {
+test "a root that was released by way of its number can't be used" {
   call = each("get", "set", "release", "number_of")
   expect panics_with("has been released", () => {
     var heap = small_heap()
@@ -108,7 +108,7 @@ test "a Ref of another heap doesn't reach the object at the same place in this o
   })
 }
 
-test "nor does a Root of another heap" {
+test "a Root of another heap doesn't reach the object in the same slot of this one" {
   call = each("get", "set", "release", "number_of")
   has_same_slot = each(true, false)
   expect panics_with("the Root is from another heap", () => {

@@ -332,7 +332,7 @@ test "a heap agrees with the model, and gives all of its memory back" (seed: u32
   }
 }
 
-test "it agrees with the model while paced traces run, and they alone give all memory back" (
+test "a heap agrees with the model while paced traces run, and they alone give all memory back" (
   seed: u32,
 ) {
   var rng = random.new(seed)
@@ -365,7 +365,7 @@ test "it agrees with the model while paced traces run, and they alone give all m
   }
 }
 
-test "it agrees with the model while growth and refusals start traces, and so gets all memory back" (
+test "a heap agrees with the model while growth and refusals start traces, and gets all back" (
   seed: u32,
 ) {
   var rng = random.new(seed)

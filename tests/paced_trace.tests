@@ -1,3 +1,5 @@
+// What a paced trace frees and what it keeps, whatever the program does meanwhile.
+
 import ulterior { Heap, Options, OutOfMemory, Ref, Report, Root }
 import /test/support/objects { append, fan, hold_list, hold_ring, node, number_in, ring_of }
 
@@ -95,7 +97,7 @@ test "the full trace replaces a paced one, while it marks or up to the end of it
   expect watched.heap.old_objects == 0 and watched.heap.traces == 2
 }
 
-test "asking expires no Ref and makes no collection due, and the full trace answers it" {
+test "asking for a trace expires no Ref and makes no collection due, and the full trace answers it" {
   var heap = Heap()
   object = node(edit heap, 7)
   heap.ask_for_trace()
@@ -218,56 +220,6 @@ test "garbage that's waiting to be freed doesn't save a cycle from the trace" {
   expect heap.old_objects == 0
 }
 
-type Flood = roots | survivors | links | buffers
-
-test "a trace of one step at a time finishes, whatever floods in between its steps" {
-  flood = each(Flood.all)
-  var heap = Heap(Options { trace_steps: 1 })
-  table = heap.hold(heap.allocate(links: 50))
-  for index in 0..50 {
-    heap.set_link(heap.get(table), index, ring_of(edit heap, 2, bytes: 8))
-  }
-
-  dropped = hold_ring(edit heap, 50, bytes: 8)
-  heap.drain()
-  heap.release(dropped)
-
-  heap.ask_for_trace()
-  for round in 0..500 {
-    for index in 0..50 {
-      held = heap.get(table)
-      match flood {
-        :roots => _ = heap.hold(held)
-        :survivors => _ = heap.hold(heap.allocate(links: 1))
-        :links => heap.set_link(held, index, heap.link(held, (index + round) % 50))
-        :buffers => _ = heap.allocate(bytes: 3000 + round)
-      }
-    }
-
-    heap.collect()
-  }
-
-  expect heap.traces == 1
-}
-
-test "with no garbage in a cycle, counting reports the same with a trace as without" {
-  var (traced, untraced) =
-    (Heap(Options { free_steps: 7, trace_steps: 5 }), Heap(Options { free_steps: 7 }))
-  lists = [hold_list(edit traced, 200, bytes: 8), hold_list(edit untraced, 200, bytes: 8)]
-  _ = (hold_ring(edit traced, 200, bytes: 8), hold_ring(edit untraced, 200, bytes: 8))
-  traced.ask_for_trace()
-  for round in 0..80 {
-    if round == 2 {
-      traced.release(lists[0])
-      untraced.release(lists[1])
-    }
-
-    expect Report { ..traced.collect(), trace_steps: 0 } == untraced.collect()
-  }
-
-  expect traced.old_objects == 200
-}
-
 test "a trace of a full heap has room on its stack, though every link is written meanwhile" {
   var heap = Heap(Options { capacity_bytes: 24_000, trace_steps: 1 })
   root = hold_list(edit heap, 1000)
@@ -283,6 +235,21 @@ test "a trace of a full heap has room on its stack, though every link is written
 
   while heap.is_tracing() { heap.collect() }
   expect heap.traces == 1 and heap.old_objects == 1000 and heap.old_bytes == 24_000
+}
+
+// What it left waiting would count toward the base, and put off the next trace.
+test "a trace that has finished has freed its garbage, however slow counting is" {
+  var heap = Heap(Options { free_steps: 1, trace_steps: each(1, 7, 100) })
+  (partner, hub) = (heap.allocate(links: 1), heap.allocate(links: 1000))
+  for index in 1..1000 { heap.set_link(hub, index, heap.allocate()) }
+  heap.set_link(hub, 0, partner)
+  heap.set_link(partner, 0, hub)
+  root = heap.hold(if each(true, false) { hub } else { partner })
+  heap.drain()
+  heap.release(root)
+  heap.ask_for_trace()
+  while heap.is_tracing() { heap.collect() }
+  expect heap.old_objects == 0
 }
 
 test "a drain can free what a sweep has killed, and the trace still finishes" {

@@ -48,13 +48,13 @@ test "objects that fit in the holes take as many collections as they would with 
   expect serve(edit heap, lengths) == serve_with_room(lengths)
 }
 
-test "so they do if a rare one fits only in the one large hole" {
+test "a rare object that fits only in the one large hole adds no collections" {
   lengths = List.filled_by(8000, at => if at % 400 == 0 { 1500 } else { 16 })
   var heap = even_holes(1000, spare_bytes: 14_000)
   expect serve(edit heap, lengths) == serve_with_room(lengths)
 }
 
-test "and if one that fits nowhere has been refused" {
+test "refusing an object that fits in no hole adds just one collection" {
   lengths = List.filled(2000, 16)
   var heap = even_holes(1000)
   expect heap.allocate(bytes: 1500) fails OutOfMemory { .. }

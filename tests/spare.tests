@@ -32,7 +32,9 @@ expect Holdings {
   objects_with_links: 10_010_002,
 }.advised_spare() >> 20 == 729
 
-test "cycles that change their shape, beside whatever is held or was" (seed: u32) {
+test "the advised spare is enough for cycles that change shape, whatever is held or was" (
+  seed: u32,
+) {
   var rng = random.new(seed)
   [records, buffer_bytes, roots, job_bytes] =
     [200, 100_000, 1000, 4000].map(most => rng.below(2) * rng.below(most)) else never
@@ -72,19 +74,4 @@ test "cycles that change their shape, beside whatever is held or was" (seed: u32
       if heap.is_tracing() { break }
     }
   }
-}
-
-// What it left waiting would count toward the base, and put off the next trace.
-test "a trace that has finished has freed its garbage, however slow counting is" {
-  var heap = Heap(Options { free_steps: 1, trace_steps: each(1, 7, 100) })
-  (partner, hub) = (heap.allocate(links: 1), heap.allocate(links: 1000))
-  for index in 1..1000 { heap.set_link(hub, index, heap.allocate()) }
-  heap.set_link(hub, 0, partner)
-  heap.set_link(partner, 0, hub)
-  root = heap.hold(if each(true, false) { hub } else { partner })
-  heap.drain()
-  heap.release(root)
-  heap.ask_for_trace()
-  while heap.is_tracing() { heap.collect() }
-  expect heap.old_objects == 0
 }

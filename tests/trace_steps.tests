@@ -1,8 +1,9 @@
-// A paced trace has to free cycles faster than a service can make them, whatever their shape.
+// How many steps a paced trace gets, and how many it needs. It has to free cycles faster than a
+// service can make them, whatever their shape.
 
 import random { Rng }
-import ulterior { Heap, Options, Ref }
-import /test/support/objects { hold_list }
+import ulterior { Heap, Options, Ref, Report }
+import /test/support/objects { hold_list, hold_ring, ring_of }
 import ./helpers { any_length }
 
 // Makes a hub that links to many objects, and those link to it and to each other.
@@ -53,4 +54,54 @@ test "a collection gets a trace step for every 3 bytes that it promotes, and non
   expect heap.collect().trace_steps == 14_101
   _ = heap.allocate(bytes: 30_000)
   expect heap.collect().trace_steps == 4096 and heap.is_tracing()
+}
+
+type Flood = roots | survivors | links | buffers
+
+test "a trace of one step at a time finishes, whatever floods in between its steps" {
+  flood = each(Flood.all)
+  var heap = Heap(Options { trace_steps: 1 })
+  table = heap.hold(heap.allocate(links: 50))
+  for index in 0..50 {
+    heap.set_link(heap.get(table), index, ring_of(edit heap, 2, bytes: 8))
+  }
+
+  dropped = hold_ring(edit heap, 50, bytes: 8)
+  heap.drain()
+  heap.release(dropped)
+
+  heap.ask_for_trace()
+  for round in 0..500 {
+    for index in 0..50 {
+      held = heap.get(table)
+      match flood {
+        :roots => _ = heap.hold(held)
+        :survivors => _ = heap.hold(heap.allocate(links: 1))
+        :links => heap.set_link(held, index, heap.link(held, (index + round) % 50))
+        :buffers => _ = heap.allocate(bytes: 3000 + round)
+      }
+    }
+
+    heap.collect()
+  }
+
+  expect heap.traces == 1
+}
+
+test "with no garbage in a cycle, counting reports the same with a trace as without" {
+  var (traced, untraced) =
+    (Heap(Options { free_steps: 7, trace_steps: 5 }), Heap(Options { free_steps: 7 }))
+  lists = [hold_list(edit traced, 200, bytes: 8), hold_list(edit untraced, 200, bytes: 8)]
+  _ = (hold_ring(edit traced, 200, bytes: 8), hold_ring(edit untraced, 200, bytes: 8))
+  traced.ask_for_trace()
+  for round in 0..80 {
+    if round == 2 {
+      traced.release(lists[0])
+      untraced.release(lists[1])
+    }
+
+    expect Report { ..traced.collect(), trace_steps: 0 } == untraced.collect()
+  }
+
+  expect traced.old_objects == 200
 }
