@@ -2,8 +2,9 @@
 // collection. The model has no addresses, logs or stored counts.
 
 import random { Rng }
-import ulterior { Heap, Options, OutOfMemory, Ref, Root }
+import ulterior { Heap, Options, OutOfMemory, Percent, Ref, Root }
 import /test/support/charges { bytes_to_fill, charge_of }
+import /test/support/objects { allocate_if_room }
 
 // An object's position in the model.
 type Id = Int
@@ -137,6 +138,32 @@ type Trial {
   // since the last collection, which it's free to link again.
   refs: Map<Id, Ref> = Map(),
   writes: Int = 0,
+}
+
+fn one_of(edit rng: Rng, choices: [Int]) -> Int { choices[rng.below(choices.size)] }
+
+fn any_trace_steps(edit rng: Rng) -> Int { one_of(edit rng, [1, 2, 7, 1000]) }
+
+// Its nursery, its free steps and its program are drawn.
+fn Trial.new(
+  edit rng: Rng,
+  capacity_bytes: Size,
+  trace_steps: Size = 4096,
+  trace_growth_percent: Percent? = none,
+) -> Trial {
+  options = Options {
+    capacity_bytes,
+    nursery_bytes: one_of(edit rng, [0, 200, 8192]),
+    free_steps: one_of(edit rng, [1, 3, 1000]),
+    trace_steps,
+    trace_growth_percent,
+  }
+
+  Trial { heap: Heap(options), options, rng: random.new(rng.next()) }
+}
+
+fn Trial.run(edit self, steps: Int) {
+  for _ in 0..steps { @step() }
 }
 
 fn Trial.ask_for_trace(edit self) {
@@ -310,25 +337,28 @@ fn Trial.compare_counts(self) {
   }
 }
 
+// This ends the comparison, since the model isn't told.
+fn Trial.release_all(edit self) {
+  for root in @roots { @heap.release(root) }
+}
+
+fn Trial.expect_all_memory_back(edit self) {
+  expect @heap.old_objects == 0 and @heap.old_bytes == 0
+  expect @heap.allocate(bytes: bytes_to_fill(@options.capacity_bytes)) succeeds
+}
+
 // No trial can fill this.
 const roomy_capacity = 1 << 21
 
 test "a heap agrees with the model, and gives all of its memory back" (seed: u32) {
   var rng = random.new(seed)
   for capacity_bytes in [1024, 6000, roomy_capacity] {
-    options = Options {
-      capacity_bytes,
-      nursery_bytes: try rng.choice([0, 200, 8192]),
-      free_steps: try rng.choice([1, 3, 1000]),
-    }
+    var trial = Trial(edit rng, capacity_bytes)
+    trial.run(600)
 
-    var trial = Trial { heap: Heap(options), options, rng: random.new(rng.next()) }
-    for _ in 0..600 { trial.step() }
-
-    for root in trial.roots { trial.heap.release(root) }
+    trial.release_all()
     trial.heap.collect_cycles()
-    expect trial.heap.old_objects == 0 and trial.heap.old_bytes == 0
-    expect trial.heap.allocate(bytes: bytes_to_fill(capacity_bytes)) succeeds
+    trial.expect_all_memory_back()
   }
 }
 
@@ -337,17 +367,10 @@ test "a heap agrees with the model while paced traces run, and they alone give a
 ) {
   var rng = random.new(seed)
   for capacity_bytes in [1024, 6000, roomy_capacity] {
-    options = Options {
-      capacity_bytes,
-      nursery_bytes: try rng.choice([0, 200, 8192]),
-      free_steps: try rng.choice([1, 3, 1000]),
-      trace_steps: try rng.choice([1, 2, 7, 1000]),
-    }
-
-    var trial = Trial { heap: Heap(options), options, rng: random.new(rng.next()) }
+    var trial = Trial(edit rng, capacity_bytes, any_trace_steps(edit rng))
     for _ in 0..4 {
       // What's promoted speeds a trace up, so it takes quiet spells to see it at every step.
-      for _ in 0..100 { trial.step() }
+      trial.run(100)
       trial.ask_for_trace()
       for _ in 0..150 {
         if rng.chance(0.5) { trial.step() } else { trial.collect(:ordinary) }
@@ -356,12 +379,11 @@ test "a heap agrees with the model while paced traces run, and they alone give a
     }
 
     while trial.heap.is_tracing() { trial.collect(:drain) }
-    for root in trial.roots { trial.heap.release(root) }
+    trial.release_all()
     trial.heap.ask_for_trace()
     while trial.heap.is_tracing() { trial.heap.collect() }
     trial.heap.drain()
-    expect trial.heap.old_objects == 0 and trial.heap.old_bytes == 0
-    expect trial.heap.allocate(bytes: bytes_to_fill(capacity_bytes)) succeeds
+    trial.expect_all_memory_back()
   }
 }
 
@@ -370,29 +392,18 @@ test "a heap agrees with the model while growth and refusals start traces, and g
 ) {
   var rng = random.new(seed)
   for capacity_bytes in [256, 1024, 6000] {
-    options = Options {
-      capacity_bytes,
-      nursery_bytes: try rng.choice([0, 200, 8192]),
-      free_steps: try rng.choice([1, 3, 1000]),
-      trace_steps: try rng.choice([1, 2, 7, 1000]),
-      trace_growth_percent: try rng.choice([1, 50, 10_000]),
-    }
-
-    var trial = Trial { heap: Heap(options), options, rng: random.new(rng.next()) }
-    for _ in 0..600 { trial.step() }
+    trace_steps = any_trace_steps(edit rng)
+    percent: Percent = one_of(edit rng, [1, 50, 10_000])
+    var trial = Trial(edit rng, capacity_bytes, trace_steps, percent)
+    trial.run(600)
 
     // It may take the rest of one trace and all of another, at a step for each try.
-    for root in trial.roots { trial.heap.release(root) }
+    trial.release_all()
     var refusals = 0
-    loop {
-      _ = trial.heap.allocate(bytes: bytes_to_fill(capacity_bytes)) catch OutOfMemory(_) {
-        refusals += 1
-        expect refusals < capacity_bytes
-        trial.heap.collect_if_due()
-        continue
-      }
-
-      break
+    while allocate_if_room(edit trial.heap, bytes: bytes_to_fill(capacity_bytes)) is none {
+      refusals += 1
+      expect refusals < capacity_bytes
+      trial.heap.collect_if_due()
     }
 
     expect trial.heap.old_objects == 0
