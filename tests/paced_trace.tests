@@ -270,3 +270,25 @@ test "a drain can free what a sweep has killed, and the trace still finishes" {
   while heap.is_tracing() { heap.collect() }
   expect heap.traces == 1
 }
+
+test "a sweep frees what it kills next, after a drain has emptied the stack from under it" {
+  var heap = Heap(Options { free_steps: 1, trace_steps: 100 })
+  cycles = List.filled_by(2, _ => {
+    (partner, hub) = (node(edit heap, 0), fan(edit heap, 1000))
+    heap.set_link(partner, 0, hub)
+    heap.set_link(hub, 0, partner)
+    heap.hold(partner)
+  })
+
+  // This is still waiting to be freed when the sweep starts on the first cycle.
+  waiting = heap.hold(fan(edit heap, 100))
+  heap.drain()
+  for root in cycles + [waiting] { heap.release(root) }
+  heap.ask_for_trace()
+  while heap.old_objects > 1800 { heap.collect() }
+  heap.drain()
+  expect heap.old_objects == 1001
+
+  while heap.is_tracing() { heap.collect() }
+  expect heap.old_objects == 0
+}

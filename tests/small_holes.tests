@@ -1,6 +1,6 @@
 // Heaps that were once full, and now have little but small holes.
 
-import random { Rng }
+import random
 import ulterior { Heap, Options, OutOfMemory, Root }
 import /test/support/charges { charge_of }
 
