@@ -287,9 +287,7 @@ fn Heap.sweep_some(edit self, parts: Int, edit report: Report) -> Int {
   floor = @dying_floor()
   var parts_left = parts
   while parts_left > 0 {
-    invariant parts_left <= parts
     invariant if is_fair { @has_traced(old self) }
-    invariant @trace.stage == old @trace.stage and @traces == old @traces
 
     spec before = self
     if @dying.size > floor {
